@@ -22,13 +22,33 @@ pub fn allowed(user: User) -> List<Action> {
   Action.all.filter(action => may(roles.with_rank(user.role), action))
 }
 
-pub fn check_is_head(user: User) {
-  if user.role < Role.head.rank() {
-    fail calls.forbidden("Only the head of department can do that.")
-  }
+pub fn permit(user: User, action: Action) {
+  if may(roles.with_rank(user.role), action) { return }
+  fail calls.forbidden(match action {
+    :offer => "Only lecturers can make offers."
+    else => "Only the head of department can do that."
+  })
 }
 
 // Everyone who is signed in may read every term. These come newest first, each with its id.
 pub fn all_terms(db: State, _user: User) -> List<(Text, Term)> {
   db.terms.all().reversed().map(row => (row.key(), row.value()))
+}
+
+pub fn term(db: State, _user: User, id: Str) -> Term {
+  db.terms.get(id) else fail calls.not_found("There's no such term.")
+}
+
+pub fn term_to_change(db: State, user: User, id: Str, action: Action) -> Term {
+  permit(user, action)
+  open_term(db, user, id)
+}
+
+fn open_term(db: State, user: User, id: Str) -> Term {
+  saved = term(db, user, id)
+  if saved.is_closed {
+    fail calls.forbidden("This term has been closed, so it can't be changed.")
+  }
+
+  saved
 }

@@ -5,21 +5,17 @@ import ./account { joined, signed_in }
 import ./main { play }
 import ./people { invited }
 
-// This fails if a user can see or change what's another's, or use what's only for staff. It finds
-// each export by itself, so keep it when you replace the example. If the app is meant to share
-// something, list that here.
-test "each route keeps users apart" with scenarios {
+// The whole faculty works on the same terms, so this only checks what each role may call. It finds
+// each export by itself, and one that's added later is refused unless it's listed below.
+test "each route refuses those whose role isn't enough" with scenarios {
   set_time_limit(5m)
-  access_test.run(play, set_up_users, [
-    :shared("/_calls/account/join"),
-    :shared("/_calls/reset/*"),
-    :shared("/_calls/terms/list"),
-  ])
+
+  // Joining is switched off, so no call to it can work. account.tests checks the refusal.
+  access_test.run(play, set_up_users, [:shared("/*"), :untested("/_calls/account/join")])
 }
 
 // The test above lets a `:shared` route send anything. This one plays a scene twice, changing only
-// a secret, and fails if any route then sends an outsider something different. Copy it for each
-// thing that your app hides, such as a private title or a bid.
+// a secret, and fails if any route then sends an outsider something different.
 test "only staff can tell what a member's email address is" with scenarios {
   set_time_limit(5m)
   two_worlds.run(play, worlds => {
@@ -33,28 +29,34 @@ test "only staff can tell what a member's email address is" with scenarios {
   })
 }
 
-// List what a lower role may use after `except`, so that a route that's added later is refused too.
-const only_for_admins = """
-  /_calls/people/* except /_calls/people/list /_calls/people/invite /_calls/people/withdraw
-  /_calls/people/set_disabled
+const not_for_lecturers = """
+  /_calls/* except /_calls/account/* /_calls/reset/* /_calls/session /_calls/sign_out
+  /_calls/terms/list /_calls/boards/*
   """
 
-// This is called for each of two users, on one server. If the test can't make an export work, it
-// prints a line to add here, and a release waits for that.
+const not_for_the_office = """
+  /_calls/* except /_calls/account/* /_calls/reset/* /_calls/session /_calls/sign_out
+  /_calls/terms/list /_calls/boards/*
+  /_calls/people/list /_calls/people/invite /_calls/people/withdraw /_calls/people/set_disabled
+  """
+
+// This is called twice, on one server.
 fn set_up_users(name: Str) -> Customer {
-  (user, signed_out, admin) = (joined(name), joined("old-{name}"), signed_in("admin"))
+  (lecturer, signed_out, head) = (joined(name), joined("old-{name}"), signed_in("admin"))
   expect signed_out.post("/_calls/sign_out", "").status() == 204
   ((clerk, _), (leaver, leaver_id)) =
-    (invited("clerk-{name}", :office), invited("left-{name}", :office))
+    (invited("clerk-{name}", :office), invited("left-{name}", :head))
+  head.send(Server.people.set_disabled(leaver_id, true))
   Customer {
-    people: [user],
-    staff: [copy admin, copy clerk],  // They may see every user's data.
-    staff_only: ["/_calls/people/*", "/_calls/terms/start"],
+    people: [head, copy lecturer, copy clerk],
     refused: [
       (signed_out, "/_calls/account/me"),
-      (copy clerk, only_for_admins),
-      (clerk, "/_calls/terms/start"),
+      (lecturer, not_for_lecturers),
+      (clerk, not_for_the_office),
+      (
+        leaver,
+        "/_calls/* except /_calls/account/sign_in /_calls/reset/* /_calls/session /_calls/sign_out",
+      ),
     ],
-    leavers: [(leaver, admin.new_call(Server.people.set_disabled(leaver_id, true)))],
   }
 }

@@ -5,6 +5,7 @@ import server/saved_state
 import server/store
 import ./roles { Role }
 import ./term { Term }
+import ./term_rules
 
 // A form shows the message that follows each `where`.
 pub type UserName = Text
@@ -51,5 +52,17 @@ pub State is saved_state.Stored {
     is_head = tx.role >= Role.head.rank()
     only_head_manages = terms.all_changes(before.terms, (_, _, _) => is_head)
     tx.guard_rule("only the head manages terms", only_head_manages)
+
+    respects_closing = every_edit(before, after, term_rules.respects_closing)
+    tx.guard_rule("a closed term doesn't change", respects_closing)
   }
+}
+
+// Whether the rule allows what has happened to each term. A new term is compared with an empty one,
+// and no term may be removed.
+fn every_edit(before: State, after: State, rule: fn(Term, Term) -> Bool) -> Bool {
+  after.terms.all_changes(before.terms, (_, was, now) => {
+    changed = now else return false
+    rule(was else Term { name: changed.name }, changed)
+  })
 }

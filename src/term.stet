@@ -1,6 +1,44 @@
-// A term is everything that's settled together.
+// A term is everything that's settled together. It's saved as one row, so that each change sees
+// all of its duties at once.
+import calls
+import unicode
+import ../share/duty { Duty }
+import ../share/settling { DutyId }
 
 pub type TermName = Text
   where not it.is_blank() and it.char_count() <= 60, "Enter a name of up to 60 characters."
 
-pub data Term { name: TermName }
+pub data Term {
+  name: TermName,
+  is_closed: Bool = false,
+  duties: Map<DutyId, Duty> = Map(),
+  last_duty_id: DutyId = 0,  // An id is never used twice, so a late call can't reach another duty.
+}
+
+pub fn Term.duty(self, id: DutyId) -> Duty {
+  @duties.get(id) else fail calls.not_found("That duty has been removed.")
+}
+
+pub fn Term.add_duty(edit self, duty: Duty) -> DutyId {
+  id = @last_duty_id + 1
+  @check_title_is_free(id, duty.title)
+  @duties[id] = duty
+  @last_duty_id = id
+  id
+}
+
+pub fn Term.change_duty(edit self, id: DutyId, duty: Duty) {
+  if duty == @duty(id) { return }
+  @check_title_is_free(id, duty.title)
+  @duties[id] = duty
+}
+
+pub fn Term.remove_duty(edit self, id: DutyId) { @duties.swap_remove(id) }
+
+// People pick conditions by their titles, so no two may look alike.
+fn Term.check_title_is_free(self, id: DutyId, title: Str) {
+  wanted = unicode.name_key(title)
+  if @duties.any((other_id, other) => other_id != id and unicode.name_key(other.title) == wanted) {
+    fail calls.invalid("This term already has a duty with that title.", field: "title")
+  }
+}

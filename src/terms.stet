@@ -1,5 +1,5 @@
-// Listing the terms, and starting one.
-import calls
+// Listing the terms, and starting, renaming and closing one.
+import calls { Edit }
 import unicode
 import server/backend { Tx, User }
 import ./access
@@ -8,24 +8,56 @@ import ./term { Term }
 
 pub type TermName = term.TermName
 
-pub data TermSummary { key id: Text, name: Text }
+pub data TermSummary { key id: Text, name: Text, is_closed: Bool }
 
 export query list(user: User, db: State) -> List<TermSummary> {
-  access.all_terms(db, user).map(((id, saved)) => TermSummary { id, name: saved.name })
+  access.all_terms(db, user)
+    .map(((id, saved)) => TermSummary { id, name: saved.name, is_closed: saved.is_closed })
 }
 
-// Returns the new term's id.
-export mutation start(user: User, edit db: State, edit tx: Tx, name: TermName) -> Text {
-  access.check_is_head(user)
-  check_name_is_free(db, name)
+// Returns the new term's id. `copy_from` is a term whose duties it starts with.
+export mutation start(
+  user: User,
+  edit db: State,
+  edit tx: Tx,
+  name: TermName,
+  copy_from: Text? = none,
+) -> Text {
+  access.permit(user, :manage)
   id = tx.new_id()
-  db.terms.insert(id, Term { name })
+  check_name_is_free(db, id, name)
+  var started = Term { name }
+  if copy_from is some(earlier_id) {
+    earlier = access.term(db, user, earlier_id)
+    started.duties = earlier.duties
+    started.last_duty_id = earlier.last_duty_id
+  }
+
+  db.terms.insert(id, started)
   id
 }
 
-fn check_name_is_free(db: State, name: Str) {
+export mutation rename(
+  user: User,
+  edit db: State,
+  term_id: Text,
+  name: Edit<TermName>,
+) -> TermName {
+  saved = access.term_to_change(db, user, term_id, :manage)
+  new_name = name.over(saved.name)
+  check_name_is_free(db, term_id, new_name)
+  db.terms.put(term_id, Term { ..saved, name: new_name })
+  new_name
+}
+
+export mutation set_closed(user: User, edit db: State, term_id: Text, is_closed: Bool) {
+  access.permit(user, :manage)
+  db.terms.put(term_id, Term { ..access.term(db, user, term_id), is_closed })
+}
+
+fn check_name_is_free(db: State, id: Str, name: Str) {
   for row in db.terms.all() {
-    if unicode.name_key(row.value().name) == unicode.name_key(name) {
+    if row.key() != id and unicode.name_key(row.value().name) == unicode.name_key(name) {
       fail calls.invalid("There's already a term with that name.", field: "name")
     }
   }

@@ -1,0 +1,18 @@
+// What the head says about a duty. A form shows the message that follows each `where`.
+
+pub table Kind | label: Str {
+  course       | "Course"
+  committee    | "Committee"
+  supervision  | "Supervision"
+  examining    | "Examining"
+  other        | "Other"
+}
+
+pub type Title = Text
+  where not it.is_blank() and it.char_count() <= 80, "Enter a title of up to 80 characters."
+
+pub type Hours = Int where 1 <= it <= 2_000, "Enter a whole number of hours, from 1 to 2,000."
+pub type Note = Text where it.char_count() <= 1_000, "Keep this to 1,000 characters."
+
+// `hours` is for the whole term.
+pub data Duty { title: Title, kind: Kind = :course, hours: Hours, details: Note = "" }
