@@ -1,4 +1,8 @@
-// What the head says about a duty. A form shows the message that follows each `where`.
+// What the head says about a term and its duties. A form shows the message that follows each
+// `where`.
+
+pub type TermName = Text
+  where not it.is_blank() and it.char_count() <= 60, "Enter a name of up to 60 characters."
 
 pub table Kind | label: Str {
   course       | "Course"

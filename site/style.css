@@ -13,6 +13,15 @@
   list-style: none;
 }
 
+.term-card { position: relative }
+.term-card:hover { border-color: var(--primary) }
+.term-card a { color: inherit; text-decoration: none }
+.term-card a::after { content: ""; position: absolute; inset: 0 }
+
+.pair { display: grid; grid-template-columns: 1fr 1fr; gap: 1rem; align-items: start }
+.back { display: inline-flex; align-items: center; gap: 0.4rem; text-decoration: none }
+.as-typed { max-width: 44rem; white-space: pre-line; overflow-wrap: anywhere }
+
 .sign-in { width: 100%; max-width: 24rem; margin-inline: auto }
 .signed-out { visibility: hidden }
 .sign-in-again { width: 26rem; border: 0; background: none; box-shadow: none }

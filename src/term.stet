@@ -2,11 +2,8 @@
 // all of its duties at once.
 import calls
 import unicode
-import ../share/duty { Duty }
+import ../share/duty { Duty, TermName }
 import ../share/settling { DutyId }
-
-pub type TermName = Text
-  where not it.is_blank() and it.char_count() <= 60, "Enter a name of up to 60 characters."
 
 pub data Term {
   name: TermName,

@@ -2,11 +2,10 @@
 import calls { Edit }
 import unicode
 import server/backend { Tx, User }
+import ../share/duty { TermName }
 import ./access
 import ./state { State }
 import ./term { Term }
-
-pub type TermName = term.TermName
 
 pub data TermSummary { key id: Text, name: Text, is_closed: Bool }
 

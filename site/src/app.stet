@@ -4,6 +4,8 @@ import calls { CallError }
 import site
 import ./layout { Layout }
 import ./account_screen
+import ./board_screen
+import ./duty_screen
 import ./people_screen
 import ./reset_screens
 import ./terms_screen

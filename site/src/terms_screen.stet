@@ -1,5 +1,6 @@
 // The first screen, which lists the terms.
 import icons { Icon }
+import router
 import widgets/dialog
 import ../../src/account
 import ../../src/terms { TermSummary }
@@ -39,23 +40,39 @@ view TermsScreen() at "/" in Shell {
   <ul class="cards">
     for term in @all_terms { <TermCard term={term}/> }
   </ul>
-  if @is_starting { <NewTermDialog on.close={@is_starting = false}/> }
+  if @is_starting {
+    <NewTermDialog earlier={@all_terms} on.close={@is_starting = false}/>
+  }
 }
 
 view TermCard(term: TermSummary) {
-  <li class="card stack term-card"><h2>{term.name}</h2></li>
+  <li class="card stack term-card">
+    <div class="row">
+      <h2><a href="/terms/{term.id}">{term.name}</a></h2>
+      if term.is_closed { <span class="badge end">"Closed"</span> }
+    </div>
+  </li>
 }
 
-view NewTermDialog(on.close) {
+view NewTermDialog(earlier: [TermSummary], on.close) {
   <dialog.Dialog aria-label="New term" on.close={on.close()}>
     <form
       on.submit={
-        _ = await Server.terms.start(form)
-        on.close()
+        id = await Server.terms.start(form)
+        router.push("/terms/{id}")
       }
     >
       <h2>"New term"</h2>
       <Field label="Name" name="name" placeholder="Autumn 2027" required autofocus/>
+      if not earlier.is_empty() {
+        <label>
+          "Duties to start with"
+          <select name="copy_from">
+            <option value="">"None"</option>
+            for term in earlier { <option value={term.id}>"The same as {term.name}"</option> }
+          </select>
+        </label>
+      }
       <footer>
         <button type="button" on.click={on.close()}>"Cancel"</button>
         <button class="primary">"Start"</button>
