@@ -1,5 +1,5 @@
-// What the head says about a term and its duties. A form shows the message that follows each
-// `where`.
+// What people write about terms, duties and offers. A form shows the message after each `where`.
+import ./settling { DutyId }
 
 pub type TermName = Text
   where not it.is_blank() and it.char_count() <= 60, "Enter a name of up to 60 characters."
@@ -20,3 +20,6 @@ pub type Note = Text where it.char_count() <= 1_000, "Keep this to 1,000 charact
 
 // `hours` is for the whole term.
 pub data Duty { title: Title, kind: Kind = :course, hours: Hours, details: Note = "" }
+
+// What a lecturer says in an offer: the duties that have to be covered too, and a note for others.
+pub data Pledge { conditions: Set<DutyId> = Set(), note: Note = "" }

@@ -2,6 +2,7 @@
 // user themselves.
 import calls
 import server/backend { User }
+import ../share/settling { DutyId }
 import ./roles
 import ./roles { Role }
 import ./state { State }
@@ -42,6 +43,13 @@ pub fn term(db: State, _user: User, id: Str) -> Term {
 pub fn term_to_change(db: State, user: User, id: Str, action: Action) -> Term {
   permit(user, action)
   open_term(db, user, id)
+}
+
+// This asks for no role, so that someone who has moved to the office can still withdraw.
+pub fn term_with_own_offer(db: State, user: User, id: Str, duty: DutyId) -> Term {
+  saved = open_term(db, user, id)
+  if saved.offer_for(duty).lecturer_id != user.id { fail calls.forbidden("That isn't your offer.") }
+  saved
 }
 
 fn open_term(db: State, user: User, id: Str) -> Term {

@@ -2,6 +2,7 @@ import server/access_test { Customer }
 import server/scenarios { anonymous }
 import server/two_worlds
 import ./account { joined, signed_in }
+import ./faculty { autumn, ethics, exams, logic }
 import ./main { play }
 import ./people { invited }
 
@@ -31,12 +32,12 @@ test "only staff can tell what a member's email address is" with scenarios {
 
 const not_for_lecturers = """
   /_calls/* except /_calls/account/* /_calls/reset/* /_calls/session /_calls/sign_out
-  /_calls/terms/list /_calls/boards/*
+  /_calls/terms/list /_calls/boards/* /_calls/offers/*
   """
 
 const not_for_the_office = """
   /_calls/* except /_calls/account/* /_calls/reset/* /_calls/session /_calls/sign_out
-  /_calls/terms/list /_calls/boards/*
+  /_calls/terms/list /_calls/boards/* /_calls/offers/withdraw
   /_calls/people/list /_calls/people/invite /_calls/people/withdraw /_calls/people/set_disabled
   """
 
@@ -47,6 +48,12 @@ fn set_up_users(name: Str) -> Customer {
   ((clerk, _), (leaver, leaver_id)) =
     (invited("clerk-{name}", :office), invited("left-{name}", :head))
   head.send(Server.people.set_disabled(leaver_id, true))
+
+  // The test copies these calls, since it couldn't make up ones that work.
+  term = autumn(name: name)
+  for duty in [logic, ethics, exams] { term.offer(head, duty, []) }
+  _ = head.send(term.changing(logic, [ethics]))
+  head.send(term.withdrawing(exams))
   Customer {
     people: [head, copy lecturer, copy clerk],
     refused: [

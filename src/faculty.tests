@@ -1,12 +1,14 @@
 // A small faculty for the scenes to share.
+import calls { Edit, ExportCall, Seen }
 import server/scenarios { TestClient }
-import ../share/board { Board, Entry }
-import ../share/duty { Duty }
+import ../share/board { Board, Entry, Status }
+import ../share/duty { Duty, Pledge }
 import ../share/settling { DutyId }
 import ./account { signed_in }
 import ./terms
 import ./duties
 import ./boards
+import ./offers
 
 // The duties that `autumn` lists, by id.
 pub const logic = 1
@@ -18,9 +20,9 @@ pub const theses = 5
 pub data TestTerm { id: Text, head: TestClient }
 
 // Starts a term with five duties. No two sets of them have the same number of hours.
-pub fn autumn() -> TestTerm {
+pub fn autumn(name: Str = "Autumn") -> TestTerm {
   head = signed_in("admin")
-  id = head.send(Server.terms.start("Autumn"))
+  id = head.send(Server.terms.start(name))
   for duty in [
     Duty { title: "Logic", hours: 10 },
     Duty { title: "Ethics", hours: 20 },
@@ -37,3 +39,32 @@ pub fn autumn() -> TestTerm {
 pub fn TestTerm.board(self) -> Board { @head.send(Server.boards.of_term(@id)) }
 
 pub fn TestTerm.entry(self, duty: DutyId) -> Entry { @board().find(duty) else panic("it's listed") }
+
+pub fn TestTerm.ids_with(self, status: Status) -> List<DutyId> {
+  @board().entries.filter(entry => entry.status == status).map(entry => entry.id).sorted()
+}
+
+pub fn on_condition(conditions: [DutyId]) -> Pledge { Pledge { conditions: Set.of(conditions) } }
+
+pub fn TestTerm.offer(self, lecturer: TestClient, duty: DutyId, conditions: [DutyId]) {
+  lecturer.send(@offering(duty, conditions))
+}
+
+// Each of these returns the call that a page would make if it were up to date.
+
+pub fn TestTerm.offering(self, duty: DutyId, conditions: [DutyId]) -> ExportCall<()> {
+  Server.offers.make(@id, duty, Seen.of(@board().duties_revision), on_condition(conditions))
+}
+
+pub fn TestTerm.changing(self, duty: DutyId, conditions: [DutyId]) -> ExportCall<Pledge> {
+  wording = Edit.of(@pledge_for(duty), on_condition(conditions))
+  Server.offers.change(@id, duty, Seen.of(@board().duties_revision), wording)
+}
+
+pub fn TestTerm.withdrawing(self, duty: DutyId) -> ExportCall<()> {
+  Server.offers.withdraw(@id, duty, Seen.of(@pledge_for(duty)))
+}
+
+fn TestTerm.pledge_for(self, duty: DutyId) -> Pledge {
+  @entry(duty).offer?.pledge else panic("it has an offer")
+}

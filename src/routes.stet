@@ -5,6 +5,7 @@ import ./account
 import ./account_mail
 import ./boards
 import ./duties
+import ./offers
 import ./people
 import ./reset
 import ./state { database }
@@ -22,6 +23,7 @@ pub fn add(edit router: backend.Router) {
   account.add_routes(edit router)
   boards.add_routes(edit router)
   duties.add_routes(edit router)
+  offers.add_routes(edit router)
   people.add_routes(edit router)
   reset.add_routes(edit router)
   terms.add_routes(edit router)

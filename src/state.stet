@@ -50,8 +50,29 @@ pub State is saved_state.Stored {
     )
 
     is_head = tx.role >= Role.head.rank()
-    only_head_manages = terms.all_changes(before.terms, (_, _, _) => is_head)
+    only_head_manages = is_head or terms.all_changes(before.terms, (_, was, now) => {
+      was is some(earlier) and now is some(later) and term_rules.changes_only_offers(earlier, later)
+    })
+
     tx.guard_rule("only the head manages terms", only_head_manages)
+
+    writes_own = every_edit(before, after, (was, now) => {
+      term_rules.writes_only_own_offers(was, now, tx.user_id)
+    })
+
+    tx.guard_rule("nobody writes or replaces someone else's offer", writes_own)
+
+    removes_own = every_edit(before, after, (was, now) => {
+      term_rules.removes_only_own_offers(was, now, tx.user_id)
+    })
+
+    tx.guard_rule("only the head removes someone else's offer", is_head or removes_own)
+
+    counts_changes = every_edit(before, after, term_rules.counts_changes_to_offers)
+    tx.guard_rule("every change to an offer is counted", counts_changes)
+
+    keeps_duties = every_edit(before, after, term_rules.keeps_duties_in_use)
+    tx.guard_rule("a duty doesn't change under an offer", keeps_duties)
 
     respects_closing = every_edit(before, after, term_rules.respects_closing)
     tx.guard_rule("a closed term doesn't change", respects_closing)

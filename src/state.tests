@@ -1,12 +1,27 @@
 // These tests break each rule in `State.rules` on purpose. The mutations never do, so nothing else
 // would notice if a rule were weakened or removed. The same works for a rule that you add.
 
-import ../share/duty { Duty }
+import ../share/duty { Duty, Pledge }
+import ../share/settling { DutyId }
+import ./term { Offer }
 
+// There are four duties, and Ann has offered to take the first if the second is covered.
 fn sample_term() -> Term {
   var sample = Term { name: "Autumn", last_duty_id: 4 }
   for id in 1..=4 { sample.duties[id] = Duty { title: "A duty", hours: 10 } }
+  put_offer(edit sample, 1, "ann", [2])
   sample
+}
+
+// These make none of a Term's own checks.
+fn put_offer(edit current: Term, duty: DutyId, lecturer_id: Str, conditions: [DutyId]) {
+  current.offers[duty] = Offer { lecturer_id, pledge: Pledge { conditions: Set.of(conditions) } }
+  current.offers_revision += 1
+}
+
+fn drop_offer(edit current: Term, duty: DutyId) {
+  current.offers.swap_remove(duty)
+  current.offers_revision += 1
 }
 
 // Returns the name of the rule that this edit breaks, or "" if it's allowed.
@@ -52,4 +67,32 @@ test "a closed term doesn't change" {
   expect broken_in_term("head", closed, current => current.is_closed = false) == ""
   expect broken_in_term("head", closed, current => _ = current.duties.swap_remove(4))
     == "a closed term doesn't change"
+}
+
+test "nobody writes or replaces someone else's offer" {
+  (rule, other) = ("nobody writes or replaces someone else's offer", each("bo", "head"))
+  expect broken_in_term("ann", current => put_offer(edit current, each(1, 2), "ann", [3])) == ""
+  expect broken_in_term(other, current => put_offer(edit current, each(1, 2), "ann", [3])) == rule
+  expect broken_in_term(other, current => put_offer(edit current, 1, other, [])) == rule
+  expect broken_in_term("ann", current => put_offer(edit current, 1, other, [])) == rule
+}
+
+test "only the head removes someone else's offer" {
+  expect broken_in_term(each("ann", "head"), current => drop_offer(edit current, 1)) == ""
+  expect broken_in_term("bo", current => drop_offer(edit current, 1))
+    == "only the head removes someone else's offer"
+}
+
+test "every change to an offer is counted" {
+  rule = "every change to an offer is counted"
+  expect broken_in_term("ann", current => _ = current.offers.swap_remove(1)) == rule
+  expect broken_in_term("ann", current => current.offers[1].pledge.note = "Mornings") == rule
+  expect broken_in_term("ann", current => current.offers_revision -= 1) == rule
+}
+
+test "a duty doesn't change under an offer" {
+  (rule, in_use) = ("a duty doesn't change under an offer", each(1, 2))
+  expect broken_in_term("head", current => current.duties[3].hours = 99) == ""
+  expect broken_in_term("head", current => current.duties[in_use].hours = 99) == rule
+  expect broken_in_term("head", current => _ = current.duties.swap_remove(in_use)) == rule
 }

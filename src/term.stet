@@ -1,15 +1,25 @@
 // A term is everything that's settled together. It's saved as one row, so that each change sees
 // all of its duties at once.
+part term_offers
+
 import calls
 import unicode
-import ../share/duty { Duty, TermName }
-import ../share/settling { DutyId }
+import ../share/board { Status }
+import ../share/duty { Duty, Pledge, TermName }
+import ../share/settling { DutyId, Needs, Rounds }
+
+pub data Offer { lecturer_id: Text, pledge: Pledge }
 
 pub data Term {
   name: TermName,
   is_closed: Bool = false,
   duties: Map<DutyId, Duty> = Map(),
   last_duty_id: DutyId = 0,  // An id is never used twice, so a late call can't reach another duty.
+  offers: Map<DutyId, Offer> = Map(),  // By the duty that each takes, so no duty can have two.
+
+  // These only go up, so that even a change that has been undone is noticed.
+  offers_revision: Int = 0,
+  duties_revision: Int = 0,
 }
 
 pub fn Term.duty(self, id: DutyId) -> Duty {
@@ -26,11 +36,22 @@ pub fn Term.add_duty(edit self, duty: Duty) -> DutyId {
 
 pub fn Term.change_duty(edit self, id: DutyId, duty: Duty) {
   if duty == @duty(id) { return }
+  @check_is_unused(id)
   @check_title_is_free(id, duty.title)
   @duties[id] = duty
+  @duties_revision += 1
 }
 
-pub fn Term.remove_duty(edit self, id: DutyId) { @duties.swap_remove(id) }
+pub fn Term.remove_duty(edit self, id: DutyId) {
+  @check_is_unused(id)
+  @duties.swap_remove(id)
+}
+
+fn Term.check_is_unused(self, id: DutyId) {
+  if @offers.any((taken, offer) => taken == id or offer.pledge.conditions.has(id)) {
+    fail calls.invalid("An offer takes or names this duty, so it has to stay as it is.")
+  }
+}
 
 // People pick conditions by their titles, so no two may look alike.
 fn Term.check_title_is_free(self, id: DutyId, title: Str) {

@@ -6,3 +6,32 @@ import ./term { Term }
 pub fn respects_closing(was: Term, now: Term) -> Bool {
   not was.is_closed or now == Term { ..was, is_closed: now.is_closed }
 }
+
+pub fn changes_only_offers(was: Term, now: Term) -> Bool {
+  now == Term { ..was, offers: now.offers, offers_revision: now.offers_revision }
+}
+
+// An offer that's new or reworded is the caller's own, and doesn't take the place of another's.
+pub fn writes_only_own_offers(was: Term, now: Term, caller: Str) -> Bool {
+  now.offers.all((duty, offer) => match was.offers.get(duty) {
+    some(earlier) =>
+      earlier == offer or (earlier.lecturer_id == caller and offer.lecturer_id == caller)
+    none => offer.lecturer_id == caller
+  })
+}
+
+pub fn removes_only_own_offers(was: Term, now: Term, caller: Str) -> Bool {
+  was.offers.all((duty, offer) => now.offers.has(duty) or offer.lecturer_id == caller)
+}
+
+pub fn counts_changes_to_offers(was: Term, now: Term) -> Bool {
+  now.offers_revision > was.offers_revision
+    or (now.offers_revision == was.offers_revision and now.offers == was.offers)
+}
+
+pub fn keeps_duties_in_use(was: Term, now: Term) -> Bool {
+  now.offers.all((duty, offer) => {
+    now.duties.get(duty) == was.duties.get(duty)
+      and offer.pledge.conditions.all(named => now.duties.get(named) == was.duties.get(named))
+  })
+}

@@ -1,0 +1,56 @@
+// What a lecturer does with their offers.
+import calls { Edit, Seen }
+import server/backend { User }
+import ../share/duty { Pledge }
+import ../share/settling { DutyId }
+import ./access
+import ./state { State }
+import ./term { Offer }
+
+// `seen` is the term's `duties_revision`, so that nobody takes or names a duty that has been
+// edited since they read it.
+export mutation make(
+  user: User,
+  edit db: State,
+  term_id: Text,
+  duty_id: DutyId,
+  seen: Seen<Int>,
+  pledge: Pledge,
+) {
+  var term = access.term_to_change(db, user, term_id, :offer)
+  seen.check_unchanged(term.duties_revision, message: duties_changed)
+  term.make_offer(duty_id, Offer { lecturer_id: user.id, pledge })
+  db.terms.put(term_id, term)
+}
+
+export mutation change(
+  user: User,
+  edit db: State,
+  term_id: Text,
+  duty_id: DutyId,
+  seen: Seen<Int>,
+  wording: Edit<Pledge>,
+) -> Pledge {
+  access.permit(user, :offer)
+  var term = access.term_with_own_offer(db, user, term_id, duty_id)
+  seen.check_unchanged(term.duties_revision, message: duties_changed)
+  pledge = wording.over(term.offer_for(duty_id).pledge)
+  term.change_offer(duty_id, pledge)
+  db.terms.put(term_id, term)
+  pledge
+}
+
+export mutation withdraw(
+  user: User,
+  edit db: State,
+  term_id: Text,
+  duty_id: DutyId,
+  seen: Seen<Pledge>,
+) {
+  var term = access.term_with_own_offer(db, user, term_id, duty_id)
+  seen.check_unchanged(term.offer_for(duty_id).pledge)
+  term.remove_offer(duty_id)
+  db.terms.put(term_id, term)
+}
+
+const duties_changed = "The head has edited a duty since you looked. Check it, and try again."

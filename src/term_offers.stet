@@ -1,0 +1,60 @@
+// Making, changing and removing a term's offers.
+part of term
+
+pub fn Term.offer_for(self, duty: DutyId) -> Offer {
+  @offers.get(duty) else fail calls.not_found("That offer has been withdrawn.")
+}
+
+pub fn Term.make_offer(edit self, duty: DutyId, offer: Offer) {
+  // An offer is taken whenever its duty is free and it names only other duties.
+  claim succeeds
+    == ((old @duties).has(duty)
+      and not (old @offers).has(duty)
+      and every named in offer.pledge.conditions { named != duty and (old @duties).has(named) })
+  claim if succeeds { @offers.get(duty) == offer }
+
+  _ = @duty(duty)
+  if @offers.has(duty) {
+    fail calls.invalid("Someone has just made an offer for this duty.")
+  }
+
+  @check_conditions(duty, offer.pledge)
+  @offers[duty] = offer
+  @offers_revision += 1
+}
+
+pub fn Term.change_offer(edit self, duty: DutyId, pledge: Pledge) {
+  offer = @offer_for(duty)
+
+  // Saving the form as it was mustn't make the head look again.
+  if pledge == offer.pledge { return }
+  @check_conditions(duty, pledge)
+  @offers[duty] = Offer { ..offer, pledge }
+  @offers_revision += 1
+}
+
+pub fn Term.remove_offer(edit self, duty: DutyId) {
+  @offers.swap_remove(duty)
+  @offers_revision += 1
+}
+
+fn Term.check_conditions(self, duty: DutyId, pledge: Pledge) {
+  if pledge.conditions.has(duty) {
+    fail calls.invalid("An offer can't depend on the duty that it takes.")
+  }
+
+  if not pledge.conditions.all(named => @duties.has(named)) {
+    fail calls.invalid("One of the duties that you named has been removed.")
+  }
+}
+
+pub fn Term.needs(self) -> Needs {
+  var needs = Needs()
+  for duty, offer in @offers { needs[duty] = offer.pledge.conditions.keys() }
+  needs
+}
+
+pub fn Term.status_of(self, duty: DutyId, set_aside: Rounds) -> Status {
+  if not @offers.has(duty) { return :vacant }
+  if set_aside.has(duty) { :blocked } else { :standing }
+}
