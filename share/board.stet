@@ -4,6 +4,7 @@ import ./settling { DutyId }
 
 // How near a duty is to being covered.
 pub table Status | label: Str {
+  adopted        | "Adopted"
   standing       | "Can stand"
   blocked        | "Blocked"
   vacant         | "No offer"
@@ -17,6 +18,7 @@ pub data Entry {
   status: Status,
   offer: Offer? = none,
   set_aside_in: Int? = none,  // The round, if its offer is blocked.
+  adopted_in: Int? = none,    // The number of the adoption.
 }
 
 pub data Board {

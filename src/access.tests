@@ -54,6 +54,7 @@ fn set_up_users(name: Str) -> Customer {
   for duty in [logic, ethics, exams] { term.offer(head, duty, []) }
   _ = head.send(term.changing(logic, [ethics]))
   head.send(term.withdrawing(exams))
+  term.adopt()
   Customer {
     people: [head, copy lecturer, copy clerk],
     refused: [

@@ -20,6 +20,7 @@ pub fn shown(db: State, id: Str, saved: Term) -> Board {
     status: saved.status_of(duty_id, set_aside),
     offer: saved.offers.get(duty_id).map(offer => shown_offer(db, offer)),
     set_aside_in: set_aside.get(duty_id),
+    adopted_in: saved.adopted.get(duty_id),
   })
 
   entries.sort_by(entry => unicode.name_key(entry.duty.title))

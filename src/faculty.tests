@@ -9,6 +9,7 @@ import ./terms
 import ./duties
 import ./boards
 import ./offers
+import ./decisions
 
 // The duties that `autumn` lists, by id.
 pub const logic = 1
@@ -50,6 +51,8 @@ pub fn TestTerm.offer(self, lecturer: TestClient, duty: DutyId, conditions: [Dut
   lecturer.send(@offering(duty, conditions))
 }
 
+pub fn TestTerm.adopt(self) { @head.send(@adopting()) }
+
 // Each of these returns the call that a page would make if it were up to date.
 
 pub fn TestTerm.offering(self, duty: DutyId, conditions: [DutyId]) -> ExportCall<()> {
@@ -63,6 +66,10 @@ pub fn TestTerm.changing(self, duty: DutyId, conditions: [DutyId]) -> ExportCall
 
 pub fn TestTerm.withdrawing(self, duty: DutyId) -> ExportCall<()> {
   Server.offers.withdraw(@id, duty, Seen.of(@pledge_for(duty)))
+}
+
+pub fn TestTerm.adopting(self) -> ExportCall<()> {
+  Server.decisions.adopt(@id, Seen.of(@board().offers_revision))
 }
 
 fn TestTerm.pledge_for(self, duty: DutyId) -> Pledge {

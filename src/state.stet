@@ -74,8 +74,21 @@ pub State is saved_state.Stored {
     keeps_duties = every_edit(before, after, term_rules.keeps_duties_in_use)
     tx.guard_rule("a duty doesn't change under an offer", keeps_duties)
 
+    keeps_adopted = every_edit(before, after, term_rules.keeps_adopted_offers)
+    tx.guard_rule("an adopted offer isn't reworded", keeps_adopted)
+
     respects_closing = every_edit(before, after, term_rules.respects_closing)
     tx.guard_rule("a closed term doesn't change", respects_closing)
+  }
+
+  // This runs after every change too, and a new release tests it on all the terms that it finds.
+  fn invariants(before: State, after: State, edit checks: saved_state.Checks) {
+    conditions_are_met = after.terms.all_changes(before.terms, (_, _, now) => {
+      saved = now else return true
+      term_rules.meets_every_condition(saved)
+    })
+
+    checks.guard_rule("every adopted offer has its conditions met", conditions_are_met)
   }
 }
 

@@ -96,3 +96,45 @@ test "a duty doesn't change under an offer" {
   expect broken_in_term("head", current => current.duties[in_use].hours = 99) == rule
   expect broken_in_term("head", current => _ = current.duties.swap_remove(in_use)) == rule
 }
+
+// Adopts these duties' offers, whether or not they stand.
+fn force_adoption(edit current: Term, duties: [DutyId]) {
+  current.last_adoption += 1
+  current.offers_revision += 1
+  for duty in duties { current.adopted[duty] = current.last_adoption }
+}
+
+// Bo's offer makes a circle with Ann's.
+fn circle(is_adopted: Bool) -> Term {
+  var sample = sample_term()
+  put_offer(edit sample, 2, "bo", [1])
+  if is_adopted { force_adoption(edit sample, [1, 2]) }
+  sample
+}
+
+test "only the head adopts an offer or undoes that" {
+  rule = "only the head manages terms"
+  expect broken_in_term("head", circle(false), current => force_adoption(edit current, [1, 2]))
+    == ""
+  expect broken_in_term("ann", circle(false), current => force_adoption(edit current, [1, 2]))
+    == rule
+  expect broken_in_term("ann", circle(true), current => current.adopted.clear()) == rule
+}
+
+test "an adopted offer isn't reworded" {
+  expect broken_in_term("ann", circle(true), current => put_offer(edit current, 1, "ann", []))
+    == "an adopted offer isn't reworded"
+}
+
+test "every adopted offer has its conditions met" {
+  rule = "every adopted offer has its conditions met"
+  expect broken_in_term("head", circle(false), current => force_adoption(edit current, [1])) == rule
+  expect broken_in_term("head", current => force_adoption(edit current, [4])) == rule
+
+  // A later adoption isn't good enough.
+  expect broken_in_term("head", circle(true), current => force_adoption(edit current, [2])) == rule
+  expect broken_in_term("head", circle(true), current => {
+    current.adopted.swap_remove(2)
+    drop_offer(edit current, 2)
+  }) == rule
+}

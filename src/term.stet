@@ -1,11 +1,13 @@
 // A term is everything that's settled together. It's saved as one row, so that each change sees
 // all of its duties at once.
+part term_adoption
 part term_offers
 
 import calls
 import unicode
 import ../share/board { Status }
 import ../share/duty { Duty, Pledge, TermName }
+import ../share/settling
 import ../share/settling { DutyId, Needs, Rounds }
 
 pub data Offer { lecturer_id: Text, pledge: Pledge }
@@ -16,6 +18,8 @@ pub data Term {
   duties: Map<DutyId, Duty> = Map(),
   last_duty_id: DutyId = 0,  // An id is never used twice, so a late call can't reach another duty.
   offers: Map<DutyId, Offer> = Map(),  // By the duty that each takes, so no duty can have two.
+  adopted: Map<DutyId, Int> = Map(),  // Which adoption took in each duty's offer, from 1.
+  last_adoption: Int = 0,
 
   // These only go up, so that even a change that has been undone is noticed.
   offers_revision: Int = 0,

@@ -25,6 +25,7 @@ pub fn Term.make_offer(edit self, duty: DutyId, offer: Offer) {
 
 pub fn Term.change_offer(edit self, duty: DutyId, pledge: Pledge) {
   offer = @offer_for(duty)
+  @check_is_not_adopted(duty)
 
   // Saving the form as it was mustn't make the head look again.
   if pledge == offer.pledge { return }
@@ -34,8 +35,15 @@ pub fn Term.change_offer(edit self, duty: DutyId, pledge: Pledge) {
 }
 
 pub fn Term.remove_offer(edit self, duty: DutyId) {
+  @check_is_not_adopted(duty)
   @offers.swap_remove(duty)
   @offers_revision += 1
+}
+
+fn Term.check_is_not_adopted(self, duty: DutyId) {
+  if @adopted.has(duty) {
+    fail calls.invalid("That offer has been adopted, and colleagues may be relying on it.")
+  }
 }
 
 fn Term.check_conditions(self, duty: DutyId, pledge: Pledge) {
@@ -56,5 +64,6 @@ pub fn Term.needs(self) -> Needs {
 
 pub fn Term.status_of(self, duty: DutyId, set_aside: Rounds) -> Status {
   if not @offers.has(duty) { return :vacant }
+  if @adopted.has(duty) { return :adopted }
   if set_aside.has(duty) { :blocked } else { :standing }
 }

@@ -26,12 +26,30 @@ pub fn removes_only_own_offers(was: Term, now: Term, caller: Str) -> Bool {
 
 pub fn counts_changes_to_offers(was: Term, now: Term) -> Bool {
   now.offers_revision > was.offers_revision
-    or (now.offers_revision == was.offers_revision and now.offers == was.offers)
+    or (now.offers_revision == was.offers_revision
+      and now.offers == was.offers
+      and now.adopted == was.adopted)
 }
 
 pub fn keeps_duties_in_use(was: Term, now: Term) -> Bool {
   now.offers.all((duty, offer) => {
     now.duties.get(duty) == was.duties.get(duty)
       and offer.pledge.conditions.all(named => now.duties.get(named) == was.duties.get(named))
+  })
+}
+
+// An offer that has been adopted keeps its words for as long as it stays adopted.
+pub fn keeps_adopted_offers(was: Term, now: Term) -> Bool {
+  now.adopted.all((duty, _) => now.offers.get(duty) == was.offers.get(duty))
+}
+
+// Every adopted offer has all its conditions met by offers that were adopted with it or earlier.
+pub fn meets_every_condition(saved: Term) -> Bool {
+  saved.adopted.all((duty, number) => {
+    offer = saved.offers.get(duty) else return false
+    number <= saved.last_adoption
+      and offer.pledge.conditions.all(
+        named => saved.adopted.get(named) is some(met) and met <= number
+      )
   })
 }

@@ -1,0 +1,114 @@
+import tasks
+import server/scenarios
+import ./account { joined }
+import ./faculty { autumn, ethics, exams, logic, metaphysics, theses }
+import ./main { play }
+import ./people { invited }
+import ./terms
+
+with scenarios
+
+test "the head adopts what stands, and a later offer can rest on that" {
+  play(() => {
+    (term, ann, bo) = (autumn(), joined("ann"), joined("bo"))
+    term.offer(ann, logic, [ethics])
+    term.offer(bo, ethics, [logic])
+    term.offer(bo, exams, [logic, theses])
+    term.adopt()
+    expect term.ids_with(:adopted) == [logic, ethics] and term.ids_with(:blocked) == [exams]
+
+    term.offer(ann, theses, [ethics])
+    term.adopt()
+    expect [logic, ethics, exams, theses].map(id => term.entry(id).adopted_in else 0)
+      == [1, 1, 2, 2]
+    expect term.head.send(term.adopting()) fails e and e.message.contains("nothing to adopt")
+  })
+}
+
+test "adoption is refused after any change to an offer, even one that's been undone" {
+  play(() => {
+    (term, ann, bo) = (autumn(), joined("ann"), joined("bo"))
+    term.offer(ann, logic, [])
+    term.offer(bo, exams, [theses])
+    as_seen = term.adopting()
+    match each(0..4) {
+      0 => term.offer(bo, ethics, [metaphysics])
+      1 => bo.send(term.withdrawing(exams))
+      2 => _ = bo.send(term.changing(exams, [metaphysics]))
+      else => {
+        _ = ann.send(term.changing(logic, [exams]))
+        _ = ann.send(term.changing(logic, []))
+      }
+    }
+
+    expect term.head.send(as_seen) fails e and e.message.contains("has changed since you looked")
+    expect term.ids_with(:adopted).is_empty()
+  })
+}
+
+test "saving an offer as it was, or an offer in another term, doesn't stop an adoption" {
+  play(() => {
+    (term, ann) = (autumn(), joined("ann"))
+    term.offer(ann, logic, [ethics, exams])
+    for duty in [ethics, exams] { term.offer(ann, duty, []) }
+    as_seen = term.adopting()
+    _ = ann.send(term.changing(logic, [exams, ethics]))
+    autumn(name: "Spring").offer(ann, logic, [])
+    term.head.send(as_seen)
+  })
+}
+
+test "when an adoption races a withdrawal, just one of them happens" {
+  play(() => {
+    simulate(only: [], () => {
+      (term, ann, bo) = (autumn(), joined("ann"), joined("bo"))
+      term.offer(ann, logic, [ethics])
+      term.offer(bo, ethics, [logic])
+      (people, racing) = ([copy term.head, bo], [term.adopting(), term.withdrawing(ethics)])
+      worked = tasks.map_index(2, i => people[i].post_call(racing[i]).status() < 300)
+      expect worked[0] != worked[1]
+      expect term.ids_with(if worked[0] { :adopted } else { :blocked }).has(logic)
+      expect term.entry(ethics).status == if worked[0] { :adopted } else { :vacant }
+    })
+  })
+}
+
+test "an adoption is saved whole and once, even if the server crashes or its disk fails" {
+  play(() => {
+    (term, ann) = (autumn(), joined("ann"))
+    term.offer(ann, logic, [ethics])
+    term.offer(ann, ethics, [logic])
+    (head, call) = (term.head.with_header("idempotency-key", "adoption"), term.adopting())
+    _ = simulate(() => head.post_call(call))
+    head.send(call)
+    expect term.entry(logic).adopted_in == 1 and term.entry(ethics).adopted_in == 1
+  })
+}
+
+test "an adopted offer can't be changed, withdrawn or replaced" {
+  play(() => {
+    (term, ann) = (autumn(), joined("ann"))
+    term.offer(ann, logic, [])
+    term.adopt()
+    expect ann.send(term.changing(logic, [exams])) fails e and e.message.contains("been adopted")
+    expect ann.send(term.withdrawing(logic)) fails e and e.message.contains("been adopted")
+    expect joined("bo").send(term.offering(logic, [])) fails e and e.kind is :invalid
+  })
+}
+
+test "only the head adopts, and not in a closed term or for someone who has left" {
+  play(() => {
+    (term, (ann, ann_id)) = (autumn(), invited("ann"))
+    term.offer(ann, logic, [])
+    expect ann.send(term.adopting()) fails e and e.kind is :forbidden
+
+    term.head.send(Server.people.set_disabled(ann_id, true))
+    expect term.head.send(term.adopting()) fails e
+      and e.message.contains("ann's account is disabled")
+    term.head.send(Server.people.set_disabled(ann_id, false))
+
+    term.head.send(Server.terms.set_closed(term.id, true))
+    expect term.head.send(term.adopting()) fails e and e.message.contains("has been closed")
+    expect term.ids_with(:adopted).is_empty()
+  })
+}
