@@ -21,6 +21,16 @@ pub data Entry {
   adopted_in: Int? = none,    // The number of the adoption.
 }
 
+pub fn Entry.lecturer(self) -> Text { @offer?.lecturer else "" }
+
+// Whether this duty's offer has the other duty as a condition.
+pub fn Entry.names(self, other: DutyId) -> Bool {
+  @offer is some(offer) and offer.pledge.conditions.has(other)
+}
+
+// Whether it would be covered if the head adopted now.
+pub fn Entry.is_covered(self) -> Bool { @status is :adopted | :standing }
+
 pub data Board {
   id: Text,
   name: TermName,
@@ -31,3 +41,18 @@ pub data Board {
 }
 
 pub fn Board.find(self, id: DutyId) -> Entry? { @entries.first_where(entry => entry.id == id) }
+
+// For an id that came from this board.
+pub fn Board.entry(self, id: DutyId) -> Entry { @find(id) else panic("the board lists that duty") }
+
+pub fn Board.with_status(self, status: Status) -> List<Entry> {
+  @entries.filter(entry => entry.status == status)
+}
+
+pub fn Board.conditions_of(self, entry: Entry) -> List<Entry> {
+  @entries.filter(other => entry.names(other.id))
+}
+
+pub fn Board.unmet_conditions_of(self, entry: Entry) -> List<Entry> {
+  @conditions_of(entry).filter(named => not named.is_covered())
+}

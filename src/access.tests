@@ -32,12 +32,12 @@ test "only staff can tell what a member's email address is" with scenarios {
 
 const not_for_lecturers = """
   /_calls/* except /_calls/account/* /_calls/reset/* /_calls/session /_calls/sign_out
-  /_calls/terms/list /_calls/boards/* /_calls/offers/*
+  /_calls/terms/list /_calls/boards/* /_calls/history/* /_calls/offers/*
   """
 
 const not_for_the_office = """
   /_calls/* except /_calls/account/* /_calls/reset/* /_calls/session /_calls/sign_out
-  /_calls/terms/list /_calls/boards/* /_calls/offers/withdraw
+  /_calls/terms/list /_calls/boards/* /_calls/history/* /_calls/offers/withdraw
   /_calls/people/list /_calls/people/invite /_calls/people/withdraw /_calls/people/set_disabled
   """
 

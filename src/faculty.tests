@@ -39,10 +39,10 @@ pub fn autumn(name: Str = "Autumn") -> TestTerm {
 
 pub fn TestTerm.board(self) -> Board { @head.send(Server.boards.of_term(@id)) }
 
-pub fn TestTerm.entry(self, duty: DutyId) -> Entry { @board().find(duty) else panic("it's listed") }
+pub fn TestTerm.entry(self, duty: DutyId) -> Entry { @board().entry(duty) }
 
 pub fn TestTerm.ids_with(self, status: Status) -> List<DutyId> {
-  @board().entries.filter(entry => entry.status == status).map(entry => entry.id).sorted()
+  @board().with_status(status).map(entry => entry.id).sorted()
 }
 
 pub fn on_condition(conditions: [DutyId]) -> Pledge { Pledge { conditions: Set.of(conditions) } }

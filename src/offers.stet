@@ -1,9 +1,11 @@
 // What a lecturer does with their offers.
 import calls { Edit, Seen }
-import server/backend { User }
+import server/backend { Tx, User }
 import ../share/duty { Pledge }
 import ../share/settling { DutyId }
 import ./access
+import ./boards
+import ./history
 import ./state { State }
 import ./term { Offer }
 
@@ -12,6 +14,7 @@ import ./term { Offer }
 export mutation make(
   user: User,
   edit db: State,
+  edit tx: Tx,
   term_id: Text,
   duty_id: DutyId,
   seen: Seen<Int>,
@@ -20,12 +23,15 @@ export mutation make(
   var term = access.term_to_change(db, user, term_id, :offer)
   seen.check_unchanged(term.duties_revision, message: duties_changed)
   term.make_offer(duty_id, Offer { lecturer_id: user.id, pledge })
+  board = boards.shown(db, term_id, term)
+  history.record(edit db, edit tx, term_id, :offered(history.mention(board, duty_id)))
   db.terms.put(term_id, term)
 }
 
 export mutation change(
   user: User,
   edit db: State,
+  edit tx: Tx,
   term_id: Text,
   duty_id: DutyId,
   seen: Seen<Int>,
@@ -35,7 +41,12 @@ export mutation change(
   var term = access.term_with_own_offer(db, user, term_id, duty_id)
   seen.check_unchanged(term.duties_revision, message: duties_changed)
   pledge = wording.over(term.offer_for(duty_id).pledge)
+
+  // Saving the form as it was mustn't make the head look again.
+  if pledge == term.offer_for(duty_id).pledge { return pledge }
   term.change_offer(duty_id, pledge)
+  board = boards.shown(db, term_id, term)
+  history.record(edit db, edit tx, term_id, :changed(history.mention(board, duty_id)))
   db.terms.put(term_id, term)
   pledge
 }
@@ -43,13 +54,16 @@ export mutation change(
 export mutation withdraw(
   user: User,
   edit db: State,
+  edit tx: Tx,
   term_id: Text,
   duty_id: DutyId,
   seen: Seen<Pledge>,
 ) {
   var term = access.term_with_own_offer(db, user, term_id, duty_id)
   seen.check_unchanged(term.offer_for(duty_id).pledge)
+  board = boards.shown(db, term_id, term)
   term.remove_offer(duty_id)
+  history.record(edit db, edit tx, term_id, :withdrew(history.mention(board, duty_id)))
   db.terms.put(term_id, term)
 }
 

@@ -6,6 +6,7 @@ import ./account_mail
 import ./boards
 import ./decisions
 import ./duties
+import ./history
 import ./offers
 import ./people
 import ./reset
@@ -25,6 +26,7 @@ pub fn add(edit router: backend.Router) {
   boards.add_routes(edit router)
   decisions.add_routes(edit router)
   duties.add_routes(edit router)
+  history.add_routes(edit router)
   offers.add_routes(edit router)
   people.add_routes(edit router)
   reset.add_routes(edit router)

@@ -3,6 +3,7 @@
 import server/members
 import server/saved_state
 import server/store
+import ../share/event { Event }
 import ./roles { Role }
 import ./term { Term }
 import ./term_rules
@@ -11,11 +12,14 @@ import ./term_rules
 pub type UserName = Text
   where not it.is_blank() and it.char_count() <= 100, "Enter a name of up to 100 characters."
 
+pub data Logged { actor_id: Text, at: Moment, event: Event }
+
 // The exchange works in the open, so everyone who is signed in may see all of these rows.
 pub type State {
   // By user id. Show these to others, and not email addresses.
   pub names: store.Table<Text, UserName> = store.Table(),
-  pub terms: store.Table<Text, Term> = store.Table(),  // by id
+  pub terms: store.Table<Text, Term> = store.Table(),              // by id
+  pub history: store.Table<(Text, Text), Logged> = store.Table(),  // by term id, then in order
 }
 
 pub State is store.Tables
@@ -41,7 +45,7 @@ pub State is saved_state.Stored {
   // This runs after every change, whichever mutation, job or sign-up made it. If a rule is broken,
   // nothing is saved.
   fn rules(before: State, after: State, edit tx: saved_state.Tx) {
-    State { names, terms } = after
+    State { names, terms, history } = after
 
     only_own_name = names.all_changes(before.names, (member_id, _, _) => member_id == tx.user_id)
     tx.guard_rule(
@@ -79,6 +83,9 @@ pub State is saved_state.Stored {
 
     respects_closing = every_edit(before, after, term_rules.respects_closing)
     tx.guard_rule("a closed term doesn't change", respects_closing)
+
+    only_grows = history.all_old_rows(before.history, _ => false)
+    tx.guard_rule("the history is only added to", only_grows)
   }
 
   // This runs after every change too, and a new release tests it on all the terms that it finds.

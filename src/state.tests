@@ -24,6 +24,10 @@ fn drop_offer(edit current: Term, duty: DutyId) {
   current.offers_revision += 1
 }
 
+fn logged_for(actor_id: Str) -> Logged {
+  Logged { actor_id, at: Moment.epoch(), event: :adopted(1, [], []) }
+}
+
 // Returns the name of the rule that this edit breaks, or "" if it's allowed.
 fn broken_by(
   user_id: Str,
@@ -33,6 +37,7 @@ fn broken_by(
 ) -> Text {
   var before = State {}
   before.terms.insert("autumn", start)
+  before.history.insert(("autumn", "1"), logged_for("ann"))
   var after = copy before, tx = saved_state.fake_tx(user_id, Moment.epoch(), role.rank())
   make_edit(edit after)
   saved_state.run_rules(before, after, edit tx)
@@ -137,4 +142,13 @@ test "every adopted offer has its conditions met" {
     current.adopted.swap_remove(2)
     drop_offer(edit current, 2)
   }) == rule
+}
+
+test "the history is only added to" {
+  rule = "the history is only added to"
+  first: (Text, Text) = ("autumn", "1")
+  expect broken_by("bo", :head, current => current.history.put(("autumn", "2"), logged_for("bo")))
+    == ""
+  expect broken_by("bo", :head, current => current.history.put(first, logged_for("bo"))) == rule
+  expect broken_by("bo", :head, current => current.history.remove(first)) == rule
 }

@@ -26,9 +26,6 @@ pub fn Term.make_offer(edit self, duty: DutyId, offer: Offer) {
 pub fn Term.change_offer(edit self, duty: DutyId, pledge: Pledge) {
   offer = @offer_for(duty)
   @check_is_not_adopted(duty)
-
-  // Saving the form as it was mustn't make the head look again.
-  if pledge == offer.pledge { return }
   @check_conditions(duty, pledge)
   @offers[duty] = Offer { ..offer, pledge }
   @offers_revision += 1

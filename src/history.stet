@@ -1,0 +1,48 @@
+// Recording what happens to a term's offers, and reading it back.
+import server/backend { Tx, User }
+import ../share/board { Board, Entry, Status }
+import ../share/event { Event, Mention }
+import ../share/settling { DutyId }
+import ./access
+import ./account
+import ./state { Logged, State }
+
+pub data Line { key id: Text, actor: Text, at: Moment, event: Event }
+
+// `next` is what to pass as `before` for the following page, if there is one.
+pub data HistoryPage { lines: List<Line>, next: Text? }
+
+const page_size = 40
+
+// Gives the newest events first.
+export query of_term(user: User, db: State, term_id: Text, before: Text? = none) -> HistoryPage {
+  _ = access.term(db, user, term_id)
+  newest_first = db.history.all().under(term_id).reversed()
+  page = newest_first.page(before else "", page_size, (key, logged) => Line {
+    id: key.1,
+    actor: account.name_of(db, logged.actor_id),
+    at: logged.at,
+    event: logged.event,
+  })
+
+  HistoryPage { lines: page.items, next: page.next }
+}
+
+pub fn record(edit db: State, edit tx: Tx, term_id: Str, take event: Event) {
+  db.history.insert((term_id, tx.new_id()), Logged { actor_id: tx.user_id, at: tx.now, event })
+}
+
+pub fn mention(board: Board, duty: DutyId) -> Mention { describe(board, board.entry(duty)) }
+
+pub fn mention_all(board: Board, status: Status) -> List<Mention> {
+  board.with_status(status).map(entry => describe(board, entry))
+}
+
+fn describe(board: Board, entry: Entry) -> Mention {
+  Mention {
+    duty: entry.duty.title,
+    lecturer: entry.lecturer(),
+    conditions: board.conditions_of(entry).map(named => Text(named.duty.title)),
+    unmet: board.unmet_conditions_of(entry).map(named => Text(named.duty.title)),
+  }
+}
