@@ -18,6 +18,9 @@ pub type Title = Text
 pub type Hours = Int where 1 <= it <= 2_000, "Enter a whole number of hours, from 1 to 2,000."
 pub type Note = Text where it.char_count() <= 1_000, "Keep this to 1,000 characters."
 
+pub type Reason = Text
+  where not it.is_blank() and it.char_count() <= 500, "Give a reason, in up to 500 characters."
+
 // `hours` is for the whole term.
 pub data Duty { title: Title, kind: Kind = :course, hours: Hours, details: Note = "" }
 

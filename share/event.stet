@@ -9,3 +9,5 @@ pub type Event =
   | changed(Mention)
   | withdrew(Mention)
   | adopted(number: Int, taken: List<Mention>, blocked: List<Mention>)
+  | declined(offer: Mention, reason: Text)
+  | released(offer: Mention, reason: Text, reopened: List<Mention>)

@@ -55,6 +55,8 @@ fn set_up_users(name: Str) -> Customer {
   _ = head.send(term.changing(logic, [ethics]))
   head.send(term.withdrawing(exams))
   term.adopt()
+  head.send(term.releasing(ethics))
+  head.send(term.declining(logic))
   Customer {
     people: [head, copy lecturer, copy clerk],
     refused: [

@@ -1,6 +1,9 @@
 // What the head decides about offers.
 import calls { Seen }
 import server/backend { Tx, User }
+import ../share/board { Offer }
+import ../share/duty { Reason }
+import ../share/settling { DutyId }
 import ./access
 import ./account
 import ./boards
@@ -14,6 +17,42 @@ export mutation adopt(user: User, edit db: State, edit tx: Tx, term_id: Text, se
   for duty in term.adopt(seen.value) { check_is_here(db, tx, term.offer_for(duty).lecturer_id) }
   (taken, blocked) = (history.mention_all(board, :standing), history.mention_all(board, :blocked))
   history.record(edit db, edit tx, term_id, :adopted(term.last_adoption, taken, blocked))
+  db.terms.put(term_id, term)
+}
+
+// Frees a duty from an offer that hasn't been adopted.
+export mutation decline(
+  user: User,
+  edit db: State,
+  edit tx: Tx,
+  term_id: Text,
+  duty_id: DutyId,
+  seen: Seen<Offer>,
+  reason: Reason,
+) {
+  var term = access.term_to_change(db, user, term_id, :manage)
+  seen.check_unchanged(boards.shown_offer(db, term.offer_for(duty_id)))
+  declined = history.mention(boards.shown(db, term_id, term), duty_id)
+  term.remove_offer(duty_id)
+  history.record(edit db, edit tx, term_id, :declined(declined, reason))
+  db.terms.put(term_id, term)
+}
+
+// `seen` is the term's `offers_revision`, since what this reopens depends on the other offers.
+export mutation release(
+  user: User,
+  edit db: State,
+  edit tx: Tx,
+  term_id: Text,
+  duty_id: DutyId,
+  seen: Seen<Int>,
+  reason: Reason,
+) {
+  var term = access.term_to_change(db, user, term_id, :manage)
+  board = boards.shown(db, term_id, term)
+  reopened = term.release(duty_id, seen.value).map(duty => history.mention(board, duty))
+  released = history.mention(board, duty_id)
+  history.record(edit db, edit tx, term_id, :released(released, reason, reopened))
   db.terms.put(term_id, term)
 }
 

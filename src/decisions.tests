@@ -112,3 +112,52 @@ test "only the head adopts, and not in a closed term or for someone who has left
     expect term.ids_with(:adopted).is_empty()
   })
 }
+
+test "declining frees a duty, but only from the open offer that the head saw" {
+  play(() => {
+    (term, ann, bo) = (autumn(), joined("ann"), joined("bo"))
+    term.offer(ann, logic, [theses])
+    expect bo.send(term.declining(logic)) fails e and e.kind is :forbidden
+    as_seen = term.declining(logic)
+    _ = ann.send(term.changing(logic, []))
+    expect term.head.send(as_seen) fails e and e.code == "changed_elsewhere"
+
+    term.head.send(term.declining(logic))
+    term.offer(bo, logic, [])
+    term.adopt()
+    expect term.head.send(term.declining(logic)) fails e and e.message.contains("been adopted")
+  })
+}
+
+test "a release reopens all that relied on it, however indirectly, and nothing else" {
+  play(() => {
+    (term, ann, bo) = (autumn(), joined("ann"), joined("bo"))
+    term.offer(ann, theses, [])
+    term.offer(ann, logic, [ethics, theses])
+    term.offer(bo, ethics, [logic])
+    term.adopt()
+    term.offer(bo, exams, [ethics])
+    term.adopt()
+
+    term.head.send(term.releasing(logic))
+    expect term.ids_with(:adopted) == [theses] and term.ids_with(:blocked) == [ethics, exams]
+    term.offer(bo, logic, [])
+    term.adopt()
+    expect term.entry(exams).adopted_in == 3 and term.entry(theses).adopted_in == 1
+  })
+}
+
+test "only the head releases, only an adopted offer, and only from a screen that's up to date" {
+  play(() => {
+    (term, ann) = (autumn(), joined("ann"))
+    term.offer(ann, logic, [])
+    expect term.head.send(term.releasing(logic)) fails e
+      and e.message.contains("hasn't been adopted")
+    term.adopt()
+    expect ann.send(term.releasing(logic)) fails e and e.kind is :forbidden
+
+    as_seen = term.releasing(logic)
+    term.offer(ann, exams, [logic])
+    expect term.head.send(as_seen) fails e and e.code == "changed_elsewhere"
+  })
+}

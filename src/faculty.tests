@@ -72,6 +72,15 @@ pub fn TestTerm.adopting(self) -> ExportCall<()> {
   Server.decisions.adopt(@id, Seen.of(@board().offers_revision))
 }
 
+pub fn TestTerm.declining(self, duty: DutyId) -> ExportCall<()> {
+  offer = @entry(duty).offer else panic("it has an offer")
+  Server.decisions.decline(@id, duty, Seen.of(offer), "We need you elsewhere.")
+}
+
+pub fn TestTerm.releasing(self, duty: DutyId) -> ExportCall<()> {
+  Server.decisions.release(@id, duty, Seen.of(@board().offers_revision), "On leave.")
+}
+
 fn TestTerm.pledge_for(self, duty: DutyId) -> Pledge {
   @entry(duty).offer?.pledge else panic("it has an offer")
 }

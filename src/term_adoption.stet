@@ -1,4 +1,4 @@
-// Adopting the offers that stand.
+// Adopting the offers that stand, and releasing someone from one.
 part of term
 
 // Adopts every offer that stands, and returns their duties. `seen_revision` is the
@@ -16,6 +16,18 @@ pub fn Term.adopt(edit self, seen_revision: Int) -> List<DutyId> {
   settling.mark(edit @adopted, standing, @last_adoption)
   @offers_revision += 1
   standing
+}
+
+// Ends an adopted offer. The adopted offers that relied on it, directly or not, are open again, and
+// this returns their duties.
+pub fn Term.release(edit self, duty: DutyId, seen_revision: Int) -> List<DutyId> {
+  if seen_revision != @offers_revision { fail changed_since_looking() }
+  if not @adopted.has(duty) { fail calls.invalid("That offer hasn't been adopted.") }
+  @adopted.swap_remove(duty)
+  @remove_offer(duty)
+  unsupported = settling.settle(@needs().filter((taken, _) => @adopted.has(taken)))
+  @adopted.retain((taken, _) => not unsupported.has(taken))
+  unsupported.keys()
 }
 
 // The duties whose offers survive, and haven't been adopted yet.
