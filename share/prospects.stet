@@ -1,0 +1,83 @@
+// What would happen if an offer were made, changed or withdrawn. The page works this out as a
+// person chooses, with the same `settle` that the server adopts by.
+import ./board { Board, Entry }
+import ./settling
+import ./settling { DutyId, Needs }
+
+// How an offer would fare, and what it would do to the others.
+pub data Forecast {
+  missing: List<Entry>,  // It stands if this is empty.
+  gained: List<Entry>,
+  lost: List<Entry>,
+}
+
+pub fn if_offered(board: Board, duty: DutyId, conditions: [DutyId]) -> Forecast {
+  var needs = needs_of(board)
+  needs[duty] = conditions
+  set_aside = settling.settle(needs)
+  others = board.entries.filter(entry => entry.id != duty and entry.offer is not none)
+  Forecast {
+    missing: vacancies_behind(board, needs, duty),
+    gained: others.filter(entry => not entry.is_covered() and not set_aside.has(entry.id)),
+    lost: others.filter(entry => entry.is_covered() and set_aside.has(entry.id)),
+  }
+}
+
+// The offers that stand or are adopted now, and wouldn't without this duty's.
+pub fn relying_on(board: Board, duty: DutyId) -> List<Entry> {
+  var needs = needs_of(board)
+  needs.swap_remove(duty)
+  set_aside = settling.settle(needs)
+  board.entries.filter(entry => entry.is_covered() and set_aside.has(entry.id))
+}
+
+// The duties that all need an offer before this one's can stand, however far down the chain.
+pub fn missing_for(board: Board, duty: DutyId) -> List<Entry> {
+  vacancies_behind(board, needs_of(board), duty)
+}
+
+// A duty with no offer. It holds up `waiting` offers, and is all that `unblocks` of them lack.
+pub data Opening { entry: Entry, waiting: Int, unblocks: Int }
+
+// The duties where an offer would help, with the most helpful first.
+pub fn openings(board: Board) -> List<Opening> {
+  needs = needs_of(board)
+  gaps =
+    board.with_status(:blocked).map(entry => reach(needs, entry.id).filter(id => not needs.has(id)))
+  var found = board.with_status(:vacant).map(entry => Opening {
+    entry,
+    waiting: gaps.count(missing => missing.has(entry.id)),
+    unblocks: gaps.count(missing => missing.has(entry.id) and missing.size == 1),
+  })
+
+  found.retain(opening => opening.waiting > 0)
+  found.sort_by(opening => (-opening.unblocks, -opening.waiting))
+  found
+}
+
+pub fn needs_of(board: Board) -> Needs {
+  var needs = Needs()
+  for entry in board.entries {
+    if entry.offer is some(offer) { needs[entry.id] = offer.pledge.conditions.keys() }
+  }
+
+  needs
+}
+
+fn vacancies_behind(board: Board, needs: Needs, duty: DutyId) -> List<Entry> {
+  reached = reach(needs, duty)
+  board.entries.filter(entry => reached.has(entry.id) and not needs.has(entry.id))
+}
+
+// The duties that this one's conditions lead to. It's among them only if it's in a circle.
+pub fn reach(needs: Needs, start: DutyId) -> Set<DutyId> {
+  var reached = Set<DutyId>(), pending: List<DutyId> = [start]
+  while pending.pop() is some(duty) {
+    conditions = needs.get(duty) else continue
+    for named in conditions {
+      if reached.add(named) { pending.push(named) }
+    }
+  }
+
+  reached
+}

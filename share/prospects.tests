@@ -1,0 +1,33 @@
+import ./board { SomeDuty, any_board, board_with, ids }
+
+test "a forecast sees that an offer would close a circle, or leave it short" {
+  board = board_with([(0, [1]), (1, [2]), (3, [2, 7])])
+  closing = if_offered(board, 2, [0])
+  expect closing.missing.is_empty() and ids(closing.gained) == [0, 1]
+  short = if_offered(board, 2, [3])
+  expect ids(short.missing) == [7] and short.gained.is_empty()
+}
+
+test "a new condition, or a withdrawal, takes down what rests on the offer" {
+  board = board_with([(0, [1]), (1, [2]), (2, []), (3, []), (4, [2, 7])])
+  expect ids(if_offered(board, 2, [6]).lost) == [0, 1]
+  expect ids(relying_on(board, 2)) == [0, 1] and relying_on(board, 0).is_empty()
+}
+
+test "openings are ranked by what one offer would unblock" {
+  board = board_with([(0, [5, 6]), (1, [0]), (2, [5, 6]), (3, [7]), (4, [3, 6])])
+  expect openings(board).map(found => (found.entry.id, found.waiting, found.unblocks))
+    == [(7, 2, 1), (6, 4, 0), (5, 3, 0)]
+}
+
+// Following chains and setting offers aside are separate code, so each checks the other.
+test "the chains agree with the rounds" (offers: Map<SomeDuty, List<SomeDuty>>) {
+  board = any_board(offers)
+  for entry in board.entries {
+    expect missing_for(board, entry.id).is_empty() == (entry.status != :blocked)
+  }
+
+  for opening in openings(board) {
+    expect if_offered(board, opening.entry.id, []).gained.size == opening.unblocks
+  }
+}
