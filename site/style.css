@@ -22,6 +22,27 @@
 .back { display: inline-flex; align-items: center; gap: 0.4rem; text-decoration: none }
 .as-typed { max-width: 44rem; white-space: pre-line; overflow-wrap: anywhere }
 
+.tight { --gap: 0.4rem }
+.loose { --gap: 2rem }
+
+.with-aside { display: grid; gap: 2rem; align-items: start }
+.with-aside > * { min-width: 0 }
+.with-aside h2 { margin-block-end: 0.5rem }
+@media (min-width: 60rem) { .with-aside { grid-template-columns: 1fr 21rem } }
+
+/* A status sets --tone, and whatever is `toned` takes its colors from that. */
+.is-adopted { --tone: light-dark(#33467f, #a9b9f0) }
+.is-standing { --tone: light-dark(#17693f, #7ed6a3) }
+.is-blocked { --tone: light-dark(#94500a, #f2b868) }
+.is-vacant { --tone: light-dark(#67615a, #b3aca3) }
+.toned { color: var(--tone); background: color-mix(in oklab, var(--tone) 11%, var(--card)) }
+.badge.toned { flex: none; border-color: transparent }
+
+.note { padding: 0.7rem 0.9rem; border-radius: var(--radius) }
+.note a { color: inherit; text-decoration: underline }
+.pledge { font: italic 1.4rem/1.35 var(--font-heading); overflow-wrap: anywhere }
+.option { display: flex; flex: 1; justify-content: space-between; align-items: center; gap: 1rem }
+
 .sign-in { width: 100%; max-width: 24rem; margin-inline: auto }
 .signed-out { visibility: hidden }
 .sign-in-again { width: 26rem; border: 0; background: none; box-shadow: none }

@@ -1,8 +1,8 @@
 // The board and the duty screen, through the page.
-import test_tabs { BrowserTab, css }
+import test_tabs { BrowserTab, css, role, wait }
 import server/scenarios
 import ./account { joined }
-import ./faculty { autumn, logic }
+import ./faculty { autumn, ethics, exams, logic, metaphysics, theses }
 import ./main { play }
 
 with scenarios, test_tabs
@@ -62,5 +62,78 @@ test "a lecturer isn't offered the head's buttons" {
     expect tab.is_visible("Course · 10 hours") and not tab.is_visible("Edit duty")
     tab.visit("/terms/{term.id}/duties/99")
     expect tab.is_visible("That duty has been removed.")
+  })
+}
+
+fn name_condition(tab: BrowserTab, title: Str) {
+  tab.type("Only if these duties are covered", title)
+  tab.click(css("[role=option]"))
+}
+
+test "a lecturer sees what their offer would do, makes it, changes it and withdraws it" {
+  play(() => {
+    term = autumn()
+    term.offer(joined("bo"), ethics, [logic])
+    tab = joined("ann").open_tab("/terms/{term.id}/duties/{logic}")
+    expect tab.texts(css("#dependents li")) == ["Ethics bo, if Logic is covered Blocked"]
+    name_condition(tab, "eth")
+    name_condition(tab, "thes")
+    expect tab.is_visible("I'll take Logic, if Ethics and Theses are covered.")
+    expect tab.texts(css(".note"))
+      == ["This offer would be blocked until someone offers to take Theses."]
+    tab.type("A note for colleagues", "Mornings, please.")
+    tab.click("Make this offer")
+    expect tab.has_text(css(".note"), "Set aside in round 1.")
+      and tab.is_visible("Mornings, please.")
+    expect tab.texts(css("#conditions-named .badge")) == ["Blocked", "No offer"]
+
+    tab.click("Change offer")
+    tab.click(css(".chip:nth-child(2) .chip-remove"))
+    expect tab.texts(css(".note")) == ["This offer would stand. It would unblock Ethics."]
+    tab.click("Save")
+    expect term.ids_with(:standing) == [logic, ethics] and tab.is_visible("This offer stands.")
+
+    tab.click("Withdraw offer")
+    expect tab.is_visible("That would block Ethics.")
+    tab.click("Withdraw")
+    expect tab.is_visible("Make this offer") and term.entry(logic).status is :vacant
+  })
+}
+
+test "a blocked offer names the duties at the far end of its chain" {
+  play(() => {
+    (term, ann) = (autumn(), joined("ann"))
+    term.offer(ann, logic, [ethics, metaphysics])
+    term.offer(ann, ethics, [exams, theses])
+    term.offer(ann, metaphysics, [])
+    tab = joined("bo").open_tab("/terms/{term.id}/duties/{logic}")
+    expect tab.texts(css(".note strong")) == ["Set aside in round 2."]
+    expect tab.texts(css(".note a")) == ["Exams", "Theses"]
+    expect not tab.is_visible(each("Change offer", "Withdraw offer", "Make this offer"))
+  })
+}
+
+test "of two lecturers who both see a duty as free, the second is told" {
+  play(() => {
+    (term, ann) = (autumn(), joined("ann"))
+    tab = joined("bo").open_tab("/terms/{term.id}/duties/{logic}")
+    tab.set_network(:late_request(2s))
+    tab.click("Make this offer")
+    term.offer(ann, logic, [])
+    wait(10s)
+    expect tab.is_visible("Someone has just made an offer for this duty.")
+    expect tab.texts(css("article .row strong")) == ["ann"]
+  })
+}
+
+test "an offer is made once, whatever the network does" {
+  play(() => {
+    term = autumn()
+    tab = joined("ann").open_tab("/terms/{term.id}/duties/{logic}")
+    tab.set_network(each(:lost_request(1), :lost_reply(1), :repeat(5s)))
+    tab.click("Make this offer")
+    wait(45s)
+    expect term.board().offers_revision == 1 and tab.is_visible("This offer stands.")
+    expect not tab.has_text(css("body"), "Someone has just")
   })
 }

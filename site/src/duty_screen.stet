@@ -1,16 +1,20 @@
-// One duty.
+// One duty: its offer or a form to make one, what that depends on, and what depends on it.
 import calls
 import icons { Icon }
 import router
 import widgets/dialog
 import ../../share/board { Board, Entry }
 import ../../share/settling { DutyId }
+import ../../share/wording
 import ../../src/account
 import ../../src/account { Me }
 import ../../src/boards
 import ../../src/duties
 import ./duty_forms { EditDutyDialog }
 import ./layout { Shell }
+import ./offer_card { OfferCard }
+import ./offer_forms { NewOfferForm }
+import ./parts { DutyItem, StatusBadge }
 
 view DutyScreen(term_id: Text, duty_id: DutyId) at "/terms/{term_id}/duties/{duty_id}" in Shell {
   live me = await Server.account.me()
@@ -26,16 +30,63 @@ view DutyScreen(term_id: Text, duty_id: DutyId) at "/terms/{term_id}/duties/{dut
 
 view DutyPage(board: Board, entry: Entry, me: Me) {
   live duty = entry.duty
+  live conditions = board.conditions_of(entry)
+  live dependents = board.entries.filter(other => other.names(entry.id))
+  live is_in_use = entry.offer is not none or not @dependents.is_empty()
 
   <title>{@duty.title}</title>
   <header>
     <hgroup>
       <h1>{@duty.title}</h1>
-      <p>"{@duty.kind.label} · {@duty.hours.with_noun("hour", "hours")}"</p>
+      <p class="row">
+        <StatusBadge status={entry.status}/>
+        <span>"{@duty.kind.label} · {wording.hours(@duty.hours)}"</span>
+      </p>
     </hgroup>
-    if me.may.has(:manage) and not board.is_closed { <DutyButtons board={board} entry={entry}/> }
+    if me.may.has(:manage) and not board.is_closed and not @is_in_use {
+      <DutyButtons board={board} entry={entry}/>
+    }
   </header>
   if not @duty.details.is_blank() { <p class="as-typed">{@duty.details}</p> }
+  <div class="with-aside">
+    if entry.offer is some(offer) {
+      <OfferCard board={board} entry={entry} offer={offer} me={me}/>
+    } else if me.may.has(:offer) and not board.is_closed {
+      <NewOfferForm board={board} entry={entry}/>
+    } else {
+      <p class="empty">"Nobody has offered to take this duty."</p>
+    }
+    <aside class="stack loose">
+      if not @conditions.is_empty() {
+        <section id="conditions-named">
+          <h2>"Its conditions"</h2>
+          <RelatedDuties board={board} entries={@conditions}/>
+        </section>
+      }
+      <section id="dependents">
+        <h2>"Offers that name it"</h2>
+        if @dependents.is_empty() {
+          <p class="muted">"No offer has this duty as a condition."</p>
+        } else {
+          <RelatedDuties board={board} entries={@dependents}/>
+        }
+      </section>
+    </aside>
+  </div>
+}
+
+view RelatedDuties(board: Board, entries: [Entry]) {
+  <ul class="list">
+    for entry in entries {
+      <DutyItem board={board} entry={entry}>
+        if entry.offer is some(offer) {
+          "{offer.lecturer}, {wording.proviso_of(board, entry)}"
+        } else {
+          {wording.hours(entry.duty.hours)}
+        }
+      </DutyItem>
+    }
+  </ul>
 }
 
 view DutyButtons(board: Board, entry: Entry) {

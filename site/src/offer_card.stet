@@ -1,0 +1,83 @@
+// A duty's offer, how it's faring, and what the viewer may do about it.
+import avatar { Avatar }
+import calls
+import widgets/dialog
+import ../../share/board { Board, Entry, Offer }
+import ../../share/prospects
+import ../../share/wording
+import ../../src/account { Me }
+import ../../src/offers
+import ./offer_forms { ChangeOfferForm }
+import ./parts { DutyLinks }
+
+pub view OfferCard(board: Board, entry: Entry, offer: Offer, me: Me) {
+  live is_mine = offer.lecturer_id == me.id
+  live is_open = entry.status != :adopted and not board.is_closed
+  var is_changing = false
+
+  if @is_changing and @is_mine and @is_open {
+    <ChangeOfferForm
+      board={board}
+      entry={entry}
+      pledge={offer.pledge}
+      on.close={@is_changing = false}
+    />
+  } else {
+    <article class="card stack">
+      <div class="row">
+        <Avatar name={offer.lecturer}/>
+        <strong>{offer.lecturer}</strong>
+        if @is_mine { <span class="badge">"You"</span> }
+      </div>
+      <p class="pledge">"I'll take {entry.duty.title}, {wording.proviso_of(board, entry)}."</p>
+      if not offer.pledge.note.is_blank() { <p class="as-typed muted">{offer.pledge.note}</p> }
+      <Outlook board={board} entry={entry}/>
+      if @is_mine and @is_open {
+        <div class="row">
+          if me.may.has(:offer) {
+            <button on.click={@is_changing = true}>"Change offer"</button>
+          }
+          <WithdrawButton board={board} entry={entry} offer={offer}/>
+        </div>
+      }
+    </article>
+  }
+}
+
+view Outlook(board: Board, entry: Entry) {
+  <p class="note toned is-{entry.status.name}">
+    if entry.adopted_in is some(number) {
+      <strong>"Agreed in adoption {number}."</strong>
+      " Only the head can release anyone from it."
+    } else if entry.set_aside_in is some(round) {
+      <strong>"Set aside in round {round}."</strong>
+      " It will stand once there are offers that stand for "
+      <DutyLinks board={board} entries={prospects.missing_for(board, entry.id)}/>
+      "."
+    } else {
+      <strong>"This offer stands."</strong>
+      " It becomes binding when the head adopts it."
+    }
+  </p>
+}
+
+view WithdrawButton(board: Board, entry: Entry, offer: Offer) {
+  live decision = calls.deciding_on(offer.pledge)
+
+  action withdraw() {
+    skip if running
+
+    lost = prospects.relying_on(board, entry.id)
+    detail: Text = if lost.is_empty() { "" } else { "That would block {wording.titles(lost)}." }
+    if await dialog.confirm(
+      "Withdraw your offer?",
+      detail: detail,
+      accept: "Withdraw",
+      is_destructive: true,
+    ) {
+      await Server.offers.withdraw(board.id, entry.id, @decision.seen)
+    }
+  }
+
+  <button class="ghost" on.click={withdraw()}>"Withdraw offer"</button>
+}

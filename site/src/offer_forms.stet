@@ -1,0 +1,110 @@
+// Making an offer and changing one, with a forecast that follows what's chosen.
+import calls
+import editing { Draft }
+import text_search
+import widgets/combobox
+import ../../share/board { Board, Entry }
+import ../../share/duty { Pledge }
+import ../../share/prospects
+import ../../share/settling { DutyId }
+import ../../share/wording
+import ../../src/offers
+import ./parts { StatusBadge }
+
+pub view NewOfferForm(board: Board, entry: Entry) {
+  live decision = calls.deciding_on(board.duties_revision)
+  var draft = Draft.of(Pledge {})
+
+  <form
+    class="card"
+    edits={edit @draft}
+    key={entry.id}
+    on.submit={await Server.offers.make(board.id, entry.id, @decision.seen, form)}
+  >
+    <PledgeFields board={board} entry={entry} draft={edit @draft}/>
+    <footer>
+      <small class="muted">"You can change or withdraw it until the head adopts it."</small>
+      <button class="primary">"Make this offer"</button>
+    </footer>
+  </form>
+}
+
+pub view ChangeOfferForm(board: Board, entry: Entry, pledge: Pledge, on.close) {
+  live decision = calls.deciding_on(board.duties_revision)
+  var draft = Draft.of(pledge)
+
+  <form
+    class="card"
+    edits={edit @draft}
+    key={entry.id}
+    on.submit={
+      await Server.offers.change(board.id, entry.id, @decision.seen, form)
+      on.close()
+    }
+  >
+    <PledgeFields board={board} entry={entry} draft={edit @draft}/>
+    <footer>
+      <button type="button" on.click={on.close()}>"Cancel"</button>
+      <button class="primary">"Save"</button>
+    </footer>
+  </form>
+}
+
+view PledgeFields(board: Board, entry: Entry, edit draft: Draft<Pledge>) {
+  var search = ""
+  live named = (@draft.conditions.value() else Set()).keys()
+  live matches = board.entries.filter(other => {
+    other.id != entry.id and text_search.contains(other.duty.title, @search)
+  })
+
+  <p class="pledge">
+    "I'll take {entry.duty.title}, {wording.proviso(@named.map(id => title_of(board, id)))}."
+  </p>
+  <div class="stack tight">
+    <label for="conditions">"Only if these duties are covered"</label>
+    <combobox.MultiSelect
+      id="conditions"
+      placeholder="Search the duties"
+      chosen={@named.map(id => option_for(board, id))}
+      options={@matches.map(other => option_for(board, other.id))}
+      on.search={@search = value}
+      on.change={@draft.conditions.set(Set.of(value.map(option => id_of(option))))}
+    >
+      view row(option) {
+        <span class="option">
+          {option.label}
+          if board.find(id_of(option)) is some(other) { <StatusBadge status={other.status}/> }
+        </span>
+      }
+    </combobox.MultiSelect>
+  </div>
+  <ForecastNote forecast={prospects.if_offered(board, entry.id, @named)}/>
+  <label>"A note for colleagues" <textarea value={edit @draft.note}></textarea></label>
+}
+
+// A duty may be removed while it's chosen. It stays in sight, and the server refuses the offer.
+fn title_of(board: Board, id: DutyId) -> Text { board.find(id)?.duty.title else "a removed duty" }
+
+fn option_for(board: Board, id: DutyId) -> combobox.Option {
+  combobox.Option { value: "{id}", label: title_of(board, id) }
+}
+
+fn id_of(option: combobox.Option) -> DutyId {
+  option.value.to_int() else panic("option_for made it from a number")
+}
+
+view ForecastNote(forecast: prospects.Forecast) {
+  <p
+    role="status"
+    class="note toned is-{if forecast.missing.is_empty() { "standing" } else { "blocked" }}"
+  >
+    if forecast.missing.is_empty() {
+      <strong>"This offer would stand."</strong>
+    } else {
+      <strong>"This offer would be blocked"</strong>
+      " until someone offers to take {wording.titles(forecast.missing)}."
+    }
+    if not forecast.gained.is_empty() { " It would unblock {wording.titles(forecast.gained)}." }
+    if not forecast.lost.is_empty() { " It would block {wording.titles(forecast.lost)} too." }
+  </p>
+}

@@ -1,0 +1,39 @@
+// Small pieces that several of a term's screens draw.
+import icons { Icon }
+import ../../share/board { Board, Entry, Status }
+
+pub fn duty_link(board: Board, entry: Entry) -> Href { "/terms/{board.id}/duties/{entry.id}" }
+
+// Each status has a shape as well as a color.
+pub view StatusBadge(status: Status) {
+  <span class="badge toned is-{status.name}">
+    match status {
+      :adopted => <Icon name={icons.stamp}/>
+      :standing => <Icon name={icons.check}/>
+      :blocked => <Icon name={icons.hourglass}/>
+      :vacant => <Icon name={icons.circle_dashed}/>
+    }
+    {status.label}
+  </span>
+}
+
+// A row of a list, with a link to the duty, a line about it, and its status.
+pub view DutyItem(board: Board, entry: Entry, children: view()) {
+  <li>
+    <div>
+      <a href={duty_link(board, entry)}>{entry.duty.title}</a>
+      <small>children()</small>
+    </div>
+    <StatusBadge status={entry.status}/>
+  </li>
+}
+
+// Links to duties, as "A, B and C".
+pub view DutyLinks(board: Board, entries: [Entry]) {
+  for i, entry in entries key entry.id {
+    if i > 0 {
+      {if i == entries.size - 1 { " and " } else { ", " }}
+    }
+    <a href={duty_link(board, entry)}>{entry.duty.title}</a>
+  }
+}
