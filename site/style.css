@@ -8,6 +8,7 @@
 .cards {
   display: grid;
   grid-template-columns: repeat(auto-fill, minmax(min(100%, 20rem), 1fr));
+  align-items: start;
   gap: 1rem;
   padding: 0;
   list-style: none;

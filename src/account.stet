@@ -1,11 +1,10 @@
 // Joining, signing in, and a user's own account.
+import calls { Edit }
 import calls
 import server/backend { Password, Session, User }
 import ../share/joining { anyone_may_join }
 import ./access { Action }
 import ./account_mail
-import ./roles
-import ./roles { Role }
 import ./state { database, State }
 
 pub type UserName = state.UserName
@@ -13,15 +12,20 @@ pub type UserName = state.UserName
 pub fn name_of(db: State, user_id: Str) -> Text { db.names.get(user_id) else "" }
 
 // Who is signed in, and what the page should offer them.
-pub data Me { id: Text, name: Text, role: Role, may: List<Action> }
+pub data Me { id: Text, name: UserName, may: List<Action> }
 
 export query me(user: User, db: State) -> Me {
-  Me {
-    id: user.id,
-    name: name_of(db, user.id),
-    role: roles.with_rank(user.role),
-    may: access.allowed(user),
-  }
+  Me { id: user.id, name: own_name(db, user), may: access.allowed(user) }
+}
+
+export mutation rename(user: User, edit db: State, name: Edit<UserName>) -> UserName {
+  new_name = name.over(own_name(db, user))
+  db.names.put(user.id, new_name)
+  new_name
+}
+
+fn own_name(db: State, user: User) -> UserName {
+  db.names.get(user.id) else panic("every account is given a name")
 }
 
 // The page calls this twice: the first call mails a code, and the second brings it. Without that, a
