@@ -56,3 +56,10 @@ pub fn Board.conditions_of(self, entry: Entry) -> List<Entry> {
 pub fn Board.unmet_conditions_of(self, entry: Entry) -> List<Entry> {
   @conditions_of(entry).filter(named => not named.is_covered())
 }
+
+// How many duties have each status, in the order of `Status.all`.
+pub type Tally = List<(Status, Int)>
+
+pub fn Board.tally(self) -> Tally {
+  Status.all.map(status => (status, @entries.count(entry => entry.status == status)))
+}

@@ -30,6 +30,7 @@
 .with-aside > * { min-width: 0 }
 .with-aside h2 { margin-block-end: 0.5rem }
 @media (min-width: 60rem) { .with-aside { grid-template-columns: 1fr 21rem } }
+@media (width < 60rem) { .aside-first > aside { order: -1 } }
 
 /* A status sets --tone, and whatever is `toned` takes its colors from that. */
 .is-adopted { --tone: light-dark(#33467f, #a9b9f0) }
@@ -38,6 +39,17 @@
 .is-vacant { --tone: light-dark(#67615a, #b3aca3) }
 .toned { color: var(--tone); background: color-mix(in oklab, var(--tone) 11%, var(--card)) }
 .badge.toned { flex: none; border-color: transparent }
+
+.key::before { content: ""; display: inline-block; width: 0.6em; height: 0.6em; margin-inline-end: 0.45em; border-radius: 50%; background: var(--tone) }
+.key.is-vacant::before { background: none; box-shadow: inset 0 0 0 1.5px var(--tone) }
+.legend { display: flex; flex-wrap: wrap; gap: 0.2rem 1rem; padding: 0; list-style: none; font-size: 0.85rem; color: var(--muted-foreground) }
+
+.tally { display: flex; gap: 2px; height: 0.5rem; overflow: hidden; border-radius: 1rem }
+.tally > span { flex: 1; background: var(--tone) }
+.tally > .is-vacant, .tally:empty { background: var(--border) }
+
+.two-lines { display: grid; padding-block: 0.2rem }
+.two-lines small { color: var(--muted-foreground) }
 
 .note { padding: 0.7rem 0.9rem; border-radius: var(--radius) }
 .note a { color: inherit; text-decoration: underline }

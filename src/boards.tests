@@ -1,11 +1,13 @@
 // The board and the duty screen, through the page.
-import test_tabs { BrowserTab, css, role, wait }
+import test_tabs { BrowserTab, becomes_true, css, wait }
 import server/scenarios
 import ./account { joined }
-import ./faculty { autumn, ethics, exams, logic, metaphysics, theses }
+import ./faculty { autumn, ethics, exams, logic, metaphysics, midterm, theses }
 import ./main { play }
 
 with scenarios, test_tabs
+
+fn titles(tab: BrowserTab) -> List<Text> { tab.texts(css("tbody .row-link")) }
 
 pub fn column(tab: BrowserTab, number: Int) -> List<Text> {
   tab.texts(css("tbody tr > :nth-child({number})"))
@@ -25,7 +27,7 @@ test "the head adds a duty, edits it and removes it" {
     tab.click("Add")
     expect tab.is_visible("Admissions has been added.") and tab.value("Title") == ""
     tab.click("Done")
-    expect column(tab, 1) == ["Admissions", "Ethics", "Exams", "Logic", "Metaphysics", "Theses"]
+    expect titles(tab) == ["Admissions", "Ethics", "Exams", "Logic", "Metaphysics", "Theses"]
 
     tab.click("Admissions")
     tab.click("Edit duty")
@@ -34,7 +36,7 @@ test "the head adds a duty, edits it and removes it" {
     expect tab.is_visible("Committee · 15 hours")
     tab.click("Remove duty")
     tab.click("Remove")
-    expect column(tab, 1) == ["Ethics", "Exams", "Logic", "Metaphysics", "Theses"]
+    expect titles(tab) == ["Ethics", "Exams", "Logic", "Metaphysics", "Theses"]
   })
 }
 
@@ -135,5 +137,33 @@ test "an offer is made once, whatever the network does" {
     wait(45s)
     expect term.board().offers_revision == 1 and tab.is_visible("This offer stands.")
     expect not tab.has_text(css("body"), "Someone has just")
+  })
+}
+
+test "the board shows each figure and offer, and follows a colleague's change" {
+  play(() => {
+    (term, ann, bo) = midterm()
+    tab = ann.open_tab("/")
+    expect tab.texts(css(".legend li"))
+      == ["Adopted: 1", "Can stand: 1", "Blocked: 2", "No offer: 1"]
+    tab.click("Autumn")
+    expect tab.texts(css(".stats dd"))
+      == ["1", "10 hours", "1", "20 hours", "2", "120 hours", "1", "160 hours"]
+    expect tab.count(css(".tally span")) == 5 and tab.count(css(".tally .is-blocked")) == 2
+    expect column(tab, 3) == [
+      "bo if Logic is covered",
+      "ann if Logic and Metaphysics are covered",
+      "ann with no conditions",
+      "bo if Theses is covered",
+      "",
+    ]
+    expect column(tab, 4) == ["Can stand", "Blocked", "Adopted", "Blocked", "No offer"]
+    expect tab.texts(css("#own-offers li"))
+      == ["Exams Waiting for Theses Blocked", "Logic 10 hours Adopted"]
+    expect tab.texts(css("#openings li")) == ["Theses Holds up 2 offers Unblocks 2"]
+
+    term.offer(bo, theses, [exams])
+    expect becomes_true(2s, () => tab.count(css("#openings")) == 0)
+    expect column(tab, 4) == ["Can stand", "Can stand", "Adopted", "Can stand", "Can stand"]
   })
 }

@@ -4,7 +4,7 @@ import server/scenarios { TestClient }
 import ../share/board { Board, Entry, Status }
 import ../share/duty { Duty, Pledge }
 import ../share/settling { DutyId }
-import ./account { signed_in }
+import ./account { joined, signed_in }
 import ./terms
 import ./duties
 import ./boards
@@ -83,4 +83,16 @@ pub fn TestTerm.releasing(self, duty: DutyId) -> ExportCall<()> {
 
 fn TestTerm.pledge_for(self, duty: DutyId) -> Pledge {
   @entry(duty).offer?.pledge else panic("it has an offer")
+}
+
+// Logic is adopted and Ethics stands. Exams waits for Metaphysics, which waits for Theses. This
+// returns the term with Ann, who has Logic and Exams, and Bo, who has the others.
+pub fn midterm() -> (TestTerm, TestClient, TestClient) {
+  (term, ann, bo) = (autumn(), joined("ann"), joined("bo"))
+  term.offer(ann, logic, [])
+  term.adopt()
+  term.offer(bo, ethics, [logic])
+  term.offer(ann, exams, [logic, metaphysics])
+  term.offer(bo, metaphysics, [theses])
+  (term, ann, bo)
 }

@@ -2,16 +2,22 @@
 import calls { Edit }
 import unicode
 import server/backend { Tx, User }
+import ../share/board { Tally }
 import ../share/duty { TermName }
 import ./access
+import ./boards
 import ./state { State }
 import ./term { Term }
 
-pub data TermSummary { key id: Text, name: Text, is_closed: Bool }
+pub data TermSummary { key id: Text, name: Text, is_closed: Bool, tally: Tally }
 
 export query list(user: User, db: State) -> List<TermSummary> {
-  access.all_terms(db, user)
-    .map(((id, saved)) => TermSummary { id, name: saved.name, is_closed: saved.is_closed })
+  access.all_terms(db, user).map(((id, saved)) => TermSummary {
+    id,
+    name: saved.name,
+    is_closed: saved.is_closed,
+    tally: boards.shown(db, id, saved).tally(),
+  })
 }
 
 // Returns the new term's id. `copy_from` is a term whose duties it starts with.

@@ -1,45 +1,108 @@
-// A term's duties.
-import fields
-import extra/data_table { DataTable }
-import ../../share/board { Board, Entry }
-import ../../share/settling { DutyId }
+// A term at a glance: how much is covered, the viewer's own offers, where another would help, and
+// every duty.
+import ../../share/board { Board, Status }
+import ../../share/prospects
+import ../../share/wording
+import ../../src/account
+import ../../src/account { Me }
 import ../../src/boards
+import ./duty_table { DutyTable }
+import ./parts { DutyItem, TallyBar, duty_link }
 import ./term_layout { TermLayout }
 
 view BoardScreen(term_id: Text) at "/terms/{term_id}" in TermLayout {
+  live me = await Server.account.me()
   live board = await Server.boards.of_term(term_id)
 
-  <DutyTable board={@board}/>
-}
-
-data DutyRow { id: DutyId, title: Text, kind: Text, hours: Int }
-
-DutyRow is fields.Fields
-
-fn DutyRow.new(entry: Entry) -> DutyRow {
-  DutyRow {
-    id: entry.id,
-    title: entry.duty.title,
-    kind: entry.duty.kind.label,
-    hours: entry.duty.hours,
+  if @board.entries.is_empty() {
+    <div class="empty">
+      <h2>"No duties yet"</h2>
+      <p>
+        if @me.may.has(:manage) {
+          "Add the courses and committees that still need someone."
+        } else {
+          "The head of department hasn't listed any for this term."
+        }
+      </p>
+    </div>
+  } else {
+    <Totals board={@board}/>
+    <div class="with-aside aside-first">
+      <div><DutyTable board={@board}/></div>
+      <aside class="stack loose">
+        <OwnOffers board={@board} me={@me}/>
+        if not @board.is_closed { <Openings board={@board}/> }
+      </aside>
+    </div>
   }
 }
 
-view DutyTable(board: Board) {
-  live rows = board.entries.map(entry => DutyRow(entry))
-  live columns = [
-    data_table.column("title", "Duty", cell_class: "wrap"),
-    data_table.column("kind", "Kind", filter: true),
-    data_table.column("hours", "Hours"),
-  ]
-  live table = data_table.table(@rows, row => "{row.id}", @columns)
-
-  <DataTable table={@table} label="Duties" empty="No duties have been listed yet.">
-    view cell(row, field) {
-      match field {
-        "title" => <a class="row-link" href="/terms/{board.id}/duties/{row.id}">{row.title}</a>
-        else => "{@table.cell_text(row, field)}"
+view Totals(board: Board) {
+  <div class="stack">
+    <dl class="stats">
+      for status in Status.all {
+        entries = board.with_status(status)
+        <div>
+          <dt class="key is-{status.name}">{status.label}</dt>
+          <dd>"{entries.size}"</dd>
+          <dd>{wording.hours(entries.sum(entry => entry.duty.hours))}</dd>
+        </div>
       }
-    }
-  </DataTable>
+    </dl>
+    <TallyBar tally={board.tally()}/>
+  </div>
+}
+
+view OwnOffers(board: Board, me: Me) {
+  live own = board.entries.filter(entry => entry.offer?.lecturer_id == me.id)
+
+  if me.may.has(:offer) or not @own.is_empty() {
+    <section id="own-offers">
+      <h2>"Your offers"</h2>
+      if @own.is_empty() {
+        <p class="muted">
+          if board.is_closed {
+            "You made none."
+          } else {
+            "None yet. Pick a duty that has no offer."
+          }
+        </p>
+      } else {
+        <ul class="list">
+          for entry in @own {
+            <DutyItem board={board} entry={entry}>
+              if entry.status is :blocked {
+                "Waiting for {wording.titles(prospects.missing_for(board, entry.id))}"
+              } else {
+                {wording.hours(entry.duty.hours)}
+              }
+            </DutyItem>
+          }
+        </ul>
+      }
+    </section>
+  }
+}
+
+view Openings(board: Board) {
+  live openings = prospects.openings(board)
+
+  if not @openings.is_empty() {
+    <section id="openings">
+      <h2>"Where an offer would help"</h2>
+      <ul class="list">
+        for opening in @openings key opening.entry.id {
+          <li>
+            <div>
+              <a href={duty_link(board, opening.entry)}>{opening.entry.duty.title}</a>
+              <small>"Holds up {wording.offers(opening.waiting)}"</small>
+            </div>
+            if opening.unblocks > 0 {
+              <span class="badge toned is-standing">"Unblocks {opening.unblocks}"</span>
+            }
+          </li>
+        }
+      </ul>
+    </section>
+  }
 }

@@ -1,6 +1,6 @@
 // Small pieces that several of a term's screens draw.
 import icons { Icon }
-import ../../share/board { Board, Entry, Status }
+import ../../share/board { Board, Entry, Status, Tally }
 
 pub fn duty_link(board: Board, entry: Entry) -> Href { "/terms/{board.id}/duties/{entry.id}" }
 
@@ -15,6 +15,15 @@ pub view StatusBadge(status: Status) {
     }
     {status.label}
   </span>
+}
+
+// The figures are always written beside this, so a screen reader can skip it.
+pub view TallyBar(tally: Tally) {
+  <div class="tally" aria-hidden="true">
+    for (status, count) in tally key status {
+      for duty in 0..count { <span class="is-{status.name}"></span> }
+    }
+  </div>
 }
 
 // A row of a list, with a link to the duty, a line about it, and its status.

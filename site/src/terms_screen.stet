@@ -5,6 +5,7 @@ import widgets/dialog
 import ../../src/account
 import ../../src/terms { TermSummary }
 import ./layout { Field, Shell }
+import ./parts { TallyBar }
 
 view TermsScreen() at "/" in Shell {
   live me = await Server.account.me()
@@ -51,6 +52,12 @@ view TermCard(term: TermSummary) {
       <h2><a href="/terms/{term.id}">{term.name}</a></h2>
       if term.is_closed { <span class="badge end">"Closed"</span> }
     </div>
+    <TallyBar tally={term.tally}/>
+    <ul class="legend">
+      for (status, count) in term.tally key status {
+        <li class="key is-{status.name}">"{status.label}: {count}"</li>
+      }
+    </ul>
   </li>
 }
 
