@@ -63,3 +63,8 @@ pub type Tally = List<(Status, Int)>
 pub fn Board.tally(self) -> Tally {
   Status.all.map(status => (status, @entries.count(entry => entry.status == status)))
 }
+
+// How many rounds set an offer aside.
+pub fn Board.round_count(self) -> Int {
+  @entries.filter_map(entry => entry.set_aside_in).max() else 0
+}

@@ -51,6 +51,12 @@
 .two-lines { display: grid; padding-block: 0.2rem }
 .two-lines small { color: var(--muted-foreground) }
 
+.verdict { gap: 1rem }
+.verdict h2 { font-size: 1.5rem }
+.eyebrow { margin-block: 1rem 0; font: 600 0.75rem var(--font-sans); letter-spacing: 0.06em; text-transform: uppercase; color: var(--muted-foreground) }
+.reason, .reason a { color: var(--tone) }
+.reason a { text-decoration: underline }
+
 .note { padding: 0.7rem 0.9rem; border-radius: var(--radius) }
 .note a { color: inherit; text-decoration: underline }
 .pledge { font: italic 1.4rem/1.35 var(--font-heading); overflow-wrap: anywhere }

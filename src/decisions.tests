@@ -1,7 +1,8 @@
 import tasks
+import test_tabs { becomes_true, css, wait }
 import server/scenarios
 import ./account { joined }
-import ./faculty { autumn, ethics, exams, logic, metaphysics, theses }
+import ./faculty { autumn, ethics, exams, logic, metaphysics, midterm, theses }
 import ./main { play }
 import ./people { invited }
 import ./terms
@@ -159,5 +160,70 @@ test "only the head releases, only an adopted offer, and only from a screen that
     as_seen = term.releasing(logic)
     term.offer(ann, exams, [logic])
     expect term.head.send(as_seen) fails e and e.code == "changed_elsewhere"
+  })
+}
+
+// ## Through the page
+
+test "everyone sees what survives and what blocked the rest, and the head adopts" with test_tabs {
+  play(() => {
+    (term, ann, _) = midterm()
+    (head, anns) =
+      (term.head.open_tab("/terms/{term.id}"), ann.open_tab("/terms/{term.id}/outcome"))
+    expect anns.is_visible("1 offer can stand") and not anns.is_visible("Adopt what stands")
+    expect anns.has_text(css(".verdict"), "That covers 20 hours.")
+    expect anns.texts(css("#survivors li")) == ["Ethics bo, if Logic is covered"]
+    blockers: List<Text> = [
+      "Round 1",
+      "Nobody has offered to take Theses.",
+      "Round 2",
+      "The offer for Metaphysics is blocked. That leads back to Theses.",
+    ]
+    expect anns.texts(css("#set-aside h3, #set-aside .reason")) == blockers
+    expect anns.texts(css("#set-aside li > div > a")) == ["Metaphysics", "Exams"]
+
+    head.click("What stands")
+    head.click("Adopt what stands")
+    expect head.is_visible("This binds the lecturers who offered to take Ethics.")
+    head.click("Adopt")
+    expect head.is_visible("You've adopted 1 offer.") and head.is_disabled("Adopt what stands")
+    expect becomes_true(2s, () => anns.is_visible("Nothing is ready to adopt"))
+    expect anns.texts(css("#set-aside h3, #set-aside .reason")) == blockers
+  })
+}
+
+test "only the offers that form a circle are marked as in one" with test_tabs {
+  play(() => {
+    (term, ann, _) = midterm()
+    term.offer(ann, theses, [metaphysics])
+    tab = ann.open_tab("/terms/{term.id}/outcome")
+    expect tab.is_visible("4 offers can stand together")
+    expect tab.texts(css("#survivors li:has(.badge) a")) == ["Metaphysics", "Theses"]
+  })
+}
+
+test "the head is stopped if an offer changes as they decide, whether or not the page has heard"
+    with test_tabs {
+  play(() => {
+    (term, ann, _) = midterm()
+    tab = term.head.open_tab("/terms/{term.id}/outcome")
+    tab.click("Adopt what stands")
+    if each(true, false) {
+      term.offer(ann, theses, [])
+      wait(2s)
+      tab.click("Adopt")
+    } else {
+      tab.set_network(:late_request(2s))
+      tab.click("Adopt")
+      term.offer(ann, theses, [])
+      tab.set_network(:ok)
+    }
+
+    wait(10s)
+    expect tab.has_text(css("body"), "has changed since") and term.ids_with(:adopted) == [logic]
+    expect tab.is_visible("4 offers can stand together")
+    tab.click("Adopt what stands")
+    tab.click("Adopt")
+    expect term.ids_with(:adopted).size == 5
   })
 }

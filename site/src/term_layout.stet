@@ -1,7 +1,9 @@
 // What goes around a term's screens.
 import editing { Draft }
 import icons { Icon }
+import router
 import widgets/dialog
+import widgets/tabs
 import ../../share/board { Board }
 import ../../share/duty { TermName }
 import ../../src/account
@@ -10,9 +12,20 @@ import ../../src/terms
 import ./duty_forms { NewDutyDialog }
 import ./layout { Field, Shell }
 
+// Each name but the first is the last part of its screen's address.
+table Tab | label: Str {
+  board   | "Duties"
+  outcome | "What stands"
+}
+
+fn address_of(term_id: Str, tab: Tab) -> Href {
+  if tab is :board { "/terms/{term_id}" } else { "/terms/{term_id}/{tab.name}" }
+}
+
 pub view TermLayout(term_id: Text, children: view()) at "/terms/{term_id}" in Shell {
   live me = await Server.account.me()
   live board = await Server.boards.of_term(term_id)
+  live selected = Tab.from_name(router.segments().get(2) else "") else Tab.board
 
   <title>{@board.name}</title>
   <header>
@@ -22,7 +35,16 @@ pub view TermLayout(term_id: Text, children: view()) at "/terms/{term_id}" in Sh
   if @board.is_closed {
     <p class="alert">"This term is closed. It's kept as a record, and can't be changed."</p>
   }
-  children()
+  <tabs.Tabs
+    id="term"
+    aria-label="Views of this term"
+    items={Tab.all}
+    selected={@selected}
+    on.select={router.push(address_of(term_id, value))}
+  >
+    view label(tab) { {tab.label} }
+  </tabs.Tabs>
+  <tabs.Panel id="term" class="stack loose">children()</tabs.Panel>
 }
 
 view HeadsButtons(board: Board) {

@@ -1,0 +1,123 @@
+// Which offers survive, which were set aside and why, and the head's button to adopt.
+import calls
+import icons { Icon }
+import widgets/dialog
+import widgets/toasts
+import ../../share/board { Board, Entry }
+import ../../share/prospects
+import ../../share/wording
+import ../../src/account
+import ../../src/boards
+import ../../src/decisions
+import ./parts { DutyLinks, duty_link }
+import ./term_layout { TermLayout }
+
+view OutcomeScreen(term_id: Text) at "/terms/{term_id}/outcome" in TermLayout {
+  live me = await Server.account.me()
+  live board = await Server.boards.of_term(term_id)
+
+  <Verdict board={@board} may_adopt={@me.may.has(:manage) and not @board.is_closed}/>
+  <div class="columns">
+    <Survivors board={@board}/>
+    <SetAside board={@board}/>
+  </div>
+}
+
+view Verdict(board: Board, may_adopt: Bool) {
+  live decision = calls.deciding_on(board.offers_revision)
+  live standing = board.with_status(:standing)
+
+  action adopt() {
+    skip if running
+
+    count = wording.offers(@standing.size)
+    detail = "This binds the lecturers who offered to take {wording.titles(@standing)}."
+    if await dialog.confirm("Adopt {count}?", detail: detail, accept: "Adopt") {
+      await Server.decisions.adopt(board.id, @decision.seen)
+      toasts.show("You've adopted {count}.", kind: :success)
+    }
+  }
+
+  <div class="card row verdict">
+    <hgroup>
+      <h2>
+        match @standing.size {
+          0 => "Nothing is ready to adopt"
+          1 => "1 offer can stand"
+          else => "{@standing.size} offers can stand together"
+        }
+      </h2>
+      <p>
+        if @standing.is_empty() {
+          "An offer stands when each duty that it names has an offer that stands, or is adopted."
+        } else {
+          "That covers {wording.hours(@standing.sum(entry => entry.duty.hours))}. Nobody is bound until the head adopts."
+        }
+      </p>
+    </hgroup>
+    // This stays when nothing stands, or else it would count as new when it came back, and a press
+    // that follows an unnoticed change wouldn't be stopped.
+    if may_adopt {
+      <button class="primary end" disabled={@standing.is_empty()} on.click={adopt()}>
+        <Icon name={icons.stamp}/>
+        "Adopt what stands"
+      </button>
+    }
+  </div>
+}
+
+view Survivors(board: Board) {
+  live standing = board.with_status(:standing)
+  live needs = prospects.needs_of(board)
+
+  <section id="survivors">
+    <h2>"What survives"</h2>
+    if @standing.is_empty() { <p class="muted">"No offer is waiting to be adopted."</p> }
+    <ul class="list">
+      for entry in @standing {
+        <li>
+          <OfferLine board={board} entry={entry}/>
+          if prospects.reach(@needs, entry.id).has(entry.id) {
+            <span class="badge toned is-standing">
+              <Icon name={icons.refresh_cw}/>"In a circle"
+            </span>
+          }
+        </li>
+      }
+    </ul>
+  </section>
+}
+
+view SetAside(board: Board) {
+  <section id="set-aside">
+    <h2>"What was set aside"</h2>
+    if board.round_count() == 0 { <p class="muted">"No offer is blocked."</p> }
+    for round in 1..=board.round_count() {
+      <h3 class="eyebrow">"Round {round}"</h3>
+      <ul class="list">
+        for entry in board.entries if entry.set_aside_in == round {
+          <li>
+            <OfferLine board={board} entry={entry}>
+              <small class="reason is-blocked">
+                {wording.why_blocked(board, entry)}
+                if board.conditions_of(entry).any(named => named.status is :blocked) {
+                  " That leads back to "
+                  <DutyLinks board={board} entries={prospects.missing_for(board, entry.id)}/>
+                  "."
+                }
+              </small>
+            </OfferLine>
+          </li>
+        }
+      </ul>
+    }
+  </section>
+}
+
+view OfferLine(board: Board, entry: Entry, children: view()) {
+  <div>
+    <a href={duty_link(board, entry)}>{entry.duty.title}</a>
+    <small>"{entry.lecturer()}, {wording.proviso_of(board, entry)}"</small>
+    children()
+  </div>
+}
