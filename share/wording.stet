@@ -1,8 +1,9 @@
 // Sentences about offers.
 import ./board { Board, Entry }
 
-// Gives "A", "A and B" or "A, B and C".
-pub fn in_words(items: [Text]) -> Text {
+// Gives "A", "A and B" or "A, B and C". A title that could be read as two is put in quotes.
+pub fn in_words(names: [Text]) -> Text {
+  items = names.map(name => if name.contains(" and ") or name.has(',') { "“{name}”" } else { name })
   last = items.last() else return ""
   if items.size == 1 { last } else { "{items[..items.size - 1].join(", ")} and {last}" }
 }
@@ -48,3 +49,4 @@ pub fn offers(count: Int) -> Text { count.with_noun("offer", "offers") }
 
 expect in_words([]) == "" and in_words(["A", "B", "C"]) == "A, B and C"
 expect proviso(["A"]) == "if A is covered" and proviso(["A", "B"]) == "if A and B are covered"
+expect in_words(["Mind and Body", "Logic"]) == "“Mind and Body” and Logic"

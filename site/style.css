@@ -23,8 +23,16 @@
 .back { display: inline-flex; align-items: center; gap: 0.4rem; text-decoration: none }
 .as-typed { max-width: 44rem; white-space: pre-line; overflow-wrap: anywhere }
 
-.tight { --gap: 0.4rem }
-.loose { --gap: 2rem }
+h2 { font-family: var(--font-heading); font-size: 1.2rem }
+.tight { gap: 0.4rem }
+.loose { gap: 2rem }
+.spaced { column-gap: 3rem; row-gap: 2rem }
+.stats > div { padding-block-start: 0; border: 0 }
+
+/* A condition is never cut short, since the part that's hidden may be the one that matters. */
+.list small { overflow: visible; white-space: normal }
+.list > li > div > a { font-weight: 500; text-decoration: none }
+.list > li > div > a:hover { text-decoration: underline }
 
 .with-aside { display: grid; gap: 2rem; align-items: start }
 .with-aside > * { min-width: 0 }
@@ -57,9 +65,10 @@
 .reason, .reason a { color: var(--tone) }
 .reason a { text-decoration: underline }
 
-.note { padding: 0.7rem 0.9rem; border-radius: var(--radius) }
+.note { max-width: none; padding: 0.7rem 0.9rem; border-radius: var(--radius) }
 .note a { color: inherit; text-decoration: underline }
-.pledge { font: italic 1.4rem/1.35 var(--font-heading); overflow-wrap: anywhere }
+.pledge { max-width: none; margin: 0; font: italic 1.4rem/1.35 var(--font-heading); overflow-wrap: anywhere }
+.hint { margin-inline-end: auto; align-self: center; color: var(--muted-foreground) }
 .option { display: flex; flex: 1; justify-content: space-between; align-items: center; gap: 1rem }
 
 .sign-in { width: 100%; max-width: 24rem; margin-inline: auto }

@@ -124,7 +124,7 @@ test "of two lecturers who both see a duty as free, the second is told" {
     term.offer(ann, logic, [])
     wait(10s)
     expect tab.is_visible("Someone has just made an offer for this duty.")
-    expect tab.texts(css("article .row strong")) == ["ann"]
+    expect tab.texts(css(".offer .row strong")) == ["ann"]
   })
 }
 

@@ -23,7 +23,7 @@ pub view OfferCard(board: Board, entry: Entry, offer: Offer, me: Me) {
       on.close={@is_changing = false}
     />
   } else {
-    <article class="card stack">
+    <div class="card stack offer">
       <div class="row">
         <Avatar name={offer.lecturer}/>
         <strong>{offer.lecturer}</strong>
@@ -40,7 +40,7 @@ pub view OfferCard(board: Board, entry: Entry, offer: Offer, me: Me) {
           <WithdrawButton board={board} entry={entry} offer={offer}/>
         </div>
       }
-    </article>
+    </div>
   }
 }
 
@@ -51,7 +51,7 @@ view Outlook(board: Board, entry: Entry) {
       " Only the head can release anyone from it."
     } else if entry.set_aside_in is some(round) {
       <strong>"Set aside in round {round}."</strong>
-      " It will stand once there are offers that stand for "
+      " It can't stand until someone offers to take "
       <DutyLinks board={board} entries={prospects.missing_for(board, entry.id)}/>
       "."
     } else {

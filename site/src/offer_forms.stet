@@ -23,7 +23,7 @@ pub view NewOfferForm(board: Board, entry: Entry) {
   >
     <PledgeFields board={board} entry={entry} draft={edit @draft}/>
     <footer>
-      <small class="muted">"You can change or withdraw it until the head adopts it."</small>
+      <small class="hint">"You can change or withdraw it until the head adopts it."</small>
       <button class="primary">"Make this offer"</button>
     </footer>
   </form>
@@ -60,6 +60,7 @@ view PledgeFields(board: Board, entry: Entry, edit draft: Draft<Pledge>) {
   <p class="pledge">
     "I'll take {entry.duty.title}, {wording.proviso(@named.map(id => title_of(board, id)))}."
   </p>
+  <ForecastNote forecast={prospects.if_offered(board, entry.id, @named)}/>
   <div class="stack tight">
     <label for="conditions">"Only if these duties are covered"</label>
     <combobox.MultiSelect
@@ -78,7 +79,6 @@ view PledgeFields(board: Board, entry: Entry, edit draft: Draft<Pledge>) {
       }
     </combobox.MultiSelect>
   </div>
-  <ForecastNote forecast={prospects.if_offered(board, entry.id, @named)}/>
   <label>"A note for colleagues" <textarea value={edit @draft.note}></textarea></label>
 }
 

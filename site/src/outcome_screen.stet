@@ -17,7 +17,7 @@ view OutcomeScreen(term_id: Text) at "/terms/{term_id}/outcome" in TermLayout {
   live board = await Server.boards.of_term(term_id)
 
   <Verdict board={@board} may_adopt={@me.may.has(:manage) and not @board.is_closed}/>
-  <div class="columns">
+  <div class="columns spaced">
     <Survivors board={@board}/>
     <SetAside board={@board}/>
   </div>
