@@ -1,6 +1,7 @@
+import test_tabs { css }
 import server/scenarios
 import ./account { joined }
-import ./faculty { autumn, ethics, exams, logic, theses }
+import ./faculty { autumn, ethics, exams, logic, metaphysics, midterm, theses }
 import ./main { play }
 
 with scenarios
@@ -43,5 +44,44 @@ test "the second page starts where the first ends, and other terms are left out"
     second = ann.send(Server.history.of_term(term.id, first.next))
     expect first.lines.size == 40 and second.lines.size == 2 and second.next is none
     expect second.lines[1].event is :offered(_)
+  })
+}
+
+test "the head declines and releases, and everyone can read why" with test_tabs {
+  play(() => {
+    (term, ann, _) = midterm()
+    term.adopt()
+    head = term.head.open_tab("/terms/{term.id}/duties/{metaphysics}")
+    head.click("Decline offer")
+    head.type("A reason, which everyone can read", " ")
+    head.click("Decline")
+    expect head.is_visible("Give a reason, in up to 500 characters.")
+    head.type("A reason, which everyone can read", "Bo has enough to do.")
+    head.click("Decline")
+    expect head.is_visible("Make this offer")
+
+    head.visit("/terms/{term.id}/duties/{logic}")
+    head.click("Release from this duty")
+    expect head.has_text(css("dialog"), "Nobody will be bound to Ethics any more")
+    head.type("A reason, which everyone can read", "Ann is on leave.")
+    head.click("Release")
+
+    tab = ann.open_tab("/terms/{term.id}/history")
+    expect tab.texts(css(".headline")) == [
+      "Head of department released ann from Logic.",
+      "Head of department declined bo's offer for Metaphysics.",
+      "Head of department adopted 1 offer, in adoption 2.",
+      "bo offered to take Metaphysics, if Theses is covered.",
+      "ann offered to take Exams, if Logic and Metaphysics are covered.",
+      "bo offered to take Ethics, if Logic is covered.",
+      "Head of department adopted 1 offer, in adoption 1.",
+      "ann offered to take Logic, with no conditions.",
+    ]
+    expect tab.texts(css("blockquote")) == ["Ann is on leave.", "Bo has enough to do."]
+    expect tab.is_visible("That reopened Ethics.")
+    expect tab.texts(css(".taken li"))
+      == ["Ethics bo, if Logic is covered", "Logic ann, with no conditions"]
+    expect tab.texts(css(".left li"))
+      == ["Exams ann, waiting for Metaphysics", "Metaphysics bo, waiting for Theses"]
   })
 }

@@ -6,6 +6,7 @@ import ./layout { Layout }
 import ./account_screen
 import ./board_screen
 import ./duty_screen
+import ./history_screen
 import ./outcome_screen
 import ./people_screen
 import ./reset_screens

@@ -9,6 +9,7 @@ import ../../src/account { Me }
 import ../../src/offers
 import ./offer_forms { ChangeOfferForm }
 import ./parts { DutyLinks }
+import ./removal_dialogs { DeclineButton, ReleaseButton }
 
 pub view OfferCard(board: Board, entry: Entry, offer: Offer, me: Me) {
   live is_mine = offer.lecturer_id == me.id
@@ -38,6 +39,14 @@ pub view OfferCard(board: Board, entry: Entry, offer: Offer, me: Me) {
             <button on.click={@is_changing = true}>"Change offer"</button>
           }
           <WithdrawButton board={board} entry={entry} offer={offer}/>
+        </div>
+      } else if me.may.has(:manage) and not board.is_closed {
+        <div class="row">
+          if @is_open {
+            <DeclineButton board={board} entry={entry} offer={offer}/>
+          } else {
+            <ReleaseButton board={board} entry={entry}/>
+          }
         </div>
       }
     </div>

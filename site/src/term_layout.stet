@@ -16,6 +16,7 @@ import ./layout { Field, Shell }
 table Tab | label: Str {
   board   | "Duties"
   outcome | "What stands"
+  history | "History"
 }
 
 fn address_of(term_id: Str, tab: Tab) -> Href {

@@ -1,0 +1,99 @@
+// What has happened to a term's offers, newest first.
+import icons { Icon }
+import widgets/relative_time { RelativeTime }
+import ../../share/event { Event, Mention }
+import ../../share/wording
+import ../../src/history { Line }
+import ./term_layout { TermLayout }
+
+view HistoryScreen(
+  term_id: Text,
+  before: Text? = none,
+) at "/terms/{term_id}/history" in TermLayout {
+  live page = await Server.history.of_term(term_id, before)
+
+  if @page.lines.is_empty() {
+    <p class="empty">"Offers and adoptions will be recorded here."</p>
+  }
+  <ol class="timeline">
+    for line in @page.lines { <HistoryLine line={line}/> }
+  </ol>
+  <nav class="row" aria-label="Pages of the history">
+    if before is not none { <a href="/terms/{term_id}/history">"Newest"</a> }
+    if @page.next is some(next) { <a href="/terms/{term_id}/history?before={next}">"Older"</a> }
+  </nav>
+}
+
+view HistoryLine(line: Line) {
+  <li>
+    <EventIcon event={line.event}/>
+    <div class="stack tight">
+      <p class="headline"><strong>{line.actor}</strong>" {headline(line.event)}"</p>
+      match line.event {
+        :adopted(_, taken, blocked) => <Minutes taken={taken} blocked={blocked}/>
+        :declined(_, reason) => <blockquote class="as-typed">{reason}</blockquote>
+        :released(_, reason, reopened) => {
+          <blockquote class="as-typed">{reason}</blockquote>
+          if not reopened.is_empty() {
+            <p>"That reopened {wording.in_words(reopened.map(offer => copy offer.duty))}."</p>
+          }
+        }
+        else => {}
+      }
+    </div>
+    <RelativeTime at={line.at} is_past={true}/>
+  </li>
+}
+
+fn headline(event: Event) -> Text {
+  match event {
+    :offered(offer) => "offered to take {offer.duty}, {wording.proviso(offer.conditions)}."
+    :changed(offer) => "now offers to take {offer.duty}, {wording.proviso(offer.conditions)}."
+    :withdrew(offer) => "withdrew their offer for {offer.duty}."
+    :adopted(number, taken, _) => "adopted {wording.offers(taken.size)}, in adoption {number}."
+    :declined(offer, _) => "declined {offer.lecturer}'s offer for {offer.duty}."
+    :released(offer, _, _) => "released {offer.lecturer} from {offer.duty}."
+  }
+}
+
+view EventIcon(event: Event) {
+  match event {
+    :offered(_) => <span class="mark toned is-standing"><Icon name={icons.hand}/></span>
+    :changed(_) => <span class="mark toned is-vacant"><Icon name={icons.pencil}/></span>
+    :withdrew(_) => <span class="mark toned is-vacant"><Icon name={icons.undo_2}/></span>
+    :adopted(_, _, _) => <span class="mark toned is-adopted"><Icon name={icons.stamp}/></span>
+    else => <span class="mark toned is-blocked"><Icon name={icons.x}/></span>
+  }
+}
+
+view Minutes(taken: [Mention], blocked: [Mention]) {
+  <div class="card columns">
+    <div>
+      <h3 class="eyebrow">"Adopted"</h3>
+      <ul class="list taken">
+        for offer in taken key offer.duty {
+          <li>
+            <div>
+              {offer.duty}<small>"{offer.lecturer}, {wording.proviso(offer.conditions)}"</small>
+            </div>
+          </li>
+        }
+      </ul>
+    </div>
+    if not blocked.is_empty() {
+      <div>
+        <h3 class="eyebrow">"Left blocked"</h3>
+        <ul class="list left">
+          for offer in blocked key offer.duty {
+            <li>
+              <div>
+                {offer.duty}
+                <small>"{offer.lecturer}, waiting for {wording.in_words(offer.unmet)}"</small>
+              </div>
+            </li>
+          }
+        </ul>
+      </div>
+    }
+  </div>
+}
