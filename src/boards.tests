@@ -167,3 +167,41 @@ test "the board shows each figure and offer, and follows a colleague's change" {
     expect column(tab, 4) == ["Can stand", "Can stand", "Adopted", "Can stand", "Can stand"]
   })
 }
+
+test "the map draws each undecided link, and replays the rounds" {
+  play(() => {
+    (term, ann, _) = midterm()
+    tab = ann.open_tab("/terms/{term.id}/map")
+    expect tab.texts(css(".right li")) == ["Exams ann", "Metaphysics bo"]
+    expect tab.texts(css(".left li")) == ["Theses No offer"]
+    expect tab.count(css(".arrow")) == 2
+    expect tab.attribute(css(".group svg"), "aria-label")
+      == "Exams needs Metaphysics. Metaphysics needs Theses."
+    expect tab.texts(css(".dot text")) == ["2", "1", "?"]
+    expect tab.is_visible("Round 2 sets aside Exams. Whatever is left stands.")
+
+    tab.click("Replay the rounds")
+    expect tab.count(css(".dot.is-standing")) == 2 and tab.count(css(".arrow.is-standing")) == 1
+    wait(2s)
+    expect tab.is_visible("Round 1 sets aside Metaphysics.")
+    expect tab.texts(css(".dot text")) == ["1", "?"] and tab.count(css(".arrow.is-blocked")) == 1
+    tab.type("Round", "0")
+    wait(5s)
+    expect tab.is_visible("Begin by supposing that every offer stands.")
+  })
+}
+
+test "separate circles are drawn apart, and are gone once they're adopted" {
+  play(() => {
+    (term, ann) = (autumn(), joined("ann"))
+    for (duty, named) in [(logic, exams), (exams, logic), (ethics, theses), (theses, ethics)] {
+      term.offer(ann, duty, [named])
+    }
+
+    tab = ann.open_tab("/terms/{term.id}/map")
+    expect tab.texts(css(".group a")) == ["Theses", "Ethics", "Logic", "Exams"]
+    expect tab.count(css(".group")) == 2 and tab.count(css(".arrow.is-standing")) == 4
+    term.adopt()
+    expect becomes_true(2s, () => tab.count(css(".group")) == 0)
+  })
+}

@@ -7,6 +7,7 @@ import ./account_screen
 import ./board_screen
 import ./duty_screen
 import ./history_screen
+import ./map_screen
 import ./outcome_screen
 import ./people_screen
 import ./reset_screens

@@ -16,6 +16,7 @@ import ./layout { Field, Shell }
 table Tab | label: Str {
   board   | "Duties"
   outcome | "What stands"
+  map     | "Map"
   history | "History"
 }
 
