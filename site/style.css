@@ -56,6 +56,9 @@ h2 { font-family: var(--font-heading); font-size: 1.2rem }
 .tally > span { flex: 1; background: var(--tone) }
 .tally > .is-vacant, .tally:empty { background: var(--border) }
 
+.load { display: block; width: 100%; height: 0.6rem }
+.load rect { fill: var(--tone) }
+
 .two-lines { display: grid; padding-block: 0.2rem }
 .two-lines small { color: var(--muted-foreground) }
 

@@ -1,9 +1,10 @@
 // The board and the duty screen, through the page.
-import test_tabs { BrowserTab, becomes_true, css, wait }
+import test_tabs { BrowserTab, becomes_true, css, in_row, wait }
 import server/scenarios
-import ./account { joined }
+import ./account { joined, signed_in }
 import ./faculty { autumn, ethics, exams, logic, metaphysics, midterm, theses }
 import ./main { play }
+import ./terms
 
 with scenarios, test_tabs
 
@@ -203,5 +204,43 @@ test "separate circles are drawn apart, and are gone once they're adopted" {
     expect tab.count(css(".group")) == 2 and tab.count(css(".arrow.is-standing")) == 4
     term.adopt()
     expect becomes_true(2s, () => tab.count(css(".group")) == 0)
+  })
+}
+
+test "the workload adds up each lecturer's hours, and the download has only what's adopted" {
+  play(() => {
+    (term, ann, bo) = midterm()
+    term.offer(bo, theses, [])
+    _ = ann.send(term.changing(exams, []))
+    _ = bo.send(term.changing(metaphysics, [ethics]))
+    bo.send(term.withdrawing(ethics))
+    tab = ann.open_tab("/terms/{term.id}/workload")
+    expect tab.texts(css("tbody tr")) == ["ann Logic 10 40 0", "bo 0 160 80"]
+    expect tab.attribute(in_row("ann", css(".load")), "viewBox") == "0 0 240 1"
+    expect tab.attribute(in_row("bo", css("rect.is-blocked")), "x") == "160"
+    expect tab.attribute(in_row("bo", css("rect.is-blocked")), "width") == "80"
+
+    tab.click("Download adopted duties")
+    expect tab.downloads()[0].name == "Autumn.csv"
+    expect tab.downloads()[0]
+      .text()
+      .ends_with("Duty,Kind,Hours,Lecturer\r\nLogic,Course,10,ann\r\n")
+  })
+}
+
+test "every screen has something to say about a term with no duties" {
+  play(() => {
+    head = signed_in("admin")
+    tab = head.open_tab("/terms/{head.send(Server.terms.start("Autumn"))}")
+    for (name, words) in [
+      ("What stands", "Nothing is ready to adopt"),
+      ("Map", "it will be drawn here"),
+      ("Workload", "Nobody has made an offer yet."),
+      ("History", "will be recorded here"),
+      ("Duties", "No duties yet"),
+    ] {
+      tab.click(name)
+      expect tab.has_text(css("main"), words)
+    }
   })
 }

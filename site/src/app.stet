@@ -13,6 +13,7 @@ import ./people_screen
 import ./reset_screens
 import ./terms_screen
 import ./welcome { Welcome }
+import ./workload_screen
 
 // The page's settings, which an ordinary app leaves as they are.
 const config = site.Config {}

@@ -13,11 +13,12 @@ import ./duty_forms { NewDutyDialog }
 import ./layout { Field, Shell }
 
 // Each name but the first is the last part of its screen's address.
-table Tab | label: Str {
-  board   | "Duties"
-  outcome | "What stands"
-  map     | "Map"
-  history | "History"
+table Tab  | label: Str {
+  board    | "Duties"
+  outcome  | "What stands"
+  map      | "Map"
+  workload | "Workload"
+  history  | "History"
 }
 
 fn address_of(term_id: Str, tab: Tab) -> Href {
