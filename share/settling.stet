@@ -75,7 +75,7 @@ spec fn has_blocker(needs: Needs, set_aside: Rounds, duty: DutyId, round: Int) -
 }
 
 // Whether each duty in the group has an offer whose conditions are all in the group.
-spec fn supports_itself(needs: Needs, group: Set<DutyId>) -> Bool {
+pub spec fn supports_itself(needs: Needs, group: Set<DutyId>) -> Bool {
   every duty in group {
     needs.get(duty) is some(conditions) and every named in conditions { group.has(named) }
   }

@@ -12,6 +12,8 @@ import ./state { State }
 
 // `seen` is the term's `offers_revision`.
 export mutation adopt(user: User, edit db: State, edit tx: Tx, term_id: Text, seen: Seen<Int>) {
+  claim if succeeds { (old db).terms.row(term_id)?.offers_revision == seen.value }
+
   var term = access.term_to_change(db, user, term_id, :manage)
   board = boards.shown(db, term_id, term)
   for duty in term.adopt(seen.value) { check_is_here(db, tx, term.offer_for(duty).lecturer_id) }

@@ -42,50 +42,60 @@ pub State is saved_state.Stored {
   keeps_jobs = true
   staff_role = Role.office.rank()  // The lowest rank for an export that takes `Staff`.
 
-  // This runs after every change, whichever mutation, job or sign-up made it. If a rule is broken,
-  // nothing is saved.
+  // This runs after every change, whichever mutation, job or sign-up made it, and nothing is saved
+  // if a rule is broken. `stet prove` also shows that none of them can break one.
   fn rules(before: State, after: State, edit tx: saved_state.Tx) {
     State { names, terms, history } = after
+    is_head = tx.role >= Role.head.rank()
 
     only_own_name = names.all_changes(before.names, (member_id, _, _) => member_id == tx.user_id)
-    tx.guard_rule(
+    kept_names = tx.keeps_rule(
       "only staff can set someone else's name",
       only_own_name or tx.role >= Role.office.rank(),
     )
+    proved require kept_names
 
-    is_head = tx.role >= Role.head.rank()
-    only_head_manages = is_head or terms.all_changes(before.terms, (_, was, now) => {
+    only_offers = terms.all_changes(before.terms, (_, was, now) => {
       was is some(earlier) and now is some(later) and term_rules.changes_only_offers(earlier, later)
     })
 
-    tx.guard_rule("only the head manages terms", only_head_manages)
+    kept_terms = tx.keeps_rule("only the head manages terms", is_head or only_offers)
+    proved require kept_terms
 
     writes_own = every_edit(before, after, (was, now) => {
       term_rules.writes_only_own_offers(was, now, tx.user_id)
     })
 
-    tx.guard_rule("nobody writes or replaces someone else's offer", writes_own)
+    kept_authors = tx.keeps_rule("nobody writes or replaces someone else's offer", writes_own)
+    proved require kept_authors
 
     removes_own = every_edit(before, after, (was, now) => {
       term_rules.removes_only_own_offers(was, now, tx.user_id)
     })
 
-    tx.guard_rule("only the head removes someone else's offer", is_head or removes_own)
+    kept_offers =
+      tx.keeps_rule("only the head removes someone else's offer", is_head or removes_own)
+    proved require kept_offers
 
     counts_changes = every_edit(before, after, term_rules.counts_changes_to_offers)
-    tx.guard_rule("every change to an offer is counted", counts_changes)
+    kept_count = tx.keeps_rule("every change to an offer is counted", counts_changes)
+    proved require kept_count
 
     keeps_duties = every_edit(before, after, term_rules.keeps_duties_in_use)
-    tx.guard_rule("a duty doesn't change under an offer", keeps_duties)
+    kept_duties = tx.keeps_rule("a duty doesn't change under an offer", keeps_duties)
+    proved require kept_duties
 
     keeps_adopted = every_edit(before, after, term_rules.keeps_adopted_offers)
-    tx.guard_rule("an adopted offer isn't reworded", keeps_adopted)
+    kept_adopted = tx.keeps_rule("an adopted offer isn't reworded", keeps_adopted)
+    proved require kept_adopted
 
     respects_closing = every_edit(before, after, term_rules.respects_closing)
-    tx.guard_rule("a closed term doesn't change", respects_closing)
+    kept_closed = tx.keeps_rule("a closed term doesn't change", respects_closing)
+    proved require kept_closed
 
     only_grows = history.all_old_rows(before.history, _ => false)
-    tx.guard_rule("the history is only added to", only_grows)
+    kept_history = tx.keeps_rule("the history is only added to", only_grows)
+    proved require kept_history
   }
 
   // This runs after every change too, and a new release tests it on all the terms that it finds.
@@ -96,8 +106,17 @@ pub State is saved_state.Stored {
     })
 
     checks.guard_rule("every adopted offer has its conditions met", conditions_are_met)
+    proved require if before.is_valid() and checks.have_passed() { after.is_valid() }
   }
 }
+
+spec fn State.is_valid(self) -> Bool {
+  every id: Text {
+    if @terms.row(id) is some(saved) { term_rules.meets_every_condition(saved) }
+  }
+}
+
+pub proof fn new_state_is_valid() { claim State {}.is_valid() }
 
 // Whether the rule allows what has happened to each term. A new term is compared with an empty one,
 // and no term may be removed.

@@ -9,6 +9,7 @@ import ../share/board { Status }
 import ../share/duty { Duty, Pledge, TermName }
 import ../share/settling
 import ../share/settling { DutyId, Needs, Rounds }
+import ./term_rules { meets_every_condition }
 
 pub data Offer { lecturer_id: Text, pledge: Pledge }
 
@@ -32,6 +33,7 @@ pub fn Term.duty(self, id: DutyId) -> Duty {
 
 pub fn Term.add_duty(edit self, duty: Duty) -> DutyId {
   id = @last_duty_id + 1
+  if @duties.has(id) { panic("no duty has an id past the last") }
   @check_title_is_free(id, duty.title)
   @duties[id] = duty
   @last_duty_id = id

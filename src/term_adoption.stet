@@ -5,6 +5,24 @@ part of term
 // `offers_revision` that the head was shown.
 pub fn Term.adopt(edit self, seen_revision: Int) -> List<DutyId> {
   claim if seen_revision != old @offers_revision { fails }
+  claim if succeeds and meets_every_condition(old self) { meets_every_condition(self) }
+
+  // Nobody is left out whose offer could have stood in any group, such as a circle.
+  claim every group: Set<DutyId> {
+    if succeeds and (old self).could_stand(group) {
+      every duty in group { @adopted.has(duty) }
+    }
+  }
+
+  // It's only refused if an offer has changed, or if no group has anything new to adopt.
+  claim every group: Set<DutyId> {
+    if fails and seen_revision == old @offers_revision and (old self).could_stand(group) {
+      every duty in group { (old @adopted).has(duty) }
+    }
+  }
+
+  // What was adopted earlier stays as it was.
+  claim every duty, number in old @adopted { @adopted.get(duty) == number }
 
   if seen_revision != @offers_revision { fail changed_since_looking() }
   standing = @standing()
@@ -21,19 +39,83 @@ pub fn Term.adopt(edit self, seen_revision: Int) -> List<DutyId> {
 // Ends an adopted offer. The adopted offers that relied on it, directly or not, are open again, and
 // this returns their duties.
 pub fn Term.release(edit self, duty: DutyId, seen_revision: Int) -> List<DutyId> {
+  claim if succeeds and meets_every_condition(old self) { meets_every_condition(self) }
+
   if seen_revision != @offers_revision { fail changed_since_looking() }
   if not @adopted.has(duty) { fail calls.invalid("That offer hasn't been adopted.") }
   @adopted.swap_remove(duty)
   @remove_offer(duty)
-  unsupported = settling.settle(@needs().filter((taken, _) => @adopted.has(taken)))
+  unsupported = @unsupported()
   @adopted.retain((taken, _) => not unsupported.has(taken))
+  proof dropping_keeps_conditions_met(old self, self)
   unsupported.keys()
 }
 
 // The duties whose offers survive, and haven't been adopted yet.
 fn Term.standing(self) -> List<DutyId> {
-  set_aside = settling.settle(@needs())
-  @offers.keys().filter(duty => not set_aside.has(duty) and not @adopted.has(duty))
+  claim every duty in result {
+    not @adopted.has(duty)
+      and @offers.get(duty) is some(offer)
+      and every named in offer.pledge.conditions { result.has(named) or @adopted.has(named) }
+  }
+
+  claim every group: Set<DutyId> {
+    if @could_stand(group) {
+      every duty in group { result.has(duty) or @adopted.has(duty) }
+    }
+  }
+
+  needs = @needs()
+  set_aside = settling.settle(needs)
+  prove every group: Set<DutyId> {
+    if @could_stand(group) { settling.supports_itself(needs, group) }
+  }
+
+  prove every duty, offer in @offers {
+    if not set_aside.has(duty) {
+      every named in offer.pledge.conditions { @offers.has(named) and not set_aside.has(named) }
+    }
+  }
+
+  found = @offers.keys().filter(duty => not set_aside.has(duty) and not @adopted.has(duty))
+  prove every duty: DutyId {
+    found.has(duty) == (@offers.has(duty) and not set_aside.has(duty) and not @adopted.has(duty))
+  }
+
+  found
+}
+
+// The adopted offers whose conditions aren't all met by other adopted offers.
+fn Term.unsupported(self) -> Rounds {
+  claim every duty, offer in @offers {
+    if @adopted.has(duty) and not result.has(duty) {
+      every named in offer.pledge.conditions { @adopted.has(named) and not result.has(named) }
+    }
+  }
+
+  settling.settle(@needs().filter((duty, _) => @adopted.has(duty)))
+}
+
+spec fn Term.could_stand(self, group: Set<DutyId>) -> Bool {
+  every duty in group {
+    @offers.get(duty) is some(offer) and every named in offer.pledge.conditions { group.has(named) }
+  }
+}
+
+// Offers can stop being adopted, so long as none that's left names one of them.
+proof fn dropping_keeps_conditions_met(was: Term, now: Term) {
+  require now.last_adoption == was.last_adoption
+  require every duty, number in now.adopted {
+    was.adopted.get(duty) == number and identical(now.offers.get(duty), was.offers.get(duty))
+  }
+
+  require every duty, offer in now.offers {
+    if now.adopted.has(duty) {
+      every named in offer.pledge.conditions { now.adopted.has(named) }
+    }
+  }
+
+  claim if meets_every_condition(was) { meets_every_condition(now) }
 }
 
 fn changed_since_looking() -> calls.CallError {

@@ -54,6 +54,12 @@ fn Term.check_conditions(self, duty: DutyId, pledge: Pledge) {
 }
 
 pub fn Term.needs(self) -> Needs {
+  claim every duty: DutyId { result.has(duty) == @offers.has(duty) }
+  claim every duty, offer in @offers {
+    result.get(duty) is some(listed)
+      and every named: DutyId { listed.has(named) == offer.pledge.conditions.has(named) }
+  }
+
   var needs = Needs()
   for duty, offer in @offers { needs[duty] = offer.pledge.conditions.keys() }
   needs

@@ -32,15 +32,15 @@ pub fn counts_changes_to_offers(was: Term, now: Term) -> Bool {
 }
 
 pub fn keeps_duties_in_use(was: Term, now: Term) -> Bool {
-  now.offers.all((duty, offer) => {
-    now.duties.get(duty) == was.duties.get(duty)
-      and offer.pledge.conditions.all(named => now.duties.get(named) == was.duties.get(named))
+  was.duties.all((id, duty) => {
+    now.duties.get(id) == duty
+      or now.offers.all((taken, offer) => taken != id and not offer.pledge.conditions.has(id))
   })
 }
 
-// An offer that has been adopted keeps its words for as long as it stays adopted.
+// An offer isn't reworded as it's adopted, or for as long as it stays adopted.
 pub fn keeps_adopted_offers(was: Term, now: Term) -> Bool {
-  now.adopted.all((duty, _) => now.offers.get(duty) == was.offers.get(duty))
+  was.offers.all((duty, offer) => not now.adopted.has(duty) or now.offers.get(duty) == offer)
 }
 
 // Every adopted offer has all its conditions met by offers that were adopted with it or earlier.
