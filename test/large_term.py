@@ -1,0 +1,73 @@
+#!/usr/bin/env python3
+"""Runs the built server on a term of 300 duties in one long chain, which takes the most rounds."""
+import contextlib
+import http.cookiejar
+import json
+import os
+import subprocess
+import time
+import urllib.request
+import uuid
+
+COUNT = 300
+URL = os.environ["URL"]
+HEAD = {"email": "head@example.com", "password": "a long enough password"}
+browser = urllib.request.build_opener(
+    urllib.request.ProxyHandler({}), urllib.request.HTTPCookieProcessor(http.cookiejar.CookieJar())
+)
+
+
+@contextlib.contextmanager
+def server(**settings):
+    """Ends the server with a kill, so that the next one has only what had reached the disk."""
+    process = subprocess.Popen(
+        [os.environ["PROGRAM"]], env={**os.environ, **settings}, stderr=subprocess.DEVNULL
+    )
+    try:
+        wait_until_serving()
+        yield
+    finally:
+        process.kill()
+        process.wait()
+
+
+def wait_until_serving():
+    for _ in range(300):
+        with contextlib.suppress(OSError):
+            return browser.open(f"{URL}/healthz", timeout=5)
+        time.sleep(0.1)
+    raise SystemExit("the server didn't start")
+
+
+def call(export, **arguments):
+    headers = {"content-type": "application/json", "origin": URL, "idempotency-key": uuid.uuid4().hex}
+    request = urllib.request.Request(f"{URL}/_calls/{export}", json.dumps(arguments).encode(), headers)
+    return json.loads(browser.open(request, timeout=30).read() or "null")
+
+
+def offer(term, duty, condition):
+    call("offers/make", term_id=term, duty_id=duty, seen=0, pledge={"conditions": [condition]})
+
+
+def entries(term):
+    return call("boards/of_term", term_id=term)["entries"]
+
+
+with server():
+    pass  # It starts with no settings and no data.
+
+with server(ADMIN_EMAIL=HEAD["email"], ADMIN_PASSWORD=HEAD["password"]):
+    call("account/sign_in", **HEAD)
+    term = call("terms/start", name="Autumn")
+    for number in range(1, COUNT + 1):
+        call("duties/add", term_id=term, duty={"title": f"Duty {number:03}", "hours": 10})
+    for duty in range(1, COUNT):
+        offer(term, duty, duty + 1)
+    rounds = [entry.get("set_aside_in") for entry in entries(term)]
+    assert rounds == [*range(COUNT - 1, 0, -1), None], rounds
+
+    offer(term, COUNT, 1)  # This closes the circle.
+    call("decisions/adopt", term_id=term, seen=COUNT)
+
+with server():
+    assert [entry["status"] for entry in entries(term)] == ["adopted"] * COUNT
