@@ -14,13 +14,9 @@
   list-style: none;
 }
 
-.term-card { position: relative }
-.term-card:hover { border-color: var(--primary) }
-.term-card a { color: inherit; text-decoration: none }
-.term-card a::after { content: ""; position: absolute; inset: 0 }
-
 .pair { display: grid; grid-template-columns: 1fr 1fr; gap: 1rem; align-items: start }
 .back { display: inline-flex; align-items: center; gap: 0.4rem; text-decoration: none }
+h1, h2 { overflow-wrap: anywhere }
 .as-typed { max-width: 44rem; white-space: pre-line; overflow-wrap: anywhere }
 
 h2 { font-family: var(--font-heading); font-size: 1.2rem }
@@ -40,24 +36,24 @@ h2 { font-family: var(--font-heading); font-size: 1.2rem }
 @media (min-width: 60rem) { .with-aside { grid-template-columns: 1fr 21rem } }
 @media (width < 60rem) { .aside-first > aside { order: -1 } }
 
-/* A status sets --tone, and whatever is `toned` takes its colors from that. */
-.is-adopted { --tone: light-dark(#33467f, #a9b9f0) }
-.is-standing { --tone: light-dark(#17693f, #7ed6a3) }
-.is-blocked { --tone: light-dark(#94500a, #f2b868) }
-.is-vacant { --tone: light-dark(#67615a, #b3aca3) }
-.toned { color: var(--tone); background: color-mix(in oklab, var(--tone) 11%, var(--card)) }
+/* A status sets --tone for text and --fill for shapes. The fills differ in lightness too, for those
+   who can't tell green from amber. */
+.is-adopted { --tone: light-dark(#33467f, #a9b9f0); --fill: light-dark(#33467f, #6e84d0) }
+.is-standing { --tone: light-dark(#17693f, #7ed6a3); --fill: light-dark(#3a9466, #4fb07e) }
+.is-blocked { --tone: light-dark(#8a5200, #f2b868); --fill: #e9b04c }
+.is-vacant { --tone: light-dark(#67615a, #b3aca3); --fill: light-dark(#a8a198, #77716a) }
+.toned { color: var(--tone); background: color-mix(in oklab, var(--fill) 15%, var(--card)) }
 .badge.toned { flex: none; border-color: transparent }
 
-.key::before { content: ""; display: inline-block; width: 0.6em; height: 0.6em; margin-inline-end: 0.45em; border-radius: 50%; background: var(--tone) }
+.key::before { content: ""; display: inline-block; width: 0.6em; height: 0.6em; margin-inline-end: 0.45em; border-radius: 50%; background: var(--fill) }
 .key.is-vacant::before { background: none; box-shadow: inset 0 0 0 1.5px var(--tone) }
-.legend { display: flex; flex-wrap: wrap; gap: 0.2rem 1rem; padding: 0; list-style: none; font-size: 0.85rem; color: var(--muted-foreground) }
 
 .tally { display: flex; gap: 2px; height: 0.5rem; overflow: hidden; border-radius: 1rem }
-.tally > span { flex: 1; background: var(--tone) }
+.tally > span { flex: 1; background: var(--fill) }
 .tally > .is-vacant, .tally:empty { background: var(--border) }
 
 .load { display: block; width: 100%; height: 0.6rem }
-.load rect { fill: var(--tone) }
+.load rect { fill: var(--fill) }
 
 .two-lines { display: grid; padding-block: 0.2rem }
 .two-lines small { color: var(--muted-foreground) }
@@ -71,8 +67,10 @@ h2 { font-family: var(--font-heading); font-size: 1.2rem }
 .note { max-width: none; padding: 0.7rem 0.9rem; border-radius: var(--radius) }
 .note a { color: inherit; text-decoration: underline }
 .pledge { max-width: none; margin: 0; font: italic 1.4rem/1.35 var(--font-heading); overflow-wrap: anywhere }
-.hint { margin-inline-end: auto; align-self: center; color: var(--muted-foreground) }
+.hint { flex: 1 1 16rem; margin-inline-end: auto; align-self: center; color: var(--muted-foreground) }
 .option { display: flex; flex: 1; justify-content: space-between; align-items: center; gap: 1rem }
+
+.invitation { color: var(--primary-text); font-weight: 500 }
 
 .sign-in { width: 100%; max-width: 24rem; margin-inline: auto }
 .signed-out { visibility: hidden }

@@ -1,4 +1,4 @@
-// The board and the duty screen, through the page.
+// A term's screens, through the page.
 import test_tabs { BrowserTab, becomes_true, css, in_row, wait }
 import server/scenarios
 import ./account { joined, signed_in }
@@ -156,7 +156,7 @@ test "the board shows each figure and offer, and follows a colleague's change" {
       "ann if Logic and Metaphysics are covered",
       "ann with no conditions",
       "bo if Theses is covered",
-      "",
+      "Make an offer",
     ]
     expect column(tab, 4) == ["Can stand", "Blocked", "Adopted", "Blocked", "No offer"]
     expect tab.texts(css("#own-offers li"))

@@ -28,7 +28,9 @@ view BoardScreen(term_id: Text) at "/terms/{term_id}" in TermLayout {
   } else {
     <Totals board={@board}/>
     <div class="with-aside aside-first">
-      <div><DutyTable board={@board}/></div>
+      <div>
+        <DutyTable board={@board} may_offer={@me.may.has(:offer) and not @board.is_closed}/>
+      </div>
       <aside class="stack loose">
         <OwnOffers board={@board} me={@me}/>
         if not @board.is_closed { <Openings board={@board}/> }

@@ -43,11 +43,17 @@ view DutyPage(board: Board, entry: Entry, me: Me) {
         <span>"{@duty.kind.label} · {wording.hours(@duty.hours)}"</span>
       </p>
     </hgroup>
-    if me.may.has(:manage) and not board.is_closed and not @is_in_use {
-      <DutyButtons board={board} entry={entry}/>
+    if me.may.has(:manage) and not board.is_closed {
+      if @is_in_use {
+        <small class="muted">
+          "This duty can't be edited while an offer takes it or names it."
+        </small>
+      } else {
+        <DutyButtons board={board} entry={entry}/>
+      }
     }
   </header>
-  if not @duty.details.is_blank() { <p class="as-typed">{@duty.details}</p> }
+  if not @duty.details.is_blank() { <div class="as-typed">{@duty.details}</div> }
   <div class="with-aside">
     if entry.offer is some(offer) {
       <OfferCard board={board} entry={entry} offer={offer} me={me}/>

@@ -30,7 +30,7 @@ fn row_for(board: Board, entry: Entry) -> DutyRow {
   }
 }
 
-pub view DutyTable(board: Board) {
+pub view DutyTable(board: Board, may_offer: Bool) {
   live rows = board.entries.map(entry => row_for(board, entry))
   live statuses = Status.all.map(status => FilterOption { value: status.name, label: status.label })
   live columns = [
@@ -49,6 +49,9 @@ pub view DutyTable(board: Board) {
           <a class="row-link" href="/terms/{board.id}/duties/{row.id}">{row.title}</a>
           <small>{row.kind}</small>
         </div>
+        "lecturer" if may_offer and row.status is :vacant => <span class="invitation">
+          "Make an offer"
+        </span>
         "lecturer" => <div class="two-lines">
           <span>{row.lecturer}</span><small>{row.proviso}</small>
         </div>

@@ -15,12 +15,13 @@
 
 .arrow, .dot path { fill: none; stroke-linecap: round; stroke-linejoin: round }
 .arrow { stroke: var(--tone); stroke-width: 1.75; transition: stroke 0.5s }
-.dot circle { fill: color-mix(in oklab, var(--tone) 14%, var(--card)); stroke: var(--tone); stroke-width: 1.75; transition: fill 0.5s, stroke 0.5s }
+.dot circle { fill: color-mix(in oklab, var(--fill) 25%, var(--card)); stroke: var(--tone); stroke-width: 1.75; transition: fill 0.5s, stroke 0.5s }
 .dot.is-standing circle { fill: var(--tone) }
 .dot.is-vacant circle { fill: none; stroke-dasharray: 4 4 }
 .dot path { stroke: var(--card); stroke-width: 2.5 }
 .dot text { fill: var(--tone); font-weight: 600; text-anchor: middle; dominant-baseline: central }
 
 @media (width < 30rem) {
+  .titles small { font-size: inherit }
   .group { gap: 0.2rem; padding: 0.5rem; font-size: 0.75rem }
 }

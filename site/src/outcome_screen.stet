@@ -118,6 +118,9 @@ view OfferLine(board: Board, entry: Entry, children: view()) {
   <div>
     <a href={duty_link(board, entry)}>{entry.duty.title}</a>
     <small>"{entry.lecturer()}, {wording.proviso_of(board, entry)}"</small>
+    if entry.offer is some(offer) and not offer.pledge.note.is_blank() {
+      <small><i>"“{offer.pledge.note}”"</i></small>
+    }
     children()
   </div>
 }

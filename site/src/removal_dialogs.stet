@@ -11,7 +11,7 @@ pub view DeclineButton(board: Board, entry: Entry, offer: Offer) {
   live decision = calls.deciding_on(offer)
   var is_asking = false
 
-  <button class="ghost" on.click={@is_asking = true}>"Decline offer"</button>
+  <button on.click={@is_asking = true}>"Decline offer"</button>
   if @is_asking {
     lost = prospects.relying_on(board, entry.id)
     <ReasonDialog
@@ -30,7 +30,7 @@ pub view ReleaseButton(board: Board, entry: Entry) {
   live decision = calls.deciding_on(board.offers_revision)
   var is_asking = false
 
-  <button class="ghost" on.click={@is_asking = true}>"Release from this duty"</button>
+  <button on.click={@is_asking = true}>"Release from this duty"</button>
   if @is_asking {
     lost = prospects.relying_on(board, entry.id)
     reopened = lost.filter(other => other.status is :adopted)

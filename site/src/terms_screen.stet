@@ -41,9 +41,36 @@ view TermsScreen() at "/" in Shell {
   <ul class="cards">
     for term in @all_terms { <TermCard term={term}/> }
   </ul>
+  <HowItWorks/>
   if @is_starting {
     <NewTermDialog earlier={@all_terms} on.close={@is_starting = false}/>
   }
+}
+
+view HowItWorks() {
+  <section>
+    <h2>"How it works"</h2>
+    <ol class="steps">
+      <li>
+        <h3>"Offer, on your terms"</h3>
+        <p>
+          "Reserve a duty, and name the others that have to be covered before you'll take it on."
+        </p>
+      </li>
+      <li>
+        <h3>"See what stands"</h3>
+        <p>
+          "Offers whose conditions aren't met are set aside, round by round. The rest stand, even if they only hold each other up."
+        </p>
+      </li>
+      <li>
+        <h3>"The head adopts"</h3>
+        <p>
+          "What stands becomes binding, all at once. A blocked offer keeps its place, and everyone sees what it's waiting for."
+        </p>
+      </li>
+    </ol>
+  </section>
 }
 
 view TermCard(term: TermSummary) {

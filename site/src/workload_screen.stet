@@ -48,8 +48,7 @@ view WorkloadScreen(term_id: Text) at "/terms/{term_id}/workload" in TermLayout 
     data_table.column("blocked", "Blocked"),
     data_table.column("share", "Share", width: 240, cell_class: "wide-only", has_data: false),
   ]
-  live table =
-    data_table.table(@rows, load => copy load.id, @columns, default_sort: "name", is_paged: false)
+  live table = data_table.table(@rows, load => copy load.id, @columns, default_sort: "name")
 
   <div class="row">
     <p class="muted">"Each lecturer's hours, by how far their offers have come."</p>
@@ -70,6 +69,7 @@ view WorkloadScreen(term_id: Text) at "/terms/{term_id}/workload" in TermLayout 
       }
     }
   </data_table.Table>
+  if @table.page_count > 1 { <data_table.Footer table={@table}/> }
 }
 
 view LoadBar(load: Load, heaviest: Int) {
