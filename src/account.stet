@@ -1,6 +1,7 @@
 // Joining, signing in, and a user's own account.
 import calls { Edit }
 import calls
+import unicode
 import server/backend { Password, Session, User }
 import ../share/joining { anyone_may_join }
 import ./access { Action }
@@ -20,8 +21,18 @@ export query me(user: User, db: State) -> Me {
 
 export mutation rename(user: User, edit db: State, name: Edit<UserName>) -> UserName {
   new_name = name.over(own_name(db, user))
+  if new_name != own_name(db, user) { check_name_is_free(db, user, new_name) }
   db.names.put(user.id, new_name)
   new_name
+}
+
+// Offers are shown by name, so taking a colleague's would pass an offer off as theirs.
+fn check_name_is_free(db: State, user: User, name: Str) {
+  for row in db.names.all() {
+    if row.key() != user.id and unicode.name_key(row.value()) == unicode.name_key(name) {
+      fail calls.invalid("A colleague already has that name. Add an initial to tell you apart.")
+    }
+  }
 }
 
 fn own_name(db: State, user: User) -> UserName {

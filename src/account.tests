@@ -81,10 +81,15 @@ test "nobody joins without the code that was mailed to their address" with scena
   })
 }
 
-test "someone changes the name that colleagues see" with scenarios, test_tabs {
+test "someone changes the name that colleagues see, but not to one of theirs"
+    with scenarios, test_tabs {
   play(() => {
     head = signed_in("admin")
     tab = head.open_tab("/account")
+    _ = joined("ann")
+    tab.type("As colleagues see it", "Ann")
+    tab.click("Save name")
+    expect tab.is_visible("A colleague already has that name. Add an initial to tell you apart.")
     tab.type("As colleagues see it", "Ruth Marcus")
     tab.click("Save name")
     expect head.send(Server.account.me()).name == "Ruth Marcus"
