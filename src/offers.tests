@@ -2,10 +2,11 @@ import tasks
 import server/scenarios { anonymous, kill, start }
 import ../share/duty { Duty }
 import ./account { joined }
-import ./faculty { autumn, ethics, exams, logic, metaphysics, on_condition, theses }
+import ./faculty { autumn, ethics, exams, logic, metaphysics, midterm, on_condition, theses }
 import ./main { play }
 import ./people { invited }
 import ./duties
+import ./terms
 
 with scenarios
 
@@ -101,5 +102,32 @@ test "an offer that's sent again after a restart is saved once" {
     ann.send(call)
     expect term.board().offers_revision == 1
     expect term.entry(logic).offer?.pledge == on_condition([exams])
+  })
+}
+
+test "a closed term takes no offer, change, withdrawal or decision" {
+  play(() => {
+    (term, ann, _) = midterm()
+    term.head.send(Server.terms.set_closed(term.id, true))
+    expect ann.send(Server.terms.set_closed(term.id, false)) fails e and e.kind is :forbidden
+    expect ann.send(term.changing(exams, [])) fails e and e.message.contains("has been closed")
+    for call in [term.offering(theses, []), term.withdrawing(exams)] {
+      expect ann.send(call) fails e and e.message.contains("has been closed")
+    }
+
+    for call in [term.declining(exams), term.releasing(logic)] {
+      expect term.head.send(call) fails e and e.message.contains("has been closed")
+    }
+  })
+}
+
+test "an offer isn't changed or withdrawn from a screen that's behind" {
+  play(() => {
+    (term, ann, _) = midterm()
+    (late_change, late_withdrawal) = (term.changing(exams, []), term.withdrawing(exams))
+    _ = ann.send(term.changing(exams, [theses]))
+    expect ann.send(late_change) fails e and e.code == "changed_elsewhere"
+    expect ann.send(late_withdrawal) fails e and e.code == "changed_elsewhere"
+    expect term.entry(exams).offer?.pledge == on_condition([theses])
   })
 }
