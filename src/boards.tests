@@ -4,6 +4,7 @@ import server/scenarios
 import ./account { joined, signed_in }
 import ./faculty { autumn, ethics, exams, logic, metaphysics, midterm, theses }
 import ./main { play }
+import ./people { invited }
 import ./terms
 
 with scenarios, test_tabs
@@ -242,5 +243,31 @@ test "every screen has something to say about a term with no duties" {
       tab.click(name)
       expect tab.has_text(css("main"), words)
     }
+  })
+}
+
+test "there's no form for the office, or for anyone once the term is closed" {
+  play(() => {
+    (term, ann, _) = midterm()
+    clerk = invited("clerk", :office).0.open_tab("/terms/{term.id}/duties/{theses}")
+    expect clerk.is_visible("Nobody has offered to take this duty.")
+
+    term.head.send(Server.terms.set_closed(term.id, true))
+    tab = each(ann, term.head).open_tab("/terms/{term.id}/duties/{each(logic, exams, theses)}")
+    expect tab.count(css("main h1")) == 1 and tab.count(css("main button")) == 0
+  })
+}
+
+test "a condition that's typed but not picked doesn't make an unconditional offer" {
+  play(() => {
+    term = autumn()
+    tab = joined("ann").open_tab("/terms/{term.id}/duties/{logic}")
+    tab.type("Only if these duties are covered", "Ethics")
+    tab.click("Make this offer")
+    expect term.entry(logic).status is :vacant
+    expect tab.is_visible("Pick that duty from the list, or clear what you've typed.")
+    name_condition(tab, "Eth")
+    tab.click("Make this offer")
+    expect term.entry(logic).status is :blocked
   })
 }

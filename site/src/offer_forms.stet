@@ -14,14 +14,18 @@ import ./parts { StatusBadge }
 pub view NewOfferForm(board: Board, entry: Entry) {
   live decision = calls.deciding_on(board.duties_revision)
   var draft = Draft.of(Pledge {})
+  var search = ""
 
   <form
     class="card"
     edits={edit @draft}
     key={entry.id}
-    on.submit={await Server.offers.make(board.id, entry.id, @decision.seen, form)}
+    on.submit={
+      check_nothing_is_unpicked(@search)
+      await Server.offers.make(board.id, entry.id, @decision.seen, form)
+    }
   >
-    <PledgeFields board={board} entry={entry} draft={edit @draft}/>
+    <PledgeFields board={board} entry={entry} draft={edit @draft} search={edit @search}/>
     <footer>
       <small class="hint">"You can change or withdraw it until the head adopts it."</small>
       <button class="primary">"Make this offer"</button>
@@ -32,17 +36,19 @@ pub view NewOfferForm(board: Board, entry: Entry) {
 pub view ChangeOfferForm(board: Board, entry: Entry, pledge: Pledge, on.close) {
   live decision = calls.deciding_on(board.duties_revision)
   var draft = Draft.of(pledge)
+  var search = ""
 
   <form
     class="card"
     edits={edit @draft}
     key={entry.id}
     on.submit={
+      check_nothing_is_unpicked(@search)
       await Server.offers.change(board.id, entry.id, @decision.seen, form)
       on.close()
     }
   >
-    <PledgeFields board={board} entry={entry} draft={edit @draft}/>
+    <PledgeFields board={board} entry={entry} draft={edit @draft} search={edit @search}/>
     <footer>
       <button type="button" on.click={on.close()}>"Cancel"</button>
       <button class="primary">"Save"</button>
@@ -50,8 +56,14 @@ pub view ChangeOfferForm(board: Board, entry: Entry, pledge: Pledge, on.close) {
   </form>
 }
 
-view PledgeFields(board: Board, entry: Entry, edit draft: Draft<Pledge>) {
-  var search = ""
+// Without this, someone who typed a title and pressed the button would offer with no conditions.
+fn check_nothing_is_unpicked(search: Str) {
+  if not search.is_blank() {
+    fail calls.invalid("Pick that duty from the list, or clear what you've typed.")
+  }
+}
+
+view PledgeFields(board: Board, entry: Entry, edit draft: Draft<Pledge>, edit search: Text) {
   live named = (@draft.conditions.value() else Set()).keys()
   live matches = board.entries.filter(other => {
     other.id != entry.id and text_search.contains(other.duty.title, @search)
