@@ -48,7 +48,7 @@ h2 { font-family: var(--font-heading); font-size: 1.2rem }
 .key::before { content: ""; display: inline-block; width: 0.6em; height: 0.6em; margin-inline-end: 0.45em; border-radius: 50%; background: var(--fill) }
 .key.is-vacant::before { background: none; box-shadow: inset 0 0 0 1.5px var(--tone) }
 
-.tally { display: flex; gap: 2px; height: 0.5rem; overflow: hidden; border-radius: 1rem }
+.tally { display: flex; gap: min(2px, 0.2%); height: 0.5rem; overflow: hidden; border-radius: 1rem }
 .tally > span { flex: 1; background: var(--fill) }
 .tally > .is-vacant, .tally:empty { background: var(--border) }
 

@@ -2,8 +2,8 @@
 .replay input { width: 9rem }
 .replay p { flex: 1 1 18rem; max-width: none }
 
-.groups { display: grid; grid-template-columns: repeat(auto-fill, minmax(min(100%, 28rem), 1fr)); gap: 1rem }
-.group { display: grid; grid-template-columns: minmax(0, 1fr) auto minmax(0, 1fr); align-items: center; gap: 0.5rem }
+.groups { columns: 28rem; gap: 1rem }
+.group { display: grid; grid-template-columns: minmax(0, 1fr) auto minmax(0, 1fr); align-items: center; gap: 0.5rem; margin-block-end: 1rem; break-inside: avoid }
 .group svg { overflow: visible }
 
 .titles { margin: 0; padding: 0; list-style: none }

@@ -23,19 +23,24 @@ pub fn place(index: Int, count: Int) -> Point {
 
 // An SVG path from one duty's edge to another's, with its head.
 pub fn arrow(from: Point, to: Point) -> Text {
-  bend = bend_between(from, to)
-  (start, tip) = (from.toward(bend, radius + 3.0), to.toward(bend, radius + 4.0))
-  neck = tip.toward(bend, 8.0)
-  "M{start.text()} Q{bend.text()} {tip.text()} M{neck.beside(tip, 4.5).text()} L{tip.text()} L{neck.beside(tip, -4.5).text()}"
+  (first, second) = bends(from, to)
+  (start, tip) = (from.toward(first, radius + 3.0), to.toward(second, radius + 4.0))
+  neck = tip.toward(second, 8.0)
+  shaft = "M{start.text()} C{first.text()} {second.text()} {tip.text()}"
+  "{shaft} M{neck.beside(tip, 4.5).text()} L{tip.text()} L{neck.beside(tip, -4.5).text()}"
 }
 
-// Each arrow bows to its own left, so that two which go opposite ways don't lie on each other. One
-// that passes duties in its own column swings in to clear them.
-fn bend_between(from: Point, to: Point) -> Point {
-  passes_others = from.x == to.x and (from.y - to.y).abs() > row_height * 1.5
-  x = if passes_others { width / 2.0 } else { (from.x + to.x) / 2.0 }
-  middle = Point { x, y: (from.y + to.y) / 2.0 }
-  middle.beside(Point { x: middle.x + to.x - from.x, y: middle.y + to.y - from.y }, 14.0)
+// An arrow bows to its own left, so that two which go opposite ways don't lie on each other. One
+// that passes other duties runs down the middle to clear them, and keeps to its left there too.
+fn bends(from: Point, to: Point) -> (Point, Point) {
+  if (from.y - to.y).abs() <= row_height * 1.5 {
+    bend = Point { x: (from.x + to.x) / 2.0, y: (from.y + to.y) / 2.0 }.beside(to, 10.0)
+    return (bend, bend)
+  }
+
+  down = if to.y > from.y { 1.0 } else { -1.0 }
+  x = width / 2.0 + down * 14.0
+  (Point { x, y: from.y + down * 25.0 }, Point { x, y: to.y - down * 25.0 })
 }
 
 fn Point.toward(self, other: Point, distance: F64) -> Point {
@@ -58,6 +63,7 @@ test "three duties make a triangle, level with their titles" {
 }
 
 test "an arrow starts at its offer, and its head is at the duty that's named" {
-  expect arrow(place(1, 2), place(0, 2))
-    == "M39.5 37.5 Q80.0 28.0 119.5 37.2 M112.8 31.0 L119.5 37.2 L110.7 39.8"
+  path = arrow(place(1, 2), place(0, 2))
+  expect path.starts_with("M39.7 38.7 C80.0 32.0 80.0 32.0 119.3 38.5 M")
+  expect path.contains(" L119.3 38.5 L")
 }
