@@ -97,6 +97,11 @@ test "a lecturer sees what their offer would do, makes it, changes it and withdr
     tab.click("Save")
     expect term.ids_with(:standing) == [logic, ethics] and tab.is_visible("This offer stands.")
 
+    tab.click("Change offer")
+    name_condition(tab, "exa")
+    expect tab.has_text(css(".note"), "offers to take Exams. It would block Ethics too.")
+    tab.click("Cancel")
+
     tab.click("Withdraw offer")
     expect tab.is_visible("That would block Ethics.")
     tab.click("Withdraw")
@@ -164,6 +169,12 @@ test "the board shows each figure and offer, and follows a colleague's change" {
       == ["Exams Waiting for Theses Blocked", "Logic 10 hours Adopted"]
     expect tab.texts(css("#openings li")) == ["Theses Holds up 2 offers Unblocks 2"]
 
+    _ = ann.send(term.changing(exams, [metaphysics, ethics]))
+    bo.send(term.withdrawing(ethics))
+    by_help: List<Text> = ["Theses Holds up 2 offers Unblocks 1", "Ethics Holds up 1 offer"]
+    expect becomes_true(2s, () => tab.texts(css("#openings li")) == by_help)
+
+    term.offer(bo, ethics, [])
     term.offer(bo, theses, [exams])
     expect becomes_true(2s, () => tab.count(css("#openings")) == 0)
     expect column(tab, 4) == ["Can stand", "Can stand", "Adopted", "Can stand", "Can stand"]
@@ -180,6 +191,9 @@ test "the map draws each undecided link, and replays the rounds" {
     expect tab.attribute(css(".group svg"), "aria-label")
       == "Exams needs Metaphysics. Metaphysics needs Theses."
     expect tab.texts(css(".dot text")) == ["2", "1", "?"]
+
+    // This one leaves the top right dot, which is Exams, just under its center at (140, 42).
+    expect tab.attribute(css(".arrow.is-blocked"), "d")?.starts_with("M144.6 61.5 ") == true
     expect tab.is_visible("Round 2 sets aside Exams. Whatever is left stands.")
 
     tab.click("Replay the rounds")

@@ -1,4 +1,4 @@
-import test_tabs { css }
+import test_tabs { css, wait }
 import server/scenarios
 import ./account { joined }
 import ./faculty { autumn, ethics, exams, logic, metaphysics, midterm, theses }
@@ -61,14 +61,22 @@ test "the head declines and releases, and everyone can read why" with test_tabs 
     expect head.is_visible("Make this offer")
 
     head.visit("/terms/{term.id}/duties/{logic}")
+    term.offer(ann, theses, [ethics])
+    wait(2s)
     head.click("Release from this duty")
+    expect head.has_text(css("dialog"), "That would block Theses.")
     expect head.has_text(css("dialog"), "Nobody will be bound to Ethics any more")
     head.type("A reason, which everyone can read", "Ann is on leave.")
+    head.click("Release")
+
+    // Ann's latest offer came after the head had opened this screen, so that press is stopped.
+    expect head.has_text(css("dialog"), "has changed since")
     head.click("Release")
 
     tab = ann.open_tab("/terms/{term.id}/history")
     expect tab.texts(css(".headline")) == [
       "Head of department released ann from Logic.",
+      "ann offered to take Theses, if Ethics is covered.",
       "Head of department declined bo's offer for Metaphysics.",
       "Head of department adopted 1 offer, in adoption 2.",
       "bo offered to take Metaphysics, if Theses is covered.",
