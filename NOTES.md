@@ -33,5 +33,7 @@ Who may see and do what:
 - An offer takes one duty, and names any number of others in the same term. It can't name its own.
 - An offer is refused once if the head has edited a duty in that term since the lecturer looked.
 - Two duties in a term can't have the same title, and two terms can't have the same name, whatever their capitals.
+- Nobody can change their name to one that a colleague has.
 - The head gives a reason for declining or releasing, and everyone can read it.
 - An adoption is refused while an offer that stands is from a disabled account. The head declines that offer first.
+- No mail is sent about offers or adoptions. People see them on the board and in the history.
