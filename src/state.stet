@@ -99,19 +99,21 @@ pub State is saved_state.Stored {
 
   // This runs after every change too, and a new release tests it on all the terms that it finds.
   fn invariants(before: State, after: State, edit checks: saved_state.Checks) {
-    conditions_are_met = after.terms.all_changes(before.terms, (_, _, now) => {
-      saved = now else return true
-      term_rules.meets_every_condition(saved)
-    })
+    duties_are_listed = every_saved(before, after, term_rules.offers_only_listed_duties)
+    checks.guard_rule("an offer takes a listed duty, and names only others", duties_are_listed)
 
+    conditions_are_met = every_saved(before, after, term_rules.meets_every_condition)
     checks.guard_rule("every adopted offer has its conditions met", conditions_are_met)
+
     proved require if before.is_valid() and checks.have_passed() { after.is_valid() }
   }
 }
 
 spec fn State.is_valid(self) -> Bool {
   every id: Text {
-    if @terms.row(id) is some(saved) { term_rules.meets_every_condition(saved) }
+    if @terms.row(id) is some(saved) {
+      term_rules.offers_only_listed_duties(saved) and term_rules.meets_every_condition(saved)
+    }
   }
 }
 
@@ -124,4 +126,9 @@ fn every_edit(before: State, after: State, rule: fn(Term, Term) -> Bool) -> Bool
     changed = now else return false
     rule(was else Term { name: changed.name }, changed)
   })
+}
+
+// Whether the rule holds of each term that has been added or edited.
+fn every_saved(before: State, after: State, rule: fn(Term) -> Bool) -> Bool {
+  after.terms.all_changes(before.terms, (_, _, now) => rule(now else return true))
 }

@@ -102,6 +102,17 @@ test "a duty doesn't change under an offer" {
   expect broken_in_term("head", current => _ = current.duties.swap_remove(in_use)) == rule
 }
 
+test "an offer takes a listed duty, and names only others" {
+  rule = "an offer takes a listed duty, and names only others"
+  expect broken_in_term("ann", current => put_offer(edit current, 9, "ann", [])) == rule
+
+  // Ann has an offer for the first duty, and none for the third.
+  duty = each(1, 3)
+  expect broken_in_term("ann", current => put_offer(edit current, duty, "ann", [2, 4])) == ""
+  expect broken_in_term("ann", current => put_offer(edit current, duty, "ann", [2, 9])) == rule
+  expect broken_in_term("ann", current => put_offer(edit current, duty, "ann", [2, duty])) == rule
+}
+
 // Adopts these duties' offers, whether or not they stand.
 fn force_adoption(edit current: Term, duties: [DutyId]) {
   current.last_adoption += 1

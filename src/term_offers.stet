@@ -24,6 +24,13 @@ pub fn Term.make_offer(edit self, duty: DutyId, offer: Offer) {
 }
 
 pub fn Term.change_offer(edit self, duty: DutyId, pledge: Pledge) {
+  // A change is taken whenever the offer is still open and it names only other duties.
+  claim succeeds
+    == ((old @offers).has(duty)
+      and not (old @adopted).has(duty)
+      and every named in pledge.conditions { named != duty and (old @duties).has(named) })
+  claim if succeeds { @offers.get(duty)?.pledge == pledge }
+
   offer = @offer_for(duty)
   @check_is_not_adopted(duty)
   @check_conditions(duty, pledge)
@@ -32,6 +39,9 @@ pub fn Term.change_offer(edit self, duty: DutyId, pledge: Pledge) {
 }
 
 pub fn Term.remove_offer(edit self, duty: DutyId) {
+  claim succeeds == not (old @adopted).has(duty)
+  claim if succeeds { not @offers.has(duty) }
+
   @check_is_not_adopted(duty)
   @offers.swap_remove(duty)
   @offers_revision += 1

@@ -53,3 +53,11 @@ pub fn meets_every_condition(saved: Term) -> Bool {
       )
   })
 }
+
+// Every offer takes a listed duty, and names only other listed duties.
+pub fn offers_only_listed_duties(saved: Term) -> Bool {
+  saved.offers.all((duty, offer) => {
+    saved.duties.has(duty)
+      and offer.pledge.conditions.all(named => named != duty and saved.duties.has(named))
+  })
+}
