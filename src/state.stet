@@ -88,6 +88,14 @@ pub State is saved_state.Stored {
     kept_adopted = tx.keeps_rule("an adopted offer isn't reworded", keeps_adopted)
     proved require kept_adopted
 
+    keeps_numbers = every_edit(before, after, term_rules.keeps_adoption_numbers)
+    kept_numbers = tx.keeps_rule("an adoption isn't renumbered or backdated", keeps_numbers)
+    proved require kept_numbers
+
+    stays_adopted = every_edit(before, after, term_rules.reopens_only_what_relied)
+    kept_standing = tx.keeps_rule("only what relied on a released offer is reopened", stays_adopted)
+    proved require kept_standing
+
     respects_closing = every_edit(before, after, term_rules.respects_closing)
     kept_closed = tx.keeps_rule("a closed term doesn't change", respects_closing)
     proved require kept_closed

@@ -148,11 +148,58 @@ test "every adopted offer has its conditions met" {
   expect broken_in_term("head", current => force_adoption(edit current, [4])) == rule
 
   // A later adoption isn't good enough.
-  expect broken_in_term("head", circle(true), current => force_adoption(edit current, [2])) == rule
+  var half = circle(false)
+  force_adoption(edit half, [1])
+  expect broken_in_term("head", half, current => force_adoption(edit current, [2])) == rule
   expect broken_in_term("head", circle(true), current => {
     current.adopted.swap_remove(2)
     drop_offer(edit current, 2)
   }) == rule
+}
+
+test "an adoption isn't renumbered or backdated" {
+  rule = "an adoption isn't renumbered or backdated"
+  expect broken_in_term("head", circle(true), current => force_adoption(edit current, [2])) == rule
+  expect broken_in_term("head", circle(true), current => force_adoption(edit current, [1, 2]))
+    == rule
+
+  var later = circle(true)
+  put_offer(edit later, 3, "cy", [1])
+  expect broken_in_term("head", later, current => force_adoption(edit current, [3])) == ""
+  expect broken_in_term("head", later, current => {
+    force_adoption(edit current, [3])
+    current.adopted[3] = 1
+  }) == rule
+
+  expect broken_in_term("head", Term { ..later, last_adoption: 2 }, current => {
+    current.last_adoption = 1
+  }) == rule
+}
+
+// Removes the first duties' offers, and leaves the others' open.
+fn force_release(edit current: Term, released: [DutyId], reopened: [DutyId]) {
+  current.adopted.retain((duty, _) => not released.has(duty) and not reopened.has(duty))
+  current.offers_revision += 1
+  for duty in released { drop_offer(edit current, duty) }
+}
+
+test "only what relied on a released offer is reopened" {
+  rule = "only what relied on a released offer is reopened"
+
+  // The fourth relies on the third, which relies on the circle of the first two.
+  var start = circle(true)
+  put_offer(edit start, 3, "cy", [2])
+  put_offer(edit start, 4, "di", [3])
+  force_adoption(edit start, [3, 4])
+
+  expect broken_in_term("head", start, current => force_release(edit current, [3], [4])) == ""
+  expect broken_in_term("head", start, current => force_release(edit current, [1], [2, 3, 4])) == ""
+  expect broken_in_term("head", start, current => force_release(edit current, [], [4])) == rule
+  expect broken_in_term("head", start, current => force_release(edit current, [4], [3])) == rule
+
+  // Each of the circle's offers names one that's reopened, but neither relied on the third.
+  expect broken_in_term("head", start, current => force_release(edit current, [3], [1, 2, 4]))
+    == rule
 }
 
 test "the history is only added to" {

@@ -9,6 +9,7 @@ import ../share/board { Status }
 import ../share/duty { Duty, Pledge, TermName }
 import ../share/settling
 import ../share/settling { DutyId, Needs, Rounds }
+import ./term_rules
 import ./term_rules { meets_every_condition }
 
 pub data Offer { lecturer_id: Text, pledge: Pledge }

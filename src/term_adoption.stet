@@ -39,7 +39,29 @@ pub fn Term.adopt(edit self, seen_revision: Int) -> List<DutyId> {
 // Ends an adopted offer. The adopted offers that relied on it, directly or not, are open again, and
 // this returns their duties.
 pub fn Term.release(edit self, duty: DutyId, seen_revision: Int) -> List<DutyId> {
+  claim succeeds == (seen_revision == old @offers_revision and (old @adopted).has(duty))
   claim if succeeds and meets_every_condition(old self) { meets_every_condition(self) }
+
+  // That offer goes, and no other.
+  claim every other: DutyId {
+    if succeeds { @offers.get(other) == if other == duty { none } else { (old @offers).get(other) } }
+  }
+
+  // Adopted offers that can stand together without it stay adopted, under their own numbers.
+  claim every group: Set<DutyId> {
+    if succeeds and term_rules.is_untouched(old self, self, group) {
+      every kept in group { @adopted.has(kept) }
+    }
+  }
+
+  claim every kept, number in @adopted { (old @adopted).get(kept) == number }
+
+  // The result is the rest.
+  claim every other: DutyId {
+    if succeeds {
+      result.has(other) == (other != duty and (old @adopted).has(other) and not @adopted.has(other))
+    }
+  }
 
   if seen_revision != @offers_revision { fail changed_since_looking() }
   if not @adopted.has(duty) { fail calls.invalid("That offer hasn't been adopted.") }
@@ -93,7 +115,21 @@ fn Term.unsupported(self) -> Rounds {
     }
   }
 
-  settling.settle(@needs().filter((duty, _) => @adopted.has(duty)))
+  claim every duty, _ in result { @adopted.has(duty) }
+  claim every group: Set<DutyId> {
+    if @could_stand(group) and every duty in group { @adopted.has(duty) } {
+      every duty in group { not result.has(duty) }
+    }
+  }
+
+  needs = @needs().filter((duty, _) => @adopted.has(duty))
+  prove every group: Set<DutyId> {
+    if @could_stand(group) and every duty in group { @adopted.has(duty) } {
+      settling.supports_itself(needs, group)
+    }
+  }
+
+  settling.settle(needs)
 }
 
 spec fn Term.could_stand(self, group: Set<DutyId>) -> Bool {
