@@ -75,14 +75,14 @@ spec fn has_blocker(needs: Needs, set_aside: Rounds, duty: DutyId, round: Int) -
 }
 
 // Whether each duty in the group has an offer whose conditions are all in the group.
-pub spec fn supports_itself(needs: Needs, group: Set<DutyId>) -> Bool {
+pub spec fn supports_itself(needs: Needs, group: [DutyId]) -> Bool {
   every duty in group {
     needs.get(duty) is some(conditions) and every named in conditions { group.has(named) }
   }
 }
 
 spec fn spares_every_group(needs: Needs, set_aside: Rounds) -> Bool {
-  every group: Set<DutyId> {
+  every group: [DutyId] {
     if supports_itself(needs, group) {
       every duty in group { not set_aside.has(duty) }
     }

@@ -2,18 +2,22 @@
 import unicode
 import server/backend { User }
 import ../share/board { Board, Entry, Offer }
-import ../share/settling
 import ./access
 import ./account
 import ./state { State }
 import ./term { Term }
 
 export query of_term(user: User, db: State, term_id: Text) -> Board {
+  claim succeeds == (db.terms.row(term_id) is not none)
+  claim if succeeds and db.terms.row(term_id) is some(saved) { is_true_of(result, db, saved) }
+
   shown(db, term_id, access.term(db, user, term_id))
 }
 
 pub fn shown(db: State, id: Str, saved: Term) -> Board {
-  set_aside = settling.settle(saved.needs())
+  claim is_true_of(result, db, saved)
+
+  set_aside = saved.set_aside()
   var entries = saved.duties.map((duty_id, duty) => Entry {
     id: duty_id,
     duty,
@@ -40,4 +44,32 @@ pub fn shown_offer(db: State, saved: term.Offer) -> Offer {
     lecturer: account.name_of(db, saved.lecturer_id),
     pledge: saved.pledge,
   }
+}
+
+// The board has the term's revisions, and a true entry for each of its duties.
+pub spec fn is_true_of(board: Board, db: State, saved: Term) -> Bool {
+  board.offers_revision == saved.offers_revision
+    and board.duties_revision == saved.duties_revision
+    and board.entries.size == saved.duties.size
+    and (every id, _ in saved.duties {
+      any entry in board.entries { entry.id == id }
+    })
+    and every entry in board.entries { is_true_entry(entry, db, saved) }
+}
+
+spec fn is_true_entry(entry: Entry, db: State, saved: Term) -> Bool {
+  offer = saved.offers.get(entry.id)
+  saved.duties.get(entry.id) == entry.duty
+    and entry.offer?.pledge == offer?.pledge
+    and entry.offer?.lecturer_id == offer?.lecturer_id
+    and (if entry.offer is some(made) { made.lecturer == (db.names.row(made.lecturer_id) else "") })
+    and entry.adopted_in == saved.adopted.get(entry.id)
+    and (entry.set_aside_in is not none) == (offer is not none and not saved.can_stand(entry.id))
+    and match entry.status {
+      :vacant => offer is none
+      :adopted => offer is not none and saved.adopted.has(entry.id)
+      :standing => saved.is_ready(entry.id)
+      :blocked =>
+        offer is not none and not saved.adopted.has(entry.id) and not saved.can_stand(entry.id)
+    }
 }

@@ -14,6 +14,15 @@ import ./state { State }
 export mutation adopt(user: User, edit db: State, edit tx: Tx, term_id: Text, seen: Seen<Int>) {
   claim if succeeds { (old db).terms.row(term_id)?.offers_revision == seen.value }
 
+  // Afterward the adopted offers are those that the board showed as standing or adopted.
+  claim if succeeds and boards.of_term(user, old db, term_id) returns looked_at {
+    db.terms.row(term_id) is some(saved) and every entry in looked_at.entries {
+      saved.adopted.get(entry.id)
+          == if entry.status is :standing { some(saved.last_adoption) } else { entry.adopted_in }
+        and saved.offers.get(entry.id)?.pledge == entry.offer?.pledge
+    }
+  }
+
   var term = access.term_to_change(db, user, term_id, :manage)
   board = boards.shown(db, term_id, term)
   for duty in term.adopt(seen.value) { check_is_here(db, tx, term.offer_for(duty).lecturer_id) }

@@ -8,16 +8,25 @@ pub fn Term.adopt(edit self, seen_revision: Int) -> List<DutyId> {
   claim if succeeds and meets_every_condition(old self) { meets_every_condition(self) }
 
   // Nobody is left out whose offer could have stood in any group, such as a circle.
-  claim every group: Set<DutyId> {
+  claim every group: [DutyId] {
     if succeeds and (old self).could_stand(group) {
       every duty in group { @adopted.has(duty) }
     }
   }
 
   // It's only refused if an offer has changed, or if no group has anything new to adopt.
-  claim every group: Set<DutyId> {
+  claim every group: [DutyId] {
     if fails and seen_revision == old @offers_revision and (old self).could_stand(group) {
       every duty in group { (old @adopted).has(duty) }
+    }
+  }
+
+  // It takes just the offers that are ready, which are those that the board shows as standing.
+  claim every duty: DutyId {
+    if succeeds {
+      result.has(duty) == (old self).is_ready(duty)
+        and @adopted.get(duty)
+          == if result.has(duty) { some(@last_adoption) } else { (old @adopted).get(duty) }
     }
   }
 
@@ -44,11 +53,13 @@ pub fn Term.release(edit self, duty: DutyId, seen_revision: Int) -> List<DutyId>
 
   // That offer goes, and no other.
   claim every other: DutyId {
-    if succeeds { @offers.get(other) == if other == duty { none } else { (old @offers).get(other) } }
+    if succeeds {
+      @offers.get(other) == if other == duty { none } else { (old @offers).get(other) }
+    }
   }
 
   // Adopted offers that can stand together without it stay adopted, under their own numbers.
-  claim every group: Set<DutyId> {
+  claim every group: [DutyId] {
     if succeeds and term_rules.is_untouched(old self, self, group) {
       every kept in group { @adopted.has(kept) }
     }
@@ -75,36 +86,54 @@ pub fn Term.release(edit self, duty: DutyId, seen_revision: Int) -> List<DutyId>
 
 // The duties whose offers survive, and haven't been adopted yet.
 fn Term.standing(self) -> List<DutyId> {
+  claim every duty: DutyId { result.has(duty) == @is_ready(duty) }
   claim every duty in result {
     not @adopted.has(duty)
       and @offers.get(duty) is some(offer)
       and every named in offer.pledge.conditions { result.has(named) or @adopted.has(named) }
   }
 
-  claim every group: Set<DutyId> {
+  claim every group: [DutyId] {
     if @could_stand(group) {
       every duty in group { result.has(duty) or @adopted.has(duty) }
     }
   }
 
-  needs = @needs()
-  set_aside = settling.settle(needs)
-  prove every group: Set<DutyId> {
-    if @could_stand(group) { settling.supports_itself(needs, group) }
-  }
-
-  prove every duty, offer in @offers {
-    if not set_aside.has(duty) {
-      every named in offer.pledge.conditions { @offers.has(named) and not set_aside.has(named) }
-    }
-  }
-
+  set_aside = @set_aside()
   found = @offers.keys().filter(duty => not set_aside.has(duty) and not @adopted.has(duty))
   prove every duty: DutyId {
     found.has(duty) == (@offers.has(duty) and not set_aside.has(duty) and not @adopted.has(duty))
   }
 
   found
+}
+
+// The offers that can't stand, each with the round that found that out.
+pub fn Term.set_aside(self) -> Rounds {
+  claim every duty: DutyId {
+    result.has(duty) == (@offers.has(duty) and not @can_stand(duty))
+  }
+
+  needs = @needs()
+  rounds = settling.settle(needs)
+  prove every group: [DutyId] {
+    if @could_stand(group) { settling.supports_itself(needs, group) }
+  }
+
+  prove every duty, offer in @offers {
+    if not rounds.has(duty) {
+      every named in offer.pledge.conditions { @offers.has(named) and not rounds.has(named) }
+    }
+  }
+
+  // What's left is itself a group that could stand.
+  spec survivors = @offers.keys().filter(duty => not rounds.has(duty))
+  prove every duty: DutyId {
+    survivors.has(duty) == (@offers.has(duty) and not rounds.has(duty))
+  }
+
+  prove @could_stand(survivors)
+  rounds
 }
 
 // The adopted offers whose conditions aren't all met by other adopted offers.
@@ -116,14 +145,14 @@ fn Term.unsupported(self) -> Rounds {
   }
 
   claim every duty, _ in result { @adopted.has(duty) }
-  claim every group: Set<DutyId> {
+  claim every group: [DutyId] {
     if @could_stand(group) and every duty in group { @adopted.has(duty) } {
       every duty in group { not result.has(duty) }
     }
   }
 
   needs = @needs().filter((duty, _) => @adopted.has(duty))
-  prove every group: Set<DutyId> {
+  prove every group: [DutyId] {
     if @could_stand(group) and every duty in group { @adopted.has(duty) } {
       settling.supports_itself(needs, group)
     }
@@ -132,7 +161,17 @@ fn Term.unsupported(self) -> Rounds {
   settling.settle(needs)
 }
 
-spec fn Term.could_stand(self, group: Set<DutyId>) -> Bool {
+// Whether an adoption should take in this duty's offer.
+pub spec fn Term.is_ready(self, duty: DutyId) -> Bool {
+  @can_stand(duty) and not @adopted.has(duty)
+}
+
+pub spec fn Term.can_stand(self, duty: DutyId) -> Bool {
+  any group: [DutyId] { @could_stand(group) and group.has(duty) }
+}
+
+// Whether each of these duties has an offer that names only others of them.
+pub spec fn Term.could_stand(self, group: [DutyId]) -> Bool {
   every duty in group {
     @offers.get(duty) is some(offer) and every named in offer.pledge.conditions { group.has(named) }
   }

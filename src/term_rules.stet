@@ -46,47 +46,51 @@ pub fn keeps_adopted_offers(was: Term, now: Term) -> Bool {
 
 // An offer keeps its number for as long as it's adopted, and a new adoption takes the next one.
 pub fn keeps_adoption_numbers(was: Term, now: Term) -> Bool {
-  now.last_adoption >= was.last_adoption
-    and now.adopted.all((duty, number) => {
-      number == (was.adopted.get(duty) else was.last_adoption + 1)
-    })
+  now.last_adoption >= was.last_adoption and now.adopted.all((duty, number) => {
+    number == (was.adopted.get(duty) else was.last_adoption + 1)
+  })
 }
 
 // An offer stays adopted unless it's released, or relies on one that is, however indirectly.
 pub fn reopens_only_what_relied(was: Term, now: Term) -> Bool {
-  claim result
-    == every group: Set<DutyId> {
-      if is_untouched(was, now, group) { every duty in group { now.adopted.has(duty) } }
+  claim result == every group: [DutyId] {
+    if is_untouched(was, now, group) {
+      every duty in group { now.adopted.has(duty) }
     }
+  }
 
   all_untouched(was, now).all(duty => now.adopted.has(duty))
 }
 
 // Whether these are adopted offers that name only each other, and none of them has been removed.
 // It wouldn't do to ask that each reopened offer names another, since a circle does that by itself.
-pub spec fn is_untouched(was: Term, now: Term, group: Set<DutyId>) -> Bool {
-  every duty in group {
-    was.adopted.has(duty) and now.offers.has(duty) and names_only(was, duty, group)
-  }
+pub spec fn is_untouched(was: Term, now: Term, group: [DutyId]) -> Bool {
+  was.could_stand(group) and every duty in group { was.adopted.has(duty) and now.offers.has(duty) }
 }
 
 // The largest such group.
 fn all_untouched(was: Term, now: Term) -> Set<DutyId> {
-  claim is_untouched(was, now, result)
-  claim every group: Set<DutyId> {
-    if is_untouched(was, now, group) { every duty in group { result.has(duty) } }
+  claim is_untouched(was, now, result.keys())
+  claim every group: [DutyId] {
+    if is_untouched(was, now, group) {
+      every duty in group { result.has(duty) }
+    }
   }
 
   var kept = Set.of(was.adopted.keys()).filter(duty => now.offers.has(duty))
   loop {
     invariant every duty in kept { was.adopted.has(duty) and now.offers.has(duty) }
-    invariant every group: Set<DutyId> {
-      if is_untouched(was, now, group) { every duty in group { kept.has(duty) } }
+    invariant every group: [DutyId] {
+      if is_untouched(was, now, group) {
+        every duty in group { kept.has(duty) }
+      }
     }
 
     if kept.all(duty => names_only(was, duty, kept)) { return kept }
-    prove every group: Set<DutyId> {
-      if is_untouched(was, now, group) { every duty in group { names_only(was, duty, kept) } }
+    prove every group: [DutyId] {
+      if is_untouched(was, now, group) {
+        every duty in group { names_only(was, duty, kept) }
+      }
     }
 
     kept = kept.filter(duty => names_only(was, duty, kept))
