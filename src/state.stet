@@ -103,6 +103,23 @@ pub State is saved_state.Stored {
     only_grows = history.all_old_rows(before.history, _ => false)
     kept_history = tx.keeps_rule("the history is only added to", only_grows)
     proved require kept_history
+
+    is_recorded = terms.all_changes(before.terms, (id, was, now) => {
+      changed = now else return true
+      not term_rules.changes_an_offer(was else Term { name: changed.name }, changed)
+        or history.count_under(id) == before.history.count_under(id) + 1
+    })
+
+    kept_record = tx.keeps_rule("a change to an offer leaves a line in the history", is_recorded)
+    proved require kept_record
+
+    is_signed = history.all_changes(before.history, (_, _, added) => {
+      line = added else return true
+      line.actor_id == tx.user_id and line.at == tx.now
+    })
+
+    kept_signature = tx.keeps_rule("a line says who added it, and when", is_signed)
+    proved require kept_signature
   }
 
   // This runs after every change too, and a new release tests it on all the terms that it finds.

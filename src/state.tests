@@ -44,10 +44,25 @@ fn broken_by(
   if tx.broken_rule is some(rule) { "{rule.text()}" } else { "" }
 }
 
-// The same for an edit of the sample term. "head" is the head, and anyone else is a lecturer.
+// The same for an edit of the sample term. "head" is the head, and anyone else is a lecturer. If
+// the edit changes an offer, this adds the line that the history should have.
 fn broken_in_term(user_id: Str, start: Term = sample_term(), make_edit: fn(edit Term)) -> Text {
+  var edited = copy start
+  make_edit(edit edited)
+  var lines = List<Logged>()
+  if edited.offers != start.offers or edited.adopted != start.adopted {
+    lines.push(logged_for(user_id))
+  }
+
+  broken_with_lines(user_id, start, edited, lines)
+}
+
+fn broken_with_lines(user_id: Str, start: Term, edited: Term, lines: [Logged]) -> Text {
   role: Role = if user_id == "head" { :head } else { :lecturer }
-  broken_by(user_id, role, start, current => _ = current.terms.update("autumn", make_edit))
+  broken_by(user_id, role, start, current => {
+    current.terms.put("autumn", edited)
+    for i, line in lines { current.history.insert(("autumn", "{i + 2}"), line) }
+  })
 }
 
 test "only staff can set someone else's name" {
@@ -209,4 +224,36 @@ test "the history is only added to" {
     == ""
   expect broken_by("bo", :head, current => current.history.put(first, logged_for("bo"))) == rule
   expect broken_by("bo", :head, current => current.history.remove(first)) == rule
+}
+
+test "a change to an offer leaves a line in the history" {
+  (rule, start) = ("a change to an offer leaves a line in the history", circle(false))
+  var edited = copy start
+  match each(0..4) {
+    0 => put_offer(edit edited, 3, "head", [])
+    1 => drop_offer(edit edited, 1)
+    2 => force_adoption(edit edited, [1, 2])
+    else => force_release(edit edited, [1, 2], [])
+  }
+
+  line = logged_for("head")
+  expect broken_with_lines("head", start, edited, [copy line]) == ""
+  expect broken_with_lines("head", start, edited, []) == rule
+  expect broken_with_lines("head", start, edited, [copy line, copy line]) == rule
+
+  // It has to be in that term's own history.
+  expect broken_by("head", :head, start, current => {
+    current.terms.put("autumn", edited)
+    current.history.insert(("spring", "2"), line)
+  }) == rule
+}
+
+test "a line says who added it, and when" {
+  (rule, start) = ("a line says who added it, and when", sample_term())
+  var edited = copy start
+  put_offer(edit edited, 1, "ann", [3])
+  line = logged_for("ann")
+  expect broken_with_lines("ann", start, edited, [copy line]) == ""
+  expect broken_with_lines("ann", start, edited, [Logged { ..line, actor_id: "bo" }]) == rule
+  expect broken_with_lines("ann", start, edited, [Logged { ..line, at: line.at + 1s }]) == rule
 }

@@ -25,11 +25,13 @@ pub fn removes_only_own_offers(was: Term, now: Term, caller: Str) -> Bool {
   was.offers.all((duty, offer) => now.offers.has(duty) or offer.lecturer_id == caller)
 }
 
+pub fn changes_an_offer(was: Term, now: Term) -> Bool {
+  not (now.offers == was.offers and now.adopted == was.adopted)
+}
+
 pub fn counts_changes_to_offers(was: Term, now: Term) -> Bool {
   now.offers_revision > was.offers_revision
-    or (now.offers_revision == was.offers_revision
-      and now.offers == was.offers
-      and now.adopted == was.adopted)
+    or (now.offers_revision == was.offers_revision and not changes_an_offer(was, now))
 }
 
 pub fn keeps_duties_in_use(was: Term, now: Term) -> Bool {
