@@ -120,6 +120,12 @@ pub State is saved_state.Stored {
 
     kept_signature = tx.keeps_rule("a line says who added it, and when", is_signed)
     proved require kept_signature
+
+    // The line that ends `invariants` may rest on their guards. This one can't, so it shows that no
+    // mutation ever trips them.
+    if not tx.skips_proof {
+      proved require if before.is_valid() { after.is_valid() }
+    }
   }
 
   // This runs after every change too, and a new release tests it on all the terms that it finds.
