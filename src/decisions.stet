@@ -3,11 +3,13 @@ import calls { Seen }
 import server/backend { Tx, User }
 import ../share/board { Offer }
 import ../share/duty { Reason }
+import ../share/event { Event }
 import ../share/settling { DutyId }
 import ./access
 import ./account
 import ./boards
 import ./history
+import ./history_rules
 import ./state { State }
 
 // `seen` is the term's `offers_revision`.
@@ -23,11 +25,24 @@ export mutation adopt(user: User, edit db: State, edit tx: Tx, term_id: Text, se
     }
   }
 
+  // The line that it adds to the history lists just those that it adopted and passed over.
+  claim every key: (Text, Text) {
+    if succeeds and (old db).history.row(key) is none and db.history.row(key) is some(line) {
+      key.0 == term_id
+        and (old db).terms.row(term_id) is some(earlier)
+        and db.terms.row(term_id) is some(saved)
+        and history_rules.tells_the_change(line.event, earlier, saved, old db)
+    }
+  }
+
   var term = access.term_to_change(db, user, term_id, :manage)
   board = boards.shown(db, term_id, term)
+  spec was = term
   for duty in term.adopt(seen.value) { check_is_here(db, tx, term.offer_for(duty).lecturer_id) }
   (taken, blocked) = (history.mention_all(board, :standing), history.mention_all(board, :blocked))
-  history.record(edit db, edit tx, term_id, :adopted(term.last_adoption, taken, blocked))
+  event = Event.adopted(term.last_adoption, taken, blocked)
+  proof history_rules.tells_of_adoption(board, event, was, term, db)
+  history.record(edit db, edit tx, term_id, event)
   db.terms.put(term_id, term)
 }
 
@@ -43,9 +58,11 @@ export mutation decline(
 ) {
   var term = access.term_to_change(db, user, term_id, :manage)
   seen.check_unchanged(boards.shown_offer(db, term.offer_for(duty_id)))
-  declined = history.mention(boards.shown(db, term_id, term), duty_id)
+  board = boards.shown(db, term_id, term)
+  spec was = term
   term.remove_offer(duty_id)
-  history.record(edit db, edit tx, term_id, :declined(declined, reason))
+  proof history_rules.tells_of_removal(board, duty_id, was, term, db)
+  history.record(edit db, edit tx, term_id, :declined(history.mention(board, duty_id), reason))
   db.terms.put(term_id, term)
 }
 
@@ -61,9 +78,12 @@ export mutation release(
 ) {
   var term = access.term_to_change(db, user, term_id, :manage)
   board = boards.shown(db, term_id, term)
-  reopened = term.release(duty_id, seen.value).map(duty => history.mention(board, duty))
+  spec was = term
+  reopened = term.release(duty_id, seen.value)
   released = history.mention(board, duty_id)
-  history.record(edit db, edit tx, term_id, :released(released, reason, reopened))
+  event = Event.released(released, reason, history.mention_each(board, reopened))
+  proof history_rules.tells_of_release(board, duty_id, reopened, event, was, term, db)
+  history.record(edit db, edit tx, term_id, event)
   db.terms.put(term_id, term)
 }
 

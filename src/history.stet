@@ -32,17 +32,66 @@ pub fn record(edit db: State, edit tx: Tx, term_id: Str, take event: Event) {
   db.history.insert((term_id, tx.new_id()), Logged { actor_id: tx.user_id, at: tx.now, event })
 }
 
-pub fn mention(board: Board, duty: DutyId) -> Mention { describe(board, board.entry(duty)) }
+pub fn mention(board: Board, duty: DutyId) -> Mention {
+  claim quotes(result, board, duty)
+
+  describe(board, board.entry(duty))
+}
+
+pub fn mention_each(board: Board, duties: [DutyId]) -> List<Mention> {
+  claim quotes_each(result, board, duties)
+
+  duties.map(duty => mention(board, duty))
+}
 
 pub fn mention_all(board: Board, status: Status) -> List<Mention> {
+  claim quotes_all(result, board, status)
+
   board.with_status(status).map(entry => describe(board, entry))
 }
 
 fn describe(board: Board, entry: Entry) -> Mention {
+  claim is_mention_of(result, board, entry)
+
   Mention {
     duty: entry.duty.title,
     lecturer: entry.lecturer(),
     conditions: board.conditions_of(entry).map(named => Text(named.duty.title)),
     unmet: board.unmet_conditions_of(entry).map(named => Text(named.duty.title)),
   }
+}
+
+pub spec fn is_mention_of(listed: Mention, board: Board, entry: Entry) -> Bool {
+  opaque
+
+  listed.duty == entry.duty.title
+    and listed.lecturer == entry.lecturer()
+    and (every title in listed.conditions {
+      any named in board.entries { entry.names(named.id) and named.duty.title == title }
+    })
+    and every named in board.entries {
+      if entry.names(named.id) { listed.conditions.has(named.duty.title) }
+    }
+}
+
+pub spec fn quotes(listed: Mention, board: Board, duty: DutyId) -> Bool {
+  any entry in board.entries { entry.id == duty and is_mention_of(listed, board, entry) }
+}
+
+pub spec fn quotes_each(mentions: [Mention], board: Board, duties: [DutyId]) -> Bool {
+  mentions.size == duties.size
+    and every i in 0..duties.size { quotes(mentions[i], board, duties[i]) }
+}
+
+pub spec fn quotes_all(mentions: [Mention], board: Board, status: Status) -> Bool {
+  (every listed in mentions {
+    any entry in board.entries {
+      entry.status == status and is_mention_of(listed, board, entry)
+    }
+  })
+    and every entry in board.entries {
+      if entry.status == status {
+        any listed in mentions { is_mention_of(listed, board, entry) }
+      }
+    }
 }

@@ -6,6 +6,7 @@ import ../share/settling { DutyId }
 import ./access
 import ./boards
 import ./history
+import ./history_rules
 import ./state { State }
 import ./term { Offer }
 
@@ -22,8 +23,10 @@ export mutation make(
 ) {
   var term = access.term_to_change(db, user, term_id, :offer)
   seen.check_unchanged(term.duties_revision, message: duties_changed)
+  spec was = term
   term.make_offer(duty_id, Offer { lecturer_id: user.id, pledge })
   board = boards.shown(db, term_id, term)
+  proof history_rules.tells_of_offer(board, duty_id, was, term, db)
   history.record(edit db, edit tx, term_id, :offered(history.mention(board, duty_id)))
   db.terms.put(term_id, term)
 }
@@ -44,8 +47,10 @@ export mutation change(
 
   // Saving the form as it was mustn't make the head look again.
   if pledge == term.offer_for(duty_id).pledge { return pledge }
+  spec was = term
   term.change_offer(duty_id, pledge)
   board = boards.shown(db, term_id, term)
+  proof history_rules.tells_of_offer(board, duty_id, was, term, db)
   history.record(edit db, edit tx, term_id, :changed(history.mention(board, duty_id)))
   db.terms.put(term_id, term)
   pledge
@@ -62,7 +67,9 @@ export mutation withdraw(
   var term = access.term_with_own_offer(db, user, term_id, duty_id)
   seen.check_unchanged(term.offer_for(duty_id).pledge)
   board = boards.shown(db, term_id, term)
+  spec was = term
   term.remove_offer(duty_id)
+  proof history_rules.tells_of_removal(board, duty_id, was, term, db)
   history.record(edit db, edit tx, term_id, :withdrew(history.mention(board, duty_id)))
   db.terms.put(term_id, term)
 }

@@ -4,6 +4,7 @@ import server/members
 import server/saved_state
 import server/store
 import ../share/event { Event }
+import ./history_rules
 import ./roles { Role }
 import ./term { Term }
 import ./term_rules
@@ -120,6 +121,18 @@ pub State is saved_state.Stored {
 
     kept_signature = tx.keeps_rule("a line says who added it, and when", is_signed)
     proved require kept_signature
+
+    is_true = history.all_changes(before.history, ((id, _), _, added) => {
+      line = added else return true
+      before.terms.get(id) is some(was)
+        and terms.get(id) is some(now)
+        and history_rules.tells_the_change(line.event, was, now, before)
+    })
+
+    tx.guard_rule("a line says just what happened", is_true)
+    if not tx.skips_proof {
+      proved require if before.is_valid() { is_true }
+    }
 
     // The line that ends `invariants` may rest on their guards. This one can't, so it shows that no
     // mutation ever trips them.

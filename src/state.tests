@@ -2,13 +2,14 @@
 // would notice if a rule were weakened or removed. The same works for a rule that you add.
 
 import ../share/duty { Duty, Pledge }
+import ../share/event { Mention }
 import ../share/settling { DutyId }
 import ./term { Offer }
 
 // There are four duties, and Ann has offered to take the first if the second is covered.
 fn sample_term() -> Term {
   var sample = Term { name: "Autumn", last_duty_id: 4 }
-  for id in 1..=4 { sample.duties[id] = Duty { title: "A duty", hours: 10 } }
+  for id in 1..=4 { sample.duties[id] = Duty { title: "Duty {id}", hours: 10 } }
   put_offer(edit sample, 1, "ann", [2])
   sample
 }
@@ -24,8 +25,36 @@ fn drop_offer(edit current: Term, duty: DutyId) {
   current.offers_revision += 1
 }
 
-fn logged_for(actor_id: Str) -> Logged {
-  Logged { actor_id, at: Moment.epoch(), event: :adopted(1, [], []) }
+fn logged_for(actor_id: Str, event: Event = :adopted(1, [], [])) -> Logged {
+  Logged { actor_id, at: Moment.epoch(), event }
+}
+
+// Everyone's name is their id.
+fn mention(saved: Term, duty: DutyId) -> Mention {
+  offer = saved.offers[duty]
+  listed = offer.pledge.conditions.keys().filter(named => saved.duties.has(named))
+  conditions = listed.map(named => Text("Duty {named}"))
+  Mention { duty: "Duty {duty}", lecturer: offer.lecturer_id, conditions, unmet: [] }
+}
+
+// What the history should say about an edit, if it changed any offer.
+fn event_for(was: Term, now: Term) -> Event? {
+  mentions = was.offers.keys()
+    .filter(duty => now.offers.has(duty))
+    .map(duty => (was.adopted.has(duty), now.adopted.has(duty), mention(was, duty)))
+  if now.last_adoption > was.last_adoption {
+    taken = mentions.filter(it => not it.0 and it.1).map(it => copy it.2)
+    return :adopted(now.last_adoption, taken, mentions.filter(it => not it.1).map(it => copy it.2))
+  }
+
+  if was.offers.keys().first_where(duty => not now.offers.has(duty)) is some(gone) {
+    if not was.adopted.has(gone) { return :withdrew(mention(was, gone)) }
+    reopened = mentions.filter(it => it.0 and not it.1).map(it => copy it.2)
+    return :released(mention(was, gone), "On leave.", reopened)
+  }
+
+  duty = try now.offers.keys().first_where(id => was.offers.get(id) != now.offers[id])
+  if was.offers.has(duty) { :changed(mention(now, duty)) } else { :offered(mention(now, duty)) }
 }
 
 // Returns the name of the rule that this edit breaks, or "" if it's allowed.
@@ -36,6 +65,7 @@ fn broken_by(
   make_edit: fn(edit State),
 ) -> Text {
   var before = State {}
+  for name in ["ann", "bo", "cy", "di", "head"] { before.names.insert(name, name) }
   before.terms.insert("autumn", start)
   before.history.insert(("autumn", "1"), logged_for("ann"))
   var after = copy before, tx = saved_state.fake_tx(user_id, Moment.epoch(), role.rank())
@@ -50,10 +80,7 @@ fn broken_in_term(user_id: Str, start: Term = sample_term(), make_edit: fn(edit 
   var edited = copy start
   make_edit(edit edited)
   var lines = List<Logged>()
-  if edited.offers != start.offers or edited.adopted != start.adopted {
-    lines.push(logged_for(user_id))
-  }
-
+  if event_for(start, edited) is some(event) { lines.push(logged_for(user_id, event)) }
   broken_with_lines(user_id, start, edited, lines)
 }
 
@@ -119,7 +146,11 @@ test "a duty doesn't change under an offer" {
 
 test "an offer takes a listed duty, and names only others" {
   rule = "an offer takes a listed duty, and names only others"
-  expect broken_in_term("ann", current => put_offer(edit current, 9, "ann", [])) == rule
+
+  // No line could be true of making this offer, so it's there already, as in a backup.
+  var unlisted = sample_term()
+  put_offer(edit unlisted, 9, "ann", [])
+  expect broken_in_term("head", unlisted, current => current.name = "Fall") == rule
 
   // Ann has an offer for the first duty, and none for the third.
   duty = each(1, 3)
@@ -220,23 +251,36 @@ test "only what relied on a released offer is reopened" {
 test "the history is only added to" {
   rule = "the history is only added to"
   first: (Text, Text) = ("autumn", "1")
-  expect broken_by("bo", :head, current => current.history.put(("autumn", "2"), logged_for("bo")))
-    == ""
+  expect broken_in_term("head", current => put_offer(edit current, 3, "head", [])) == ""
   expect broken_by("bo", :head, current => current.history.put(first, logged_for("bo"))) == rule
   expect broken_by("bo", :head, current => current.history.remove(first)) == rule
 }
 
-test "a change to an offer leaves a line in the history" {
-  (rule, start) = ("a change to an offer leaves a line in the history", circle(false))
+type Change = make | reword | remove | adopt | release
+
+// Gives a term before and after the head has made that change. The first two duties' offers are an
+// adopted circle, the third's stands, and the fourth's waits for a fifth.
+fn sample_change(change: Change) -> (Term, Term) {
+  var start = circle(true)
+  start.duties[5] = Duty { title: "Duty 5", hours: 10 }
+  put_offer(edit start, 3, "head", [1])
+  put_offer(edit start, 4, "di", [3, 5])
   var edited = copy start
-  match each(0..4) {
-    0 => put_offer(edit edited, 3, "head", [])
-    1 => drop_offer(edit edited, 1)
-    2 => force_adoption(edit edited, [1, 2])
-    else => force_release(edit edited, [1, 2], [])
+  match change {
+    :make => put_offer(edit edited, 5, "head", [2])
+    :reword => put_offer(edit edited, 3, "head", [2])
+    :remove => drop_offer(edit edited, 4)
+    :adopt => force_adoption(edit edited, [3])
+    :release => force_release(edit edited, [1], [2])
   }
 
-  line = logged_for("head")
+  (start, edited)
+}
+
+test "a change to an offer leaves a line in the history" (change: Change) {
+  rule = "a change to an offer leaves a line in the history"
+  (start, edited) = sample_change(change)
+  line = logged_for("head", event_for(start, edited) else never)
   expect broken_with_lines("head", start, edited, [copy line]) == ""
   expect broken_with_lines("head", start, edited, []) == rule
   expect broken_with_lines("head", start, edited, [copy line, copy line]) == rule
@@ -249,11 +293,55 @@ test "a change to an offer leaves a line in the history" {
 }
 
 test "a line says who added it, and when" {
-  (rule, start) = ("a line says who added it, and when", sample_term())
-  var edited = copy start
-  put_offer(edit edited, 1, "ann", [3])
-  line = logged_for("ann")
-  expect broken_with_lines("ann", start, edited, [copy line]) == ""
-  expect broken_with_lines("ann", start, edited, [Logged { ..line, actor_id: "bo" }]) == rule
-  expect broken_with_lines("ann", start, edited, [Logged { ..line, at: line.at + 1s }]) == rule
+  (rule, (start, edited)) = ("a line says who added it, and when", sample_change(:make))
+  line = logged_for("head", event_for(start, edited) else never)
+  expect broken_with_lines("head", start, edited, [Logged { ..line, actor_id: "bo" }]) == rule
+  expect broken_with_lines("head", start, edited, [Logged { ..line, at: line.at + 1s }]) == rule
+}
+
+fn is_refused_as_untrue(change: Change, event: Event) -> Bool {
+  (start, edited) = sample_change(change)
+  broken_with_lines("head", start, edited, [logged_for("head", event)])
+    == "a line says just what happened"
+}
+
+test "a line isn't about another change, or about none" {
+  (start, edited) = sample_change(each(Change.all))
+  event = event_for(start, edited) else never
+  expect Change.all.count(change => is_refused_as_untrue(change, event)) == Change.all.size - 1
+  expect broken_with_lines("head", start, start, [logged_for("head", event)])
+    == "a line says just what happened"
+}
+
+test "a line has the offer's own duty, lecturer and conditions" {
+  (start, edited) = sample_change(:reword)
+  right = mention(edited, 3)
+  expect not is_refused_as_untrue(:reword, :changed(right))
+  expect is_refused_as_untrue(:reword, :offered(right))
+  for wrong in [
+    mention(start, 3),
+    Mention { ..right, duty: "Duty 4" },
+    Mention { ..right, lecturer: "ann" },
+    Mention { ..right, conditions: [] },
+    Mention { ..right, conditions: ["Duty 1", "Duty 2"] },
+  ] {
+    expect is_refused_as_untrue(:reword, :changed(wrong))
+  }
+}
+
+test "a decision's line leaves out no offer, and adds none" {
+  start = sample_change(:adopt).0
+  [one, two, three, four] = [1, 2, 3, 4].map(duty => mention(start, duty)) else never
+  expect not is_refused_as_untrue(:adopt, :adopted(2, [three], [four]))
+  expect is_refused_as_untrue(:adopt, :adopted(1, [three], [four]))
+  expect is_refused_as_untrue(:adopt, :adopted(2, [], [four]))
+  expect is_refused_as_untrue(:adopt, :adopted(2, [three], []))
+  expect is_refused_as_untrue(:adopt, :adopted(2, [three, four], [four]))
+  expect is_refused_as_untrue(:adopt, :adopted(2, [three], [one, four]))
+
+  expect not is_refused_as_untrue(:release, :released(one, "Ill.", [two]))
+  expect is_refused_as_untrue(:release, :released(one, "Ill.", []))
+  expect is_refused_as_untrue(:release, :released(one, "Ill.", [two, three]))
+  expect is_refused_as_untrue(:release, :released(two, "Ill.", [one]))
+  expect is_refused_as_untrue(:release, :declined(one, "Ill."))
 }

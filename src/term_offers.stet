@@ -12,6 +12,7 @@ pub fn Term.make_offer(edit self, duty: DutyId, offer: Offer) {
       and not (old @offers).has(duty)
       and every named in offer.pledge.conditions { named != duty and (old @duties).has(named) })
   claim if succeeds { @offers.get(duty) == offer }
+  claim if succeeds and meets_every_condition(old self) { meets_every_condition(self) }
 
   _ = @duty(duty)
   if @offers.has(duty) {
@@ -30,6 +31,7 @@ pub fn Term.change_offer(edit self, duty: DutyId, pledge: Pledge) {
       and not (old @adopted).has(duty)
       and every named in pledge.conditions { named != duty and (old @duties).has(named) })
   claim if succeeds { @offers.get(duty)?.pledge == pledge }
+  claim if succeeds and meets_every_condition(old self) { meets_every_condition(self) }
 
   offer = @offer_for(duty)
   @check_is_not_adopted(duty)
@@ -41,6 +43,7 @@ pub fn Term.change_offer(edit self, duty: DutyId, pledge: Pledge) {
 pub fn Term.remove_offer(edit self, duty: DutyId) {
   claim succeeds == not (old @adopted).has(duty)
   claim if succeeds { not @offers.has(duty) }
+  claim if succeeds and meets_every_condition(old self) { meets_every_condition(self) }
 
   @check_is_not_adopted(duty)
   @offers.swap_remove(duty)

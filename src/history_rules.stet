@@ -1,0 +1,78 @@
+// What `State.rules` asks of a line that's added to the history. This compares the term before and
+// after the change, and doesn't use the board that the line was written from.
+part history_proofs
+
+import ../share/board { Board }
+import ../share/event { Event, Mention }
+import ../share/settling { DutyId }
+import ./boards
+import ./history { is_mention_of, quotes, quotes_all, quotes_each }
+import ./state { State }
+import ./term { Term }
+import ./term_rules
+
+// What a change did to one duty's offer. An adoption passes over the offers that it leaves open.
+type Fate = untouched | made | reworded | removed | adopted | passed_over | released | reopened
+
+// The line lists each offer that the change touched, under what happened to it, and no others.
+pub fn tells_the_change(event: Event, was: Term, now: Term, db: State) -> Bool {
+  term_rules.changes_an_offer(was, now)
+    and now.duties.all((id, _) => tells_of(event, id, was, now, db))
+    and match event {
+      :offered(offer) | :changed(offer) => now.duties.any(
+        (id, _) => describes(offer, now, id, db) and fate_of(id, was, now) != :untouched
+      )
+      :withdrew(offer) | :declined(offer, _) => is_true(offer, :removed, was, now, db)
+      :adopted(number, taken, blocked) => number == now.last_adoption
+        and taken.all(offer => is_true(offer, :adopted, was, now, db))
+        and blocked.all(offer => is_true(offer, :passed_over, was, now, db))
+      :released(offer, _, reopened) => is_true(offer, :released, was, now, db)
+        and reopened.all(other => is_true(other, :reopened, was, now, db))
+    }
+}
+
+fn is_true(mention: Mention, fate: Fate, was: Term, now: Term, db: State) -> Bool {
+  was.duties.any((id, _) => describes(mention, was, id, db) and fate_of(id, was, now) == fate)
+}
+
+fn tells_of(event: Event, id: DutyId, was: Term, now: Term, db: State) -> Bool {
+  match (fate_of(id, was, now), event) {
+    (:untouched, _) => true
+    (:made, :offered(offer)) | (:reworded, :changed(offer)) => describes(offer, now, id, db)
+    (:removed, :withdrew(offer) | :declined(offer, _)) | (:released, :released(offer, _, _)) =>
+      describes(offer, was, id, db)
+    (:adopted, :adopted(_, listed, _))
+      | (:passed_over, :adopted(_, _, listed))
+      | (:reopened, :released(_, _, listed)) => listed.any(offer => describes(offer, was, id, db))
+    else => false
+  }
+}
+
+fn fate_of(id: DutyId, was: Term, now: Term) -> Fate {
+  earlier = was.offers.get(id) else return if now.offers.has(id) { :made } else { :untouched }
+  later = now.offers.get(id) else return if was.adopted.has(id) { :released } else { :removed }
+  if later != earlier { return :reworded }
+  match (was.adopted.has(id), now.adopted.has(id)) {
+    (false, true) => :adopted
+    (true, false) => :reopened
+    (false, false) if now.last_adoption != was.last_adoption => :passed_over
+    else => :untouched
+  }
+}
+
+// Whether this has the duty, the lecturer and the conditions of that offer.
+fn describes(mention: Mention, saved: Term, id: DutyId, db: State) -> Bool {
+  if not has_title(saved, id, mention.duty) { return false }
+  offer = saved.offers.get(id) else return false
+  conditions = offer.pledge.conditions
+  mention.lecturer == (db.names.get(offer.lecturer_id) else "")
+    and mention.conditions.all(title => conditions.any(named => has_title(saved, named, title)))
+    and conditions.all(named => {
+      listed = saved.duties.get(named) else return true  // `State.invariants` refuses that.
+      mention.conditions.has(listed.title)
+    })
+}
+
+fn has_title(saved: Term, id: DutyId, title: Str) -> Bool {
+  saved.duties.get(id) is some(listed) and listed.title == title
+}
