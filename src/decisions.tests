@@ -1,3 +1,4 @@
+import sim
 import tasks
 import test_tabs { becomes_true, css, wait }
 import server/scenarios
@@ -59,18 +60,47 @@ test "saving an offer as it was, or an offer in another term, doesn't stop an ad
   })
 }
 
-test "when an adoption races a withdrawal, just one of them happens" {
+// Each seed runs the tasks in another order, and the gate tries all 128.
+test "when an adoption races a withdrawal, just one of them happens" (_seed: sim.Seed) {
   play(() => {
-    simulate(only: [], () => {
-      (term, ann, bo) = (autumn(), joined("ann"), joined("bo"))
-      term.offer(ann, logic, [ethics])
-      term.offer(bo, ethics, [logic])
-      (people, racing) = ([copy term.head, bo], [term.adopting(), term.withdrawing(ethics)])
-      worked = tasks.map_index(2, i => people[i].post_call(racing[i]).status() < 300)
-      expect worked[0] != worked[1]
-      expect term.ids_with(if worked[0] { :adopted } else { :blocked }).has(logic)
-      expect term.entry(ethics).status == if worked[0] { :adopted } else { :vacant }
-    })
+    (term, ann, bo) = (autumn(), joined("ann"), joined("bo"))
+    term.offer(ann, logic, [ethics])
+    term.offer(bo, ethics, [logic])
+    (people, racing) = ([copy term.head, bo], [term.adopting(), term.withdrawing(ethics)])
+    replies = simulate(only: [], () => tasks.map_index(2, i => people[i].post_call(racing[i])))
+    worked = replies.map(reply => reply.status() < 300)
+    expect worked[0] != worked[1]
+    expect term.ids_with(if worked[0] { :adopted } else { :blocked }).has(logic)
+    expect term.entry(ethics).status == if worked[0] { :adopted } else { :vacant }
+  })
+}
+
+test "whatever races an adoption, it takes what the head saw or nothing" (_seed: sim.Seed) {
+  play(() => {
+    (term, ann, bo) = midterm()
+    people = [copy term.head, copy term.head, ann, bo]
+
+    // Ann's offer would let three more stand, and the release would block Ethics.
+    racing = [
+      term.adopting(),
+      term.releasing(logic),
+      term.offering(theses, []),
+      term.withdrawing(ethics),
+    ]
+    replies = simulate(only: [], () => tasks.map_index(4, i => people[i].post_call(racing[i])))
+    expect replies.all(reply => reply.status() < 500)
+    [adopted, released, offered, withdrew] = replies.map(reply => reply.status() < 300) else never
+
+    // Either decision has to come before every other change, and then stops the other.
+    expect offered and withdrew != adopted and not (adopted and released)
+    expected: List<DutyId> = if adopted { [logic, ethics] } else if released { [] } else { [logic] }
+    expect term.ids_with(:adopted) == expected
+
+    // The history had five lines, and has one more for each call that worked.
+    lines = term.head.send(Server.history.of_term(term.id)).lines.reversed()
+    expect lines.size == 5 + replies.count(reply => reply.status() < 300)
+    expect (lines[5].event is :adopted(_, _, _)) == adopted
+    expect (lines[5].event is :released(_, _, _)) == released
   })
 }
 

@@ -1,3 +1,4 @@
+import sim
 import tasks
 import server/scenarios { anonymous, kill, start }
 import ../share/duty { Duty }
@@ -26,18 +27,17 @@ test "a circle stands once its last offer is made, and falls when one is withdra
   })
 }
 
-test "four lecturers race for one duty, and exactly one gets it" {
+// Each seed runs the tasks in another order, and the gate tries all 128.
+test "four lecturers race for one duty, and exactly one gets it" (_seed: sim.Seed) {
   play(() => {
-    simulate(only: [], () => {
-      (term, names) = (autumn(), ["ann", "bo", "cy", "di"])
-      lecturers = names.map(name => joined(name))
-      call = term.offering(logic, [])
-      replies = tasks.map_index(lecturers.size, i => lecturers[i].post_call(call))
-      expect replies.count(reply => reply.status() == 200 or reply.status() == 204) == 1
-      expect replies.count(reply => reply.contains("Someone has just made an offer")) == 3
-      winner = replies.find_where(reply => reply.status() < 300) else never
-      expect term.entry(logic).offer?.lecturer == names[winner]
-    })
+    (term, names) = (autumn(), ["ann", "bo", "cy", "di"])
+    lecturers = names.map(name => joined(name))
+    call = term.offering(logic, [])
+    replies = simulate(only: [], () => tasks.map_index(4, i => lecturers[i].post_call(call)))
+    expect replies.count(reply => reply.status() == 200 or reply.status() == 204) == 1
+    expect replies.count(reply => reply.contains("Someone has just made an offer")) == 3
+    winner = replies.find_where(reply => reply.status() < 300) else never
+    expect term.entry(logic).offer?.lecturer == names[winner]
   })
 }
 
