@@ -10,11 +10,24 @@ import ./account
 import ./boards
 import ./history
 import ./history_rules
+import ./roles { Role }
 import ./state { State }
+import ./term { Term }
 
 // `seen` is the term's `offers_revision`.
 export mutation adopt(user: User, edit db: State, edit tx: Tx, term_id: Text, seen: Seen<Int>) {
   claim if succeeds { (old db).terms.row(term_id)?.offers_revision == seen.value }
+
+  // It's refused for no other reason than these.
+  claim succeeds
+    == (user.role >= Role.head.rank()
+      and (old db).terms.row(term_id) is some(earlier)
+      and not earlier.is_closed
+      and earlier.offers_revision == seen.value
+      and (any duty: DutyId { earlier.is_ready(duty) })
+      and every duty, offer in earlier.offers {
+        if earlier.is_ready(duty) { is_here(old tx, offer.lecturer_id) }
+      })
 
   // Afterward the adopted offers are those that the board showed as standing or adopted.
   claim if succeeds and boards.of_term(user, old db, term_id) returns looked_at {
@@ -38,7 +51,8 @@ export mutation adopt(user: User, edit db: State, edit tx: Tx, term_id: Text, se
   var term = access.term_to_change(db, user, term_id, :manage)
   board = boards.shown(db, term_id, term)
   spec was = term
-  for duty in term.adopt(seen.value) { check_is_here(db, tx, term.offer_for(duty).lecturer_id) }
+  adopted = term.adopt(seen.value)
+  check_all_are_here(db, tx, term, adopted)
   (taken, blocked) = (history.mention_all(board, :standing), history.mention_all(board, :blocked))
   event = Event.adopted(term.last_adoption, taken, blocked)
   proof history_rules.tells_of_adoption(board, event, was, term, db)
@@ -88,10 +102,19 @@ export mutation release(
 }
 
 // Colleagues mustn't be bound on the word of someone who has left.
-fn check_is_here(db: State, tx: Tx, lecturer_id: Str) {
-  if tx.members.get(lecturer_id)?.disabled == false { return }
-  name = account.name_of(db, lecturer_id)
-  fail calls.invalid(
-    "{name}'s account is disabled. Decline their offers before you adopt the rest."
-  )
+fn check_all_are_here(db: State, tx: Tx, term: Term, duties: [DutyId]) {
+  claim succeeds == every duty in duties {
+    term.offers.get(duty) is some(offer) and is_here(tx, offer.lecturer_id)
+  }
+
+  for duty in duties {
+    lecturer_id = term.offer_for(duty).lecturer_id
+    if is_here(tx, lecturer_id) { continue }
+    name = account.name_of(db, lecturer_id)
+    fail calls.invalid(
+      "{name}'s account is disabled. Decline their offers before you adopt the rest."
+    )
+  }
 }
+
+fn is_here(tx: Tx, member_id: Str) -> Bool { tx.members.get(member_id)?.disabled == false }

@@ -21,6 +21,11 @@ export mutation make(
   seen: Seen<Int>,
   pledge: Pledge,
 ) {
+  claim if succeeds {
+    db.terms.row(term_id) is some(saved)
+      and saved.offers.get(duty_id) == Offer { lecturer_id: user.id, pledge }
+  }
+
   var term = access.term_to_change(db, user, term_id, :offer)
   seen.check_unchanged(term.duties_revision, message: duties_changed)
   spec was = term

@@ -69,6 +69,11 @@ pub State is saved_state.Stored {
     kept_authors = tx.keeps_rule("nobody writes or replaces someone else's offer", writes_own)
     proved require kept_authors
 
+    is_office = Role.office.rank() <= tx.role < Role.head.rank()
+    writes_none = every_edit(before, after, term_rules.writes_no_offers)
+    kept_office = tx.keeps_rule("the office makes no offers", not is_office or writes_none)
+    proved require kept_office
+
     removes_own = every_edit(before, after, (was, now) => {
       term_rules.removes_only_own_offers(was, now, tx.user_id)
     })

@@ -65,7 +65,7 @@ fn broken_by(
   make_edit: fn(edit State),
 ) -> Text {
   var before = State {}
-  for name in ["ann", "bo", "cy", "di", "head"] { before.names.insert(name, name) }
+  for name in ["ann", "bo", "cy", "di", "head", "office"] { before.names.insert(name, name) }
   before.terms.insert("autumn", start)
   before.history.insert(("autumn", "1"), logged_for("ann"))
   var after = copy before, tx = saved_state.fake_tx(user_id, Moment.epoch(), role.rank())
@@ -74,8 +74,8 @@ fn broken_by(
   if tx.broken_rule is some(rule) { "{rule.text()}" } else { "" }
 }
 
-// The same for an edit of the sample term. "head" is the head, and anyone else is a lecturer. If
-// the edit changes an offer, this adds the line that the history should have.
+// The same for an edit of the sample term. If the edit changes an offer, this adds the line that
+// the history should have.
 fn broken_in_term(user_id: Str, start: Term = sample_term(), make_edit: fn(edit Term)) -> Text {
   var edited = copy start
   make_edit(edit edited)
@@ -85,7 +85,7 @@ fn broken_in_term(user_id: Str, start: Term = sample_term(), make_edit: fn(edit 
 }
 
 fn broken_with_lines(user_id: Str, start: Term, edited: Term, lines: [Logged]) -> Text {
-  role: Role = if user_id == "head" { :head } else { :lecturer }
+  role = Role.from_name(user_id) else :lecturer  // "head" and "office" have those roles.
   broken_by(user_id, role, start, current => {
     current.terms.put("autumn", edited)
     for i, line in lines { current.history.insert(("autumn", "{i + 2}"), line) }
@@ -122,6 +122,16 @@ test "nobody writes or replaces someone else's offer" {
   expect broken_in_term(other, current => put_offer(edit current, each(1, 2), "ann", [3])) == rule
   expect broken_in_term(other, current => put_offer(edit current, 1, other, [])) == rule
   expect broken_in_term("ann", current => put_offer(edit current, 1, other, [])) == rule
+}
+
+test "the office makes no offers" {
+  // This one was made before they moved to the office.
+  var start = sample_term()
+  put_offer(edit start, 2, "office", [])
+  expect broken_in_term("office", start, current => drop_offer(edit current, 2)) == ""
+  expect broken_in_term("office", start, current => put_offer(edit current, each(2, 3), "office", [
+    1,
+  ])) == "the office makes no offers"
 }
 
 test "only the head removes someone else's offer" {

@@ -21,6 +21,10 @@ pub fn writes_only_own_offers(was: Term, now: Term, caller: Str) -> Bool {
   })
 }
 
+pub fn writes_no_offers(was: Term, now: Term) -> Bool {
+  now.offers.all((duty, offer) => was.offers.get(duty) == offer)
+}
+
 pub fn removes_only_own_offers(was: Term, now: Term, caller: Str) -> Bool {
   was.offers.all((duty, offer) => now.offers.has(duty) or offer.lecturer_id == caller)
 }
