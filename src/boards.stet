@@ -6,6 +6,8 @@ import ./access
 import ./account
 import ./state { State }
 import ./term { Term }
+import ./term_rules
+import ../share/settling { DutyId }
 
 export query of_term(user: User, db: State, term_id: Text) -> Board {
   claim succeeds == (db.terms.row(term_id) is not none)
@@ -72,4 +74,27 @@ spec fn is_true_entry(entry: Entry, db: State, saved: Term) -> Bool {
       :blocked =>
         offer is not none and not saved.adopted.has(entry.id) and not saved.can_stand(entry.id)
     }
+}
+
+// Nobody is told that they're blocked without a reason, or that they stand in spite of one.
+pub proof fn blocked_offers_have_blockers(db: State, id: Str, saved: Term) {
+  require term_rules.offers_only_listed_duties(saved) and term_rules.meets_every_condition(saved)
+
+  spec board = shown(db, id, saved)
+  claim every entry in board.entries {
+    (entry.status is :blocked)
+      == any other in board.entries { entry.names(other.id) and not other.is_covered() }
+  }
+
+  spec rounds = saved.set_aside()
+  prove saved.could_stand(saved.adopted.keys())
+  prove every entry in board.entries { entry.is_covered() == saved.can_stand(entry.id) }
+  prove every entry in board.entries { (entry.status is :blocked) == rounds.has(entry.id) }
+  prove every entry in board.entries {
+    if entry.status is :blocked {
+      any named: DutyId {
+        entry.names(named) and saved.duties.has(named) and not saved.can_stand(named)
+      }
+    }
+  }
 }

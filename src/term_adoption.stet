@@ -114,6 +114,10 @@ pub fn Term.set_aside(self) -> Rounds {
     result.has(duty) == (@offers.has(duty) and not @can_stand(duty))
   }
 
+  claim every duty, offer in @offers {
+    result.has(duty) == any named in offer.pledge.conditions { not @can_stand(named) }
+  }
+
   needs = @needs()
   rounds = settling.settle(needs)
   prove every group: [DutyId] {
@@ -133,6 +137,21 @@ pub fn Term.set_aside(self) -> Rounds {
   }
 
   prove @could_stand(survivors)
+  prove every duty: DutyId {
+    @can_stand(duty) == (@offers.has(duty) and not rounds.has(duty))
+  }
+
+  prove every duty, _ in rounds {
+    needs.get(duty) is some(conditions)
+      and any named in conditions { not needs.has(named) or rounds.has(named) }
+  }
+
+  prove every duty, offer in @offers {
+    if rounds.has(duty) {
+      any named in offer.pledge.conditions { not @offers.has(named) or rounds.has(named) }
+    }
+  }
+
   rounds
 }
 
