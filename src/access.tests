@@ -2,9 +2,10 @@ import server/access_test { Customer }
 import server/scenarios { anonymous }
 import server/two_worlds
 import ./account { joined, signed_in }
-import ./faculty { autumn, ethics, exams, logic }
+import ./faculty { autumn, ethics, exams, logic, metaphysics, theses }
 import ./main { play }
 import ./people { invited }
+import ./terms
 
 // The whole faculty works on the same terms, so this only checks what each role may call. It finds
 // each export by itself, and one that's added later is refused unless it's listed below.
@@ -52,6 +53,9 @@ fn set_up_users(name: Str) -> Customer {
   // The test copies these calls, since it couldn't make up ones that work.
   term = autumn(name: name)
   for duty in [logic, ethics, exams] { term.offer(head, duty, []) }
+  term.offer(head, theses, [logic, metaphysics])
+  _ = head.send(term.changing(theses, [ethics, metaphysics]))
+  _ = head.send(Server.terms.start("After {name}", term.id))
   _ = head.send(term.changing(logic, [ethics]))
   head.send(term.withdrawing(exams))
   term.adopt()

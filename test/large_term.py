@@ -71,3 +71,8 @@ with server(ADMIN_EMAIL=HEAD["email"], ADMIN_PASSWORD=HEAD["password"]):
 
 with server():
     assert [entry["status"] for entry in entries(term)] == ["adopted"] * COUNT
+
+    # Every offer relies on every other, so a release unwinds the circle one link at a time.
+    call("account/sign_in", **HEAD)
+    call("decisions/release", term_id=term, duty_id=COUNT, seen=COUNT + 1, reason="On leave.")
+    assert [entry["status"] for entry in entries(term)] == ["blocked"] * (COUNT - 1) + ["vacant"]
