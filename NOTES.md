@@ -12,11 +12,11 @@
 3. The head adopts exactly what they looked at. If any offer has been made, changed or withdrawn since, even if it was changed back, the adoption is refused.
 4. No offer is set aside if it could stand. That includes offers that support each other in a circle.
 5. Nobody makes or rewords an offer in someone else's name.
-6. An adopted offer can't be changed, and only the head can end it.
+6. An adopted offer can't be changed, and only the head can end it. It stays adopted, under the same number, unless it or something that it relies on is released.
 7. Only the head starts terms, lists duties, adopts offers and removes other people's.
-8. A duty isn't changed or removed while an offer takes it or names it.
+8. An offer takes a listed duty, and names only other listed duties. A duty isn't changed or removed while an offer takes it or names it.
 9. A closed term doesn't change until it's reopened.
-10. The history is only ever added to.
+10. Each change to offers adds one line to the history, which says who did what. The history is only ever added to.
 
 Who may see and do what:
 
@@ -30,7 +30,7 @@ Who may see and do what:
 
 ## Other rules
 - Nobody joins by themselves. The head or the office invites them.
-- An offer takes one duty, and names any number of others in the same term. It can't name its own.
+- An offer takes one duty, and names any number of others in the same term.
 - An offer is refused once if the head has edited a duty in that term since the lecturer looked.
 - Two duties in a term can't have the same title, and two terms can't have the same name, whatever their capitals.
 - Nobody can change their name to one that a colleague has.

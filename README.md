@@ -15,27 +15,40 @@ To check a change, run `stet prove --thorough` and `stet test --thorough --scrip
 ## What's proved
 For every mutation, and also checked as each change is saved (src/state.stet):
 - Every adopted offer has all its conditions met by offers adopted with it or earlier.
-- Nobody writes or replaces someone else's offer, and an adopted one isn't reworded. A duty has room for only one offer.
+- Every offer takes a listed duty, and names only other listed duties. A duty has room for only one offer.
+- Nobody writes or replaces someone else's offer, the office writes none, and an adopted one isn't reworded.
+- An offer stays adopted, under the same number, unless it or something that it relies on is released. No adoption is backdated.
 - Only the head changes terms, duties or what's adopted, or removes someone else's offer.
-- A duty doesn't change while an offer takes it or names it, a closed term doesn't change until it's reopened, and the history is only added to.
-- Every change to an offer raises its term's revision, and the call that adopts is refused unless it brings the current one. That the page sends the revision that the head was shown is only tested.
+- A duty doesn't change while an offer takes it or names it, and a closed term doesn't change until it's reopened.
+- Every change to an offer raises its term's revision.
+- Every change to offers adds one line to the history, with who made it and when, and the history is only added to. The line lists the offers that were touched and no others, each with its duty, lecturer and conditions. An adoption's line also lists those that it left blocked.
+
+The first two are also checked of all the saved terms when a new release starts. The others say nothing about what an earlier release saved.
+
+That the head adopts exactly what they looked at:
+- The board that the server sends has each duty once, with its saved offer and the term's revision. It shows an open offer as standing just when there's a group of offers that it could stand in, such as a circle, and as blocked just when one of its conditions is shown as uncovered (src/boards.stet).
+- While the revision stays the same, so do the offers, the duties that they take, and which of them stand (src/revisions.stet).
+- Adopting takes just the offers that the board shows as standing. It works just when the head brings the current revision of an open term, something stands, and none of that is from a disabled account (src/decisions.stet). Looking up whether an account is disabled is only tested.
+- This stops at the server. That the page draws that board, and sends back its revision, is only tested.
 
 For the functions that decide (share/settling.stet, src/term_offers.stet, src/term_adoption.stet):
-- An offer is set aside only if there's no group of offers that it could stand in. Each one that's set aside names a duty that has no offer, or whose offer went in an earlier round.
-- Adopting leaves out no offer that could stand. `Term.adopt` refuses only if the revision is old or there's nothing new to adopt.
-- `Term.make_offer` accepts any offer for a free duty that names only other listed duties. The checks before those two, and that their result is saved, are only tested.
+- Each offer that's set aside names a duty that has no offer, or whose offer went in an earlier round.
+- `Term.make_offer` accepts any offer for a free duty that names only other listed duties, and `Term.change_offer` accepts any such change to an open offer. `Term.remove_offer` refuses only an adopted one.
+- `Term.release` refuses only an old revision or an offer that isn't adopted. It removes that offer alone, and returns just those that it reopens.
+- A new offer is saved as it was sent. The checks that come before those four functions, and that a change or a removal is saved as it was asked for, are only tested.
 
-The proofs take Stet's store on trust.
+The proofs take Stet's store and accounts on trust.
 
 ## What's only tested
-- All that the page shows: statuses, reasons, forecasts, totals, the map and the download.
-- That a release reopens no more than it has to, which is compared with a slow model, and that the history records each event.
-- Who may read what, that the office makes no offers, and that nothing is adopted from a disabled account.
-- Races, lost replies, crashes, and a term of 300 duties on the built server.
+- All that the page draws or works out: statuses, reasons, rounds, forecasts, totals, the map and the download. The warning before a release is compared with what the release does.
+- In the history: the head's reasons, which conditions were unmet, whether an offer was withdrawn or declined, that none is listed twice, and reading it back in order.
+- Who may read what, and that titles and names aren't repeated. The history knows a duty by its title.
+- Three races, each in about 200 orders: for one duty, between an adoption and a withdrawal, and among four different calls.
+- Lost replies, crashes, and a term of 300 duties on the built server.
 
 ## Finding your way
 - share/ is used by both the server and the page. Start with settling.stet, which is the whole idea.
-- src/ is the server. term.stet and its parts change a term, term_rules.stet judges each change, and access.stet says who may do what. No table is private, since the whole faculty sees every term.
+- src/ is the server. term.stet and its parts change a term, term_rules.stet judges each change, history_rules.stet judges its line in the history, and access.stet says who may do what. No table is private, since the whole faculty sees every term.
 - site/src/ is the page, with a file for each screen. It uses Stet's data table, tabs, dialogs, menus, toasts and MultiSelect. It leaves out extra/zoomable, since the map keeps one width and grows down the page.
 
 ## Putting it online

@@ -18,7 +18,7 @@ import ./term { Term }
 export mutation adopt(user: User, edit db: State, edit tx: Tx, term_id: Text, seen: Seen<Int>) {
   claim if succeeds { (old db).terms.row(term_id)?.offers_revision == seen.value }
 
-  // It's refused for no other reason than these.
+  // It works just when the head has seen the latest offers, and some of them can be adopted.
   claim succeeds
     == (user.role >= Role.head.rank()
       and (old db).terms.row(term_id) is some(earlier)

@@ -61,6 +61,7 @@ fn describe(board: Board, entry: Entry) -> Mention {
   }
 }
 
+// Whether it has the entry's title, its lecturer, and the titles of its conditions.
 pub spec fn is_mention_of(listed: Mention, board: Board, entry: Entry) -> Bool {
   opaque
 
@@ -83,6 +84,7 @@ pub spec fn quotes_each(mentions: [Mention], board: Board, duties: [DutyId]) -> 
     and every i in 0..duties.size { quotes(mentions[i], board, duties[i]) }
 }
 
+// Whether these are the board's offers that have this status.
 pub spec fn quotes_all(mentions: [Mention], board: Board, status: Status) -> Bool {
   (every listed in mentions {
     any entry in board.entries {
