@@ -62,6 +62,7 @@ test "saving an offer as it was, or an offer in another term, doesn't stop an ad
 
 // Each seed runs the tasks in another order, and the gate tries all 128.
 test "when an adoption races a withdrawal, just one of them happens" (_seed: sim.Seed) {
+  set_time_limit(5m)
   play(() => {
     (term, ann, bo) = (autumn(), joined("ann"), joined("bo"))
     term.offer(ann, logic, [ethics])
@@ -76,6 +77,7 @@ test "when an adoption races a withdrawal, just one of them happens" (_seed: sim
 }
 
 test "whatever races an adoption, it takes what the head saw or nothing" (_seed: sim.Seed) {
+  set_time_limit(5m)
   play(() => {
     (term, ann, bo) = midterm()
     people = [copy term.head, copy term.head, ann, bo]

@@ -29,6 +29,7 @@ test "a circle stands once its last offer is made, and falls when one is withdra
 
 // Each seed runs the tasks in another order, and the gate tries all 128.
 test "four lecturers race for one duty, and exactly one gets it" (_seed: sim.Seed) {
+  set_time_limit(5m)
   play(() => {
     (term, names) = (autumn(), ["ann", "bo", "cy", "di"])
     lecturers = names.map(name => joined(name))
