@@ -1,5 +1,5 @@
 import test_tabs { open_tab }
-import server/scenarios { TestClient, anonymous, checkpoint }
+import server/scenarios { TestClient, anonymous, checkpoint, start }
 import ./account { mailed_code, signed_in }
 import ./main { play }
 import ./people
@@ -59,5 +59,41 @@ test "an admin can disable another, even the first, but not themselves" with sce
     ann.send(Server.people.set_disabled(id_of(ann, "admin"), true))
     expect first.send(Server.people.list()) fails e and e.kind is :signed_out
     expect ann.send(Server.people.set_disabled(ann_id, true)) fails e and e.kind is :forbidden
+  })
+}
+
+test "nobody is invited under a colleague's name" with scenarios, test_tabs {
+  play(() => {
+    ((clerk, _), _) = (invited("clerk", :office), invited("ann"))
+    tab = clerk.open_tab("/people")
+    tab.click("Invite someone")
+    tab.type("Their name", each("Ann", "Head of department"))
+    tab.type("Their email", "other@example.com")
+    tab.click("Invite")
+    expect clerk.send(Server.people.list()).size == 3
+    expect tab.is_visible("Someone already has that name. Add an initial to tell them apart.")
+    tab.type("Their name", "Ann B")
+    tab.click("Invite")
+    expect clerk.send(Server.people.list()).size == 4
+  })
+}
+
+test "someone is invited again under their own name, but not under a colleague's" with scenarios {
+  play(() => {
+    (head, _) = (signed_in("admin"), invited("ann"))
+    for name in ["Bo", "Bo", "BO"] {
+      head.send(Server.people.invite(name, "bo@example.com", :lecturer))
+    }
+
+    expect head.send(Server.people.invite("Ann", "bo@example.com", :lecturer)) fails e
+      and e.field == "name"
+  })
+}
+
+test "each head that the settings add has a name of their own" with scenarios {
+  play(() => {
+    for name in ["second", "third"] { start(["ADMIN_EMAIL={name}@example.com"]) }
+    expect signed_in("third").send(Server.people.list()).map(person => copy person.name)
+      == ["Head of department", "Head of department 2", "Head of department 3"]
   })
 }
