@@ -5,6 +5,7 @@ import server/saved_state
 import server/store
 import ../share/event { Event }
 import ./history_rules
+import ./namesakes
 import ./roles { Role }
 import ./term { Term }
 import ./term_rules
@@ -54,6 +55,15 @@ pub State is saved_state.Stored {
       only_own_name or tx.role >= Role.office.rank(),
     )
     proved require kept_names
+
+    // This isn't an invariant, since an earlier release may have saved a name twice.
+    names_differ = names.all_changes(before.names, (member_id, was, now) => {
+      name = now else return true
+      was == name or not namesakes.is_taken(after, member_id, name)
+    })
+
+    kept_apart = tx.keeps_rule("nobody is given a colleague's name", names_differ)
+    proved require kept_apart
 
     only_offers = terms.all_changes(before.terms, (_, was, now) => {
       was is some(earlier) and now is some(later) and term_rules.changes_only_offers(earlier, later)

@@ -99,6 +99,20 @@ test "only staff can set someone else's name" {
     == "only staff can set someone else's name"
 }
 
+test "nobody is given a colleague's name" {
+  rule = "nobody is given a colleague's name"
+  expect broken_by("head", :head, current => current.names.put(each("bo", "new"), "Ann")) == rule
+  expect broken_by("head", :head, current => {
+    for id in ["bo", "cy"] { current.names.put(id, "Ed") }
+  }) == rule
+
+  // A name is free once its owner has given it up.
+  expect broken_by("head", :head, current => {
+    current.names.put("ann", "Ann Lee")
+    current.names.put("bo", "Ann")
+  }) == ""
+}
+
 test "only the head manages terms" {
   rule = "only the head manages terms"
   expect broken_by("bo", :head, current => current.terms.put("2", Term { name: "Spring" })) == ""
