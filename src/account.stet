@@ -1,11 +1,12 @@
 // Joining, signing in, and a user's own account.
 import calls { Edit }
 import calls
-import unicode
+import error
 import server/backend { Password, Session, User }
 import ../share/joining { anyone_may_join }
 import ./access { Action }
 import ./account_mail
+import ./namesakes
 import ./state { database, State }
 
 pub type UserName = state.UserName
@@ -21,19 +22,12 @@ export query me(user: User, db: State) -> Me {
 
 export mutation rename(user: User, edit db: State, name: Edit<UserName>) -> UserName {
   new_name = name.over(own_name(db, user))
-  if new_name != own_name(db, user) { check_name_is_free(db, user, new_name) }
+  if not namesakes.may_have(db, user.id, new_name) { fail calls.invalid(name_is_taken) }
   db.names.put(user.id, new_name)
   new_name
 }
 
-// Offers are shown by name, so taking a colleague's would pass an offer off as theirs.
-fn check_name_is_free(db: State, user: User, name: Str) {
-  for row in db.names.all() {
-    if row.key() != user.id and unicode.name_key(row.value()) == unicode.name_key(name) {
-      fail calls.invalid("A colleague already has that name. Add an initial to tell you apart.")
-    }
-  }
-}
+const name_is_taken = "A colleague already has that name. Add an initial to tell you apart."
 
 fn own_name(db: State, user: User) -> UserName {
   db.names.get(user.id) else panic("every account is given a name")
@@ -55,6 +49,7 @@ export mutation join(
   if not anyone_may_join { fail calls.forbidden("You need an invitation to join.") }
   account_mail.check_can_send()
   backend.sign_up_with_code(edit session, email, password, code, database, (draft, user) => {
+    if namesakes.is_taken(draft.state, user.id, name) { fail error.conflict(name_is_taken) }
     draft.state.names.insert(user.id, name)
   })
 }

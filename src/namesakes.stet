@@ -2,6 +2,11 @@
 import unicode
 import ./state { State }
 
+// Someone may keep the name that they have, even if an earlier release gave it out twice.
+pub fn may_have(db: State, member_id: Str, name: Str) -> Bool {
+  db.names.get(member_id) == name or not is_taken(db, member_id, name)
+}
+
 // Whether anyone but this member has that name.
 pub fn is_taken(db: State, member_id: Str, name: Str) -> Bool {
   claim result == any other_id: Text {

@@ -4,6 +4,7 @@
 //
 // Nothing here sets a password or an address, since whoever can do that can sign in as anyone, and
 // read what's private to them. People choose their own passwords, by a link that's mailed to them.
+import calls
 import fields
 import server/backend { After, Staff, Tx }
 import server/members
@@ -11,6 +12,7 @@ import server/password_reset
 import ./account
 import ./account { UserName }
 import ./account_mail
+import ./namesakes
 import ./roles
 import ./roles { Role }
 import ./state { database, State }
@@ -23,8 +25,22 @@ pub fn add_first_admin() {
     "ADMIN_PASSWORD",
     database,
     Role.head.rank(),
-    (draft, admin) => { draft.state.names.insert(admin.id, "Head of department") },
+    (draft, admin) => {
+      draft.state.names.insert(admin.id, name_for_head(draft.state, admin.id))
+    },
   )
+}
+
+fn name_for_head(db: State, id: Str) -> UserName {
+  claim not namesakes.is_taken(db, id, result)
+
+  var name: UserName = "Head of department", number = 1
+  while namesakes.is_taken(db, id, name) {
+    number += 1
+    name = "Head of department {number}"
+  }
+
+  name
 }
 
 pub data Person {
@@ -67,6 +83,11 @@ Invitation is backend.Change {
     if @role is not :lecturer { roles.check_at_least(staff.role, :head) }
     member = password_reset.invite(edit tx, @email, members.as_staff(staff), database)
     members.set_role(edit tx, member.id, @role.rank(), members.as_staff(staff), database)
+    if not namesakes.may_have(db, member.id, @name) {
+      advice = "Someone already has that name. Add an initial to tell them apart."
+      fail calls.invalid(advice, field: "name")
+    }
+
     db.names.put(member.id, @name)
   }
 }
