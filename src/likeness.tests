@@ -1,6 +1,5 @@
 // Titles and names that would look the same on the page.
 import calls { Edit }
-import unicode
 import server/scenarios
 import ../share/duty { Duty }
 import ./account { joined }
@@ -8,6 +7,7 @@ import ./faculty { autumn, logic }
 import ./main { play }
 import ./duties
 import ./people
+import ./term { Term }
 import ./terms
 
 with scenarios
@@ -100,4 +100,12 @@ test "no field takes a text that looks like one that's in use, and each takes an
       }
     }
   })
+}
+
+test "a duty that was saved with a twin can still be edited" {
+  var saved = Term { name: "Autumn", last_duty_id: 2 }
+  saved.duties[1] = Duty { title: "Modal Logic", hours: 10 }
+  saved.duties[2] = Duty { title: "Modal  Logic", hours: 10 }
+  saved.change_duty(2, Duty { ..saved.duty(2), hours: 20 })
+  expect saved.duty(2).hours == 20
 }

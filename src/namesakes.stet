@@ -1,5 +1,5 @@
 // People know each other's offers only by name, so a second Ann could pass for the first.
-import unicode
+import ./likeness
 import ./state { State }
 
 // Someone may keep the name that they have, even if an earlier release gave it out twice.
@@ -12,9 +12,9 @@ pub fn is_taken(db: State, member_id: Str, name: Str) -> Bool {
   claim result == any other_id: Text {
     other_id != member_id
       and db.names.row(other_id) is some(other)
-      and unicode.name_key(other) == unicode.name_key(name)
+      and likeness.key(other) == likeness.key(name)
   }
 
-  wanted = unicode.name_key(name)
-  db.names.all().to_map().any((id, other) => id != member_id and unicode.name_key(other) == wanted)
+  wanted = likeness.key(name)
+  db.names.all().to_map().any((id, other) => id != member_id and likeness.key(other) == wanted)
 }

@@ -4,11 +4,11 @@ part term_adoption
 part term_offers
 
 import calls
-import unicode
 import ../share/board { Status }
 import ../share/duty { Duty, Pledge, TermName }
 import ../share/settling
 import ../share/settling { DutyId, Needs, Rounds }
+import ./likeness
 import ./term_rules
 import ./term_rules { meets_every_condition }
 
@@ -60,10 +60,12 @@ fn Term.check_is_unused(self, id: DutyId) {
   }
 }
 
-// People pick conditions by their titles, so no two may look alike.
+// People pick conditions by their titles, so no two may look alike. A duty may keep the title that
+// it has, even if an earlier release let it have a twin.
 fn Term.check_title_is_free(self, id: DutyId, title: Str) {
-  wanted = unicode.name_key(title)
-  if @duties.any((other_id, other) => other_id != id and unicode.name_key(other.title) == wanted) {
+  if @duties.get(id)?.title == title { return }
+  wanted = likeness.key(title)
+  if @duties.any((other_id, other) => other_id != id and likeness.key(other.title) == wanted) {
     fail calls.invalid("This term already has a duty with that title.", field: "title")
   }
 }

@@ -1,11 +1,11 @@
 // Listing the terms, and starting, renaming and closing one.
 import calls { Edit }
-import unicode
 import server/backend { Tx, User }
 import ../share/board { Tally }
 import ../share/duty { TermName }
 import ./access
 import ./boards
+import ./likeness
 import ./state { State }
 import ./term { Term }
 
@@ -62,7 +62,7 @@ export mutation set_closed(user: User, edit db: State, term_id: Text, is_closed:
 
 fn check_name_is_free(db: State, id: Str, name: Str) {
   for row in db.terms.all() {
-    if row.key() != id and unicode.name_key(row.value().name) == unicode.name_key(name) {
+    if row.key() != id and likeness.key(row.value().name) == likeness.key(name) {
       fail calls.invalid("There's already a term with that name.", field: "name")
     }
   }
