@@ -2,7 +2,7 @@
 import test_tabs { BrowserTab, becomes_true, css, in_row, wait }
 import server/scenarios
 import ./account { joined, signed_in }
-import ./faculty { autumn, ethics, exams, logic, metaphysics, midterm, theses }
+import ./faculty { autumn, ethics, exams, logic, metaphysics, midterm, on_condition, theses }
 import ./main { play }
 import ./people { invited }
 import ./terms
@@ -283,5 +283,17 @@ test "a condition that's typed but not picked doesn't make an unconditional offe
     name_condition(tab, "Eth")
     tab.click("Make this offer")
     expect term.entry(logic).status is :blocked
+  })
+}
+
+test "conditions that have been picked are still there after a look at another duty" {
+  play(() => {
+    (term, ann, _) = midterm()
+    tab = ann.open_tab("/terms/{term.id}/duties/{theses}")
+    name_condition(tab, "Eth")
+    tab.click("Metaphysics")
+    tab.back()
+    tab.click("Make this offer")
+    expect term.entry(theses).offer?.pledge == on_condition([ethics])
   })
 }
