@@ -1,6 +1,7 @@
 // A term's screens, through the page.
 import test_tabs { BrowserTab, becomes_true, css, in_row, wait }
 import server/scenarios
+import ../share/duty { Pledge }
 import ./account { joined, signed_in }
 import ./faculty { autumn, ethics, exams, logic, metaphysics, midterm, on_condition, theses }
 import ./main { play }
@@ -295,5 +296,69 @@ test "conditions that have been picked are still there after a look at another d
     tab.back()
     tab.click("Make this offer")
     expect term.entry(theses).offer?.pledge == on_condition([ethics])
+  })
+}
+
+type Detour = reload | link_and_back | link_and_link | close_tab
+
+test "either offer form saves all that was entered, however the lecturer left it meanwhile" {
+  play(() => {
+    ((term, ann, _), is_new) = (midterm(), each(true, false))
+    duty = if is_new { theses } else { exams }
+    address: Text = "/terms/{term.id}/duties/{duty}"
+    var tab = ann.open_tab(address)
+    if not is_new { tab.click("Change offer") }
+    name_condition(tab, "Eth")
+    tab.type("A note for colleagues", "Mornings, please.")
+    match each(Detour.all) {
+      :reload => tab.reload()
+      :link_and_back => {
+        tab.click("Autumn")
+        tab.back()
+      }
+      :link_and_link => {
+        tab.click("Autumn")
+        tab.click(css("tbody .row-link", text: term.entry(duty).duty.title))
+      }
+      :close_tab => {
+        tab.close()
+        tab = ann.open_tab(address)
+      }
+    }
+
+    tab.click(if is_new { "Make this offer" } else { "Save" })
+    pledge = on_condition(if is_new { [ethics] } else { [logic, metaphysics, ethics] })
+    expect term.entry(duty).offer?.pledge == Pledge { ..pledge, note: "Mornings, please." }
+
+    // What has been saved doesn't come back as a draft.
+    ann.send(term.withdrawing(duty))
+    tab.reload()
+    expect tab.has_text(css(".pledge"), "with no conditions")
+    expect not tab.has_text(css("main"), "hasn't been saved")
+  })
+}
+
+test "a lecturer is told if their offer is adopted while they're adding a condition" {
+  play(() => {
+    (term, _, bo) = midterm()
+    tab = bo.open_tab("/terms/{term.id}/duties/{ethics}")
+    tab.click("Change offer")
+    name_condition(tab, "Thes")
+    term.adopt()
+    expect becomes_true(2s, () => tab.is_visible("Agreed in adoption 2."))
+    expect tab.has_text(css("main"), "hasn't been saved")
+  })
+}
+
+test "a change that was canceled doesn't come back" {
+  play(() => {
+    (term, _, bo) = midterm()
+    tab = bo.open_tab("/terms/{term.id}/duties/{ethics}")
+    tab.click("Change offer")
+    name_condition(tab, "Thes")
+    tab.click("Cancel")
+    tab.reload()
+    tab.click("Change offer")
+    expect tab.is_visible("I'll take Ethics, if Logic is covered.")
   })
 }
