@@ -347,6 +347,9 @@ test "a lecturer is told if their offer is adopted while they're adding a condit
     term.adopt()
     expect becomes_true(2s, () => tab.is_visible("Agreed in adoption 2."))
     expect tab.has_text(css("main"), "hasn't been saved")
+    expect tab.is_visible("This doesn't include the change that you had begun.")
+    tab.click("Discard")
+    expect not tab.has_text(css("main"), "you had begun")
   })
 }
 

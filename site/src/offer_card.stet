@@ -1,20 +1,21 @@
 // A duty's offer, how it's faring, and what the viewer may do about it.
 import avatar { Avatar }
 import calls
+import drafts
 import widgets/dialog
 import ../../share/board { Board, Entry, Offer }
 import ../../share/prospects
 import ../../share/wording
 import ../../src/account { Me }
 import ../../src/offers
-import ./offer_forms { ChangeOfferForm }
+import ./offer_forms { ChangeOfferForm, change_draft }
 import ./parts { DutyLinks }
 import ./removal_dialogs { DeclineButton, ReleaseButton }
 
 pub view OfferCard(board: Board, entry: Entry, offer: Offer, me: Me) {
   live is_mine = offer.lecturer_id == me.id
   live is_open = entry.status != :adopted and not board.is_closed
-  var is_changing = false
+  var is_changing = drafts.exists(change_draft)
 
   if @is_changing and @is_mine and @is_open {
     <ChangeOfferForm
@@ -33,6 +34,9 @@ pub view OfferCard(board: Board, entry: Entry, offer: Offer, me: Me) {
       <p class="pledge">"I'll take {entry.duty.title}, {wording.proviso_of(board, entry)}."</p>
       if not offer.pledge.note.is_blank() { <p class="as-typed muted">{offer.pledge.note}</p> }
       <Outlook board={board} entry={entry}/>
+      if @is_mine and not @is_open and drafts.exists(change_draft) {
+        <p role="status">"This doesn't include the change that you had begun."</p>
+      }
       if @is_mine and @is_open {
         <div class="row">
           if me.may.has(:offer) {

@@ -1,5 +1,7 @@
-// Making an offer and changing one, with a forecast that follows what's chosen.
+// Making an offer and changing one, with a forecast that follows what's chosen. Each form keeps a
+// draft, since the page wouldn't keep the conditions that have been picked by itself.
 import calls
+import drafts
 import editing { Draft }
 import text_search
 import widgets/combobox
@@ -26,12 +28,15 @@ pub view NewOfferForm(board: Board, entry: Entry) {
     }
   >
     <PledgeFields board={board} entry={entry} draft={edit @draft} search={edit @search}/>
+    <drafts.Autosave name="new offer"/>
     <footer>
       <small class="hint">"You can change or withdraw it until the head adopts it."</small>
       <button class="primary">"Make this offer"</button>
     </footer>
   </form>
 }
+
+pub const change_draft = "change of offer"
 
 pub view ChangeOfferForm(board: Board, entry: Entry, pledge: Pledge, on.close) {
   live decision = calls.deciding_on(board.duties_revision)
@@ -49,8 +54,17 @@ pub view ChangeOfferForm(board: Board, entry: Entry, pledge: Pledge, on.close) {
     }
   >
     <PledgeFields board={board} entry={entry} draft={edit @draft} search={edit @search}/>
+    <drafts.Autosave name={change_draft}/>
     <footer>
-      <button type="button" on.click={on.close()}>"Cancel"</button>
+      <button
+        type="button"
+        on.click={
+          form.reset()
+          on.close()
+        }
+      >
+        "Cancel"
+      </button>
       <button class="primary">"Save"</button>
     </footer>
   </form>
