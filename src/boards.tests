@@ -1,4 +1,5 @@
 // A term's screens, through the page.
+import calls { Seen }
 import test_tabs { BrowserTab, becomes_true, css, in_row, wait }
 import server/scenarios
 import ../share/duty { Pledge }
@@ -6,6 +7,7 @@ import ./account { joined, signed_in }
 import ./faculty { autumn, ethics, exams, logic, metaphysics, midterm, on_condition, theses }
 import ./main { play }
 import ./people { invited }
+import ./duties
 import ./terms
 
 with scenarios, test_tabs
@@ -363,5 +365,18 @@ test "a change that was canceled doesn't come back" {
     tab.reload()
     tab.click("Change offer")
     expect tab.is_visible("I'll take Ethics, if Logic is covered.")
+  })
+}
+
+test "the form doesn't say that an offer would stand once a duty that it names has been removed" {
+  play(() => {
+    term = autumn()
+    tab = joined("ann").open_tab("/terms/{term.id}/duties/{logic}")
+    name_condition(tab, "Eth")
+    term.head.send(Server.duties.remove(term.id, ethics, Seen.of(term.entry(ethics).duty)))
+    expect becomes_true(2s, () => tab.is_visible("I'll take Logic, if a removed duty is covered."))
+    expect tab.texts(css(".note")) == ["This offer can't be made while it names a removed duty."]
+    tab.click(css(".chip-remove"))
+    expect tab.texts(css(".note")) == ["This offer would stand."]
   })
 }
