@@ -5,11 +5,9 @@ import ./settling
 import ./settling { DutyId, Needs }
 
 // How an offer would fare, and what it would do to the others.
-pub data Forecast {
-  missing: List<Entry>,  // It stands if this is empty.
-  gained: List<Entry>,
-  lost: List<Entry>,
-}
+pub data Forecast { missing: List<Entry>, gained: List<Entry>, lost: List<Entry> }
+
+pub fn Forecast.stands(self) -> Bool { @missing.is_empty() }
 
 pub fn if_offered(board: Board, duty: DutyId, conditions: [DutyId]) -> Forecast {
   var needs = needs_of(board)

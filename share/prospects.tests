@@ -31,3 +31,26 @@ test "the chains agree with the rounds" (offers: Map<SomeDuty, List<SomeDuty>>) 
     expect if_offered(board, opening.entry.id, []).gained.size == opening.unblocks
   }
 }
+
+// The board has no duty 8 or 9, so those stand for duties that have been removed.
+type PickedDuty = Int where 0 <= it < 10
+
+test "a forecast says what the board would show afterward" (
+  offers: Map<SomeDuty, List<SomeDuty>>,
+  duty: SomeDuty,
+  picked: List<PickedDuty>,
+) {
+  board = any_board(offers)
+  conditions = picked.map(named => Int(named)).filter(named => named != duty)
+  var needs = needs_of(board)
+  needs[duty] = conditions
+  later = board_with(needs.map((id, named) => (id, copy named)))
+
+  forecast = if_offered(board, duty, conditions)
+  expect forecast.stands() == later.entry(duty).is_covered()
+  for entry in board.entries {
+    (was, is_now) = (entry.is_covered(), later.entry(entry.id).is_covered())
+    expect ids(forecast.gained).has(entry.id) == (entry.id != duty and is_now and not was)
+    expect ids(forecast.lost).has(entry.id) == (entry.id != duty and was and not is_now)
+  }
+}

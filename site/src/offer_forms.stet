@@ -120,11 +120,8 @@ fn id_of(option: combobox.Option) -> DutyId {
 }
 
 view ForecastNote(forecast: prospects.Forecast) {
-  <p
-    role="status"
-    class="note toned is-{if forecast.missing.is_empty() { "standing" } else { "blocked" }}"
-  >
-    if forecast.missing.is_empty() {
+  <p role="status" class="note toned is-{if forecast.stands() { "standing" } else { "blocked" }}">
+    if forecast.stands() {
       <strong>"This offer would stand."</strong>
     } else {
       <strong>"This offer would be blocked"</strong>
