@@ -5,9 +5,14 @@ import ./settling
 import ./settling { DutyId, Needs }
 
 // How an offer would fare, and what it would do to the others.
-pub data Forecast { missing: List<Entry>, gained: List<Entry>, lost: List<Entry> }
+pub data Forecast {
+  names_removed_duty: Bool,
+  missing: List<Entry>,
+  gained: List<Entry>,
+  lost: List<Entry>,
+}
 
-pub fn Forecast.stands(self) -> Bool { @missing.is_empty() }
+pub fn Forecast.stands(self) -> Bool { @missing.is_empty() and not @names_removed_duty }
 
 pub fn if_offered(board: Board, duty: DutyId, conditions: [DutyId]) -> Forecast {
   var needs = needs_of(board)
@@ -15,6 +20,7 @@ pub fn if_offered(board: Board, duty: DutyId, conditions: [DutyId]) -> Forecast 
   set_aside = settling.settle(needs)
   others = board.entries.filter(entry => entry.id != duty and entry.offer is not none)
   Forecast {
+    names_removed_duty: conditions.any(named => board.find(named) is none),
     missing: vacancies_behind(board, needs, duty),
     gained: others.filter(entry => not entry.is_covered() and not set_aside.has(entry.id)),
     lost: others.filter(entry => entry.is_covered() and set_aside.has(entry.id)),

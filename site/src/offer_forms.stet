@@ -121,7 +121,10 @@ fn id_of(option: combobox.Option) -> DutyId {
 
 view ForecastNote(forecast: prospects.Forecast) {
   <p role="status" class="note toned is-{if forecast.stands() { "standing" } else { "blocked" }}">
-    if forecast.stands() {
+    if forecast.names_removed_duty {
+      <strong>"This offer can't be made"</strong>
+      " while it names a removed duty."
+    } else if forecast.stands() {
       <strong>"This offer would stand."</strong>
     } else {
       <strong>"This offer would be blocked"</strong>
