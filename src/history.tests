@@ -93,3 +93,14 @@ test "the head declines and releases, and everyone can read why" with test_tabs 
       == ["Exams ann, waiting for Metaphysics", "Metaphysics bo, waiting for Theses"]
   })
 }
+
+test "each line shows its date and time, with no need for a mouse" with test_tabs {
+  play(() => {
+    (term, ann) = (autumn(), joined("ann"))
+    term.offer(ann, logic, [])
+    wait(50h)
+    term.adopt()
+    tab = ann.open_tab("/terms/{term.id}/history")
+    expect tab.texts(css("time")) == ["Mar 3, 2027, 11:00 AM", "Mar 1, 2027, 9:00 AM"]
+  })
+}
