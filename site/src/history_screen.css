@@ -20,10 +20,10 @@
 
 .mark { display: grid; place-items: center; width: 2rem; height: 2rem; border-radius: 50% }
 .headline { max-width: none; padding-block-start: 0.35rem }
-.timeline :global(time) { padding-block-start: 0.4rem; font-size: 0.85rem; color: var(--muted-foreground) }
+.timeline time { padding-block-start: 0.4rem; font-size: 0.85rem; color: var(--muted-foreground) }
 .eyebrow { margin-block-start: 0 }
 
 @media (width < 40rem) {
   .timeline > li { grid-template-columns: 2rem minmax(0, 1fr) }
-  .timeline :global(time) { grid-column: 2; padding: 0 }
+  .timeline time { grid-column: 2; padding: 0 }
 }

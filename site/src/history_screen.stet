@@ -1,6 +1,6 @@
 // What has happened to a term's offers, newest first.
 import icons { Icon }
-import widgets/relative_time { RelativeTime }
+import locale
 import ../../share/event { Event, Mention }
 import ../../share/wording
 import ../../src/history { Line }
@@ -41,7 +41,7 @@ view HistoryLine(line: Line) {
         else => {}
       }
     </div>
-    <RelativeTime at={line.at} is_past={true}/>
+    <time datetime="{line.at}">{locale.date_time(line.at)}</time>
   </li>
 }
 
