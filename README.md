@@ -21,6 +21,7 @@ For every mutation, and also checked as each change is saved (src/state.stet):
 - Only the head changes terms, duties or what's adopted, or removes someone else's offer.
 - A duty doesn't change while an offer takes it or names it, and a closed term doesn't change until it's reopened.
 - Every change to an offer raises its term's revision.
+- Nobody is given a name that someone else has. Which spellings count as the same name is only tested.
 - Every change to offers adds one line to the history, with who made it and when, and the history is only added to. The line lists the offers that were touched and no others, each with its duty, lecturer and conditions. An adoption's line also lists those that it left blocked.
 
 The first two are also checked of all the saved terms when a new release starts. The others say nothing about what an earlier release saved.
@@ -40,16 +41,18 @@ For the functions that decide (share/settling.stet, src/term_offers.stet, src/te
 The proofs take Stet's store and accounts on trust.
 
 ## What's only tested
-- All that the page draws or works out: statuses, reasons, rounds, forecasts, totals, the map and the download. The warning before a release is compared with what the release does.
-- In the history: the head's reasons, which conditions were unmet, whether an offer was withdrawn or declined, that none is listed twice, and reading it back in order.
-- Who may read what, and that titles and names aren't repeated. The history knows a duty by its title.
+- All that the page draws or works out: statuses, reasons, rounds, forecasts, totals, the map and the download. The warning before a release is compared with what the release does, and each forecast with the board that would follow.
+- That an offer's form keeps its conditions and its note until they're sent.
+- That the board shows the right round for each blocked offer, and that an offer is refused if a duty has been edited since its lecturer looked.
+- In the history: the head's reasons, which conditions were unmet, whether an offer was withdrawn or declined, that none is listed twice, and reading it back in order, with each author's name and time.
+- Who may read what, and that duties' titles and terms' names aren't repeated. The history knows a duty by its title.
 - Three races, each in about 200 orders: for one duty, between an adoption and a withdrawal, and among four different calls.
 - Lost replies, crashes, and a term of 300 duties on the built server.
 
 ## Finding your way
 - share/ is used by both the server and the page. Start with settling.stet, which is the whole idea.
 - src/ is the server. term.stet and its parts change a term, term_rules.stet judges each change, history_rules.stet judges its line in the history, and access.stet says who may do what. No table is private, since the whole faculty sees every term.
-- site/src/ is the page, with a file for each screen. It uses Stet's data table, tabs, dialogs, menus, toasts and MultiSelect. It leaves out extra/zoomable, since the map keeps one width and grows down the page.
+- site/src/ is the page, with a file for each screen. It uses Stet's data table, tabs, dialogs, menus, toasts, drafts and MultiSelect. It leaves out extra/zoomable, since the map keeps one width and grows down the page, and RelativeTime, which only shows the date to a mouse.
 
 ## Putting it online
 Stet's pages are experimental, and `stet doc KNOWN.pages` lists their known bugs.
