@@ -1,16 +1,9 @@
 # Notes
 
 ## Open questions
-- **Can an adoption be undone?** The brief doesn't say, but people fall ill. The head can release someone from an adopted duty, and every adopted offer that relied on it is then open again.
-- **Does a lecturer's own offer meet their condition?** Here it does. A condition asks that a duty be covered, and not by whom, so two offers that name each other mean "both or neither".
-- **Which changes stop an adoption?** Any change to any offer in the same term. Terms don't depend on each other, so a change in another term doesn't.
-- **Does a blocked offer keep its duty?** It does, until its lecturer withdraws it or the head declines it, so it can still be adopted later.
 - **Does a duty count as covered once its lecturer has left?** It does if it was adopted, until the head releases them. So a colleague who names it can still be bound, with no warning. The alternative is to refuse that adoption, as for an open offer from a disabled account.
 - **Should someone who has moved to the office keep their open offers?** They do, and the head can adopt them. The alternative is to treat them as a disabled account's.
-- **Should a reopened offer need its lecturer's word again?** It doesn't. After a release it can be adopted again once its conditions are met, perhaps by another colleague, and no mail says so.
 - **Which name should the history show after someone changes theirs?** A line's author has today's name, and the lecturers that a decision lists have the names that they had then. A name that has been given up is free, so one name can mean two people. The alternatives are to show today's names throughout, or to keep old names reserved.
-- **Should people choose their own names?** They do. A name that only looks like a colleague's, by a Cyrillic "А" or by reversed text, isn't refused. The alternative is that only the office sets names.
-- **Should there be a limit on what one lecturer does?** There's none. One person can reserve every free duty, stop each adoption by editing a note, and add to the history without end. The head can disable them, and then decline their offers one by one.
 
 ## Rules that always hold
 1. Nobody is held to an offer unless every duty that it names is covered, by an offer that was adopted with it or earlier.
@@ -38,10 +31,16 @@ Who may see and do what:
 ## Other rules
 - Nobody joins by themselves. The head or the office invites them.
 - An offer takes one duty, and names any number of others in the same term.
+- A lecturer's own offer meets their condition, so two offers that name each other mean "both or neither".
+- A blocked offer keeps its duty until its lecturer withdraws it or the head declines it.
+- There's no quota on a lecturer's offers, or on their changes to them.
+- Only changes to offers in the same term make the head's look stale.
+- The head may release someone from an adopted duty, which reopens every adopted offer that relied on it. A reopened offer can be adopted again without its lecturer being asked.
 - An offer is refused once if the head has edited a duty in that term since the lecturer looked.
 - An offer that hasn't been sent is kept as a draft in that browser, for that account, until it's saved, canceled or discarded.
 - Two duties in a term can't have the same title, and two terms can't have the same name.
 - Titles and names count as the same if they differ only in capitals, extra spaces or invisible characters. Any that are already saved twice stay as they are.
+- People choose their own names. Look-alike letters and reversed text aren't refused.
 - A head who is added by the settings is called "Head of department", with a number if that's taken.
 - The head gives a reason for declining or releasing, and everyone can read it.
 - An adoption is refused while an offer that stands is from a disabled account. The head declines that offer first.

@@ -49,6 +49,9 @@ The proofs take Stet's store and accounts on trust.
 - Three races, each in about 200 orders: for one duty, between an adoption and a withdrawal, and among four different calls.
 - Lost replies, crashes, and a term of 300 duties on the built server.
 
+## Limits
+- People choose their own names. One that only looks like a colleague's, by a letter such as a Cyrillic "А" or by reversed text, isn't refused.
+
 ## Finding your way
 - share/ is used by both the server and the page. Start with settling.stet, which is the whole idea.
 - src/ is the server. term.stet and its parts change a term, term_rules.stet judges each change, history_rules.stet judges its line in the history, and access.stet says who may do what. No table is private, since the whole faculty sees every term.
