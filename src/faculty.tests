@@ -10,6 +10,7 @@ import ./duties
 import ./boards
 import ./offers
 import ./decisions
+import ./people
 
 // The duties that `autumn` lists, by id.
 pub const logic = 1
@@ -95,4 +96,22 @@ pub fn midterm() -> (TestTerm, TestClient, TestClient) {
   term.offer(ann, exams, [logic, metaphysics])
   term.offer(bo, metaphysics, [theses])
   (term, ann, bo)
+}
+
+// `spring` has this after Logic, Ethics and Exams.
+pub const library = 4
+
+// Starts a term with four duties.
+pub fn spring() -> TestTerm {
+  head = signed_in("admin")
+  id = head.send(Server.terms.start("Spring"))
+  for title in ["Logic", "Ethics", "Exams", "Library"] {
+    _ = head.send(Server.duties.add(id, Duty { title, hours: 10 }))
+  }
+
+  TestTerm { id, head }
+}
+
+pub fn TestTerm.set_disabled(self, member_id: Str, is_disabled: Bool) {
+  @head.send(Server.people.set_disabled(member_id, is_disabled))
 }

@@ -1,0 +1,63 @@
+// Offers from people who have left.
+import server/scenarios
+import ./account { joined }
+import ./faculty { ethics, exams, library, logic, spring }
+import ./history
+import ./main { play }
+import ./people { invited }
+
+with scenarios
+
+const release_ann = "Ann's account is disabled. Release them from Logic first."
+
+test "nothing is adopted while an offer relies on a leaver's duty, until the head releases them" {
+  play(() => {
+    (term, (ann, ann_id)) = (spring(), invited("Ann"))
+    term.offer(ann, logic, [])
+    term.adopt()
+    term.set_disabled(ann_id, true)
+    term.offer(joined("Bo"), ethics, [logic])
+    term.offer(joined("Cy"), exams, [])
+    expect term.ids_with(:standing) == [ethics, exams]
+
+    (board, lines) = (term.board(), term.head.send(Server.history.of_term(term.id)))
+    expect term.head.send(term.adopting()) fails e and e.message == release_ann
+    expect term.board() == board and term.head.send(Server.history.of_term(term.id)) == lines
+
+    term.head.send(term.releasing(logic))
+    expect term.ids_with(:blocked) == [ethics]
+    term.adopt()
+    expect term.ids_with(:adopted) == [exams]
+  })
+}
+
+test "a chain leads through adopted offers, and accounts count as they are at the adoption" {
+  play(() => {
+    (term, (ann, ann_id)) = (spring(), invited("Ann"))
+    term.offer(ann, logic, [])
+    term.offer(joined("Bo"), ethics, [logic])
+    term.adopt()
+    term.offer(joined("Cy"), exams, [ethics])
+    as_seen = term.adopting()
+
+    term.set_disabled(ann_id, true)
+    expect term.head.send(as_seen) fails e and e.message == release_ann
+    expect term.ids_with(:adopted) == [logic, ethics]
+    term.set_disabled(ann_id, false)
+    term.head.send(as_seen)
+    expect term.ids_with(:adopted) == [logic, ethics, exams]
+  })
+}
+
+test "a leaver's duty that only a blocked offer relies on stops nothing" {
+  play(() => {
+    (term, (ann, ann_id)) = (spring(), invited("Ann"))
+    term.offer(ann, logic, [])
+    term.adopt()
+    term.set_disabled(ann_id, true)
+    term.offer(joined("Bo"), ethics, [logic, library])
+    term.offer(joined("Cy"), exams, [])
+    term.adopt()
+    expect term.ids_with(:adopted) == [logic, exams] and term.ids_with(:blocked) == [ethics]
+  })
+}
