@@ -112,6 +112,13 @@ pub State is saved_state.Stored {
     kept_standing = tx.keeps_rule("only what relied on a released offer is reopened", stays_adopted)
     proved require kept_standing
 
+    is_staffed = every_edit(before, after, (was, now) => {
+      term_rules.relies_on_no_leaver(was, now, tx.members)
+    })
+
+    kept_staffed = tx.keeps_rule("no adoption relies on a disabled account", is_staffed)
+    proved require kept_staffed
+
     respects_closing = every_edit(before, after, term_rules.respects_closing)
     kept_closed = tx.keeps_rule("a closed term doesn't change", respects_closing)
     proved require kept_closed

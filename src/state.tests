@@ -64,11 +64,17 @@ fn broken_by(
   start: Term = sample_term(),
   make_edit: fn(edit State),
 ) -> Text {
+  var tx = saved_state.fake_tx(user_id, Moment.epoch(), role.rank())
+  broken_in(edit tx, start, make_edit)
+}
+
+fn broken_in(edit tx: saved_state.Tx, start: Term, make_edit: fn(edit State)) -> Text {
   var before = State {}
   for name in ["ann", "bo", "cy", "di", "head", "office"] { before.names.insert(name, name) }
+  for _, offer in start.offers { before.names.put(offer.lecturer_id, offer.lecturer_id) }
   before.terms.insert("autumn", start)
   before.history.insert(("autumn", "1"), logged_for("ann"))
-  var after = copy before, tx = saved_state.fake_tx(user_id, Moment.epoch(), role.rank())
+  var after = copy before
   make_edit(edit after)
   saved_state.run_rules(before, after, edit tx)
   if tx.broken_rule is some(rule) { "{rule.text()}" } else { "" }
@@ -244,6 +250,38 @@ test "an adoption isn't renumbered or backdated" {
   expect broken_in_term("head", Term { ..later, last_adoption: 2 }, current => {
     current.last_adoption = 1
   }) == rule
+}
+
+// Of five offers, each of the first three names the next, and the last three are adopted. This
+// returns the rule that's broken by adopting the first two, once the account behind the offer for
+// `duty` has been changed.
+fn broken_by_adopting(duty: DutyId, change_account: fn(edit saved_state.Tx, Str)) -> Text {
+  var tx = saved_state.fake_tx("head", Moment.epoch(), Role.head.rank())
+  id = members.add_account(edit tx, "ed", members.no_password(), database).id
+  change_account(edit tx, id)
+
+  var start = Term { ..sample_term(), last_duty_id: 5 }
+  start.duties[5] = Duty { title: "Duty 5", hours: 10 }
+  for taken in 1..=5 {
+    conditions: List<DutyId> = if taken <= 3 { [taken + 1] } else { [] }
+    put_offer(edit start, taken, if taken == duty { id } else { "ann" }, conditions)
+  }
+
+  force_adoption(edit start, [3, 4, 5])
+  var edited = copy start
+  force_adoption(edit edited, [1, 2])
+  broken_in(edit tx, start, current => {
+    current.terms.put("autumn", edited)
+    current.history.insert(("autumn", "2"), logged_for("head", event_for(start, edited) else never))
+  })
+}
+
+test "no adoption relies on a disabled account" {
+  duty = each(1..=5)
+  expect broken_by_adopting(duty, (_, _) => {}) == ""
+  expect broken_by_adopting(duty, (tx, id) => {
+    members.disable(edit tx, id, members.allowed_by_app(), database)
+  }) == if duty == 5 { "" } else { "no adoption relies on a disabled account" }
 }
 
 // Removes the first duties' offers, and leaves the others' open.

@@ -1,5 +1,6 @@
 // What `State.rules` asks of each change to a term. None of this calls the code that makes those
 // changes, so a slip there isn't repeated here.
+import server/members { Members }
 import ../share/settling { DutyId }
 import ./term { Term }
 
@@ -105,6 +106,61 @@ fn all_untouched(was: Term, now: Term) -> Set<DutyId> {
 
 fn names_only(saved: Term, duty: DutyId, group: Set<DutyId>) -> Bool {
   saved.offers.get(duty) is some(offer) and offer.pledge.conditions.all(named => group.has(named))
+}
+
+// No offer that this change adopts is from a disabled account, or relies on one, however indirectly.
+pub fn relies_on_no_leaver(was: Term, now: Term, accounts: Members) -> Bool {
+  if now.adopted.all((duty, _) => was.adopted.has(duty)) { return true }
+  hollow = resting_on_leavers(now, accounts)
+  now.adopted.all((duty, _) => was.adopted.has(duty) or not hollow.has(duty))
+}
+
+// Whether these offers name only each other, and none of them is from a disabled account.
+pub spec fn stands_without_leavers(saved: Term, accounts: Members, group: [DutyId]) -> Bool {
+  saved.could_stand(group) and every duty in group { not is_from_leaver(saved, accounts, duty) }
+}
+
+// The offers from disabled accounts, those that name them, and so on.
+fn resting_on_leavers(saved: Term, accounts: Members) -> Set<DutyId> {
+  claim every duty, _ in saved.offers {
+    if is_from_leaver(saved, accounts, duty) or names_any(saved, duty, result) { result.has(duty) }
+  }
+
+  claim every group: [DutyId] {
+    if stands_without_leavers(saved, accounts, group) {
+      every duty in group { not result.has(duty) }
+    }
+  }
+
+  var found = Set<DutyId>()
+  loop {
+    invariant every group: [DutyId] {
+      if stands_without_leavers(saved, accounts, group) {
+        every duty in group { not found.has(duty) }
+      }
+    }
+
+    prove every group: [DutyId] {
+      if stands_without_leavers(saved, accounts, group) {
+        every duty in group { not names_any(saved, duty, found) }
+      }
+    }
+
+    next = Set.of(saved.offers.keys()).filter(duty => {
+      is_from_leaver(saved, accounts, duty) or names_any(saved, duty, found)
+    })
+
+    if next.all(duty => found.has(duty)) { return found }
+    found = next
+  }
+}
+
+fn is_from_leaver(saved: Term, accounts: Members, duty: DutyId) -> Bool {
+  saved.offers.get(duty) is some(offer) and accounts.get(offer.lecturer_id)?.disabled == true
+}
+
+fn names_any(saved: Term, duty: DutyId, group: Set<DutyId>) -> Bool {
+  saved.offers.get(duty) is some(offer) and offer.pledge.conditions.any(named => group.has(named))
 }
 
 // Every adopted offer has all its conditions met by offers that were adopted with it or earlier.
