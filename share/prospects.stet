@@ -75,13 +75,5 @@ fn vacancies_behind(board: Board, needs: Needs, duty: DutyId) -> List<Entry> {
 
 // The duties that this one's conditions lead to. It's among them only if it's in a circle.
 pub fn reach(needs: Needs, start: DutyId) -> Set<DutyId> {
-  var reached = Set<DutyId>(), pending: List<DutyId> = [start]
-  while pending.pop() is some(duty) {
-    conditions = needs.get(duty) else continue
-    for named in conditions {
-      if reached.add(named) { pending.push(named) }
-    }
-  }
-
-  reached
+  settling.follow(needs, needs.get(start) else [])
 }

@@ -68,6 +68,45 @@ fn unmet_offers(needs: Needs, set_aside: Rounds) -> List<DutyId> {
   unmet
 }
 
+// These duties, and all that their offers' conditions lead to, however far down the chain.
+pub fn follow(needs: Needs, starts: [DutyId]) -> Set<DutyId> {
+  claim every duty in starts { result.has(duty) }
+  claim every duty, conditions in needs {
+    if result.has(duty) {
+      every named in conditions { result.has(named) }
+    }
+  }
+
+  // It finds nothing that they could stand without.
+  claim every group: [DutyId] {
+    if supports_itself(needs, group) and every duty in starts { group.has(duty) } {
+      every duty in result { group.has(duty) }
+    }
+  }
+
+  var reached = Set<DutyId>(), pending: List<DutyId> = starts
+  while pending.pop() is some(duty) {
+    invariant every start in starts { reached.has(start) or pending.has(start) }
+    invariant every taken, conditions in needs {
+      if reached.has(taken) {
+        every named in conditions { reached.has(named) or pending.has(named) }
+      }
+    }
+
+    invariant every group: [DutyId] {
+      if supports_itself(needs, group) and every start in starts { group.has(start) } {
+        every found: DutyId {
+          if reached.has(found) or pending.has(found) { group.has(found) }
+        }
+      }
+    }
+
+    if reached.add(duty) and needs.get(duty) is some(conditions) { pending.extend(conditions) }
+  }
+
+  reached
+}
+
 spec fn has_blocker(needs: Needs, set_aside: Rounds, duty: DutyId, round: Int) -> Bool {
   needs.get(duty) is some(conditions) and any named in conditions {
     not needs.has(named) or (set_aside.get(named) is some(earlier) and earlier < round)

@@ -1,6 +1,7 @@
 // What the head decides about offers.
 import calls { Seen }
 import server/backend { Tx, User }
+import server/members { Members }
 import ../share/board { Offer }
 import ../share/duty { Reason }
 import ../share/event { Event }
@@ -13,21 +14,32 @@ import ./history_rules
 import ./roles { Role }
 import ./state { State }
 import ./term { Term }
+import ./term_rules
 
 // `seen` is the term's `offers_revision`.
 export mutation adopt(user: User, edit db: State, edit tx: Tx, term_id: Text, seen: Seen<Int>) {
   claim if succeeds { (old db).terms.row(term_id)?.offers_revision == seen.value }
 
-  // It works just when the head has seen the latest offers, and some of them can be adopted.
+  // It works just when the head has seen the latest offers, some of them stand, and all of those
+  // would stand without the offers from disabled accounts.
   claim succeeds
     == (user.role >= Role.head.rank()
       and (old db).terms.row(term_id) is some(earlier)
       and not earlier.is_closed
       and earlier.offers_revision == seen.value
       and (any duty: DutyId { earlier.is_ready(duty) })
-      and every duty, offer in earlier.offers {
-        if earlier.is_ready(duty) { is_here(old tx, offer.lecturer_id) }
+      and any group: [DutyId] {
+        is_staffed(earlier, (old tx).members, group) and every duty: DutyId {
+          if earlier.is_ready(duty) { group.has(duty) }
+        }
       })
+
+  // Nobody is bound on the word of someone who has left.
+  claim if succeeds {
+    (old db).terms.row(term_id) is some(earlier)
+      and db.terms.row(term_id) is some(saved)
+      and term_rules.relies_on_no_leaver(earlier, saved, tx.members)
+  }
 
   // Afterward the adopted offers are those that the board showed as standing or adopted.
   claim if succeeds and boards.of_term(user, old db, term_id) returns looked_at {
@@ -52,7 +64,14 @@ export mutation adopt(user: User, edit db: State, edit tx: Tx, term_id: Text, se
   board = boards.shown(db, term_id, term)
   spec was = term
   adopted = term.adopt(seen.value)
-  check_all_are_here(db, tx, term, adopted)
+  check_all_are_here(db, tx.members, term, adopted)
+  prove every group: [DutyId] {
+    if is_staffed(term, tx.members, group) {
+      term_rules.stands_without_leavers(term, tx.members, group)
+    }
+  }
+
+  prove term_rules.relies_on_no_leaver(was, term, tx.members)
   (taken, blocked) = (history.mention_all(board, :standing), history.mention_all(board, :blocked))
   event = Event.adopted(term.last_adoption, taken, blocked)
   proof history_rules.tells_of_adoption(board, event, was, term, db)
@@ -101,20 +120,36 @@ export mutation release(
   db.terms.put(term_id, term)
 }
 
-// Colleagues mustn't be bound on the word of someone who has left.
-fn check_all_are_here(db: State, tx: Tx, term: Term, duties: [DutyId]) {
-  claim succeeds == every duty in duties {
-    term.offers.get(duty) is some(offer) and is_here(tx, offer.lecturer_id)
+// Colleagues mustn't be bound on the word of someone who has left. `taken` has the duties that are
+// being adopted, and a refusal names every offer that's in the way.
+fn check_all_are_here(db: State, accounts: Members, term: Term, taken: [DutyId]) {
+  proved require every duty in taken { term.can_stand(duty) }
+
+  claim succeeds == any group: [DutyId] {
+    is_staffed(term, accounts, group) and every duty in taken { group.has(duty) }
   }
 
-  for duty in duties {
-    lecturer_id = term.offer_for(duty).lecturer_id
-    if is_here(tx, lecturer_id) { continue }
-    name = account.name_of(db, lecturer_id)
-    fail calls.invalid(
-      "{name}'s account is disabled. Decline their offers before you adopt the rest."
-    )
+  relied_on = term.relied_on_by(taken)
+  obstacles = relied_on.filter(duty => not is_here(accounts, term.offers[duty].lecturer_id))
+  prove obstacles.is_empty() == is_staffed(term, accounts, relied_on)
+  if obstacles.is_empty() { return }
+  refusals = obstacles.map(duty => {
+    (name, title) = (account.name_of(db, term.offers[duty].lecturer_id), term.duties[duty].title)
+    if taken.has(duty) {
+      "{name}'s account is disabled. Decline their offer for {title} first."
+    } else {
+      "{name}'s account is disabled. Release them from {title} first."
+    }
+  })
+
+  fail calls.invalid(refusals.join(" "))
+}
+
+// Whether these offers name only each other, and all their lecturers are still here.
+spec fn is_staffed(term: Term, accounts: Members, group: [DutyId]) -> Bool {
+  term.could_stand(group) and every duty in group {
+    term.offers.get(duty) is some(offer) and is_here(accounts, offer.lecturer_id)
   }
 }
 
-fn is_here(tx: Tx, member_id: Str) -> Bool { tx.members.get(member_id)?.disabled == false }
+fn is_here(accounts: Members, member_id: Str) -> Bool { accounts.get(member_id)?.disabled == false }

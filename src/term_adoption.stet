@@ -108,6 +108,40 @@ fn Term.standing(self) -> List<DutyId> {
   found
 }
 
+// The smallest group that these offers could stand in: they, and all that they rely on.
+pub fn Term.relied_on_by(self, duties: [DutyId]) -> List<DutyId> {
+  proved require every duty in duties { @can_stand(duty) }
+
+  claim @could_stand(result) and every duty in duties { result.has(duty) }
+  claim every group: [DutyId] {
+    if @could_stand(group) and every duty in duties { group.has(duty) } {
+      every duty in result { group.has(duty) }
+    }
+  }
+
+  needs = @needs()
+  prove every group: [DutyId] {
+    if @could_stand(group) { settling.supports_itself(needs, group) }
+  }
+
+  // No chain from an offer that can stand ends at a vacant duty.
+  spec survivors = @offers.keys().filter(duty => @can_stand(duty))
+  prove every duty: DutyId { survivors.has(duty) == @can_stand(duty) }
+  prove @could_stand(survivors)
+
+  reached = settling.follow(needs, duties)
+  prove every duty in reached { @offers.has(duty) }
+  prove every duty, offer in @offers {
+    if reached.has(duty) {
+      every named in offer.pledge.conditions { reached.has(named) }
+    }
+  }
+
+  found = reached.keys().sorted()
+  prove every duty: DutyId { found.has(duty) == reached.has(duty) }
+  found
+}
+
 // The offers that can't stand, each with the round that found that out.
 pub fn Term.set_aside(self) -> Rounds {
   claim every duty: DutyId {

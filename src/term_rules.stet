@@ -108,7 +108,8 @@ fn names_only(saved: Term, duty: DutyId, group: Set<DutyId>) -> Bool {
   saved.offers.get(duty) is some(offer) and offer.pledge.conditions.all(named => group.has(named))
 }
 
-// No offer that this change adopts is from a disabled account, or relies on one, however indirectly.
+// No offer that this change adopts is from a disabled account, or relies on one, however
+// indirectly.
 pub fn relies_on_no_leaver(was: Term, now: Term, accounts: Members) -> Bool {
   if now.adopted.all((duty, _) => was.adopted.has(duty)) { return true }
   hollow = resting_on_leavers(now, accounts)
