@@ -11,6 +11,7 @@ import ./boards
 import ./offers
 import ./decisions
 import ./people
+import ./roles { Role }
 
 // The duties that `autumn` lists, by id.
 pub const logic = 1
@@ -114,4 +115,8 @@ pub fn spring() -> TestTerm {
 
 pub fn TestTerm.set_disabled(self, member_id: Str, is_disabled: Bool) {
   @head.send(Server.people.set_disabled(member_id, is_disabled))
+}
+
+pub fn TestTerm.set_role(self, member_id: Str, role: Role) {
+  @head.send(Server.people.set_role(member_id, role))
 }

@@ -1,4 +1,4 @@
-// Offers from people who have left.
+// Offers from people who have left, or have moved to the office.
 import server/scenarios
 import ./account { joined }
 import ./faculty { ethics, exams, library, logic, spring }
@@ -59,5 +59,25 @@ test "a leaver's duty that only a blocked offer relies on stops nothing" {
     term.offer(joined("Cy"), exams, [])
     term.adopt()
     expect term.ids_with(:adopted) == [logic, exams] and term.ids_with(:blocked) == [ethics]
+  })
+}
+
+const di_has_moved =
+  "Di is now in the office. Decline their offer for Library first, or have them withdraw it."
+
+test "someone in the office isn't bound, and what they were bound to before still counts" {
+  play(() => {
+    (term, (di, di_id)) = (spring(), invited("Di"))
+    term.offer(di, logic, [])
+    term.adopt()
+    term.offer(di, library, [])
+    term.set_role(di_id, :office)
+    term.offer(joined("Bo"), ethics, [logic])
+
+    expect term.head.send(term.adopting()) fails e and e.message == di_has_moved
+    expect term.ids_with(:standing) == [ethics, library]
+    di.send(term.withdrawing(library))
+    term.adopt()
+    expect term.ids_with(:adopted) == [logic, ethics]
   })
 }
