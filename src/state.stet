@@ -119,6 +119,13 @@ pub State is saved_state.Stored {
     kept_staffed = tx.keeps_rule("no adoption relies on a disabled account", is_staffed)
     proved require kept_staffed
 
+    spares_office = every_edit(before, after, (was, now) => {
+      term_rules.binds_nobody_in_office(was, now, tx.members)
+    })
+
+    kept_unbound = tx.keeps_rule("no adoption binds someone in the office", spares_office)
+    proved require kept_unbound
+
     respects_closing = every_edit(before, after, term_rules.respects_closing)
     kept_closed = tx.keeps_rule("a closed term doesn't change", respects_closing)
     proved require kept_closed

@@ -284,6 +284,13 @@ test "no adoption relies on a disabled account" {
   }) == if duty == 5 { "" } else { "no adoption relies on a disabled account" }
 }
 
+test "no adoption binds someone in the office" {
+  (duty, role) = (each(1..=5), each(Role.all))
+  expect broken_by_adopting(duty, (tx, id) => {
+    members.set_role(edit tx, id, role.rank(), members.allowed_by_app(), database)
+  }) == if duty <= 2 and role is :office { "no adoption binds someone in the office" } else { "" }
+}
+
 // Removes the first duties' offers, and leaves the others' open.
 fn force_release(edit current: Term, released: [DutyId], reopened: [DutyId]) {
   current.adopted.retain((duty, _) => not released.has(duty) and not reopened.has(duty))

@@ -2,6 +2,7 @@
 // changes, so a slip there isn't repeated here.
 import server/members { Members }
 import ../share/settling { DutyId }
+import ./roles { Role }
 import ./term { Term }
 
 // All that can happen to a closed term is that it's reopened.
@@ -106,6 +107,15 @@ fn all_untouched(was: Term, now: Term) -> Set<DutyId> {
 
 fn names_only(saved: Term, duty: DutyId, group: Set<DutyId>) -> Bool {
   saved.offers.get(duty) is some(offer) and offer.pledge.conditions.all(named => group.has(named))
+}
+
+// No offer that this change adopts is from someone in the office.
+pub fn binds_nobody_in_office(was: Term, now: Term, accounts: Members) -> Bool {
+  now.offers.all((duty, offer) => {
+    if was.adopted.has(duty) or not now.adopted.has(duty) { return true }
+    member = accounts.get(offer.lecturer_id) else return true
+    not (Role.office.rank() <= member.role < Role.head.rank())
+  })
 }
 
 // No offer that this change adopts is from a disabled account, or relies on one, however
