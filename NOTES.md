@@ -1,7 +1,6 @@
 # Notes
 
 ## Open questions
-- **Should someone who has moved to the office keep their open offers?** They do, and the head can adopt them. The alternative is to treat them as a disabled account's.
 - **Which name should the history show after someone changes theirs?** A line's author has today's name, and the lecturers that a decision lists have the names that they had then. A name that has been given up is free, so one name can mean two people. The alternatives are to show today's names throughout, or to keep old names reserved.
 
 ## Rules that always hold
@@ -17,6 +16,7 @@
 10. Each change to offers adds one line to the history, which says who did what. The history is only ever added to.
 11. Nobody is given a name that a colleague has, even one who is only invited, or is disabled.
 12. No adoption binds anyone whose offer relies, however indirectly, on an account that's disabled at that moment.
+13. No adoption binds someone who is then disabled or in the office.
 
 Who may see and do what:
 
@@ -43,7 +43,8 @@ Who may see and do what:
 - People choose their own names. Look-alike letters and reversed text aren't refused.
 - A head who is added by the settings is called "Head of department", with a number if that's taken.
 - The head gives a reason for declining or releasing, and everyone can read it.
-- An adoption is refused while an offer that stands is from a disabled account. The head declines that offer first.
+- An adoption is refused while an offer that stands is from a disabled account, or from someone now in the office. The head declines that offer first, or someone in the office withdraws it. If both are true, the reason given is the disabled account.
+- Duties that were adopted before someone moved to the office count as covered, and stop nothing.
 - An adoption is also refused while an offer that stands relies on a disabled account's adopted duty, through any chain of conditions. The head releases them first. A leaver's duty that no standing offer relies on stops nothing.
 - A refusal changes nothing, and names every person and duty that's in the way.
 - Accounts count as they are at the moment of adoption. Disabling someone releases nothing, and enabling them lifts the refusal.

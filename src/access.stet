@@ -2,6 +2,8 @@
 // user themselves.
 import calls
 import server/backend { User }
+import server/members { Members }
+import ../share/absence { Absence }
 import ../share/settling { DutyId }
 import ./roles
 import ./roles { Role }
@@ -29,6 +31,13 @@ pub fn permit(user: User, action: Action) {
     :offer => "Only lecturers can make offers."
     else => "Only the head of department can do that."
   })
+}
+
+// Why this member can't be bound to a duty, or none if they can.
+pub fn absence_of(accounts: Members, member_id: Str) -> Absence? {
+  member = accounts.get(member_id) else return :disabled
+  if member.disabled { return :disabled }
+  if Role.office.rank() <= member.role < Role.head.rank() { :in_office } else { none }
 }
 
 // Everyone who is signed in may read every term. These come newest first, each with its id.

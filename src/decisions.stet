@@ -20,25 +20,29 @@ import ./term_rules
 export mutation adopt(user: User, edit db: State, edit tx: Tx, term_id: Text, seen: Seen<Int>) {
   claim if succeeds { (old db).terms.row(term_id)?.offers_revision == seen.value }
 
-  // It works just when the head has seen the latest offers, some of them stand, and all of those
-  // would stand without the offers from disabled accounts.
+  // It works just when the head has seen the latest offers, some of them stand, none of those is
+  // from the office, and all of them would stand without the offers from disabled accounts.
   claim succeeds
     == (user.role >= Role.head.rank()
       and (old db).terms.row(term_id) is some(earlier)
       and not earlier.is_closed
       and earlier.offers_revision == seen.value
       and (any duty: DutyId { earlier.is_ready(duty) })
+      and (every duty: DutyId {
+        if earlier.is_ready(duty) { not is_from_office(earlier, (old tx).members, duty) }
+      })
       and any group: [DutyId] {
         is_staffed(earlier, (old tx).members, group) and every duty: DutyId {
           if earlier.is_ready(duty) { group.has(duty) }
         }
       })
 
-  // Nobody is bound on the word of someone who has left.
+  // Nobody is bound on the word of someone who has left, or while they're in the office.
   claim if succeeds {
     (old db).terms.row(term_id) is some(earlier)
       and db.terms.row(term_id) is some(saved)
       and term_rules.relies_on_no_leaver(earlier, saved, tx.members)
+      and term_rules.binds_nobody_in_office(earlier, saved, tx.members)
   }
 
   // Afterward the adopted offers are those that the board showed as standing or adopted.
@@ -120,36 +124,39 @@ export mutation release(
   db.terms.put(term_id, term)
 }
 
-// Colleagues mustn't be bound on the word of someone who has left. `taken` has the duties that are
-// being adopted, and a refusal names every offer that's in the way.
+// Nobody may be bound who has left or moved to the office, or on the word of someone who has left.
+// `taken` has the duties that are being adopted. A refusal names every offer that's in the way.
 fn check_all_are_here(db: State, accounts: Members, term: Term, taken: [DutyId]) {
   proved require every duty in taken { term.can_stand(duty) }
 
-  claim succeeds == any group: [DutyId] {
-    is_staffed(term, accounts, group) and every duty in taken { group.has(duty) }
-  }
+  claim succeeds
+    == ((every duty in taken { not is_from_office(term, accounts, duty) }) and any group: [DutyId] {
+      is_staffed(term, accounts, group) and every duty in taken { group.has(duty) }
+    })
 
   relied_on = term.relied_on_by(taken)
-  obstacles = relied_on.filter(duty => not is_here(accounts, term.offers[duty].lecturer_id))
-  prove obstacles.is_empty() == is_staffed(term, accounts, relied_on)
-  if obstacles.is_empty() { return }
-  refusals = obstacles.map(duty => {
-    (name, title) = (account.name_of(db, term.offers[duty].lecturer_id), term.duties[duty].title)
-    if taken.has(duty) {
-      "{name}'s account is disabled. Decline their offer for {title} first."
-    } else {
-      "{name}'s account is disabled. Release them from {title} first."
-    }
+  refusals = relied_on.filter_map(duty => {
+    (lecturer_id, was_adopted) = (term.offers[duty].lecturer_id, not taken.has(duty))
+    absence = try access.absence_of(accounts, lecturer_id)
+    if not absence.affects(was_adopted) { return none }
+    absence.advice(account.name_of(db, lecturer_id), term.duties[duty].title, was_adopted)
   })
 
-  fail calls.invalid(refusals.join(" "))
+  prove refusals.is_empty()
+    == (is_staffed(term, accounts, relied_on)
+      and every duty in taken { not is_from_office(term, accounts, duty) })
+  if not refusals.is_empty() { fail calls.invalid(refusals.join(" ")) }
 }
 
-// Whether these offers name only each other, and all their lecturers are still here.
+// Whether these offers name only each other, and all their lecturers' accounts are enabled.
 spec fn is_staffed(term: Term, accounts: Members, group: [DutyId]) -> Bool {
   term.could_stand(group) and every duty in group {
-    term.offers.get(duty) is some(offer) and is_here(accounts, offer.lecturer_id)
+    term.offers.get(duty) is some(offer) and accounts.get(offer.lecturer_id)?.disabled == false
   }
 }
 
-fn is_here(accounts: Members, member_id: Str) -> Bool { accounts.get(member_id)?.disabled == false }
+spec fn is_from_office(term: Term, accounts: Members, duty: DutyId) -> Bool {
+  term.offers.get(duty) is some(offer)
+    and accounts.get(offer.lecturer_id) is some(member)
+    and Role.office.rank() <= member.role < Role.head.rank()
+}

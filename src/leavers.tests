@@ -1,4 +1,7 @@
 // Offers from people who have left, or have moved to the office.
+import calls { ExportCall }
+import sim
+import tasks
 import server/scenarios
 import ./account { joined }
 import ./faculty { ethics, exams, library, logic, spring }
@@ -79,5 +82,30 @@ test "someone in the office isn't bound, and what they were bound to before stil
     di.send(term.withdrawing(library))
     term.adopt()
     expect term.ids_with(:adopted) == [logic, ethics]
+  })
+}
+
+// Di is moved before Ann is enabled, so one of them is in the way at every moment.
+test "an adoption that races changes to accounts sees them all at one moment" (_seed: sim.Seed) {
+  set_time_limit(5m)
+  play(() => {
+    (term, (ann, ann_id), (di, di_id)) = (spring(), invited("Ann"), invited("Di"))
+    term.offer(ann, logic, [])
+    term.adopt()
+    term.set_disabled(ann_id, true)
+    term.offer(di, library, [logic])
+
+    racing: List<List<ExportCall<()>>> = [
+      [Server.people.set_role(di_id, :office), Server.people.set_disabled(ann_id, false)],
+      [term.adopting(), term.adopting()],
+    ]
+    replies = simulate(only: [], () => {
+      tasks.map_index(2, i => racing[i].map(call => term.head.post_call(call)))
+    })
+
+    refusals: List<Text> = [release_ann, "{release_ann} {di_has_moved}", di_has_moved]
+    expect replies[0].all(reply => reply.status() < 300)
+    expect replies[1].all(reply => refusals.has(reply.text_at("message")))
+    expect term.ids_with(:adopted) == [logic]
   })
 }
