@@ -72,7 +72,7 @@ test "a lecturer isn't offered the head's buttons" {
   })
 }
 
-fn name_condition(tab: BrowserTab, title: Str) {
+pub fn name_condition(tab: BrowserTab, title: Str) {
   tab.type("Only if these duties are covered", title)
   tab.click(css("[role=option]"))
 }

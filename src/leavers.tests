@@ -2,12 +2,15 @@
 import calls { ExportCall }
 import sim
 import tasks
+import test_tabs { BrowserTab, becomes_true, css, wait }
 import server/scenarios
 import ./account { joined }
+import ./boards { name_condition }
 import ./faculty { ethics, exams, library, logic, spring }
 import ./history
 import ./main { play }
 import ./people { invited }
+import ./terms
 
 with scenarios
 
@@ -107,5 +110,113 @@ test "an adoption that races changes to accounts sees them all at one moment" (_
     expect replies[0].all(reply => reply.status() < 300)
     expect replies[1].all(reply => refusals.has(reply.text_at("message")))
     expect term.ids_with(:adopted) == [logic]
+  })
+}
+
+// ## Through the page
+
+// Each mark in the list of duties, after its duty's title.
+fn marks_in_list(tab: BrowserTab) -> List<Text> {
+  titles = tab.texts(css("tbody tr:has(.absence) .row-link"))
+  marks = tab.texts(css("tbody .absence"))
+  List.filled_by(marks.size, i => Text("{titles[i]}: {marks[i]}"))
+}
+
+test "a lecturer and the head both see a leaver's duty before they rely on it" with test_tabs {
+  play(() => {
+    (term, (ann, ann_id)) = (spring(), invited("Ann"))
+    term.offer(ann, logic, [])
+    term.adopt()
+    term.set_disabled(ann_id, true)
+    warning = "This offer would rely on Ann's offer for Logic, but Ann's account is disabled."
+
+    bo = joined("Bo").open_tab("/terms/{term.id}/duties/{ethics}")
+    expect bo.count(css("#reliance")) == 0
+    name_condition(bo, "Logic")
+    expect bo.texts(css("#reliance p")) == [warning]
+    bo.click("Make this offer")
+    term.offer(joined("Cy"), exams, [])
+    expect term.ids_with(:standing) == [ethics, exams]
+    expect bo.texts(css("#conditions-named .absence")) == ["Account disabled"]
+    bo.click("Change offer")
+    expect bo.texts(css("#reliance p")) == [warning]
+
+    bo.visit("/terms/{term.id}")
+    expect marks_in_list(bo) == ["Logic: Account disabled"]
+    bo.click("What stands")
+    expect bo.texts(css("#obstacles li")) == ["Logic {release_ann}"]
+
+    head = term.head.open_tab("/terms/{term.id}/outcome")
+    head.click("Adopt what stands")
+    head.click("Adopt")
+    expect head.texts(css("[role=alert]")).any(text => text.contains(release_ann))
+    head.click(css("#obstacles a"))
+    expect head.texts(css(".offer .absence")) == ["Account disabled"]
+    expect head.is_visible("Release from this duty")
+  })
+}
+
+test "an open screen follows the accounts, and the head's look stays good" with test_tabs {
+  play(() => {
+    (term, (ann, ann_id)) = (spring(), invited("Ann"))
+    term.offer(ann, logic, [])
+    term.offer(joined("Bo"), ethics, [logic])
+    term.adopt()
+    term.offer(joined("Cy"), exams, [ethics])
+    head = term.head.open_tab("/terms/{term.id}/outcome")
+
+    term.set_disabled(ann_id, true)
+    expect becomes_true(3s, () => head.texts(css("#obstacles li")) == ["Logic {release_ann}"])
+    term.set_disabled(ann_id, false)
+    expect becomes_true(3s, () => head.count(css("#obstacles")) == 0)
+    wait(1s)
+    head.click("Adopt what stands")
+    head.click("Adopt")
+    expect term.ids_with(:adopted) == [logic, ethics, exams]
+  })
+}
+
+test "a leaver's duty is marked even if it stops nothing, until the term is closed" with test_tabs {
+  play(() => {
+    (term, (ann, ann_id), bo) = (spring(), invited("Ann"), joined("Bo"))
+    term.offer(ann, logic, [])
+    term.adopt()
+    term.set_disabled(ann_id, true)
+    term.offer(bo, ethics, [logic, library])
+    term.offer(joined("Cy"), exams, [])
+    tab = bo.open_tab("/terms/{term.id}/outcome")
+    expect tab.is_visible("1 offer can stand") and tab.count(css("#obstacles")) == 0
+    term.adopt()
+    tab.click("Duties")
+    expect marks_in_list(tab) == ["Logic: Account disabled"]
+
+    // Ethics now stands, so in an open term Logic would be in the way.
+    term.offer(bo, library, [])
+    term.head.send(Server.terms.set_closed(term.id, true))
+    for screen in ["", "/duties/{logic}", "/outcome"] {
+      tab.visit("/terms/{term.id}{screen}")
+      expect tab.has_text(css("main"), "Logic") and tab.count(css(".absence, #obstacles")) == 0
+    }
+  })
+}
+
+test "only the unadopted offers of someone in the office are marked" with test_tabs {
+  play(() => {
+    (term, (di, di_id)) = (spring(), invited("Di"))
+    term.offer(di, logic, [])
+    term.adopt()
+    term.offer(di, library, [])
+    term.set_role(di_id, :office)
+    term.offer(joined("Bo"), ethics, [logic])
+
+    tab = di.open_tab("/terms/{term.id}")
+    expect marks_in_list(tab) == ["Library: Now in the office"]
+    tab.click("What stands")
+    expect tab.texts(css("#obstacles li")) == ["Library {di_has_moved}"]
+    tab.click(css("#obstacles a"))
+    expect tab.texts(css(".offer .absence")) == ["Now in the office"]
+    tab.click("Withdraw offer")
+    tab.click("Withdraw")
+    expect term.entry(library).status is :vacant
   })
 }
