@@ -1,15 +1,19 @@
 // Offers from people who have left, or have moved to the office.
 import calls { ExportCall }
+import random
 import sim
 import tasks
 import test_tabs { BrowserTab, becomes_true, css, wait }
 import server/scenarios
+import ../share/board { Board, Entry }
+import ../share/settling { DutyId }
 import ./account { joined }
 import ./boards { name_condition }
-import ./faculty { ethics, exams, library, logic, spring }
+import ./faculty { TestTerm, autumn, ethics, exams, library, logic, spring, theses }
 import ./history
 import ./main { play }
 import ./people { invited }
+import ./roles { Role }
 import ./terms
 
 with scenarios
@@ -218,5 +222,89 @@ test "only the unadopted offers of someone in the office are marked" with test_t
     tab.click("Withdraw offer")
     tab.click("Withdraw")
     expect term.entry(library).status is :vacant
+  })
+}
+
+// ## Against a slow model
+
+data Account { role: Role, is_disabled: Bool }
+
+// Draws offers for the duties before Theses, adopting now and then. It then draws what has become
+// of each lecturer's account, and returns those by name.
+fn drawn_term(seed: sim.Seed) -> (TestTerm, Map<Text, Account>) {
+  var rng = random.new(seed), accounts = Map<Text, Account>()
+  (term, names) = (autumn(), ["Ann", "Bo", "Cy"])
+  lecturers = names.map(name => invited(name))
+  for duty in 1..theses {
+    var conditions = List<DutyId>()
+    if duty > 1 and rng.below(3) > 0 { conditions.push(duty - 1) }
+    if rng.below(3) == 0 { conditions.push(1 + rng.below(theses)) }
+    term.offer(lecturers[rng.below(3)].0, duty, conditions.filter(named => named != duty))
+    if rng.below(3) == 0 and not term.ids_with(:standing).is_empty() { term.adopt() }
+  }
+
+  for i, name in names {
+    drawn = Account { role: Role.all[rng.below(3)], is_disabled: rng.below(3) == 0 }
+    term.set_role(lecturers[i].1, drawn.role)
+    term.set_disabled(lecturers[i].1, drawn.is_disabled)
+    accounts[name] = drawn
+  }
+
+  (term, accounts)
+}
+
+fn expected_mark(entry: Entry, accounts: Map<Text, Account>) -> Text? {
+  found = try accounts.get(entry.lecturer())
+  if found.is_disabled { return "Account disabled" }
+  if found.role is :office and entry.status != :adopted { "Now in the office" } else { none }
+}
+
+// This tries every path. None needs more links than there are duties.
+fn leads_to(board: Board, start: Entry, goal: Entry, links: Int = theses) -> Bool {
+  start.id == goal.id
+    or (links > 0 and board.entries.any(next => {
+      start.names(next.id) and leads_to(board, next, goal, links - 1)
+    }))
+}
+
+test "the marks, the warnings and the refusal are right for any offers and accounts" (
+  seed: sim.Seed,
+) with test_tabs {
+  set_time_limit(5m)
+  play(() => {
+    (term, accounts) = drawn_term(seed)
+    (board, tab) = (term.board(), joined("Di").open_tab("/terms/{term.id}"))
+    marked = board.entries.filter(entry => expected_mark(entry, accounts) is not none)
+    expect marks_in_list(tab)
+      == marked.map(entry => Text("{entry.duty.title}: {expected_mark(entry, accounts) else ""}"))
+
+    for entry in board.entries.filter(it => it.id != theses) {
+      tab.visit("/terms/{term.id}/duties/{entry.id}")
+      expect tab.texts(css(".offer .absence")).first() == expected_mark(entry, accounts)
+
+      tab.visit("/terms/{term.id}/duties/{theses}")
+      name_condition(tab, entry.duty.title)
+      expect tab.texts(css("#reliance a"))
+        == marked.filter(it => leads_to(board, entry, it)).map(it => Text(it.duty.title))
+      tab.click(css(".chip-remove"))
+    }
+
+    standing = board.with_status(:standing)
+    in_the_way = marked.filter(it => standing.any(start => leads_to(board, start, it)))
+    tab.visit("/terms/{term.id}/outcome")
+    expect tab.texts(css("#obstacles a")) == in_the_way.map(it => Text(it.duty.title))
+
+    // The head is refused for just the reasons that everyone could read.
+    (advice, reply) = (tab.texts(css("#obstacles small")), term.head.post_call(term.adopting()))
+    expect (reply.status() < 300) == (in_the_way.is_empty() and not standing.is_empty())
+    if in_the_way.is_empty() { return }
+    refusal = reply.text_at("message")
+    expect advice.all(line => refusal.contains(line)) and refusal.size == advice.join(" ").size
+    expect term.board() == board
+    for i, entry in in_the_way {
+      expect advice[i].starts_with(entry.lecturer()) and advice[i].contains(entry.duty.title)
+      expect advice[i].contains("disabled") == accounts[entry.lecturer()].is_disabled
+      expect advice[i].contains(if entry.status is :adopted { "Release" } else { "Decline" })
+    }
   })
 }
