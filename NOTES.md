@@ -22,7 +22,7 @@ Who may see and do what:
 
 | | Visitor | Lecturer | Office | Head |
 |-|-|-|-|-|
-| See every term, offer, note and blocker, and the history | | yes | yes | yes |
+| See every term, offer, note, mark and blocker, and the history | | yes | yes | yes |
 | Make and change their own offers | | yes | | yes |
 | Withdraw their own offer before it's adopted | | yes | yes | yes |
 | See email addresses, and invite or disable lecturers | | | yes | yes |
@@ -48,4 +48,8 @@ Who may see and do what:
 - An adoption is also refused while an offer that stands relies on a disabled account's adopted duty, through any chain of conditions. The head releases them first. A leaver's duty that no standing offer relies on stops nothing.
 - A refusal changes nothing, and names every person and duty that's in the way.
 - Accounts count as they are at the moment of adoption. Disabling someone releases nothing, and enabling them lifts the refusal.
+- In an open term, each offer from a disabled account is marked "Account disabled", and each unadopted offer from someone in the office is marked "Now in the office". The marks are in the list of duties and on each duty's page, and change no status or round. A closed term has none.
+- "What stands" lists every offer that would stop the adoption, with a link and what to do.
+- An offer's form warns of each marked offer that it would rely on, even through a chain or while it would be blocked. It can still be sent.
+- A screen that's already open shows a change to the marks within about two seconds.
 - No mail is sent about offers or adoptions. People see them on the board and in the history.

@@ -1,15 +1,47 @@
-// Why the lecturer behind an offer can't be counted on any more.
+// Offers whose lecturers can't be counted on any more.
+import ./board { Board }
+import ./settling { DutyId }
 
-pub type Absence = disabled | in_office
+pub table Absence | label: Str {
+  disabled        | "Account disabled"
+  in_office       | "Now in the office"
+}
+
+// By the lecturer's id.
+pub type Absences = Map<Text, Absence>
+
+// By the duty whose offer is marked.
+pub type Marks = Map<DutyId, Absence>
 
 // Someone who moves to the office keeps the duties that they were already bound to.
 pub fn Absence.affects(self, is_adopted: Bool) -> Bool { self is :disabled or not is_adopted }
 
+pub fn marks_on(board: Board, absences: Absences) -> Marks {
+  var marks = Marks()
+  if board.is_closed { return marks }
+  for entry in board.entries {
+    offer = entry.offer else continue
+    absence = absences.get(offer.lecturer_id) else continue
+    if absence.affects(entry.status is :adopted) { marks[entry.id] = absence }
+  }
+
+  marks
+}
+
+pub fn Absence.reason(self, name: Str) -> Text {
+  match self {
+    :disabled => "{name}'s account is disabled"
+    :in_office => "{name} is now in the office"
+  }
+}
+
 // Says why this person's offer stops an adoption, and what the head can do about it.
 pub fn Absence.advice(self, name: Str, title: Str, is_adopted: Bool) -> Text {
-  match self {
-    :disabled if is_adopted => "{name}'s account is disabled. Release them from {title} first."
-    :disabled => "{name}'s account is disabled. Decline their offer for {title} first."
-    :in_office => "{name} is now in the office. Decline their offer for {title} first, or have them withdraw it."
+  remedy: Text = match self {
+    :disabled if is_adopted => "Release them from {title} first"
+    :disabled => "Decline their offer for {title} first"
+    :in_office => "Decline their offer for {title} first, or have them withdraw it"
   }
+
+  "{@reason(name)}. {remedy}."
 }

@@ -1,5 +1,6 @@
 // What would happen if an offer were made, changed or withdrawn. The page works this out as a
 // person chooses, with the same `settle` that the server adopts by.
+import ./absence { Marks }
 import ./board { Board, Entry }
 import ./settling
 import ./settling { DutyId, Needs }
@@ -8,6 +9,7 @@ import ./settling { DutyId, Needs }
 pub data Forecast {
   names_removed_duty: Bool,
   missing: List<Entry>,
+  relied_on: List<Entry>,
   gained: List<Entry>,
   lost: List<Entry>,
 }
@@ -19,9 +21,11 @@ pub fn if_offered(board: Board, duty: DutyId, conditions: [DutyId]) -> Forecast 
   needs[duty] = conditions
   set_aside = settling.settle(needs)
   others = board.entries.filter(entry => entry.id != duty and entry.offer is not none)
+  reached = reach(needs, duty)
   Forecast {
     names_removed_duty: conditions.any(named => board.find(named) is none),
-    missing: vacancies_behind(board, needs, duty),
+    missing: vacancies_among(board, needs, reached),
+    relied_on: others.filter(entry => reached.has(entry.id)),
     gained: others.filter(entry => not entry.is_covered() and not set_aside.has(entry.id)),
     lost: others.filter(entry => entry.is_covered() and set_aside.has(entry.id)),
   }
@@ -37,7 +41,15 @@ pub fn relying_on(board: Board, duty: DutyId) -> List<Entry> {
 
 // The duties that all need an offer before this one's can stand, however far down the chain.
 pub fn missing_for(board: Board, duty: DutyId) -> List<Entry> {
-  vacancies_behind(board, needs_of(board), duty)
+  needs = needs_of(board)
+  vacancies_among(board, needs, reach(needs, duty))
+}
+
+// The marked offers that would stop an adoption: those that stand, or that a standing one relies
+// on.
+pub fn obstacles(board: Board, marks: Marks) -> List<Entry> {
+  reached = settling.follow(needs_of(board), board.with_status(:standing).map(entry => entry.id))
+  board.entries.filter(entry => reached.has(entry.id) and marks.has(entry.id))
 }
 
 // A duty with no offer. It holds up `waiting` offers, and is all that `unblocks` of them lack.
@@ -68,8 +80,7 @@ pub fn needs_of(board: Board) -> Needs {
   needs
 }
 
-fn vacancies_behind(board: Board, needs: Needs, duty: DutyId) -> List<Entry> {
-  reached = reach(needs, duty)
+fn vacancies_among(board: Board, needs: Needs, reached: Set<DutyId>) -> List<Entry> {
   board.entries.filter(entry => reached.has(entry.id) and not needs.has(entry.id))
 }
 

@@ -1,10 +1,11 @@
 // What everyone sees of a term.
 import unicode
 import server/backend { User }
+import ../share/absence { Absences }
 import ../share/board { Board, Entry, Offer }
 import ./access
 import ./account
-import ./state { State }
+import ./state { database, State }
 import ./term { Term }
 import ./term_rules
 import ../share/settling { DutyId }
@@ -14,6 +15,21 @@ export query of_term(user: User, db: State, term_id: Text) -> Board {
   claim if succeeds and db.terms.row(term_id) is some(saved) { is_true_of(result, db, saved) }
 
   shown(db, term_id, access.term(db, user, term_id))
+}
+
+// Who is behind the term's marked offers. This tells a lecturer nothing about any other account.
+// It isn't part of the board, since a query that reads accounts can't take `db`, and the page then
+// hears of a change within two seconds, and not at once.
+export query absences(user: User, term_id: Text) -> Absences {
+  (saved, accounts) = (access.term(database.state(), user, term_id), database.members())
+  var found = Absences()
+  if saved.is_closed { return found }
+  for duty, offer in saved.offers {
+    absence = access.absence_of(accounts, offer.lecturer_id) else continue
+    if absence.affects(saved.adopted.has(duty)) { found[offer.lecturer_id] = absence }
+  }
+
+  found
 }
 
 pub fn shown(db: State, id: Str, saved: Term) -> Board {

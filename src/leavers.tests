@@ -4,7 +4,7 @@ import random
 import sim
 import tasks
 import test_tabs { BrowserTab, becomes_true, css, wait }
-import server/scenarios
+import server/scenarios { anonymous }
 import ../share/board { Board, Entry }
 import ../share/settling { DutyId }
 import ./account { joined }
@@ -117,6 +117,23 @@ test "an adoption that races changes to accounts sees them all at one moment" (_
   })
 }
 
+test "a lecturer is told only about the accounts behind marked offers" {
+  play(() => {
+    (term, (ann, ann_id), (di, di_id)) = (spring(), invited("Ann"), invited("Di"))
+    term.offer(ann, logic, [])
+    term.offer(di, library, [])
+    term.adopt()
+    for id in [copy ann_id, invited("Cy").1] { term.set_disabled(id, true) }
+    term.set_role(di_id, :office)
+
+    (bo, asking) = (joined("Bo"), Server.boards.absences(term.id))
+    expect bo.send(asking).keys() == [ann_id]
+    expect anonymous().send(asking) fails e and e.kind is :signed_out
+    term.head.send(Server.terms.set_closed(term.id, true))
+    expect bo.send(asking).is_empty()
+  })
+}
+
 // ## Through the page
 
 // Each mark in the list of duties, after its duty's title.
@@ -222,6 +239,21 @@ test "only the unadopted offers of someone in the office are marked" with test_t
     tab.click("Withdraw offer")
     tab.click("Withdraw")
     expect term.entry(library).status is :vacant
+  })
+}
+
+test "a mark reaches screens that are already open, even a form to change the offer"
+    with test_tabs {
+  play(() => {
+    (term, (di, di_id)) = (spring(), invited("Di"))
+    term.offer(di, library, [])
+    list = joined("Bo").open_tab("/terms/{term.id}")
+    own = di.open_tab("/terms/{term.id}/duties/{library}")
+    own.click("Change offer")
+    term.set_role(di_id, :office)
+    wait(3s)
+    expect marks_in_list(list) == ["Library: Now in the office"]
+    expect own.is_visible("Now in the office") and own.is_visible("Withdraw offer")
   })
 }
 

@@ -1,5 +1,6 @@
 // A term at a glance: how much is covered, the viewer's own offers, where another would help, and
 // every duty.
+import ../../share/absence { marks_on }
 import ../../share/board { Board, Status }
 import ../../share/prospects
 import ../../share/wording
@@ -13,6 +14,8 @@ import ./term_layout { TermLayout }
 view BoardScreen(term_id: Text) at "/terms/{term_id}" in TermLayout {
   live me = await Server.account.me()
   live board = await Server.boards.of_term(term_id)
+  live absences = await Server.boards.absences(term_id)
+  live marks = marks_on(@board, @absences)
 
   if @board.entries.is_empty() {
     <div class="empty">
@@ -29,7 +32,11 @@ view BoardScreen(term_id: Text) at "/terms/{term_id}" in TermLayout {
     <Totals board={@board}/>
     <div class="with-aside aside-first">
       <div>
-        <DutyTable board={@board} may_offer={@me.may.has(:offer) and not @board.is_closed}/>
+        <DutyTable
+          board={@board}
+          marks={@marks}
+          may_offer={@me.may.has(:offer) and not @board.is_closed}
+        />
       </div>
       <aside class="stack loose">
         <OwnOffers board={@board} me={@me}/>

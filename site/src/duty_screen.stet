@@ -3,6 +3,7 @@ import calls
 import icons { Icon }
 import router
 import widgets/dialog
+import ../../share/absence { Marks, marks_on }
 import ../../share/board { Board, Entry }
 import ../../share/settling { DutyId }
 import ../../share/wording
@@ -19,16 +20,18 @@ import ./parts { DutyItem, StatusBadge }
 view DutyScreen(term_id: Text, duty_id: DutyId) at "/terms/{term_id}/duties/{duty_id}" in Shell {
   live me = await Server.account.me()
   live board = await Server.boards.of_term(term_id)
+  live absences = await Server.boards.absences(term_id)
+  live marks = marks_on(@board, @absences)
 
   <a class="back" href="/terms/{term_id}"><Icon name={icons.arrow_left}/>{@board.name}</a>
   if @board.find(duty_id) is some(entry) {
-    <DutyPage board={@board} entry={entry} me={@me}/>
+    <DutyPage board={@board} marks={@marks} entry={entry} me={@me}/>
   } else {
     <h1>"That duty has been removed."</h1>
   }
 }
 
-view DutyPage(board: Board, entry: Entry, me: Me) {
+view DutyPage(board: Board, marks: Marks, entry: Entry, me: Me) {
   live duty = entry.duty
   live conditions = board.conditions_of(entry)
   live dependents = board.entries.filter(other => other.names(entry.id))
@@ -56,9 +59,9 @@ view DutyPage(board: Board, entry: Entry, me: Me) {
   if not @duty.details.is_blank() { <div class="as-typed">{@duty.details}</div> }
   <div class="with-aside">
     if entry.offer is some(offer) {
-      <OfferCard board={board} entry={entry} offer={offer} me={me}/>
+      <OfferCard board={board} marks={marks} entry={entry} offer={offer} me={me}/>
     } else if me.may.has(:offer) and not board.is_closed {
-      <NewOfferForm board={board} entry={entry}/>
+      <NewOfferForm board={board} marks={marks} entry={entry}/>
     } else {
       <p class="empty">"Nobody has offered to take this duty."</p>
     }
@@ -66,7 +69,7 @@ view DutyPage(board: Board, entry: Entry, me: Me) {
       if not @conditions.is_empty() {
         <section id="conditions-named">
           <h2>"Its conditions"</h2>
-          <RelatedDuties board={board} entries={@conditions}/>
+          <RelatedDuties board={board} marks={marks} entries={@conditions}/>
         </section>
       }
       <section id="dependents">
@@ -74,17 +77,17 @@ view DutyPage(board: Board, entry: Entry, me: Me) {
         if @dependents.is_empty() {
           <p class="muted">"No offer has this duty as a condition."</p>
         } else {
-          <RelatedDuties board={board} entries={@dependents}/>
+          <RelatedDuties board={board} marks={marks} entries={@dependents}/>
         }
       </section>
     </aside>
   </div>
 }
 
-view RelatedDuties(board: Board, entries: [Entry]) {
+view RelatedDuties(board: Board, marks: Marks, entries: [Entry]) {
   <ul class="list">
     for entry in entries {
-      <DutyItem board={board} entry={entry}>
+      <DutyItem board={board} entry={entry} absence={marks.get(entry.id)}>
         if entry.offer is some(offer) {
           "{offer.lecturer}, {wording.proviso_of(board, entry)}"
         } else {

@@ -1,10 +1,11 @@
 // Every duty of a term, to search, filter and sort.
 import fields
 import extra/data_table { DataTable, FilterOption }
+import ../../share/absence { Marks }
 import ../../share/board { Board, Entry, Status }
 import ../../share/settling { DutyId }
 import ../../share/wording
-import ./parts { StatusBadge }
+import ./parts { AbsenceBadge, StatusBadge }
 
 data DutyRow {
   id: DutyId,
@@ -30,7 +31,7 @@ fn row_for(board: Board, entry: Entry) -> DutyRow {
   }
 }
 
-pub view DutyTable(board: Board, may_offer: Bool) {
+pub view DutyTable(board: Board, marks: Marks, may_offer: Bool) {
   live rows = board.entries.map(entry => row_for(board, entry))
   live statuses = Status.all.map(status => FilterOption { value: status.name, label: status.label })
   live columns = [
@@ -54,6 +55,7 @@ pub view DutyTable(board: Board, may_offer: Bool) {
         </span>
         "lecturer" => <div class="two-lines">
           <span>{row.lecturer}</span><small>{row.proviso}</small>
+          <AbsenceBadge absence={marks.get(row.id)}/>
         </div>
         "status" => <StatusBadge status={row.status}/>
         else => "{@table.cell_text(row, field)}"

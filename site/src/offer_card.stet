@@ -3,23 +3,25 @@ import avatar { Avatar }
 import calls
 import drafts
 import widgets/dialog
+import ../../share/absence { Marks }
 import ../../share/board { Board, Entry, Offer }
 import ../../share/prospects
 import ../../share/wording
 import ../../src/account { Me }
 import ../../src/offers
 import ./offer_forms { ChangeOfferForm, change_draft }
-import ./parts { DutyLinks }
+import ./parts { AbsenceBadge, DutyLinks }
 import ./removal_dialogs { DeclineButton, ReleaseButton }
 
-pub view OfferCard(board: Board, entry: Entry, offer: Offer, me: Me) {
+pub view OfferCard(board: Board, marks: Marks, entry: Entry, offer: Offer, me: Me) {
   live is_mine = offer.lecturer_id == me.id
   live is_open = entry.status != :adopted and not board.is_closed
   var is_changing = drafts.exists(change_draft)
 
-  if @is_changing and @is_mine and @is_open {
+  if @is_changing and @is_mine and @is_open and me.may.has(:offer) {
     <ChangeOfferForm
       board={board}
+      marks={marks}
       entry={entry}
       pledge={offer.pledge}
       on.close={@is_changing = false}
@@ -30,6 +32,7 @@ pub view OfferCard(board: Board, entry: Entry, offer: Offer, me: Me) {
         <Avatar name={offer.lecturer}/>
         <strong>{offer.lecturer}</strong>
         if @is_mine { <span class="badge">"You"</span> }
+        <AbsenceBadge absence={marks.get(entry.id)}/>
       </div>
       <p class="pledge">"I'll take {entry.duty.title}, {wording.proviso_of(board, entry)}."</p>
       if not offer.pledge.note.is_blank() { <p class="as-typed muted">{offer.pledge.note}</p> }

@@ -5,15 +5,16 @@ import drafts
 import editing { Draft }
 import text_search
 import widgets/combobox
+import ../../share/absence { Marks }
 import ../../share/board { Board, Entry }
 import ../../share/duty { Pledge }
 import ../../share/prospects
 import ../../share/settling { DutyId }
 import ../../share/wording
 import ../../src/offers
-import ./parts { StatusBadge }
+import ./parts { StatusBadge, duty_link }
 
-pub view NewOfferForm(board: Board, entry: Entry) {
+pub view NewOfferForm(board: Board, marks: Marks, entry: Entry) {
   live decision = calls.deciding_on(board.duties_revision)
   var draft = Draft.of(Pledge {})
   var search = ""
@@ -27,7 +28,13 @@ pub view NewOfferForm(board: Board, entry: Entry) {
       await Server.offers.make(board.id, entry.id, @decision.seen, form)
     }
   >
-    <PledgeFields board={board} entry={entry} draft={edit @draft} search={edit @search}/>
+    <PledgeFields
+      board={board}
+      marks={marks}
+      entry={entry}
+      draft={edit @draft}
+      search={edit @search}
+    />
     <drafts.Autosave name="new offer"/>
     <footer>
       <small class="hint">"You can change or withdraw it until the head adopts it."</small>
@@ -38,7 +45,7 @@ pub view NewOfferForm(board: Board, entry: Entry) {
 
 pub const change_draft = "change of offer"
 
-pub view ChangeOfferForm(board: Board, entry: Entry, pledge: Pledge, on.close) {
+pub view ChangeOfferForm(board: Board, marks: Marks, entry: Entry, pledge: Pledge, on.close) {
   live decision = calls.deciding_on(board.duties_revision)
   var draft = Draft.of(pledge)
   var search = ""
@@ -53,7 +60,13 @@ pub view ChangeOfferForm(board: Board, entry: Entry, pledge: Pledge, on.close) {
       on.close()
     }
   >
-    <PledgeFields board={board} entry={entry} draft={edit @draft} search={edit @search}/>
+    <PledgeFields
+      board={board}
+      marks={marks}
+      entry={entry}
+      draft={edit @draft}
+      search={edit @search}
+    />
     <drafts.Autosave name={change_draft}/>
     <footer>
       <button
@@ -77,8 +90,15 @@ fn check_nothing_is_unpicked(search: Str) {
   }
 }
 
-view PledgeFields(board: Board, entry: Entry, edit draft: Draft<Pledge>, edit search: Text) {
+view PledgeFields(
+  board: Board,
+  marks: Marks,
+  entry: Entry,
+  edit draft: Draft<Pledge>,
+  edit search: Text,
+) {
   live named = (@draft.conditions.value() else Set()).keys()
+  live forecast = prospects.if_offered(board, entry.id, @named)
   live matches = board.entries.filter(other => {
     other.id != entry.id and text_search.contains(other.duty.title, @search)
   })
@@ -86,7 +106,8 @@ view PledgeFields(board: Board, entry: Entry, edit draft: Draft<Pledge>, edit se
   <p class="pledge">
     "I'll take {entry.duty.title}, {wording.proviso(@named.map(id => title_of(board, id)))}."
   </p>
-  <ForecastNote forecast={prospects.if_offered(board, entry.id, @named)}/>
+  <ForecastNote forecast={@forecast}/>
+  <RelianceWarning board={board} marks={marks} relied_on={@forecast.relied_on}/>
   <div class="stack tight">
     <label for="conditions">"Only if these duties are covered"</label>
     <combobox.MultiSelect
@@ -133,4 +154,20 @@ view ForecastNote(forecast: prospects.Forecast) {
     if not forecast.gained.is_empty() { " It would unblock {wording.titles(forecast.gained)}." }
     if not forecast.lost.is_empty() { " It would block {wording.titles(forecast.lost)} too." }
   </p>
+}
+
+view RelianceWarning(board: Board, marks: Marks, relied_on: [Entry]) {
+  live marked = relied_on.filter(entry => marks.has(entry.id))
+
+  if not @marked.is_empty() {
+    <div id="reliance" role="alert" class="alert danger stack tight">
+      for entry in @marked {
+        <p>
+          "This offer would rely on {entry.lecturer()}'s offer for "
+          <a href={duty_link(board, entry)}>{entry.duty.title}</a>
+          ", but {marks[entry.id].reason(entry.lecturer())}."
+        </p>
+      }
+    </div>
+  }
 }

@@ -3,6 +3,7 @@ import calls
 import icons { Icon }
 import widgets/dialog
 import widgets/toasts
+import ../../share/absence { Marks, marks_on }
 import ../../share/board { Board, Entry }
 import ../../share/prospects
 import ../../share/wording
@@ -15,8 +16,11 @@ import ./term_layout { TermLayout }
 view OutcomeScreen(term_id: Text) at "/terms/{term_id}/outcome" in TermLayout {
   live me = await Server.account.me()
   live board = await Server.boards.of_term(term_id)
+  live absences = await Server.boards.absences(term_id)
+  live marks = marks_on(@board, @absences)
 
   <Verdict board={@board} may_adopt={@me.may.has(:manage) and not @board.is_closed}/>
+  <Obstacles board={@board} marks={@marks}/>
   <div class="columns spaced">
     <Survivors board={@board}/>
     <SetAside board={@board}/>
@@ -64,6 +68,33 @@ view Verdict(board: Board, may_adopt: Bool) {
       </button>
     }
   </div>
+}
+
+view Obstacles(board: Board, marks: Marks) {
+  live obstacles = prospects.obstacles(board, marks)
+
+  if not @obstacles.is_empty() {
+    <section id="obstacles">
+      <h2 class="danger">"What would stop the adoption"</h2>
+      <p class="muted">"The head can't adopt anything until each of these has been dealt with."</p>
+      <ul class="list">
+        for entry in @obstacles {
+          <li>
+            <div>
+              <a href={duty_link(board, entry)}>{entry.duty.title}</a>
+              <small>
+                {marks[entry.id].advice(
+                  entry.lecturer(),
+                  entry.duty.title,
+                  entry.status is :adopted,
+                )}
+              </small>
+            </div>
+          </li>
+        }
+      </ul>
+    </section>
+  }
 }
 
 view Survivors(board: Board) {

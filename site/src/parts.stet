@@ -1,5 +1,6 @@
 // Small pieces that several of a term's screens draw.
 import icons { Icon }
+import ../../share/absence { Absence }
 import ../../share/board { Board, Entry, Status, Tally }
 
 pub fn duty_link(board: Board, entry: Entry) -> Href { "/terms/{board.id}/duties/{entry.id}" }
@@ -17,6 +18,12 @@ pub view StatusBadge(status: Status) {
   </span>
 }
 
+pub view AbsenceBadge(absence: Absence?) {
+  if absence is some(reason) {
+    <span class="badge danger absence"><Icon name={icons.user_x}/>{reason.label}</span>
+  }
+}
+
 // The figures are always written beside this, so a screen reader can skip it.
 pub view TallyBar(tally: Tally) {
   <div class="tally" aria-hidden="true">
@@ -27,11 +34,12 @@ pub view TallyBar(tally: Tally) {
 }
 
 // A row of a list, with a link to the duty, a line about it, and its status.
-pub view DutyItem(board: Board, entry: Entry, children: view()) {
+pub view DutyItem(board: Board, entry: Entry, absence: Absence? = none, children: view()) {
   <li>
     <div>
       <a href={duty_link(board, entry)}>{entry.duty.title}</a>
       <small>children()</small>
+      <AbsenceBadge absence={absence}/>
     </div>
     <StatusBadge status={entry.status}/>
   </li>
