@@ -1,7 +1,8 @@
+import calls { Edit }
 import test_tabs { css, wait }
-import server/scenarios
+import server/scenarios { kill, start }
 import ./account { joined }
-import ./faculty { autumn, ethics, exams, logic, metaphysics, midterm, theses }
+import ./faculty { autumn, ethics, exams, logic, metaphysics, midterm, spring, theses }
 import ./main { play }
 
 with scenarios
@@ -102,5 +103,24 @@ test "each line shows its date and time, with no need for a mouse" with test_tab
     term.adopt()
     tab = ann.open_tab("/terms/{term.id}/history")
     expect tab.texts(css("time")) == ["Mar 3, 2027, 11:00 AM", "Mar 1, 2027, 9:00 AM"]
+  })
+}
+
+test "a duty isn't credited to whoever takes its lecturer's old name" with test_tabs {
+  play(() => {
+    (term, ann, bo) = (spring(), joined("Ann"), joined("Bo"))
+    term.offer(ann, logic, [])
+    term.adopt()
+    _ = ann.send(Server.account.rename(Edit.of("Ann", "Ann Lee")))
+    _ = bo.send(Server.account.rename(Edit.of("Bo", "Ann")))
+    if each(false, true) {
+      kill()
+      start([])
+    }
+
+    tab = bo.open_tab("/terms/{term.id}/history")
+    expect tab.texts(css(".headline")).last()
+      == "Ann Lee offered to take Logic, with no conditions."
+    expect tab.texts(css(".taken li")) == ["Logic Ann Lee, with no conditions"]
   })
 }
