@@ -124,3 +124,65 @@ test "a duty isn't credited to whoever takes its lecturer's old name" with test_
     expect tab.texts(css(".taken li")) == ["Logic Ann Lee, with no conditions"]
   })
 }
+
+// The line's author, and then everyone that it lists.
+fn names_in(line: Line) -> List<Text> {
+  listed: List<Mention> = match line.event {
+    :offered(offer) | :changed(offer) | :withdrew(offer) | :declined(offer, _) => [offer]
+    :adopted(_, taken, blocked) => taken + blocked
+    :released(offer, _, reopened) => [offer] + reopened
+  }
+
+  [line.actor] + listed.map(offer => copy offer.lecturer)
+}
+
+// Two lecturers, and then the head.
+type Someone = Int where 0 <= it < 3
+
+// The scene below adds nine lines, so this is any moment before, between or after them.
+type Turn = Int where 0 <= it <= 9
+
+test "every kind of line has its own people's names of today, whoever was renamed and when" (
+  renames: List<(Turn, Someone)>,
+) {
+  set_time_limit(5m)
+  play(() => {
+    (term, ann, bo) = (autumn(), joined("Ann"), joined("Bo"))
+    everyone = [copy ann, copy bo, copy term.head]
+    var names: List<Text> = ["Ann", "Bo", "Head of department", "Cy"]
+    for turn in 0..=9 {
+      // Each takes the name that was given up last, which is kept at the end of the list.
+      for (_, who) in renames.filter(it => it.0 == turn) {
+        _ = everyone[who].send(Server.account.rename(Edit.of(names[who], names[3])))
+        names.swap(who, 3)
+      }
+
+      match turn {
+        0 => term.offer(ann, logic, [])
+        1 => term.offer(bo, ethics, [])
+        2 => _ = bo.send(term.changing(ethics, [logic]))
+        3 => term.offer(ann, exams, [theses])
+        4 => term.offer(term.head, metaphysics, [])
+        5 => term.adopt()
+        6 => term.head.send(term.declining(exams))
+        7 => term.head.send(term.releasing(logic))
+        8 => bo.send(term.withdrawing(ethics))
+        else => {}
+      }
+    }
+
+    about: List<List<Someone>> = [
+      [0, 0],
+      [1, 1],
+      [1, 1],
+      [0, 0],
+      [2, 2],
+      [2, 1, 0, 2, 0],
+      [2, 0],
+      [2, 0, 1],
+      [1, 1],
+    ]
+    expect ann.send(Server.history.of_term(term.id)).lines.reversed().map(names_in)
+      == about.map(line => line.map(who => copy names[who]))
+  })
+}
