@@ -1,7 +1,7 @@
 # Notes
 
 ## Open questions
-- **Which name should the history show after someone changes theirs?** A line's author has today's name, and the lecturers that a decision lists have the names that they had then. A name that has been given up is free, so one name can mean two people. The alternatives are to show today's names throughout, or to keep old names reserved.
+None.
 
 ## Rules that always hold
 1. Nobody is held to an offer unless every duty that it names is covered, by an offer that was adopted with it or earlier.
@@ -17,6 +17,7 @@
 11. Nobody is given a name that a colleague has, even one who is only invited, or is disabled.
 12. No adoption binds anyone whose offer relies, however indirectly, on an account that's disabled at that moment.
 13. No adoption binds someone who is then disabled or in the office.
+14. A history line that's saved now always names the people that it was about, whatever anyone is later called.
 
 Who may see and do what:
 
@@ -41,6 +42,7 @@ Who may see and do what:
 - Two duties in a term can't have the same title, and two terms can't have the same name.
 - Titles and names count as the same if they differ only in capitals, extra spaces or invisible characters. Any that are already saved twice stay as they are.
 - People choose their own names. Look-alike letters and reversed text aren't refused.
+- The history shows everyone by today's name, as a line's author and wherever a line lists them. README.md has the limit for older lines.
 - A head who is added by the settings is called "Head of department", with a number if that's taken.
 - The head gives a reason for declining or releasing, and everyone can read it.
 - An adoption is refused while an offer that stands is from a disabled account, or from someone now in the office. The head declines that offer first, or someone in the office withdraws it. If both are true, the reason given is the disabled account.

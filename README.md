@@ -51,6 +51,7 @@ The proofs take Stet's store and accounts on trust.
 
 ## Limits
 - People choose their own names. One that only looks like a colleague's, by a letter such as a Cyrillic "А" or by reversed text, isn't refused.
+- The history shows everyone by today's name, with one exception. A line that was saved before the history recorded lecturers' accounts keeps the names that it lists, which may since have passed to someone else. Its author still has today's name. A name that the head typed in a reason stays as typed.
 
 ## Finding your way
 - share/ is used by both the server and the page. Start with settling.stet, which is the whole idea.

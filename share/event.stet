@@ -1,8 +1,13 @@
-// What a term's history records. It holds titles and names as they were at the time, so that it
-// still makes sense once an offer or a duty has gone.
+// What a term's history records. It holds titles as they were at the time, so that it still makes
+// sense once an offer or a duty has gone.
 
-// `unmet` has those of the conditions that weren't covered.
-pub data Mention { duty: Text, lecturer: Text, conditions: List<Text>, unmet: List<Text> }
+pub data Mention {
+  duty: Text,
+  lecturer: Text,  // This is saved as their name at the time, and sent as their name today.
+  conditions: List<Text>,
+  unmet: List<Text>,          // Those of the conditions that weren't covered.
+  lecturer_id: Text? = none,  // The first release saved none, so its lines keep their saved names.
+}
 
 pub type Event =
   | offered(Mention)
@@ -11,3 +16,14 @@ pub type Event =
   | adopted(number: Int, taken: List<Mention>, blocked: List<Mention>)
   | declined(offer: Mention, reason: Text)
   | released(offer: Mention, reason: Text, reopened: List<Mention>)
+
+pub fn Event.map_mentions(self, change: fn(Mention) -> Mention) -> Event {
+  match self {
+    :offered(offer) => :offered(change(offer))
+    :changed(offer) => :changed(change(offer))
+    :withdrew(offer) => :withdrew(change(offer))
+    :adopted(number, taken, blocked) => :adopted(number, taken.map(change), blocked.map(change))
+    :declined(offer, reason) => :declined(change(offer), reason)
+    :released(offer, reason, reopened) => :released(change(offer), reason, reopened.map(change))
+  }
+}

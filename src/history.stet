@@ -22,10 +22,15 @@ export query of_term(user: User, db: State, term_id: Text, before: Text? = none)
     id: key.1,
     actor: account.name_of(db, logged.actor_id),
     at: logged.at,
-    event: logged.event,
+    event: logged.event.map_mentions(listed => with_todays_name(db, listed)),
   })
 
   HistoryPage { lines: page.items, next: page.next }
+}
+
+fn with_todays_name(db: State, listed: Mention) -> Mention {
+  lecturer_id = listed.lecturer_id else return listed
+  Mention { ..listed, lecturer: account.name_of(db, lecturer_id) }
 }
 
 pub fn record(edit db: State, edit tx: Tx, term_id: Str, take event: Event) {
@@ -56,6 +61,7 @@ fn describe(board: Board, entry: Entry) -> Mention {
   Mention {
     duty: entry.duty.title,
     lecturer: entry.lecturer(),
+    lecturer_id: entry.offer?.lecturer_id,
     conditions: board.conditions_of(entry).map(named => Text(named.duty.title)),
     unmet: board.unmet_conditions_of(entry).map(named => Text(named.duty.title)),
   }
@@ -67,6 +73,7 @@ pub spec fn is_mention_of(listed: Mention, board: Board, entry: Entry) -> Bool {
 
   listed.duty == entry.duty.title
     and listed.lecturer == entry.lecturer()
+    and listed.lecturer_id == entry.offer?.lecturer_id
     and (every title in listed.conditions {
       any named in board.entries { entry.names(named.id) and named.duty.title == title }
     })

@@ -4,22 +4,31 @@ import server/scenarios { kill, start }
 import ./account { joined }
 import ./faculty { autumn, ethics, exams, logic, metaphysics, midterm, spring, theses }
 import ./main { play }
+import ./people { invited }
 
 with scenarios
 
 test "an adoption's record keeps what blocked the rest, whatever happens later" {
   play(() => {
-    (term, ann, bo) = (autumn(), joined("ann"), joined("bo"))
+    (term, (ann, ann_id), (bo, bo_id)) = (autumn(), invited("ann"), invited("bo"))
     term.offer(ann, logic, [])
     term.offer(bo, exams, [logic, theses])
     term.adopt()
     bo.send(term.withdrawing(exams))
 
     lines = ann.send(Server.history.of_term(term.id)).lines
-    anns = Mention { duty: "Logic", lecturer: "ann", conditions: [], unmet: [] }
+    anns = Mention {
+      duty: "Logic",
+      lecturer: "ann",
+      lecturer_id: ann_id,
+      conditions: [],
+      unmet: [],
+    }
+
     bos = Mention {
       duty: "Exams",
       lecturer: "bo",
+      lecturer_id: bo_id,
       conditions: ["Logic", "Theses"],
       unmet: ["Theses"],
     }

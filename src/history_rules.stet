@@ -65,7 +65,8 @@ fn describes(mention: Mention, saved: Term, id: DutyId, db: State) -> Bool {
   if not has_title(saved, id, mention.duty) { return false }
   offer = saved.offers.get(id) else return false
   conditions = offer.pledge.conditions
-  mention.lecturer == (db.names.get(offer.lecturer_id) else "")
+  mention.lecturer_id == offer.lecturer_id
+    and mention.lecturer == (db.names.get(offer.lecturer_id) else "")
     and mention.conditions.all(title => conditions.any(named => has_title(saved, named, title)))
     and conditions.all(named => {
       listed = saved.duties.get(named) else return true  // `State.invariants` refuses that.

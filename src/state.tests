@@ -34,7 +34,13 @@ fn mention(saved: Term, duty: DutyId) -> Mention {
   offer = saved.offers[duty]
   listed = offer.pledge.conditions.keys().filter(named => saved.duties.has(named))
   conditions = listed.map(named => Text("Duty {named}"))
-  Mention { duty: "Duty {duty}", lecturer: offer.lecturer_id, conditions, unmet: [] }
+  Mention {
+    duty: "Duty {duty}",
+    lecturer: offer.lecturer_id,
+    lecturer_id: offer.lecturer_id,
+    conditions,
+    unmet: [],
+  }
 }
 
 // What the history should say about an edit, if it changed any offer.
@@ -391,6 +397,8 @@ test "a line has the offer's own duty, lecturer and conditions" {
     mention(start, 3),
     Mention { ..right, duty: "Duty 4" },
     Mention { ..right, lecturer: "ann" },
+    Mention { ..right, lecturer_id: "ann" },
+    Mention { ..right, lecturer_id: none },
     Mention { ..right, conditions: [] },
     Mention { ..right, conditions: ["Duty 1", "Duty 2"] },
   ] {
