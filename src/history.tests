@@ -1,10 +1,11 @@
 import calls { Edit }
 import test_tabs { css, wait }
 import server/scenarios { kill, start }
-import ./account { joined }
-import ./faculty { autumn, ethics, exams, logic, metaphysics, midterm, spring, theses }
-import ./main { play }
+import ./account { joined, signed_in }
+import ./faculty { TestTerm, autumn, ethics, exams, logic, metaphysics, midterm, spring, theses }
+import ./main { play, play_on }
 import ./people { invited }
+import ./terms
 
 with scenarios
 
@@ -193,5 +194,38 @@ test "every kind of line has its own people's names of today, whoever was rename
     ]
     expect ann.send(Server.history.of_term(term.id)).lines.reversed().map(names_in)
       == about.map(line => line.map(who => copy names[who]))
+  })
+}
+
+// The first release's server wrote these. Ann offered Logic and Bo offered Ethics, and the head
+// adopted both and then released Ann.
+const old_state_0: [u8] = embed "../test/first_release/state.0"
+const old_state_1: [u8] = embed "../test/first_release/state.1"
+const old_state_end: [u8] = embed "../test/first_release/state.end"
+
+test "the first release's lines all open, in order, and new ones follow them" with test_tabs {
+  files: [(Str, [u8])] = [
+    ("data/state.0", old_state_0),
+    ("data/state.1", old_state_1),
+    ("data/state.end", old_state_end),
+  ]
+  play_on(files, () => {
+    head = signed_in("admin")
+    term = TestTerm { id: head.send(Server.terms.list())[0].id, head }
+    term.head.send(term.declining(ethics))
+    kill()
+    start([])
+
+    tab = term.head.open_tab("/terms/{term.id}/history")
+    expect tab.texts(css(".headline")) == [
+      "Head of department 2 declined Bo's offer for Ethics.",
+      "Head of department released Ann from Logic.",
+      "Head of department adopted 2 offers, in adoption 1.",
+      "Bo offered to take Ethics, if Logic is covered.",
+      "Ann offered to take Logic, with no conditions.",
+    ]
+    expect tab.texts(css(".taken li"))
+      == ["Ethics Bo, if Logic is covered", "Logic Ann, with no conditions"]
+    expect tab.is_visible("On leave.") and tab.is_visible("That reopened Ethics.")
   })
 }

@@ -1,0 +1,2 @@
+
+1282743957 15933 26 2 4771
