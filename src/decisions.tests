@@ -3,7 +3,7 @@ import tasks
 import test_tabs { becomes_true, css, wait }
 import server/scenarios
 import ./account { joined }
-import ./faculty { autumn, ethics, exams, logic, metaphysics, midterm, theses }
+import ./faculty { autumn, ethics, exams, library, logic, metaphysics, midterm, spring, theses }
 import ./main { play }
 import ./people { invited }
 import ./terms
@@ -257,5 +257,19 @@ test "the head is stopped if an offer changes as they decide, whether or not the
     tab.click("Adopt what stands")
     tab.click("Adopt")
     expect term.ids_with(:adopted).size == 5
+  })
+}
+
+test "a blocked condition leads back only to the duties that it needs" with test_tabs {
+  play(() => {
+    (term, ann, bo) = (spring(), joined("Ann"), joined("Bo"))
+    term.offer(ann, logic, [ethics, library])
+    term.offer(bo, ethics, [exams])
+    tab = ann.open_tab("/terms/{term.id}/outcome")
+    unmet = "Nobody has offered to take Library. The offer for Ethics is blocked."
+    expect tab.texts(css(".reason")).last() == "{unmet} That leads back to Exams."
+    _ = bo.send(term.changing(ethics, [exams, library]))
+    tab.reload()
+    expect tab.texts(css(".reason")).last() == "{unmet} That leads back to Exams and Library."
   })
 }
