@@ -1,9 +1,12 @@
+import random
 import sim
 import tasks
 import test_tabs { becomes_true, css, wait }
 import server/scenarios
 import ./account { joined }
-import ./faculty { autumn, ethics, exams, library, logic, metaphysics, midterm, spring, theses }
+import ./faculty {
+  autumn, ethics, exams, leads_to, library, logic, metaphysics, midterm, spring, theses,
+}
 import ./main { play }
 import ./people { invited }
 import ./terms
@@ -271,5 +274,28 @@ test "a blocked condition leads back only to the duties that it needs" with test
     _ = bo.send(term.changing(ethics, [exams, library]))
     tab.reload()
     expect tab.texts(css(".reason")).last() == "{unmet} That leads back to Exams and Library."
+  })
+}
+
+test "each reason links to just the vacant duties behind its blocked conditions" (seed: sim.Seed)
+    with test_tabs {
+  set_time_limit(5m)
+  play(() => {
+    var rng = random.new(seed)
+    term = autumn()
+    for duty in [logic, ethics, exams] {
+      var conditions = List<DutyId>()
+      for _ in 0..3 { conditions.push(1 + rng.below(theses)) }
+      term.offer(term.head, duty, conditions.filter(named => named != duty))
+    }
+
+    (board, tab) = (term.board(), term.head.open_tab("/terms/{term.id}/outcome"))
+    for entry in board.with_status(:blocked) {
+      blocked = board.with_status(:blocked).filter(named => entry.names(named.id))
+      behind =
+        board.with_status(:vacant).filter(it => blocked.any(named => leads_to(board, named, it)))
+      links = css("#set-aside div > a[href$='/{entry.id}'] ~ .reason a")
+      expect tab.texts(links) == behind.map(it => Text(it.duty.title))
+    }
   })
 }

@@ -120,3 +120,12 @@ pub fn TestTerm.set_disabled(self, member_id: Str, is_disabled: Bool) {
 pub fn TestTerm.set_role(self, member_id: Str, role: Role) {
   @head.send(Server.people.set_role(member_id, role))
 }
+
+// A slow model of following conditions, which tries every path. None needs more links than there
+// are duties.
+pub fn leads_to(board: Board, start: Entry, goal: Entry, links: Int = theses) -> Bool {
+  start.id == goal.id
+    or (links > 0 and board.entries.any(next => {
+      start.names(next.id) and leads_to(board, next, goal, links - 1)
+    }))
+}

@@ -5,11 +5,11 @@ import sim
 import tasks
 import test_tabs { BrowserTab, becomes_true, css, wait }
 import server/scenarios { anonymous }
-import ../share/board { Board, Entry }
+import ../share/board { Entry }
 import ../share/settling { DutyId }
 import ./account { joined }
 import ./boards { name_condition }
-import ./faculty { TestTerm, autumn, ethics, exams, library, logic, spring, theses }
+import ./faculty { TestTerm, autumn, ethics, exams, leads_to, library, logic, spring, theses }
 import ./history
 import ./main { play }
 import ./people { invited }
@@ -289,14 +289,6 @@ fn expected_mark(entry: Entry, accounts: Map<Text, Account>) -> Text? {
   found = try accounts.get(entry.lecturer())
   if found.is_disabled { return "Account disabled" }
   if found.role is :office and entry.status != :adopted { "Now in the office" } else { none }
-}
-
-// This tries every path. None needs more links than there are duties.
-fn leads_to(board: Board, start: Entry, goal: Entry, links: Int = theses) -> Bool {
-  start.id == goal.id
-    or (links > 0 and board.entries.any(next => {
-      start.names(next.id) and leads_to(board, next, goal, links - 1)
-    }))
 }
 
 test "the marks, the warnings and the refusal are right for any offers and accounts" (
