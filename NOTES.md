@@ -34,6 +34,7 @@ Who may see and do what:
 - An offer takes one duty, and names any number of others in the same term.
 - A lecturer's own offer meets their condition, so two offers that name each other mean "both or neither".
 - A blocked offer keeps its duty until its lecturer withdraws it or the head declines it.
+- "That leads back to" lists only the vacant duties that an offer's blocked conditions lead to. In a circle, that includes those that they reach through the offer itself.
 - There's no quota on a lecturer's offers, or on their changes to them.
 - Only changes to offers in the same term make the head's look stale.
 - The head may release someone from an adopted duty, which reopens every adopted offer that relied on it. A reopened offer can be adopted again without its lecturer being asked.

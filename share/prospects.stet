@@ -45,6 +45,13 @@ pub fn missing_for(board: Board, duty: DutyId) -> List<Entry> {
   vacancies_among(board, needs, reach(needs, duty))
 }
 
+// The vacant duties that this offer's blocked conditions lead to.
+pub fn behind_blocked_conditions(board: Board, entry: Entry) -> List<Entry> {
+  blocked = board.conditions_of(entry).filter(named => named.status is :blocked)
+  needs = needs_of(board)
+  vacancies_among(board, needs, settling.follow(needs, blocked.map(named => named.id)))
+}
+
 // The marked offers that would stop an adoption: those that stand, or that a standing one relies
 // on.
 pub fn obstacles(board: Board, marks: Marks) -> List<Entry> {

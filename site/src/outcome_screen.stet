@@ -133,7 +133,10 @@ view SetAside(board: Board) {
                 {wording.why_blocked(board, entry)}
                 if board.conditions_of(entry).any(named => named.status is :blocked) {
                   " That leads back to "
-                  <DutyLinks board={board} entries={prospects.missing_for(board, entry.id)}/>
+                  <DutyLinks
+                    board={board}
+                    entries={prospects.behind_blocked_conditions(board, entry)}
+                  />
                   "."
                 }
               </small>
