@@ -6,6 +6,7 @@ import json
 import os
 import subprocess
 import time
+import urllib.error
 import urllib.request
 import uuid
 
@@ -76,3 +77,19 @@ with server():
     call("account/sign_in", **HEAD)
     call("decisions/release", term_id=term, duty_id=COUNT, seen=COUNT + 1, reason="On leave.")
     assert [entry["status"] for entry in entries(term)] == ["blocked"] * (COUNT - 1) + ["vacant"]
+
+    offer(term, COUNT, 1)
+    call("decisions/adopt", term_id=term, seen=COUNT + 3)
+    leaver = call("account/me")["id"]
+
+# A second head disables the first, and makes an offer that relies on the whole circle.
+with server(ADMIN_EMAIL="next@example.com", ADMIN_PASSWORD=HEAD["password"]):
+    call("account/sign_in", email="next@example.com", password=HEAD["password"])
+    call("people/set_disabled", id=leaver, is_disabled=True)
+    assert call("boards/absences", term_id=term) == {leaver: "disabled"}
+    offer(term, call("duties/add", term_id=term, duty={"title": "Tea", "hours": 1}), 1)
+    try:
+        call("decisions/adopt", term_id=term, seen=COUNT + 5)
+        raise SystemExit("the adoption wasn't refused")
+    except urllib.error.HTTPError as refusal:
+        assert json.load(refusal)["message"].count("Release them from Duty") == COUNT
