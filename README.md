@@ -2,7 +2,7 @@
 
 A faculty's teaching exchange. The head of department lists a term's unfilled duties, and lecturers reserve them with offers such as "I'll take Logic, if Ethics and the Exam Committee are covered". The app sets aside the offers whose conditions aren't met, round by round, and what survives can stand together, even if it only holds itself up in a circle. The head adopts that, and everyone sees what blocked the rest.
 
-Each term also has a forecast of what your offer would unblock, a map of who is waiting for whom, each lecturer's hours, and a history. [NOTES.md](NOTES.md) has the rules, and who may do what.
+Each term also has a forecast of what your offer would unblock, a map of who is waiting for whom, each lecturer's hours, and a history. Offers from people who have left or moved to the office are marked, and "What stands" lists those that would stop an adoption. [NOTES.md](NOTES.md) has the rules, and who may do what.
 
 ## Starting it
 
@@ -15,6 +15,7 @@ To check a change, run `stet prove --thorough` and `stet test --thorough --scrip
 ## What's proved
 For every mutation, and also checked as each change is saved (src/state.stet):
 - Every adopted offer has all its conditions met by offers adopted with it or earlier.
+- No adoption binds someone who is then disabled or in the office, or anyone whose offer relies, however indirectly, on an account that's then disabled.
 - Every offer takes a listed duty, and names only other listed duties. A duty has room for only one offer.
 - Nobody writes or replaces someone else's offer, the office writes none, and an adopted one isn't reworded.
 - An offer stays adopted, under the same number, unless it or something that it relies on is released. No adoption is backdated.
@@ -22,14 +23,14 @@ For every mutation, and also checked as each change is saved (src/state.stet):
 - A duty doesn't change while an offer takes it or names it, and a closed term doesn't change until it's reopened.
 - Every change to an offer raises its term's revision.
 - Nobody is given a name that someone else has. Which spellings count as the same name is only tested.
-- Every change to offers adds one line to the history, with who made it and when, and the history is only added to. The line lists the offers that were touched and no others, each with its duty, lecturer and conditions. An adoption's line also lists those that it left blocked.
+- Every change to offers adds one line to the history, with who made it and when, and the history is only added to. The line lists the offers that were touched and no others, each with its duty, its conditions, and its lecturer's account and name. An adoption's line also lists those that it left blocked.
 
 The first two are also checked of all the saved terms when a new release starts. The others say nothing about what an earlier release saved.
 
 That the head adopts exactly what they looked at:
 - The board that the server sends has each duty once, with its saved offer and the term's revision. It shows an open offer as standing just when there's a group of offers that it could stand in, such as a circle, and as blocked just when one of its conditions is shown as uncovered (src/boards.stet).
 - While the revision stays the same, so do the offers, the duties that they take, and which of them stand (src/revisions.stet).
-- Adopting takes just the offers that the board shows as standing. It works just when the head brings the current revision of an open term, something stands, and none of that is from a disabled account (src/decisions.stet). Looking up whether an account is disabled is only tested.
+- Adopting takes just the offers that the board shows as standing. It works just when the head brings the current revision of an open term, something stands, none of that is from someone who is disabled or in the office, and none of it relies on a disabled account (src/decisions.stet). So a leaver's duty that no standing offer relies on stops nothing, and nor does one that was adopted before a move to the office. What a refusal says is only tested.
 - This stops at the server. That the page draws that board, and sends back its revision, is only tested.
 
 For the functions that decide (share/settling.stet, src/term_offers.stet, src/term_adoption.stet):
@@ -42,11 +43,12 @@ The proofs take Stet's store and accounts on trust.
 
 ## What's only tested
 - All that the page draws or works out: statuses, reasons, rounds, forecasts, totals, the map and the download. The warning before a release is compared with what the release does, and each forecast with the board that would follow.
+- Which offers are marked, a form's warning about them, and the list of what would stop an adoption. Each is compared with a slow model, and the list with the server's refusal.
 - That an offer's form keeps its conditions and its note until they're sent.
 - That the board shows the right round for each blocked offer, and that an offer is refused if a duty has been edited since its lecturer looked.
-- In the history: the head's reasons, which conditions were unmet, whether an offer was withdrawn or declined, that none is listed twice, and reading it back in order, with each author's name and time.
+- In the history: the head's reasons, which conditions were unmet, whether an offer was withdrawn or declined, that none is listed twice, and reading it back in order, with its times and everyone's name of today. One test opens a store that the first release wrote (test/first_release).
 - Who may read what, and that duties' titles and terms' names aren't repeated. The history knows a duty by its title.
-- Three races, each in about 200 orders: for one duty, between an adoption and a withdrawal, and among four different calls.
+- Four races, each in about 200 orders: for one duty, between an adoption and a withdrawal, between an adoption and changes to accounts, and among four different calls.
 - Lost replies, crashes, and a term of 300 duties on the built server.
 
 ## Limits
@@ -64,6 +66,6 @@ Stet's pages are experimental, and `stet doc KNOWN.pages` lists their known bugs
 For a hosting service, run `stet release --verify --target x86_64-linux-gnu` and then `stet deploy docker`, which adds a Dockerfile and out/backup. Ship everything in out/, and give it these settings. `stet doc DEPLOY BACKUPS` has the rest.
 - HOST=0.0.0.0 serves other machines, and PORT is 8080 by default. HOSTS lists the names that people call it by, separated by commas, such as notes.example.com or a router's nas.lan or nas.fritz.box. The server refuses any other, apart from an address or a local name such as localhost.
 - STET_BEHIND_PROXY=https says that a proxy in front of it handles TLS. With no proxy, as on a local network, set it to `none`. Passwords and cookies then travel unencrypted.
-- DATA is the folder that it saves in, which has to be on a disk that lasts. After the first start, set DATA_THERE=1, so that it won't start empty if that disk is missing. Back it up with `out/backup --from FOLDER --to NEW_FOLDER`, and never with cp.
+- DATA is the folder that it saves in, which has to be on a disk that lasts. After the first start, set DATA_THERE=1, so that it won't start empty if that disk is missing. Back it up with `out/backup --from FOLDER --to NEW_FOLDER`, and never with cp. Going back to the first release takes a backup, since it won't start on a history that this one has added to.
 - ADMIN_EMAIL and ADMIN_PASSWORD add a head. Use an address that's yours, since its mail can reset the password. If no head can sign in, a new address adds another.
 - SMTP is the mail relay's HOST:PORT, and SMTP_LOGIN is user:password@HOST if it needs a login. MAIL_FROM is the sender's address, and SITE_URL is where a mail's links lead.
