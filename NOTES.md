@@ -5,38 +5,41 @@ None.
 
 ## Rules that always hold
 1. Nobody is held to an offer unless every duty that it names is covered, by an offer that was adopted with it or earlier.
-2. A duty holds one offer at a time. Nobody's offer is replaced by someone else's.
-3. The head adopts exactly what they looked at. If any offer has been made, changed or withdrawn since, even if it was changed back, the adoption is refused.
+2. A duty holds one offer at a time. Nobody's offer is replaced by someone else's, except when the head brings in a standby.
+3. The head adopts or brings in exactly what they looked at. If any offer or standby has been made, changed or ended since, even if it was changed back, that's refused.
 4. No offer is set aside if it could stand. That includes offers that support each other in a circle.
-5. Nobody makes or rewords an offer in someone else's name.
-6. An adopted offer can't be changed, and only the head can end it. It stays adopted, under the same number, unless it or something that it relies on is released.
-7. Only the head starts terms, lists duties, adopts offers and removes other people's.
-8. An offer takes a listed duty, and names only other listed duties. A duty isn't changed or removed while an offer takes it or names it.
+5. Nobody makes or rewords an offer or a standby in someone else's name. The one exception is that a standby becomes its lecturer's offer, word for word, when the head brings it in.
+6. An adopted offer can't be changed, and only the head can end it. It stays adopted unless it's released or handed over, or something that it relies on is released. It keeps its number unless something that it relies on is handed over.
+7. Only the head starts terms, lists duties, adopts offers, brings in standbys, and removes other people's offers or standbys.
+8. An offer or a standby takes a listed duty, and names only other listed duties. A duty isn't changed or removed while either takes it or names it.
 9. A closed term doesn't change until it's reopened.
-10. Each change to offers adds one line to the history, which says who did what. The history is only ever added to.
+10. Each change to offers or standbys adds one line to the history, which says who did what. The history is only ever added to.
 11. Nobody is given a name that a colleague has, even one who is only invited, or is disabled.
-12. No adoption binds anyone whose offer relies, however indirectly, on an account that's disabled at that moment.
-13. No adoption binds someone who is then disabled or in the office.
+12. No adoption or handover binds anyone whose offer relies, however indirectly, on an account that's disabled at that moment. Someone whose offer is only renumbered was bound already.
+13. No adoption or handover binds someone who is then disabled or in the office.
 14. A history line that's saved now always names the people that it was about, whatever anyone is later called.
+15. A handover frees only the outgoing lecturer, and binds only the incoming one.
+16. A standby never counts as cover. It stops no adoption, changes no status, round, hours or download, and never steps up by itself.
+17. A lecturer has at most one standby for a duty, and none for a duty that has their own offer.
 
 Who may see and do what:
 
 | | Visitor | Lecturer | Office | Head |
 |-|-|-|-|-|
-| See every term, offer, note, mark and blocker, and the history | | yes | yes | yes |
-| Make and change their own offers | | yes | | yes |
-| Withdraw their own offer before it's adopted | | yes | yes | yes |
+| See every term, offer, standby, note, mark and blocker, and the history | | yes | yes | yes |
+| Make and change their own offers and standbys | | yes | | yes |
+| Withdraw their own standby, or their own offer before it's adopted | | yes | yes | yes |
 | See email addresses, and invite or disable lecturers | | | yes | yes |
-| Manage terms and duties; adopt, decline and release; give roles | | | | yes |
+| Manage terms and duties; adopt, decline, release and bring in; give roles | | | | yes |
 
 ## Other rules
 - Nobody joins by themselves. The head or the office invites them.
 - An offer takes one duty, and names any number of others in the same term.
 - A lecturer's own offer meets their condition, so two offers that name each other mean "both or neither".
-- A blocked offer keeps its duty until its lecturer withdraws it or the head declines it.
+- A blocked offer keeps its duty until its lecturer withdraws it, or the head declines it or brings in a standby.
 - "That leads back to" lists only the vacant duties that an offer's blocked conditions lead to. In a circle, that includes those that they reach through the offer itself.
 - There's no quota on a lecturer's offers, or on their changes to them.
-- Only changes to offers in the same term make the head's look stale.
+- Only changes to offers and standbys in the same term make the head's look stale.
 - The head may release someone from an adopted duty, which reopens every adopted offer that relied on it. A reopened offer can be adopted again without its lecturer being asked.
 - An offer is refused once if the head has edited a duty in that term since the lecturer looked.
 - An offer that hasn't been sent is kept as a draft in that browser, for that account, until it's saved, canceled or discarded.
@@ -45,14 +48,29 @@ Who may see and do what:
 - People choose their own names. Look-alike letters and reversed text aren't refused.
 - The history shows everyone by today's name, as a line's author and wherever a line lists them. README.md has the limit for older lines.
 - A head who is added by the settings is called "Head of department", with a number if that's taken.
-- The head gives a reason for declining or releasing, and everyone can read it.
+- The head gives a reason for declining, releasing or bringing in, and everyone can read it.
 - An adoption is refused while an offer that stands is from a disabled account, or from someone now in the office. The head declines that offer first, or someone in the office withdraws it. If both are true, the reason given is the disabled account.
 - Duties that were adopted before someone moved to the office count as covered, and stop nothing.
-- An adoption is also refused while an offer that stands relies on a disabled account's adopted duty, through any chain of conditions. The head releases them first. A leaver's duty that no standing offer relies on stops nothing.
+- An adoption is also refused while an offer that stands relies on a disabled account's adopted duty, through any chain of conditions. The head releases them or hands the duty over first. A leaver's duty that no standing offer relies on stops nothing.
 - A refusal changes nothing, and names every person and duty that's in the way.
 - Accounts count as they are at the moment of adoption. Disabling someone releases nothing, and enabling them lifts the refusal.
 - In an open term, each offer from a disabled account is marked "Account disabled", and each unadopted offer from someone in the office is marked "Now in the office". The marks are in the list of duties and on each duty's page, and change no status or round. A closed term has none.
+- A marked offer's page doesn't say that it becomes binding when the head adopts it.
 - "What stands" lists every offer that would stop the adoption, with a link and what to do.
 - An offer's form warns of each marked offer that it would rely on, even through a chain or while it would be blocked. It can still be sent.
 - A screen that's already open shows a change to the marks within about two seconds.
 - No mail is sent about offers or adoptions. People see them on the board and in the history.
+
+Standbys:
+- A lecturer can stand by for a duty that has someone else's offer, adopted or not. A standby has conditions and a note, with an offer's checks, warnings and drafts.
+- When the duty's offer goes, its standbys stay, and can still be changed or brought in. Anyone may then offer as usual, which ends their own standby for that duty, with no line of its own in the history.
+- A standby is marked as an unadopted offer would be, on its duty's page. A marked one can't be brought in.
+- Bringing one in ends the duty's offer, if it has one, and leaves the other standbys. The outgoing lecturer doesn't become a standby. If the duty isn't adopted, the new offer is open, even if it's blocked.
+- If the duty is adopted, that's a handover. The new offer takes the next adoption number, and so does every adopted offer that relies on the duty, however indirectly and whoever's it is. Nothing else is adopted or renumbered.
+- A handover is refused if the standby names a duty that isn't adopted, or would then rely on a disabled account through any chain, even one through unadopted offers. The outgoing offer doesn't count, and nor do obstacles elsewhere. The refusal names all of these, and the standby's own mark.
+- The line for bringing one in gives both lecturers, the conditions and the reason, and a handover's number and renumbered offers.
+- A duty's page lists its standbys, oldest first. Changing one keeps its place.
+- Each standby, and its form, says whether it would stand and which offers it would unblock or block. For an adopted duty it says instead whether the handover would work, or why not, since a handover blocks and unblocks nothing.
+- The list of duties counts each duty's standbys, marked or not, and "Your offers" includes one's own.
+- "What stands" links each unmarked standby that would stand where the duty is blocked or has no offer. Those that would unblock the most come first, then by the duty's title, then the oldest.
+- An obstacle in "What stands", and the dialog for a release, mention the duty's unmarked standbys.
