@@ -242,6 +242,22 @@ test "only the unadopted offers of someone in the office are marked" with test_t
   })
 }
 
+test "a marked offer's page doesn't say that it will become binding" with test_tabs {
+  play(() => {
+    (term, (di, di_id), is_disabled) = (spring(), invited("Di"), each(true, false))
+    term.offer(di, library, [])
+    tab = term.head.open_tab("/terms/{term.id}/duties/{library}")
+    expect tab.texts(css(".offer .note"))
+      == ["This offer stands. It becomes binding when the head adopts it."]
+
+    if is_disabled { term.set_disabled(di_id, true) } else { term.set_role(di_id, :office) }
+    wait(3s)
+    reason = if is_disabled { "Di's account is disabled" } else { "Di is now in the office" }
+    expect tab.texts(css(".offer .note"))
+      == ["This offer stands. It can't be adopted while {reason}."]
+  })
+}
+
 test "a mark reaches screens that are already open, even a form to change the offer"
     with test_tabs {
   play(() => {

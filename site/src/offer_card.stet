@@ -3,7 +3,7 @@ import avatar { Avatar }
 import calls
 import drafts
 import widgets/dialog
-import ../../share/absence { Marks }
+import ../../share/absence { Absence, Marks }
 import ../../share/board { Board, Entry, Offer }
 import ../../share/prospects
 import ../../share/wording
@@ -36,7 +36,7 @@ pub view OfferCard(board: Board, marks: Marks, entry: Entry, offer: Offer, me: M
       </div>
       <p class="pledge">"I'll take {entry.duty.title}, {wording.proviso_of(board, entry)}."</p>
       if not offer.pledge.note.is_blank() { <p class="as-typed muted">{offer.pledge.note}</p> }
-      <Outlook board={board} entry={entry}/>
+      <Outlook board={board} entry={entry} absence={marks.get(entry.id)}/>
       if @is_mine and not @is_open and drafts.exists(change_draft) {
         <p role="status">"This doesn't include the change that you had begun."</p>
       }
@@ -60,7 +60,7 @@ pub view OfferCard(board: Board, marks: Marks, entry: Entry, offer: Offer, me: M
   }
 }
 
-view Outlook(board: Board, entry: Entry) {
+view Outlook(board: Board, entry: Entry, absence: Absence?) {
   <p class="note toned is-{entry.status.name}">
     if entry.adopted_in is some(number) {
       <strong>"Agreed in adoption {number}."</strong>
@@ -72,7 +72,11 @@ view Outlook(board: Board, entry: Entry) {
       "."
     } else {
       <strong>"This offer stands."</strong>
-      " It becomes binding when the head adopts it."
+      if absence is some(found) {
+        " It can't be adopted while {found.reason(entry.lecturer())}."
+      } else {
+        " It becomes binding when the head adopts it."
+      }
     }
   </p>
 }
