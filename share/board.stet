@@ -17,11 +17,17 @@ pub data Entry {
   duty: Duty,
   status: Status,
   offer: Offer? = none,
-  set_aside_in: Int? = none,  // The round, if its offer is blocked.
-  adopted_in: Int? = none,    // The number of the adoption.
+  set_aside_in: Int? = none,   // The round, if its offer is blocked.
+  adopted_in: Int? = none,     // The number of the adoption.
+  standbys: List<Offer> = [],  // Oldest first.
 }
 
 pub fn Entry.lecturer(self) -> Text { @offer?.lecturer else "" }
+
+// For wording a standby as if it were the duty's offer. The status is still the duty's own.
+pub fn Entry.taken_by(self, standby: Offer) -> Entry {
+  Entry { id: @id, duty: @duty, status: @status, offer: standby }
+}
 
 // Whether this duty's offer has the other duty as a condition.
 pub fn Entry.names(self, other: DutyId) -> Bool {

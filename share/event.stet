@@ -16,6 +16,7 @@ pub type Event =
   | adopted(number: Int, taken: List<Mention>, blocked: List<Mention>)
   | declined(offer: Mention, reason: Text)
   | released(offer: Mention, reason: Text, reopened: List<Mention>)
+  | stood_by(Mention)
 
 pub fn Event.map_mentions(self, change: fn(Mention) -> Mention) -> Event {
   match self {
@@ -25,5 +26,6 @@ pub fn Event.map_mentions(self, change: fn(Mention) -> Mention) -> Event {
     :adopted(number, taken, blocked) => :adopted(number, taken.map(change), blocked.map(change))
     :declined(offer, reason) => :declined(change(offer), reason)
     :released(offer, reason, reopened) => :released(change(offer), reason, reopened.map(change))
+    :stood_by(standby) => :stood_by(change(standby))
   }
 }

@@ -33,7 +33,7 @@ test "only staff can tell what a member's email address is" with scenarios {
 
 const not_for_lecturers = """
   /_calls/* except /_calls/account/* /_calls/reset/* /_calls/session /_calls/sign_out
-  /_calls/terms/list /_calls/boards/* /_calls/history/* /_calls/offers/*
+  /_calls/terms/list /_calls/boards/* /_calls/history/* /_calls/offers/* /_calls/standbys/*
   """
 
 const not_for_the_office = """
@@ -61,6 +61,7 @@ fn set_up_users(name: Str) -> Customer {
   term.adopt()
   head.send(term.releasing(ethics))
   head.send(term.declining(logic))
+  term.stand_by(lecturer, theses, [exams])
   Customer {
     people: [head, copy lecturer, copy clerk],
     refused: [

@@ -43,6 +43,7 @@ pub fn shown(db: State, id: Str, saved: Term) -> Board {
     offer: saved.offers.get(duty_id).map(offer => shown_offer(db, offer)),
     set_aside_in: set_aside.get(duty_id),
     adopted_in: saved.adopted.get(duty_id),
+    standbys: shown_standbys(db, saved, duty_id),
   })
 
   entries.sort_by(entry => unicode.name_key(entry.duty.title))
@@ -62,6 +63,17 @@ pub fn shown_offer(db: State, saved: term.Offer) -> Offer {
     lecturer: account.name_of(db, saved.lecturer_id),
     pledge: saved.pledge,
   }
+}
+
+fn shown_standbys(db: State, saved: Term, duty: DutyId) -> List<Offer> {
+  var found = List<Offer>()
+  for (taken, lecturer_id), pledge in saved.standbys {
+    if taken == duty {
+      found.push(shown_offer(db, term.Offer { lecturer_id, pledge }))
+    }
+  }
+
+  found
 }
 
 // The board has the term's revisions, and a true entry for each of its duties.

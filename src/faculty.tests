@@ -10,7 +10,9 @@ import ./duties
 import ./boards
 import ./offers
 import ./decisions
+import ./history { Line }
 import ./people
+import ./standbys
 import ./roles { Role }
 
 // The duties that `autumn` lists, by id.
@@ -53,6 +55,24 @@ pub fn TestTerm.offer(self, lecturer: TestClient, duty: DutyId, conditions: [Dut
   lecturer.send(@offering(duty, conditions))
 }
 
+pub fn TestTerm.stand_by(
+  self,
+  lecturer: TestClient,
+  duty: DutyId,
+  conditions: [DutyId],
+  note: Str = "",
+) {
+  lecturer.send(@standing_by(duty, conditions, note: note))
+}
+
+// The names of the duty's standbys, in the board's order.
+pub fn TestTerm.standing_by_for(self, duty: DutyId) -> List<Text> {
+  @entry(duty).standbys.map(standby => copy standby.lecturer)
+}
+
+// Newest first.
+pub fn TestTerm.history(self) -> List<Line> { @head.send(Server.history.of_term(@id)).lines }
+
 pub fn TestTerm.adopt(self) { @head.send(@adopting()) }
 
 // Each of these returns the call that a page would make if it were up to date.
@@ -81,6 +101,16 @@ pub fn TestTerm.declining(self, duty: DutyId) -> ExportCall<()> {
 
 pub fn TestTerm.releasing(self, duty: DutyId) -> ExportCall<()> {
   Server.decisions.release(@id, duty, Seen.of(@board().offers_revision), "On leave.")
+}
+
+pub fn TestTerm.standing_by(
+  self,
+  duty: DutyId,
+  conditions: [DutyId],
+  note: Str = "",
+) -> ExportCall<()> {
+  pledge = Pledge { ..on_condition(conditions), note }
+  Server.standbys.make(@id, duty, Seen.of(@board().duties_revision), pledge)
 }
 
 fn TestTerm.pledge_for(self, duty: DutyId) -> Pledge {

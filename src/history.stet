@@ -5,7 +5,9 @@ import ../share/event { Event, Mention }
 import ../share/settling { DutyId }
 import ./access
 import ./account
+import ./boards
 import ./state { Logged, State }
+import ./term { Offer, Term }
 
 pub data Line { key id: Text, actor: Text, at: Moment, event: Event }
 
@@ -53,6 +55,11 @@ pub fn mention_all(board: Board, status: Status) -> List<Mention> {
   claim quotes_all(result, board, status)
 
   board.with_status(status).map(entry => describe(board, entry))
+}
+
+pub fn mention_standby(db: State, id: Str, saved: Term, duty: DutyId, standby: Offer) -> Mention {
+  board = boards.shown(db, id, saved)
+  describe(board, board.entry(duty).taken_by(boards.shown_offer(db, standby)))
 }
 
 fn describe(board: Board, entry: Entry) -> Mention {

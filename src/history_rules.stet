@@ -8,16 +8,18 @@ import ../share/settling { DutyId }
 import ./boards
 import ./history { is_mention_of, quotes, quotes_all, quotes_each }
 import ./state { State }
-import ./term { Term }
+import ./term { Offer, StandbyId, Term }
 import ./term_rules
 
 // What a change did to one duty's offer. An adoption passes over the offers that it leaves open.
 type Fate = untouched | made | reworded | removed | adopted | passed_over | released | reopened
 
-// The line lists each offer that the change touched, under what happened to it, and no others.
+// The line lists each offer or standby that the change touched, under what happened to it, and no
+// others.
 pub fn tells_the_change(event: Event, was: Term, now: Term, db: State) -> Bool {
   term_rules.changes_an_offer(was, now)
     and now.duties.all((id, _) => tells_of(event, id, was, now, db))
+    and tells_of_standbys(event, was, now, db)
     and match event {
       :offered(offer) | :changed(offer) => now.duties.any(
         (id, _) => describes(offer, now, id, db) and fate_of(id, was, now) != :untouched
@@ -28,7 +30,25 @@ pub fn tells_the_change(event: Event, was: Term, now: Term, db: State) -> Bool {
         and blocked.all(offer => is_true(offer, :passed_over, was, now, db))
       :released(offer, _, reopened) => is_true(offer, :released, was, now, db)
         and reopened.all(other => is_true(other, :reopened, was, now, db))
+      :stood_by(_) => now.standbys != was.standbys
     }
+}
+
+fn tells_of_standbys(event: Event, was: Term, now: Term, db: State) -> Bool {
+  now.standbys.all((id, pledge) => {
+    if was.standbys.get(id) == pledge { return true }
+    match (was.standbys.has(id), event) {
+      (false, :stood_by(listed)) => describes_standby(listed, now, id, db)
+      else => false
+    }
+  })
+    and was.standbys.all(
+      (id, _) => now.standbys.has(id) or match event {
+        // An ordinary offer ends its lecturer's standby for that duty, and has no other line.
+        :offered(_) => not was.offers.has(id.0) and now.offers.get(id.0)?.lecturer_id == id.1
+        else => false
+      }
+    )
 }
 
 fn is_true(mention: Mention, fate: Fate, was: Term, now: Term, db: State) -> Bool {
@@ -60,10 +80,18 @@ fn fate_of(id: DutyId, was: Term, now: Term) -> Fate {
   }
 }
 
-// Whether this has the duty, the lecturer and the conditions of that offer.
 fn describes(mention: Mention, saved: Term, id: DutyId, db: State) -> Bool {
+  saved.offers.get(id) is some(offer) and has_words_of(mention, saved, id, offer, db)
+}
+
+fn describes_standby(mention: Mention, saved: Term, id: StandbyId, db: State) -> Bool {
+  saved.standbys.get(id) is some(pledge)
+    and has_words_of(mention, saved, id.0, Offer { lecturer_id: id.1, pledge }, db)
+}
+
+// Whether this has the duty, the lecturer and the conditions of that offer.
+fn has_words_of(mention: Mention, saved: Term, id: DutyId, offer: Offer, db: State) -> Bool {
   if not has_title(saved, id, mention.duty) { return false }
-  offer = saved.offers.get(id) else return false
   conditions = offer.pledge.conditions
   mention.lecturer_id == offer.lecturer_id
     and mention.lecturer == (db.names.get(offer.lecturer_id) else "")

@@ -79,4 +79,4 @@ export mutation withdraw(
   db.terms.put(term_id, term)
 }
 
-const duties_changed = "The head has edited a duty since you looked. Check it, and try again."
+pub const duties_changed = "The head has edited a duty since you looked. Check it, and try again."

@@ -10,6 +10,7 @@ import ./history
 import ./offers
 import ./people
 import ./reset
+import ./standbys
 import ./state { database }
 import ./terms
 
@@ -30,6 +31,7 @@ pub fn add(edit router: backend.Router) {
   offers.add_routes(edit router)
   people.add_routes(edit router)
   reset.add_routes(edit router)
+  standbys.add_routes(edit router)
   terms.add_routes(edit router)
   backend.add_sign_out(edit router, database)
   router.background(() => account_mail.send_codes(database))

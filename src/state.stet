@@ -79,6 +79,13 @@ pub State is saved_state.Stored {
     kept_authors = tx.keeps_rule("nobody writes or replaces someone else's offer", writes_own)
     proved require kept_authors
 
+    writes_own_standbys = every_edit(before, after, (was, now) => {
+      term_rules.writes_only_own_standbys(was, now, tx.user_id)
+    })
+
+    kept_standbys = tx.keeps_rule("nobody writes someone else's standby", writes_own_standbys)
+    proved require kept_standbys
+
     is_office = Role.office.rank() <= tx.role < Role.head.rank()
     writes_none = every_edit(before, after, term_rules.writes_no_offers)
     kept_office = tx.keeps_rule("the office makes no offers", not is_office or writes_none)
@@ -178,6 +185,9 @@ pub State is saved_state.Stored {
     conditions_are_met = every_saved(before, after, term_rules.meets_every_condition)
     checks.guard_rule("every adopted offer has its conditions met", conditions_are_met)
 
+    standbys_are_sound = every_saved(before, after, term_rules.has_sound_standbys)
+    checks.guard_rule("a standby could become its duty's offer", standbys_are_sound)
+
     proved require if before.is_valid() and checks.have_passed() { after.is_valid() }
   }
 }
@@ -185,7 +195,9 @@ pub State is saved_state.Stored {
 spec fn State.is_valid(self) -> Bool {
   every id: Text {
     if @terms.row(id) is some(saved) {
-      term_rules.offers_only_listed_duties(saved) and term_rules.meets_every_condition(saved)
+      term_rules.offers_only_listed_duties(saved)
+        and term_rules.meets_every_condition(saved)
+        and term_rules.has_sound_standbys(saved)
     }
   }
 }

@@ -4,7 +4,7 @@
 import ../share/duty { Duty, Pledge }
 import ../share/event { Mention }
 import ../share/settling { DutyId }
-import ./term { Offer }
+import ./term { Offer, StandbyId }
 
 // There are four duties, and Ann has offered to take the first if the second is covered.
 fn sample_term() -> Term {
@@ -25,13 +25,30 @@ fn drop_offer(edit current: Term, duty: DutyId) {
   current.offers_revision += 1
 }
 
+fn put_standby(edit current: Term, duty: DutyId, lecturer_id: Str, conditions: [DutyId]) {
+  current.standbys[(duty, lecturer_id)] = Pledge { conditions: Set.of(conditions) }
+  current.offers_revision += 1
+}
+
+// Cy stands by for Ann's duty, if the third is covered.
+fn with_standby() -> Term {
+  var sample = sample_term()
+  put_standby(edit sample, 1, "cy", [3])
+  sample
+}
+
 fn logged_for(actor_id: Str, event: Event = :adopted(1, [], [])) -> Logged {
   Logged { actor_id, at: Moment.epoch(), event }
 }
 
+fn mention(saved: Term, duty: DutyId) -> Mention { mention_of(saved, duty, saved.offers[duty]) }
+
+fn standby_mention(saved: Term, id: StandbyId) -> Mention {
+  mention_of(saved, id.0, Offer { lecturer_id: id.1, pledge: saved.standbys[id] })
+}
+
 // Everyone's name is their id.
-fn mention(saved: Term, duty: DutyId) -> Mention {
-  offer = saved.offers[duty]
+fn mention_of(saved: Term, duty: DutyId, offer: Offer) -> Mention {
   listed = offer.pledge.conditions.keys().filter(named => saved.duties.has(named))
   conditions = listed.map(named => Text("Duty {named}"))
   Mention {
@@ -57,6 +74,10 @@ fn event_for(was: Term, now: Term) -> Event? {
     if not was.adopted.has(gone) { return :withdrew(mention(was, gone)) }
     reopened = mentions.filter(it => it.0 and not it.1).map(it => copy it.2)
     return :released(mention(was, gone), "On leave.", reopened)
+  }
+
+  if now.standbys.keys().first_where(id => was.standbys.get(id) != now.standbys[id]) is some(id) {
+    return :stood_by(standby_mention(now, id))
   }
 
   duty = try now.offers.keys().first_where(id => was.offers.get(id) != now.offers[id])
@@ -195,6 +216,37 @@ test "an offer takes a listed duty, and names only others" {
   expect broken_in_term("ann", current => put_offer(edit current, duty, "ann", [2, duty])) == rule
 }
 
+test "the rules for offers hold of standbys too" {
+  start = with_standby()
+  expect broken_in_term("bo", start, current => put_standby(edit current, 1, "bo", [])) == ""
+  expect broken_in_term(each("ann", "head"), start, current => {
+    put_standby(edit current, 1, each("bo", "cy"), [])
+  }) == "nobody writes someone else's standby"
+
+  expect broken_in_term("office", start, current => put_standby(edit current, 1, "office", []))
+    == "the office makes no offers"
+  expect broken_in_term("ann", start, current => current.standbys.clear())
+    == "only the head removes someone else's offer"
+  expect broken_in_term("cy", start, current => current.standbys[(1, "cy")].note = "Mornings")
+    == "every change to an offer is counted"
+
+  var vacant = with_standby()
+  drop_offer(edit vacant, 1)
+  expect broken_in_term("head", vacant, current => current.duties[2].hours = 99) == ""
+  expect broken_in_term("head", vacant, current => current.duties[each(1, 3)].hours = 99)
+    == "a duty doesn't change under an offer"
+}
+
+test "a standby could become its duty's offer" {
+  rule = "a standby could become its duty's offer"
+  expect broken_in_term("ann", current => put_standby(edit current, 1, "ann", [])) == rule
+  expect broken_in_term("bo", current => put_standby(edit current, 1, "bo", [each(1, 9)])) == rule
+
+  var unlisted = sample_term()
+  put_standby(edit unlisted, 9, "bo", [])
+  expect broken_in_term("head", unlisted, current => current.name = "Fall") == rule
+}
+
 // Adopts these duties' offers, whether or not they stand.
 fn force_adoption(edit current: Term, duties: [DutyId]) {
   current.last_adoption += 1
@@ -331,7 +383,7 @@ test "the history is only added to" {
   expect broken_by("bo", :head, current => current.history.remove(first)) == rule
 }
 
-type Change = make | reword | remove | adopt | release
+type Change = make | reword | remove | adopt | release | stand_by
 
 // Gives a term before and after the head has made that change. The first two duties' offers are an
 // adopted circle, the third's stands, and the fourth's waits for a fifth.
@@ -347,6 +399,7 @@ fn sample_change(change: Change) -> (Term, Term) {
     :remove => drop_offer(edit edited, 4)
     :adopt => force_adoption(edit edited, [3])
     :release => force_release(edit edited, [1], [2])
+    :stand_by => put_standby(edit edited, 1, "head", [3])
   }
 
   (start, edited)

@@ -2,6 +2,7 @@
 // all of its duties at once.
 part term_adoption
 part term_offers
+part term_standbys
 
 import calls
 import ../share/board { Status }
@@ -14,6 +15,9 @@ import ./term_rules { meets_every_condition }
 
 pub data Offer { lecturer_id: Text, pledge: Pledge }
 
+// The duty and the lecturer's id, so nobody can stand by twice for one duty.
+pub type StandbyId = (DutyId, Text)
+
 pub data Term {
   name: TermName,
   is_closed: Bool = false,
@@ -22,9 +26,10 @@ pub data Term {
   offers: Map<DutyId, Offer> = Map(),  // By the duty that each takes, so no duty can have two.
   adopted: Map<DutyId, Int> = Map(),  // Which adoption took in each duty's offer, from 1.
   last_adoption: Int = 0,
+  standbys: Map<StandbyId, Pledge> = Map(),  // Oldest first.
 
   // These only go up, so that even a change that has been undone is noticed.
-  offers_revision: Int = 0,
+  offers_revision: Int = 0,  // This counts changes to standbys too.
   duties_revision: Int = 0,
 }
 
@@ -57,6 +62,10 @@ pub fn Term.remove_duty(edit self, id: DutyId) {
 fn Term.check_is_unused(self, id: DutyId) {
   if @offers.any((taken, offer) => taken == id or offer.pledge.conditions.has(id)) {
     fail calls.invalid("An offer takes or names this duty, so it has to stay as it is.")
+  }
+
+  if @standbys.any(((taken, _), pledge) => taken == id or pledge.conditions.has(id)) {
+    fail calls.invalid("A standby takes or names this duty, so it has to stay as it is.")
   }
 }
 

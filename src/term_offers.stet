@@ -20,6 +20,7 @@ pub fn Term.make_offer(edit self, duty: DutyId, offer: Offer) {
   }
 
   @check_conditions(duty, offer.pledge)
+  @drop_standby(duty, offer.lecturer_id)
   @offers[duty] = offer
   @offers_revision += 1
 }

@@ -11,7 +11,12 @@ pub fn respects_closing(was: Term, now: Term) -> Bool {
 }
 
 pub fn changes_only_offers(was: Term, now: Term) -> Bool {
-  now == Term { ..was, offers: now.offers, offers_revision: now.offers_revision }
+  now == Term {
+    ..was,
+    offers: now.offers,
+    standbys: now.standbys,
+    offers_revision: now.offers_revision,
+  }
 }
 
 // An offer that's new or reworded is the caller's own, and doesn't take the place of another's.
@@ -23,16 +28,22 @@ pub fn writes_only_own_offers(was: Term, now: Term, caller: Str) -> Bool {
   })
 }
 
+pub fn writes_only_own_standbys(was: Term, now: Term, caller: Str) -> Bool {
+  now.standbys.all((id, pledge) => id.1 == caller or was.standbys.get(id) == pledge)
+}
+
 pub fn writes_no_offers(was: Term, now: Term) -> Bool {
   now.offers.all((duty, offer) => was.offers.get(duty) == offer)
+    and now.standbys.all((id, pledge) => was.standbys.get(id) == pledge)
 }
 
 pub fn removes_only_own_offers(was: Term, now: Term, caller: Str) -> Bool {
   was.offers.all((duty, offer) => now.offers.has(duty) or offer.lecturer_id == caller)
+    and was.standbys.all((id, _) => now.standbys.has(id) or id.1 == caller)
 }
 
 pub fn changes_an_offer(was: Term, now: Term) -> Bool {
-  not (now.offers == was.offers and now.adopted == was.adopted)
+  not (now.offers == was.offers and now.adopted == was.adopted and now.standbys == was.standbys)
 }
 
 pub fn counts_changes_to_offers(was: Term, now: Term) -> Bool {
@@ -43,7 +54,8 @@ pub fn counts_changes_to_offers(was: Term, now: Term) -> Bool {
 pub fn keeps_duties_in_use(was: Term, now: Term) -> Bool {
   was.duties.all((id, duty) => {
     now.duties.get(id) == duty
-      or now.offers.all((taken, offer) => taken != id and not offer.pledge.conditions.has(id))
+      or (now.offers.all((taken, offer) => taken != id and not offer.pledge.conditions.has(id))
+        and now.standbys.all(((taken, _), pledge) => taken != id and not pledge.conditions.has(id)))
   })
 }
 
@@ -190,5 +202,14 @@ pub fn offers_only_listed_duties(saved: Term) -> Bool {
   saved.offers.all((duty, offer) => {
     saved.duties.has(duty)
       and offer.pledge.conditions.all(named => named != duty and saved.duties.has(named))
+  })
+}
+
+// So does every standby, and it isn't from the lecturer who has the duty's offer.
+pub fn has_sound_standbys(saved: Term) -> Bool {
+  saved.standbys.all(((duty, lecturer_id), pledge) => {
+    saved.duties.has(duty)
+      and pledge.conditions.all(named => named != duty and saved.duties.has(named))
+      and saved.offers.get(duty)?.lecturer_id != lecturer_id
   })
 }

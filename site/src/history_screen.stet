@@ -53,12 +53,15 @@ fn headline(event: Event) -> Text {
     :adopted(number, taken, _) => "adopted {wording.offers(taken.size)}, in adoption {number}."
     :declined(offer, _) => "declined {offer.lecturer}'s offer for {offer.duty}."
     :released(offer, _, _) => "released {offer.lecturer} from {offer.duty}."
+    :stood_by(standby) => "stood by for {standby.duty}, {wording.proviso(standby.conditions)}."
   }
 }
 
 view EventIcon(event: Event) {
   match event {
-    :offered(_) => <span class="mark toned is-standing"><Icon name={icons.hand}/></span>
+    :offered(_) | :stood_by(_) => <span class="mark toned is-standing">
+      <Icon name={icons.hand}/>
+    </span>
     :changed(_) => <span class="mark toned is-vacant"><Icon name={icons.pencil}/></span>
     :withdrew(_) => <span class="mark toned is-vacant"><Icon name={icons.undo_2}/></span>
     :adopted(_, _, _) => <span class="mark toned is-adopted"><Icon name={icons.stamp}/></span>

@@ -1,0 +1,33 @@
+// What a lecturer does with their standbys.
+import calls { Seen }
+import server/backend { Tx, User }
+import ../share/duty { Pledge }
+import ../share/settling { DutyId }
+import ./access
+import ./history
+import ./offers { duties_changed }
+import ./state { State }
+import ./term { Offer }
+
+// `seen` is the term's `duties_revision`, as it is for an offer.
+export mutation make(
+  user: User,
+  edit db: State,
+  edit tx: Tx,
+  term_id: Text,
+  duty_id: DutyId,
+  seen: Seen<Int>,
+  pledge: Pledge,
+) {
+  claim if succeeds {
+    db.terms.row(term_id) is some(saved) and saved.standbys.get((duty_id, user.id)) == pledge
+  }
+
+  var term = access.term_to_change(db, user, term_id, :offer)
+  seen.check_unchanged(term.duties_revision, message: duties_changed)
+  standby = Offer { lecturer_id: user.id, pledge }
+  term.make_standby(duty_id, standby)
+  listed = history.mention_standby(db, term_id, term, duty_id, standby)
+  history.record(edit db, edit tx, term_id, :stood_by(listed))
+  db.terms.put(term_id, term)
+}

@@ -1,0 +1,35 @@
+// Standing by for a duty. Standbys are kept apart from the offers, so nothing that works out what
+// stands can count one.
+part of term
+
+pub fn Term.make_standby(edit self, duty: DutyId, standby: Offer) {
+  // It's taken whenever someone else has the duty, it's their first, and it names only other
+  // duties.
+  claim succeeds
+    == ((old @duties).has(duty)
+      and (old @offers).get(duty) is some(offer)
+      and offer.lecturer_id != standby.lecturer_id
+      and not (old @standbys).has((duty, standby.lecturer_id))
+      and every named in standby.pledge.conditions { named != duty and (old @duties).has(named) })
+  claim if succeeds { @standbys.get((duty, standby.lecturer_id)) == standby.pledge }
+
+  _ = @duty(duty)
+  holder = @offers.get(duty)?.lecturer_id
+    else fail calls.invalid("This duty has no offer now, so you can make one yourself.")
+  if holder == standby.lecturer_id {
+    fail calls.invalid("You can't stand by for a duty that has your own offer.")
+  }
+
+  if @standbys.has((duty, standby.lecturer_id)) {
+    fail calls.invalid("You're already standing by for this duty.")
+  }
+
+  @check_conditions(duty, standby.pledge)
+  @standbys[(duty, standby.lecturer_id)] = standby.pledge
+  @offers_revision += 1
+}
+
+// This keeps the others in order, which `swap_remove` wouldn't.
+fn Term.drop_standby(edit self, duty: DutyId, lecturer_id: Str) {
+  @standbys.retain((id, _) => not (id.0 == duty and id.1 == lecturer_id))
+}
