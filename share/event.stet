@@ -17,6 +17,9 @@ pub type Event =
   | declined(offer: Mention, reason: Text)
   | released(offer: Mention, reason: Text, reopened: List<Mention>)
   | stood_by(Mention)
+  | changed_standby(Mention)
+  | withdrew_standby(Mention)
+  | declined_standby(standby: Mention, reason: Text)
 
 pub fn Event.map_mentions(self, change: fn(Mention) -> Mention) -> Event {
   match self {
@@ -27,5 +30,8 @@ pub fn Event.map_mentions(self, change: fn(Mention) -> Mention) -> Event {
     :declined(offer, reason) => :declined(change(offer), reason)
     :released(offer, reason, reopened) => :released(change(offer), reason, reopened.map(change))
     :stood_by(standby) => :stood_by(change(standby))
+    :changed_standby(standby) => :changed_standby(change(standby))
+    :withdrew_standby(standby) => :withdrew_standby(change(standby))
+    :declined_standby(standby, reason) => :declined_standby(change(standby), reason)
   }
 }

@@ -61,6 +61,16 @@ pub fn term_with_own_offer(db: State, user: User, id: Str, duty: DutyId) -> Term
   saved
 }
 
+// Nor does this.
+pub fn term_with_own_standby(db: State, user: User, id: Str, duty: DutyId) -> Term {
+  saved = open_term(db, user, id)
+  if not saved.standbys.has((duty, user.id)) {
+    fail calls.not_found("You aren't standing by for this duty.")
+  }
+
+  saved
+}
+
 fn open_term(db: State, user: User, id: Str) -> Term {
   saved = term(db, user, id)
   if saved.is_closed {

@@ -2,7 +2,7 @@ import server/access_test { Customer }
 import server/scenarios { anonymous }
 import server/two_worlds
 import ./account { joined, signed_in }
-import ./faculty { autumn, ethics, exams, logic, metaphysics, theses }
+import ./faculty { autumn, ethics, exams, logic, metaphysics, on_condition, theses }
 import ./main { play }
 import ./people { invited }
 import ./terms
@@ -39,6 +39,7 @@ const not_for_lecturers = """
 const not_for_the_office = """
   /_calls/* except /_calls/account/* /_calls/reset/* /_calls/session /_calls/sign_out
   /_calls/terms/list /_calls/boards/* /_calls/history/* /_calls/offers/withdraw
+  /_calls/standbys/withdraw
   /_calls/people/list /_calls/people/invite /_calls/people/withdraw /_calls/people/set_disabled
   """
 
@@ -61,7 +62,11 @@ fn set_up_users(name: Str) -> Customer {
   term.adopt()
   head.send(term.releasing(ethics))
   head.send(term.declining(logic))
-  term.stand_by(lecturer, theses, [exams])
+  term.stand_by(lecturer, theses, [exams, logic])
+  _ = lecturer.send(term.changing_standby(theses, name, on_condition([exams, ethics])))
+  lecturer.send(term.withdrawing_standby(theses, name))
+  term.stand_by(lecturer, theses, [])
+  head.send(term.declining_standby(theses, name))
   Customer {
     people: [head, copy lecturer, copy clerk],
     refused: [

@@ -103,6 +103,24 @@ export mutation decline(
   db.terms.put(term_id, term)
 }
 
+export mutation decline_standby(
+  user: User,
+  edit db: State,
+  edit tx: Tx,
+  term_id: Text,
+  duty_id: DutyId,
+  seen: Seen<Offer>,
+  reason: Reason,
+) {
+  var term = access.term_to_change(db, user, term_id, :manage)
+  standby = term.standby_for(duty_id, seen.value.lecturer_id)
+  seen.check_unchanged(boards.shown_offer(db, standby))
+  listed = history.mention_standby(db, term_id, term, duty_id, standby)
+  term.remove_standby(duty_id, standby.lecturer_id)
+  history.record(edit db, edit tx, term_id, :declined_standby(listed, reason))
+  db.terms.put(term_id, term)
+}
+
 // `seen` is the term's `offers_revision`, since what this reopens depends on the other offers.
 export mutation release(
   user: User,

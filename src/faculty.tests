@@ -1,7 +1,7 @@
 // A small faculty for the scenes to share.
 import calls { Edit, ExportCall, Seen }
 import server/scenarios { TestClient }
-import ../share/board { Board, Entry, Status }
+import ../share/board { Board, Entry, Offer, Status }
 import ../share/duty { Duty, Pledge }
 import ../share/settling { DutyId }
 import ./account { joined, signed_in }
@@ -111,6 +111,28 @@ pub fn TestTerm.standing_by(
 ) -> ExportCall<()> {
   pledge = Pledge { ..on_condition(conditions), note }
   Server.standbys.make(@id, duty, Seen.of(@board().duties_revision), pledge)
+}
+
+pub fn TestTerm.changing_standby(
+  self,
+  duty: DutyId,
+  name: Str,
+  pledge: Pledge,
+) -> ExportCall<Pledge> {
+  wording = Edit.of(@standby(duty, name).pledge, pledge)
+  Server.standbys.change(@id, duty, Seen.of(@board().duties_revision), wording)
+}
+
+pub fn TestTerm.withdrawing_standby(self, duty: DutyId, name: Str) -> ExportCall<()> {
+  Server.standbys.withdraw(@id, duty, Seen.of(@standby(duty, name).pledge))
+}
+
+pub fn TestTerm.declining_standby(self, duty: DutyId, name: Str) -> ExportCall<()> {
+  Server.decisions.decline_standby(@id, duty, Seen.of(@standby(duty, name)), "You have enough.")
+}
+
+fn TestTerm.standby(self, duty: DutyId, name: Str) -> Offer {
+  @entry(duty).standbys.first_where(it => it.lecturer == name) else panic("they're standing by")
 }
 
 fn TestTerm.pledge_for(self, duty: DutyId) -> Pledge {

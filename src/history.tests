@@ -139,7 +139,10 @@ test "a duty isn't credited to whoever takes its lecturer's old name" with test_
 fn names_in(line: Line) -> List<Text> {
   listed: List<Mention> = match line.event {
     :offered(offer) | :changed(offer) | :withdrew(offer) | :declined(offer, _) => [offer]
-    :stood_by(standby) => [standby]
+    :stood_by(standby)
+      | :changed_standby(standby)
+      | :withdrew_standby(standby)
+      | :declined_standby(standby, _) => [standby]
     :adopted(_, taken, blocked) => taken + blocked
     :released(offer, _, reopened) => [offer] + reopened
   }

@@ -30,7 +30,8 @@ pub fn tells_the_change(event: Event, was: Term, now: Term, db: State) -> Bool {
         and blocked.all(offer => is_true(offer, :passed_over, was, now, db))
       :released(offer, _, reopened) => is_true(offer, :released, was, now, db)
         and reopened.all(other => is_true(other, :reopened, was, now, db))
-      :stood_by(_) => now.standbys != was.standbys
+      :stood_by(_) | :changed_standby(_) | :withdrew_standby(_) | :declined_standby(_, _) =>
+        now.standbys != was.standbys
     }
 }
 
@@ -38,12 +39,16 @@ fn tells_of_standbys(event: Event, was: Term, now: Term, db: State) -> Bool {
   now.standbys.all((id, pledge) => {
     if was.standbys.get(id) == pledge { return true }
     match (was.standbys.has(id), event) {
-      (false, :stood_by(listed)) => describes_standby(listed, now, id, db)
+      (false, :stood_by(listed)) | (true, :changed_standby(listed)) =>
+        describes_standby(listed, now, id, db)
       else => false
     }
   })
     and was.standbys.all(
       (id, _) => now.standbys.has(id) or match event {
+        :withdrew_standby(listed) | :declined_standby(listed, _) =>
+          describes_standby(listed, was, id, db)
+
         // An ordinary offer ends its lecturer's standby for that duty, and has no other line.
         :offered(_) => not was.offers.has(id.0) and now.offers.get(id.0)?.lecturer_id == id.1
         else => false

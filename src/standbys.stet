@@ -1,5 +1,5 @@
 // What a lecturer does with their standbys.
-import calls { Seen }
+import calls { Edit, Seen }
 import server/backend { Tx, User }
 import ../share/duty { Pledge }
 import ../share/settling { DutyId }
@@ -29,5 +29,46 @@ export mutation make(
   term.make_standby(duty_id, standby)
   listed = history.mention_standby(db, term_id, term, duty_id, standby)
   history.record(edit db, edit tx, term_id, :stood_by(listed))
+  db.terms.put(term_id, term)
+}
+
+export mutation change(
+  user: User,
+  edit db: State,
+  edit tx: Tx,
+  term_id: Text,
+  duty_id: DutyId,
+  seen: Seen<Int>,
+  wording: Edit<Pledge>,
+) -> Pledge {
+  access.permit(user, :offer)
+  var term = access.term_with_own_standby(db, user, term_id, duty_id)
+  seen.check_unchanged(term.duties_revision, message: duties_changed)
+  earlier = term.standby_for(duty_id, user.id)
+  standby = Offer { ..earlier, pledge: wording.over(earlier.pledge) }
+
+  // Saving the form as it was mustn't make the head look again.
+  if standby.pledge == earlier.pledge { return standby.pledge }
+  term.change_standby(duty_id, standby)
+  listed = history.mention_standby(db, term_id, term, duty_id, standby)
+  history.record(edit db, edit tx, term_id, :changed_standby(listed))
+  db.terms.put(term_id, term)
+  standby.pledge
+}
+
+export mutation withdraw(
+  user: User,
+  edit db: State,
+  edit tx: Tx,
+  term_id: Text,
+  duty_id: DutyId,
+  seen: Seen<Pledge>,
+) {
+  var term = access.term_with_own_standby(db, user, term_id, duty_id)
+  standby = term.standby_for(duty_id, user.id)
+  seen.check_unchanged(standby.pledge)
+  listed = history.mention_standby(db, term_id, term, duty_id, standby)
+  term.remove_standby(duty_id, user.id)
+  history.record(edit db, edit tx, term_id, :withdrew_standby(listed))
   db.terms.put(term_id, term)
 }

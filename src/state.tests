@@ -30,6 +30,11 @@ fn put_standby(edit current: Term, duty: DutyId, lecturer_id: Str, conditions: [
   current.offers_revision += 1
 }
 
+fn drop_standby(edit current: Term, duty: DutyId, lecturer_id: Str) {
+  current.standbys.swap_remove((duty, lecturer_id))
+  current.offers_revision += 1
+}
+
 // Cy stands by for Ann's duty, if the third is covered.
 fn with_standby() -> Term {
   var sample = sample_term()
@@ -77,7 +82,12 @@ fn event_for(was: Term, now: Term) -> Event? {
   }
 
   if now.standbys.keys().first_where(id => was.standbys.get(id) != now.standbys[id]) is some(id) {
-    return :stood_by(standby_mention(now, id))
+    listed = standby_mention(now, id)
+    return if was.standbys.has(id) { :changed_standby(listed) } else { :stood_by(listed) }
+  }
+
+  if was.standbys.keys().first_where(id => not now.standbys.has(id)) is some(id) {
+    return :withdrew_standby(standby_mention(was, id))
   }
 
   duty = try now.offers.keys().first_where(id => was.offers.get(id) != now.offers[id])
@@ -225,7 +235,9 @@ test "the rules for offers hold of standbys too" {
 
   expect broken_in_term("office", start, current => put_standby(edit current, 1, "office", []))
     == "the office makes no offers"
-  expect broken_in_term("ann", start, current => current.standbys.clear())
+  expect broken_in_term(each("cy", "head"), start, current => drop_standby(edit current, 1, "cy"))
+    == ""
+  expect broken_in_term("ann", start, current => drop_standby(edit current, 1, "cy"))
     == "only the head removes someone else's offer"
   expect broken_in_term("cy", start, current => current.standbys[(1, "cy")].note = "Mornings")
     == "every change to an offer is counted"
@@ -383,15 +395,17 @@ test "the history is only added to" {
   expect broken_by("bo", :head, current => current.history.remove(first)) == rule
 }
 
-type Change = make | reword | remove | adopt | release | stand_by
+type Change = make | reword | remove | adopt | release | stand_by | reword_standby | remove_standby
 
 // Gives a term before and after the head has made that change. The first two duties' offers are an
-// adopted circle, the third's stands, and the fourth's waits for a fifth.
+// adopted circle, the third's stands, and the fourth's waits for a fifth. The head stands by for
+// the fourth.
 fn sample_change(change: Change) -> (Term, Term) {
   var start = circle(true)
   start.duties[5] = Duty { title: "Duty 5", hours: 10 }
   put_offer(edit start, 3, "head", [1])
   put_offer(edit start, 4, "di", [3, 5])
+  put_standby(edit start, 4, "head", [1])
   var edited = copy start
   match change {
     :make => put_offer(edit edited, 5, "head", [2])
@@ -400,6 +414,8 @@ fn sample_change(change: Change) -> (Term, Term) {
     :adopt => force_adoption(edit edited, [3])
     :release => force_release(edit edited, [1], [2])
     :stand_by => put_standby(edit edited, 1, "head", [3])
+    :reword_standby => put_standby(edit edited, 4, "head", [2])
+    :remove_standby => drop_standby(edit edited, 4, "head")
   }
 
   (start, edited)
@@ -457,6 +473,21 @@ test "a line has the offer's own duty, lecturer and conditions" {
   ] {
     expect is_refused_as_untrue(:reword, :changed(wrong))
   }
+}
+
+test "a line has the standby's own words, and no other change hides a standby's end" {
+  (start, edited) = sample_change(:reword_standby)
+  (earlier, later) = (standby_mention(start, (4, "head")), standby_mention(edited, (4, "head")))
+  expect is_refused_as_untrue(
+    :reword_standby,
+    each(Event.changed_standby(earlier), :stood_by(later)),
+  )
+  expect is_refused_as_untrue(:remove_standby, :withdrew_standby(each(later, mention(start, 4))))
+
+  var (was, now) = sample_change(each(Change.make, :reword, :remove, :adopt, :release, :stand_by))
+  line = logged_for("head", event_for(was, now) else never)
+  drop_standby(edit now, 4, "head")
+  expect broken_with_lines("head", was, now, [line]) == "a line says just what happened"
 }
 
 test "a decision's line leaves out no offer, and adds none" {

@@ -2,6 +2,12 @@
 // stands can count one.
 part of term
 
+pub fn Term.standby_for(self, duty: DutyId, lecturer_id: Str) -> Offer {
+  pledge = @standbys.get((duty, lecturer_id))
+    else fail calls.not_found("That standby has been withdrawn, declined or brought in.")
+  Offer { lecturer_id, pledge }
+}
+
 pub fn Term.make_standby(edit self, duty: DutyId, standby: Offer) {
   // It's taken whenever someone else has the duty, it's their first, and it names only other
   // duties.
@@ -26,6 +32,25 @@ pub fn Term.make_standby(edit self, duty: DutyId, standby: Offer) {
 
   @check_conditions(duty, standby.pledge)
   @standbys[(duty, standby.lecturer_id)] = standby.pledge
+  @offers_revision += 1
+}
+
+pub fn Term.change_standby(edit self, duty: DutyId, standby: Offer) {
+  claim succeeds
+    == ((old @standbys).has((duty, standby.lecturer_id))
+      and every named in standby.pledge.conditions { named != duty and (old @duties).has(named) })
+  claim if succeeds { @standbys.get((duty, standby.lecturer_id)) == standby.pledge }
+
+  _ = @standby_for(duty, standby.lecturer_id)
+  @check_conditions(duty, standby.pledge)
+  @standbys[(duty, standby.lecturer_id)] = standby.pledge
+  @offers_revision += 1
+}
+
+pub fn Term.remove_standby(edit self, duty: DutyId, lecturer_id: Str) {
+  claim not @standbys.has((duty, lecturer_id))
+
+  @drop_standby(duty, lecturer_id)
   @offers_revision += 1
 }
 

@@ -31,7 +31,9 @@ view HistoryLine(line: Line) {
       <p class="headline"><strong>{line.actor}</strong>" {headline(line.event)}"</p>
       match line.event {
         :adopted(_, taken, blocked) => <Minutes taken={taken} blocked={blocked}/>
-        :declined(_, reason) => <blockquote class="as-typed">{reason}</blockquote>
+        :declined(_, reason) | :declined_standby(_, reason) => <blockquote class="as-typed">
+          {reason}
+        </blockquote>
         :released(_, reason, reopened) => {
           <blockquote class="as-typed">{reason}</blockquote>
           if not reopened.is_empty() {
@@ -54,6 +56,10 @@ fn headline(event: Event) -> Text {
     :declined(offer, _) => "declined {offer.lecturer}'s offer for {offer.duty}."
     :released(offer, _, _) => "released {offer.lecturer} from {offer.duty}."
     :stood_by(standby) => "stood by for {standby.duty}, {wording.proviso(standby.conditions)}."
+    :changed_standby(standby) =>
+      "now stands by for {standby.duty}, {wording.proviso(standby.conditions)}."
+    :withdrew_standby(standby) => "withdrew their standby for {standby.duty}."
+    :declined_standby(standby, _) => "declined {standby.lecturer}'s standby for {standby.duty}."
   }
 }
 
@@ -62,8 +68,12 @@ view EventIcon(event: Event) {
     :offered(_) | :stood_by(_) => <span class="mark toned is-standing">
       <Icon name={icons.hand}/>
     </span>
-    :changed(_) => <span class="mark toned is-vacant"><Icon name={icons.pencil}/></span>
-    :withdrew(_) => <span class="mark toned is-vacant"><Icon name={icons.undo_2}/></span>
+    :changed(_) | :changed_standby(_) => <span class="mark toned is-vacant">
+      <Icon name={icons.pencil}/>
+    </span>
+    :withdrew(_) | :withdrew_standby(_) => <span class="mark toned is-vacant">
+      <Icon name={icons.undo_2}/>
+    </span>
     :adopted(_, _, _) => <span class="mark toned is-adopted"><Icon name={icons.stamp}/></span>
     else => <span class="mark toned is-blocked"><Icon name={icons.x}/></span>
   }
