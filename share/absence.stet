@@ -35,6 +35,11 @@ pub fn Absence.reason(self, name: Str) -> Text {
   }
 }
 
+// Says why this person's standby is refused.
+pub fn Absence.bar_to_standby(self, name: Str) -> Text {
+  "It can't be brought in while {@reason(name)}."
+}
+
 // Says why this person's offer stops an adoption, and what the head can do about it.
 pub fn Absence.advice(self, name: Str, title: Str, is_adopted: Bool) -> Text {
   remedy: Text = match self {

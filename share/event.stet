@@ -20,6 +20,7 @@ pub type Event =
   | changed_standby(Mention)
   | withdrew_standby(Mention)
   | declined_standby(standby: Mention, reason: Text)
+  | brought_in(incoming: Mention, outgoing: Mention?, reason: Text)
 
 pub fn Event.map_mentions(self, change: fn(Mention) -> Mention) -> Event {
   match self {
@@ -33,5 +34,7 @@ pub fn Event.map_mentions(self, change: fn(Mention) -> Mention) -> Event {
     :changed_standby(standby) => :changed_standby(change(standby))
     :withdrew_standby(standby) => :withdrew_standby(change(standby))
     :declined_standby(standby, reason) => :declined_standby(change(standby), reason)
+    :brought_in(incoming, outgoing, reason) =>
+      :brought_in(change(incoming), outgoing.map(change), reason)
   }
 }

@@ -67,6 +67,8 @@ fn set_up_users(name: Str) -> Customer {
   lecturer.send(term.withdrawing_standby(theses, name))
   term.stand_by(lecturer, theses, [])
   head.send(term.declining_standby(theses, name))
+  term.stand_by(lecturer, theses, [])
+  term.bring_in(theses, name)
   Customer {
     people: [head, copy lecturer, copy clerk],
     refused: [

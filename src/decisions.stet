@@ -142,6 +142,36 @@ export mutation release(
   db.terms.put(term_id, term)
 }
 
+// Makes this lecturer's standby the duty's offer. `seen` is the term's `offers_revision`.
+export mutation bring_in(
+  user: User,
+  edit db: State,
+  edit tx: Tx,
+  term_id: Text,
+  duty_id: DutyId,
+  lecturer_id: Text,
+  seen: Seen<Int>,
+  reason: Reason,
+) {
+  var term = access.term_to_change(db, user, term_id, :manage)
+  was = copy term
+  term.bring_in(duty_id, lecturer_id, seen.value)
+  check_can_step_in(db, tx.members, term, duty_id)
+  incoming = history.mention_standby(db, term_id, was, duty_id, term.offers[duty_id])
+  board = boards.shown(db, term_id, was)
+  outgoing = if was.offers.has(duty_id) { some(history.mention(board, duty_id)) } else { none }
+  history.record(edit db, edit tx, term_id, :brought_in(incoming, outgoing, reason))
+  db.terms.put(term_id, term)
+}
+
+// The duty's offer has just been brought in.
+fn check_can_step_in(db: State, accounts: Members, term: Term, duty: DutyId) {
+  lecturer_id = term.offers[duty].lecturer_id
+  if access.absence_of(accounts, lecturer_id) is some(absence) {
+    fail calls.invalid(absence.bar_to_standby(account.name_of(db, lecturer_id)))
+  }
+}
+
 // Nobody may be bound who has left or moved to the office, or on the word of someone who has left.
 // `taken` has the duties that are being adopted. A refusal names every offer that's in the way.
 fn check_all_are_here(db: State, accounts: Members, term: Term, taken: [DutyId]) {

@@ -73,6 +73,8 @@ pub fn TestTerm.standing_by_for(self, duty: DutyId) -> List<Text> {
 // Newest first.
 pub fn TestTerm.history(self) -> List<Line> { @head.send(Server.history.of_term(@id)).lines }
 
+pub fn TestTerm.bring_in(self, duty: DutyId, name: Str) { @head.send(@bringing_in(duty, name)) }
+
 pub fn TestTerm.adopt(self) { @head.send(@adopting()) }
 
 // Each of these returns the call that a page would make if it were up to date.
@@ -129,6 +131,11 @@ pub fn TestTerm.withdrawing_standby(self, duty: DutyId, name: Str) -> ExportCall
 
 pub fn TestTerm.declining_standby(self, duty: DutyId, name: Str) -> ExportCall<()> {
   Server.decisions.decline_standby(@id, duty, Seen.of(@standby(duty, name)), "You have enough.")
+}
+
+pub fn TestTerm.bringing_in(self, duty: DutyId, name: Str) -> ExportCall<()> {
+  (lecturer_id, seen) = (@standby(duty, name).lecturer_id, Seen.of(@board().offers_revision))
+  Server.decisions.bring_in(@id, duty, lecturer_id, seen, "It can't wait.")
 }
 
 fn TestTerm.standby(self, duty: DutyId, name: Str) -> Offer {

@@ -1,12 +1,91 @@
 // Bringing a standby in, and handing an adopted duty over.
 import test_tabs { css }
 import server/scenarios
-import ./account { signed_in }
-import ./faculty { TestTerm, ethics, exams, library, logic }
-import ./main { play_on }
+import ../share/duty { Pledge }
+import ./account { joined, signed_in }
+import ./faculty { TestTerm, ethics, exams, library, logic, on_condition, spring }
+import ./main { play, play_on }
+import ./people { invited }
 import ./terms
 
 with scenarios
+
+test "a standby that's brought in is an open offer, word for word" with test_tabs {
+  play(() => {
+    (term, cy) = (spring(), joined("Cy"))
+    term.offer(joined("Ann"), logic, [library])
+    term.offer(joined("Bo"), ethics, [logic])
+    term.stand_by(cy, logic, [], note: "Mornings")
+    lines = term.history().size
+    term.bring_in(logic, "Cy")
+
+    entry = term.entry(logic)
+    expect entry.lecturer() == "Cy" and entry.offer?.pledge == Pledge { note: "Mornings" }
+    expect entry.standbys.is_empty() and term.ids_with(:standing) == [logic, ethics]
+    tab = cy.open_tab("/terms/{term.id}/history")
+    expect tab.count(css(".headline")) == lines + 1
+    expect tab.texts(css(".headline"))[0]
+      == "Head of department brought in Cy in place of Ann, to take Logic, with no conditions."
+    expect tab.texts(css("blockquote")) == ["It can't wait."]
+    cy.send(term.withdrawing(logic))
+  })
+}
+
+test "a blocked standby can be brought in, even to a vacant duty, and the others stay"
+    with test_tabs {
+  play(() => {
+    (term, ann) = (spring(), joined("Ann"))
+    term.offer(ann, logic, [])
+    for name in ["Cy", "Bo", "Di"] { term.stand_by(joined(name), logic, [library]) }
+    ann.send(term.withdrawing(logic))
+    term.bring_in(logic, "Cy")
+    expect term.ids_with(:blocked) == [logic] and term.standing_by_for(logic) == ["Bo", "Di"]
+    expect ann.open_tab("/terms/{term.id}/history").texts(css(".headline"))[0]
+      == "Head of department brought in Cy to take Logic, if Library is covered."
+  })
+}
+
+test "only the head brings a standby in, from a fresh look at an open term" {
+  play(() => {
+    (term, cy) = (spring(), joined("Cy"))
+    term.offer(joined("Ann"), logic, [])
+    term.stand_by(cy, logic, [library])
+    as_seen = [term.bringing_in(logic, "Cy"), term.adopting()]
+    for other in [copy cy, joined("Di"), invited("clerk", :office).0] {
+      expect other.send(as_seen[0]) fails e and e.kind is :forbidden
+    }
+
+    _ = cy.send(term.changing_standby(logic, "Cy", Pledge {
+      ..on_condition([library]),
+      note: "Hm",
+    }))
+
+    for call in as_seen {
+      expect term.head.send(call) fails e and e.message.contains("has changed since you looked")
+    }
+
+    term.head.send(Server.terms.set_closed(term.id, true))
+    expect term.bring_in(logic, "Cy") fails e and e.message.contains("has been closed")
+    term.head.send(Server.terms.set_closed(term.id, false))
+    adoption = term.adopting()
+    term.bring_in(logic, "Cy")
+    expect term.head.send(adoption) fails e and e.message.contains("has changed since you looked")
+  })
+}
+
+test "a standby from a disabled account or the office isn't brought in, and stops no adoption" {
+  play(() => {
+    (term, (di, di_id), is_disabled) = (spring(), invited("Di"), each(true, false))
+    term.offer(joined("Ann"), logic, [])
+    term.stand_by(di, logic, [])
+    if is_disabled { term.set_disabled(di_id, true) } else { term.set_role(di_id, :office) }
+    reason = if is_disabled { "Di's account is disabled" } else { "Di is now in the office" }
+    expect term.bring_in(logic, "Di") fails e
+      and e.message == "It can't be brought in while {reason}."
+    term.adopt()
+    expect term.entry(logic).lecturer() == "Ann" and term.standing_by_for(logic) == ["Di"]
+  })
+}
 
 // The last release that had no standbys wrote these. Adoption 1 took Ann's Logic, and adoption 2
 // took Bo's Ethics, which names Logic. Bo's offer for Exams waits for Library.

@@ -143,6 +143,8 @@ fn names_in(line: Line) -> List<Text> {
       | :changed_standby(standby)
       | :withdrew_standby(standby)
       | :declined_standby(standby, _) => [standby]
+    :brought_in(incoming, none, _) => [incoming]
+    :brought_in(incoming, some(outgoing), _) => [incoming, outgoing]
     :adopted(_, taken, blocked) => taken + blocked
     :released(offer, _, reopened) => [offer] + reopened
   }

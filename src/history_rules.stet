@@ -12,7 +12,16 @@ import ./term { Offer, StandbyId, Term }
 import ./term_rules
 
 // What a change did to one duty's offer. An adoption passes over the offers that it leaves open.
-type Fate = untouched | made | reworded | removed | adopted | passed_over | released | reopened
+type Fate =
+  | untouched
+  | made
+  | reworded
+  | replaced
+  | removed
+  | adopted
+  | passed_over
+  | released
+  | reopened
 
 // The line lists each offer or standby that the change touched, under what happened to it, and no
 // others.
@@ -32,6 +41,7 @@ pub fn tells_the_change(event: Event, was: Term, now: Term, db: State) -> Bool {
         and reopened.all(other => is_true(other, :reopened, was, now, db))
       :stood_by(_) | :changed_standby(_) | :withdrew_standby(_) | :declined_standby(_, _) =>
         now.standbys != was.standbys
+      :brought_in(_, _, _) => now.standbys != was.standbys and now.offers != was.offers
     }
 }
 
@@ -46,7 +56,7 @@ fn tells_of_standbys(event: Event, was: Term, now: Term, db: State) -> Bool {
   })
     and was.standbys.all(
       (id, _) => now.standbys.has(id) or match event {
-        :withdrew_standby(listed) | :declined_standby(listed, _) =>
+        :withdrew_standby(listed) | :declined_standby(listed, _) | :brought_in(listed, _, _) =>
           describes_standby(listed, was, id, db)
 
         // An ordinary offer ends its lecturer's standby for that duty, and has no other line.
@@ -63,7 +73,10 @@ fn is_true(mention: Mention, fate: Fate, was: Term, now: Term, db: State) -> Boo
 fn tells_of(event: Event, id: DutyId, was: Term, now: Term, db: State) -> Bool {
   match (fate_of(id, was, now), event) {
     (:untouched, _) => true
-    (:made, :offered(offer)) | (:reworded, :changed(offer)) => describes(offer, now, id, db)
+    (:replaced, :brought_in(incoming, some(outgoing), _)) =>
+      describes(incoming, now, id, db) and describes(outgoing, was, id, db)
+    (:made, :offered(offer) | :brought_in(offer, none, _)) | (:reworded, :changed(offer)) =>
+      describes(offer, now, id, db)
     (:removed, :withdrew(offer) | :declined(offer, _)) | (:released, :released(offer, _, _)) =>
       describes(offer, was, id, db)
     (:adopted, :adopted(_, listed, _))
@@ -76,6 +89,7 @@ fn tells_of(event: Event, id: DutyId, was: Term, now: Term, db: State) -> Bool {
 fn fate_of(id: DutyId, was: Term, now: Term) -> Fate {
   earlier = was.offers.get(id) else return if now.offers.has(id) { :made } else { :untouched }
   later = now.offers.get(id) else return if was.adopted.has(id) { :released } else { :removed }
+  if later.lecturer_id != earlier.lecturer_id { return :replaced }
   if later != earlier { return :reworded }
   match (was.adopted.has(id), now.adopted.has(id)) {
     (false, true) => :adopted

@@ -73,7 +73,7 @@ pub State is saved_state.Stored {
     proved require kept_terms
 
     writes_own = every_edit(before, after, (was, now) => {
-      term_rules.writes_only_own_offers(was, now, tx.user_id)
+      term_rules.writes_only_own_offers(was, now, tx.user_id, is_head)
     })
 
     kept_authors = tx.keeps_rule("nobody writes or replaces someone else's offer", writes_own)

@@ -35,6 +35,11 @@ fn drop_standby(edit current: Term, duty: DutyId, lecturer_id: Str) {
   current.offers_revision += 1
 }
 
+fn force_in(edit current: Term, duty: DutyId, lecturer_id: Str) {
+  current.offers[duty] = Offer { lecturer_id, pledge: current.standbys[(duty, lecturer_id)] }
+  drop_standby(edit current, duty, lecturer_id)
+}
+
 // Cy stands by for Ann's duty, if the third is covered.
 fn with_standby() -> Term {
   var sample = sample_term()
@@ -70,6 +75,12 @@ fn event_for(was: Term, now: Term) -> Event? {
   mentions = was.offers.keys()
     .filter(duty => now.offers.has(duty))
     .map(duty => (was.adopted.has(duty), now.adopted.has(duty), mention(was, duty)))
+  for id, _ in was.standbys {
+    if now.offers.get(id.0)?.lecturer_id != id.1 { continue }
+    outgoing = if was.offers.has(id.0) { some(mention(was, id.0)) } else { none }
+    return :brought_in(mention(now, id.0), outgoing, "Ill.")
+  }
+
   if now.last_adoption > was.last_adoption {
     taken = mentions.filter(it => not it.0 and it.1).map(it => copy it.2)
     return :adopted(now.last_adoption, taken, mentions.filter(it => not it.1).map(it => copy it.2))
@@ -249,6 +260,21 @@ test "the rules for offers hold of standbys too" {
     == "a duty doesn't change under an offer"
 }
 
+test "only the head puts a standby in an offer's place, and only word for word" {
+  (rule, start) = ("nobody writes or replaces someone else's offer", with_standby())
+  expect broken_in_term("head", start, current => force_in(edit current, 1, "cy")) == ""
+  expect broken_in_term(each("ann", "cy"), start, current => force_in(edit current, 1, "cy"))
+    == rule
+  expect broken_in_term("head", start, current => {
+    force_in(edit current, 1, "cy")
+    match each(0..3) {
+      0 => current.offers[1].pledge.note = "Gladly"
+      1 => current.offers[1].pledge.conditions.clear()
+      else => current.offers[2] = copy current.offers[1]
+    }
+  }) == rule
+}
+
 test "a standby could become its duty's offer" {
   rule = "a standby could become its duty's offer"
   expect broken_in_term("ann", current => put_standby(edit current, 1, "ann", [])) == rule
@@ -395,7 +421,16 @@ test "the history is only added to" {
   expect broken_by("bo", :head, current => current.history.remove(first)) == rule
 }
 
-type Change = make | reword | remove | adopt | release | stand_by | reword_standby | remove_standby
+type Change =
+  | make
+  | reword
+  | remove
+  | adopt
+  | release
+  | stand_by
+  | reword_standby
+  | remove_standby
+  | bring_in
 
 // Gives a term before and after the head has made that change. The first two duties' offers are an
 // adopted circle, the third's stands, and the fourth's waits for a fifth. The head stands by for
@@ -416,6 +451,7 @@ fn sample_change(change: Change) -> (Term, Term) {
     :stand_by => put_standby(edit edited, 1, "head", [3])
     :reword_standby => put_standby(edit edited, 4, "head", [2])
     :remove_standby => drop_standby(edit edited, 4, "head")
+    :bring_in => force_in(edit edited, 4, "head")
   }
 
   (start, edited)
@@ -488,6 +524,20 @@ test "a line has the standby's own words, and no other change hides a standby's 
   line = logged_for("head", event_for(was, now) else never)
   drop_standby(edit now, 4, "head")
   expect broken_with_lines("head", was, now, [line]) == "a line says just what happened"
+}
+
+test "the line for bringing a standby in has both lecturers" {
+  (start, edited) = sample_change(:bring_in)
+  (incoming, outgoing) = (mention(edited, 4), mention(start, 4))
+  expect not is_refused_as_untrue(:bring_in, :brought_in(incoming, outgoing, "Ill."))
+  for wrong in [
+    Event.brought_in(incoming, none, "Ill."),
+    :brought_in(incoming, incoming, "Ill."),
+    :brought_in(outgoing, outgoing, "Ill."),
+    :changed(incoming),
+  ] {
+    expect is_refused_as_untrue(:bring_in, wrong)
+  }
 }
 
 test "a decision's line leaves out no offer, and adds none" {

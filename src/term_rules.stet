@@ -3,7 +3,7 @@
 import server/members { Members }
 import ../share/settling { DutyId }
 import ./roles { Role }
-import ./term { Term }
+import ./term { Offer, Term }
 
 // All that can happen to a closed term is that it's reopened.
 pub fn respects_closing(was: Term, now: Term) -> Bool {
@@ -20,12 +20,19 @@ pub fn changes_only_offers(was: Term, now: Term) -> Bool {
 }
 
 // An offer that's new or reworded is the caller's own, and doesn't take the place of another's.
-pub fn writes_only_own_offers(was: Term, now: Term, caller: Str) -> Bool {
-  now.offers.all((duty, offer) => match was.offers.get(duty) {
-    some(earlier) =>
-      earlier == offer or (earlier.lecturer_id == caller and offer.lecturer_id == caller)
-    none => offer.lecturer_id == caller
-  })
+// The one exception is that the head may bring in a standby, word for word.
+pub fn writes_only_own_offers(was: Term, now: Term, caller: Str, is_head: Bool) -> Bool {
+  now.offers.all(
+    (duty, offer) => (is_head and was_standby(was, duty, offer)) or match was.offers.get(duty) {
+      some(earlier) =>
+        earlier == offer or (earlier.lecturer_id == caller and offer.lecturer_id == caller)
+      none => offer.lecturer_id == caller
+    }
+  )
+}
+
+fn was_standby(was: Term, duty: DutyId, offer: Offer) -> Bool {
+  was.standbys.get((duty, offer.lecturer_id)) == offer.pledge
 }
 
 pub fn writes_only_own_standbys(was: Term, now: Term, caller: Str) -> Bool {

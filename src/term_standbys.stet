@@ -54,6 +54,15 @@ pub fn Term.remove_standby(edit self, duty: DutyId, lecturer_id: Str) {
   @offers_revision += 1
 }
 
+// Makes a standby the duty's offer, in place of any that it has. `seen_revision` is the
+// `offers_revision` that the head was shown.
+pub fn Term.bring_in(edit self, duty: DutyId, lecturer_id: Str, seen_revision: Int) {
+  if seen_revision != @offers_revision { fail changed_since_looking() }
+  @check_is_not_adopted(duty)
+  @offers[duty] = @standby_for(duty, lecturer_id)
+  @remove_standby(duty, lecturer_id)
+}
+
 // This keeps the others in order, which `swap_remove` wouldn't.
 fn Term.drop_standby(edit self, duty: DutyId, lecturer_id: Str) {
   @standbys.retain((id, _) => not (id.0 == duty and id.1 == lecturer_id))

@@ -31,9 +31,9 @@ view HistoryLine(line: Line) {
       <p class="headline"><strong>{line.actor}</strong>" {headline(line.event)}"</p>
       match line.event {
         :adopted(_, taken, blocked) => <Minutes taken={taken} blocked={blocked}/>
-        :declined(_, reason) | :declined_standby(_, reason) => <blockquote class="as-typed">
-          {reason}
-        </blockquote>
+        :declined(_, reason)
+          | :declined_standby(_, reason)
+          | :brought_in(_, _, reason) => <blockquote class="as-typed">{reason}</blockquote>
         :released(_, reason, reopened) => {
           <blockquote class="as-typed">{reason}</blockquote>
           if not reopened.is_empty() {
@@ -60,7 +60,14 @@ fn headline(event: Event) -> Text {
       "now stands by for {standby.duty}, {wording.proviso(standby.conditions)}."
     :withdrew_standby(standby) => "withdrew their standby for {standby.duty}."
     :declined_standby(standby, _) => "declined {standby.lecturer}'s standby for {standby.duty}."
+    :brought_in(incoming, some(outgoing), _) =>
+      "brought in {incoming.lecturer} in place of {outgoing.lecturer}, {undertaking(incoming)}."
+    :brought_in(incoming, none, _) => "brought in {incoming.lecturer} {undertaking(incoming)}."
   }
+}
+
+fn undertaking(offer: Mention) -> Text {
+  "to take {offer.duty}, {wording.proviso(offer.conditions)}"
 }
 
 view EventIcon(event: Event) {
@@ -73,6 +80,9 @@ view EventIcon(event: Event) {
     </span>
     :withdrew(_) | :withdrew_standby(_) => <span class="mark toned is-vacant">
       <Icon name={icons.undo_2}/>
+    </span>
+    :brought_in(_, _, _) => <span class="mark toned is-standing">
+      <Icon name={icons.arrow_right_left}/>
     </span>
     :adopted(_, _, _) => <span class="mark toned is-adopted"><Icon name={icons.stamp}/></span>
     else => <span class="mark toned is-blocked"><Icon name={icons.x}/></span>
