@@ -37,7 +37,12 @@ pub fn Absence.reason(self, name: Str) -> Text {
 
 // Says why this person's standby is refused.
 pub fn Absence.bar_to_standby(self, name: Str) -> Text {
-  "It can't be brought in while {@reason(name)}."
+  "The standby can't be brought in, since {@reason(name)}."
+}
+
+// Says why this person's offer stops a handover.
+pub fn bar_to_handover(name: Str, title: Str) -> Text {
+  "The standby would rely on {name}'s offer for {title}, but {Absence.disabled.reason(name)}."
 }
 
 // Says why this person's offer stops an adoption, and what the head can do about it.

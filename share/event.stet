@@ -21,6 +21,13 @@ pub type Event =
   | withdrew_standby(Mention)
   | declined_standby(standby: Mention, reason: Text)
   | brought_in(incoming: Mention, outgoing: Mention?, reason: Text)
+  | handed_over(
+    incoming: Mention,
+    outgoing: Mention,
+    reason: Text,
+    number: Int,
+    renumbered: List<Mention>,
+  )
 
 pub fn Event.map_mentions(self, change: fn(Mention) -> Mention) -> Event {
   match self {
@@ -36,5 +43,7 @@ pub fn Event.map_mentions(self, change: fn(Mention) -> Mention) -> Event {
     :declined_standby(standby, reason) => :declined_standby(change(standby), reason)
     :brought_in(incoming, outgoing, reason) =>
       :brought_in(change(incoming), outgoing.map(change), reason)
+    :handed_over(incoming, outgoing, reason, number, renumbered) =>
+      :handed_over(change(incoming), change(outgoing), reason, number, renumbered.map(change))
   }
 }

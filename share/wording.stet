@@ -44,6 +44,12 @@ pub fn why_blocked(board: Board, entry: Entry) -> Text {
   sentences.join(" ")
 }
 
+// Says which of a standby's conditions stop a handover.
+pub fn not_adopted(conditions: [Text]) -> Text {
+  verb = if conditions.size == 1 { "isn't" } else { "aren't" }
+  "The standby names {in_words(conditions)}, which {verb} adopted."
+}
+
 pub fn hours(count: Int) -> Text { count.with_noun("hour", "hours") }
 pub fn offers(count: Int) -> Text { count.with_noun("offer", "offers") }
 

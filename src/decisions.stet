@@ -2,10 +2,13 @@
 import calls { Seen }
 import server/backend { Tx, User }
 import server/members { Members }
+import ../share/absence { bar_to_handover }
 import ../share/board { Offer }
 import ../share/duty { Reason }
 import ../share/event { Event }
+import ../share/settling
 import ../share/settling { DutyId }
+import ../share/wording
 import ./access
 import ./account
 import ./boards
@@ -115,7 +118,8 @@ export mutation decline_standby(
   var term = access.term_to_change(db, user, term_id, :manage)
   standby = term.standby_for(duty_id, seen.value.lecturer_id)
   seen.check_unchanged(boards.shown_offer(db, standby))
-  listed = history.mention_standby(db, term_id, term, duty_id, standby)
+  board = boards.shown(db, term_id, term)
+  listed = history.mention_standby(board, duty_id, boards.shown_offer(db, standby))
   term.remove_standby(duty_id, standby.lecturer_id)
   history.record(edit db, edit tx, term_id, :declined_standby(listed, reason))
   db.terms.put(term_id, term)
@@ -154,22 +158,54 @@ export mutation bring_in(
   reason: Reason,
 ) {
   var term = access.term_to_change(db, user, term_id, :manage)
-  was = copy term
-  term.bring_in(duty_id, lecturer_id, seen.value)
+  board = boards.shown(db, term_id, term)
+  (had_offer, is_handover) = (term.offers.has(duty_id), term.adopted.has(duty_id))
+  renumbered = term.bring_in(duty_id, lecturer_id, seen.value)
   check_can_step_in(db, tx.members, term, duty_id)
-  incoming = history.mention_standby(db, term_id, was, duty_id, term.offers[duty_id])
-  board = boards.shown(db, term_id, was)
-  outgoing = if was.offers.has(duty_id) { some(history.mention(board, duty_id)) } else { none }
-  history.record(edit db, edit tx, term_id, :brought_in(incoming, outgoing, reason))
+  incoming = history.mention_standby(board, duty_id, boards.shown_offer(db, term.offers[duty_id]))
+  event: Event = if is_handover {
+    others = history.mention_each(board, renumbered)
+    :handed_over(incoming, history.mention(board, duty_id), reason, term.last_adoption, others)
+  } else if had_offer {
+    :brought_in(incoming, history.mention(board, duty_id), reason)
+  } else {
+    :brought_in(incoming, none, reason)
+  }
+
+  history.record(edit db, edit tx, term_id, event)
   db.terms.put(term_id, term)
 }
 
-// The duty's offer has just been brought in.
+// The duty's offer has just been brought in, so the outgoing one can't count against it. A refusal
+// names all that's in the way.
 fn check_can_step_in(db: State, accounts: Members, term: Term, duty: DutyId) {
-  lecturer_id = term.offers[duty].lecturer_id
-  if access.absence_of(accounts, lecturer_id) is some(absence) {
-    fail calls.invalid(absence.bar_to_standby(account.name_of(db, lecturer_id)))
+  offer = term.offers[duty]
+  var refusals = List<Text>()
+  if access.absence_of(accounts, offer.lecturer_id) is some(found) {
+    refusals.push(found.bar_to_standby(account.name_of(db, offer.lecturer_id)))
   }
+
+  if term.adopted.has(duty) {
+    unadopted = offer.pledge.conditions.keys().filter(named => not term.adopted.has(named))
+    if not unadopted.is_empty() {
+      refusals.push(
+        wording.not_adopted(unadopted.map(named => Text(term.duties[named].title)).sorted())
+      )
+    }
+
+    refusals.append(leavers_behind(db, accounts, term, duty))
+  }
+
+  if not refusals.is_empty() { fail calls.invalid(refusals.join(" ")) }
+}
+
+// A sentence for each other offer from a disabled account that this duty's relies on.
+fn leavers_behind(db: State, accounts: Members, term: Term, duty: DutyId) -> List<Text> {
+  settling.follow(term.needs(), [duty]).keys().sorted().filter_map(other => {
+    lecturer_id = (try term.offers.get(other)).lecturer_id
+    if other == duty or access.absence_of(accounts, lecturer_id) != :disabled { return none }
+    bar_to_handover(account.name_of(db, lecturer_id), term.duties[other].title)
+  })
 }
 
 // Nobody may be bound who has left or moved to the office, or on the word of someone who has left.

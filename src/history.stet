@@ -1,13 +1,11 @@
 // Recording what happens to a term's offers, and reading it back.
 import server/backend { Tx, User }
-import ../share/board { Board, Entry, Status }
+import ../share/board { Board, Entry, Offer, Status }
 import ../share/event { Event, Mention }
 import ../share/settling { DutyId }
 import ./access
 import ./account
-import ./boards
 import ./state { Logged, State }
-import ./term { Offer, Term }
 
 pub data Line { key id: Text, actor: Text, at: Moment, event: Event }
 
@@ -57,9 +55,8 @@ pub fn mention_all(board: Board, status: Status) -> List<Mention> {
   board.with_status(status).map(entry => describe(board, entry))
 }
 
-pub fn mention_standby(db: State, id: Str, saved: Term, duty: DutyId, standby: Offer) -> Mention {
-  board = boards.shown(db, id, saved)
-  describe(board, board.entry(duty).taken_by(boards.shown_offer(db, standby)))
+pub fn mention_standby(board: Board, duty: DutyId, standby: Offer) -> Mention {
+  describe(board, board.entry(duty).taken_by(standby))
 }
 
 fn describe(board: Board, entry: Entry) -> Mention {

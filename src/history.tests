@@ -145,6 +145,7 @@ fn names_in(line: Line) -> List<Text> {
       | :declined_standby(standby, _) => [standby]
     :brought_in(incoming, none, _) => [incoming]
     :brought_in(incoming, some(outgoing), _) => [incoming, outgoing]
+    :handed_over(incoming, outgoing, _, _, renumbered) => [incoming, outgoing] + renumbered
     :adopted(_, taken, blocked) => taken + blocked
     :released(offer, _, reopened) => [offer] + reopened
   }

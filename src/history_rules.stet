@@ -22,6 +22,8 @@ type Fate =
   | passed_over
   | released
   | reopened
+  | handed_over
+  | renumbered
 
 // The line lists each offer or standby that the change touched, under what happened to it, and no
 // others.
@@ -42,6 +44,10 @@ pub fn tells_the_change(event: Event, was: Term, now: Term, db: State) -> Bool {
       :stood_by(_) | :changed_standby(_) | :withdrew_standby(_) | :declined_standby(_, _) =>
         now.standbys != was.standbys
       :brought_in(_, _, _) => now.standbys != was.standbys and now.offers != was.offers
+      :handed_over(_, outgoing, _, number, renumbered) => now.standbys != was.standbys
+        and number == now.last_adoption
+        and is_true(outgoing, :handed_over, was, now, db)
+        and renumbered.all(other => is_true(other, :renumbered, was, now, db))
     }
 }
 
@@ -56,8 +62,10 @@ fn tells_of_standbys(event: Event, was: Term, now: Term, db: State) -> Bool {
   })
     and was.standbys.all(
       (id, _) => now.standbys.has(id) or match event {
-        :withdrew_standby(listed) | :declined_standby(listed, _) | :brought_in(listed, _, _) =>
-          describes_standby(listed, was, id, db)
+        :withdrew_standby(listed)
+          | :declined_standby(listed, _)
+          | :brought_in(listed, _, _)
+          | :handed_over(listed, _, _, _, _) => describes_standby(listed, was, id, db)
 
         // An ordinary offer ends its lecturer's standby for that duty, and has no other line.
         :offered(_) => not was.offers.has(id.0) and now.offers.get(id.0)?.lecturer_id == id.1
@@ -72,15 +80,17 @@ fn is_true(mention: Mention, fate: Fate, was: Term, now: Term, db: State) -> Boo
 
 fn tells_of(event: Event, id: DutyId, was: Term, now: Term, db: State) -> Bool {
   match (fate_of(id, was, now), event) {
-    (:untouched, _) => true
-    (:replaced, :brought_in(incoming, some(outgoing), _)) =>
-      describes(incoming, now, id, db) and describes(outgoing, was, id, db)
+    (:untouched, _) | (:passed_over, :handed_over(_, _, _, _, _)) => true
+    (:replaced, :brought_in(incoming, some(outgoing), _))
+      | (:handed_over, :handed_over(incoming, outgoing, _, _, _)) =>
+        describes(incoming, now, id, db) and describes(outgoing, was, id, db)
     (:made, :offered(offer) | :brought_in(offer, none, _)) | (:reworded, :changed(offer)) =>
       describes(offer, now, id, db)
     (:removed, :withdrew(offer) | :declined(offer, _)) | (:released, :released(offer, _, _)) =>
       describes(offer, was, id, db)
     (:adopted, :adopted(_, listed, _))
       | (:passed_over, :adopted(_, _, listed))
+      | (:renumbered, :handed_over(_, _, _, _, listed))
       | (:reopened, :released(_, _, listed)) => listed.any(offer => describes(offer, was, id, db))
     else => false
   }
@@ -89,11 +99,15 @@ fn tells_of(event: Event, id: DutyId, was: Term, now: Term, db: State) -> Bool {
 fn fate_of(id: DutyId, was: Term, now: Term) -> Fate {
   earlier = was.offers.get(id) else return if now.offers.has(id) { :made } else { :untouched }
   later = now.offers.get(id) else return if was.adopted.has(id) { :released } else { :removed }
-  if later.lecturer_id != earlier.lecturer_id { return :replaced }
+  if later.lecturer_id != earlier.lecturer_id {
+    return if was.adopted.has(id) { :handed_over } else { :replaced }
+  }
+
   if later != earlier { return :reworded }
   match (was.adopted.has(id), now.adopted.has(id)) {
     (false, true) => :adopted
     (true, false) => :reopened
+    (true, true) if now.adopted.get(id) != was.adopted.get(id) => :renumbered
     (false, false) if now.last_adoption != was.last_adoption => :passed_over
     else => :untouched
   }

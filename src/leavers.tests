@@ -254,7 +254,7 @@ test "a marked offer's page doesn't say that it will become binding" with test_t
     wait(3s)
     reason = if is_disabled { "Di's account is disabled" } else { "Di is now in the office" }
     expect tab.texts(css(".offer .note"))
-      == ["This offer stands. It can't be adopted while {reason}."]
+      == ["This offer stands. It can't be adopted, since {reason}."]
   })
 }
 

@@ -4,6 +4,7 @@ import server/backend { Tx, User }
 import ../share/duty { Pledge }
 import ../share/settling { DutyId }
 import ./access
+import ./boards
 import ./history
 import ./offers { duties_changed }
 import ./state { State }
@@ -27,7 +28,8 @@ export mutation make(
   seen.check_unchanged(term.duties_revision, message: duties_changed)
   standby = Offer { lecturer_id: user.id, pledge }
   term.make_standby(duty_id, standby)
-  listed = history.mention_standby(db, term_id, term, duty_id, standby)
+  board = boards.shown(db, term_id, term)
+  listed = history.mention_standby(board, duty_id, boards.shown_offer(db, standby))
   history.record(edit db, edit tx, term_id, :stood_by(listed))
   db.terms.put(term_id, term)
 }
@@ -50,7 +52,8 @@ export mutation change(
   // Saving the form as it was mustn't make the head look again.
   if standby.pledge == earlier.pledge { return standby.pledge }
   term.change_standby(duty_id, standby)
-  listed = history.mention_standby(db, term_id, term, duty_id, standby)
+  board = boards.shown(db, term_id, term)
+  listed = history.mention_standby(board, duty_id, boards.shown_offer(db, standby))
   history.record(edit db, edit tx, term_id, :changed_standby(listed))
   db.terms.put(term_id, term)
   standby.pledge
@@ -67,7 +70,8 @@ export mutation withdraw(
   var term = access.term_with_own_standby(db, user, term_id, duty_id)
   standby = term.standby_for(duty_id, user.id)
   seen.check_unchanged(standby.pledge)
-  listed = history.mention_standby(db, term_id, term, duty_id, standby)
+  board = boards.shown(db, term_id, term)
+  listed = history.mention_standby(board, duty_id, boards.shown_offer(db, standby))
   term.remove_standby(duty_id, user.id)
   history.record(edit db, edit tx, term_id, :withdrew_standby(listed))
   db.terms.put(term_id, term)

@@ -115,6 +115,10 @@ pub State is saved_state.Stored {
     kept_numbers = tx.keeps_rule("an adoption isn't renumbered or backdated", keeps_numbers)
     proved require kept_numbers
 
+    is_clean = every_edit(before, after, term_rules.hands_over_cleanly)
+    kept_others = tx.keeps_rule("a handover frees one lecturer, and binds one", is_clean)
+    proved require kept_others
+
     stays_adopted = every_edit(before, after, term_rules.reopens_only_what_relied)
     kept_standing = tx.keeps_rule("only what relied on a released offer is reopened", stays_adopted)
     proved require kept_standing

@@ -77,6 +77,13 @@ fn event_for(was: Term, now: Term) -> Event? {
     .map(duty => (was.adopted.has(duty), now.adopted.has(duty), mention(was, duty)))
   for id, _ in was.standbys {
     if now.offers.get(id.0)?.lecturer_id != id.1 { continue }
+    if was.adopted.has(id.0) {
+      moved = was.adopted.keys()
+        .filter(duty => duty != id.0 and now.adopted.get(duty) != was.adopted[duty])
+      others = moved.map(duty => mention(was, duty))
+      return :handed_over(mention(now, id.0), mention(was, id.0), "Ill.", now.last_adoption, others)
+    }
+
     outgoing = if was.offers.has(id.0) { some(mention(was, id.0)) } else { none }
     return :brought_in(mention(now, id.0), outgoing, "Ill.")
   }
@@ -120,6 +127,7 @@ fn broken_in(edit tx: saved_state.Tx, start: Term, make_edit: fn(edit State)) ->
   var before = State {}
   for name in ["ann", "bo", "cy", "di", "head", "office"] { before.names.insert(name, name) }
   for _, offer in start.offers { before.names.put(offer.lecturer_id, offer.lecturer_id) }
+  for (_, lecturer_id), _ in start.standbys { before.names.put(lecturer_id, lecturer_id) }
   before.terms.insert("autumn", start)
   before.history.insert(("autumn", "1"), logged_for("ann"))
   var after = copy before
@@ -387,6 +395,72 @@ test "no adoption binds someone in the office" {
   }) == if duty <= 2 and role is :office { "no adoption binds someone in the office" } else { "" }
 }
 
+// Cy's standby takes the first duty, and these duties take the next number.
+fn force_handover(edit current: Term, numbered: [DutyId]) {
+  force_in(edit current, 1, "cy")
+  force_adoption(edit current, numbered)
+}
+
+test "a handover frees one lecturer, and binds one" {
+  rule = "a handover frees one lecturer, and binds one"
+
+  // The second relies on the first, the third relies on nothing, and the fourth is open.
+  var start = circle(true)
+  put_offer(edit start, 3, "di", [])
+  force_adoption(edit start, [3])
+  put_offer(edit start, 4, "head", [])
+  put_standby(edit start, 1, "cy", [3])
+
+  expect broken_in_term("head", start, current => force_handover(edit current, [1, 2])) == ""
+  expect broken_in_term("head", start, current => force_handover(edit current, [1]))
+    == "every adopted offer has its conditions met"
+  expect broken_in_term("head", start, current => force_in(edit current, 1, "cy")) == rule
+  expect broken_in_term("head", start, current => force_handover(edit current, [1, 2, each(3, 4)]))
+    == rule
+  expect broken_in_term("head", start, current => {
+    force_handover(edit current, [1, 2])
+    match each(0..4) {
+      0 => _ = current.adopted.swap_remove(2)
+      1 => drop_offer(edit current, 4)
+      2 => put_offer(edit current, 4, "head", [1])
+      else => force_adoption(edit current, [1, 2])
+    }
+  }) == rule
+}
+
+test "a handover binds nobody in the office, and nobody on the word of someone who has left" {
+  var tx = saved_state.fake_tx("head", Moment.epoch(), Role.head.rank())
+  (id, is_disabled) =
+    (members.add_account(edit tx, "ed", members.no_password(), database).id, each(true, false))
+  if is_disabled {
+    members.disable(edit tx, id, members.allowed_by_app(), database)
+  } else {
+    members.set_role(edit tx, id, Role.office.rank(), members.allowed_by_app(), database)
+  }
+
+  // Ed is the incoming lecturer, the outgoing one, one who is renumbered, or one who is relied on.
+  place = each(0..4)
+  var people: List<Text> = ["cy", "ann", "bo", "di"], start = sample_term()
+  people[place] = id
+  put_offer(edit start, 1, people[1], [])
+  put_offer(edit start, 2, people[2], [1])
+  put_offer(edit start, 3, people[3], [])
+  force_adoption(edit start, [1, 2, 3])
+  put_standby(edit start, 1, people[0], [3])
+  var edited = copy start
+  force_in(edit edited, 1, people[0])
+  force_adoption(edit edited, [1, 2])
+  expect broken_in(edit tx, start, current => {
+    current.terms.put("autumn", edited)
+    current.history.insert(("autumn", "2"), logged_for("head", event_for(start, edited) else never))
+  })
+    == match (place, is_disabled) {
+      (0 | 3, true) => "no adoption relies on a disabled account"
+      (0, false) => "no adoption binds someone in the office"
+      else => ""
+    }
+}
+
 // Removes the first duties' offers, and leaves the others' open.
 fn force_release(edit current: Term, released: [DutyId], reopened: [DutyId]) {
   current.adopted.retain((duty, _) => not released.has(duty) and not reopened.has(duty))
@@ -431,16 +505,18 @@ type Change =
   | reword_standby
   | remove_standby
   | bring_in
+  | hand_over
 
 // Gives a term before and after the head has made that change. The first two duties' offers are an
 // adopted circle, the third's stands, and the fourth's waits for a fifth. The head stands by for
-// the fourth.
+// the fourth, and Cy for the first.
 fn sample_change(change: Change) -> (Term, Term) {
   var start = circle(true)
   start.duties[5] = Duty { title: "Duty 5", hours: 10 }
   put_offer(edit start, 3, "head", [1])
   put_offer(edit start, 4, "di", [3, 5])
   put_standby(edit start, 4, "head", [1])
+  put_standby(edit start, 1, "cy", [])
   var edited = copy start
   match change {
     :make => put_offer(edit edited, 5, "head", [2])
@@ -452,6 +528,7 @@ fn sample_change(change: Change) -> (Term, Term) {
     :reword_standby => put_standby(edit edited, 4, "head", [2])
     :remove_standby => drop_standby(edit edited, 4, "head")
     :bring_in => force_in(edit edited, 4, "head")
+    :hand_over => force_handover(edit edited, [1, 2])
   }
 
   (start, edited)
@@ -537,6 +614,22 @@ test "the line for bringing a standby in has both lecturers" {
     :changed(incoming),
   ] {
     expect is_refused_as_untrue(:bring_in, wrong)
+  }
+}
+
+test "a handover's line has both lecturers, its number, and just what it renumbered" {
+  (start, edited) = sample_change(:hand_over)
+  [cy, ann, two, three] =
+    [mention(edited, 1), mention(start, 1), mention(start, 2), mention(start, 3)] else never
+  expect not is_refused_as_untrue(:hand_over, :handed_over(cy, ann, "Ill.", 2, [two]))
+  for wrong in [
+    Event.handed_over(ann, cy, "Ill.", 2, [two]),
+    :handed_over(cy, ann, "Ill.", 1, [two]),
+    :handed_over(cy, ann, "Ill.", 2, []),
+    :handed_over(cy, ann, "Ill.", 2, [two, three]),
+    :brought_in(cy, ann, "Ill."),
+  ] {
+    expect is_refused_as_untrue(:hand_over, wrong)
   }
 }
 

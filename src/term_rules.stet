@@ -66,15 +66,48 @@ pub fn keeps_duties_in_use(was: Term, now: Term) -> Bool {
   })
 }
 
-// An offer isn't reworded as it's adopted, or for as long as it stays adopted.
+// An offer isn't reworded as it's adopted, or for as long as it stays adopted. It can only be
+// handed over.
 pub fn keeps_adopted_offers(was: Term, now: Term) -> Bool {
-  was.offers.all((duty, offer) => not now.adopted.has(duty) or now.offers.get(duty) == offer)
+  was.offers.all(
+    (duty, offer) => not now.adopted.has(duty)
+      or now.offers.get(duty) == offer
+      or is_handed_over(was, now, duty)
+  )
 }
 
 // An offer keeps its number for as long as it's adopted, and a new adoption takes the next one.
+// `hands_over_cleanly` judges the numbers in a handover.
 pub fn keeps_adoption_numbers(was: Term, now: Term) -> Bool {
+  if was.adopted.any((duty, _) => is_handed_over(was, now, duty)) { return true }
   now.last_adoption >= was.last_adoption and now.adopted.all((duty, number) => {
     number == (was.adopted.get(duty) else was.last_adoption + 1)
+  })
+}
+
+// Whether the duty was adopted, and now has another lecturer's standby as its offer.
+fn is_handed_over(was: Term, now: Term, duty: DutyId) -> Bool {
+  was.adopted.has(duty)
+    and now.offers.get(duty) is some(offer)
+    and was.offers.get(duty)?.lecturer_id != offer.lecturer_id
+    and was_standby(was, duty, offer)
+}
+
+// A handover frees only the outgoing lecturer, and binds only the incoming one. It takes the next
+// number, and renumbers nothing that could stand without that duty.
+pub fn hands_over_cleanly(was: Term, now: Term) -> Bool {
+  was.adopted.all((duty, _) => {
+    if not is_handed_over(was, now, duty) { return true }
+    unaffected = largest_group(was, Set.of(was.adopted.keys()).filter(other => other != duty))
+    now.last_adoption == was.last_adoption + 1
+      and now.adopted.get(duty) == now.last_adoption
+      and was.offers.all((other, offer) => other == duty or now.offers.get(other) == offer)
+      and now.offers.all((other, _) => was.offers.has(other))
+      and now.adopted.all((other, _) => was.adopted.has(other))
+      and was.adopted.all((other, number) => {
+        now.adopted.get(other) == number
+          or (now.adopted.get(other) == now.last_adoption and not unaffected.has(other))
+      })
   })
 }
 
@@ -86,7 +119,8 @@ pub fn reopens_only_what_relied(was: Term, now: Term) -> Bool {
     }
   }
 
-  all_untouched(was, now).all(duty => now.adopted.has(duty))
+  untouched = largest_group(was, Set.of(was.adopted.keys()).filter(duty => now.offers.has(duty)))
+  untouched.all(duty => now.adopted.has(duty))
 }
 
 // Whether these are adopted offers that name only each other, and none of them has been removed.
@@ -95,43 +129,53 @@ pub spec fn is_untouched(was: Term, now: Term, group: [DutyId]) -> Bool {
   was.could_stand(group) and every duty in group { was.adopted.has(duty) and now.offers.has(duty) }
 }
 
-// The largest such group.
-fn all_untouched(was: Term, now: Term) -> Set<DutyId> {
-  claim is_untouched(was, now, result.keys())
+// The most of these duties whose offers name only each other.
+fn largest_group(saved: Term, among: Set<DutyId>) -> Set<DutyId> {
+  claim is_group_among(saved, among, result.keys())
   claim every group: [DutyId] {
-    if is_untouched(was, now, group) {
+    if is_group_among(saved, among, group) {
       every duty in group { result.has(duty) }
     }
   }
 
-  var kept = Set.of(was.adopted.keys()).filter(duty => now.offers.has(duty))
+  var kept = copy among
   loop {
-    invariant every duty in kept { was.adopted.has(duty) and now.offers.has(duty) }
+    invariant every duty in kept { among.has(duty) }
     invariant every group: [DutyId] {
-      if is_untouched(was, now, group) {
+      if is_group_among(saved, among, group) {
         every duty in group { kept.has(duty) }
       }
     }
 
-    if kept.all(duty => names_only(was, duty, kept)) { return kept }
+    if kept.all(duty => names_only(saved, duty, kept)) { return kept }
     prove every group: [DutyId] {
-      if is_untouched(was, now, group) {
-        every duty in group { names_only(was, duty, kept) }
+      if is_group_among(saved, among, group) {
+        every duty in group { names_only(saved, duty, kept) }
       }
     }
 
-    kept = kept.filter(duty => names_only(was, duty, kept))
+    kept = kept.filter(duty => names_only(saved, duty, kept))
   }
+}
+
+spec fn is_group_among(saved: Term, among: Set<DutyId>, group: [DutyId]) -> Bool {
+  saved.could_stand(group) and every duty in group { among.has(duty) }
 }
 
 fn names_only(saved: Term, duty: DutyId, group: Set<DutyId>) -> Bool {
   saved.offers.get(duty) is some(offer) and offer.pledge.conditions.all(named => group.has(named))
 }
 
+// Whether this change binds the duty's lecturer, by an adoption or a handover.
+fn is_newly_bound(was: Term, now: Term, duty: DutyId) -> Bool {
+  now.adopted.has(duty)
+    and not (was.adopted.has(duty) and was.offers.get(duty) == now.offers.get(duty))
+}
+
 // No offer that this change adopts is from someone in the office.
 pub fn binds_nobody_in_office(was: Term, now: Term, accounts: Members) -> Bool {
   now.offers.all((duty, offer) => {
-    if was.adopted.has(duty) or not now.adopted.has(duty) { return true }
+    if not is_newly_bound(was, now, duty) { return true }
     member = accounts.get(offer.lecturer_id) else return true
     not (Role.office.rank() <= member.role < Role.head.rank())
   })
@@ -140,9 +184,9 @@ pub fn binds_nobody_in_office(was: Term, now: Term, accounts: Members) -> Bool {
 // No offer that this change adopts is from a disabled account, or relies on one, however
 // indirectly.
 pub fn relies_on_no_leaver(was: Term, now: Term, accounts: Members) -> Bool {
-  if now.adopted.all((duty, _) => was.adopted.has(duty)) { return true }
+  if now.adopted.all((duty, _) => not is_newly_bound(was, now, duty)) { return true }
   hollow = resting_on_leavers(now, accounts)
-  now.adopted.all((duty, _) => was.adopted.has(duty) or not hollow.has(duty))
+  now.adopted.all((duty, _) => not is_newly_bound(was, now, duty) or not hollow.has(duty))
 }
 
 // Whether these offers name only each other, and none of them is from a disabled account.

@@ -55,12 +55,28 @@ pub fn Term.remove_standby(edit self, duty: DutyId, lecturer_id: Str) {
 }
 
 // Makes a standby the duty's offer, in place of any that it has. `seen_revision` is the
-// `offers_revision` that the head was shown.
-pub fn Term.bring_in(edit self, duty: DutyId, lecturer_id: Str, seen_revision: Int) {
+// `offers_revision` that the head was shown. If the duty is adopted, that's a handover, and this
+// returns the other duties that it renumbers. The caller refuses it if anything is in the way.
+pub fn Term.bring_in(
+  edit self,
+  duty: DutyId,
+  lecturer_id: Str,
+  seen_revision: Int,
+) -> List<DutyId> {
   if seen_revision != @offers_revision { fail changed_since_looking() }
-  @check_is_not_adopted(duty)
   @offers[duty] = @standby_for(duty, lecturer_id)
   @remove_standby(duty, lecturer_id)
+  if @adopted.has(duty) { @renumber(duty) } else { [] }
+}
+
+// Gives the next number to this adopted duty, and to those that a release would have reopened.
+fn Term.renumber(edit self, duty: DutyId) -> List<DutyId> {
+  @adopted.swap_remove(duty)
+  relying = @unsupported().keys()
+  @last_adoption += 1
+  settling.mark(edit @adopted, relying, @last_adoption)
+  @adopted[duty] = @last_adoption
+  relying
 }
 
 // This keeps the others in order, which `swap_remove` wouldn't.

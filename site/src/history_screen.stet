@@ -40,6 +40,13 @@ view HistoryLine(line: Line) {
             <p>"That reopened {wording.in_words(reopened.map(offer => copy offer.duty))}."</p>
           }
         }
+        :handed_over(_, _, reason, number, renumbered) => {
+          <blockquote class="as-typed">{reason}</blockquote>
+          if not renumbered.is_empty() {
+            titles = renumbered.map(offer => copy offer.duty).sorted()
+            <p>"That moved {wording.in_words(titles)} to adoption {number} too."</p>
+          }
+        }
         else => {}
       }
     </div>
@@ -63,6 +70,7 @@ fn headline(event: Event) -> Text {
     :brought_in(incoming, some(outgoing), _) =>
       "brought in {incoming.lecturer} in place of {outgoing.lecturer}, {undertaking(incoming)}."
     :brought_in(incoming, none, _) => "brought in {incoming.lecturer} {undertaking(incoming)}."
+    :handed_over(incoming, outgoing, _, number, _) => "handed {incoming.duty} over from {outgoing.lecturer} to {incoming.lecturer} in adoption {number}, {wording.proviso(incoming.conditions)}."
   }
 }
 
@@ -82,6 +90,9 @@ view EventIcon(event: Event) {
       <Icon name={icons.undo_2}/>
     </span>
     :brought_in(_, _, _) => <span class="mark toned is-standing">
+      <Icon name={icons.arrow_right_left}/>
+    </span>
+    :handed_over(_, _, _, _, _) => <span class="mark toned is-adopted">
       <Icon name={icons.arrow_right_left}/>
     </span>
     :adopted(_, _, _) => <span class="mark toned is-adopted"><Icon name={icons.stamp}/></span>

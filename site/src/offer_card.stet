@@ -73,7 +73,7 @@ view Outlook(board: Board, entry: Entry, absence: Absence?) {
     } else {
       <strong>"This offer stands."</strong>
       if absence is some(found) {
-        " It can't be adopted while {found.reason(entry.lecturer())}."
+        " It can't be adopted, since {found.reason(entry.lecturer())}."
       } else {
         " It becomes binding when the head adopts it."
       }
