@@ -1,5 +1,5 @@
 // Offers whose lecturers can't be counted on any more.
-import ./board { Board }
+import ./board { Board, Offer }
 import ./settling { DutyId }
 
 pub table Absence | label: Str {
@@ -26,6 +26,11 @@ pub fn marks_on(board: Board, absences: Absences) -> Marks {
   }
 
   marks
+}
+
+// A standby is marked as an unadopted offer would be.
+pub fn mark_on_standby(board: Board, absences: Absences, standby: Offer) -> Absence? {
+  if board.is_closed { none } else { absences.get(standby.lecturer_id) }
 }
 
 pub fn Absence.reason(self, name: Str) -> Text {

@@ -1,20 +1,30 @@
 // What would happen if an offer were made, changed or withdrawn. The page works this out as a
 // person chooses, with the same `settle` that the server adopts by.
-import ./absence { Marks }
+import ./absence { Marks, bar_to_handover }
 import ./board { Board, Entry }
 import ./settling
 import ./settling { DutyId, Needs }
+import ./wording
 
 // How an offer would fare, and what it would do to the others.
 pub data Forecast {
   names_removed_duty: Bool,
   missing: List<Entry>,
+  unadopted: List<Entry>,  // Of its own conditions.
   relied_on: List<Entry>,
   gained: List<Entry>,
   lost: List<Entry>,
 }
 
 pub fn Forecast.stands(self) -> Bool { @missing.is_empty() and not @names_removed_duty }
+
+// For a standby whose duty is adopted, a sentence for each thing that would stop the handover.
+pub fn Forecast.against_handover(self, marks: Marks) -> List<Text> {
+  leavers = @relied_on.filter(entry => marks.get(entry.id) == :disabled)
+  bars = leavers.map(entry => bar_to_handover(entry.lecturer(), entry.duty.title))
+  if @unadopted.is_empty() { return bars }
+  [wording.not_adopted(@unadopted.map(entry => Text(entry.duty.title)))] + bars
+}
 
 pub fn if_offered(board: Board, duty: DutyId, conditions: [DutyId]) -> Forecast {
   var needs = needs_of(board)
@@ -25,6 +35,7 @@ pub fn if_offered(board: Board, duty: DutyId, conditions: [DutyId]) -> Forecast 
   Forecast {
     names_removed_duty: conditions.any(named => board.find(named) is none),
     missing: vacancies_among(board, needs, reached),
+    unadopted: board.entries.filter(entry => entry.status != :adopted and conditions.has(entry.id)),
     relied_on: others.filter(entry => reached.has(entry.id)),
     gained: others.filter(entry => not entry.is_covered() and not set_aside.has(entry.id)),
     lost: others.filter(entry => entry.is_covered() and set_aside.has(entry.id)),

@@ -17,9 +17,9 @@ export query of_term(user: User, db: State, term_id: Text) -> Board {
   shown(db, term_id, access.term(db, user, term_id))
 }
 
-// Who is behind the term's marked offers. This tells a lecturer nothing about any other account.
-// It isn't part of the board, since a query that reads accounts can't take `db`, and the page then
-// hears of a change within two seconds, and not at once.
+// Who is behind the term's marked offers and standbys. This tells a lecturer nothing about any
+// other account. It isn't part of the board, since a query that reads accounts can't take `db`, and
+// the page then hears of a change within two seconds, and not at once.
 export query absences(user: User, term_id: Text) -> Absences {
   (saved, accounts) = (access.term(database.state(), user, term_id), database.members())
   var found = Absences()
@@ -27,6 +27,10 @@ export query absences(user: User, term_id: Text) -> Absences {
   for duty, offer in saved.offers {
     absence = access.absence_of(accounts, offer.lecturer_id) else continue
     if absence.affects(saved.adopted.has(duty)) { found[offer.lecturer_id] = absence }
+  }
+
+  for (_, lecturer_id), _ in saved.standbys {
+    if access.absence_of(accounts, lecturer_id) is some(absence) { found[lecturer_id] = absence }
   }
 
   found

@@ -3,7 +3,7 @@ import calls
 import icons { Icon }
 import router
 import widgets/dialog
-import ../../share/absence { Marks, marks_on }
+import ../../share/absence { Absences, Marks, marks_on }
 import ../../share/board { Board, Entry }
 import ../../share/settling { DutyId }
 import ../../share/wording
@@ -15,7 +15,8 @@ import ./duty_forms { EditDutyDialog }
 import ./layout { Shell }
 import ./offer_card { OfferCard }
 import ./offer_forms { NewOfferForm }
-import ./parts { DutyItem, StatusBadge }
+import ./parts { DutyItem, DutyLinks, StatusBadge }
+import ./standby_list { StandbyList }
 
 view DutyScreen(term_id: Text, duty_id: DutyId) at "/terms/{term_id}/duties/{duty_id}" in Shell {
   live me = await Server.account.me()
@@ -25,17 +26,20 @@ view DutyScreen(term_id: Text, duty_id: DutyId) at "/terms/{term_id}/duties/{dut
 
   <a class="back" href="/terms/{term_id}"><Icon name={icons.arrow_left}/>{@board.name}</a>
   if @board.find(duty_id) is some(entry) {
-    <DutyPage board={@board} marks={@marks} entry={entry} me={@me}/>
+    <DutyPage board={@board} marks={@marks} absences={@absences} entry={entry} me={@me}/>
   } else {
     <h1>"That duty has been removed."</h1>
   }
 }
 
-view DutyPage(board: Board, marks: Marks, entry: Entry, me: Me) {
+view DutyPage(board: Board, marks: Marks, absences: Absences, entry: Entry, me: Me) {
   live duty = entry.duty
   live conditions = board.conditions_of(entry)
   live dependents = board.entries.filter(other => other.names(entry.id))
   live is_in_use = entry.offer is not none or not @dependents.is_empty()
+  live held_by = board.entries.filter(other => {
+    other.standbys.any(standby => other.id == entry.id or standby.pledge.conditions.has(entry.id))
+  })
 
   <title>{@duty.title}</title>
   <header>
@@ -51,6 +55,12 @@ view DutyPage(board: Board, marks: Marks, entry: Entry, me: Me) {
         <small class="muted">
           "This duty can't be edited while an offer takes it or names it."
         </small>
+      } else if not @held_by.is_empty() {
+        <small class="muted">
+          "This duty can't be edited while a standby for "
+          <DutyLinks board={board} entries={@held_by}/>
+          " takes it or names it."
+        </small>
       } else {
         <DutyButtons board={board} entry={entry}/>
       }
@@ -58,13 +68,16 @@ view DutyPage(board: Board, marks: Marks, entry: Entry, me: Me) {
   </header>
   if not @duty.details.is_blank() { <div class="as-typed">{@duty.details}</div> }
   <div class="with-aside">
-    if entry.offer is some(offer) {
-      <OfferCard board={board} marks={marks} entry={entry} offer={offer} me={me}/>
-    } else if me.may.has(:offer) and not board.is_closed {
-      <NewOfferForm board={board} marks={marks} entry={entry}/>
-    } else {
-      <p class="empty">"Nobody has offered to take this duty."</p>
-    }
+    <div class="stack loose">
+      if entry.offer is some(offer) {
+        <OfferCard board={board} marks={marks} entry={entry} offer={offer} me={me}/>
+      } else if me.may.has(:offer) and not board.is_closed {
+        <NewOfferForm board={board} marks={marks} entry={entry}/>
+      } else {
+        <p class="empty">"Nobody has offered to take this duty."</p>
+      }
+      <StandbyList board={board} marks={marks} absences={absences} entry={entry} me={me}/>
+    </div>
     <aside class="stack loose">
       if not @conditions.is_empty() {
         <section id="conditions-named">

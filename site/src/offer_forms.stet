@@ -12,6 +12,7 @@ import ../../share/prospects
 import ../../share/settling { DutyId }
 import ../../share/wording
 import ../../src/offers
+import ./forecast_notes { ForecastNote }
 import ./parts { StatusBadge, duty_link }
 
 pub view NewOfferForm(board: Board, marks: Marks, entry: Entry) {
@@ -106,7 +107,7 @@ view PledgeFields(
   <p class="pledge">
     "I'll take {entry.duty.title}, {wording.proviso(@named.map(id => title_of(board, id)))}."
   </p>
-  <ForecastNote forecast={@forecast}/>
+  <ForecastNote forecast={@forecast} purpose={:offer}/>
   <RelianceWarning board={board} marks={marks} relied_on={@forecast.relied_on}/>
   <div class="stack tight">
     <label for="conditions">"Only if these duties are covered"</label>
@@ -138,22 +139,6 @@ fn option_for(board: Board, id: DutyId) -> combobox.Option {
 
 fn id_of(option: combobox.Option) -> DutyId {
   option.value.to_int() else panic("option_for made it from a number")
-}
-
-view ForecastNote(forecast: prospects.Forecast) {
-  <p role="status" class="note toned is-{if forecast.stands() { "standing" } else { "blocked" }}">
-    if forecast.names_removed_duty {
-      <strong>"This offer can't be made"</strong>
-      " while it names a removed duty."
-    } else if forecast.stands() {
-      <strong>"This offer would stand."</strong>
-    } else {
-      <strong>"This offer would be blocked"</strong>
-      " until someone offers to take {wording.titles(forecast.missing)}."
-    }
-    if not forecast.gained.is_empty() { " It would unblock {wording.titles(forecast.gained)}." }
-    if not forecast.lost.is_empty() { " It would block {wording.titles(forecast.lost)} too." }
-  </p>
 }
 
 view RelianceWarning(board: Board, marks: Marks, relied_on: [Entry]) {
