@@ -24,6 +24,10 @@ pub data Entry {
 
 pub fn Entry.lecturer(self) -> Text { @offer?.lecturer else "" }
 
+pub fn Entry.has_standby_from(self, lecturer_id: Str) -> Bool {
+  @standbys.any(standby => standby.lecturer_id == lecturer_id)
+}
+
 // For wording a standby as if it were the duty's offer. The status is still the duty's own.
 pub fn Entry.taken_by(self, standby: Offer) -> Entry {
   Entry { id: @id, duty: @duty, status: @status, offer: standby }

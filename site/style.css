@@ -45,7 +45,7 @@ h2 { font-family: var(--font-heading); font-size: 1.2rem }
 .toned { color: var(--tone); background: color-mix(in oklab, var(--fill) 15%, var(--card)) }
 .badge.toned { flex: none; border-color: transparent }
 .absence { width: fit-content }
-#reliance { margin: 0 }
+#reliance, #standby-reliance { margin: 0 }
 
 .key::before { content: ""; display: inline-block; width: 0.6em; height: 0.6em; margin-inline-end: 0.45em; border-radius: 50%; background: var(--fill) }
 .key.is-vacant::before { background: none; box-shadow: inset 0 0 0 1.5px var(--tone) }

@@ -1,9 +1,11 @@
 // Standbys, through the page.
-import test_tabs { BrowserTab, css }
+import test_tabs { BrowserTab, becomes_true, css }
 import server/scenarios { TestClient }
+import ../share/duty { Pledge }
 import ../share/settling { DutyId }
 import ./account { joined }
-import ./faculty { TestTerm, ethics, exams, library, logic, spring }
+import ./boards { name_condition }
+import ./faculty { TestTerm, ethics, exams, library, logic, on_condition, spring }
 import ./main { play }
 import ./people { invited }
 import ./terms
@@ -93,5 +95,115 @@ test "the head is shown which standby keeps a duty from being edited" {
     expect not tab.is_visible("Edit duty") and not tab.is_visible("Remove duty")
     expect tab.texts(css("main > header small"))
       == ["This duty can't be edited while a standby for Logic takes it or names it."]
+  })
+}
+
+// ## The forms
+
+test "a lecturer sees what their standby would do, makes it, changes it and withdraws it" {
+  play(() => {
+    term = spring()
+    term.offer(joined("Ann"), logic, [library])
+    term.offer(joined("Bo"), ethics, [logic])
+    tab = duty_page(term, joined("Cy"), logic)
+    tab.click("Stand by for this duty")
+    expect tab.texts(css("form .note")) == ["This standby would stand. It would unblock Ethics."]
+    tab.type("Only if these duties are covered", "Exams")
+    tab.click("Stand by")
+    expect tab.is_visible("Pick that duty from the list, or clear what you've typed.")
+    name_condition(tab, "Exa")
+    expect tab.texts(css("form .note"))
+      == ["This standby would be blocked until someone offers to take Exams."]
+    tab.click("Stand by")
+    expect term.entry(logic).standbys[0].pledge == on_condition([exams])
+    expect tab.count(css("form")) == 0 and not tab.is_visible("Stand by for this duty")
+
+    tab.click("Change standby")
+    tab.click(css(".chip-remove"))
+    tab.click("Save")
+    expect tab.texts(css(".standby .pledge")) == ["I'll take Logic, with no conditions."]
+    tab.click("Withdraw standby")
+    tab.click("Withdraw")
+    expect term.entry(logic).standbys.is_empty() and tab.is_visible("Stand by for this duty")
+  })
+}
+
+test "the form forecasts a handover, and warns of a leaver, but not of the outgoing one" {
+  play(() => {
+    (term, (ann, ann_id)) = (spring(), invited("Ann"))
+    for duty in [logic, library] { term.offer(ann, duty, []) }
+    term.offer(joined("Bo"), ethics, [logic])
+    term.adopt()
+    term.set_disabled(ann_id, true)
+    tab = duty_page(term, joined("Cy"), logic)
+    tab.click("Stand by for this duty")
+    name_condition(tab, "Eth")
+    expect tab.texts(css("form .note, form .alert")) == ["The handover would work."]
+    name_condition(tab, "Lib")
+    expect tab.has_text(css("form .note"), "The handover would be refused.")
+    expect tab.texts(css("#standby-reliance a")) == ["Library"]
+  })
+}
+
+test "there's no form for the duty's own lecturer or the office, which can still withdraw" {
+  play(() => {
+    (term, ann, (di, di_id)) = (spring(), joined("Ann"), invited("Di"))
+    for duty in [logic, ethics] { term.offer(ann, duty, []) }
+    term.stand_by(di, logic, [])
+    term.set_role(di_id, :office)
+    expect duty_page(term, ann, logic).count(css("#standbys button")) == 0
+    expect duty_page(term, di, ethics).count(css("#standbys")) == 0
+    expect duty_page(term, di, logic).texts(css("main button")) == ["Withdraw standby"]
+  })
+}
+
+test "either standby form keeps its draft until it's sent or canceled" {
+  play(() => {
+    (term, cy, is_new, is_sent) = (spring(), joined("Cy"), each(true, false), each(true, false))
+    term.offer(joined("Ann"), logic, [])
+    if not is_new { term.stand_by(cy, logic, []) }
+    tab = duty_page(term, cy, logic)
+    tab.click(if is_new { "Stand by for this duty" } else { "Change standby" })
+    name_condition(tab, "Eth")
+    tab.type("A note for colleagues", "Mornings")
+    tab.reload()
+    tab.click(if not is_sent { "Cancel" } else if is_new { "Stand by" } else { "Save" })
+    tab.reload()
+    expect tab.count(css("form")) == 0 and not tab.has_text(css("main"), "hasn't been saved")
+    pledge = Pledge { ..on_condition([ethics]), note: "Mornings" }
+    expect term.entry(logic).standbys.any(it => it.pledge == pledge) == is_sent
+  })
+}
+
+test "a vacant duty's offer and a change to one's standby are separate forms" {
+  play(() => {
+    (term, ann, cy) = (spring(), joined("Ann"), joined("Cy"))
+    term.offer(ann, logic, [])
+    term.stand_by(cy, logic, [])
+    ann.send(term.withdrawing(logic))
+    tab = duty_page(term, cy, logic)
+    expect tab.has_text(css(".hint"), "This ends your standby.")
+    tab.click("Change standby")
+    tab.type(css("#standby-conditions"), "Eth")
+    tab.click(css("[role=option]"))
+    tab.click("Save")
+    expect term.entry(logic).standbys[0].pledge == on_condition([ethics])
+    tab.click("Make this offer")
+    expect term.entry(logic).offer?.pledge == Pledge {} and tab.count(css("#standbys")) == 0
+  })
+}
+
+test "a lecturer is told if their standby is brought in while they're changing it" {
+  play(() => {
+    (term, cy) = (spring(), joined("Cy"))
+    term.offer(joined("Ann"), logic, [])
+    term.adopt()
+    term.stand_by(cy, logic, [])
+    tab = duty_page(term, cy, logic)
+    tab.click("Change standby")
+    name_condition(tab, "Eth")
+    term.bring_in(logic, "Cy")
+    expect becomes_true(2s, () => tab.is_visible("Agreed in adoption 2."))
+    expect tab.is_visible("This doesn't include the change that you had begun.")
   })
 }

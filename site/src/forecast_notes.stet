@@ -4,7 +4,11 @@ import ../../share/board { Board, Entry }
 import ../../share/prospects { Forecast }
 import ../../share/wording
 
-pub type Purpose = offer | standby
+// A page may have a form for each at once, so their ids differ.
+pub table Purpose | id_prefix: Literal {
+  offer | ""
+  standby | "standby-"
+}
 
 pub view ForecastNote(forecast: Forecast, purpose: Purpose, bar: Text? = none) {
   <Note is_good={forecast.stands() and bar is none}>

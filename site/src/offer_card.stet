@@ -9,21 +9,23 @@ import ../../share/prospects
 import ../../share/wording
 import ../../src/account { Me }
 import ../../src/offers
-import ./offer_forms { ChangeOfferForm, change_draft }
+import ./offer_forms { ChangeForm, change_draft }
 import ./parts { AbsenceBadge, DutyLinks }
 import ./removal_dialogs { DeclineButton, ReleaseButton }
 
 pub view OfferCard(board: Board, marks: Marks, entry: Entry, offer: Offer, me: Me) {
   live is_mine = offer.lecturer_id == me.id
   live is_open = entry.status != :adopted and not board.is_closed
-  var is_changing = drafts.exists(change_draft)
+  live has_missed_change = drafts.exists(change_draft(:standby)) or (not @is_open and drafts.exists(change_draft(:offer)))
+  var is_changing = drafts.exists(change_draft(:offer))
 
   if @is_changing and @is_mine and @is_open and me.may.has(:offer) {
-    <ChangeOfferForm
+    <ChangeForm
       board={board}
       marks={marks}
       entry={entry}
       pledge={offer.pledge}
+      purpose={:offer}
       on.close={@is_changing = false}
     />
   } else {
@@ -37,7 +39,7 @@ pub view OfferCard(board: Board, marks: Marks, entry: Entry, offer: Offer, me: M
       <p class="pledge">"I'll take {entry.duty.title}, {wording.proviso_of(board, entry)}."</p>
       if not offer.pledge.note.is_blank() { <p class="as-typed muted">{offer.pledge.note}</p> }
       <Outlook board={board} entry={entry} absence={marks.get(entry.id)}/>
-      if @is_mine and not @is_open and drafts.exists(change_draft) {
+      if @is_mine and @has_missed_change {
         <p role="status">"This doesn't include the change that you had begun."</p>
       }
       if @is_mine and @is_open {

@@ -1,4 +1,4 @@
-// Making an offer and changing one, with a forecast that follows what's chosen. Each form keeps a
+// Making an offer or a standby and changing one, with a forecast that follows what's chosen. Each form keeps a
 // draft, since the page wouldn't keep the conditions that have been picked by itself.
 import calls
 import drafts
@@ -12,10 +12,11 @@ import ../../share/prospects
 import ../../share/settling { DutyId }
 import ../../share/wording
 import ../../src/offers
-import ./forecast_notes { ForecastNote }
+import ../../src/standbys
+import ./forecast_notes { ForecastNote, Purpose, StandbyNote }
 import ./parts { StatusBadge, duty_link }
 
-pub view NewOfferForm(board: Board, marks: Marks, entry: Entry) {
+pub view NewOfferForm(board: Board, marks: Marks, entry: Entry, is_standing_by: Bool) {
   live decision = calls.deciding_on(board.duties_revision)
   var draft = Draft.of(Pledge {})
   var search = ""
@@ -35,18 +36,63 @@ pub view NewOfferForm(board: Board, marks: Marks, entry: Entry) {
       entry={entry}
       draft={edit @draft}
       search={edit @search}
+      purpose={:offer}
     />
     <drafts.Autosave name="new offer"/>
     <footer>
-      <small class="hint">"You can change or withdraw it until the head adopts it."</small>
+      <small class="hint">
+        if is_standing_by { "This ends your standby. " }
+        "You can change or withdraw it until the head adopts it."
+      </small>
       <button class="primary">"Make this offer"</button>
     </footer>
   </form>
 }
 
-pub const change_draft = "change of offer"
+pub const standby_draft = "new standby"
 
-pub view ChangeOfferForm(board: Board, marks: Marks, entry: Entry, pledge: Pledge, on.close) {
+pub view NewStandbyForm(board: Board, marks: Marks, entry: Entry, on.close) {
+  live decision = calls.deciding_on(board.duties_revision)
+  var draft = Draft.of(Pledge {})
+  var search = ""
+
+  <form
+    class="card"
+    edits={edit @draft}
+    key={entry.id}
+    on.submit={
+      check_nothing_is_unpicked(@search)
+      await Server.standbys.make(board.id, entry.id, @decision.seen, form)
+      on.close()
+    }
+  >
+    <PledgeFields board={board} marks={marks} entry={entry} draft={edit @draft} search={edit @search} purpose={:standby}/>
+    <drafts.Autosave name={standby_draft}/>
+    <footer>
+      <small class="hint">
+        if entry.status is :adopted {
+          "If the head brings it in, you're bound to it at once."
+        } else {
+          "You can change or withdraw it until the head brings it in."
+        }
+      </small>
+      <button
+        type="button"
+        on.click={
+          form.reset()
+          on.close()
+        }
+      >
+        "Cancel"
+      </button>
+      <button class="primary">"Stand by"</button>
+    </footer>
+  </form>
+}
+
+pub fn change_draft(purpose: Purpose) -> Text { "change of {purpose.name}" }
+
+pub view ChangeForm(board: Board, marks: Marks, entry: Entry, pledge: Pledge, purpose: Purpose, on.close) {
   live decision = calls.deciding_on(board.duties_revision)
   var draft = Draft.of(pledge)
   var search = ""
@@ -57,7 +103,11 @@ pub view ChangeOfferForm(board: Board, marks: Marks, entry: Entry, pledge: Pledg
     key={entry.id}
     on.submit={
       check_nothing_is_unpicked(@search)
-      await Server.offers.change(board.id, entry.id, @decision.seen, form)
+      match purpose {
+        :offer => await Server.offers.change(board.id, entry.id, @decision.seen, form)
+        :standby => await Server.standbys.change(board.id, entry.id, @decision.seen, form)
+      }
+
       on.close()
     }
   >
@@ -67,8 +117,9 @@ pub view ChangeOfferForm(board: Board, marks: Marks, entry: Entry, pledge: Pledg
       entry={entry}
       draft={edit @draft}
       search={edit @search}
+      purpose={purpose}
     />
-    <drafts.Autosave name={change_draft}/>
+    <drafts.Autosave name={change_draft(purpose)}/>
     <footer>
       <button
         type="button"
@@ -97,6 +148,7 @@ view PledgeFields(
   entry: Entry,
   edit draft: Draft<Pledge>,
   edit search: Text,
+  purpose: Purpose,
 ) {
   live named = (@draft.conditions.value() else Set()).keys()
   live forecast = prospects.if_offered(board, entry.id, @named)
@@ -107,12 +159,15 @@ view PledgeFields(
   <p class="pledge">
     "I'll take {entry.duty.title}, {wording.proviso(@named.map(id => title_of(board, id)))}."
   </p>
-  <ForecastNote forecast={@forecast} purpose={:offer}/>
-  <RelianceWarning board={board} marks={marks} relied_on={@forecast.relied_on}/>
+  match purpose {
+    :offer => <ForecastNote forecast={@forecast} purpose={:offer}/>
+    :standby => <StandbyNote board={board} marks={marks} entry={entry} forecast={@forecast}/>
+  }
+  <RelianceWarning board={board} marks={marks} relied_on={@forecast.relied_on} purpose={purpose}/>
   <div class="stack tight">
-    <label for="conditions">"Only if these duties are covered"</label>
+    <label for="{purpose.id_prefix}conditions">"Only if these duties are covered"</label>
     <combobox.MultiSelect
-      id="conditions"
+      id="{purpose.id_prefix}conditions"
       placeholder="Search the duties"
       chosen={@named.map(id => option_for(board, id))}
       options={@matches.map(other => option_for(board, other.id))}
@@ -141,14 +196,14 @@ fn id_of(option: combobox.Option) -> DutyId {
   option.value.to_int() else panic("option_for made it from a number")
 }
 
-view RelianceWarning(board: Board, marks: Marks, relied_on: [Entry]) {
+view RelianceWarning(board: Board, marks: Marks, relied_on: [Entry], purpose: Purpose) {
   live marked = relied_on.filter(entry => marks.has(entry.id))
 
   if not @marked.is_empty() {
-    <div id="reliance" role="alert" class="alert danger stack tight">
+    <div id="{purpose.id_prefix}reliance" role="alert" class="alert danger stack tight">
       for entry in @marked {
         <p>
-          "This offer would rely on {entry.lecturer()}'s offer for "
+          "This {purpose.name} would rely on {entry.lecturer()}'s offer for "
           <a href={duty_link(board, entry)}>{entry.duty.title}</a>
           ", but {marks[entry.id].reason(entry.lecturer())}."
         </p>

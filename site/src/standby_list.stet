@@ -1,15 +1,27 @@
 // A duty's standbys, how each would fare, and what the viewer may do about them.
 import avatar { Avatar }
+import calls
+import drafts
+import widgets/dialog
 import ../../share/absence { Absence, Absences, Marks, mark_on_standby }
 import ../../share/board { Board, Entry, Offer }
 import ../../share/prospects
 import ../../share/wording
 import ../../src/account { Me }
+import ../../src/standbys
 import ./forecast_notes { StandbyNote }
+import ./offer_forms { ChangeForm, NewStandbyForm, change_draft, standby_draft }
 import ./parts { AbsenceBadge }
 
 pub view StandbyList(board: Board, marks: Marks, absences: Absences, entry: Entry, me: Me) {
-  if not entry.standbys.is_empty() {
+  live may_stand_by = me.may.has(:offer)
+    and not board.is_closed
+    and entry.offer is some(offer)
+    and offer.lecturer_id != me.id
+    and not entry.has_standby_from(me.id)
+  var is_writing = drafts.exists(standby_draft)
+
+  if @may_stand_by or not entry.standbys.is_empty() {
     <section id="standbys" class="stack">
       <h2>"Standbys"</h2>
       <p class="muted">"A standby covers nothing until the head brings it in."</p>
@@ -23,38 +35,62 @@ pub view StandbyList(board: Board, marks: Marks, absences: Absences, entry: Entr
           me={me}
         />
       }
+      if @may_stand_by and @is_writing {
+        <NewStandbyForm board={board} marks={marks} entry={entry} on.close={@is_writing = false}/>
+      } else if @may_stand_by {
+        <div><button on.click={@is_writing = true}>"Stand by for this duty"</button></div>
+      }
     </section>
   }
 }
 
-view StandbyCard(
-  board: Board,
-  marks: Marks,
-  entry: Entry,
-  standby: Offer,
-  absence: Absence?,
-  me: Me,
-) {
+view StandbyCard(board: Board, marks: Marks, entry: Entry, standby: Offer, absence: Absence?, me: Me) {
   live is_mine = standby.lecturer_id == me.id
+  live may_change = @is_mine and me.may.has(:offer) and not board.is_closed
   live forecast = prospects.if_offered(board, entry.id, standby.pledge.conditions.keys())
+  var is_changing = drafts.exists(change_draft(:standby))
 
-  <div class="card stack standby">
-    <div class="row">
-      <Avatar name={standby.lecturer}/>
-      <strong>{standby.lecturer}</strong>
-      if @is_mine { <span class="badge">"You"</span> }
-      <AbsenceBadge absence={absence}/>
+  if @is_changing and @may_change {
+    <ChangeForm board={board} marks={marks} entry={entry} pledge={standby.pledge} purpose={:standby} on.close={@is_changing = false}/>
+  } else {
+    <div class="card stack standby">
+      <div class="row">
+        <Avatar name={standby.lecturer}/>
+        <strong>{standby.lecturer}</strong>
+        if @is_mine { <span class="badge">"You"</span> }
+        <AbsenceBadge absence={absence}/>
+      </div>
+      <p class="pledge">
+        "I'll take {entry.duty.title}, {wording.proviso_of(board, entry.taken_by(standby))}."
+      </p>
+      if not standby.pledge.note.is_blank() { <p class="as-typed muted">{standby.pledge.note}</p> }
+      <StandbyNote
+        board={board}
+        marks={marks}
+        entry={entry}
+        forecast={@forecast}
+        bar={absence.map(found => found.bar_to_standby(standby.lecturer))}
+      />
+      if @is_mine and not board.is_closed {
+        <div class="row">
+          if @may_change { <button on.click={@is_changing = true}>"Change standby"</button> }
+          <WithdrawButton board={board} entry={entry} standby={standby}/>
+        </div>
+      }
     </div>
-    <p class="pledge">
-      "I'll take {entry.duty.title}, {wording.proviso_of(board, entry.taken_by(standby))}."
-    </p>
-    if not standby.pledge.note.is_blank() { <p class="as-typed muted">{standby.pledge.note}</p> }
-    <StandbyNote
-      board={board}
-      marks={marks}
-      entry={entry}
-      forecast={@forecast}
-      bar={absence.map(found => found.bar_to_standby(standby.lecturer))}
-    />
-  </div>
+  }
+}
+
+view WithdrawButton(board: Board, entry: Entry, standby: Offer) {
+  live decision = calls.deciding_on(standby.pledge)
+
+  action withdraw() {
+    skip if running
+
+    if await dialog.confirm("Withdraw your standby?", accept: "Withdraw", is_destructive: true) {
+      await Server.standbys.withdraw(board.id, entry.id, @decision.seen)
+    }
+  }
+
+  <button class="ghost" on.click={withdraw()}>"Withdraw standby"</button>
 }
