@@ -1,5 +1,5 @@
 // Standbys, through the page.
-import test_tabs { BrowserTab, becomes_true, css }
+import test_tabs { BrowserTab, becomes_true, css, wait }
 import server/scenarios { TestClient }
 import ../share/duty { Pledge }
 import ../share/settling { DutyId }
@@ -80,6 +80,7 @@ test "a standby is marked as an unadopted offer would be, and its lecturer's ado
     expect tab.texts(css(".absence"))
       == [if is_disabled { "Account disabled" } else { "Now in the office" }]
     expect tab.has_text(css(".standby:has(.absence) .note"), "can't be brought in, since Di")
+    expect tab.is_disabled("Bring in Di") and not tab.is_disabled("Bring in Bo")
     tab.visit("/terms/{term.id}/duties/{library}")
     expect tab.count(css(".absence")) == if is_disabled { 1 } else { 0 }
   })
@@ -205,5 +206,78 @@ test "a lecturer is told if their standby is brought in while they're changing i
     term.bring_in(logic, "Cy")
     expect becomes_true(2s, () => tab.is_visible("Agreed in adoption 2."))
     expect tab.is_visible("This doesn't include the change that you had begun.")
+  })
+}
+
+// ## The head's decisions
+
+const reason_field = "A reason, which everyone can read"
+
+test "the head declines one standby, and is told what bringing in another will do" {
+  play(() => {
+    term = spring()
+    term.offer(joined("Ann"), logic, [library])
+    term.offer(joined("Bo"), ethics, [logic])
+    term.stand_by(joined("Di"), logic, [])
+    term.stand_by(joined("Cy"), logic, [], note: "Mornings")
+    tab = duty_page(term, term.head, logic)
+    tab.click("Decline standby from Di")
+    tab.type(reason_field, "Di has enough.")
+    tab.click("Decline")
+    expect term.standing_by_for(logic) == ["Cy"]
+
+    tab.click("Bring in Cy")
+    expect tab.texts(css("dialog p")) == [
+      "I'll take Logic, with no conditions.",
+      "Mornings",
+      "This standby would stand. It would unblock Ethics.",
+      "Ann's offer will end. These words will become Cy's offer, which binds nobody until it's adopted.",
+    ]
+    tab.type(reason_field, " ")
+    tab.click("Bring in")
+    expect tab.is_visible("Give a reason, in up to 500 characters.")
+    tab.type(reason_field, "Library won't be filled.")
+    tab.click("Bring in")
+    expect tab.texts(css(".offer .row strong")) == ["Cy"]
+      and tab.count(css("dialog, .standby")) == 0
+  })
+}
+
+test "the head is told what a handover will do, and is stopped if the standby changes meanwhile" {
+  play(() => {
+    (term, bo, cy) = (spring(), joined("Bo"), joined("Cy"))
+    term.offer(joined("Ann"), logic, [])
+    term.offer(bo, ethics, [logic])
+    term.adopt()
+    term.offer(bo, exams, [logic])
+    term.stand_by(cy, logic, [])
+    term.stand_by(bo, logic, [exams])
+    tab = duty_page(term, term.head, logic)
+    expect tab.is_disabled("Hand over to Bo")
+    tab.click("Hand over to Cy")
+    expect tab.texts(css(".effect")) == [
+      "Ann will be released, and Cy will be bound to these words at once, under the next adoption number. Ethics will stay adopted, and take that number too.",
+    ]
+    tab.type(reason_field, "Ann is ill.")
+
+    // The page may or may not have heard of the change.
+    change = term.changing_standby(logic, "Cy", Pledge { note: "Only in May" })
+    if each(true, false) {
+      _ = cy.send(change)
+      wait(2s)
+      tab.click("Hand over")
+    } else {
+      tab.set_network(:late_request(2s))
+      tab.click("Hand over")
+      _ = cy.send(change)
+      tab.set_network(:ok)
+    }
+
+    wait(10s)
+    expect tab.has_text(css("dialog"), "has changed since")
+      and term.entry(logic).lecturer() == "Ann"
+    expect tab.has_text(css("dialog"), "Only in May")
+    tab.click("Hand over")
+    expect tab.is_visible("Agreed in adoption 2.") and term.entry(logic).lecturer() == "Cy"
   })
 }

@@ -72,7 +72,12 @@ view DutyPage(board: Board, marks: Marks, absences: Absences, entry: Entry, me: 
       if entry.offer is some(offer) {
         <OfferCard board={board} marks={marks} entry={entry} offer={offer} me={me}/>
       } else if me.may.has(:offer) and not board.is_closed {
-        <NewOfferForm board={board} marks={marks} entry={entry} is_standing_by={entry.has_standby_from(me.id)}/>
+        <NewOfferForm
+          board={board}
+          marks={marks}
+          entry={entry}
+          is_standing_by={entry.has_standby_from(me.id)}
+        />
       } else {
         <p class="empty">"Nobody has offered to take this duty."</p>
       }

@@ -6,8 +6,8 @@ import ../../share/wording
 
 // A page may have a form for each at once, so their ids differ.
 pub table Purpose | id_prefix: Literal {
-  offer | ""
-  standby | "standby-"
+  offer           | ""
+  standby         | "standby-"
 }
 
 pub view ForecastNote(forecast: Forecast, purpose: Purpose, bar: Text? = none) {

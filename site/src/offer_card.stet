@@ -16,7 +16,8 @@ import ./removal_dialogs { DeclineButton, ReleaseButton }
 pub view OfferCard(board: Board, marks: Marks, entry: Entry, offer: Offer, me: Me) {
   live is_mine = offer.lecturer_id == me.id
   live is_open = entry.status != :adopted and not board.is_closed
-  live has_missed_change = drafts.exists(change_draft(:standby)) or (not @is_open and drafts.exists(change_draft(:offer)))
+  live has_missed_change =
+    drafts.exists(change_draft(:standby)) or (not @is_open and drafts.exists(change_draft(:offer)))
   var is_changing = drafts.exists(change_draft(:offer))
 
   if @is_changing and @is_mine and @is_open and me.may.has(:offer) {

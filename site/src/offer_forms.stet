@@ -1,5 +1,5 @@
-// Making an offer or a standby and changing one, with a forecast that follows what's chosen. Each form keeps a
-// draft, since the page wouldn't keep the conditions that have been picked by itself.
+// Making an offer or a standby and changing one, with a forecast that follows what's chosen. Each
+// form keeps a draft, since the page wouldn't keep the conditions that have been picked by itself.
 import calls
 import drafts
 import editing { Draft }
@@ -66,7 +66,14 @@ pub view NewStandbyForm(board: Board, marks: Marks, entry: Entry, on.close) {
       on.close()
     }
   >
-    <PledgeFields board={board} marks={marks} entry={entry} draft={edit @draft} search={edit @search} purpose={:standby}/>
+    <PledgeFields
+      board={board}
+      marks={marks}
+      entry={entry}
+      draft={edit @draft}
+      search={edit @search}
+      purpose={:standby}
+    />
     <drafts.Autosave name={standby_draft}/>
     <footer>
       <small class="hint">
@@ -92,7 +99,14 @@ pub view NewStandbyForm(board: Board, marks: Marks, entry: Entry, on.close) {
 
 pub fn change_draft(purpose: Purpose) -> Text { "change of {purpose.name}" }
 
-pub view ChangeForm(board: Board, marks: Marks, entry: Entry, pledge: Pledge, purpose: Purpose, on.close) {
+pub view ChangeForm(
+  board: Board,
+  marks: Marks,
+  entry: Entry,
+  pledge: Pledge,
+  purpose: Purpose,
+  on.close,
+) {
   live decision = calls.deciding_on(board.duties_revision)
   var draft = Draft.of(pledge)
   var search = ""

@@ -1,4 +1,5 @@
-// The head's two ways to take a duty back: declining an open offer, and releasing an adopted one.
+// The head's ways to end an offer or a standby: declining it, releasing an adopted offer, and
+// bringing a standby in.
 import calls
 import widgets/dialog
 import ../../share/board { Board, Entry, Offer }
@@ -20,8 +21,10 @@ pub view DeclineButton(board: Board, entry: Entry, offer: Offer) {
       on.close={@is_asking = false}
       on.give={await Server.decisions.decline(board.id, entry.id, @decision.seen, value)}
     >
-      "{entry.duty.title} will be free for another offer."
-      if not lost.is_empty() { " That would block {wording.titles(lost)}." }
+      <p>
+        "{entry.duty.title} will be free for another offer."
+        if not lost.is_empty() { " That would block {wording.titles(lost)}." }
+      </p>
     </ReasonDialog>
   }
 }
@@ -41,11 +44,85 @@ pub view ReleaseButton(board: Board, entry: Entry) {
       on.close={@is_asking = false}
       on.give={await Server.decisions.release(board.id, entry.id, @decision.seen, value)}
     >
-      "{entry.duty.title} will be unfilled again."
-      if not reopened.is_empty() {
-        " Nobody will be bound to {wording.titles(reopened)} any more, since that relied on it."
+      <p>
+        "{entry.duty.title} will be unfilled again."
+        if not reopened.is_empty() {
+          " Nobody will be bound to {wording.titles(reopened)} any more, since that relied on it."
+        }
+        if not blocked.is_empty() { " That would block {wording.titles(blocked)}." }
+      </p>
+    </ReasonDialog>
+  }
+}
+
+pub view DeclineStandbyButton(board: Board, entry: Entry, standby: Offer) {
+  live decision = calls.deciding_on(standby)
+  var is_asking = false
+
+  <button
+    class="ghost"
+    aria-label="Decline standby from {standby.lecturer}"
+    on.click={@is_asking = true}
+  >
+    "Decline standby"
+  </button>
+  if @is_asking {
+    <ReasonDialog
+      heading="Decline {standby.lecturer}'s standby?"
+      verb="Decline"
+      on.close={@is_asking = false}
+      on.give={await Server.decisions.decline_standby(board.id, entry.id, @decision.seen, value)}
+    >
+      <p>"{standby.lecturer} won't be standing by for {entry.duty.title} any more."</p>
+    </ReasonDialog>
+  }
+}
+
+// `children` has the standby's own words and its forecast, which the head has to see.
+pub view BringInButton(
+  board: Board,
+  entry: Entry,
+  standby: Offer,
+  is_barred: Bool,
+  children: view(),
+) {
+  live decision = calls.deciding_on(board.offers_revision)
+  live is_handover = entry.status is :adopted
+  var is_asking = false
+
+  <button disabled={is_barred} on.click={@is_asking = true}>
+    if @is_handover { "Hand over to {standby.lecturer}" } else { "Bring in {standby.lecturer}" }
+  </button>
+  if @is_asking {
+    <ReasonDialog
+      heading={
+        if @is_handover {
+          "Hand {entry.duty.title} over to {standby.lecturer}?"
+        } else {
+          "Bring in {standby.lecturer}?"
+        }
       }
-      if not blocked.is_empty() { " That would block {wording.titles(blocked)}." }
+      verb={if @is_handover { "Hand over" } else { "Bring in" }}
+      on.close={@is_asking = false}
+      on.give={
+        await Server.decisions.bring_in(
+          board.id, entry.id, standby.lecturer_id, @decision.seen, value,
+        )
+      }
+    >
+      children()
+      <p class="effect">
+        if @is_handover {
+          moved = prospects.relying_on(board, entry.id).filter(other => other.status is :adopted)
+          "{entry.lecturer()} will be released, and {standby.lecturer} will be bound to these words at once, under the next adoption number."
+          if not moved.is_empty() {
+            " {wording.titles(moved)} will stay adopted, and take that number too."
+          }
+        } else {
+          if entry.offer is some(offer) { "{offer.lecturer}'s offer will end. " }
+          "These words will become {standby.lecturer}'s offer, which binds nobody until it's adopted."
+        }
+      </p>
     </ReasonDialog>
   }
 }
@@ -56,7 +133,7 @@ view ReasonDialog(heading: Str, verb: Str, children: view(), on.give: Reason, on
   <dialog.Dialog aria-label={heading} on.close={on.close()}>
     <form on.submit={await give(form)}>
       <h2>{heading}</h2>
-      <p>children()</p>
+      children()
       <div>
         <label>
           "A reason, which everyone can read" <textarea name="reason" required autofocus></textarea>

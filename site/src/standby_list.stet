@@ -12,6 +12,7 @@ import ../../src/standbys
 import ./forecast_notes { StandbyNote }
 import ./offer_forms { ChangeForm, NewStandbyForm, change_draft, standby_draft }
 import ./parts { AbsenceBadge }
+import ./removal_dialogs { BringInButton, DeclineStandbyButton }
 
 pub view StandbyList(board: Board, marks: Marks, absences: Absences, entry: Entry, me: Me) {
   live may_stand_by = me.may.has(:offer)
@@ -44,14 +45,31 @@ pub view StandbyList(board: Board, marks: Marks, absences: Absences, entry: Entr
   }
 }
 
-view StandbyCard(board: Board, marks: Marks, entry: Entry, standby: Offer, absence: Absence?, me: Me) {
+view StandbyCard(
+  board: Board,
+  marks: Marks,
+  entry: Entry,
+  standby: Offer,
+  absence: Absence?,
+  me: Me,
+) {
   live is_mine = standby.lecturer_id == me.id
   live may_change = @is_mine and me.may.has(:offer) and not board.is_closed
   live forecast = prospects.if_offered(board, entry.id, standby.pledge.conditions.keys())
+  live bar = absence.map(found => found.bar_to_standby(standby.lecturer))
+  live is_barred = absence is not none
+    or (entry.status is :adopted and not @forecast.against_handover(marks).is_empty())
   var is_changing = drafts.exists(change_draft(:standby))
 
   if @is_changing and @may_change {
-    <ChangeForm board={board} marks={marks} entry={entry} pledge={standby.pledge} purpose={:standby} on.close={@is_changing = false}/>
+    <ChangeForm
+      board={board}
+      marks={marks}
+      entry={entry}
+      pledge={standby.pledge}
+      purpose={:standby}
+      on.close={@is_changing = false}
+    />
   } else {
     <div class="card stack standby">
       <div class="row">
@@ -60,25 +78,41 @@ view StandbyCard(board: Board, marks: Marks, entry: Entry, standby: Offer, absen
         if @is_mine { <span class="badge">"You"</span> }
         <AbsenceBadge absence={absence}/>
       </div>
-      <p class="pledge">
-        "I'll take {entry.duty.title}, {wording.proviso_of(board, entry.taken_by(standby))}."
-      </p>
-      if not standby.pledge.note.is_blank() { <p class="as-typed muted">{standby.pledge.note}</p> }
-      <StandbyNote
-        board={board}
-        marks={marks}
-        entry={entry}
-        forecast={@forecast}
-        bar={absence.map(found => found.bar_to_standby(standby.lecturer))}
-      />
-      if @is_mine and not board.is_closed {
+      <Words board={board} entry={entry} standby={standby}/>
+      <StandbyNote board={board} marks={marks} entry={entry} forecast={@forecast} bar={@bar}/>
+      if (@is_mine or me.may.has(:manage)) and not board.is_closed {
         <div class="row">
-          if @may_change { <button on.click={@is_changing = true}>"Change standby"</button> }
-          <WithdrawButton board={board} entry={entry} standby={standby}/>
+          if me.may.has(:manage) {
+            <BringInButton board={board} entry={entry} standby={standby} is_barred={@is_barred}>
+              <Words board={board} entry={entry} standby={standby}/>
+              <StandbyNote
+                board={board}
+                marks={marks}
+                entry={entry}
+                forecast={@forecast}
+                bar={@bar}
+              />
+            </BringInButton>
+          }
+          if @may_change {
+            <button on.click={@is_changing = true}>"Change standby"</button>
+          }
+          if @is_mine {
+            <WithdrawButton board={board} entry={entry} standby={standby}/>
+          } else {
+            <DeclineStandbyButton board={board} entry={entry} standby={standby}/>
+          }
         </div>
       }
     </div>
   }
+}
+
+view Words(board: Board, entry: Entry, standby: Offer) {
+  <p class="pledge">
+    "I'll take {entry.duty.title}, {wording.proviso_of(board, entry.taken_by(standby))}."
+  </p>
+  if not standby.pledge.note.is_blank() { <p class="as-typed muted">{standby.pledge.note}</p> }
 }
 
 view WithdrawButton(board: Board, entry: Entry, standby: Offer) {
