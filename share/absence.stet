@@ -1,5 +1,5 @@
 // Offers whose lecturers can't be counted on any more.
-import ./board { Board, Offer }
+import ./board { Board, Entry, Offer }
 import ./settling { DutyId }
 
 pub table Absence | label: Str {
@@ -31,6 +31,10 @@ pub fn marks_on(board: Board, absences: Absences) -> Marks {
 // A standby is marked as an unadopted offer would be.
 pub fn mark_on_standby(board: Board, absences: Absences, standby: Offer) -> Absence? {
   if board.is_closed { none } else { absences.get(standby.lecturer_id) }
+}
+
+pub fn unmarked_standbys(board: Board, absences: Absences, entry: Entry) -> List<Offer> {
+  entry.standbys.filter(standby => mark_on_standby(board, absences, standby) is none)
 }
 
 pub fn Absence.reason(self, name: Str) -> Text {

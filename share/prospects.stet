@@ -1,7 +1,7 @@
 // What would happen if an offer were made, changed or withdrawn. The page works this out as a
 // person chooses, with the same `settle` that the server adopts by.
-import ./absence { Marks, bar_to_handover }
-import ./board { Board, Entry }
+import ./absence { Absences, Marks, bar_to_handover, unmarked_standbys }
+import ./board { Board, Entry, Offer }
 import ./settling
 import ./settling { DutyId, Needs }
 import ./wording
@@ -86,6 +86,26 @@ pub fn openings(board: Board) -> List<Opening> {
 
   found.retain(opening => opening.waiting > 0)
   found.sort_by(opening => (-opening.unblocks, -opening.waiting))
+  found
+}
+
+// An unmarked standby that would stand, where its duty is blocked or has no offer.
+pub data Remedy { entry: Entry, standby: Offer, gained: List<Entry> }
+
+// Those that would unblock the most come first, then by title, and then the oldest.
+pub fn remedies(board: Board, absences: Absences) -> List<Remedy> {
+  var found = List<Remedy>()
+  for entry in board.entries {
+    if entry.is_covered() { continue }
+    for standby in unmarked_standbys(board, absences, entry) {
+      forecast = if_offered(board, entry.id, standby.pledge.conditions.keys())
+      if forecast.stands() {
+        found.push(Remedy { entry, standby, gained: forecast.gained })
+      }
+    }
+  }
+
+  found.sort_by(remedy => -remedy.gained.size)
   found
 }
 

@@ -1,5 +1,5 @@
 // Sentences about offers.
-import ./board { Board, Entry }
+import ./board { Board, Entry, Offer }
 
 // Gives "A", "A and B" or "A, B and C". A title that could be read as two is put in quotes.
 pub fn in_words(names: [Text]) -> Text {
@@ -48,6 +48,11 @@ pub fn why_blocked(board: Board, entry: Entry) -> Text {
 pub fn not_adopted(conditions: [Text]) -> Text {
   verb = if conditions.size == 1 { "isn't" } else { "aren't" }
   "The standby names {in_words(conditions)}, which {verb} adopted."
+}
+
+pub fn standing_by(standbys: [Offer]) -> Text {
+  verb = if standbys.size == 1 { "is" } else { "are" }
+  "{in_words(standbys.map(standby => copy standby.lecturer))} {verb} standing by for it."
 }
 
 pub fn hours(count: Int) -> Text { count.with_noun("hour", "hours") }

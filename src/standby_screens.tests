@@ -30,6 +30,7 @@ test "each standby says whether it would stand, and what it would unblock or blo
       == ["I'll take Logic, with no conditions.", "I'll take Logic, if Library is covered."]
     expect tab.texts(css(".standby .note"))
       == ["This standby would stand.", "{blocked} It would block Ethics too."]
+    expect ann.open_tab("/terms/{term.id}/outcome").count(css("#remedies")) == 0
 
     ann.send(term.withdrawing(logic))
     tab.reload()
@@ -279,5 +280,101 @@ test "the head is told what a handover will do, and is stopped if the standby ch
     expect tab.has_text(css("dialog"), "Only in May")
     tab.click("Hand over")
     expect tab.is_visible("Agreed in adoption 2.") and term.entry(logic).lecturer() == "Cy"
+  })
+}
+
+// ## The term's other screens
+
+test "a standby is listed and counted, but has no hours, and what stands says what it would unblock" {
+  play(() => {
+    (term, cy) = (spring(), joined("Cy"))
+    term.offer(joined("Ann"), logic, [library])
+    term.offer(joined("Bo"), ethics, [logic])
+    term.stand_by(cy, logic, [])
+    tab = cy.open_tab("/terms/{term.id}")
+    expect tab.texts(css("tbody tr:has(.standby-count)"))
+      == ["Logic Course 10 Ann if Library is covered 1 standby Blocked"]
+    expect tab.texts(css("#own-offers li")) == ["Logic Standing by, with no conditions Standby"]
+    tab.click("Workload")
+    expect tab.texts(css("tbody tr")) == ["Ann 0 0 10", "Bo 0 0 10"]
+    tab.click("What stands")
+    expect tab.is_visible("Nothing is ready to adopt")
+    expect tab.texts(css("#remedies li"))
+      == ["Logic Cy, with no conditions It would unblock Ethics."]
+    tab.click(css("#remedies a"))
+    expect tab.texts(css(".standby .row strong")) == ["Cy"]
+  })
+}
+
+test "what stands lists standbys by what they'd unblock, then by title, and then by age" {
+  play(() => {
+    (term, ann, bo, cy) = (spring(), joined("Ann"), joined("Bo"), joined("Cy"))
+    for duty in [logic, exams] { term.offer(ann, duty, [library]) }
+    term.offer(ann, ethics, [logic])
+    term.stand_by(cy, exams, [])
+    term.stand_by(bo, exams, [])
+    term.stand_by(bo, ethics, [])
+    term.stand_by(cy, ethics, [logic])  // This one would be blocked.
+    term.stand_by(bo, logic, [ethics])  // This one would close a circle.
+    tab = ann.open_tab("/terms/{term.id}/outcome")
+    expect tab.texts(css("#remedies li")) == [
+      "Logic Bo, if Ethics is covered It would unblock Ethics.",
+      "Ethics Bo, with no conditions",
+      "Exams Cy, with no conditions",
+      "Exams Bo, with no conditions",
+    ]
+
+    term.offer(ann, library, [])
+    expect becomes_true(2s, () => tab.count(css("#remedies")) == 0)
+  })
+}
+
+test "a vacant duty keeps its standbys, and what stands leaves out one that's marked" {
+  play(() => {
+    (term, ann, bo, cy, (di, di_id)) =
+      (spring(), joined("Ann"), joined("Bo"), joined("Cy"), invited("Di"))
+    term.offer(ann, logic, [])
+    for lecturer in [copy bo, copy cy, copy di] { term.stand_by(lecturer, logic, []) }
+    term.set_role(di_id, :office)
+    ann.send(term.withdrawing(logic))
+    expect bo.open_tab("/terms/{term.id}").texts(css("tbody tr")).last()
+      == "Logic Course 10 Make an offer 3 standbys No offer"
+    tab = di.open_tab("/terms/{term.id}")
+    expect tab.texts(css("tbody tr")).last() == "Logic Course 10 3 standbys No offer"
+    expect tab.texts(css("#own-offers a")) == ["Logic"]
+    tab.click("What stands")
+    expect tab.texts(css("#remedies small")) == ["Bo, with no conditions", "Cy, with no conditions"]
+    expect term.bring_in(logic, "Di") fails e and e.message.contains("Di is now in the office")
+
+    lines = term.history().size
+    term.offer(cy, logic, [])
+    expect term.history().size == lines + 1 and term.standing_by_for(logic) == ["Bo", "Di"]
+    term.adopt()
+    term.head.send(Server.terms.set_closed(term.id, true))
+    expect bo.send(term.withdrawing_standby(logic, "Bo")) fails e and e.message.contains("closed")
+    expect term.bring_in(logic, "Bo") fails e and e.message.contains("closed")
+  })
+}
+
+test "an obstacle, and the dialog for a release, mention the duty's unmarked standbys" {
+  play(() => {
+    (term, (ann, ann_id), (di, di_id)) = (spring(), invited("Ann"), invited("Di"))
+    term.offer(ann, logic, [])
+    term.adopt()
+    term.offer(joined("Bo"), ethics, [logic])
+    term.set_disabled(ann_id, true)
+    for lecturer in [joined("Cy"), di] { term.stand_by(lecturer, logic, []) }
+    tab = term.head.open_tab("/terms/{term.id}/outcome")
+    expect tab.texts(css("#obstacles small"))[1] == "Cy and Di are standing by for it."
+
+    term.set_disabled(di_id, true)
+    wait(3s)
+    expect tab.texts(css("#obstacles li")) == [
+      "Logic Ann's account is disabled. Release them from Logic first. Cy is standing by for it.",
+    ]
+    tab.click(css("#obstacles a"))
+    tab.click("Release from this duty")
+    expect tab.texts(css("dialog p"))[1]
+      == "Cy is standing by for it. A handover would keep everyone else bound."
   })
 }

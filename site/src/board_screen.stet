@@ -64,11 +64,16 @@ view Totals(board: Board) {
 
 view OwnOffers(board: Board, me: Me) {
   live own = board.entries.filter(entry => entry.offer?.lecturer_id == me.id)
+  live standbys = board.entries.flat_map(entry => {
+    entry.standbys.filter(standby => standby.lecturer_id == me.id).map(it => entry.taken_by(it))
+  })
 
-  if me.may.has(:offer) or not @own.is_empty() {
+  live has_none = @own.is_empty() and @standbys.is_empty()
+
+  if me.may.has(:offer) or not @has_none {
     <section id="own-offers">
       <h2>"Your offers"</h2>
-      if @own.is_empty() {
+      if @has_none {
         <p class="muted">
           if board.is_closed {
             "You made none."
@@ -86,6 +91,15 @@ view OwnOffers(board: Board, me: Me) {
                 {wording.hours(entry.duty.hours)}
               }
             </DutyItem>
+          }
+          for entry in @standbys {
+            <li>
+              <div>
+                <a href={duty_link(board, entry)}>{entry.duty.title}</a>
+                <small>"Standing by, {wording.proviso_of(board, entry)}"</small>
+              </div>
+              <span class="badge">"Standby"</span>
+            </li>
           }
         </ul>
       }

@@ -70,7 +70,14 @@ view DutyPage(board: Board, marks: Marks, absences: Absences, entry: Entry, me: 
   <div class="with-aside">
     <div class="stack loose">
       if entry.offer is some(offer) {
-        <OfferCard board={board} marks={marks} entry={entry} offer={offer} me={me}/>
+        <OfferCard
+          board={board}
+          marks={marks}
+          absences={absences}
+          entry={entry}
+          offer={offer}
+          me={me}
+        />
       } else if me.may.has(:offer) and not board.is_closed {
         <NewOfferForm
           board={board}

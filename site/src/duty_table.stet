@@ -15,6 +15,7 @@ data DutyRow {
   lecturer: Text,
   proviso: Text,
   status: Status,
+  standbys: Int,
 }
 
 DutyRow is fields.Fields
@@ -28,6 +29,7 @@ fn row_for(board: Board, entry: Entry) -> DutyRow {
     lecturer: entry.lecturer(),
     proviso: if entry.offer is none { "" } else { wording.proviso_of(board, entry) },
     status: entry.status,
+    standbys: entry.standbys.size,
   }
 }
 
@@ -50,16 +52,24 @@ pub view DutyTable(board: Board, marks: Marks, may_offer: Bool) {
           <a class="row-link" href="/terms/{board.id}/duties/{row.id}">{row.title}</a>
           <small>{row.kind}</small>
         </div>
-        "lecturer" if may_offer and row.status is :vacant => <span class="invitation">
-          "Make an offer"
-        </span>
+        "lecturer" if may_offer and row.status is :vacant => <div class="two-lines">
+          <span class="invitation">"Make an offer"</span>
+          <StandbyCount count={row.standbys}/>
+        </div>
         "lecturer" => <div class="two-lines">
           <span>{row.lecturer}</span><small>{row.proviso}</small>
           <AbsenceBadge absence={marks.get(row.id)}/>
+          <StandbyCount count={row.standbys}/>
         </div>
         "status" => <StatusBadge status={row.status}/>
         else => "{@table.cell_text(row, field)}"
       }
     }
   </DataTable>
+}
+
+view StandbyCount(count: Int) {
+  if count > 0 {
+    <small class="standby-count">{count.with_noun("standby", "standbys")}</small>
+  }
 }

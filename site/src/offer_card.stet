@@ -3,7 +3,7 @@ import avatar { Avatar }
 import calls
 import drafts
 import widgets/dialog
-import ../../share/absence { Absence, Marks }
+import ../../share/absence { Absence, Absences, Marks, unmarked_standbys }
 import ../../share/board { Board, Entry, Offer }
 import ../../share/prospects
 import ../../share/wording
@@ -13,7 +13,14 @@ import ./offer_forms { ChangeForm, change_draft }
 import ./parts { AbsenceBadge, DutyLinks }
 import ./removal_dialogs { DeclineButton, ReleaseButton }
 
-pub view OfferCard(board: Board, marks: Marks, entry: Entry, offer: Offer, me: Me) {
+pub view OfferCard(
+  board: Board,
+  marks: Marks,
+  absences: Absences,
+  entry: Entry,
+  offer: Offer,
+  me: Me,
+) {
   live is_mine = offer.lecturer_id == me.id
   live is_open = entry.status != :adopted and not board.is_closed
   live has_missed_change =
@@ -55,7 +62,11 @@ pub view OfferCard(board: Board, marks: Marks, entry: Entry, offer: Offer, me: M
           if @is_open {
             <DeclineButton board={board} entry={entry} offer={offer}/>
           } else {
-            <ReleaseButton board={board} entry={entry}/>
+            <ReleaseButton
+              board={board}
+              entry={entry}
+              standbys={unmarked_standbys(board, absences, entry)}
+            />
           }
         </div>
       }

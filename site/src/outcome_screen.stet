@@ -3,7 +3,7 @@ import calls
 import icons { Icon }
 import widgets/dialog
 import widgets/toasts
-import ../../share/absence { Marks, marks_on }
+import ../../share/absence { Absences, Marks, marks_on, unmarked_standbys }
 import ../../share/board { Board, Entry }
 import ../../share/prospects
 import ../../share/wording
@@ -20,7 +20,8 @@ view OutcomeScreen(term_id: Text) at "/terms/{term_id}/outcome" in TermLayout {
   live marks = marks_on(@board, @absences)
 
   <Verdict board={@board} may_adopt={@me.may.has(:manage) and not @board.is_closed}/>
-  <Obstacles board={@board} marks={@marks}/>
+  <Obstacles board={@board} marks={@marks} absences={@absences}/>
+  <Remedies board={@board} absences={@absences}/>
   <div class="columns spaced">
     <Survivors board={@board}/>
     <SetAside board={@board}/>
@@ -70,7 +71,7 @@ view Verdict(board: Board, may_adopt: Bool) {
   </div>
 }
 
-view Obstacles(board: Board, marks: Marks) {
+view Obstacles(board: Board, marks: Marks, absences: Absences) {
   live obstacles = prospects.obstacles(board, marks)
 
   if not @obstacles.is_empty() {
@@ -89,7 +90,32 @@ view Obstacles(board: Board, marks: Marks) {
                   entry.status is :adopted,
                 )}
               </small>
+              standbys = unmarked_standbys(board, absences, entry)
+              if not standbys.is_empty() { <small>{wording.standing_by(standbys)}</small> }
             </div>
+          </li>
+        }
+      </ul>
+    </section>
+  }
+}
+
+view Remedies(board: Board, absences: Absences) {
+  live remedies = prospects.remedies(board, absences)
+
+  if not @remedies.is_empty() {
+    <section id="remedies">
+      <h2>"Standbys that would stand"</h2>
+      <ul class="list">
+        for remedy in @remedies key (remedy.entry.id, remedy.standby.lecturer_id) {
+          <li>
+            <OfferLine board={board} entry={remedy.entry.taken_by(remedy.standby)}>
+              if not remedy.gained.is_empty() {
+                <small class="reason is-standing">
+                  "It would unblock {wording.titles(remedy.gained)}."
+                </small>
+              }
+            </OfferLine>
           </li>
         }
       </ul>

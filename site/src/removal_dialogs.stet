@@ -29,7 +29,8 @@ pub view DeclineButton(board: Board, entry: Entry, offer: Offer) {
   }
 }
 
-pub view ReleaseButton(board: Board, entry: Entry) {
+// `standbys` has the duty's unmarked ones.
+pub view ReleaseButton(board: Board, entry: Entry, standbys: [Offer]) {
   live decision = calls.deciding_on(board.offers_revision)
   var is_asking = false
 
@@ -51,6 +52,9 @@ pub view ReleaseButton(board: Board, entry: Entry) {
         }
         if not blocked.is_empty() { " That would block {wording.titles(blocked)}." }
       </p>
+      if not standbys.is_empty() {
+        <p>"{wording.standing_by(standbys)} A handover would keep everyone else bound."</p>
+      }
     </ReasonDialog>
   }
 }
