@@ -142,8 +142,16 @@ test "the form forecasts a handover, and warns of a leaver, but not of the outgo
     name_condition(tab, "Eth")
     expect tab.texts(css("form .note, form .alert")) == ["The handover would work."]
     name_condition(tab, "Lib")
-    expect tab.has_text(css("form .note"), "The handover would be refused.")
-    expect tab.texts(css("#standby-reliance a")) == ["Library"]
+    on_ann = "standby would rely on Ann's offer for Library, but Ann's account is disabled."
+    expect tab.texts(css("form .note, form .alert"))
+      == ["The handover would be refused. The {on_ann}"]
+
+    term.offer(term.head, exams, [])
+    tab.visit("/terms/{term.id}/duties/{exams}")
+    tab.click("Stand by for this duty")
+    name_condition(tab, "Lib")
+    expect tab.texts(css("form .note, form .alert"))
+      == ["This standby would stand.", "This {on_ann}"]
   })
 }
 

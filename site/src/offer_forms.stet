@@ -177,7 +177,11 @@ view PledgeFields(
     :offer => <ForecastNote forecast={@forecast} purpose={:offer}/>
     :standby => <StandbyNote board={board} marks={marks} entry={entry} forecast={@forecast}/>
   }
-  <RelianceWarning board={board} marks={marks} relied_on={@forecast.relied_on} purpose={purpose}/>
+
+  // A handover's forecast already names the leavers.
+  if entry.status != :adopted {
+    <RelianceWarning board={board} marks={marks} relied_on={@forecast.relied_on} purpose={purpose}/>
+  }
   <div class="stack tight">
     <label for="{purpose.id_prefix}conditions">"Only if these duties are covered"</label>
     <combobox.MultiSelect

@@ -24,8 +24,10 @@ pub view StandbyList(board: Board, marks: Marks, absences: Absences, entry: Entr
 
   if @may_stand_by or not entry.standbys.is_empty() {
     <section id="standbys" class="stack">
-      <h2>"Standbys"</h2>
-      <p class="muted">"A standby covers nothing until the head brings it in."</p>
+      <hgroup>
+        <h2>"Standbys"</h2>
+        <p>"A standby covers nothing until the head brings it in."</p>
+      </hgroup>
       for standby in entry.standbys key standby.lecturer_id {
         <StandbyCard
           board={board}
