@@ -1,9 +1,15 @@
 // Bringing a standby in, and handing an adopted duty over.
+import random
+import sim
+import tasks
 import test_tabs { css }
 import server/scenarios { kill, start }
+import ../share/board { Board, Entry }
 import ../share/duty { Pledge }
+import ../share/settling { DutyId }
+import ../share/wording
 import ./account { joined, signed_in }
-import ./faculty { TestTerm, ethics, exams, library, logic, on_condition, spring }
+import ./faculty { TestTerm, ethics, exams, leads_to, library, logic, on_condition, spring }
 import ./main { play, play_on }
 import ./people { invited }
 import ./terms
@@ -199,6 +205,146 @@ test "a refusal names all that's in the way, even behind an offer that isn't ado
       relies_on_ann,
     ]
     expect term.bring_in(logic, "Cy") fails e and e.message == reasons.join(" ")
+  })
+}
+
+// Each seed runs the tasks in another order, and the gate tries all 128.
+test "whatever races a handover, it binds the words that the head saw or nobody" (_seed: sim.Seed) {
+  set_time_limit(5m)
+  play(() => {
+    (term, bo, cy, di) = (spring(), joined("Bo"), joined("Cy"), joined("Di"))
+    term.offer(joined("Ann"), logic, [])
+    term.offer(bo, ethics, [logic])
+    term.adopt()
+    term.stand_by(cy, logic, [], note: "Mornings")
+    term.stand_by(di, logic, [])
+    (to_cy, to_di) = (term.bringing_in(logic, "Cy"), term.bringing_in(logic, "Di"))
+    change = term.changing_standby(logic, "Cy", Pledge { note: "Evenings" })
+    (withdrawal, lines) = (term.withdrawing_standby(logic, "Di"), term.history().size)
+    replies = simulate(only: [], () => tasks.map_index(4, i => match i {
+      0 => term.head.post_call(to_cy)
+      1 => term.head.post_call(to_di)
+      2 => cy.post_call(change)
+      else => di.post_call(withdrawal)
+    }))
+
+    expect replies.all(reply => reply.status() < 500)
+    [has_cy, has_di, changed, withdrew] = replies.map(reply => reply.status() < 300) else never
+    expect changed != has_cy and withdrew != has_di and not (has_cy and has_di)
+    entry = term.entry(logic)
+    expect entry.lecturer() == if has_cy { "Cy" } else if has_di { "Di" } else { "Ann" }
+    expect entry.offer?.pledge.note == if has_cy { "Mornings" } else { "" }
+    expect numbers(term) == if has_cy or has_di { [2, 2, 0, 0] } else { [1, 1, 0, 0] }
+    expect term.history().size == lines + 2
+  })
+}
+
+test "a handover is saved whole and once, even if the server crashes or its disk fails" {
+  play(() => {
+    (term, ann) = (spring(), joined("Ann"))
+    term.offer(ann, logic, [])
+    term.offer(ann, ethics, [logic])
+    term.adopt()
+    term.stand_by(joined("Cy"), logic, [])
+    (head, call) =
+      (term.head.with_header("idempotency-key", "handover"), term.bringing_in(logic, "Cy"))
+    _ = simulate(() => head.post_call(call))
+    head.send(call)
+    expect numbers(term) == [2, 2, 0, 0] and term.entry(logic).lecturer() == "Cy"
+    expect term.history().size == 5
+  })
+}
+
+// ## Against a slow model
+
+fn drawn_conditions(edit rng: random.Rng, duty: DutyId) -> List<DutyId> {
+  var conditions = List<DutyId>()
+  for _ in 0..rng.below(3) { conditions.push(1 + rng.below(library)) }
+  conditions.filter(named => named != duty)
+}
+
+// The board with Di's standby as the duty's offer, and the statuses left as they were.
+fn with_standby_in(board: Board, duty: DutyId) -> Board {
+  entries =
+    board.entries.map(it => if it.id == duty { it.taken_by(it.standbys[0]) } else { copy it })
+  Board { ..board, entries }
+}
+
+fn would_stand(board: Board, entry: Entry) -> Bool {
+  board.entries.all(other => other.offer is not none or not leads_to(board, entry, other))
+}
+
+test "a standby's forecast, and what bringing it in does, are right for any offers and accounts" (
+  seed: sim.Seed,
+) with test_tabs {
+  set_time_limit(5m)
+  play(() => {
+    var rng = random.new(seed), disabled = List<Text>(), in_office = List<Text>()
+    (term, names, duty) = (spring(), ["Ann", "Bo", "Cy", "Di"], 1 + rng.below(library))
+    people = names.map(name => invited(name))
+    for id in 1..=library {
+      if id != duty and rng.below(5) == 0 { continue }
+      term.offer(people[rng.below(3)].0, id, drawn_conditions(edit rng, id))
+      if rng.below(2) == 0 and not term.ids_with(:standing).is_empty() { term.adopt() }
+    }
+
+    term.stand_by(people[3].0, duty, drawn_conditions(edit rng, duty))
+    for i, name in names {
+      match rng.below(if name == "Di" { 12 } else { 3 }) {
+        0 => {
+          term.set_disabled(people[i].1, true)
+          disabled.push(name)
+        }
+        1 => {
+          term.set_role(people[i].1, :office)
+          in_office.push(name)
+        }
+        else => {}
+      }
+    }
+
+    board = term.board()
+    (swapped, is_handover) = (with_standby_in(board, duty), board.entry(duty).status is :adopted)
+    (incoming, others) = (swapped.entry(duty), swapped.entries.filter(it => it.id != duty))
+    is_marked = disabled.has("Di") or in_office.has("Di")
+    in_the_way = others.filter(
+      it => is_handover
+        and ((incoming.names(it.id) and it.status != :adopted)
+          or (disabled.has(it.lecturer()) and leads_to(swapped, incoming, it)))
+    )
+    gained = others.filter(it => not it.is_covered() and would_stand(swapped, it))
+    lost = others.filter(it => it.is_covered() and not would_stand(swapped, it))
+
+    tab = term.head.open_tab("/terms/{term.id}/outcome")
+    expect (tab.count(css("#remedies li")) == 1)
+      == (not is_marked and not board.entry(duty).is_covered() and would_stand(swapped, incoming))
+    tab.visit("/terms/{term.id}/duties/{duty}")
+    note = tab.texts(css(".standby .note"))[0]
+    if not is_handover {
+      expect note.contains("would stand") == would_stand(swapped, incoming)
+      expect note.contains("would unblock {wording.titles(gained)}.") == not gained.is_empty()
+      expect note.contains("would block {wording.titles(lost)} too.") == not lost.is_empty()
+    }
+
+    reply = term.head.post_call(term.bringing_in(duty, "Di"))
+    works = not is_marked and in_the_way.is_empty()
+    expect (reply.status() < 300) == works
+    expect (note == "The handover would work.") == (is_handover and works)
+    if not works {
+      refusal = reply.text_at("message")
+      expect term.board() == board and refusal.contains("Di") == is_marked
+      expect others.filter(it => refusal.contains(it.duty.title)) == in_the_way
+      expect refusal.split('.').list().all(sentence => note.contains(sentence.trim()))
+      return
+    }
+
+    next = 1 + (board.entries.filter_map(it => it.adopted_in).max() else 0)
+    for entry in term.board().entries {
+      earlier = swapped.entry(entry.id)
+      is_renumbered = earlier.status is :adopted and leads_to(swapped, earlier, incoming)
+      expect entry.adopted_in == if is_renumbered { some(next) } else { earlier.adopted_in }
+      expect entry.offer == earlier.offer and entry.is_covered() == would_stand(swapped, earlier)
+    }
   })
 }
 

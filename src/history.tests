@@ -1,6 +1,7 @@
 import calls { Edit }
 import test_tabs { css, wait }
 import server/scenarios { kill, start }
+import ../share/duty { Pledge }
 import ./account { joined, signed_in }
 import ./faculty { TestTerm, autumn, ethics, exams, logic, metaphysics, midterm, spring, theses }
 import ./main { play, play_on }
@@ -156,8 +157,8 @@ fn names_in(line: Line) -> List<Text> {
 // Two lecturers, and then the head.
 type Someone = Int where 0 <= it < 3
 
-// The scene below adds nine lines, so this is any moment before, between or after them.
-type Turn = Int where 0 <= it <= 9
+// The scene below adds 18 lines, so this is any moment before, between or after them.
+type Turn = Int where 0 <= it <= 18
 
 test "every kind of line has its own people's names of today, whoever was renamed and when" (
   renames: List<(Turn, Someone)>,
@@ -167,7 +168,7 @@ test "every kind of line has its own people's names of today, whoever was rename
     (term, ann, bo) = (autumn(), joined("Ann"), joined("Bo"))
     everyone = [copy ann, copy bo, copy term.head]
     var names: List<Text> = ["Ann", "Bo", "Head of department", "Cy"]
-    for turn in 0..=9 {
+    for turn in 0..=18 {
       // Each takes the name that was given up last, which is kept at the end of the list.
       for (_, who) in renames.filter(it => it.0 == turn) {
         _ = everyone[who].send(Server.account.rename(Edit.of(names[who], names[3])))
@@ -184,6 +185,15 @@ test "every kind of line has its own people's names of today, whoever was rename
         6 => term.head.send(term.declining(exams))
         7 => term.head.send(term.releasing(logic))
         8 => bo.send(term.withdrawing(ethics))
+        9 => term.stand_by(ann, metaphysics, [])
+        10 => _ = ann.send(term.changing_standby(metaphysics, names[0], Pledge { note: "Gladly" }))
+        11 => term.stand_by(bo, metaphysics, [])
+        12 => term.head.send(term.declining_standby(metaphysics, names[1]))
+        13 => term.offer(bo, logic, [metaphysics])
+        14 => term.stand_by(term.head, logic, [metaphysics])
+        15 => term.bring_in(logic, names[2])
+        16 => term.adopt()
+        17 => term.bring_in(metaphysics, names[0])
         else => {}
       }
     }
@@ -198,6 +208,15 @@ test "every kind of line has its own people's names of today, whoever was rename
       [2, 0],
       [2, 0, 1],
       [1, 1],
+      [0, 0],
+      [0, 0],
+      [1, 1],
+      [2, 1],
+      [1, 1],
+      [2, 2],
+      [2, 2, 1],
+      [2, 2],
+      [2, 0, 2, 2],
     ]
     expect ann.send(Server.history.of_term(term.id)).lines.reversed().map(names_in)
       == about.map(line => line.map(who => copy names[who]))

@@ -9,7 +9,16 @@ import ./state { State }
 
 // `Small` is a position in the list of the term's duties.
 type Small = Int where 0 <= it < 5
-type Step<D> = offer(D, List<D>) | change(D, List<D>) | withdraw(D) | adopt | release(D)
+type Someone = ann | bo | cy
+
+type Step<D> =
+  | offer(D, List<D>)
+  | change(D, List<D>)
+  | withdraw(D)
+  | adopt
+  | release(D)
+  | stand_by(D, Someone, List<D>)
+  | bring_in(D, Someone)
 
 // The model doesn't set offers aside. It follows the conditions from one duty, and asks whether
 // everything that it reaches is among `allowed`.
@@ -40,6 +49,7 @@ fn ids(entries: [Entry]) -> List<DutyId> { entries.map(entry => entry.id).sorted
 
 fn compare_with_model(duties: [DutyId], steps: [Step<DutyId>]) {
   var current = Term { name: "Autumn" }, expected = List<DutyId>()
+  var standbys = List<(DutyId, Someone)>()
   for id in duties { current.duties[id] = Duty { title: "Duty {id}", hours: 10 } }
   for step in steps {
     shown = boards.shown(State {}, "autumn", current)
@@ -48,6 +58,7 @@ fn compare_with_model(duties: [DutyId], steps: [Step<DutyId>]) {
         offer = Offer { lecturer_id: "ann", pledge: pledge_for(duty, named) }
         was_free = not current.offers.has(duty)
         expect was_free != (current.make_offer(duty, offer) fails _)
+        if was_free { standbys.retain(it => it != (duty, Someone.ann)) }
       }
       :change(duty, named) => {
         was_open = current.offers.has(duty) and not expected.has(duty)
@@ -75,10 +86,46 @@ fn compare_with_model(duties: [DutyId], steps: [Step<DutyId>]) {
         expect expected.has(duty) and reopened.sorted() == ids(warned_of)
         expected = supported_within(current, expected.filter(id => id != duty))
       }
+      :stand_by(duty, who, named) => {
+        is_allowed = (current.offers.get(duty)?.lecturer_id else who.name) != who.name
+          and not standbys.has((duty, who))
+        standby = Offer { lecturer_id: who.name, pledge: pledge_for(duty, named) }
+        expect is_allowed != (current.make_standby(duty, standby) fails _)
+        if is_allowed { standbys.push((duty, who)) }
+      }
+      :bring_in(duty, who) => if standbys.has((duty, who)) {
+        if brings_in(edit current, duty, who) { standbys.retain(it => it != (duty, who)) }
+      } else {
+        expect current.bring_in(duty, who.name, current.offers_revision) fails _
+      }
     }
 
     expect current.adopted.keys().sorted() == expected
+    expect current.standbys.keys() == standbys.map(((duty, who)) => (duty, Text(who.name)))
   }
+}
+
+// Returns false, and does nothing, if the mutation would refuse this handover for its conditions.
+fn brings_in(edit current: Term, duty: DutyId, who: Someone) -> Bool {
+  (was, pledge) = (copy current, copy current.standbys[(duty, who.name)])
+  is_handover = was.adopted.has(duty)
+  if is_handover and not pledge.conditions.all(named => was.adopted.has(named)) { return false }
+  renumbered = current.bring_in(duty, who.name, current.offers_revision)
+  expect current.offers[duty] == Offer { lecturer_id: who.name, pledge }
+  expect meets_every_condition(current) and term_rules.hands_over_cleanly(was, current)
+
+  others = was.offers.keys().filter(id => id != duty)
+  expect others.all(id => current.offers[id] == was.offers[id])
+  for id, number in was.adopted {
+    relies = not leads_only_to(was, id, others)
+    expect current.adopted[id] == if relies { was.last_adoption + 1 } else { number }
+    expect renumbered.has(id) == (relies and id != duty)
+  }
+
+  // The head's dialog names just those.
+  told_of = prospects.relying_on(boards.shown(State {}, "autumn", was), duty)
+  expect renumbered.sorted() == ids(told_of.filter(entry => entry.status is :adopted))
+  true
 }
 
 test "what's adopted is what the model says, and what was shown as standing" (
@@ -92,21 +139,26 @@ test "what's adopted is what the model says, and what was shown as standing" (
     :withdraw(at) => :withdraw(duties[at])
     :adopt => :adopt
     :release(at) => :release(duties[at])
+    :stand_by(at, who, named) => :stand_by(duties[at], who, named.map(i => duties[i]))
+    :bring_in(at, who) => :bring_in(duties[at], who)
   }))
 }
 
 // Generated lists are short. This term fills up, so it has long chains and many adoptions.
 test "a long term of 40 duties agrees with the model too" (seed: sim.Seed) {
+  set_time_limit(2m)
   var rng = random.new(seed), steps = List<Step<DutyId>>()
-  for _ in 0..200 {
+  for _ in 0..360 {
     var named = List<DutyId>()
     for _ in 0..rng.below(3) { named.push(1 + rng.below(40)) }
     duty = 1 + rng.below(40)
-    steps.push(match rng.below(10) {
+    steps.push(match rng.below(18) {
       0 => :adopt
       1 => :release(duty)
       2 => :withdraw(duty)
       3 => :change(duty, named)
+      4..=7 => :stand_by(duty, Someone.all[rng.below(3)], named)
+      8..=11 => :bring_in(duty, Someone.all[rng.below(3)])
       else => :offer(duty, named)
     })
   }
