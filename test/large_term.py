@@ -93,3 +93,20 @@ with server(ADMIN_EMAIL="next@example.com", ADMIN_PASSWORD=HEAD["password"]):
         raise SystemExit("the adoption wasn't refused")
     except urllib.error.HTTPError as refusal:
         assert json.load(refusal)["message"].count("Release them from Duty") == COUNT
+
+    # A handover that would rely on the rest of the circle is refused. One that wouldn't renumbers it.
+    mine = call("account/me")["id"]
+    for duty in range(1, COUNT + 1):
+        named = [] if duty == COUNT else [duty + 1]
+        call("standbys/make", term_id=term, duty_id=duty, seen=0, pledge={"conditions": named})
+    handover = dict(term_id=term, lecturer_id=mine, seen=2 * COUNT + 5, reason="They have left.")
+    try:
+        call("decisions/bring_in", duty_id=1, **handover)
+        raise SystemExit("the handover wasn't refused")
+    except urllib.error.HTTPError as refusal:
+        assert json.load(refusal)["message"].count("account is disabled") == COUNT - 1
+    call("decisions/bring_in", duty_id=COUNT, **handover)
+
+with server():
+    assert [entry.get("adopted_in") for entry in entries(term)] == [3] * COUNT + [None]
+    assert [len(entry["standbys"]) for entry in entries(term)] == [1] * (COUNT - 1) + [0, 0]
