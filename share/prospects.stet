@@ -94,13 +94,18 @@ pub data Remedy { entry: Entry, standby: Offer, gained: List<Entry> }
 
 // Those that would unblock the most come first, then by title, and then the oldest.
 pub fn remedies(board: Board, absences: Absences) -> List<Remedy> {
+  covered = Set.of(board.entries.filter(entry => entry.is_covered()).map(entry => entry.id))
   var found = List<Remedy>()
   for entry in board.entries {
-    if entry.is_covered() { continue }
-    for standby in unmarked_standbys(board, absences, entry) {
-      forecast = if_offered(board, entry.id, standby.pledge.conditions.keys())
-      if forecast.stands() {
-        found.push(Remedy { entry, standby, gained: forecast.gained })
+    standbys = unmarked_standbys(board, absences, entry)
+    if entry.is_covered() or standbys.is_empty() { continue }
+
+    // Any standby that stands unblocks the same offers, so one forecast serves all the duty's.
+    gained = if_offered(board, entry.id, []).gained
+    unblocked = Set.of(gained.map(other => other.id))
+    for standby in standbys {
+      if standby.pledge.conditions.all(named => covered.has(named) or unblocked.has(named)) {
+        found.push(Remedy { entry, standby, gained })
       }
     }
   }

@@ -1,3 +1,4 @@
+import ./duty { Pledge }
 import ./board { SomeDuty, any_board, board_with, ids }
 
 test "a forecast sees that an offer would close a circle, or leave it short" {
@@ -53,4 +54,24 @@ test "a forecast says what the board would show afterward" (
     expect ids(forecast.gained).has(entry.id) == (entry.id != duty and is_now and not was)
     expect ids(forecast.lost).has(entry.id) == (entry.id != duty and was and not is_now)
   }
+}
+
+test "the remedies are the standbys whose own forecasts say that they would stand" (
+  offers: Map<SomeDuty, List<SomeDuty>>,
+  standbys: List<(SomeDuty, List<SomeDuty>)>,
+) {
+  var board = any_board(offers), expected = List<(Int, DutyId, Int, List<DutyId>)>()
+  for age, (duty, picked) in standbys {
+    conditions = picked.map(named => Int(named)).filter(named => named != duty)
+    pledge = Pledge { conditions: Set.of(conditions) }
+    board.entries[duty].standbys.push(Offer { lecturer_id: "{age}", lecturer: "Bo", pledge })
+    forecast = if_offered(board, duty, conditions)
+    if forecast.stands() and not board.entry(duty).is_covered() {
+      expected.push((-forecast.gained.size, duty, age, ids(forecast.gained)))
+    }
+  }
+
+  expect remedies(board, Absences())
+      .map(it => (it.entry.id, copy it.standby.lecturer_id, ids(it.gained)))
+    == expected.sorted().map(it => (it.1, Text("{it.2}"), copy it.3))
 }
