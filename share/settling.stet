@@ -77,9 +77,9 @@ pub fn follow(needs: Needs, starts: [DutyId]) -> Set<DutyId> {
     }
   }
 
-  // It finds nothing that they could stand without.
+  // It finds nothing that they don't lead to.
   claim every group: [DutyId] {
-    if supports_itself(needs, group) and every duty in starts { group.has(duty) } {
+    if is_closed(needs, group) and every duty in starts { group.has(duty) } {
       every duty in result { group.has(duty) }
     }
   }
@@ -94,7 +94,7 @@ pub fn follow(needs: Needs, starts: [DutyId]) -> Set<DutyId> {
     }
 
     invariant every group: [DutyId] {
-      if supports_itself(needs, group) and every start in starts { group.has(start) } {
+      if is_closed(needs, group) and every start in starts { group.has(start) } {
         every found: DutyId {
           if reached.has(found) or pending.has(found) { group.has(found) }
         }
@@ -117,6 +117,15 @@ spec fn has_blocker(needs: Needs, set_aside: Rounds, duty: DutyId, round: Int) -
 pub spec fn supports_itself(needs: Needs, group: [DutyId]) -> Bool {
   every duty in group {
     needs.get(duty) is some(conditions) and every named in conditions { group.has(named) }
+  }
+}
+
+// The same, except that the group may have duties with no offer.
+pub spec fn is_closed(needs: Needs, group: [DutyId]) -> Bool {
+  every duty in group {
+    if needs.get(duty) is some(conditions) {
+      every named in conditions { group.has(named) }
+    }
   }
 }
 

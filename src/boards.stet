@@ -13,6 +13,7 @@ import ../share/settling { DutyId }
 export query of_term(user: User, db: State, term_id: Text) -> Board {
   claim succeeds == (db.terms.row(term_id) is not none)
   claim if succeeds and db.terms.row(term_id) is some(saved) { is_true_of(result, db, saved) }
+  claim if succeeds and db.terms.row(term_id) is some(saved) { has_true_standbys(result, saved) }
 
   shown(db, term_id, access.term(db, user, term_id))
 }
@@ -38,6 +39,7 @@ export query absences(user: User, term_id: Text) -> Absences {
 
 pub fn shown(db: State, id: Str, saved: Term) -> Board {
   claim is_true_of(result, db, saved)
+  claim has_true_standbys(result, saved)
 
   set_aside = saved.set_aside()
   var entries = saved.duties.map((duty_id, duty) => Entry {
@@ -70,6 +72,8 @@ pub fn shown_offer(db: State, saved: term.Offer) -> Offer {
 }
 
 fn shown_standbys(db: State, saved: Term, duty: DutyId) -> List<Offer> {
+  claim are_standbys_for(result, saved, duty)
+
   var found = List<Offer>()
   for (taken, lecturer_id), pledge in saved.standbys {
     if taken == duty {
@@ -105,6 +109,26 @@ spec fn is_true_entry(entry: Entry, db: State, saved: Term) -> Bool {
       :standing => saved.is_ready(entry.id)
       :blocked =>
         offer is not none and not saved.adopted.has(entry.id) and not saved.can_stand(entry.id)
+    }
+}
+
+spec fn has_true_standbys(board: Board, saved: Term) -> Bool {
+  opaque
+
+  every entry in board.entries { are_standbys_for(entry.standbys, saved, entry.id) }
+}
+
+// Whether these are all the duty's standbys, each in its lecturer's own words.
+spec fn are_standbys_for(listed: [Offer], saved: Term, duty: DutyId) -> Bool {
+  opaque
+
+  (every standby in listed {
+    saved.standbys.get((duty, standby.lecturer_id)) == standby.pledge
+  })
+    and every id, _ in saved.standbys {
+      if id.0 == duty {
+        any standby in listed { standby.lecturer_id == id.1 }
+      }
     }
 }
 

@@ -2,16 +2,14 @@
 import calls { Seen }
 import server/backend { Tx, User }
 import server/members { Members }
-import ../share/absence { bar_to_handover }
 import ../share/board { Offer }
 import ../share/duty { Reason }
 import ../share/event { Event }
-import ../share/settling
 import ../share/settling { DutyId }
-import ../share/wording
 import ./access
 import ./account
 import ./boards
+import ./handovers
 import ./history
 import ./history_rules
 import ./roles { Role }
@@ -71,6 +69,10 @@ export mutation adopt(user: User, edit db: State, edit tx: Tx, term_id: Text, se
   board = boards.shown(db, term_id, term)
   spec was = term
   adopted = term.adopt(seen.value)
+  prove every group: [DutyId] {
+    is_staffed(term, tx.members, group) == is_staffed(was, tx.members, group)
+  }
+
   check_all_are_here(db, tx.members, term, adopted)
   prove every group: [DutyId] {
     if is_staffed(term, tx.members, group) {
@@ -79,6 +81,8 @@ export mutation adopt(user: User, edit db: State, edit tx: Tx, term_id: Text, se
   }
 
   prove term_rules.relies_on_no_leaver(was, term, tx.members)
+  prove term_rules.binds_nobody_in_office(was, term, tx.members)
+  prove term.adopted.has(adopted[0]) and not was.adopted.has(adopted[0])
   (taken, blocked) = (history.mention_all(board, :standing), history.mention_all(board, :blocked))
   event = Event.adopted(term.last_adoption, taken, blocked)
   proof history_rules.tells_of_adoption(board, event, was, term, db)
@@ -120,6 +124,7 @@ export mutation decline_standby(
   seen.check_unchanged(boards.shown_offer(db, standby))
   board = boards.shown(db, term_id, term)
   listed = history.mention_standby(board, duty_id, boards.shown_offer(db, standby))
+  proof history_rules.standby_mention_is_true(listed, board, duty_id, standby, term, db)
   term.remove_standby(duty_id, standby.lecturer_id)
   history.record(edit db, edit tx, term_id, :declined_standby(listed, reason))
   db.terms.put(term_id, term)
@@ -157,55 +162,38 @@ export mutation bring_in(
   seen: Seen<Int>,
   reason: Reason,
 ) {
+  // It works just when the head has seen the latest offers, and nothing is in the standby's way.
+  claim succeeds
+    == (user.role >= Role.head.rank()
+      and (old db).terms.row(term_id) is some(earlier)
+      and not earlier.is_closed
+      and earlier.offers_revision == seen.value
+      and handovers.is_unhindered(earlier, (old tx).members, (duty_id, lecturer_id)))
+
+  // Nobody is bound on the word of someone who has left, or while they're in the office.
+  claim if succeeds {
+    (old db).terms.row(term_id) is some(earlier)
+      and db.terms.row(term_id) is some(saved)
+      and term_rules.relies_on_no_leaver(earlier, saved, tx.members)
+      and term_rules.binds_nobody_in_office(earlier, saved, tx.members)
+  }
+
+  // The duty gets the words that the head saw, and they're that lecturer's own.
+  claim if succeeds {
+    (old db).terms.row(term_id) is some(earlier)
+      and db.terms.row(term_id) is some(saved)
+      and earlier.offers_revision == seen.value
+      and earlier.standbys.get((duty_id, lecturer_id)) is some(pledge)
+      and saved.offers.get(duty_id)?.lecturer_id == lecturer_id
+      and saved.offers.get(duty_id)?.pledge == pledge
+  }
+
   var term = access.term_to_change(db, user, term_id, :manage)
   board = boards.shown(db, term_id, term)
-  (had_offer, is_handover) = (term.offers.has(duty_id), term.adopted.has(duty_id))
-  renumbered = term.bring_in(duty_id, lecturer_id, seen.value)
-  check_can_step_in(db, tx.members, term, duty_id)
-  incoming = history.mention_standby(board, duty_id, boards.shown_offer(db, term.offers[duty_id]))
-  event: Event = if is_handover {
-    others = history.mention_each(board, renumbered)
-    :handed_over(incoming, history.mention(board, duty_id), reason, term.last_adoption, others)
-  } else if had_offer {
-    :brought_in(incoming, history.mention(board, duty_id), reason)
-  } else {
-    :brought_in(incoming, none, reason)
-  }
-
+  event =
+    handovers.step_in(db, tx.members, board, edit term, (duty_id, lecturer_id), seen.value, reason)
   history.record(edit db, edit tx, term_id, event)
   db.terms.put(term_id, term)
-}
-
-// The duty's offer has just been brought in, so the outgoing one can't count against it. A refusal
-// names all that's in the way.
-fn check_can_step_in(db: State, accounts: Members, term: Term, duty: DutyId) {
-  offer = term.offers[duty]
-  var refusals = List<Text>()
-  if access.absence_of(accounts, offer.lecturer_id) is some(found) {
-    refusals.push(found.bar_to_standby(account.name_of(db, offer.lecturer_id)))
-  }
-
-  if term.adopted.has(duty) {
-    unadopted = offer.pledge.conditions.keys().filter(named => not term.adopted.has(named))
-    if not unadopted.is_empty() {
-      refusals.push(
-        wording.not_adopted(unadopted.map(named => Text(term.duties[named].title)).sorted())
-      )
-    }
-
-    refusals.append(leavers_behind(db, accounts, term, duty))
-  }
-
-  if not refusals.is_empty() { fail calls.invalid(refusals.join(" ")) }
-}
-
-// A sentence for each other offer from a disabled account that this duty's relies on.
-fn leavers_behind(db: State, accounts: Members, term: Term, duty: DutyId) -> List<Text> {
-  settling.follow(term.needs(), [duty]).keys().sorted().filter_map(other => {
-    lecturer_id = (try term.offers.get(other)).lecturer_id
-    if other == duty or access.absence_of(accounts, lecturer_id) != :disabled { return none }
-    bar_to_handover(account.name_of(db, lecturer_id), term.duties[other].title)
-  })
 }
 
 // Nobody may be bound who has left or moved to the office, or on the word of someone who has left.

@@ -4,16 +4,13 @@ import sim
 import tasks
 import test_tabs { css }
 import server/scenarios { kill, start }
-import ../share/board { Board, Entry }
+import ../share/board { Entry }
 import ../share/duty { Pledge }
-import ../share/settling { DutyId }
-import ../share/wording
 import ./account { joined, signed_in }
 import ./faculty { TestTerm, ethics, exams, leads_to, library, logic, on_condition, spring }
 import ./main { play, play_on }
 import ./people { invited }
 import ./terms
-import ./boards
 
 with scenarios
 

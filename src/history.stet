@@ -56,6 +56,8 @@ pub fn mention_all(board: Board, status: Status) -> List<Mention> {
 }
 
 pub fn mention_standby(board: Board, duty: DutyId, standby: Offer) -> Mention {
+  claim quotes_standby(result, board, duty, standby)
+
   describe(board, board.entry(duty).taken_by(standby))
 }
 
@@ -88,6 +90,12 @@ pub spec fn is_mention_of(listed: Mention, board: Board, entry: Entry) -> Bool {
 
 pub spec fn quotes(listed: Mention, board: Board, duty: DutyId) -> Bool {
   any entry in board.entries { entry.id == duty and is_mention_of(listed, board, entry) }
+}
+
+pub spec fn quotes_standby(listed: Mention, board: Board, duty: DutyId, standby: Offer) -> Bool {
+  any entry in board.entries {
+    entry.id == duty and is_mention_of(listed, board, entry.taken_by(standby))
+  }
 }
 
 pub spec fn quotes_each(mentions: [Mention], board: Board, duties: [DutyId]) -> Bool {

@@ -5,6 +5,12 @@ part of history_rules
 pub proof fn tells_of_offer(board: Board, duty: DutyId, was: Term, now: Term, db: State) {
   require boards.is_true_of(board, db, now) and edits_one_offer(was, now, duty)
   require now.offers.has(duty) and now.offers.get(duty) != was.offers.get(duty)
+  require if was.offers.has(duty) {
+    now.offers.get(duty)?.lecturer_id == was.offers.get(duty)?.lecturer_id
+      and identical(now.standbys, was.standbys)
+  } else {
+    now.offers.get(duty) is some(offer) and ends_one_standby(was, now, (duty, offer.lecturer_id))
+  }
 
   claim every listed: Mention {
     if quotes(listed, board, duty) {
@@ -22,6 +28,7 @@ pub proof fn tells_of_offer(board: Board, duty: DutyId, was: Term, now: Term, db
 pub proof fn tells_of_removal(board: Board, duty: DutyId, was: Term, now: Term, db: State) {
   require boards.is_true_of(board, db, was) and edits_one_offer(was, now, duty)
   require was.offers.has(duty) and not was.adopted.has(duty) and not now.offers.has(duty)
+  require identical(now.standbys, was.standbys)
 
   claim every listed: Mention {
     if quotes(listed, board, duty) {
@@ -40,6 +47,8 @@ pub proof fn tells_of_adoption(board: Board, event: Event, was: Term, now: Term,
     and quotes_all(standing, board, :standing)
     and quotes_all(left, board, :blocked)
   require identical(now.duties, was.duties) and identical(now.offers, was.offers)
+  require identical(now.standbys, was.standbys)
+  require every id, number in was.adopted { now.adopted.get(id) == number }
   require now.last_adoption == was.last_adoption + 1 and term_rules.changes_an_offer(was, now)
   require every id: DutyId {
     now.adopted.has(id) == (was.adopted.has(id) or was.is_ready(id))
@@ -107,7 +116,8 @@ pub proof fn tells_of_release(
   require identical(now.duties, was.duties) and now.last_adoption == was.last_adoption
   require was.adopted.has(duty) and not now.offers.has(duty)
   require every id: DutyId { id == duty or now.offers.get(id) == was.offers.get(id) }
-  require every id, _ in now.adopted { was.adopted.has(id) }
+  require identical(now.standbys, was.standbys)
+  require every id, number in now.adopted { was.adopted.get(id) == number }
   require every id: DutyId {
     others.has(id) == (id != duty and was.adopted.has(id) and not now.adopted.has(id))
   }
@@ -134,6 +144,76 @@ pub proof fn tells_of_release(
   prove every id, _ in now.duties { tells_of(event, id, was, now, db) }
 }
 
+pub proof fn tells_of_bringing_in(
+  board: Board,
+  id: StandbyId,
+  others: [DutyId],
+  event: Event,
+  was: Term,
+  now: Term,
+  db: State,
+) {
+  require boards.is_true_of(board, db, was) and has_brought_in(was, now, id, others)
+  require match event {
+    :brought_in(incoming, outgoing, _) => not was.adopted.has(id.0)
+      and describes_standby(incoming, was, id, db)
+      and if outgoing is some(listed) {
+        was.offers.has(id.0) and quotes(listed, board, id.0)
+      } else {
+        not was.offers.has(id.0)
+      }
+    :handed_over(incoming, outgoing, _, number, renumbered) => was.adopted.has(id.0)
+      and describes_standby(incoming, was, id, db)
+      and quotes(outgoing, board, id.0)
+      and number == now.last_adoption
+      and quotes_each(renumbered, board, others)
+    else => false
+  }
+
+  claim if term_rules.is_valid(was) { tells_the_change(event, was, now, db) }
+
+  if not term_rules.is_valid(was) { return }
+  mentions_are_true(board, was, db)
+  prove now.standbys != was.standbys and now.offers != was.offers
+  prove tells_of_standbys(event, was, now, db)
+  prove every duty, number in was.adopted { was.offers.has(duty) and number <= was.last_adoption }
+  if event is :handed_over(incoming, outgoing, _, _, listed) {
+    prove fate_of(id.0, was, now) == :handed_over
+    prove every duty in others { fate_of(duty, was, now) == :renumbered }
+    prove every duty: DutyId {
+      duty == id.0 or others.has(duty) or fate_of(duty, was, now) is :untouched | :passed_over
+    }
+
+    prove describes(incoming, now, id.0, db) and describes(outgoing, was, id.0, db)
+    prove every i in 0..others.size { describes(listed[i], was, others[i], db) }
+    prove is_true(outgoing, :handed_over, was, now, db)
+    prove every i in 0..others.size { is_true(listed[i], :renumbered, was, now, db) }
+    prove every duty in others {
+      any other in listed { describes(other, was, duty, db) }
+    }
+  } else {
+    prove every duty: DutyId { duty == id.0 or fate_of(duty, was, now) == :untouched }
+    prove tells_of(event, id.0, was, now, db)
+  }
+
+  prove every duty, _ in now.duties { tells_of(event, duty, was, now, db) }
+}
+
+// What's copied from a true board is true of a standby too.
+pub proof fn standby_mention_is_true(
+  listed: Mention,
+  board: Board,
+  duty: DutyId,
+  standby: Offer,
+  saved: Term,
+  db: State,
+) {
+  require boards.is_true_of(board, db, saved)
+  require quotes_standby(listed, board, duty, boards.shown_offer(db, standby))
+
+  claim has_words_of(listed, saved, duty, standby, db)
+}
+
 // What's copied from a true board is true of the term.
 proof fn mentions_are_true(board: Board, saved: Term, db: State) {
   require boards.is_true_of(board, db, saved)
@@ -148,7 +228,12 @@ proof fn mentions_are_true(board: Board, saved: Term, db: State) {
 }
 
 spec fn edits_one_offer(was: Term, now: Term, duty: DutyId) -> Bool {
-  identical(now, Term { ..was, offers: now.offers, offers_revision: now.offers_revision })
+  identical(now, Term {
+    ..was,
+    offers: now.offers,
+    standbys: now.standbys,
+    offers_revision: now.offers_revision,
+  })
     and every id: DutyId {
       id == duty or identical(now.offers.get(id), was.offers.get(id))
     }

@@ -6,9 +6,9 @@ import ../share/board { Board }
 import ../share/event { Event, Mention }
 import ../share/settling { DutyId }
 import ./boards
-import ./history { is_mention_of, quotes, quotes_all, quotes_each }
+import ./history { is_mention_of, quotes, quotes_all, quotes_each, quotes_standby }
 import ./state { State }
-import ./term { Offer, StandbyId, Term }
+import ./term { Offer, StandbyId, Term, ends_one_standby, has_brought_in }
 import ./term_rules
 
 // What a change did to one duty's offer. An adoption passes over the offers that it leaves open.

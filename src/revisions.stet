@@ -1,7 +1,7 @@
 // Why an equal revision is enough. The rules judge one change at a time, and this follows them from
 // the term that the head looked at to the one that they adopt in. None of it is ever run.
 import ../share/settling { DutyId }
-import ./term { Term }
+import ./term { StandbyId, Term }
 import ./term_rules { counts_changes_to_offers, keeps_duties_in_use }
 
 // `versions` is a term as it was after each of any number of saved changes.
@@ -41,11 +41,20 @@ spec fn is_unchanged_or_newer(was: Term, now: Term) -> Bool {
     or (now.offers_revision == was.offers_revision and has_same_offers(was, now))
 }
 
-// The same offers are open, the same are adopted, and the duties that they take read the same.
+// The same offers are open, the same are adopted, the same standbys wait, and the duties that they
+// take read the same.
 spec fn has_same_offers(was: Term, now: Term) -> Bool {
-  every id: DutyId {
-    now.offers.get(id) == was.offers.get(id)
-      and now.adopted.get(id) == was.adopted.get(id)
-      and if was.offers.has(id) and was.duties.get(id) is some(duty) { now.duties.get(id) == duty }
-  }
+  (every id: StandbyId {
+    now.standbys.get(id) == was.standbys.get(id)
+      and if was.standbys.has(id) and was.duties.get(id.0) is some(duty) {
+        now.duties.get(id.0) == duty
+      }
+  })
+    and every id: DutyId {
+      now.offers.get(id) == was.offers.get(id)
+        and now.adopted.get(id) == was.adopted.get(id)
+        and if was.offers.has(id) and was.duties.get(id) is some(duty) {
+          now.duties.get(id) == duty
+        }
+    }
 }

@@ -6,6 +6,7 @@ import ../share/settling { DutyId }
 import ./access
 import ./boards
 import ./history
+import ./history_rules
 import ./offers { duties_changed }
 import ./state { State }
 import ./term { Offer }
@@ -30,6 +31,7 @@ export mutation make(
   term.make_standby(duty_id, standby)
   board = boards.shown(db, term_id, term)
   listed = history.mention_standby(board, duty_id, boards.shown_offer(db, standby))
+  proof history_rules.standby_mention_is_true(listed, board, duty_id, standby, term, db)
   history.record(edit db, edit tx, term_id, :stood_by(listed))
   db.terms.put(term_id, term)
 }
@@ -54,6 +56,7 @@ export mutation change(
   term.change_standby(duty_id, standby)
   board = boards.shown(db, term_id, term)
   listed = history.mention_standby(board, duty_id, boards.shown_offer(db, standby))
+  proof history_rules.standby_mention_is_true(listed, board, duty_id, standby, term, db)
   history.record(edit db, edit tx, term_id, :changed_standby(listed))
   db.terms.put(term_id, term)
   standby.pledge
@@ -72,6 +75,7 @@ export mutation withdraw(
   seen.check_unchanged(standby.pledge)
   board = boards.shown(db, term_id, term)
   listed = history.mention_standby(board, duty_id, boards.shown_offer(db, standby))
+  proof history_rules.standby_mention_is_true(listed, board, duty_id, standby, term, db)
   term.remove_standby(duty_id, user.id)
   history.record(edit db, edit tx, term_id, :withdrew_standby(listed))
   db.terms.put(term_id, term)

@@ -198,11 +198,7 @@ pub State is saved_state.Stored {
 
 spec fn State.is_valid(self) -> Bool {
   every id: Text {
-    if @terms.row(id) is some(saved) {
-      term_rules.offers_only_listed_duties(saved)
-        and term_rules.meets_every_condition(saved)
-        and term_rules.has_sound_standbys(saved)
-    }
+    if @terms.row(id) is some(saved) { term_rules.is_valid(saved) }
   }
 }
 

@@ -121,7 +121,7 @@ pub fn Term.relied_on_by(self, duties: [DutyId]) -> List<DutyId> {
 
   needs = @needs()
   prove every group: [DutyId] {
-    if @could_stand(group) { settling.supports_itself(needs, group) }
+    if @could_stand(group) { settling.is_closed(needs, group) }
   }
 
   // No chain from an offer that can stand ends at a vacant duty.
@@ -227,6 +227,15 @@ pub spec fn Term.can_stand(self, duty: DutyId) -> Bool {
 pub spec fn Term.could_stand(self, group: [DutyId]) -> Bool {
   every duty in group {
     @offers.get(duty) is some(offer) and every named in offer.pledge.conditions { group.has(named) }
+  }
+}
+
+// The same, except that some of the duties may have no offer.
+pub spec fn Term.names_only_within(self, group: [DutyId]) -> Bool {
+  every duty in group {
+    if @offers.get(duty) is some(offer) {
+      every named in offer.pledge.conditions { group.has(named) }
+    }
   }
 }
 

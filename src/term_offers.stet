@@ -11,7 +11,12 @@ pub fn Term.make_offer(edit self, duty: DutyId, offer: Offer) {
     == ((old @duties).has(duty)
       and not (old @offers).has(duty)
       and every named in offer.pledge.conditions { named != duty and (old @duties).has(named) })
-  claim if succeeds { @offers.get(duty) == offer }
+  claim if succeeds { identical(@offers.get(duty), some(offer)) }
+  claim if succeeds and term_rules.has_sound_standbys(old self) {
+    term_rules.has_sound_standbys(self)
+  }
+
+  claim if succeeds { ends_one_standby(old self, self, (duty, offer.lecturer_id)) }
   claim if succeeds and meets_every_condition(old self) { meets_every_condition(self) }
 
   _ = @duty(duty)

@@ -1,9 +1,11 @@
 // What `State.rules` asks of each change to a term. None of this calls the code that makes those
 // changes, so a slip there isn't repeated here.
+part term_proofs
+
 import server/members { Members }
 import ../share/settling { DutyId }
 import ./roles { Role }
-import ./term { Offer, Term }
+import ./term { Offer, StandbyId, Term, has_brought_in }
 
 // All that can happen to a closed term is that it's reopened.
 pub fn respects_closing(was: Term, now: Term) -> Bool {
@@ -88,27 +90,52 @@ pub fn keeps_adoption_numbers(was: Term, now: Term) -> Bool {
 // Whether the duty was adopted, and now has another lecturer's standby as its offer.
 fn is_handed_over(was: Term, now: Term, duty: DutyId) -> Bool {
   was.adopted.has(duty)
+    and was.offers.get(duty) is some(earlier)
     and now.offers.get(duty) is some(offer)
-    and was.offers.get(duty)?.lecturer_id != offer.lecturer_id
+    and earlier.lecturer_id != offer.lecturer_id
     and was_standby(was, duty, offer)
 }
 
 // A handover frees only the outgoing lecturer, and binds only the incoming one. It takes the next
 // number, and renumbers nothing that could stand without that duty.
 pub fn hands_over_cleanly(was: Term, now: Term) -> Bool {
-  was.adopted.all((duty, _) => {
-    if not is_handed_over(was, now, duty) { return true }
-    unaffected = largest_group(was, Set.of(was.adopted.keys()).filter(other => other != duty))
-    now.last_adoption == was.last_adoption + 1
-      and now.adopted.get(duty) == now.last_adoption
-      and was.offers.all((other, offer) => other == duty or now.offers.get(other) == offer)
-      and now.offers.all((other, _) => was.offers.has(other))
-      and now.adopted.all((other, _) => was.adopted.has(other))
-      and was.adopted.all((other, number) => {
-        now.adopted.get(other) == number
-          or (now.adopted.get(other) == now.last_adoption and not unaffected.has(other))
-      })
-  })
+  was.adopted.all(
+    (duty, _) => not is_handed_over(was, now, duty) or is_clean_handover(was, now, duty)
+  )
+}
+
+fn is_clean_handover(was: Term, now: Term, duty: DutyId) -> Bool {
+  now.last_adoption == was.last_adoption + 1
+    and now.adopted.get(duty) == now.last_adoption
+    and was.offers.all((other, offer) => other == duty or now.offers.get(other) == offer)
+    and now.offers.all((other, _) => was.offers.has(other))
+    and was.adopted.all((other, _) => now.adopted.has(other))
+    and now.adopted.all((other, number) => {
+      was.adopted.get(other) is some(earlier) and (number == earlier or number == now.last_adoption)
+    })
+    and renumbers_only_what_relied(was, now, duty)
+}
+
+fn renumbers_only_what_relied(was: Term, now: Term, duty: DutyId) -> Bool {
+  claim result == every group: [DutyId] {
+    if is_independent(was, duty, group) {
+      every other in group { now.adopted.get(other) == was.adopted.get(other) }
+    }
+  }
+
+  others = Set.of(was.adopted.keys()).filter(other => other != duty)
+  independent = largest_group(was, others)
+  prove every group: [DutyId] {
+    is_independent(was, duty, group) == is_group_among(was, others, group)
+  }
+
+  prove is_independent(was, duty, independent.keys())
+  independent.all(other => now.adopted.get(other) == was.adopted.get(other))
+}
+
+// Whether these are adopted offers that could stand without the duty.
+spec fn is_independent(was: Term, duty: DutyId, group: [DutyId]) -> Bool {
+  was.could_stand(group) and every other in group { other != duty and was.adopted.has(other) }
 }
 
 // An offer stays adopted unless it's released, or relies on one that is, however indirectly.
@@ -119,7 +146,13 @@ pub fn reopens_only_what_relied(was: Term, now: Term) -> Bool {
     }
   }
 
-  untouched = largest_group(was, Set.of(was.adopted.keys()).filter(duty => now.offers.has(duty)))
+  remaining = Set.of(was.adopted.keys()).filter(duty => now.offers.has(duty))
+  untouched = largest_group(was, remaining)
+  prove every group: [DutyId] {
+    is_untouched(was, now, group) == is_group_among(was, remaining, group)
+  }
+
+  prove is_untouched(was, now, untouched.keys())
   untouched.all(duty => now.adopted.has(duty))
 }
 
@@ -168,8 +201,7 @@ fn names_only(saved: Term, duty: DutyId, group: Set<DutyId>) -> Bool {
 
 // Whether this change binds the duty's lecturer, by an adoption or a handover.
 fn is_newly_bound(was: Term, now: Term, duty: DutyId) -> Bool {
-  now.adopted.has(duty)
-    and not (was.adopted.has(duty) and was.offers.get(duty) == now.offers.get(duty))
+  now.adopted.has(duty) and (not was.adopted.has(duty) or is_handed_over(was, now, duty))
 }
 
 // No offer that this change adopts is from someone in the office.
@@ -191,7 +223,8 @@ pub fn relies_on_no_leaver(was: Term, now: Term, accounts: Members) -> Bool {
 
 // Whether these offers name only each other, and none of them is from a disabled account.
 pub spec fn stands_without_leavers(saved: Term, accounts: Members, group: [DutyId]) -> Bool {
-  saved.could_stand(group) and every duty in group { not is_from_leaver(saved, accounts, duty) }
+  saved.names_only_within(group)
+    and every duty in group { not is_from_leaver(saved, accounts, duty) }
 }
 
 // The offers from disabled accounts, those that name them, and so on.
@@ -263,4 +296,9 @@ pub fn has_sound_standbys(saved: Term) -> Bool {
       and pledge.conditions.all(named => named != duty and saved.duties.has(named))
       and saved.offers.get(duty)?.lecturer_id != lecturer_id
   })
+}
+
+// What holds of every saved term.
+pub spec fn is_valid(saved: Term) -> Bool {
+  offers_only_listed_duties(saved) and meets_every_condition(saved) and has_sound_standbys(saved)
 }
