@@ -77,11 +77,8 @@ pub view NewStandbyForm(board: Board, marks: Marks, entry: Entry, on.close) {
     <drafts.Autosave name={standby_draft}/>
     <footer>
       <small class="hint">
-        if entry.status is :adopted {
-          "If the head brings it in, you're bound to it at once."
-        } else {
-          "You can change or withdraw it until the head brings it in."
-        }
+        "You can change or withdraw it until the head brings it in."
+        " If the duty is adopted by then, that binds you at once."
       </small>
       <button
         type="button"
