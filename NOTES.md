@@ -62,7 +62,7 @@ Who may see and do what:
 - No mail is sent about offers or adoptions. People see them on the board and in the history.
 
 Standbys:
-- A lecturer can stand by for a duty that has someone else's offer, adopted or not. A standby has conditions and a note, with an offer's checks, warnings and drafts.
+- A lecturer can stand by for a duty that has someone else's offer, adopted or not. A standby has conditions and a note, with an offer's checks and drafts. Its form warns of marked offers as an offer's does, except that for a handover its forecast names the leavers.
 - When the duty's offer goes, its standbys stay, and can still be changed or brought in. Anyone may then offer as usual, which ends their own standby for that duty, with no line of its own in the history.
 - A standby is marked as an unadopted offer would be, on its duty's page. A marked one can't be brought in.
 - Bringing one in ends the duty's offer, if it has one, and leaves the other standbys. The outgoing lecturer doesn't become a standby. If the duty isn't adopted, the new offer is open, even if it's blocked.
@@ -70,7 +70,8 @@ Standbys:
 - A handover is refused if the standby names a duty that isn't adopted, or would then rely on a disabled account through any chain, even one through unadopted offers. The outgoing offer doesn't count, and nor do obstacles elsewhere. The refusal names all of these, and the standby's own mark.
 - The line for bringing one in gives both lecturers, the conditions and the reason, and a handover's number and renumbered offers.
 - A duty's page lists its standbys, oldest first. Changing one keeps its place.
-- Each standby, and its form, says whether it would stand and which offers it would unblock or block. For an adopted duty it says instead whether the handover would work, or why not, since a handover blocks and unblocks nothing.
+- Each standby, and its form, says whether it would stand and which offers it would unblock or block. For an adopted duty it says instead whether the handover would work, or why not, since a handover blocks and unblocks nothing. The head's button is disabled while it would be refused.
+- A closed term still lists its standbys, and says that a handover would be refused.
 - The list of duties counts each duty's standbys, marked or not, and "Your offers" includes one's own.
 - "What stands" links each unmarked standby that would stand where the duty is blocked or has no offer. Those that would unblock the most come first, then by the duty's title, then the oldest.
 - An obstacle in "What stands", and the dialog for a release, mention the duty's unmarked standbys.

@@ -2,6 +2,8 @@
 
 A faculty's teaching exchange. The head of department lists a term's unfilled duties, and lecturers reserve them with offers such as "I'll take Logic, if Ethics and the Exam Committee are covered". The app sets aside the offers whose conditions aren't met, round by round, and what survives can stand together, even if it only holds itself up in a circle. The head adopts that, and everyone sees what blocked the rest.
 
+A colleague can stand by for a duty that already has an offer. A standby covers nothing until the head brings it in. If the duty is adopted, that hands it over in one step, and everyone who relied on it stays bound.
+
 Each term also has a forecast of what your offer would unblock, a map of who is waiting for whom, each lecturer's hours, and a history. Offers from people who have left or moved to the office are marked, and "What stands" lists those that would stop an adoption. [NOTES.md](NOTES.md) has the rules, and who may do what.
 
 ## Starting it
@@ -10,45 +12,50 @@ Each term also has a forecast of what your offer would unblock, a map of who is 
 
 Open http://127.0.0.1:8081 and sign in, as the head. Start a term, add its duties, and invite lecturers from People. `stet run` prints each invitation's link in place of mailing it. It needs Node 22.15 or later. With no settings the server starts, but nobody can sign in until it's given a head. Any head can demote or disable another.
 
-To check a change, run `stet prove --thorough` and `stet test --thorough --scripts`. The scripts need Python 3, and one script and one test use Chromium.
+To check a change, run `stet prove --thorough` and `stet test --thorough --scripts`. The scripts need Python 3, and one script and a few tests use Chromium.
 
 ## What's proved
 For every mutation, and also checked as each change is saved (src/state.stet):
 - Every adopted offer has all its conditions met by offers adopted with it or earlier.
-- No adoption binds someone who is then disabled or in the office, or anyone whose offer relies, however indirectly, on an account that's then disabled.
-- Every offer takes a listed duty, and names only other listed duties. A duty has room for only one offer.
-- Nobody writes or replaces someone else's offer, the office writes none, and an adopted one isn't reworded.
-- An offer stays adopted, under the same number, unless it or something that it relies on is released. No adoption is backdated.
-- Only the head changes terms, duties or what's adopted, or removes someone else's offer.
-- A duty doesn't change while an offer takes it or names it, and a closed term doesn't change until it's reopened.
-- Every change to an offer raises its term's revision.
+- No adoption or handover binds someone who is then disabled or in the office, or anyone whose offer relies, however indirectly, on an account that's then disabled. An offer that's only renumbered was bound already, and isn't asked about again.
+- Every offer or standby takes a listed duty, and names only other listed duties. A duty has room for only one offer, and one standby from each lecturer. Nobody stands by for their own offer.
+- Nobody writes or replaces someone else's offer or standby, except that the head may make a standby its duty's offer, word for word. The office writes neither, and an adopted offer isn't reworded.
+- An offer stays adopted unless it's released or handed over, or something that it relies on is released. It keeps its number unless something that it relies on is handed over. No adoption is backdated.
+- A handover frees only the outgoing lecturer, binds only the incoming one, and takes the next number.
+- Only the head changes terms, duties or what's adopted, or removes someone else's offer or standby.
+- A duty doesn't change while an offer or a standby takes it or names it, and a closed term doesn't change until it's reopened.
+- Every change to an offer or a standby raises its term's revision.
 - Nobody is given a name that someone else has. Which spellings count as the same name is only tested.
-- Every change to offers adds one line to the history, with who made it and when, and the history is only added to. The line lists the offers that were touched and no others, each with its duty, its conditions, and its lecturer's account and name. An adoption's line also lists those that it left blocked.
+- Every change to offers or standbys adds one line to the history, with who made it and when, and the history is only added to. The line lists those that were touched and no others, each with its duty, its conditions, and its lecturer's account and name. An adoption's line also lists those that it left blocked, and a handover's has its number. A standby that ends with its lecturer's ordinary offer isn't listed.
 
-The first two are also checked of all the saved terms when a new release starts. The others say nothing about what an earlier release saved.
+The first and third are also checked of all the saved terms when a new release starts. The others say nothing about what an earlier release saved.
 
 That the head adopts exactly what they looked at:
-- The board that the server sends has each duty once, with its saved offer and the term's revision. It shows an open offer as standing just when there's a group of offers that it could stand in, such as a circle, and as blocked just when one of its conditions is shown as uncovered (src/boards.stet).
-- While the revision stays the same, so do the offers, the duties that they take, and which of them stand (src/revisions.stet).
+- The board that the server sends has each duty once, with its saved offer, its standbys' words and the term's revision. Standbys have no part in any status. It shows an open offer as standing just when there's a group of offers that it could stand in, such as a circle, and as blocked just when one of its conditions is shown as uncovered (src/boards.stet).
+- While the revision stays the same, so do the offers, the standbys, the duties that they take, and which offers stand (src/revisions.stet).
 - Adopting takes just the offers that the board shows as standing. It works just when the head brings the current revision of an open term, something stands, none of that is from someone who is disabled or in the office, and none of it relies on a disabled account (src/decisions.stet). So a leaver's duty that no standing offer relies on stops nothing, and nor does one that was adopted before a move to the office. What a refusal says is only tested.
+- Bringing a standby in works just when the head brings the current revision of an open term, and the standby's lecturer is neither disabled nor in the office. A handover also needs each of its conditions to be adopted, and no chain from them to reach a disabled account, apart from the outgoing offer. The duty then has that standby's words, and no other offer or standby is made, reworded or removed (src/decisions.stet, src/handovers.stet).
 - This stops at the server. That the page draws that board, and sends back its revision, is only tested.
 
-For the functions that decide (share/settling.stet, src/term_offers.stet, src/term_adoption.stet):
+For the functions that decide (share/settling.stet, src/term_offers.stet, src/term_adoption.stet, src/term_standbys.stet):
 - Each offer that's set aside names a duty that has no offer, or whose offer went in an earlier round.
 - `Term.make_offer` accepts any offer for a free duty that names only other listed duties, and `Term.change_offer` accepts any such change to an open offer. `Term.remove_offer` refuses only an adopted one.
 - `Term.release` refuses only an old revision or an offer that isn't adopted. It removes that offer alone, and returns just those that it reopens.
-- A new offer is saved as it was sent. The checks that come before those four functions, and that a change or a removal is saved as it was asked for, are only tested.
+- `Term.make_standby` accepts just a lecturer's first standby for a duty that has someone else's offer, and `Term.change_standby` any change to one, if it names only other listed duties.
+- `Term.bring_in` renumbers just the adopted offers that rely on the duty. If the duty isn't adopted, it adopts and renumbers nothing.
+- A new offer or standby is saved as it was sent. The checks that come before making, changing, removing and releasing, and that a change or a removal is saved as it was asked for, are only tested.
 
 The proofs take Stet's store and accounts on trust.
 
 ## What's only tested
 - All that the page draws or works out: statuses, reasons, rounds, forecasts, totals, the map and the download. The warning before a release is compared with what the release does, and each forecast with the board that would follow.
 - Which offers are marked, a form's warning about them, and the list of what would stop an adoption. Each is compared with a slow model, and the list with the server's refusal.
-- That an offer's form keeps its conditions and its note until they're sent.
+- The order of a duty's standbys, their marks, their forecasts, and where else they're shown. Forecasts and the list in "What stands" are compared with a slow model, and a handover's forecast with what the server then does.
+- That an offer's or a standby's form keeps its conditions and its note until they're sent.
 - That the board shows the right round for each blocked offer, and that an offer is refused if a duty has been edited since its lecturer looked.
-- In the history: the head's reasons, which conditions were unmet, whether an offer was withdrawn or declined, that none is listed twice, and reading it back in order, with its times and everyone's name of today. One test opens a store that the first release wrote (test/first_release).
+- In the history: the head's reasons, which conditions were unmet, whether something was withdrawn or declined, whether a vacant duty's new offer was made or brought in, that none is listed twice, and reading it back in order, with its times and everyone's name of today. Two tests open stores that earlier releases wrote (test/first_release, test/second_release).
 - Who may read what, and that duties' titles and terms' names aren't repeated. The history knows a duty by its title.
-- Four races, each in about 200 orders: for one duty, between an adoption and a withdrawal, between an adoption and changes to accounts, and among four different calls.
+- Five races, each in about 200 orders: for one duty, between two handovers and changes to their standbys, between an adoption and a withdrawal, between an adoption and changes to accounts, and among four different calls.
 - Lost replies, crashes, and a term of 300 duties on the built server.
 
 ## Limits
@@ -57,7 +64,7 @@ The proofs take Stet's store and accounts on trust.
 
 ## Finding your way
 - share/ is used by both the server and the page. Start with settling.stet, which is the whole idea.
-- src/ is the server. term.stet and its parts change a term, term_rules.stet judges each change, history_rules.stet judges its line in the history, and access.stet says who may do what. No table is private, since the whole faculty sees every term.
+- src/ is the server. term.stet and its parts change a term, term_rules.stet judges each change, history_rules.stet judges its line in the history, handovers.stet says what stops a standby from being brought in, and access.stet says who may do what. No table is private, since the whole faculty sees every term.
 - site/src/ is the page, with a file for each screen. It uses Stet's data table, tabs, dialogs, menus, toasts, drafts and MultiSelect. It leaves out extra/zoomable, since the map keeps one width and grows down the page, and RelativeTime, which only shows the date to a mouse.
 
 ## Putting it online
@@ -66,6 +73,6 @@ Stet's pages are experimental, and `stet doc KNOWN.pages` lists their known bugs
 For a hosting service, run `stet release --verify --target x86_64-linux-gnu` and then `stet deploy docker`, which adds a Dockerfile and out/backup. Ship everything in out/, and give it these settings. `stet doc DEPLOY BACKUPS` has the rest.
 - HOST=0.0.0.0 serves other machines, and PORT is 8080 by default. HOSTS lists the names that people call it by, separated by commas, such as notes.example.com or a router's nas.lan or nas.fritz.box. The server refuses any other, apart from an address or a local name such as localhost.
 - STET_BEHIND_PROXY=https says that a proxy in front of it handles TLS. With no proxy, as on a local network, set it to `none`. Passwords and cookies then travel unencrypted.
-- DATA is the folder that it saves in, which has to be on a disk that lasts. After the first start, set DATA_THERE=1, so that it won't start empty if that disk is missing. Back it up with `out/backup --from FOLDER --to NEW_FOLDER`, and never with cp. Going back to the first release takes a backup, since it won't start on a history that this one has added to.
+- DATA is the folder that it saves in, which has to be on a disk that lasts. After the first start, set DATA_THERE=1, so that it won't start empty if that disk is missing. Back it up with `out/backup --from FOLDER --to NEW_FOLDER`, and never with cp. Going back to an earlier release takes a backup, since it won't start on data that this one has added to.
 - ADMIN_EMAIL and ADMIN_PASSWORD add a head. Use an address that's yours, since its mail can reset the password. If no head can sign in, a new address adds another.
 - SMTP is the mail relay's HOST:PORT, and SMTP_LOGIN is user:password@HOST if it needs a login. MAIL_FROM is the sender's address, and SITE_URL is where a mail's links lead.
