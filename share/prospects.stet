@@ -89,25 +89,21 @@ pub fn openings(board: Board) -> List<Opening> {
   found
 }
 
-// An unmarked standby that would stand, where its duty is blocked or has no offer.
-pub data Remedy { entry: Entry, standby: Offer, gained: List<Entry> }
+// A duty that's blocked or has no offer, with its unmarked standbys that would stand, oldest first.
+// Whichever was brought in, it would unblock the same offers.
+pub data Remedy { entry: Entry, standbys: List<Offer>, gained: List<Entry> }
 
-// Those that would unblock the most come first, then by title, and then the oldest.
+// Those that would unblock the most come first, and then they go by title.
 pub fn remedies(board: Board, absences: Absences) -> List<Remedy> {
   covered = Set.of(board.entries.filter(entry => entry.is_covered()).map(entry => entry.id))
   var found = List<Remedy>()
   for entry in board.entries {
-    standbys = unmarked_standbys(board, absences, entry)
+    var standbys = unmarked_standbys(board, absences, entry)
     if entry.is_covered() or standbys.is_empty() { continue }
-
-    // Any standby that stands unblocks the same offers, so one forecast serves all the duty's.
-    gained = if_offered(board, entry.id, []).gained
+    Forecast { gained, .. } = if_offered(board, entry.id, [])
     unblocked = Set.of(gained.map(other => other.id))
-    for standby in standbys {
-      if standby.pledge.conditions.all(named => covered.has(named) or unblocked.has(named)) {
-        found.push(Remedy { entry, standby, gained })
-      }
-    }
+    standbys.retain(it => it.pledge.conditions.all(id => covered.has(id) or unblocked.has(id)))
+    if not standbys.is_empty() { found.push(Remedy { entry, standbys, gained }) }
   }
 
   found.sort_by(remedy => -remedy.gained.size)

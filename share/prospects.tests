@@ -71,7 +71,9 @@ test "the remedies are the standbys whose own forecasts say that they would stan
     }
   }
 
-  expect remedies(board, Absences())
-      .map(it => (it.entry.id, copy it.standby.lecturer_id, ids(it.gained)))
-    == expected.sorted().map(it => (it.1, Text("{it.2}"), copy it.3))
+  listed = remedies(board, Absences()).flat_map(remedy => {
+    remedy.standbys.map(it => (remedy.entry.id, copy it.lecturer_id, ids(remedy.gained)))
+  })
+
+  expect listed == expected.sorted().map(it => (it.1, Text("{it.2}"), copy it.3))
 }

@@ -107,16 +107,17 @@ view Remedies(board: Board, absences: Absences) {
     <section id="remedies">
       <h2>"Standbys that would stand"</h2>
       <ul class="list">
-        for remedy in @remedies key (remedy.entry.id, remedy.standby.lecturer_id) {
-          <li>
-            <OfferLine board={board} entry={remedy.entry.taken_by(remedy.standby)}>
-              if not remedy.gained.is_empty() {
-                <small class="reason is-standing">
-                  "It would unblock {wording.titles(remedy.gained)}."
-                </small>
-              }
-            </OfferLine>
-          </li>
+        for remedy in @remedies key remedy.entry.id {
+          gained = wording.titles(remedy.gained)
+          for standby in remedy.standbys key standby.lecturer_id {
+            <li>
+              <OfferLine board={board} entry={remedy.entry.taken_by(standby)}>
+                if not gained.is_empty() {
+                  <small class="reason is-standing">"It would unblock {gained}."</small>
+                }
+              </OfferLine>
+            </li>
+          }
         }
       </ul>
     </section>
