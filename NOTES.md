@@ -1,7 +1,7 @@
 # Notes
 
 ## Open questions
-None.
+- What should happen if the head unticks an offer that a ticked one relies on? The ticket says that adopting takes the ticked offers, but that would break rule 1, and taking the unticked one too would break rule 18. So the adoption is refused, and says which to tick or untick. The other choice is to hold back whatever relies on it too, without being asked.
 
 ## Rules that always hold
 1. Nobody is held to an offer unless every duty that it names is covered, by an offer that was adopted with it or earlier.
@@ -21,6 +21,9 @@ None.
 15. A handover frees only the outgoing lecturer, and binds only the incoming one.
 16. A standby never counts as cover. It stops no adoption, changes no status, round, hours or download, and never steps up by itself.
 17. A lecturer has at most one standby for a duty, and none for a duty that has their own offer.
+18. Nobody is bound by an offer that the head left unticked.
+19. Holding an offer back changes nothing in it, and ends no standby.
+20. A refused adoption changes nothing, and says why.
 
 Who may see and do what:
 
@@ -30,7 +33,7 @@ Who may see and do what:
 | Make and change their own offers and standbys | | yes | | yes |
 | Withdraw their own standby, or their own offer before it's adopted | | yes | yes | yes |
 | See email addresses, and invite or disable lecturers | | | yes | yes |
-| Manage terms and duties; adopt, decline, release and bring in; give roles | | | | yes |
+| Manage terms and duties; adopt, hold back, decline, release and bring in; give roles | | | | yes |
 
 ## Other rules
 - Nobody joins by themselves. The head or the office invites them.
@@ -49,17 +52,25 @@ Who may see and do what:
 - The history shows everyone by today's name, as a line's author and wherever a line lists them. README.md has the limit for older lines.
 - A head who is added by the settings is called "Head of department", with a number if that's taken.
 - The head gives a reason for declining, releasing or bringing in, and everyone can read it.
-- An adoption is refused while an offer that stands is from a disabled account, or from someone now in the office. The head declines that offer first, or someone in the office withdraws it. If both are true, the reason given is the disabled account.
+- An adoption is refused while a ticked offer is from a disabled account, or from someone now in the office. The head holds that offer back or declines it first, or someone in the office withdraws it. If both are true, the reason given is the disabled account.
 - Duties that were adopted before someone moved to the office count as covered, and stop nothing.
-- An adoption is also refused while an offer that stands relies on a disabled account's adopted duty, through any chain of conditions. The head releases them or hands the duty over first. A leaver's duty that no standing offer relies on stops nothing.
+- An adoption is also refused while a ticked offer relies on a disabled account's adopted duty, through any chain of conditions. The head is advised to release them, or, if the duty has an unmarked standby, to hand it over or release them. A leaver's duty that no ticked offer relies on stops nothing.
 - A refusal changes nothing, and names every person and duty that's in the way.
 - Accounts count as they are at the moment of adoption. Disabling someone releases nothing, and enabling them lifts the refusal.
 - In an open term, each offer from a disabled account is marked "Account disabled", and each unadopted offer from someone in the office is marked "Now in the office". The marks are in the list of duties and on each duty's page, and change no status or round. A closed term has none.
 - A marked offer's page doesn't say that it becomes binding when the head adopts it.
-- "What stands" lists every offer that would stop the adoption, with a link and what to do.
+- "What stands" lists every offer that would stop the adoption, with a link and what to do. That follows the head's ticks, and for everyone else it's as if all were ticked.
 - An offer's form warns of each marked offer that it would rely on, even through a chain or while it would be blocked. It can still be sent.
 - A screen that's already open shows a change to the marks within about two seconds.
 - No mail is sent about offers or adoptions. People see them on the board and in the history.
+
+Holding back:
+- In an open term, the head has a tick box beside each offer under "What survives". Adopting takes the ticked offers, under one number. With none ticked the button is disabled, and the server refuses too.
+- The confirmation counts and names the offers that it adopts, and names those held back. No reason is asked for.
+- An offer that's held back stays open, and still shows "Can stand". The adoption's line lists it under "Held back", apart from the blocked offers.
+- An adoption is refused while a ticked offer relies on an unticked one, through any chain of conditions. So a circle is adopted or held back whole. "What would stop the adoption" and the refusal name all of both, and any marked offer that the ticked ones lead to, even an unticked one.
+- Ticks aren't saved. All start ticked on each visit to "What stands", even after a reload, Back, or a look at another screen.
+- While that screen is open, a duty that the head unticked stays unticked: after a refusal or an adoption, and even if its offer is changed, replaced, or blocked for a while. Any other offer that comes to stand is ticked.
 
 Standbys:
 - A lecturer can stand by for a duty that has someone else's offer, adopted or not. A standby has conditions and a note, with an offer's checks and drafts. Its form warns of marked offers as an offer's does, except that for a handover its forecast names the leavers.
