@@ -1,0 +1,2 @@
+
+3081257477 20071 35 2 5035
