@@ -55,8 +55,10 @@ pub fn bar_to_handover(name: Str, title: Str) -> Text {
 }
 
 // Says why this person's offer stops an adoption, and what the head can do about it.
-pub fn Absence.advice(self, name: Str, title: Str, is_adopted: Bool) -> Text {
+// `has_standby` counts only unmarked ones.
+pub fn Absence.advice(self, name: Str, title: Str, is_adopted: Bool, has_standby: Bool) -> Text {
   remedy: Text = match self {
+    :disabled if is_adopted and has_standby => "Hand {title} over or release them first"
     :disabled if is_adopted => "Release them from {title} first"
     :disabled => "Decline their offer for {title} first"
     :in_office => "Decline their offer for {title} first, or have them withdraw it"

@@ -211,7 +211,14 @@ fn check_all_are_here(db: State, accounts: Members, term: Term, taken: [DutyId])
     (lecturer_id, was_adopted) = (term.offers[duty].lecturer_id, not taken.has(duty))
     absence = try access.absence_of(accounts, lecturer_id)
     if not absence.affects(was_adopted) { return none }
-    absence.advice(account.name_of(db, lecturer_id), term.duties[duty].title, was_adopted)
+    has_standby =
+      term.standbys.any((id, _) => id.0 == duty and access.absence_of(accounts, id.1) is none)
+    absence.advice(
+      account.name_of(db, lecturer_id),
+      term.duties[duty].title,
+      was_adopted,
+      has_standby,
+    )
   })
 
   prove refusals.is_empty()

@@ -177,6 +177,33 @@ test "a lecturer and the head both see a leaver's duty before they rely on it" w
   })
 }
 
+test "a handover is advised only for an adopted duty that has an unmarked standby" with test_tabs {
+  play(() => {
+    (term, (ann, ann_id), (di, di_id), bo) = (spring(), invited("Ann"), invited("Di"), joined("Bo"))
+    for duty in [logic, exams] { term.offer(ann, duty, []) }
+    term.adopt()
+    term.offer(ann, ethics, [logic, exams])
+    for duty in [logic, ethics] { term.stand_by(di, duty, []) }
+    term.set_disabled(ann_id, true)
+    situation = each(0..3)
+    if situation == 1 { term.set_disabled(di_id, true) }
+    if situation == 2 { term.set_role(di_id, :office) }
+
+    advice: List<Text> = [
+      if situation == 0 {
+        "Ann's account is disabled. Hand Logic over or release them first."
+      } else {
+        release_ann
+      },
+      "Ann's account is disabled. Decline their offer for Ethics first.",
+      "Ann's account is disabled. Release them from Exams first.",
+    ]
+    expect term.adopt() fails e and e.message == advice.join(" ")
+    tab = bo.open_tab("/terms/{term.id}/outcome")
+    expect tab.texts(css("#obstacles a + small")).sorted() == advice.sorted()
+  })
+}
+
 test "an open screen follows the accounts, and the head's look stays good" with test_tabs {
   play(() => {
     (term, (ann, ann_id)) = (spring(), invited("Ann"))

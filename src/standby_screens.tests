@@ -378,7 +378,7 @@ test "an obstacle, and the dialog for a release, mention the duty's unmarked sta
     term.set_disabled(di_id, true)
     wait(3s)
     expect tab.texts(css("#obstacles li")) == [
-      "Logic Ann's account is disabled. Release them from Logic first. Cy is standing by for it.",
+      "Logic Ann's account is disabled. Hand Logic over or release them first. Cy is standing by for it.",
     ]
     tab.click(css("#obstacles a"))
     tab.click("Release from this duty")

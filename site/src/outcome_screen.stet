@@ -83,14 +83,15 @@ view Obstacles(board: Board, marks: Marks, absences: Absences) {
           <li>
             <div>
               <a href={duty_link(board, entry)}>{entry.duty.title}</a>
+              standbys = unmarked_standbys(board, absences, entry)
               <small>
                 {marks[entry.id].advice(
                   entry.lecturer(),
                   entry.duty.title,
                   entry.status is :adopted,
+                  not standbys.is_empty(),
                 )}
               </small>
-              standbys = unmarked_standbys(board, absences, entry)
               if not standbys.is_empty() { <small>{wording.standing_by(standbys)}</small> }
             </div>
           </li>
