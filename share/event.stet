@@ -28,6 +28,13 @@ pub type Event =
     number: Int,
     renumbered: List<Mention>,
   )
+  // An adoption that held something back. `adopted` was saved without room for that.
+  | adopted_some(
+    number: Int,
+    taken: List<Mention>,
+    blocked: List<Mention>,
+    held_back: List<Mention>,
+  )
 
 pub fn Event.map_mentions(self, change: fn(Mention) -> Mention) -> Event {
   match self {
@@ -35,6 +42,8 @@ pub fn Event.map_mentions(self, change: fn(Mention) -> Mention) -> Event {
     :changed(offer) => :changed(change(offer))
     :withdrew(offer) => :withdrew(change(offer))
     :adopted(number, taken, blocked) => :adopted(number, taken.map(change), blocked.map(change))
+    :adopted_some(number, taken, blocked, held_back) =>
+      :adopted_some(number, taken.map(change), blocked.map(change), held_back.map(change))
     :declined(offer, reason) => :declined(change(offer), reason)
     :released(offer, reason, reopened) => :released(change(offer), reason, reopened.map(change))
     :stood_by(standby) => :stood_by(change(standby))

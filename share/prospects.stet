@@ -70,6 +70,37 @@ pub fn obstacles(board: Board, marks: Marks) -> List<Entry> {
   board.entries.filter(entry => reached.has(entry.id) and marks.has(entry.id))
 }
 
+// The offers that an adoption would take. `held_back` has the duties that the head has unticked.
+pub fn ticked(board: Board, held_back: Set<DutyId>) -> List<Entry> {
+  board.with_status(:standing).filter(entry => not held_back.has(entry.id))
+}
+
+// The offers that it would hold back.
+pub fn unticked(board: Board, held_back: Set<DutyId>) -> List<Entry> {
+  board.with_status(:standing).filter(entry => held_back.has(entry.id))
+}
+
+// The `stranded` offers are ticked, but rely on the unticked ones that are `needed`.
+pub data Shortfall { stranded: List<Entry>, needed: List<Entry> }
+
+pub fn shortfall(board: Board, held_back: Set<DutyId>) -> Shortfall? {
+  var needs = needs_of(board)
+  (taken, left) = (ticked(board, held_back), unticked(board, held_back))
+  reached = settling.follow(needs, taken.map(entry => entry.id))
+  needed = left.filter(entry => reached.has(entry.id))
+  if needed.is_empty() { return none }
+
+  for entry in needed { needs.swap_remove(entry.id) }
+  set_aside = settling.settle(needs)
+  Shortfall { stranded: taken.filter(entry => set_aside.has(entry.id)), needed }
+}
+
+// Either change of ticks would be enough.
+pub fn Shortfall.advice(self) -> Text {
+  (stranded, needed) = (wording.titles(@stranded), wording.titles(@needed))
+  "{stranded} can't be adopted without {needed}. Tick {needed}, or untick {stranded}."
+}
+
 // A duty with no offer. It holds up `waiting` offers, and is all that `unblocks` of them lack.
 pub data Opening { entry: Entry, waiting: Int, unblocks: Int }
 

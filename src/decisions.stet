@@ -2,9 +2,10 @@
 import calls { Seen }
 import server/backend { Tx, User }
 import server/members { Members }
-import ../share/board { Offer }
+import ../share/board { Board, Offer }
 import ../share/duty { Reason }
 import ../share/event { Event }
+import ../share/prospects
 import ../share/settling { DutyId }
 import ./access
 import ./account
@@ -17,26 +18,50 @@ import ./state { State }
 import ./term { Term }
 import ./term_rules
 
-// `seen` is the term's `offers_revision`.
-export mutation adopt(user: User, edit db: State, edit tx: Tx, term_id: Text, seen: Seen<Int>) {
+// `seen` is the term's `offers_revision`, and `held_back` has the duties that the head has
+// unticked.
+export mutation adopt(
+  user: User,
+  edit db: State,
+  edit tx: Tx,
+  term_id: Text,
+  seen: Seen<Int>,
+  held_back: Set<DutyId> = Set(),
+) {
   claim if succeeds { (old db).terms.row(term_id)?.offers_revision == seen.value }
 
-  // It works just when the head has seen the latest offers, some of them stand, none of those is
-  // from the office, and all of them would stand without the offers from disabled accounts.
+  // It works just when the head has seen the latest offers, some that stand are ticked, none of
+  // those is from the office, and all of them would stand without the offers that are held back or
+  // from disabled accounts.
   claim succeeds
     == (user.role >= Role.head.rank()
       and (old db).terms.row(term_id) is some(earlier)
       and not earlier.is_closed
       and earlier.offers_revision == seen.value
-      and (any duty: DutyId { earlier.is_ready(duty) })
+      and (any duty: DutyId { is_ticked(earlier, held_back, duty) })
       and (every duty: DutyId {
-        if earlier.is_ready(duty) { not is_from_office(earlier, (old tx).members, duty) }
-      })
-      and any group: [DutyId] {
-        is_staffed(earlier, (old tx).members, group) and every duty: DutyId {
-          if earlier.is_ready(duty) { group.has(duty) }
+        if is_ticked(earlier, held_back, duty) {
+          not is_from_office(earlier, (old tx).members, duty)
         }
       })
+      and any group: [DutyId] {
+        is_staffed(earlier, (old tx).members, group)
+          and (every duty in group { earlier.adopted.has(duty) or not held_back.has(duty) })
+          and every duty: DutyId {
+            if is_ticked(earlier, held_back, duty) { group.has(duty) }
+          }
+      })
+
+  // Nobody is bound by an offer that the head left unticked, and no offer or standby is changed.
+  claim if succeeds {
+    (old db).terms.row(term_id) is some(earlier)
+      and db.terms.row(term_id) is some(saved)
+      and (every duty in held_back { saved.adopted.get(duty) == earlier.adopted.get(duty) })
+      and identical(saved.offers, earlier.offers)
+      and identical(saved.standbys, earlier.standbys)
+  }
+
+  claim if fails { identical(db, old db) }
 
   // Nobody is bound on the word of someone who has left, or while they're in the office.
   claim if succeeds {
@@ -46,16 +71,22 @@ export mutation adopt(user: User, edit db: State, edit tx: Tx, term_id: Text, se
       and term_rules.binds_nobody_in_office(earlier, saved, tx.members)
   }
 
-  // Afterward the adopted offers are those that the board showed as standing or adopted.
+  // Afterward the adopted offers are those that the board showed as adopted, or standing and
+  // ticked.
   claim if succeeds and boards.of_term(user, old db, term_id) returns looked_at {
     db.terms.row(term_id) is some(saved) and every entry in looked_at.entries {
       saved.adopted.get(entry.id)
-          == if entry.status is :standing { some(saved.last_adoption) } else { entry.adopted_in }
+          == if entry.status is :standing and not held_back.has(entry.id) {
+            some(saved.last_adoption)
+          } else {
+            entry.adopted_in
+          }
         and saved.offers.get(entry.id)?.pledge == entry.offer?.pledge
     }
   }
 
-  // The line that it adds to the history lists just those that it adopted and passed over.
+  // The line that it adds to the history lists just those that it adopted, held back and left
+  // blocked.
   claim every key: (Text, Text) {
     if succeeds and (old db).history.row(key) is none and db.history.row(key) is some(line) {
       key.0 == term_id
@@ -68,14 +99,11 @@ export mutation adopt(user: User, edit db: State, edit tx: Tx, term_id: Text, se
   var term = access.term_to_change(db, user, term_id, :manage)
   board = boards.shown(db, term_id, term)
   spec was = term
-  adopted = term.adopt(seen.value)
+  adopted = term.ticked(seen.value, held_back)
+  check_nothing_is_in_the_way(db, tx.members, board, term, adopted, held_back)
+  term.adopt(adopted)
   prove every group: [DutyId] {
-    is_staffed(term, tx.members, group) == is_staffed(was, tx.members, group)
-  }
-
-  check_all_are_here(db, tx.members, term, adopted)
-  prove every group: [DutyId] {
-    if is_staffed(term, tx.members, group) {
+    if is_staffed(was, tx.members, group) {
       term_rules.stands_without_leavers(term, tx.members, group)
     }
   }
@@ -83,9 +111,16 @@ export mutation adopt(user: User, edit db: State, edit tx: Tx, term_id: Text, se
   prove term_rules.relies_on_no_leaver(was, term, tx.members)
   prove term_rules.binds_nobody_in_office(was, term, tx.members)
   prove term.adopted.has(adopted[0]) and not was.adopted.has(adopted[0])
-  (taken, blocked) = (history.mention_all(board, :standing), history.mention_all(board, :blocked))
-  event = Event.adopted(term.last_adoption, taken, blocked)
-  proof history_rules.tells_of_adoption(board, event, was, term, db)
+  taken = history.mention_all(board, prospects.ticked(board, held_back))
+  blocked = history.mention_all(board, board.with_status(:blocked))
+  held = history.mention_all(board, prospects.unticked(board, held_back))
+  proof history_rules.tells_of_adoption(board, held_back, taken, blocked, held, was, term, db)
+  event: Event = if held.is_empty() {
+    :adopted(term.last_adoption, taken, blocked)
+  } else {
+    :adopted_some(term.last_adoption, taken, blocked, held)
+  }
+
   history.record(edit db, edit tx, term_id, event)
   db.terms.put(term_id, term)
 }
@@ -196,19 +231,29 @@ export mutation bring_in(
   db.terms.put(term_id, term)
 }
 
-// Nobody may be bound who has left or moved to the office, or on the word of someone who has left.
-// `taken` has the duties that are being adopted. A refusal names every offer that's in the way.
-fn check_all_are_here(db: State, accounts: Members, term: Term, taken: [DutyId]) {
-  proved require every duty in taken { term.can_stand(duty) }
+// Nobody may be bound who has left or moved to the office, or on the word of someone who has left
+// or is being held back. `taken` has the duties that are about to be adopted. A refusal names every
+// offer that's in the way.
+fn check_nothing_is_in_the_way(
+  db: State,
+  accounts: Members,
+  board: Board,
+  term: Term,
+  taken: [DutyId],
+  held_back: Set<DutyId>,
+) {
+  proved require every duty: DutyId { taken.has(duty) == is_ticked(term, held_back, duty) }
 
   claim succeeds
     == ((every duty in taken { not is_from_office(term, accounts, duty) }) and any group: [DutyId] {
-      is_staffed(term, accounts, group) and every duty in taken { group.has(duty) }
+      is_staffed(term, accounts, group)
+        and (every duty in group { term.adopted.has(duty) or not held_back.has(duty) })
+        and every duty in taken { group.has(duty) }
     })
 
   relied_on = term.relied_on_by(taken)
   refusals = relied_on.filter_map(duty => {
-    (lecturer_id, was_adopted) = (term.offers[duty].lecturer_id, not taken.has(duty))
+    (lecturer_id, was_adopted) = (term.offers[duty].lecturer_id, term.adopted.has(duty))
     absence = try access.absence_of(accounts, lecturer_id)
     if not absence.affects(was_adopted) { return none }
     has_standby =
@@ -221,10 +266,19 @@ fn check_all_are_here(db: State, accounts: Members, term: Term, taken: [DutyId])
     )
   })
 
+  if relied_on.any(duty => held_back.has(duty) and not term.adopted.has(duty)) {
+    shortfall = prospects.shortfall(board, held_back) else panic("the board shows it too")
+    fail calls.invalid(([shortfall.advice()] + refusals).join(" "))
+  }
+
   prove refusals.is_empty()
     == (is_staffed(term, accounts, relied_on)
       and every duty in taken { not is_from_office(term, accounts, duty) })
   if not refusals.is_empty() { fail calls.invalid(refusals.join(" ")) }
+}
+
+spec fn is_ticked(term: Term, held_back: Set<DutyId>, duty: DutyId) -> Bool {
+  term.is_ready(duty) and not held_back.has(duty)
 }
 
 // Whether these offers name only each other, and all their lecturers' accounts are enabled.

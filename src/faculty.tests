@@ -75,7 +75,9 @@ pub fn TestTerm.history(self) -> List<Line> { @head.send(Server.history.of_term(
 
 pub fn TestTerm.bring_in(self, duty: DutyId, name: Str) { @head.send(@bringing_in(duty, name)) }
 
-pub fn TestTerm.adopt(self) { @head.send(@adopting()) }
+pub fn TestTerm.adopt(self, held_back: [DutyId] = []) {
+  @head.send(@adopting(held_back: held_back))
+}
 
 // Each of these returns the call that a page would make if it were up to date.
 
@@ -92,8 +94,8 @@ pub fn TestTerm.withdrawing(self, duty: DutyId) -> ExportCall<()> {
   Server.offers.withdraw(@id, duty, Seen.of(@pledge_for(duty)))
 }
 
-pub fn TestTerm.adopting(self) -> ExportCall<()> {
-  Server.decisions.adopt(@id, Seen.of(@board().offers_revision))
+pub fn TestTerm.adopting(self, held_back: [DutyId] = []) -> ExportCall<()> {
+  Server.decisions.adopt(@id, Seen.of(@board().offers_revision), Set.of(held_back))
 }
 
 pub fn TestTerm.declining(self, duty: DutyId) -> ExportCall<()> {

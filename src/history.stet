@@ -1,6 +1,6 @@
 // Recording what happens to a term's offers, and reading it back.
 import server/backend { Tx, User }
-import ../share/board { Board, Entry, Offer, Status }
+import ../share/board { Board, Entry, Offer }
 import ../share/event { Event, Mention }
 import ../share/settling { DutyId }
 import ./access
@@ -49,10 +49,10 @@ pub fn mention_each(board: Board, duties: [DutyId]) -> List<Mention> {
   duties.map(duty => mention(board, duty))
 }
 
-pub fn mention_all(board: Board, status: Status) -> List<Mention> {
-  claim quotes_all(result, board, status)
+pub fn mention_all(board: Board, entries: [Entry]) -> List<Mention> {
+  claim quotes_all(result, board, entries)
 
-  board.with_status(status).map(entry => describe(board, entry))
+  entries.map(entry => describe(board, entry))
 }
 
 pub fn mention_standby(board: Board, duty: DutyId, standby: Offer) -> Mention {
@@ -103,16 +103,12 @@ pub spec fn quotes_each(mentions: [Mention], board: Board, duties: [DutyId]) -> 
     and every i in 0..duties.size { quotes(mentions[i], board, duties[i]) }
 }
 
-// Whether these are the board's offers that have this status.
-pub spec fn quotes_all(mentions: [Mention], board: Board, status: Status) -> Bool {
+// Whether these are just the offers of those entries.
+pub spec fn quotes_all(mentions: [Mention], board: Board, entries: [Entry]) -> Bool {
   (every listed in mentions {
-    any entry in board.entries {
-      entry.status == status and is_mention_of(listed, board, entry)
-    }
+    any entry in entries { is_mention_of(listed, board, entry) }
   })
-    and every entry in board.entries {
-      if entry.status == status {
-        any listed in mentions { is_mention_of(listed, board, entry) }
-      }
+    and every entry in entries {
+      any listed in mentions { is_mention_of(listed, board, entry) }
     }
 }

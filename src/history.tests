@@ -148,6 +148,7 @@ fn names_in(line: Line) -> List<Text> {
     :brought_in(incoming, some(outgoing), _) => [incoming, outgoing]
     :handed_over(incoming, outgoing, _, _, renumbered) => [incoming, outgoing] + renumbered
     :adopted(_, taken, blocked) => taken + blocked
+    :adopted_some(_, taken, blocked, held_back) => taken + blocked + held_back
     :released(offer, _, reopened) => [offer] + reopened
   }
 
@@ -157,8 +158,8 @@ fn names_in(line: Line) -> List<Text> {
 // Two lecturers, and then the head.
 type Someone = Int where 0 <= it < 3
 
-// The scene below adds 18 lines, so this is any moment before, between or after them.
-type Turn = Int where 0 <= it <= 18
+// The scene below adds 21 lines, so this is any moment before, between or after them.
+type Turn = Int where 0 <= it <= 21
 
 test "every kind of line has its own people's names of today, whoever was renamed and when" (
   renames: List<(Turn, Someone)>,
@@ -168,7 +169,7 @@ test "every kind of line has its own people's names of today, whoever was rename
     (term, ann, bo) = (autumn(), joined("Ann"), joined("Bo"))
     everyone = [copy ann, copy bo, copy term.head]
     var names: List<Text> = ["Ann", "Bo", "Head of department", "Cy"]
-    for turn in 0..=18 {
+    for turn in 0..=21 {
       // Each takes the name that was given up last, which is kept at the end of the list.
       for (_, who) in renames.filter(it => it.0 == turn) {
         _ = everyone[who].send(Server.account.rename(Edit.of(names[who], names[3])))
@@ -194,6 +195,9 @@ test "every kind of line has its own people's names of today, whoever was rename
         15 => term.bring_in(logic, names[2])
         16 => term.adopt()
         17 => term.bring_in(metaphysics, names[0])
+        18 => term.offer(bo, ethics, [])
+        19 => term.offer(ann, exams, [])
+        20 => term.adopt(held_back: [ethics])
         else => {}
       }
     }
@@ -217,6 +221,9 @@ test "every kind of line has its own people's names of today, whoever was rename
       [2, 2, 1],
       [2, 2],
       [2, 0, 2, 2],
+      [1, 1],
+      [0, 0],
+      [2, 0, 1],
     ]
     expect ann.send(Server.history.of_term(term.id)).lines.reversed().map(names_in)
       == about.map(line => line.map(who => copy names[who]))

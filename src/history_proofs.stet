@@ -40,28 +40,39 @@ pub proof fn tells_of_removal(board: Board, duty: DutyId, was: Term, now: Term, 
   mentions_are_true(board, was, db)
 }
 
-pub proof fn tells_of_adoption(board: Board, event: Event, was: Term, now: Term, db: State) {
+pub proof fn tells_of_adoption(
+  board: Board,
+  held_back: Set<DutyId>,
+  taken: List<Mention>,
+  blocked: List<Mention>,
+  held: List<Mention>,
+  was: Term,
+  now: Term,
+  db: State,
+) {
   require boards.is_true_of(board, db, was)
-  require event is :adopted(number, standing, left)
-    and number == now.last_adoption
-    and quotes_all(standing, board, :standing)
-    and quotes_all(left, board, :blocked)
+  require quotes_all(taken, board, prospects.ticked(board, held_back))
+    and quotes_all(blocked, board, board.with_status(:blocked))
+    and quotes_all(held, board, prospects.unticked(board, held_back))
   require identical(now.duties, was.duties) and identical(now.offers, was.offers)
   require identical(now.standbys, was.standbys)
   require every id, number in was.adopted { now.adopted.get(id) == number }
   require now.last_adoption == was.last_adoption + 1 and term_rules.changes_an_offer(was, now)
   require every id: DutyId {
-    now.adopted.has(id) == (was.adopted.has(id) or was.is_ready(id))
+    now.adopted.has(id) == (was.adopted.has(id) or (was.is_ready(id) and not held_back.has(id)))
   }
 
+  spec event = Event.adopted_some(now.last_adoption, taken, blocked, held)
   claim tells_the_change(event, was, now, db)
+  claim if held.is_empty() {
+    tells_the_change(:adopted(now.last_adoption, taken, blocked), was, now, db)
+  }
 
-  :adopted(_, taken, blocked) = event else return
   mentions_are_true(board, was, db)
   prove every entry in board.entries {
     fate_of(entry.id, was, now) == match entry.status {
-      :standing => Fate.adopted
-      :blocked => :passed_over
+      :standing if not held_back.has(entry.id) => Fate.adopted
+      :standing | :blocked => :passed_over
       else => :untouched
     }
   }
@@ -70,32 +81,8 @@ pub proof fn tells_of_adoption(board: Board, event: Event, was: Term, now: Term,
     was.duties.has(entry.id) and if entry.status != :vacant { was.offers.has(entry.id) }
   }
 
-  prove every listed in taken {
-    any entry in board.entries {
-      entry.status == :standing and describes(listed, was, entry.id, db)
-    }
-  }
-
-  prove every listed in blocked {
-    any entry in board.entries {
-      entry.status == :blocked and describes(listed, was, entry.id, db)
-    }
-  }
-
   prove every listed in taken { is_true(listed, :adopted, was, now, db) }
-  prove every listed in blocked { is_true(listed, :passed_over, was, now, db) }
-  prove every entry in board.entries {
-    if entry.status == :standing {
-      any listed in taken { describes(listed, was, entry.id, db) }
-    }
-  }
-
-  prove every entry in board.entries {
-    if entry.status == :blocked {
-      any listed in blocked { describes(listed, was, entry.id, db) }
-    }
-  }
-
+  prove tells_of_the_rest(blocked, held, was, now, db)
   prove every entry in board.entries { tells_of(event, entry.id, was, now, db) }
   prove every id, _ in now.duties { tells_of(event, id, was, now, db) }
 }

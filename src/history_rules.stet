@@ -4,6 +4,7 @@ part history_proofs
 
 import ../share/board { Board }
 import ../share/event { Event, Mention }
+import ../share/prospects
 import ../share/settling { DutyId }
 import ./boards
 import ./history { is_mention_of, quotes, quotes_all, quotes_each, quotes_standby }
@@ -38,7 +39,10 @@ pub fn tells_the_change(event: Event, was: Term, now: Term, db: State) -> Bool {
       :withdrew(offer) | :declined(offer, _) => is_true(offer, :removed, was, now, db)
       :adopted(number, taken, blocked) => number == now.last_adoption
         and taken.all(offer => is_true(offer, :adopted, was, now, db))
-        and blocked.all(offer => is_true(offer, :passed_over, was, now, db))
+        and tells_of_the_rest(blocked, [], was, now, db)
+      :adopted_some(number, taken, blocked, held_back) => number == now.last_adoption
+        and taken.all(offer => is_true(offer, :adopted, was, now, db))
+        and tells_of_the_rest(blocked, held_back, was, now, db)
       :released(offer, _, reopened) => is_true(offer, :released, was, now, db)
         and reopened.all(other => is_true(other, :reopened, was, now, db))
       :stood_by(_) | :changed_standby(_) | :withdrew_standby(_) | :declined_standby(_, _) =>
@@ -49,6 +53,25 @@ pub fn tells_the_change(event: Event, was: Term, now: Term, db: State) -> Bool {
         and is_true(outgoing, :handed_over, was, now, db)
         and renumbered.all(other => is_true(other, :renumbered, was, now, db))
     }
+}
+
+// An offer that an adoption passes over was held back if it could stand, and otherwise blocked.
+fn tells_of_the_rest(
+  blocked: [Mention],
+  held_back: [Mention],
+  was: Term,
+  now: Term,
+  db: State,
+) -> Bool {
+  standing = term_rules.all_that_can_stand(was)
+  rest = was.duties.keys().filter(id => fate_of(id, was, now) == :passed_over)
+  lists_just(held_back, rest.filter(id => standing.has(id)), was, db)
+    and lists_just(blocked, rest.filter(id => not standing.has(id)), was, db)
+}
+
+fn lists_just(mentions: [Mention], ids: [DutyId], saved: Term, db: State) -> Bool {
+  mentions.all(listed => ids.any(id => describes(listed, saved, id, db)))
+    and ids.all(id => mentions.any(listed => describes(listed, saved, id, db)))
 }
 
 fn tells_of_standbys(event: Event, was: Term, now: Term, db: State) -> Bool {
@@ -81,6 +104,8 @@ fn is_true(mention: Mention, fate: Fate, was: Term, now: Term, db: State) -> Boo
 fn tells_of(event: Event, id: DutyId, was: Term, now: Term, db: State) -> Bool {
   match (fate_of(id, was, now), event) {
     (:untouched, _) | (:passed_over, :handed_over(_, _, _, _, _)) => true
+    // See `tells_of_the_rest`.
+    (:passed_over, :adopted(_, _, _) | :adopted_some(_, _, _, _)) => true
     (:replaced, :brought_in(incoming, some(outgoing), _))
       | (:handed_over, :handed_over(incoming, outgoing, _, _, _)) =>
         describes(incoming, now, id, db) and describes(outgoing, was, id, db)
@@ -88,8 +113,7 @@ fn tells_of(event: Event, id: DutyId, was: Term, now: Term, db: State) -> Bool {
       describes(offer, now, id, db)
     (:removed, :withdrew(offer) | :declined(offer, _)) | (:released, :released(offer, _, _)) =>
       describes(offer, was, id, db)
-    (:adopted, :adopted(_, listed, _))
-      | (:passed_over, :adopted(_, _, listed))
+    (:adopted, :adopted(_, listed, _) | :adopted_some(_, listed, _, _))
       | (:renumbered, :handed_over(_, _, _, _, listed))
       | (:reopened, :released(_, _, listed)) => listed.any(offer => describes(offer, was, id, db))
     else => false

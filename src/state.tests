@@ -90,7 +90,12 @@ fn event_for(was: Term, now: Term) -> Event? {
 
   if now.last_adoption > was.last_adoption {
     taken = mentions.filter(it => not it.0 and it.1).map(it => copy it.2)
-    return :adopted(now.last_adoption, taken, mentions.filter(it => not it.1).map(it => copy it.2))
+    (left, set_aside) =
+      (was.offers.keys().filter(duty => not now.adopted.has(duty)), was.set_aside())
+    blocked = left.filter(duty => set_aside.has(duty)).map(duty => mention(was, duty))
+    held_back = left.filter(duty => not set_aside.has(duty)).map(duty => mention(was, duty))
+    if held_back.is_empty() { return :adopted(now.last_adoption, taken, blocked) }
+    return :adopted_some(now.last_adoption, taken, blocked, held_back)
   }
 
   if was.offers.keys().first_where(duty => not now.offers.has(duty)) is some(gone) {
@@ -648,4 +653,26 @@ test "a decision's line leaves out no offer, and adds none" {
   expect is_refused_as_untrue(:release, :released(one, "Ill.", [two, three]))
   expect is_refused_as_untrue(:release, :released(two, "Ill.", [one]))
   expect is_refused_as_untrue(:release, :declined(one, "Ill."))
+}
+
+test "an adoption's line tells those that it held back from those that were blocked" {
+  // The circle of the first two stands, as does the third. The fourth waits for a fifth.
+  var start = circle(false)
+  start.duties[5] = Duty { title: "Duty 5", hours: 10 }
+  put_offer(edit start, 3, "cy", [])
+  put_offer(edit start, 4, "di", [1, 5])
+  var edited = copy start
+  force_adoption(edit edited, [3])
+
+  // Each offer is tried under "Left blocked", under "Held back", under both, and under neither.
+  places: List<Int> = [each(0..4), each(0..4), each(0..4), each(0..4)]
+  blocked = [1, 2, 3, 4].filter(duty => places[duty - 1] is 0 | 2).map(duty => mention(start, duty))
+  held = [1, 2, 3, 4].filter(duty => places[duty - 1] is 1 | 2).map(duty => mention(start, duty))
+  line = logged_for("head", :adopted_some(1, [mention(start, 3)], blocked, held))
+  expect broken_with_lines("head", start, edited, [line])
+    == if places == [1, 1, 3, 0] { "" } else { "a line says just what happened" }
+
+  // An ordinary adoption's line can't hide them either.
+  ordinary = logged_for("head", :adopted(1, [mention(start, 3)], blocked))
+  expect broken_with_lines("head", start, edited, [ordinary]) == "a line says just what happened"
 }

@@ -67,7 +67,8 @@ fn compare_with_model(duties: [DutyId], steps: [Step<DutyId>]) {
       :withdraw(duty) => expect expected.has(duty) == (current.remove_offer(duty) fails _)
       :adopt => {
         expected = supported_within(current, current.offers.keys())
-        taken = current.adopt(current.offers_revision) catch _ { List<DutyId>() }
+        taken = current.ticked(current.offers_revision, Set()) catch _ { List<DutyId>() }
+        if not taken.is_empty() { current.adopt(taken) }
         expect taken.sorted() == ids(shown.with_status(:standing))
         for entry in shown.with_status(:blocked) {
           unmet = current.offers[entry.id].pledge.conditions.filter(id => not expected.has(id))

@@ -1,37 +1,33 @@
 // Adopting the offers that stand, and releasing someone from one.
 part of term
 
-// Adopts every offer that stands, and returns their duties. `seen_revision` is the
-// `offers_revision` that the head was shown.
-pub fn Term.adopt(edit self, seen_revision: Int) -> List<DutyId> {
-  claim if seen_revision != old @offers_revision { fails }
-  claim if succeeds and meets_every_condition(old self) { meets_every_condition(self) }
+// The duties whose offers stand and aren't held back. `seen_revision` is the `offers_revision` that
+// the head was shown.
+pub fn Term.ticked(self, seen_revision: Int, held_back: Set<DutyId>) -> List<DutyId> {
+  claim if seen_revision != @offers_revision { fails }
 
-  // Nobody is left out whose offer could have stood in any group, such as a circle.
+  // Nobody else is left out whose offer could have stood in any group, such as a circle.
   claim every group: [DutyId] {
-    if succeeds and (old self).could_stand(group) {
-      every duty in group { @adopted.has(duty) }
+    if succeeds and @could_stand(group) {
+      every duty in group {
+        result.has(duty) or @adopted.has(duty) or held_back.has(duty)
+      }
     }
   }
 
   // It's only refused if an offer has changed, or if no group has anything new to adopt.
   claim every group: [DutyId] {
-    if fails and seen_revision == old @offers_revision and (old self).could_stand(group) {
-      every duty in group { (old @adopted).has(duty) }
+    if fails and seen_revision == @offers_revision and @could_stand(group) {
+      every duty in group { @adopted.has(duty) or held_back.has(duty) }
     }
   }
 
-  // It takes just the offers that are ready, which are those that the board shows as standing.
+  // The offers that are ready are those that the board shows as standing.
   claim every duty: DutyId {
     if succeeds {
-      result.has(duty) == (old self).is_ready(duty)
-        and @adopted.get(duty)
-          == if result.has(duty) { some(@last_adoption) } else { (old @adopted).get(duty) }
+      result.has(duty) == (@is_ready(duty) and not held_back.has(duty))
     }
   }
-
-  // What was adopted earlier stays as it was.
-  claim every duty, number in old @adopted { @adopted.get(duty) == number }
 
   if seen_revision != @offers_revision { fail changed_since_looking() }
   standing = @standing()
@@ -39,10 +35,34 @@ pub fn Term.adopt(edit self, seen_revision: Int) -> List<DutyId> {
     fail calls.invalid("No offer can stand yet, so there's nothing to adopt.")
   }
 
+  found = standing.filter(duty => not held_back.has(duty))
+  if found.is_empty() {
+    fail calls.invalid("No offer is ticked, so there's nothing to adopt.")
+  }
+
+  found
+}
+
+// Adopts these open offers, under the next number.
+pub fn Term.adopt(edit self, duties: [DutyId]) {
+  proved require every duty in duties {
+    not @adopted.has(duty)
+      and @offers.get(duty) is some(offer)
+      and every named in offer.pledge.conditions { duties.has(named) or @adopted.has(named) }
+  }
+
+  claim if meets_every_condition(old self) { meets_every_condition(self) }
+  claim every duty: DutyId {
+    @adopted.get(duty)
+      == if duties.has(duty) { some(@last_adoption) } else { (old @adopted).get(duty) }
+  }
+
+  // What was adopted earlier stays as it was.
+  claim every duty, number in old @adopted { @adopted.get(duty) == number }
+
   @last_adoption += 1
-  settling.mark(edit @adopted, standing, @last_adoption)
+  settling.mark(edit @adopted, duties, @last_adoption)
   @offers_revision += 1
-  standing
 }
 
 // Ends an adopted offer. The adopted offers that relied on it, directly or not, are open again, and

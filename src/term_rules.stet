@@ -162,6 +162,12 @@ pub spec fn is_untouched(was: Term, now: Term, group: [DutyId]) -> Bool {
   was.could_stand(group) and every duty in group { was.adopted.has(duty) and now.offers.has(duty) }
 }
 
+pub fn all_that_can_stand(saved: Term) -> Set<DutyId> {
+  claim every duty: DutyId { result.has(duty) == saved.can_stand(duty) }
+
+  largest_group(saved, Set.of(saved.offers.keys()))
+}
+
 // The most of these duties whose offers name only each other.
 fn largest_group(saved: Term, among: Set<DutyId>) -> Set<DutyId> {
   claim is_group_among(saved, among, result.keys())

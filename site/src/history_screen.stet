@@ -30,7 +30,12 @@ view HistoryLine(line: Line) {
     <div class="stack tight">
       <p class="headline"><strong>{line.actor}</strong>" {headline(line.event)}"</p>
       match line.event {
-        :adopted(_, taken, blocked) => <Minutes taken={taken} blocked={blocked}/>
+        :adopted(_, taken, blocked) => <Minutes taken={taken} held_back={[]} blocked={blocked}/>
+        :adopted_some(_, taken, blocked, held_back) => <Minutes
+          taken={taken}
+          held_back={held_back}
+          blocked={blocked}
+        />
         :declined(_, reason)
           | :declined_standby(_, reason)
           | :brought_in(_, _, reason) => <blockquote class="as-typed">{reason}</blockquote>
@@ -59,7 +64,8 @@ fn headline(event: Event) -> Text {
     :offered(offer) => "offered to take {offer.duty}, {wording.proviso(offer.conditions)}."
     :changed(offer) => "now offers to take {offer.duty}, {wording.proviso(offer.conditions)}."
     :withdrew(offer) => "withdrew their offer for {offer.duty}."
-    :adopted(number, taken, _) => "adopted {wording.offers(taken.size)}, in adoption {number}."
+    :adopted(number, taken, _) | :adopted_some(number, taken, _, _) =>
+      "adopted {wording.offers(taken.size)}, in adoption {number}."
     :declined(offer, _) => "declined {offer.lecturer}'s offer for {offer.duty}."
     :released(offer, _, _) => "released {offer.lecturer} from {offer.duty}."
     :stood_by(standby) => "stood by for {standby.duty}, {wording.proviso(standby.conditions)}."
@@ -95,25 +101,25 @@ view EventIcon(event: Event) {
     :handed_over(_, _, _, _, _) => <span class="mark toned is-adopted">
       <Icon name={icons.arrow_right_left}/>
     </span>
-    :adopted(_, _, _) => <span class="mark toned is-adopted"><Icon name={icons.stamp}/></span>
+    :adopted(_, _, _) | :adopted_some(_, _, _, _) => <span class="mark toned is-adopted">
+      <Icon name={icons.stamp}/>
+    </span>
     else => <span class="mark toned is-blocked"><Icon name={icons.x}/></span>
   }
 }
 
-view Minutes(taken: [Mention], blocked: [Mention]) {
+view Minutes(taken: [Mention], held_back: [Mention], blocked: [Mention]) {
   <div class="card columns">
     <div>
       <h3 class="eyebrow">"Adopted"</h3>
-      <ul class="list taken">
-        for offer in taken key offer.duty {
-          <li>
-            <div>
-              {offer.duty}<small>"{offer.lecturer}, {wording.proviso(offer.conditions)}"</small>
-            </div>
-          </li>
-        }
-      </ul>
+      <ul class="list taken"><OfferItems offers={taken}/></ul>
     </div>
+    if not held_back.is_empty() {
+      <div>
+        <h3 class="eyebrow">"Held back"</h3>
+        <ul class="list held-back"><OfferItems offers={held_back}/></ul>
+      </div>
+    }
     if not blocked.is_empty() {
       <div>
         <h3 class="eyebrow">"Left blocked"</h3>
@@ -130,4 +136,12 @@ view Minutes(taken: [Mention], blocked: [Mention]) {
       </div>
     }
   </div>
+}
+
+view OfferItems(offers: [Mention]) {
+  for offer in offers key offer.duty {
+    <li>
+      <div>{offer.duty}<small>"{offer.lecturer}, {wording.proviso(offer.conditions)}"</small></div>
+    </li>
+  }
 }
