@@ -63,10 +63,10 @@ pub fn behind_blocked_conditions(board: Board, entry: Entry) -> List<Entry> {
   vacancies_among(board, needs, settling.follow(needs, blocked.map(named => named.id)))
 }
 
-// The marked offers that would stop an adoption: those that stand, or that a standing one relies
+// The marked offers that would stop an adoption: those that are ticked, or that a ticked one relies
 // on.
-pub fn obstacles(board: Board, marks: Marks) -> List<Entry> {
-  reached = settling.follow(needs_of(board), board.with_status(:standing).map(entry => entry.id))
+pub fn obstacles(board: Board, marks: Marks, held_back: Set<DutyId>) -> List<Entry> {
+  reached = settling.follow(needs_of(board), ticked(board, held_back).map(entry => entry.id))
   board.entries.filter(entry => reached.has(entry.id) and marks.has(entry.id))
 }
 

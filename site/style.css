@@ -60,6 +60,8 @@ h2 { font-family: var(--font-heading); font-size: 1.2rem }
 .two-lines { display: grid; padding-block: 0.2rem }
 .two-lines small { color: var(--muted-foreground) }
 
+#survivors input { align-self: start; margin-block-start: 0.15rem }
+
 .verdict { gap: 1rem }
 .verdict h2 { font-size: 1.5rem }
 .eyebrow { margin-block: 1rem 0; font: 600 0.75rem var(--font-sans); letter-spacing: 0.06em; text-transform: uppercase; color: var(--muted-foreground) }

@@ -1,14 +1,17 @@
 // Holding an offer back from an adoption.
+import calls { Edit, Seen }
 import sim
 import tasks
-import test_tabs { css }
+import test_tabs { BrowserTab, css, wait }
 import server/scenarios
+import ../share/duty { Pledge }
 import ../share/settling { DutyId }
 import ./account { joined, signed_in }
 import ./faculty { TestTerm, ethics, exams, library, logic, spring, theses }
 import ./main { play, play_on }
 import ./people { invited }
 import ./terms
+import ./offers
 
 with scenarios
 
@@ -102,6 +105,245 @@ test "of two adoptions with different ticks and a withdrawal, the first decides"
     expected: List<DutyId> = if took_logic { [logic] } else if took_ethics { [ethics] } else { [] }
     expect term.ids_with(:adopted) == expected
     expect term.history().size == 2 + replies.count(reply => reply.status() < 300)
+  })
+}
+
+// ## Through the page
+
+fn outcome_for_head(term: TestTerm) -> BrowserTab { term.head.open_tab("/terms/{term.id}/outcome") }
+
+// The titles of the offers that have a box, and then of those whose box is ticked.
+fn boxes(tab: BrowserTab) -> (List<Text>, List<Text>) {
+  titles = tab.texts(css("#survivors li:has(input) a"))
+  ticked = titles.filter(title => tab.is_checked("Adopt {title}"))
+  (titles, ticked)
+}
+
+fn adopt_in(tab: BrowserTab) {
+  tab.click("Adopt what stands")
+  tab.click("Adopt")
+}
+
+fn has_alert(tab: BrowserTab, words: Str) -> Bool {
+  tab.texts(css("[role=alert]")).any(text => text.contains(words))
+}
+
+fn changing_note(term: TestTerm, duty: DutyId, note: Str) -> calls.ExportCall<Pledge> {
+  pledge = term.entry(duty).offer?.pledge else panic("it has an offer")
+  Server.offers.change(term.id, duty, Seen.of(0), Edit.of(pledge, Pledge { ..pledge, note }))
+}
+
+test "the head holds an offer back, and a fresh visit takes it" with test_tabs {
+  play(() => {
+    term = spring()
+    term.offer(joined("Ann"), logic, [])
+    term.offer(joined("Bo"), ethics, [])
+    joined("Cy").send(Server.offers.make(term.id, exams, Seen.of(0), Pledge { note: "Mornings" }))
+    term.stand_by(joined("Di"), exams, [])
+    (tab, held) = (outcome_for_head(term), term.entry(exams))
+    expect boxes(tab).1 == ["Ethics", "Exams", "Logic"]
+    tab.click("Adopt Exams")
+    tab.click("Adopt what stands")
+    expect tab.is_visible("Adopt 2 offers?")
+    expect tab.is_visible(
+      "This binds the lecturers who offered to take Ethics and Logic. It holds back Exams."
+    )
+    tab.click("Adopt")
+    expect tab.is_visible("You've adopted 2 offers.") and boxes(tab) == (["Exams"], [])
+    expect term.ids_with(:adopted) == [logic, ethics] and term.entry(exams) == held
+
+    other = term.head.open_tab("/terms/{term.id}/history")
+    expect other.count(css(".headline")) == 5
+    expect other.texts(css(".headline"))[0] == "Head of department adopted 2 offers, in adoption 1."
+    expect other.texts(css(".held-back li")) == ["Exams Cy, with no conditions"]
+    other.visit("/terms/{term.id}/duties/{exams}")
+    for words in ["Can stand", "Mornings", "Di"] { expect other.has_text(css("main"), words) }
+
+    tab.reload()
+    adopt_in(tab)
+    expect [logic, ethics, exams].map(id => term.entry(id).adopted_in else 0) == [1, 1, 2]
+  })
+}
+
+test "every fresh visit starts with all ticked" with test_tabs {
+  play(() => {
+    term = spring()
+    for duty in [logic, ethics] { term.offer(term.head, duty, []) }
+    tab = outcome_for_head(term)
+    tab.click("Adopt Ethics")
+    wait(5s)
+    match each(0..3) {
+      0 => tab.reload()
+      1 => {
+        tab.click("Ethics")
+        tab.back()
+      }
+      else => for screen in ["History", "What stands"] { tab.click(screen) }
+    }
+
+    expect boxes(tab).1 == ["Ethics", "Logic"]
+  })
+}
+
+test "only offers that stand have boxes, and one that's held back is still its lecturer's"
+    with test_tabs {
+  play(() => {
+    (term, bo) = (spring(), joined("Bo"))
+    term.offer(joined("Ann"), logic, [])
+    term.offer(bo, ethics, [logic])
+    term.offer(joined("Cy"), exams, [library])
+    tab = outcome_for_head(term)
+    expect boxes(tab).0 == ["Ethics", "Logic"] and tab.count(css("main input")) == 2
+    tab.click("Adopt Ethics")
+    adopt_in(tab)
+    expect term.ids_with(:adopted) == [logic]
+    tab.click("History")
+    expect tab.texts(css(".held-back li")) == ["Ethics Bo, if Logic is covered"]
+    expect tab.texts(css(".left li")) == ["Exams Cy, waiting for Library"]
+
+    _ = bo.send(changing_note(term, ethics, "Afternoons"))
+    expect term.entry(ethics).offer?.pledge.note == "Afternoons"
+    bo.send(term.withdrawing(ethics))
+    expect term.entry(ethics).status is :vacant
+  })
+}
+
+test "nothing is adopted with nothing ticked, and a circle goes in whole" with test_tabs {
+  play(() => {
+    term = spring()
+    term.offer(joined("Ann"), logic, [ethics])
+    term.offer(joined("Bo"), ethics, [logic])
+    term.offer(joined("Cy"), exams, [])
+    tab = outcome_for_head(term)
+    for title in ["Logic", "Ethics", "Exams"] { tab.click("Adopt {title}") }
+    expect tab.is_disabled("Adopt what stands") and tab.count(css("#obstacles")) == 0
+    expect refusal_of(term, [logic, ethics, exams]).contains("No offer is ticked")
+
+    tab.click("Adopt Logic")
+    advice = "Logic can't be adopted without Ethics. Tick Ethics, or untick Logic."
+    expect tab.texts(css("#obstacles li")) == ["Logic {advice}"]
+    adopt_in(tab)
+    expect has_alert(tab, advice) and boxes(tab).1 == ["Logic"]
+
+    tab.click("Adopt Ethics")
+    expect tab.count(css("#obstacles")) == 0
+    adopt_in(tab)
+    expect [logic, ethics, exams].map(id => term.entry(id).adopted_in else 0) == [1, 1, 0]
+  })
+}
+
+test "a stale look is refused and keeps its ticks, whether or not the page has heard"
+    with test_tabs {
+  play(() => {
+    (term, bo) = (spring(), joined("Bo"))
+    term.offer(joined("Ann"), logic, [])
+    term.offer(bo, ethics, [])
+    tab = outcome_for_head(term)
+    tab.click("Adopt Ethics")
+    if each(true, false) {
+      _ = bo.send(changing_note(term, ethics, "Afternoons"))
+      wait(2s)
+      adopt_in(tab)
+    } else {
+      tab.click("Adopt what stands")
+      tab.set_network(:late_request(2s))
+      tab.click("Adopt")
+      _ = bo.send(changing_note(term, ethics, "Afternoons"))
+      tab.set_network(:ok)
+    }
+
+    wait(10s)
+    expect has_alert(tab, "has changed since") and term.ids_with(:adopted).is_empty()
+    expect tab.has_text(css("#survivors"), "Afternoons") and boxes(tab).1 == ["Logic"]
+    adopt_in(tab)
+    expect term.ids_with(:adopted) == [logic] and term.entry(logic).adopted_in == 1
+  })
+}
+
+test "a duty stays unticked while its offer comes and goes, and another starts ticked"
+    with test_tabs {
+  play(() => {
+    (term, ann, bo) = (spring(), joined("Ann"), joined("Bo"))
+    term.offer(ann, logic, [])
+    tab = outcome_for_head(term)
+    tab.click("Adopt Logic")
+    if each(true, false) {
+      _ = ann.send(term.changing(logic, [ethics]))
+      wait(2s)
+      expect boxes(tab).0.is_empty()
+    } else {
+      ann.send(term.withdrawing(logic))
+      wait(2s)
+      term.offer(bo, logic, [])
+    }
+
+    term.offer(bo, ethics, [])
+    wait(2s)
+    expect boxes(tab) == (["Ethics", "Logic"], ["Ethics"])
+  })
+}
+
+test "marks stop an adoption only on account of the ticked offers" with test_tabs {
+  play(() => {
+    (term, (ann, ann_id), (cy, cy_id)) = (spring(), invited("Ann"), invited("Cy"))
+    term.offer(ann, logic, [])
+    term.offer(joined("Bo"), ethics, [])
+    term.offer(cy, exams, [])
+    term.set_disabled(ann_id, true)
+    term.set_role(cy_id, :office)
+    tab = outcome_for_head(term)
+    expect tab.texts(css("#obstacles a")) == ["Exams", "Logic"]
+    tab.click("Adopt Logic")
+    expect tab.texts(css("#obstacles a")) == ["Exams"]
+    adopt_in(tab)
+    expect has_alert(tab, "Cy is now in the office") and not has_alert(tab, "Ann")
+
+    tab.click("Adopt Exams")
+    expect tab.count(css("#obstacles")) == 0
+    adopt_in(tab)
+    expect term.entry(ethics).adopted_in == 1 and term.ids_with(:standing) == [logic, exams]
+    tab.click("Duties")
+    expect tab.texts(css("tbody .absence")) == ["Now in the office", "Account disabled"]
+  })
+}
+
+test "holding back what relies on a leaver lets the rest through" with test_tabs {
+  play(() => {
+    (term, (ann, ann_id)) = (spring(), invited("Ann"))
+    term.offer(ann, logic, [])
+    term.adopt()
+    term.offer(joined("Bo"), ethics, [logic])
+    term.offer(joined("Cy"), exams, [])
+    term.stand_by(joined("Di"), logic, [])
+    term.set_disabled(ann_id, true)
+    (tab, advice) =
+      (outcome_for_head(term), "Ann's account is disabled. Hand Logic over or release them first.")
+    expect tab.texts(css("#obstacles li")) == ["Logic {advice} Di is standing by for it."]
+    adopt_in(tab)
+    expect has_alert(tab, advice) and term.ids_with(:adopted) == [logic]
+
+    tab.click("Adopt Ethics")
+    expect tab.count(css("#obstacles")) == 0
+    adopt_in(tab)
+    expect term.entry(exams).adopted_in == 2 and term.ids_with(:standing) == [ethics]
+  })
+}
+
+test "only the head has boxes or holds anything back, and only in an open term" with test_tabs {
+  play(() => {
+    (term, ann) = (spring(), joined("Ann"))
+    term.offer(ann, logic, if each(true, false) { [] } else { [ethics] })
+    term.offer(joined("Bo"), ethics, [])
+    anns = ann.open_tab("/terms/{term.id}/outcome")
+    expect anns.count(css("#survivors li")) == 2 and anns.count(css("main input")) == 0
+    expect ann.send(term.adopting(held_back: [ethics])) fails e and e.kind is :forbidden
+
+    tab = outcome_for_head(term)
+    tab.click("Adopt Ethics")
+    term.head.send(Server.terms.set_closed(term.id, true))
+    wait(2s)
+    expect tab.count(css("#survivors li")) == 2 and tab.count(css("main input, #obstacles")) == 0
+    expect refusal_of(term, [ethics]).contains("has been closed")
   })
 }
 

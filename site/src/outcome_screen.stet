@@ -6,6 +6,7 @@ import widgets/toasts
 import ../../share/absence { Absences, Marks, marks_on, unmarked_standbys }
 import ../../share/board { Board, Entry }
 import ../../share/prospects
+import ../../share/settling { DutyId }
 import ../../share/wording
 import ../../src/account
 import ../../src/boards
@@ -18,27 +19,35 @@ view OutcomeScreen(term_id: Text) at "/terms/{term_id}/outcome" in TermLayout {
   live board = await Server.boards.of_term(term_id)
   live absences = await Server.boards.absences(term_id)
   live marks = marks_on(@board, @absences)
+  live may_adopt = @me.may.has(:manage) and not @board.is_closed
 
-  <Verdict board={@board} may_adopt={@me.may.has(:manage) and not @board.is_closed}/>
-  <Obstacles board={@board} marks={@marks} absences={@absences}/>
+  // This goes by duty, and outlasts its offer, so that no colleague's change can tick a box again.
+  var unticked = Set<DutyId>()
+  live held_back = if @may_adopt { @unticked } else { Set<DutyId>() }
+
+  <Verdict board={@board} may_adopt={@may_adopt} held_back={@held_back}/>
+  <Obstacles board={@board} marks={@marks} absences={@absences} held_back={@held_back}/>
   <Remedies board={@board} absences={@absences}/>
   <div class="columns spaced">
-    <Survivors board={@board}/>
+    <Survivors board={@board} may_adopt={@may_adopt} unticked={edit @unticked}/>
     <SetAside board={@board}/>
   </div>
 }
 
-view Verdict(board: Board, may_adopt: Bool) {
+view Verdict(board: Board, may_adopt: Bool, held_back: Set<DutyId>) {
   live decision = calls.deciding_on(board.offers_revision)
   live standing = board.with_status(:standing)
+  live ticked = prospects.ticked(board, held_back)
 
   action adopt() {
     skip if running
 
-    count = wording.offers(@standing.size)
-    detail = "This binds the lecturers who offered to take {wording.titles(@standing)}."
+    count = wording.offers(@ticked.size)
+    var detail = "This binds the lecturers who offered to take {wording.titles(@ticked)}."
+    left = prospects.unticked(board, held_back)
+    if not left.is_empty() { detail += " It holds back {wording.titles(left)}." }
     if await dialog.confirm("Adopt {count}?", detail: detail, accept: "Adopt") {
-      await Server.decisions.adopt(board.id, @decision.seen)
+      await Server.decisions.adopt(board.id, @decision.seen, held_back)
       toasts.show("You've adopted {count}.", kind: :success)
     }
   }
@@ -63,7 +72,7 @@ view Verdict(board: Board, may_adopt: Bool) {
     // This stays when nothing stands, or else it would count as new when it came back, and a press
     // that follows an unnoticed change wouldn't be stopped.
     if may_adopt {
-      <button class="primary end" disabled={@standing.is_empty()} on.click={adopt()}>
+      <button class="primary end" disabled={@ticked.is_empty()} on.click={adopt()}>
         <Icon name={icons.stamp}/>
         "Adopt what stands"
       </button>
@@ -71,14 +80,25 @@ view Verdict(board: Board, may_adopt: Bool) {
   </div>
 }
 
-view Obstacles(board: Board, marks: Marks, absences: Absences) {
-  live obstacles = prospects.obstacles(board, marks)
+view Obstacles(board: Board, marks: Marks, absences: Absences, held_back: Set<DutyId>) {
+  live obstacles = prospects.obstacles(board, marks, held_back)
+  live shortfall = prospects.shortfall(board, held_back)
 
-  if not @obstacles.is_empty() {
+  if not @obstacles.is_empty() or @shortfall is not none {
     <section id="obstacles">
       <h2 class="danger">"What would stop the adoption"</h2>
-      <p class="muted">"The head can't adopt anything until each of these has been dealt with."</p>
+      <p class="muted">
+        "The head has to deal with each of these, or hold back the offers that it stops."
+      </p>
       <ul class="list">
+        if @shortfall is some(shortfall) {
+          <li>
+            <div>
+              <DutyLinks board={board} entries={shortfall.stranded}/>
+              <small>{shortfall.advice()}</small>
+            </div>
+          </li>
+        }
         for entry in @obstacles {
           <li>
             <div>
@@ -125,16 +145,35 @@ view Remedies(board: Board, absences: Absences) {
   }
 }
 
-view Survivors(board: Board) {
+view Survivors(board: Board, may_adopt: Bool, edit unticked: Set<DutyId>) {
   live standing = board.with_status(:standing)
   live needs = prospects.needs_of(board)
 
   <section id="survivors">
     <h2>"What survives"</h2>
-    if @standing.is_empty() { <p class="muted">"No offer is waiting to be adopted."</p> }
+    if @standing.is_empty() {
+      <p class="muted">"No offer is waiting to be adopted."</p>
+    } else if may_adopt {
+      <p class="muted">"Untick an offer to hold it back from this adoption."</p>
+    }
     <ul class="list">
       for entry in @standing {
         <li>
+          if may_adopt {
+            <input
+              type="checkbox"
+              aria-label="Adopt {entry.duty.title}"
+              data-never-store=""
+              checked={not @unticked.has(entry.id)}
+              on.change={
+                if checked {
+                  _ = @unticked.swap_remove(entry.id)
+                } else {
+                  _ = @unticked.add(entry.id)
+                }
+              }
+            />
+          }
           <OfferLine board={board} entry={entry}/>
           if prospects.reach(@needs, entry.id).has(entry.id) {
             <span class="badge toned is-standing">
