@@ -375,3 +375,43 @@ test "the marks, the warnings and the refusal are right for any offers and accou
     }
   })
 }
+
+test "whatever is ticked, the head is stopped by just what's listed, or binds just those" (
+  seed: sim.Seed,
+) with test_tabs {
+  set_time_limit(5m)
+  play(() => {
+    (term, accounts) = drawn_term(seed)
+    (board, lines) = (term.board(), term.history())
+    (tab, standing) = (term.head.open_tab("/terms/{term.id}/outcome"), board.with_status(:standing))
+    var rng = random.new(seed), ticked = List<Entry>(), unticked = List<Entry>()
+    for entry in standing {
+      if rng.below(3) > 0 {
+        ticked.push(entry)
+      } else {
+        tab.click("Adopt {entry.duty.title}")
+        unticked.push(entry)
+      }
+    }
+
+    stranded = ticked.filter(start => unticked.any(it => leads_to(board, start, it)))
+    marked = board.entries.filter(entry => expected_mark(entry, accounts) is not none)
+    in_the_way = stranded + marked.filter(it => ticked.any(start => leads_to(board, start, it)))
+    expect tab.texts(css("#obstacles a")) == in_the_way.map(it => Text(it.duty.title))
+    expect tab.is_disabled("Adopt what stands") == ticked.is_empty()
+
+    advice = tab.texts(css("#obstacles small"))
+    reply = term.head.post_call(term.adopting(held_back: unticked.map(it => it.id)))
+    expect (reply.status() < 300) == (in_the_way.is_empty() and not ticked.is_empty())
+    if reply.status() < 300 {
+      expect term.board().with_status(:standing) == unticked
+      expect ticked.all(it => term.entry(it.id).status is :adopted)
+      return
+    }
+
+    expect term.board() == board and term.history() == lines
+    if ticked.is_empty() { return }
+    refusal = reply.text_at("message")
+    expect advice.all(line => refusal.contains(line)) and refusal.size == advice.join(" ").size
+  })
+}

@@ -1,7 +1,7 @@
 // Plays generated steps against a Term, and compares it with a slow model after each.
 import random
 import sim
-import ../share/board { Entry }
+import ../share/board { Board, Entry }
 import ../share/prospects
 import ./boards
 import ./history
@@ -15,7 +15,7 @@ type Step<D> =
   | offer(D, List<D>)
   | change(D, List<D>)
   | withdraw(D)
-  | adopt
+  | adopt(held_back: List<D>)
   | release(D)
   | stand_by(D, Someone, List<D>)
   | bring_in(D, Someone)
@@ -65,13 +65,12 @@ fn compare_with_model(duties: [DutyId], steps: [Step<DutyId>]) {
         expect was_open != (current.change_offer(duty, pledge_for(duty, named)) fails _)
       }
       :withdraw(duty) => expect expected.has(duty) == (current.remove_offer(duty) fails _)
-      :adopt => {
-        expected = supported_within(current, current.offers.keys())
-        taken = current.ticked(current.offers_revision, Set()) catch _ { List<DutyId>() }
-        if not taken.is_empty() { current.adopt(taken) }
-        expect taken.sorted() == ids(shown.with_status(:standing))
+      :adopt(held_back) => {
+        covered = supported_within(current, current.offers.keys())
+        expect covered.filter(id => not expected.has(id)) == ids(shown.with_status(:standing))
+        expected = adopted_after(edit current, shown, covered, Set.of(held_back))
         for entry in shown.with_status(:blocked) {
-          unmet = current.offers[entry.id].pledge.conditions.filter(id => not expected.has(id))
+          unmet = current.offers[entry.id].pledge.conditions.filter(id => not covered.has(id))
           expect history.mention(shown, entry.id).unmet.sorted()
             == unmet.map(id => Text("Duty {id}")).sorted()
         }
@@ -106,6 +105,37 @@ fn compare_with_model(duties: [DutyId], steps: [Step<DutyId>]) {
   }
 }
 
+// Adopts, unless the mutation would refuse these ticks. Returns what should then be adopted.
+fn adopted_after(
+  edit current: Term,
+  shown: Board,
+  covered: [DutyId],
+  held_back: Set<DutyId>,
+) -> List<DutyId> {
+  (open, kept) = (covered.filter(id => not current.adopted.has(id)), current.adopted.keys())
+  (ticked, unticked) =
+    (open.filter(id => not held_back.has(id)), open.filter(id => held_back.has(id)))
+  taken = current.ticked(current.offers_revision, held_back) catch _ { List<DutyId>() }
+  expect taken.sorted() == ticked and ids(prospects.ticked(shown, held_back)) == ticked
+  expect ids(prospects.unticked(shown, held_back)) == unticked
+
+  stranded = ticked.filter(id => not leads_only_to(current, id, kept + ticked))
+  if prospects.shortfall(shown, held_back) is some(found) {
+    needed = unticked.filter(held => {
+      ticked.any(id => not leads_only_to(current, id, covered.filter(other => other != held)))
+    })
+
+    expect not stranded.is_empty()
+      and ids(found.stranded) == stranded
+      and ids(found.needed) == needed
+    return kept.sorted()
+  }
+
+  expect stranded.is_empty()
+  if not taken.is_empty() { current.adopt(taken) }
+  (kept + ticked).sorted()
+}
+
 // Returns false, and does nothing, if the mutation would refuse this handover for its conditions.
 fn brings_in(edit current: Term, duty: DutyId, who: Someone) -> Bool {
   (was, pledge) = (copy current, copy current.standbys[(duty, who.name)])
@@ -138,7 +168,7 @@ test "what's adopted is what the model says, and what was shown as standing" (
     :offer(at, named) => Step.offer(duties[at], named.map(i => duties[i]))
     :change(at, named) => :change(duties[at], named.map(i => duties[i]))
     :withdraw(at) => :withdraw(duties[at])
-    :adopt => :adopt
+    :adopt(held_back) => :adopt(held_back.map(i => duties[i]))
     :release(at) => :release(duties[at])
     :stand_by(at, who, named) => :stand_by(duties[at], who, named.map(i => duties[i]))
     :bring_in(at, who) => :bring_in(duties[at], who)
@@ -154,7 +184,7 @@ test "a long term of 40 duties agrees with the model too" (seed: sim.Seed) {
     for _ in 0..rng.below(3) { named.push(1 + rng.below(40)) }
     duty = 1 + rng.below(40)
     steps.push(match rng.below(18) {
-      0 => :adopt
+      0 => :adopt(named.flat_map(id => [id, id + 1, id + 2, id + 3]))
       1 => :release(duty)
       2 => :withdraw(duty)
       3 => :change(duty, named)

@@ -11,6 +11,7 @@ import urllib.request
 import uuid
 
 COUNT = 300
+HALF = COUNT // 2
 URL = os.environ["URL"]
 HEAD = {"email": "head@example.com", "password": "a long enough password"}
 browser = urllib.request.build_opener(
@@ -110,3 +111,21 @@ with server(ADMIN_EMAIL="next@example.com", ADMIN_PASSWORD=HEAD["password"]):
 with server():
     assert [entry.get("adopted_in") for entry in entries(term)] == [3] * COUNT + [None]
     assert [len(entry["standbys"]) for entry in entries(term)] == [1] * (COUNT - 1) + [0, 0]
+
+    # In a new chain, holding back the last offer would strand all the others, and the first half none.
+    call("account/sign_in", email="next@example.com", password=HEAD["password"])
+    term = call("terms/start", name="Spring")
+    for number in range(1, COUNT + 1):
+        call("duties/add", term_id=term, duty={"title": f"Duty {number:03}", "hours": 10})
+    for duty in range(1, COUNT):
+        offer(term, duty, duty + 1)
+    call("offers/make", term_id=term, duty_id=COUNT, seen=0, pledge={})
+    try:
+        call("decisions/adopt", term_id=term, seen=COUNT, held_back=[COUNT])
+        raise SystemExit("the adoption wasn't refused")
+    except urllib.error.HTTPError as refusal:
+        assert json.load(refusal)["message"].split("without")[0].count("Duty") == COUNT - 1
+    call("decisions/adopt", term_id=term, seen=COUNT, held_back=[*range(1, HALF + 1)])
+
+with server():
+    assert [entry["status"] for entry in entries(term)] == ["standing"] * HALF + ["adopted"] * HALF
