@@ -72,12 +72,12 @@ pub fn obstacles(board: Board, marks: Marks, held_back: Set<DutyId>) -> List<Ent
 
 // The offers that an adoption would take. `held_back` has the duties that the head has unticked.
 pub fn ticked(board: Board, held_back: Set<DutyId>) -> List<Entry> {
-  board.with_status(:standing).filter(entry => not held_back.has(entry.id))
+  board.entries.filter(entry => entry.status is :standing and not held_back.has(entry.id))
 }
 
 // The offers that it would hold back.
 pub fn unticked(board: Board, held_back: Set<DutyId>) -> List<Entry> {
-  board.with_status(:standing).filter(entry => held_back.has(entry.id))
+  board.entries.filter(entry => entry.status is :standing and held_back.has(entry.id))
 }
 
 // The `stranded` offers are ticked, but rely on the unticked ones that are `needed`.

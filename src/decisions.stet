@@ -30,27 +30,13 @@ export mutation adopt(
 ) {
   claim if succeeds { (old db).terms.row(term_id)?.offers_revision == seen.value }
 
-  // It works just when the head has seen the latest offers, some that stand are ticked, none of
-  // those is from the office, and all of them would stand without the offers that are held back or
-  // from disabled accounts.
+  // It works just when the head has seen the latest offers, and nothing stops the ticked ones.
   claim succeeds
     == (user.role >= Role.head.rank()
       and (old db).terms.row(term_id) is some(earlier)
       and not earlier.is_closed
       and earlier.offers_revision == seen.value
-      and (any duty: DutyId { is_ticked(earlier, held_back, duty) })
-      and (every duty: DutyId {
-        if is_ticked(earlier, held_back, duty) {
-          not is_from_office(earlier, (old tx).members, duty)
-        }
-      })
-      and any group: [DutyId] {
-        is_staffed(earlier, (old tx).members, group)
-          and (every duty in group { earlier.adopted.has(duty) or not held_back.has(duty) })
-          and every duty: DutyId {
-            if is_ticked(earlier, held_back, duty) { group.has(duty) }
-          }
-      })
+      and may_adopt(earlier, (old tx).members, held_back))
 
   // Nobody is bound by an offer that the head left unticked, and no offer or standby is changed.
   claim if succeeds {
@@ -98,29 +84,7 @@ export mutation adopt(
 
   var term = access.term_to_change(db, user, term_id, :manage)
   board = boards.shown(db, term_id, term)
-  spec was = term
-  adopted = term.ticked(seen.value, held_back)
-  check_nothing_is_in_the_way(db, tx.members, board, term, adopted, held_back)
-  term.adopt(adopted)
-  prove every group: [DutyId] {
-    if is_staffed(was, tx.members, group) {
-      term_rules.stands_without_leavers(term, tx.members, group)
-    }
-  }
-
-  prove term_rules.relies_on_no_leaver(was, term, tx.members)
-  prove term_rules.binds_nobody_in_office(was, term, tx.members)
-  prove term.adopted.has(adopted[0]) and not was.adopted.has(adopted[0])
-  taken = history.mention_all(board, prospects.ticked(board, held_back))
-  blocked = history.mention_all(board, board.with_status(:blocked))
-  held = history.mention_all(board, prospects.unticked(board, held_back))
-  proof history_rules.tells_of_adoption(board, held_back, taken, blocked, held, was, term, db)
-  event: Event = if held.is_empty() {
-    :adopted(term.last_adoption, taken, blocked)
-  } else {
-    :adopted_some(term.last_adoption, taken, blocked, held)
-  }
-
+  event = adopt_ticked(db, tx.members, board, edit term, seen.value, held_back)
   history.record(edit db, edit tx, term_id, event)
   db.terms.put(term_id, term)
 }
@@ -231,6 +195,45 @@ export mutation bring_in(
   db.terms.put(term_id, term)
 }
 
+// Returns the history's line. `board` shows the term as it was.
+fn adopt_ticked(
+  db: State,
+  accounts: Members,
+  board: Board,
+  edit term: Term,
+  seen_revision: Int,
+  held_back: Set<DutyId>,
+) -> Event {
+  proved require boards.is_true_of(board, db, term)
+
+  claim succeeds
+    == (seen_revision == old term.offers_revision and may_adopt(old term, accounts, held_back))
+  claim if succeeds { has_adopted_ticked(old term, term, held_back) }
+  claim if succeeds { term_rules.spares_adopted_offers(old term, term) }
+  claim if succeeds {
+    term_rules.relies_on_no_leaver(old term, term, accounts)
+      and term_rules.binds_nobody_in_office(old term, term, accounts)
+  }
+
+  claim if succeeds { history_rules.tells_the_change(result, old term, term, db) }
+  claim if succeeds and term_rules.is_valid(old term) { term_rules.is_valid(term) }
+
+  spec was = term
+  adopted = term.ticked(seen_revision, held_back)
+  check_nothing_is_in_the_way(db, accounts, board, term, adopted, held_back)
+  term.adopt(adopted)
+  prove every group: [DutyId] {
+    if is_staffed(was, accounts, group) { term_rules.stands_without_leavers(term, accounts, group) }
+  }
+
+  prove term_rules.relies_on_no_leaver(was, term, accounts)
+  prove term_rules.binds_nobody_in_office(was, term, accounts)
+  prove term.adopted.has(adopted[0]) and not was.adopted.has(adopted[0])
+  event = history.adoption(board, held_back, term.last_adoption)
+  proof history_rules.tells_of_adoption(board, held_back, event, was, term, db)
+  event
+}
+
 // Nobody may be bound who has left or moved to the office, or on the word of someone who has left
 // or is being held back. `taken` has the duties that are about to be adopted. A refusal names every
 // offer that's in the way.
@@ -275,6 +278,40 @@ fn check_nothing_is_in_the_way(
     == (is_staffed(term, accounts, relied_on)
       and every duty in taken { not is_from_office(term, accounts, duty) })
   if not refusals.is_empty() { fail calls.invalid(refusals.join(" ")) }
+}
+
+// Whether some offers are ticked, none of those is from the office, and all of them would stand
+// without the offers that are held back or from disabled accounts.
+spec fn may_adopt(term: Term, accounts: Members, held_back: Set<DutyId>) -> Bool {
+  (any duty: DutyId { is_ticked(term, held_back, duty) })
+    and (every duty: DutyId {
+      if is_ticked(term, held_back, duty) { not is_from_office(term, accounts, duty) }
+    })
+    and any group: [DutyId] {
+      is_staffed(term, accounts, group)
+        and (every duty in group { term.adopted.has(duty) or not held_back.has(duty) })
+        and every duty: DutyId {
+          if is_ticked(term, held_back, duty) { group.has(duty) }
+        }
+    }
+}
+
+// The ticked offers have the next number, and nothing else has changed.
+spec fn has_adopted_ticked(was: Term, now: Term, held_back: Set<DutyId>) -> Bool {
+  identical(now, Term {
+    ..was,
+    adopted: now.adopted,
+    last_adoption: was.last_adoption + 1,
+    offers_revision: was.offers_revision + 1,
+  })
+    and every duty: DutyId {
+      now.adopted.get(duty)
+        == if is_ticked(was, held_back, duty) {
+          some(now.last_adoption)
+        } else {
+          was.adopted.get(duty)
+        }
+    }
 }
 
 spec fn is_ticked(term: Term, held_back: Set<DutyId>, duty: DutyId) -> Bool {

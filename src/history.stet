@@ -2,6 +2,7 @@
 import server/backend { Tx, User }
 import ../share/board { Board, Entry, Offer }
 import ../share/event { Event, Mention }
+import ../share/prospects
 import ../share/settling { DutyId }
 import ./access
 import ./account
@@ -49,7 +50,21 @@ pub fn mention_each(board: Board, duties: [DutyId]) -> List<Mention> {
   duties.map(duty => mention(board, duty))
 }
 
-pub fn mention_all(board: Board, entries: [Entry]) -> List<Mention> {
+// `board` shows the term just before the adoption.
+pub fn adoption(board: Board, held_back: Set<DutyId>, number: Int) -> Event {
+  claim quotes_adoption(result, board, held_back, number)
+
+  taken = mention_all(board, prospects.ticked(board, held_back))
+  blocked = mention_all(board, board.with_status(:blocked))
+  held = mention_all(board, prospects.unticked(board, held_back))
+  if held.is_empty() {
+    :adopted(number, taken, blocked)
+  } else {
+    :adopted_some(number, taken, blocked, held)
+  }
+}
+
+fn mention_all(board: Board, entries: [Entry]) -> List<Mention> {
   claim quotes_all(result, board, entries)
 
   entries.map(entry => describe(board, entry))
@@ -101,6 +116,35 @@ pub spec fn quotes_standby(listed: Mention, board: Board, duty: DutyId, standby:
 pub spec fn quotes_each(mentions: [Mention], board: Board, duties: [DutyId]) -> Bool {
   mentions.size == duties.size
     and every i in 0..duties.size { quotes(mentions[i], board, duties[i]) }
+}
+
+pub spec fn quotes_adoption(
+  event: Event,
+  board: Board,
+  held_back: Set<DutyId>,
+  number: Int,
+) -> Bool {
+  opaque
+
+  match event {
+    :adopted(given, taken, blocked) =>
+      given == number and quotes_groups(taken, blocked, [], board, held_back)
+    :adopted_some(given, taken, blocked, held) =>
+      given == number and quotes_groups(taken, blocked, held, board, held_back)
+    else => false
+  }
+}
+
+pub spec fn quotes_groups(
+  taken: [Mention],
+  blocked: [Mention],
+  held: [Mention],
+  board: Board,
+  held_back: Set<DutyId>,
+) -> Bool {
+  quotes_all(taken, board, prospects.ticked(board, held_back))
+    and quotes_all(blocked, board, board.with_status(:blocked))
+    and quotes_all(held, board, prospects.unticked(board, held_back))
 }
 
 // Whether these are just the offers of those entries.

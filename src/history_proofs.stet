@@ -43,32 +43,55 @@ pub proof fn tells_of_removal(board: Board, duty: DutyId, was: Term, now: Term, 
 pub proof fn tells_of_adoption(
   board: Board,
   held_back: Set<DutyId>,
-  taken: List<Mention>,
-  blocked: List<Mention>,
-  held: List<Mention>,
+  event: Event,
   was: Term,
   now: Term,
   db: State,
 ) {
-  require boards.is_true_of(board, db, was)
-  require quotes_all(taken, board, prospects.ticked(board, held_back))
-    and quotes_all(blocked, board, board.with_status(:blocked))
-    and quotes_all(held, board, prospects.unticked(board, held_back))
-  require identical(now.duties, was.duties) and identical(now.offers, was.offers)
-  require identical(now.standbys, was.standbys)
-  require every id, number in was.adopted { now.adopted.get(id) == number }
-  require now.last_adoption == was.last_adoption + 1 and term_rules.changes_an_offer(was, now)
-  require every id: DutyId {
-    now.adopted.has(id) == (was.adopted.has(id) or (was.is_ready(id) and not held_back.has(id)))
-  }
+  require boards.is_true_of(board, db, was) and adopts_the_ticked(was, now, held_back)
+  require quotes_adoption(event, board, held_back, now.last_adoption)
+  require identical(now.standbys, was.standbys) and term_rules.changes_an_offer(was, now)
 
-  spec event = Event.adopted_some(now.last_adoption, taken, blocked, held)
   claim tells_the_change(event, was, now, db)
-  claim if held.is_empty() {
-    tells_the_change(:adopted(now.last_adoption, taken, blocked), was, now, db)
+
+  match event {
+    :adopted(_, taken, blocked) =>
+      groups_are_true(board, held_back, taken, blocked, [], was, now, db)
+    :adopted_some(_, taken, blocked, held) =>
+      groups_are_true(board, held_back, taken, blocked, held, was, now, db)
+    else => return
   }
 
-  mentions_are_true(board, was, db)
+  prove every id: DutyId {
+    fate_of(id, was, now) is :untouched | :adopted | :passed_over
+  }
+
+  prove every id, _ in now.duties { tells_of(event, id, was, now, db) }
+}
+
+proof fn groups_are_true(
+  board: Board,
+  held_back: Set<DutyId>,
+  taken: [Mention],
+  blocked: [Mention],
+  held: [Mention],
+  was: Term,
+  now: Term,
+  db: State,
+) {
+  require boards.is_true_of(board, db, was) and adopts_the_ticked(was, now, held_back)
+  require quotes_groups(taken, blocked, held, board, held_back)
+  require max(taken.size, max(blocked.size, held.size)) <= Size.max_items()
+
+  claim every listed in taken { is_true(listed, :adopted, was, now, db) }
+  claim every id, _ in was.duties {
+    if fate_of(id, was, now) == :adopted {
+      any listed in taken { describes(listed, was, id, db) }
+    }
+  }
+
+  claim tells_of_the_rest(blocked, held, was, now, db)
+
   prove every entry in board.entries {
     fate_of(entry.id, was, now) == match entry.status {
       :standing if not held_back.has(entry.id) => Fate.adopted
@@ -77,14 +100,62 @@ pub proof fn tells_of_adoption(
     }
   }
 
-  prove every entry in board.entries {
-    was.duties.has(entry.id) and if entry.status != :vacant { was.offers.has(entry.id) }
+  spec adopted = was.duties.keys().filter(id => fate_of(id, was, now) == :adopted)
+  spec rest = was.duties.keys().filter(id => fate_of(id, was, now) == :passed_over)
+  prove every id: DutyId {
+    adopted.has(id) == (was.duties.has(id) and fate_of(id, was, now) == :adopted)
   }
 
-  prove every listed in taken { is_true(listed, :adopted, was, now, db) }
-  prove tells_of_the_rest(blocked, held, was, now, db)
-  prove every entry in board.entries { tells_of(event, entry.id, was, now, db) }
-  prove every id, _ in now.duties { tells_of(event, id, was, now, db) }
+  prove every id: DutyId {
+    rest.has(id) == (was.duties.has(id) and fate_of(id, was, now) == :passed_over)
+  }
+
+  spec standing = rest.filter(id => was.can_stand(id))
+  spec set_aside = rest.filter(id => not was.can_stand(id))
+  prove every id: DutyId { standing.has(id) == (rest.has(id) and was.can_stand(id)) }
+  prove every id: DutyId {
+    set_aside.has(id) == (rest.has(id) and not was.can_stand(id))
+  }
+
+  prove every entry in board.entries { set_aside.has(entry.id) == (entry.status == :blocked) }
+
+  list_is_true(taken, board, prospects.ticked(board, held_back), adopted, was, db)
+  list_is_true(held, board, prospects.unticked(board, held_back), standing, was, db)
+  list_is_true(blocked, board, board.with_status(:blocked), set_aside, was, db)
+}
+
+proof fn list_is_true(
+  mentions: [Mention],
+  board: Board,
+  entries: [Entry],
+  ids: [DutyId],
+  saved: Term,
+  db: State,
+) {
+  require boards.is_true_of(board, db, saved) and quotes_all(mentions, board, entries)
+  require every entry in entries {
+    (any shown in board.entries { identical(shown, entry) })
+      and saved.offers.has(entry.id)
+      and ids.has(entry.id)
+  }
+
+  require every id in ids {
+    any entry in entries { entry.id == id }
+  }
+
+  claim lists_just(mentions, ids, saved, db)
+
+  mentions_are_true(board, saved, db)
+}
+
+spec fn adopts_the_ticked(was: Term, now: Term, held_back: Set<DutyId>) -> Bool {
+  identical(now.duties, was.duties)
+    and identical(now.offers, was.offers)
+    and now.last_adoption == was.last_adoption + 1
+    and (every id, number in was.adopted { now.adopted.get(id) == number })
+    and every id: DutyId {
+      now.adopted.has(id) == (was.adopted.has(id) or (was.is_ready(id) and not held_back.has(id)))
+    }
 }
 
 pub proof fn tells_of_release(

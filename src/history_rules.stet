@@ -2,12 +2,14 @@
 // after the change, and doesn't use the board that the line was written from.
 part history_proofs
 
-import ../share/board { Board }
+import ../share/board { Board, Entry }
 import ../share/event { Event, Mention }
 import ../share/prospects
 import ../share/settling { DutyId }
 import ./boards
-import ./history { is_mention_of, quotes, quotes_all, quotes_each, quotes_standby }
+import ./history {
+  is_mention_of, quotes, quotes_adoption, quotes_all, quotes_each, quotes_groups, quotes_standby,
+}
 import ./state { State }
 import ./term { Offer, StandbyId, Term, ends_one_standby, has_brought_in }
 import ./term_rules

@@ -57,7 +57,14 @@ pub fn Term.adopt(edit self, duties: [DutyId]) {
       == if duties.has(duty) { some(@last_adoption) } else { (old @adopted).get(duty) }
   }
 
-  // What was adopted earlier stays as it was.
+  // What was adopted earlier stays as it was, and so does every offer and standby.
+  claim identical(self, Term {
+    ..old self,
+    adopted: @adopted,
+    last_adoption: old @last_adoption + 1,
+    offers_revision: old @offers_revision + 1,
+  })
+
   claim every duty, number in old @adopted { @adopted.get(duty) == number }
 
   @last_adoption += 1
