@@ -1,6 +1,6 @@
 # I Will If You Will
 
-A faculty's teaching exchange. The head of department lists a term's unfilled duties, and lecturers reserve them with offers such as "I'll take Logic, if Ethics and the Exam Committee are covered". The app sets aside the offers whose conditions aren't met, round by round, and what survives can stand together, even if it only holds itself up in a circle. The head adopts that, and everyone sees what blocked the rest.
+A faculty's teaching exchange. The head of department lists a term's unfilled duties, and lecturers reserve them with offers such as "I'll take Logic, if Ethics and the Exam Committee are covered". The app sets aside the offers whose conditions aren't met, round by round, and what survives can stand together, even if it only holds itself up in a circle. The head adopts that, and everyone sees what blocked the rest. To have a word with someone first, the head unticks their offer, which holds it back for a later adoption.
 
 A colleague can stand by for a duty that already has an offer. A standby covers nothing until the head brings it in. If the duty is adopted, that hands it over in one step, and everyone who relied on it stays bound.
 
@@ -26,16 +26,17 @@ For every mutation, and also checked as each change is saved (src/state.stet):
 - A duty doesn't change while an offer or a standby takes it or names it, and a closed term doesn't change until it's reopened.
 - Every change to an offer or a standby raises its term's revision.
 - Nobody is given a name that someone else has. Which spellings count as the same name is only tested.
-- Every change to offers or standbys adds one line to the history, with who made it and when, and the history is only added to. The line lists those that were touched and no others, each with its duty, its conditions, and its lecturer's account and name. An adoption's line also lists those that it left blocked, and a handover's has its number. A standby that ends with its lecturer's ordinary offer isn't listed.
+- Every change to offers or standbys adds one line to the history, with who made it and when, and the history is only added to. The line lists those that were touched and no others, each with its duty, its conditions, and its lecturer's account and name. An adoption's line also lists those that it held back, which could stand, apart from those that it left blocked, and a handover's has its number. A standby that ends with its lecturer's ordinary offer isn't listed.
 
 The first and third are also checked of all the saved terms when a new release starts. The others say nothing about what an earlier release saved.
 
 That the head adopts exactly what they looked at:
 - The board that the server sends has each duty once, with its saved offer, its standbys' words and the term's revision. Standbys have no part in any status. It shows an open offer as standing just when there's a group of offers that it could stand in, such as a circle, and as blocked just when one of its conditions is shown as uncovered (src/boards.stet).
 - While the revision stays the same, so do the offers, the standbys, the duties that they take, and which offers stand (src/revisions.stet).
-- Adopting takes just the offers that the board shows as standing. It works just when the head brings the current revision of an open term, something stands, none of that is from someone who is disabled or in the office, and none of it relies on a disabled account (src/decisions.stet). So a leaver's duty that no standing offer relies on stops nothing, and nor does one that was adopted before a move to the office. What a refusal says is only tested.
+- Adopting takes just the offers that the board shows as standing, apart from those that the request holds back. Nobody is bound by one of those, no offer or standby is reworded or ended, and a refusal changes nothing (src/decisions.stet).
+- It works just when the head brings the current revision of an open term, something that stands is ticked, none of that is from someone who is disabled or in the office, and none of it relies on a disabled account or on an offer that's held back. So a leaver's duty that no ticked offer relies on stops nothing, and nor does one that was adopted before a move to the office. What a refusal says is only tested.
 - Bringing a standby in works just when the head brings the current revision of an open term, and the standby's lecturer is neither disabled nor in the office. A handover also needs each of its conditions to be adopted, and no chain from them to reach a disabled account, apart from the outgoing offer. The duty then has that standby's words, and no other offer or standby is made, reworded or removed (src/decisions.stet, src/handovers.stet).
-- This stops at the server. That the page draws that board, and sends back its revision, is only tested.
+- This stops at the server. That the page draws that board, and sends back its revision and the duties that the head unticked, is only tested.
 
 For the functions that decide (share/settling.stet, src/term_offers.stet, src/term_adoption.stet, src/term_standbys.stet):
 - Each offer that's set aside names a duty that has no offer, or whose offer went in an earlier round.
@@ -49,13 +50,14 @@ The proofs take Stet's store and accounts on trust.
 
 ## What's only tested
 - All that the page draws or works out: statuses, reasons, rounds, forecasts, totals, the map and the download. The warning before a release is compared with what the release does, and each forecast with the board that would follow.
-- Which offers are marked, a form's warning about them, and the list of what would stop an adoption. Each is compared with a slow model, and the list with the server's refusal.
+- Which offers are marked, a form's warning about them, and the list of what would stop an adoption. Each is compared with a slow model, and the list with the server's refusal, for any ticks.
+- Who has tick boxes, how long the ticks last, and what the confirmation says.
 - The order of a duty's standbys, their marks, their forecasts, and where else they're shown. Forecasts and the list in "What stands" are compared with a slow model, and a handover's forecast with what the server then does.
 - That an offer's or a standby's form keeps its conditions and its note until they're sent.
 - That the board shows the right round for each blocked offer, and that an offer is refused if a duty has been edited since its lecturer looked.
-- In the history: the head's reasons, which conditions were unmet, whether something was withdrawn or declined, whether a vacant duty's new offer was made or brought in, that none is listed twice, and reading it back in order, with its times and everyone's name of today. Two tests open stores that earlier releases wrote (test/first_release, test/second_release).
+- In the history: the head's reasons, which conditions were unmet, whether something was withdrawn or declined, whether a vacant duty's new offer was made or brought in, that none is listed twice, and reading it back in order, with its times and everyone's name of today. Three tests open stores that earlier releases wrote (test/first_release, test/second_release, test/third_release).
 - Who may read what, and that duties' titles and terms' names aren't repeated. The history knows a duty by its title.
-- Five races, each in about 200 orders: for one duty, between two handovers and changes to their standbys, between an adoption and a withdrawal, between an adoption and changes to accounts, and among four different calls.
+- Six races, each in about 200 orders: for one duty, between two handovers and changes to their standbys, between an adoption and a withdrawal, between two adoptions with different ticks, between an adoption and changes to accounts, and among four different calls.
 - Lost replies, crashes, and a term of 300 duties on the built server.
 
 ## Limits
