@@ -25,7 +25,7 @@ view OutcomeScreen(term_id: Text) at "/terms/{term_id}/outcome" in TermLayout {
   var unticked = Set<DutyId>()
   live held_back = if @may_adopt { @unticked } else { Set<DutyId>() }
 
-  <Verdict board={@board} may_adopt={@may_adopt} held_back={@held_back}/>
+  <Verdict board={@board} may_adopt={@may_adopt} held_back={@unticked}/>
   <Obstacles board={@board} marks={@marks} absences={@absences} held_back={@held_back}/>
   <Remedies board={@board} absences={@absences}/>
   <div class="columns spaced">
