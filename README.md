@@ -15,38 +15,39 @@ Open http://127.0.0.1:8081 and sign in, as the head. Start a term, add its dutie
 To check a change, run `stet prove --thorough` and `stet test --thorough --scripts`. The scripts need Python 3, and one script and a few tests use Chromium.
 
 ## What's proved
-For every mutation, and also checked as each change is saved (src/state.stet):
+These proofs are about the server, and take Stet's store and accounts on trust. They go by each account's role, and by whether it's disabled. Who may change those is only tested.
+
+Every change keeps these rules, which are also checked as it's saved (src/state.stet):
 - Every adopted offer has all its conditions met by offers adopted with it or earlier.
-- No adoption or handover binds someone who is then disabled or in the office, or anyone whose offer relies, however indirectly, on an account that's then disabled. An offer that's only renumbered was bound already, and isn't asked about again.
 - Every offer or standby takes a listed duty, and names only other listed duties. A duty has room for only one offer, and one standby from each lecturer. Nobody stands by for their own offer.
+- No adoption or handover binds someone who is then disabled or in the office, or anyone whose offer relies, however indirectly, on an account that's then disabled. This leaves out those who were bound already, and only get a new adoption number.
 - Nobody writes or replaces someone else's offer or standby, except that the head may make a standby its duty's offer, word for word. The office writes neither, and an adopted offer isn't reworded.
-- An offer stays adopted unless it's released or handed over, or something that it relies on is released. It keeps its number unless something that it relies on is handed over. No adoption is backdated.
+- An offer stays adopted unless it's released or handed over, or something that it relies on is released. It keeps its adoption's number unless something that it relies on is handed over. No adoption is backdated.
 - A handover frees only the outgoing lecturer, binds only the incoming one, and takes the next number.
 - Only the head changes terms, duties or what's adopted, or removes someone else's offer or standby.
 - A duty doesn't change while an offer or a standby takes it or names it, and a closed term doesn't change until it's reopened.
-- Every change to an offer or a standby raises its term's revision.
-- Nobody is given a name that someone else has. Which spellings count as the same name is only tested.
-- Every change to offers or standbys adds one line to the history, with who made it and when, and the history is only added to. The line lists those that were touched and no others, each with its duty, its conditions, and its lecturer's account and name. An adoption's line also lists those that it held back, which could stand, apart from those that it left blocked, and a handover's has its number. A standby that ends with its lecturer's ordinary offer isn't listed.
+- Nobody is given a name that someone else has. Which spellings count as the same name is only tested, so two names can still look alike.
+- Every change to offers or standbys adds one line to the history, with who made it and when, and the history is only added to.
+- That line lists just the offers and standbys that changed, each with its duty, conditions and lecturer. It leaves out a standby that ends because its lecturer makes an ordinary offer for that duty.
+- An adoption's line also lists the offers that it held back, and separately those that it left blocked. A handover's line has its number.
 
-The first and third are also checked of all the saved terms when a new release starts. The others say nothing about what an earlier release saved.
+When a new release starts, it checks the first two rules on all the saved terms. The others say nothing about what an earlier release saved.
 
-That the head adopts exactly what they looked at:
-- The board that the server sends has each duty once, with its saved offer, its standbys' words and the term's revision. Standbys have no part in any status. It shows an open offer as standing just when there's a group of offers that it could stand in, such as a circle, and as blocked just when one of its conditions is shown as uncovered (src/boards.stet).
-- While the revision stays the same, so do the offers, the standbys, the duties that they take, and which offers stand (src/revisions.stet).
-- Adopting takes just the offers that the board shows as standing, apart from those that the request holds back. Nobody is bound by one of those, no offer or standby is reworded or ended, and a refusal changes nothing (src/decisions.stet).
-- It works just when the head brings the current revision of an open term, something that stands is ticked, none of that is from someone who is disabled or in the office, and none of it relies on a disabled account or on an offer that's held back. So a leaver's duty that no ticked offer relies on stops nothing, and nor does one that was adopted before a move to the office. What a refusal says is only tested.
-- Bringing a standby in works just when the head brings the current revision of an open term, and the standby's lecturer is neither disabled nor in the office. A handover also needs each of its conditions to be adopted, and no chain from them to reach a disabled account, apart from the outgoing offer. The duty then has that standby's words, and no other offer or standby is made, reworded or removed (src/decisions.stet, src/handovers.stet).
-- This stops at the server. That the page draws that board, and sends back its revision and the duties that the head unticked, is only tested.
+The server refuses to adopt, or to bring a standby in, from an out-of-date board. The *board* is the list of a term's duties and offers that it sends to the page. Each has a *revision* number, which the page sends back with the head's decision. The page redraws as colleagues make changes, so it also has to stop a head who hasn't read the new board. That is only tested, and so is sending the right revision and ticks.
+- The board has each duty once, with its saved offer and its standbys' words (src/boards.stet).
+- It shows an open offer as standing just when it belongs to some group of offers, such as a circle, that covers every condition of every member. It shows one as blocked just when one of its conditions is shown as uncovered. Standbys count for neither.
+- Every change to an offer or a standby raises the revision. While that stays the same, so do the offers, the standbys, the duties that they take, and which offers stand (src/revisions.stet).
+- Adopting takes just the offers that the board shows as standing, apart from those that are held back. It rewords or ends no offer or standby, and a refusal changes nothing (src/decisions.stet).
+- Adopting works just when the head sends an open term's current revision, some offer is ticked, and no ticked offer is stopped. One is stopped if its lecturer is disabled or in the office, or if it relies on a disabled account or on an offer that's held back. What a refusal says is only tested.
+- Bringing a standby in works just when the head sends an open term's current revision, and its lecturer is neither disabled nor in the office. For a handover, its conditions also have to be adopted, and mustn't lead to a disabled account's offer, other than the one that it replaces (src/handovers.stet).
+- The duty then has that standby's words, and no other offer or standby is made, reworded or removed. If the duty was adopted, just the adopted offers that rely on it take the new number too. If it wasn't, nothing is adopted or renumbered.
 
-For the functions that decide (share/settling.stet, src/term_offers.stet, src/term_adoption.stet, src/term_standbys.stet):
+The rest is proved only of the functions that decide (share/settling.stet and src/term_*.stet). The checks that come before those, and that a change or a removal is then saved as it was asked for, are only tested.
 - Each offer that's set aside names a duty that has no offer, or whose offer went in an earlier round.
-- `Term.make_offer` accepts any offer for a free duty that names only other listed duties, and `Term.change_offer` accepts any such change to an open offer. `Term.remove_offer` refuses only an adopted one.
-- `Term.release` refuses only an old revision or an offer that isn't adopted. It removes that offer alone, and returns just those that it reopens.
-- `Term.make_standby` accepts just a lecturer's first standby for a duty that has someone else's offer, and `Term.change_standby` any change to one, if it names only other listed duties.
-- `Term.bring_in` renumbers just the adopted offers that rely on the duty. If the duty isn't adopted, it adopts and renumbers nothing.
-- A new offer or standby is saved as it was sent. The checks that come before making, changing, removing and releasing, and that a change or a removal is saved as it was asked for, are only tested.
-
-The proofs take Stet's store and accounts on trust.
+- Any offer for a free duty is accepted, and so is a lecturer's first standby for a duty that has someone else's offer, if it names only other listed duties. It's also proved that these two are saved as they were sent.
+- Any change to an open offer or to a standby is accepted, if it names only other listed duties.
+- Removing an offer is refused only if it's adopted.
+- A release is refused only for an old revision or an offer that isn't adopted. It removes that offer alone, and reports just those that it reopens.
 
 ## What's only tested
 - All that the page draws or works out: statuses, reasons, rounds, forecasts, totals, the map and the download. The warning before a release is compared with what the release does, and each forecast with the board that would follow.
