@@ -30,3 +30,35 @@ Each of these is as the notes or the ticket say, and could still hurt someone.
 - **A handover is advised even when it would be refused.** Ann holds Logic and is disabled, and its only standby names Library, which isn't adopted. "What stands" says "Hand Logic over or release them first". With such a standby, the dialog for a release also says "A handover would keep everyone else bound", though the button for that is disabled.
 - **A look-alike letter passes for a colleague.** Ann can call herself "Bо", with a Cyrillic "о", and her offers then read as Bo's.
 - **The first release's history can point at the wrong person.** In test/first_release, Ann becomes "Ann Lee" and Bo becomes "Ann". The history then says both "released Ann from Logic" and "Ann offered to take Ethics", of two different people.
+
+## 2027-01-09, at 3fa49a3
+
+The code is the same as in the review above, so I looked elsewhere, mostly in Chromium against the built server. I tried:
+- The picker by keyboard, paste and an input method, and drafts through signing out, another account, another term and 40 days.
+- A second head adopting or releasing under an open dialog, a head demoted on "What stands", signing in again, and replies that stall.
+- Inviting again, disabling or promoting someone who is only invited, 150 invitations at once, and a relay that's slow, down or refuses an address.
+- A store that's cut short, damaged, reached through a link or opened twice. None lost anything without saying so.
+- The table's search, the download, the map, odd addresses, ten tabs, and plain HTTP under a local name.
+- Each of a term's screens with 300 duties and about 600 standbys. None took two seconds.
+
+### Bugs
+
+**3. A stale look isn't refused if the offer changed while the head's session had ended.**
+- Input: Ann offers Logic, and Cy offers Ethics. The head reads "What stands" and unticks Ethics. Their session ends, as it does after 30 days, or if they change their password in another browser. While "Your session has ended" covers the screen, Ann withdraws and Bo offers Logic. The head signs in there, and presses "Adopt what stands" and "Adopt".
+- Right answer: the adoption is refused, as SPEC.md and rule 3 in NOTES.md say. It's still the same visit, with Ethics unticked. It is refused if the change comes just before the session ends, or if the confirmation was already open.
+- What it did: it bound Bo, with no warning. The list had been redrawn, and the confirmation named only Logic and Ethics, as it would have for Ann.
+- A handover has it even with its dialog open. The head opens "Hand over to Bo" and types a reason, the session ends, and Bo changes his note to "Only half". The head signs in and presses "Hand over", and Bo is bound to the new words.
+- This is like bug 1, but it needs no slow connection. The gap lasts until the head signs in.
+
+**4. A decline that has worked can leave its dialog open, aimed at the next lecturer's offer.**
+- Input: the head declines Ann's offer for Logic, with the reason "Ann, you are on leave." The server saves that, but the head's connection stalls for three seconds, and Bo offers Logic meanwhile. In a scene, put `tab.set_network(:lost_reply(1))` before pressing "Decline", and stay `:offline` until Bo has offered. In Chromium, with the replies held up, I saw it in four tries of six.
+- Right answer: the dialog closes, as it does when nobody offers. The head never asked to decline Bo, and hasn't seen his offer.
+- What it did: the dialog stayed open with the reason still in it, and nothing said that the decline had worked. Only its heading changed, to "Decline Bo's offer?". Pressing "Decline" again removed Bo's offer with no refusal, and the history now says for good "declined Bo's offer for Logic", with "Ann, you are on leave."
+- If it's Ann who offers again, with a new note, not even the heading changes, and the second press removes her new offer.
+
+### For the owner to decide
+- **An unnoticed change to a standby stops counting after ten minutes.** The head has an adopted duty's page open, and Bo changes his standby. Eleven minutes later the head declines Cy's standby, and then hands over to Bo. That's accepted, though after five seconds it's refused. Rule 3 has no such limit, but the dialog does show Bo's new words.
+- **A standby that's being written loses its conditions from sight if the duty's offer goes.** Ann has picked Ethics in her standby form when Bo withdraws. She's now shown "I'll take Logic, with no conditions" and "Make this offer". The unsaved draft below that lists her note, and not Ethics.
+- **Typing a whole title and pressing Enter can pick another duty.** "Library" picks "Advanced Library", if the term has both. The form shows that, but one more Enter sends the offer.
+- **An invitation that the relay refuses looks like any other.** The inviter is told that it's on its way, and only the server's log says that it wasn't sent.
+- **Inviting someone again resets their role.** It's the only way to renew an expired link, and the form starts at "Lecturer". So a head who renews another head's invitation makes them a lecturer, unless they choose the role again.
