@@ -90,6 +90,11 @@ pub fn TestTerm.changing(self, duty: DutyId, conditions: [DutyId]) -> ExportCall
   Server.offers.change(@id, duty, Seen.of(@board().duties_revision), wording)
 }
 
+pub fn TestTerm.changing_note(self, duty: DutyId, note: Str) -> ExportCall<Pledge> {
+  wording = Edit.of(@pledge_for(duty), Pledge { ..@pledge_for(duty), note })
+  Server.offers.change(@id, duty, Seen.of(@board().duties_revision), wording)
+}
+
 pub fn TestTerm.withdrawing(self, duty: DutyId) -> ExportCall<()> {
   Server.offers.withdraw(@id, duty, Seen.of(@pledge_for(duty)))
 }

@@ -110,7 +110,7 @@ test "of two adoptions with different ticks and a withdrawal, the first decides"
 
 // ## Through the page
 
-fn outcome_for_head(term: TestTerm) -> BrowserTab { term.head.open_tab("/terms/{term.id}/outcome") }
+pub fn outcome_for_head(term: TestTerm) -> BrowserTab { term.head.open_tab("/terms/{term.id}/outcome") }
 
 // The titles of the offers that have a box, and then of those whose box is ticked.
 fn boxes(tab: BrowserTab) -> (List<Text>, List<Text>) {
@@ -119,18 +119,13 @@ fn boxes(tab: BrowserTab) -> (List<Text>, List<Text>) {
   (titles, ticked)
 }
 
-fn adopt_in(tab: BrowserTab) {
+pub fn adopt_in(tab: BrowserTab) {
   tab.click("Adopt what stands")
   tab.click("Adopt")
 }
 
 fn has_alert(tab: BrowserTab, words: Str) -> Bool {
   tab.texts(css("[role=alert]")).any(text => text.contains(words))
-}
-
-fn changing_note(term: TestTerm, duty: DutyId, note: Str) -> calls.ExportCall<Pledge> {
-  pledge = term.entry(duty).offer?.pledge else panic("it has an offer")
-  Server.offers.change(term.id, duty, Seen.of(0), Edit.of(pledge, Pledge { ..pledge, note }))
 }
 
 test "the head holds an offer back, and a fresh visit takes it" with test_tabs {
@@ -201,7 +196,7 @@ test "only offers that stand have boxes, and one that's held back is still its l
     expect tab.texts(css(".held-back li")) == ["Ethics Bo, if Logic is covered"]
     expect tab.texts(css(".left li")) == ["Exams Cy, waiting for Library"]
 
-    _ = bo.send(changing_note(term, ethics, "Afternoons"))
+    _ = bo.send(term.changing_note(ethics, "Afternoons"))
     expect term.entry(ethics).offer?.pledge.note == "Afternoons"
     bo.send(term.withdrawing(ethics))
     expect term.entry(ethics).status is :vacant
@@ -241,14 +236,14 @@ test "a stale look is refused and keeps its ticks, whether or not the page has h
     tab = outcome_for_head(term)
     tab.click("Adopt Ethics")
     if each(true, false) {
-      _ = bo.send(changing_note(term, ethics, "Afternoons"))
+      _ = bo.send(term.changing_note(ethics, "Afternoons"))
       wait(2s)
       adopt_in(tab)
     } else {
       tab.click("Adopt what stands")
       tab.set_network(:late_request(2s))
       tab.click("Adopt")
-      _ = bo.send(changing_note(term, ethics, "Afternoons"))
+      _ = bo.send(term.changing_note(ethics, "Afternoons"))
       tab.set_network(:ok)
     }
 

@@ -12,7 +12,7 @@ import ./terms
 
 with scenarios, test_tabs
 
-fn duty_page(term: TestTerm, viewer: TestClient, duty: DutyId) -> BrowserTab {
+pub fn duty_page(term: TestTerm, viewer: TestClient, duty: DutyId) -> BrowserTab {
   viewer.open_tab("/terms/{term.id}/duties/{duty}")
 }
 
@@ -220,7 +220,7 @@ test "a lecturer is told if their standby is brought in while they're changing i
 
 // ## The head's decisions
 
-const reason_field = "A reason, which everyone can read"
+pub const reason_field = "A reason, which everyone can read"
 
 test "the head declines one standby, and is told what bringing in another will do" {
   play(() => {

@@ -1,0 +1,159 @@
+// Nothing that the head does meanwhile counts as looking again at what a colleague has changed.
+import test_tabs { BrowserTab, becomes_true, css, wait }
+import server/scenarios { TestClient }
+import ../share/duty { Pledge }
+import ./account { joined, sign_in_by_form, signed_in }
+import ./faculty { TestTerm, ethics, logic, spring }
+import ./holding_back { adopt_in, outcome_for_head }
+import ./main { play }
+import ./standby_screens { duty_page, reason_field }
+import ./terms
+
+with scenarios, test_tabs
+
+const stale_look =
+  "That wasn't saved, because this has changed since you opened it. Please check it and try again."
+
+// Setting a password in another browser ends all of that account's other sessions.
+pub fn end_sessions(name: Str) -> TestClient {
+  signed_in(name).send(Server.account.change_password("a-password", "a-password"))
+  signed_in(name)
+}
+
+// Ends the head's session in this tab, and signs in there again after `meanwhile`.
+fn while_signed_out(edit term: TestTerm, tab: BrowserTab, meanwhile: fn(TestTerm)) {
+  term.head = end_sessions("admin")
+  expect becomes_true(1m, () => tab.is_visible("Your session has ended."))
+  meanwhile(term)
+  sign_in_by_form(tab, "admin", "a-password")
+  wait(2s)
+}
+
+fn replace_logic(term: TestTerm, outgoing: TestClient, incoming: TestClient) {
+  outgoing.send(term.withdrawing(logic))
+  term.offer(incoming, logic, [])
+}
+
+fn holder_of_logic(term: TestTerm) -> (Text, Int?) {
+  (term.entry(logic).lecturer(), term.entry(logic).adopted_in)
+}
+
+test "signing in again doesn't hide a change from an adoption, and keeps its ticks" {
+  play(() => {
+    var term = spring()
+    (ann, bo, is_changed) = (joined("Ann"), joined("Bo"), each(true, false))
+    term.offer(ann, logic, [])
+    term.offer(joined("Cy"), ethics, [])
+    tab = outcome_for_head(term)
+    tab.click("Adopt Ethics")
+    while_signed_out(edit term, tab, it => if is_changed { replace_logic(it, ann, bo) })
+    adopt_in(tab)
+    if is_changed {
+      expect tab.is_visible(stale_look) and term.ids_with(:adopted).is_empty()
+      expect not tab.is_checked("Adopt Ethics")
+      adopt_in(tab)
+    }
+
+    expect term.ids_with(:adopted) == [logic]
+    expect term.entry(logic).lecturer() == if is_changed { "Bo" } else { "Ann" }
+  })
+}
+
+test "signing in again doesn't hide a change from a handover that was already open" {
+  play(() => {
+    var term = spring()
+    bo = joined("Bo")
+    term.offer(joined("Ann"), logic, [])
+    term.adopt()
+    term.stand_by(bo, logic, [])
+    tab = duty_page(term, term.head, logic)
+    tab.click("Hand over to Bo")
+    tab.type(reason_field, "Ann is ill.")
+    while_signed_out(edit term, tab, it => {
+      _ = bo.send(it.changing_standby(logic, "Bo", Pledge { note: "Only half" }))
+    })
+
+    tab.click("Hand over")
+    expect tab.is_visible(stale_look) and holder_of_logic(term) == ("Ann", 1)
+    expect tab.value(reason_field) == "Ann is ill."
+    tab.click("Hand over")
+    expect holder_of_logic(term) == ("Bo", 2)
+  })
+}
+
+test "signing in again doesn't hide a change from a decline that was already open" {
+  play(() => {
+    var term = spring()
+    (ann, bo) = (joined("Ann"), joined("Bo"))
+    term.offer(ann, logic, [])
+    tab = duty_page(term, term.head, logic)
+    tab.click("Decline offer")
+    tab.type(reason_field, "We need you elsewhere.")
+    while_signed_out(edit term, tab, it => replace_logic(it, ann, bo))
+    tab.click("Decline")
+    expect tab.is_visible(stale_look) and term.entry(logic).lecturer() == "Bo"
+    expect tab.value(reason_field) == "We need you elsewhere."
+    tab.click("Decline")
+    expect term.entry(logic).status is :vacant
+  })
+}
+
+// Adds a duty or renames the term, by a request that takes a second to arrive.
+fn save_slowly(tab: BrowserTab, is_renaming: Bool, text: Str, meanwhile: fn()) {
+  tab.click(if is_renaming { "Rename" } else { "Add duties" })
+  tab.type(if is_renaming { "Name" } else { "Title" }, text)
+  if not is_renaming { tab.type("Hours in the term", "1") }
+  tab.set_network(:late_request(1s))
+  tab.click(if is_renaming { "Save" } else { "Add" })
+  meanwhile()
+  wait(3s)
+  if not is_renaming { tab.click("Done") }
+}
+
+test "adding a duty or renaming the term doesn't hide a change from an adoption" {
+  play(() => {
+    (term, ann, bo) = (spring(), joined("Ann"), joined("Bo"))
+    (is_renaming, is_changed) = (each(false, true), each(true, false))
+    term.offer(ann, logic, [])
+    tab = outcome_for_head(term)
+    save_slowly(tab, is_renaming, "Tea", () => if is_changed { replace_logic(term, ann, bo) })
+    expect if is_renaming { term.board().name == "Tea" } else { term.entry(5).duty.title == "Tea" }
+    adopt_in(tab)
+    if is_changed {
+      expect tab.is_visible(stale_look) and term.ids_with(:adopted).is_empty()
+      adopt_in(tab)
+    }
+
+    expect holder_of_logic(term) == (if is_changed { "Bo" } else { "Ann" }, 1)
+  })
+}
+
+test "withdrawing their own standby doesn't hide a change from the head's handover, however late" {
+  play(() => {
+    (term, bo, is_changed) = (spring(), joined("Bo"), each(true, false))
+    term.offer(joined("Ann"), logic, [])
+    term.adopt()
+    for lecturer in [copy bo, copy term.head] { term.stand_by(lecturer, logic, []) }
+    tab = duty_page(term, term.head, logic)
+    tab.click("Withdraw standby")
+    tab.set_network(:late_request(2s))
+    tab.click("Withdraw")
+    tab.click("Hand over to Bo")
+    if is_changed {
+      _ = bo.send(term.changing_standby(logic, "Bo", Pledge { note: "Only half" }))
+    }
+
+    tab.type(reason_field, "Ann is ill.")
+
+    // The first of these presses while the withdrawal is still on its way.
+    wait(each(0s, 5s, 11m))
+    tab.click("Hand over")
+    wait(5s)
+    if is_changed {
+      expect tab.is_visible(stale_look) and holder_of_logic(term) == ("Ann", 1)
+      tab.click("Hand over")
+    }
+
+    expect holder_of_logic(term) == ("Bo", 2) and term.entry(logic).standbys.is_empty()
+  })
+}
