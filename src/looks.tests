@@ -3,7 +3,7 @@ import test_tabs { BrowserTab, becomes_true, css, wait }
 import server/scenarios { TestClient }
 import ../share/duty { Pledge }
 import ./account { joined, sign_in_by_form, signed_in }
-import ./faculty { TestTerm, ethics, logic, spring }
+import ./faculty { TestTerm, ethics, exams, logic, spring }
 import ./holding_back { adopt_in, outcome_for_head }
 import ./main { play }
 import ./standby_screens { duty_page, reason_field }
@@ -156,4 +156,111 @@ test "withdrawing their own standby doesn't hide a change from the head's handov
 
     expect holder_of_logic(term) == ("Bo", 2) and term.entry(logic).standbys.is_empty()
   })
+}
+
+// ## Any decision, after anything
+
+table Decision    | button: Str               | verb: Str {
+  adopt           | "Adopt what stands"       | "Adopt"
+  decline         | "Decline offer"           | "Decline"
+  decline_standby | "Decline standby from Bo" | "Decline"
+  release         | "Release from this duty"  | "Release"
+  bring_in        | "Bring in Bo"             | "Bring in"
+  hand_over       | "Hand over to Bo"         | "Hand over"
+}
+
+// What the head is doing, and what a colleague does in that time. A target is the offer or the
+// standby that's about to be decided on.
+type Doing = watching | dozing | offline | signed_out | saving | saving_as_it_was | undoing
+type Change = nothing | target | other_duty
+
+test "a decision is refused once just if a colleague has changed what it's about" (
+  decision: Decision,
+  steps: List<(Doing, Change)>,
+) {
+  set_time_limit(5m)
+  play(() => {
+    var term = spring()
+    (ann, bo) = (joined("Ann"), joined("Bo"))
+    term.offer(ann, logic, [])
+    term.stand_by(bo, logic, [])
+    if decision is :release | :hand_over { term.adopt() }
+    term.offer(ann, exams, [ethics])
+    is_adopting = decision is :adopt
+    tab = if is_adopting { outcome_for_head(term) } else { duty_page(term, term.head, logic) }
+
+    taken = steps[..min(steps.size, 4)]
+    for turn, (doing, change) in taken {
+      note: Text = "Note {turn}"
+      act(edit term, tab, doing, is_adopting, note, it => match change {
+        :nothing => {}
+        :target if decision is :adopt | :decline => _ = ann.send(it.changing_note(logic, note))
+        :target => _ = bo.send(it.changing_standby(logic, "Bo", Pledge { note }))
+        :other_duty => _ = ann.send(it.changing_note(exams, note))
+      })
+    }
+
+    // A decline is about one offer or standby, and the others are about the whole term.
+    is_stale = taken.any(((_, change)) => {
+      change is :target or (change is :other_duty and decision is not :decline | :decline_standby)
+    })
+
+    before = term.board()
+    tab.click(decision.button)
+    if not is_adopting { tab.type(reason_field, "It can't wait.") }
+    tab.click(decision.verb)
+    expect tab.is_visible(stale_look) == is_stale
+    if is_stale {
+      expect term.board() == before
+      if is_adopting { tab.click(decision.button) }
+      tab.click(decision.verb)
+    }
+
+    expect term.board().offers_revision == before.offers_revision + 1
+  })
+}
+
+// On a duty's page, what the head saves is a standby of their own.
+fn act(
+  edit term: TestTerm,
+  tab: BrowserTab,
+  doing: Doing,
+  is_adopting: Bool,
+  text: Str,
+  meanwhile: fn(TestTerm),
+) {
+  match doing {
+    :watching | :dozing => meanwhile(term)
+    :offline => {
+      tab.set_network(:offline)
+      meanwhile(term)
+      wait(5s)
+      tab.set_network(:ok)
+    }
+    :signed_out => while_signed_out(edit term, tab, meanwhile)
+    _ if is_adopting => save_slowly(tab, doing is :undoing, text, () => meanwhile(term))
+    else => {
+      button = begin_own_standby(tab, doing, text)
+      tab.set_network(:late_request(1s))
+      tab.click(button)
+      meanwhile(term)
+    }
+  }
+
+  wait(if doing is :dozing { 11m } else { 10s })
+}
+
+// Returns the button that will send it.
+fn begin_own_standby(tab: BrowserTab, doing: Doing, note: Str) -> Text {
+  if tab.is_visible("Stand by for this duty") {
+    tab.click("Stand by for this duty")
+    "Stand by"
+  } else if doing is :undoing {
+    tab.click("Withdraw standby")
+    "Withdraw"
+  } else {
+    tab.click("Change standby")
+    if doing is :saving { tab.type("A note for colleagues", note) }
+    "Save"
+  }
 }
