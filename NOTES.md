@@ -1,12 +1,12 @@
 # Notes
 
 ## Open questions
-- What should happen if the head unticks an offer that a ticked one relies on? The ticket says that adopting takes the ticked offers, but that would break rule 1, and taking the unticked one too would break rule 18. So the adoption is refused, and says which to tick or untick. The other choice is to hold back whatever relies on it too, without being asked.
+None.
 
 ## Rules that always hold
 1. Nobody is held to an offer unless every duty that it names is covered, by an offer that was adopted with it or earlier.
 2. A duty holds one offer at a time. Nobody's offer is replaced by someone else's, except when the head brings in a standby.
-3. The head adopts or brings in exactly what they looked at. If any offer or standby has been made, changed or ended since, even if it was changed back, that's refused.
+3. The head adopts or brings in exactly what they looked at. If any offer or standby has been made, changed or ended since, even if it was changed back, that's refused, whatever the head did meanwhile and however much later.
 4. No offer is set aside if it could stand. That includes offers that support each other in a circle.
 5. Nobody makes or rewords an offer or a standby in someone else's name. The one exception is that a standby becomes its lecturer's offer, word for word, when the head brings it in.
 6. An adopted offer can't be changed, and only the head can end it. It stays adopted unless it's released or handed over, or something that it relies on is released. It keeps its number unless something that it relies on is handed over.
@@ -42,7 +42,9 @@ Who may see and do what:
 - A blocked offer keeps its duty until its lecturer withdraws it, or the head declines it or brings in a standby.
 - "That leads back to" lists only the vacant duties that an offer's blocked conditions lead to. In a circle, that includes those that they reach through the offer itself.
 - There's no quota on a lecturer's offers, or on their changes to them.
-- Only changes to offers and standbys in the same term make the head's look stale.
+- Only changes to offers and standbys in the same term make the head's look stale. For a decline, only a change to that offer or standby does, which includes its being made.
+- The head's look dates from opening the screen. Signing in again or saving something else isn't another look. Their next decision on what has changed is refused once, their ticks and typed reason stay, and trying again works.
+- The head's own changes on that screen refuse nothing, and a decision waits for one that's still being saved. Where the page can't tell whose a change was, as with one from another tab, it refuses once.
 - The head may release someone from an adopted duty, which reopens every adopted offer that relied on it. A reopened offer can be adopted again without its lecturer being asked.
 - An offer is refused once if the head has edited a duty in that term since the lecturer looked.
 - An offer that hasn't been sent is kept as a draft in that browser, for that account, until it's saved, canceled or discarded.

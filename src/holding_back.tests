@@ -110,7 +110,9 @@ test "of two adoptions with different ticks and a withdrawal, the first decides"
 
 // ## Through the page
 
-pub fn outcome_for_head(term: TestTerm) -> BrowserTab { term.head.open_tab("/terms/{term.id}/outcome") }
+pub fn outcome_for_head(term: TestTerm) -> BrowserTab {
+  term.head.open_tab("/terms/{term.id}/outcome")
+}
 
 // The titles of the offers that have a box, and then of those whose box is ticked.
 fn boxes(tab: BrowserTab) -> (List<Text>, List<Text>) {

@@ -7,7 +7,6 @@ import ./faculty { TestTerm, ethics, exams, logic, spring }
 import ./holding_back { adopt_in, outcome_for_head }
 import ./main { play }
 import ./standby_screens { duty_page, reason_field }
-import ./terms
 
 with scenarios, test_tabs
 
@@ -155,6 +154,76 @@ test "withdrawing their own standby doesn't hide a change from the head's handov
     }
 
     expect holder_of_logic(term) == ("Bo", 2) and term.entry(logic).standbys.is_empty()
+  })
+}
+
+test "the head's own changes on a duty's page refuse nothing, even if their replies are lost" {
+  play(() => {
+    (term, outage) = (spring(), each(none, some(0s), some(5s), some(2m)))
+    for name in ["Bo", "Cy"] { _ = joined(name) }
+    tab = duty_page(term, term.head, logic)
+    send(tab, "Make this offer", outage)
+    for name in ["Bo", "Cy"] { term.stand_by(signed_in(name), logic, []) }
+    tab.reload()
+    tab.click("Change offer")
+    tab.type("A note for colleagues", "If need be")
+    send(tab, "Save", outage)
+    tab.click("Withdraw offer")
+    send(tab, "Withdraw", outage)
+    send(tab, "Make this offer", outage)
+    for (button, verb) in [
+      ("Bring in Bo", "Bring in"),
+      ("Decline offer", "Decline"),
+      ("Bring in Cy", "Bring in"),
+    ] {
+      tab.click(button)
+      tab.type(reason_field, "It can't wait.")
+      send(tab, verb, outage)
+    }
+
+    expect term.entry(logic).lecturer() == "Cy" and term.history().size == 9
+  })
+}
+
+// With an outage, the reply is lost, and the tab is then offline for that long.
+fn send(tab: BrowserTab, button: Str, outage: Duration?) {
+  if outage is not none { tab.set_network(:lost_reply(1)) }
+  tab.click(button)
+  if outage is some(time) and time > 0s {
+    tab.set_network(:offline)
+    wait(time)
+    tab.set_network(:ok)
+  }
+
+  wait(20s)
+  expect not tab.is_visible(stale_look)
+}
+
+test "a change still counts after it's undone, or the head has decided on something else" {
+  play(() => {
+    (term, ann, bo) = (spring(), joined("Ann"), joined("Bo"))
+    term.offer(ann, logic, [])
+    for lecturer in [copy bo, joined("Cy")] { term.stand_by(lecturer, logic, []) }
+    tab = duty_page(term, term.head, logic)
+    for note in ["Only half", ""] {
+      _ = ann.send(term.changing_note(logic, note))
+      wait(2s)
+    }
+
+    bo.send(term.withdrawing_standby(logic, "Bo"))
+    wait(2s)
+    term.stand_by(bo, logic, [])
+    wait(11m)
+    tab.click("Decline standby from Cy")
+    tab.type(reason_field, "Cy has enough.")
+    tab.click("Decline")
+    expect term.standing_by_for(logic) == ["Bo"]
+
+    (before, decision) = (term.board(), each(Decision.decline, :decline_standby, :bring_in))
+    tab.click(decision.button)
+    tab.type(reason_field, "It can't wait.")
+    tab.click(decision.verb)
+    expect tab.is_visible(stale_look) and term.board() == before
   })
 }
 

@@ -13,6 +13,7 @@ import ../../src/boards
 import ../../src/duties
 import ./duty_forms { EditDutyDialog }
 import ./layout { Shell }
+import ./looks
 import ./offer_card { OfferCard }
 import ./offer_forms { NewOfferForm }
 import ./parts { DutyItem, DutyLinks, StatusBadge }
@@ -33,6 +34,7 @@ view DutyScreen(term_id: Text, duty_id: DutyId) at "/terms/{term_id}/duties/{dut
 }
 
 view DutyPage(board: Board, marks: Marks, absences: Absences, entry: Entry, me: Me) {
+  live look = looks.looking_at(board, duty: entry.id)
   live duty = entry.duty
   live conditions = board.conditions_of(entry)
   live dependents = board.entries.filter(other => other.names(entry.id))
@@ -71,6 +73,7 @@ view DutyPage(board: Board, marks: Marks, absences: Absences, entry: Entry, me: 
     <div class="stack loose">
       if entry.offer is some(offer) {
         <OfferCard
+          look={@look}
           board={board}
           marks={marks}
           absences={absences}
@@ -80,6 +83,7 @@ view DutyPage(board: Board, marks: Marks, absences: Absences, entry: Entry, me: 
         />
       } else if me.may.has(:offer) and not board.is_closed {
         <NewOfferForm
+          look={@look}
           board={board}
           marks={marks}
           entry={entry}
@@ -88,7 +92,14 @@ view DutyPage(board: Board, marks: Marks, absences: Absences, entry: Entry, me: 
       } else {
         <p class="empty">"Nobody has offered to take this duty."</p>
       }
-      <StandbyList board={board} marks={marks} absences={absences} entry={entry} me={me}/>
+      <StandbyList
+        look={@look}
+        board={board}
+        marks={marks}
+        absences={absences}
+        entry={entry}
+        me={me}
+      />
     </div>
     <aside class="stack loose">
       if not @conditions.is_empty() {

@@ -9,11 +9,13 @@ import ../../share/prospects
 import ../../share/wording
 import ../../src/account { Me }
 import ../../src/offers
+import ./looks { looking_at }
 import ./offer_forms { ChangeForm, change_draft }
 import ./parts { AbsenceBadge, DutyLinks }
 import ./removal_dialogs { DeclineButton, ReleaseButton }
 
 pub view OfferCard(
+  look: looking_at,
   board: Board,
   marks: Marks,
   absences: Absences,
@@ -29,6 +31,7 @@ pub view OfferCard(
 
   if @is_changing and @is_mine and @is_open and me.may.has(:offer) {
     <ChangeForm
+      look={look}
       board={board}
       marks={marks}
       entry={entry}
@@ -55,14 +58,15 @@ pub view OfferCard(
           if me.may.has(:offer) {
             <button on.click={@is_changing = true}>"Change offer"</button>
           }
-          <WithdrawButton board={board} entry={entry} offer={offer}/>
+          <WithdrawButton look={look} board={board} entry={entry} offer={offer}/>
         </div>
       } else if me.may.has(:manage) and not board.is_closed {
         <div class="row">
           if @is_open {
-            <DeclineButton board={board} entry={entry} offer={offer}/>
+            <DeclineButton look={look} board={board} entry={entry} offer={offer}/>
           } else {
             <ReleaseButton
+              look={look}
               board={board}
               entry={entry}
               standbys={unmarked_standbys(board, absences, entry)}
@@ -95,7 +99,7 @@ view Outlook(board: Board, entry: Entry, absence: Absence?) {
   </p>
 }
 
-view WithdrawButton(board: Board, entry: Entry, offer: Offer) {
+view WithdrawButton(look: looking_at, board: Board, entry: Entry, offer: Offer) {
   live decision = calls.deciding_on(offer.pledge)
 
   action withdraw() {
@@ -109,7 +113,9 @@ view WithdrawButton(board: Board, entry: Entry, offer: Offer) {
       accept: "Withdraw",
       is_destructive: true,
     ) {
+      save = await look.begin_save()
       await Server.offers.withdraw(board.id, entry.id, @decision.seen)
+      await look.saved(save)
     }
   }
 

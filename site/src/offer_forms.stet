@@ -14,9 +14,16 @@ import ../../share/wording
 import ../../src/offers
 import ../../src/standbys
 import ./forecast_notes { ForecastNote, Purpose, StandbyNote }
+import ./looks { looking_at }
 import ./parts { StatusBadge, duty_link }
 
-pub view NewOfferForm(board: Board, marks: Marks, entry: Entry, is_standing_by: Bool) {
+pub view NewOfferForm(
+  look: looking_at,
+  board: Board,
+  marks: Marks,
+  entry: Entry,
+  is_standing_by: Bool,
+) {
   live decision = calls.deciding_on(board.duties_revision)
   var draft = Draft.of(Pledge {})
   var search = ""
@@ -27,7 +34,9 @@ pub view NewOfferForm(board: Board, marks: Marks, entry: Entry, is_standing_by: 
     key={entry.id}
     on.submit={
       check_nothing_is_unpicked(@search)
+      save = await look.begin_save()
       await Server.offers.make(board.id, entry.id, @decision.seen, form)
+      await look.saved(save)
     }
   >
     <PledgeFields
@@ -51,7 +60,7 @@ pub view NewOfferForm(board: Board, marks: Marks, entry: Entry, is_standing_by: 
 
 pub const standby_draft = "new standby"
 
-pub view NewStandbyForm(board: Board, marks: Marks, entry: Entry, on.close) {
+pub view NewStandbyForm(look: looking_at, board: Board, marks: Marks, entry: Entry, on.close) {
   live decision = calls.deciding_on(board.duties_revision)
   var draft = Draft.of(Pledge {})
   var search = ""
@@ -62,8 +71,10 @@ pub view NewStandbyForm(board: Board, marks: Marks, entry: Entry, on.close) {
     key={entry.id}
     on.submit={
       check_nothing_is_unpicked(@search)
+      save = await look.begin_save()
       await Server.standbys.make(board.id, entry.id, @decision.seen, form)
       on.close()
+      await look.saved(save)
     }
   >
     <PledgeFields
@@ -97,6 +108,7 @@ pub view NewStandbyForm(board: Board, marks: Marks, entry: Entry, on.close) {
 pub fn change_draft(purpose: Purpose) -> Text { "change of {purpose.name}" }
 
 pub view ChangeForm(
+  look: looking_at,
   board: Board,
   marks: Marks,
   entry: Entry,
@@ -114,12 +126,15 @@ pub view ChangeForm(
     key={entry.id}
     on.submit={
       check_nothing_is_unpicked(@search)
+      save = await look.begin_save()
+      is_change = @draft.value() != pledge
       match purpose {
         :offer => await Server.offers.change(board.id, entry.id, @decision.seen, form)
         :standby => await Server.standbys.change(board.id, entry.id, @decision.seen, form)
       }
 
       on.close()
+      if is_change { await look.saved(save) }
     }
   >
     <PledgeFields

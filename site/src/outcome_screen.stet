@@ -1,5 +1,4 @@
 // Which offers survive, which were set aside and why, and the head's button to adopt.
-import calls
 import icons { Icon }
 import widgets/dialog
 import widgets/toasts
@@ -11,6 +10,7 @@ import ../../share/wording
 import ../../src/account
 import ../../src/boards
 import ../../src/decisions
+import ./looks { looking_at }
 import ./parts { DutyLinks, duty_link }
 import ./term_layout { TermLayout }
 
@@ -35,7 +35,7 @@ view OutcomeScreen(term_id: Text) at "/terms/{term_id}/outcome" in TermLayout {
 }
 
 view Verdict(board: Board, may_adopt: Bool, held_back: Set<DutyId>) {
-  live decision = calls.deciding_on(board.offers_revision)
+  live look = looking_at(board)
   live standing = board.with_status(:standing)
   live ticked = prospects.ticked(board, held_back)
 
@@ -47,7 +47,8 @@ view Verdict(board: Board, may_adopt: Bool, held_back: Set<DutyId>) {
     left = prospects.unticked(board, held_back)
     if not left.is_empty() { detail += " It holds back {wording.titles(left)}." }
     if await dialog.confirm("Adopt {count}?", detail: detail, accept: "Adopt") {
-      await Server.decisions.adopt(board.id, @decision.seen, held_back)
+      await @look.decide_on_all(seen => { await Server.decisions.adopt(board.id, seen, held_back) })
+
       toasts.show("You've adopted {count}.", kind: :success)
     }
   }
@@ -69,8 +70,6 @@ view Verdict(board: Board, may_adopt: Bool, held_back: Set<DutyId>) {
         }
       </p>
     </hgroup>
-    // This stays when nothing stands, or else it would count as new when it came back, and a press
-    // that follows an unnoticed change wouldn't be stopped.
     if may_adopt {
       <button class="primary end" disabled={@ticked.is_empty()} on.click={adopt()}>
         <Icon name={icons.stamp}/>

@@ -1,15 +1,14 @@
 // The head's ways to end an offer or a standby: declining it, releasing an adopted offer, and
 // bringing a standby in.
-import calls
 import widgets/dialog
 import ../../share/board { Board, Entry, Offer }
 import ../../share/duty { Reason }
 import ../../share/prospects
 import ../../share/wording
 import ../../src/decisions
+import ./looks { looking_at }
 
-pub view DeclineButton(board: Board, entry: Entry, offer: Offer) {
-  live decision = calls.deciding_on(offer)
+pub view DeclineButton(look: looking_at, board: Board, entry: Entry, offer: Offer) {
   var is_asking = false
 
   <button on.click={@is_asking = true}>"Decline offer"</button>
@@ -19,7 +18,9 @@ pub view DeclineButton(board: Board, entry: Entry, offer: Offer) {
       heading="Decline {offer.lecturer}'s offer?"
       verb="Decline"
       on.close={@is_asking = false}
-      on.give={await Server.decisions.decline(board.id, entry.id, @decision.seen, value)}
+      on.give={await look.decide(:offer, offer, seen => {
+        await Server.decisions.decline(board.id, entry.id, seen, value)
+      })}
     >
       <p>
         "{entry.duty.title} will be free for another offer."
@@ -30,8 +31,7 @@ pub view DeclineButton(board: Board, entry: Entry, offer: Offer) {
 }
 
 // `standbys` has the duty's unmarked ones.
-pub view ReleaseButton(board: Board, entry: Entry, standbys: [Offer]) {
-  live decision = calls.deciding_on(board.offers_revision)
+pub view ReleaseButton(look: looking_at, board: Board, entry: Entry, standbys: [Offer]) {
   var is_asking = false
 
   <button on.click={@is_asking = true}>"Release from this duty"</button>
@@ -43,7 +43,9 @@ pub view ReleaseButton(board: Board, entry: Entry, standbys: [Offer]) {
       heading="Release {entry.lecturer()}?"
       verb="Release"
       on.close={@is_asking = false}
-      on.give={await Server.decisions.release(board.id, entry.id, @decision.seen, value)}
+      on.give={await look.decide_on_all(seen => {
+        await Server.decisions.release(board.id, entry.id, seen, value)
+      })}
     >
       <p>
         "{entry.duty.title} will be unfilled again."
@@ -59,8 +61,7 @@ pub view ReleaseButton(board: Board, entry: Entry, standbys: [Offer]) {
   }
 }
 
-pub view DeclineStandbyButton(board: Board, entry: Entry, standby: Offer) {
-  live decision = calls.deciding_on(standby)
+pub view DeclineStandbyButton(look: looking_at, board: Board, entry: Entry, standby: Offer) {
   var is_asking = false
 
   <button
@@ -75,7 +76,9 @@ pub view DeclineStandbyButton(board: Board, entry: Entry, standby: Offer) {
       heading="Decline {standby.lecturer}'s standby?"
       verb="Decline"
       on.close={@is_asking = false}
-      on.give={await Server.decisions.decline_standby(board.id, entry.id, @decision.seen, value)}
+      on.give={await look.decide(:standby(standby.lecturer_id), standby, seen => {
+        await Server.decisions.decline_standby(board.id, entry.id, seen, value)
+      })}
     >
       <p>"{standby.lecturer} won't be standing by for {entry.duty.title} any more."</p>
     </ReasonDialog>
@@ -84,13 +87,13 @@ pub view DeclineStandbyButton(board: Board, entry: Entry, standby: Offer) {
 
 // `children` has the standby's own words and its forecast, which the head has to see.
 pub view BringInButton(
+  look: looking_at,
   board: Board,
   entry: Entry,
   standby: Offer,
   is_barred: Bool,
   children: view(),
 ) {
-  live decision = calls.deciding_on(board.offers_revision)
   live is_handover = entry.status is :adopted
   var is_asking = false
 
@@ -108,11 +111,9 @@ pub view BringInButton(
       }
       verb={if @is_handover { "Hand over" } else { "Bring in" }}
       on.close={@is_asking = false}
-      on.give={
-        await Server.decisions.bring_in(
-          board.id, entry.id, standby.lecturer_id, @decision.seen, value,
-        )
-      }
+      on.give={await look.decide_on_all(seen => {
+        await Server.decisions.bring_in(board.id, entry.id, standby.lecturer_id, seen, value)
+      })}
     >
       children()
       <p class="effect">

@@ -10,11 +10,19 @@ import ../../share/wording
 import ../../src/account { Me }
 import ../../src/standbys
 import ./forecast_notes { StandbyNote }
+import ./looks { looking_at }
 import ./offer_forms { ChangeForm, NewStandbyForm, change_draft, standby_draft }
 import ./parts { AbsenceBadge }
 import ./removal_dialogs { BringInButton, DeclineStandbyButton }
 
-pub view StandbyList(board: Board, marks: Marks, absences: Absences, entry: Entry, me: Me) {
+pub view StandbyList(
+  look: looking_at,
+  board: Board,
+  marks: Marks,
+  absences: Absences,
+  entry: Entry,
+  me: Me,
+) {
   live may_stand_by = me.may.has(:offer)
     and not board.is_closed
     and entry.offer is some(offer)
@@ -30,6 +38,7 @@ pub view StandbyList(board: Board, marks: Marks, absences: Absences, entry: Entr
       </hgroup>
       for standby in entry.standbys key standby.lecturer_id {
         <StandbyCard
+          look={look}
           board={board}
           marks={marks}
           entry={entry}
@@ -39,7 +48,13 @@ pub view StandbyList(board: Board, marks: Marks, absences: Absences, entry: Entr
         />
       }
       if @may_stand_by and @is_writing {
-        <NewStandbyForm board={board} marks={marks} entry={entry} on.close={@is_writing = false}/>
+        <NewStandbyForm
+          look={look}
+          board={board}
+          marks={marks}
+          entry={entry}
+          on.close={@is_writing = false}
+        />
       } else if @may_stand_by {
         <div><button on.click={@is_writing = true}>"Stand by for this duty"</button></div>
       }
@@ -48,6 +63,7 @@ pub view StandbyList(board: Board, marks: Marks, absences: Absences, entry: Entr
 }
 
 view StandbyCard(
+  look: looking_at,
   board: Board,
   marks: Marks,
   entry: Entry,
@@ -65,6 +81,7 @@ view StandbyCard(
 
   if @is_changing and @may_change {
     <ChangeForm
+      look={look}
       board={board}
       marks={marks}
       entry={entry}
@@ -85,7 +102,13 @@ view StandbyCard(
       if (@is_mine or me.may.has(:manage)) and not board.is_closed {
         <div class="row">
           if me.may.has(:manage) {
-            <BringInButton board={board} entry={entry} standby={standby} is_barred={@is_barred}>
+            <BringInButton
+              look={look}
+              board={board}
+              entry={entry}
+              standby={standby}
+              is_barred={@is_barred}
+            >
               <Words board={board} entry={entry} standby={standby}/>
               <StandbyNote
                 board={board}
@@ -100,9 +123,9 @@ view StandbyCard(
             <button on.click={@is_changing = true}>"Change standby"</button>
           }
           if @is_mine {
-            <WithdrawButton board={board} entry={entry} standby={standby}/>
+            <WithdrawButton look={look} board={board} entry={entry} standby={standby}/>
           } else {
-            <DeclineStandbyButton board={board} entry={entry} standby={standby}/>
+            <DeclineStandbyButton look={look} board={board} entry={entry} standby={standby}/>
           }
         </div>
       }
@@ -117,14 +140,16 @@ view Words(board: Board, entry: Entry, standby: Offer) {
   if not standby.pledge.note.is_blank() { <p class="as-typed muted">{standby.pledge.note}</p> }
 }
 
-view WithdrawButton(board: Board, entry: Entry, standby: Offer) {
+view WithdrawButton(look: looking_at, board: Board, entry: Entry, standby: Offer) {
   live decision = calls.deciding_on(standby.pledge)
 
   action withdraw() {
     skip if running
 
     if await dialog.confirm("Withdraw your standby?", accept: "Withdraw", is_destructive: true) {
+      save = await look.begin_save()
       await Server.standbys.withdraw(board.id, entry.id, @decision.seen)
+      await look.saved(save)
     }
   }
 
