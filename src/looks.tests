@@ -1,9 +1,11 @@
-// Nothing that the head does meanwhile counts as looking again at what a colleague has changed.
+// Nothing that someone does meanwhile counts as looking again at what a colleague has changed.
+import calls { Edit }
 import test_tabs { BrowserTab, becomes_true, css, wait }
 import server/scenarios { TestClient }
-import ../share/duty { Pledge }
+import ../share/duty { Duty, Pledge }
 import ./account { joined, sign_in_by_form, signed_in }
-import ./faculty { TestTerm, ethics, exams, logic, spring }
+import ./duties
+import ./faculty { TestTerm, ethics, exams, library, logic, spring }
 import ./holding_back { adopt_in, outcome_for_head }
 import ./main { play }
 import ./standby_screens { duty_page, reason_field }
@@ -14,18 +16,25 @@ const stale_look =
   "That wasn't saved, because this has changed since you opened it. Please check it and try again."
 
 // Setting a password in another browser ends all of that account's other sessions.
-pub fn end_sessions(name: Str) -> TestClient {
+pub fn end_sessions(name: Str) {
   signed_in(name).send(Server.account.change_password("a-password", "a-password"))
-  signed_in(name)
 }
 
-// Ends the head's session in this tab, and signs in there again after `meanwhile`.
-fn while_signed_out(edit term: TestTerm, tab: BrowserTab, meanwhile: fn(TestTerm)) {
-  term.head = end_sessions("admin")
+// Ends the session in this tab, and signs in there again after `meanwhile`.
+fn away_from(tab: BrowserTab, name: Str, meanwhile: fn()) {
+  end_sessions(name)
   expect becomes_true(1m, () => tab.is_visible("Your session has ended."))
-  meanwhile(term)
-  sign_in_by_form(tab, "admin", "a-password")
+  meanwhile()
+  sign_in_by_form(tab, name, "a-password")
   wait(2s)
+}
+
+// The same for the head, whose client needs a new session too.
+fn while_signed_out(edit term: TestTerm, tab: BrowserTab, meanwhile: fn(TestTerm)) {
+  away_from(tab, "admin", () => {
+    term.head = signed_in("admin")
+    meanwhile(term)
+  })
 }
 
 fn replace_logic(term: TestTerm, outgoing: TestClient, incoming: TestClient) {
@@ -332,4 +341,75 @@ fn begin_own_standby(tab: BrowserTab, doing: Doing, note: Str) -> Text {
     if doing is :saving { tab.type("A note for colleagues", note) }
     "Save"
   }
+}
+
+// ## Edits to duties
+
+fn lengthen_library(term: TestTerm) {
+  listed = term.entry(library).duty
+  longer = Duty { ..listed, hours: listed.hours + 100 }
+  _ = term.head.send(Server.duties.change(term.id, library, Edit.of(listed, longer)))
+}
+
+table Form       | opener: Str              | button: Str {
+  offer          | ""                       | "Make this offer"
+  standby        | "Stand by for this duty" | "Stand by"
+  change_offer   | "Change offer"           | "Save"
+  change_standby | "Change standby"         | "Save"
+}
+
+type Hearing = at_once | on_signing_in | from_the_refusal
+
+test "each form is refused once after an edit to a duty, however its page hears of that" {
+  play(() => {
+    (term, bo, form, hearing) = (spring(), joined("Bo"), each(Form.all), each(Hearing.all))
+    if form is :standby | :change_standby { term.offer(term.head, logic, []) }
+    if form is :change_offer { term.offer(bo, logic, []) }
+    if form is :change_standby { term.stand_by(bo, logic, []) }
+    (tab, revision) = (duty_page(term, bo, logic), term.board().offers_revision)
+    if form is not :offer { tab.click(form.opener) }
+    tab.type("A note for colleagues", "Mornings")
+    match hearing {
+      :at_once => {
+        lengthen_library(term)
+        wait(2s)
+      }
+      :on_signing_in => away_from(tab, "Bo", () => lengthen_library(term))
+      :from_the_refusal => tab.set_network(:late_request(1s))
+    }
+
+    tab.click(form.button)
+    if hearing is :from_the_refusal { lengthen_library(term) }
+    wait(5s)
+    expect term.board().offers_revision == revision and tab.count(css(".form-error")) == 1
+    tab.click(form.button)
+    expect term.board().offers_revision == revision + 1 and tab.is_visible("Mornings")
+  })
+}
+
+test "signing in again doesn't hide an edit from a duty's removal" {
+  play(() => {
+    var term = spring()
+    tab = duty_page(term, term.head, library)
+    while_signed_out(edit term, tab, it => lengthen_library(it))
+    for is_refused in [true, false] {
+      tab.click("Remove duty")
+      tab.click("Remove")
+      expect tab.is_visible(stale_look) == is_refused
+      expect (term.board().find(library) is not none) == is_refused
+    }
+  })
+}
+
+test "the head's own edit stops neither their offer nor their removal" {
+  play(() => {
+    (term, is_removing) = (spring(), each(false, true))
+    tab = duty_page(term, term.head, library)
+    tab.click("Edit duty")
+    tab.type("Hours in the term", "20")
+    tab.click("Save")
+    tab.click(if is_removing { "Remove duty" } else { "Make this offer" })
+    if is_removing { tab.click("Remove") }
+    expect term.board().find(library)?.status == if is_removing { none } else { some(:standing) }
+  })
 }
