@@ -46,7 +46,7 @@ Who may see and do what:
 - The head's look dates from opening the screen. Signing in again or saving something else isn't another look. Their next decision on what has changed is refused once, their ticks and typed reason stay, and trying again works.
 - The head's own changes on that screen refuse nothing, and a decision waits for one that's still being saved. Where the page can't tell whose a change was, as with one from another tab, it refuses once.
 - The head may release someone from an adopted duty, which reopens every adopted offer that relied on it. A reopened offer can be adopted again without its lecturer being asked.
-- An offer is refused once if the head has edited a duty in that term since the lecturer looked.
+- An offer or a standby is refused once if the head has edited a duty in that term since the lecturer opened that screen. So is a head's removal of a duty that another has edited. Signing in again isn't another look for these either.
 - An offer that hasn't been sent is kept as a draft in that browser, for that account, until it's saved, canceled or discarded.
 - Two duties in a term can't have the same title, and two terms can't have the same name.
 - Titles and names count as the same if they differ only in capitals, extra spaces or invisible characters. Any that are already saved twice stay as they are.

@@ -406,8 +406,14 @@ test "the head's own edit stops neither their offer nor their removal" {
     (term, is_removing) = (spring(), each(false, true))
     tab = duty_page(term, term.head, library)
     tab.click("Edit duty")
-    tab.type("Hours in the term", "20")
-    tab.click("Save")
+
+    // The form stops the first of these, which mustn't leave the rest waiting for it.
+    for hours in ["0", "20"] {
+      tab.type("Hours in the term", hours)
+      tab.click("Save")
+    }
+
+    expect term.entry(library).duty.hours == 20
     tab.click(if is_removing { "Remove duty" } else { "Make this offer" })
     if is_removing { tab.click("Remove") }
     expect term.board().find(library)?.status == if is_removing { none } else { some(:standing) }

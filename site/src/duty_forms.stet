@@ -5,6 +5,7 @@ import ../../share/board { Entry }
 import ../../share/duty { Duty, Kind }
 import ../../src/duties
 import ./layout { Field }
+import ./looks { looking_at }
 
 // This stays open, since duties are usually listed several at a time.
 pub view NewDutyDialog(term_id: Str, on.close) {
@@ -36,7 +37,7 @@ pub view NewDutyDialog(term_id: Str, on.close) {
   </dialog.Dialog>
 }
 
-pub view EditDutyDialog(term_id: Str, entry: Entry, on.close) {
+pub view EditDutyDialog(look: looking_at, term_id: Str, entry: Entry, on.close) {
   var draft = Draft.of(entry.duty)
 
   <dialog.Dialog aria-label="Edit the duty" on.close={on.close()}>
@@ -44,8 +45,11 @@ pub view EditDutyDialog(term_id: Str, entry: Entry, on.close) {
       edits={edit @draft}
       key={entry.id}
       on.submit={
+        save = await look.begin_save()
+        is_change = @draft.value() != entry.duty
         await Server.duties.change(term_id, entry.id, form)
         on.close()
+        if is_change { await look.saved(save) }
       }
     >
       <h2>"Edit the duty"</h2>

@@ -1,5 +1,4 @@
 // One duty: its offer or a form to make one, what that depends on, and what depends on it.
-import calls
 import icons { Icon }
 import router
 import widgets/dialog
@@ -13,7 +12,7 @@ import ../../src/boards
 import ../../src/duties
 import ./duty_forms { EditDutyDialog }
 import ./layout { Shell }
-import ./looks
+import ./looks { looking_at }
 import ./offer_card { OfferCard }
 import ./offer_forms { NewOfferForm }
 import ./parts { DutyItem, DutyLinks, StatusBadge }
@@ -34,7 +33,7 @@ view DutyScreen(term_id: Text, duty_id: DutyId) at "/terms/{term_id}/duties/{dut
 }
 
 view DutyPage(board: Board, marks: Marks, absences: Absences, entry: Entry, me: Me) {
-  live look = looks.looking_at(board, duty: entry.id)
+  live look = looking_at(board, duty: entry.id)
   live duty = entry.duty
   live conditions = board.conditions_of(entry)
   live dependents = board.entries.filter(other => other.names(entry.id))
@@ -64,7 +63,7 @@ view DutyPage(board: Board, marks: Marks, absences: Absences, entry: Entry, me: 
           " takes it or names it."
         </small>
       } else {
-        <DutyButtons board={board} entry={entry}/>
+        <DutyButtons look={@look} board={board} entry={entry}/>
       }
     }
   </header>
@@ -134,8 +133,7 @@ view RelatedDuties(board: Board, marks: Marks, entries: [Entry]) {
   </ul>
 }
 
-view DutyButtons(board: Board, entry: Entry) {
-  live decision = calls.deciding_on(entry.duty)
+view DutyButtons(look: looking_at, board: Board, entry: Entry) {
   var is_editing = false
 
   <div class="row">
@@ -148,7 +146,10 @@ view DutyButtons(board: Board, entry: Entry) {
           accept: "Remove",
           is_destructive: true,
         ) {
-          await Server.duties.remove(board.id, entry.id, @decision.seen)
+          await look.decide(:duty, entry.duty, seen => {
+            await Server.duties.remove(board.id, entry.id, seen)
+          })
+
           router.push("/terms/{board.id}")
         }
       }
@@ -157,6 +158,6 @@ view DutyButtons(board: Board, entry: Entry) {
     </button>
   </div>
   if @is_editing {
-    <EditDutyDialog term_id={board.id} entry={entry} on.close={@is_editing = false}/>
+    <EditDutyDialog look={look} term_id={board.id} entry={entry} on.close={@is_editing = false}/>
   }
 }

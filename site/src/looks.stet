@@ -6,11 +6,12 @@ import runs { OnExit }
 import ../../share/board { Board }
 import ../../share/settling { DutyId }
 
-// What a decision is about: all the term's offers and standbys, or just one on this duty's page.
-pub type Subject = all_offers | offer | standby(lecturer_id: Text)
+// What a decision is about. The last three are on a duty's page.
+pub type Subject = all_offers | all_duties | duty | offer | standby(lecturer_id: Text)
 
 // Declare one for the whole screen, so that it outlasts any button or dialog. Each change to an
-// offer or a standby that's made there has to go through it, or it's taken for a colleague's.
+// offer, a standby or a listed duty that's made there has to go through it, or it's taken for a
+// colleague's.
 pub helper looking_at(board: Board, duty: DutyId? = none) {
   var latest = board
   var unseen = List<Subject>()  // What has changed, with no refusal since.
@@ -20,7 +21,7 @@ pub helper looking_at(board: Board, duty: DutyId? = none) {
   task note_changes {
     restart on board
 
-    for subject in changes(@latest, board, duty) {
+    for subject in changed_subjects(@latest, board, duty) {
       if not @unseen.has(subject) { @unseen.push(subject) }
     }
 
@@ -36,40 +37,33 @@ pub helper looking_at(board: Board, duty: DutyId? = none) {
   // Gives `send` what's shown, or refuses once if a colleague has changed the subject.
   pub fn decide<T: Copy>(subject: Subject, shown: T, send: fn(Seen<T>) fails CallError) {
     await until @saves_on_their_way == 0
-    if @unseen.has(subject) {
-      @unseen.retain(other => other != subject)
-      fail changed_since_looking()
-    }
-
     start = starting_point()
-
-    // allow(unchecked-edit): `unseen` has just been checked.
-    await send(Seen.of(shown)) catch error { fail await refused(subject, error) }
+    await send(check(subject, shown)) catch error { fail await refused(subject, error) }
     await count_as_own(start)
   }
 
-  // Call this before the person saves their own offer or standby. Whatever they do next waits until
-  // the result is dropped, so that it isn't refused on account of this.
+  // The rest are the steps of `decide`, since a form's handler can't pass `form` to a closure.
+
+  // Whatever the person does next waits until the result is dropped, so that it isn't refused on
+  // account of this save.
   pub fn begin_save() -> Save {
     await until @saves_on_their_way == 0
     @saves_on_their_way += 1
     Save { start: starting_point(), end: on_exit(() => @saves_on_their_way -= 1) }
   }
 
-  // Call this once it has been saved, unless it changed nothing.
-  pub fn saved(save: Save) { await count_as_own(save.start) }
+  pub fn check<T: Copy>(subject: Subject, shown: T) -> Seen<T> {
+    if @unseen.has(subject) {
+      @unseen.retain(other => other != subject)
+      fail changed_since_looking()
+    }
 
-  fn starting_point() -> Start { Start { revision: @latest.offers_revision, unseen: @unseen } }
-
-  // Each change raises the revision by one. If it has risen by more, there's no telling which of
-  // the changes is the person's own.
-  fn count_as_own(start: Start) {
-    await next_draw()  // The reply has brought a board.
-    if @latest.offers_revision == start.revision + 1 { @unseen = start.unseen }
+    // allow(unchecked-edit): `unseen` has just been checked.
+    Seen.of(shown)
   }
 
   // The server's refusal counts too, for a change that the page hadn't heard of.
-  fn refused(subject: Subject, error: CallError) -> CallError {
+  pub fn refused(subject: Subject, error: CallError) -> CallError {
     if error.code == stale_code {
       await next_draw()
       @unseen.retain(other => other != subject)
@@ -77,16 +71,32 @@ pub helper looking_at(board: Board, duty: DutyId? = none) {
 
     error
   }
+
+  // Leave this out if the save changed nothing, or it could let off a colleague's change.
+  pub fn saved(save: Save) { await count_as_own(save.start) }
+
+  fn starting_point() -> Start { Start { changes: changes_so_far(@latest), unseen: @unseen } }
+
+  // If more than one change has come meanwhile, there's no telling which is the person's own.
+  fn count_as_own(start: Start) {
+    await next_draw()  // The reply has brought a board.
+    if changes_so_far(@latest) == start.changes + 1 { @unseen = start.unseen }
+  }
 }
 
-type Start { revision: Int, unseen: List<Subject> }
+type Start { changes: Int, unseen: List<Subject> }
 pub type Save { start: Start, end: OnExit }
 
-fn changes(was: Board, now: Board, duty: DutyId?) -> List<Subject> {
+// Each change raises one revision by one.
+fn changes_so_far(board: Board) -> Int { board.offers_revision + board.duties_revision }
+
+fn changed_subjects(was: Board, now: Board, duty: DutyId?) -> List<Subject> {
   var found = List<Subject>()
   if now.offers_revision != was.offers_revision { found.push(:all_offers) }
+  if now.duties_revision != was.duties_revision { found.push(:all_duties) }
   id = duty else return found
   (before, after) = (was.find(id) else return found, now.find(id) else return found)
+  if after.duty != before.duty { found.push(:duty) }
   if after.offer != before.offer { found.push(:offer) }
   for standby in after.standbys {
     if not before.standbys.has(standby) { found.push(:standby(standby.lecturer_id)) }

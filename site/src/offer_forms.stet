@@ -24,7 +24,6 @@ pub view NewOfferForm(
   entry: Entry,
   is_standing_by: Bool,
 ) {
-  live decision = calls.deciding_on(board.duties_revision)
   var draft = Draft.of(Pledge {})
   var search = ""
 
@@ -35,7 +34,11 @@ pub view NewOfferForm(
     on.submit={
       check_nothing_is_unpicked(@search)
       save = await look.begin_save()
-      await Server.offers.make(board.id, entry.id, @decision.seen, form)
+      seen = look.check(:all_duties, board.duties_revision)
+      await Server.offers.make(board.id, entry.id, seen, form) catch error {
+        fail await look.refused(:all_duties, error)
+      }
+
       await look.saved(save)
     }
   >
@@ -61,7 +64,6 @@ pub view NewOfferForm(
 pub const standby_draft = "new standby"
 
 pub view NewStandbyForm(look: looking_at, board: Board, marks: Marks, entry: Entry, on.close) {
-  live decision = calls.deciding_on(board.duties_revision)
   var draft = Draft.of(Pledge {})
   var search = ""
 
@@ -72,7 +74,11 @@ pub view NewStandbyForm(look: looking_at, board: Board, marks: Marks, entry: Ent
     on.submit={
       check_nothing_is_unpicked(@search)
       save = await look.begin_save()
-      await Server.standbys.make(board.id, entry.id, @decision.seen, form)
+      seen = look.check(:all_duties, board.duties_revision)
+      await Server.standbys.make(board.id, entry.id, seen, form) catch error {
+        fail await look.refused(:all_duties, error)
+      }
+
       on.close()
       await look.saved(save)
     }
@@ -116,7 +122,6 @@ pub view ChangeForm(
   purpose: Purpose,
   on.close,
 ) {
-  live decision = calls.deciding_on(board.duties_revision)
   var draft = Draft.of(pledge)
   var search = ""
 
@@ -127,10 +132,13 @@ pub view ChangeForm(
     on.submit={
       check_nothing_is_unpicked(@search)
       save = await look.begin_save()
+      seen = look.check(:all_duties, board.duties_revision)
       is_change = @draft.value() != pledge
       match purpose {
-        :offer => await Server.offers.change(board.id, entry.id, @decision.seen, form)
-        :standby => await Server.standbys.change(board.id, entry.id, @decision.seen, form)
+        :offer => await Server.offers.change(board.id, entry.id, seen, form)
+        :standby => await Server.standbys.change(board.id, entry.id, seen, form)
+      } catch error {
+        fail await look.refused(:all_duties, error)
       }
 
       on.close()
