@@ -12,7 +12,7 @@ import ./standby_screens { duty_page, reason_field }
 
 with scenarios, test_tabs
 
-const stale_look =
+pub const stale_look =
   "That wasn't saved, because this has changed since you opened it. Please check it and try again."
 
 // Setting a password in another browser ends all of that account's other sessions.
@@ -238,7 +238,7 @@ test "a change still counts after it's undone, or the head has decided on someth
 
 // ## Any decision, after anything
 
-table Decision    | button: Str               | verb: Str {
+pub table Decision    | button: Str               | verb: Str {
   adopt           | "Adopt what stands"       | "Adopt"
   decline         | "Decline offer"           | "Decline"
   decline_standby | "Decline standby from Bo" | "Decline"
