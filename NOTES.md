@@ -24,6 +24,7 @@ None.
 18. Nobody is bound by an offer that the head left unticked.
 19. Holding an offer back changes nothing in it, and ends no standby.
 20. A refused adoption changes nothing, and says why.
+21. A dialog whose decision was saved never makes a second one.
 
 Who may see and do what:
 
@@ -54,6 +55,7 @@ Who may see and do what:
 - The history shows everyone by today's name, as a line's author and wherever a line lists them. README.md has the limit for older lines.
 - A head who is added by the settings is called "Head of department", with a number if that's taken.
 - The head gives a reason for declining, releasing or bringing in, and everyone can read it.
+- That dialog closes once the page hears that its decision was saved, whatever has happened to the duty since. If the page can't find out, as when the session ends first, it says so, and the dialog stays only while no offer or standby in the term has changed.
 - An adoption is refused while a ticked offer is from a disabled account, or from someone now in the office. The head holds that offer back or declines it first, or someone in the office withdraws it. If both are true, the reason given is the disabled account.
 - Duties that were adopted before someone moved to the office count as covered, and stop nothing.
 - An adoption is also refused while a ticked offer relies on a disabled account's adopted duty, through any chain of conditions. The head is advised to release them, or, if the duty has an unmarked standby, to hand it over or release them. A leaver's duty that no ticked offer relies on stops nothing.

@@ -70,6 +70,22 @@ test "the dialog for declining a standby closes though its lecturer has stood by
   })
 }
 
+test "a dialog that was canceled and opened again in the outage closes too" {
+  play(() => {
+    (term, bo) = (spring(), joined("Bo"))
+    term.offer(joined("Ann"), logic, [])
+    tab = duty_page(term, term.head, logic)
+    decide_unheard(tab, "Decline offer", "Decline", () => {
+      term.offer(bo, logic, [])
+      wait(1m)
+      for button in ["Cancel", "Decline offer"] { tab.click(button) }
+      expect tab.is_visible("Decline Ann's offer?")
+    })
+
+    expect tab.count(css("dialog")) == 0 and term.entry(logic).lecturer() == "Bo"
+  })
+}
+
 // ## Every dialog, and every way to hear
 
 // Leaves Logic the same each time: with Ann's offer, adopted if need be, and with Bo standing by.

@@ -238,13 +238,13 @@ test "a change still counts after it's undone, or the head has decided on someth
 
 // ## Any decision, after anything
 
-pub table Decision    | button: Str               | verb: Str {
-  adopt           | "Adopt what stands"       | "Adopt"
-  decline         | "Decline offer"           | "Decline"
-  decline_standby | "Decline standby from Bo" | "Decline"
-  release         | "Release from this duty"  | "Release"
-  bring_in        | "Bring in Bo"             | "Bring in"
-  hand_over       | "Hand over to Bo"         | "Hand over"
+pub table Decision | button: Str               | verb: Str {
+  adopt            | "Adopt what stands"       | "Adopt"
+  decline          | "Decline offer"           | "Decline"
+  decline_standby  | "Decline standby from Bo" | "Decline"
+  release          | "Release from this duty"  | "Release"
+  bring_in         | "Bring in Bo"             | "Bring in"
+  hand_over        | "Hand over to Bo"         | "Hand over"
 }
 
 // What the head is doing, and what a colleague does in that time. A target is the offer or the

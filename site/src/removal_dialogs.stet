@@ -17,6 +17,7 @@ pub view DeclineButton(look: looking_at, board: Board, entry: Entry, offer: Offe
     <ReasonDialog
       heading="Decline {offer.lecturer}'s offer?"
       verb="Decline"
+      revision={board.offers_revision}
       on.close={@is_asking = false}
       on.give={await look.decide(:offer, offer, seen => {
         await Server.decisions.decline(board.id, entry.id, seen, value)
@@ -42,6 +43,7 @@ pub view ReleaseButton(look: looking_at, board: Board, entry: Entry, standbys: [
     <ReasonDialog
       heading="Release {entry.lecturer()}?"
       verb="Release"
+      revision={board.offers_revision}
       on.close={@is_asking = false}
       on.give={await look.decide_on_all(seen => {
         await Server.decisions.release(board.id, entry.id, seen, value)
@@ -75,6 +77,7 @@ pub view DeclineStandbyButton(look: looking_at, board: Board, entry: Entry, stan
     <ReasonDialog
       heading="Decline {standby.lecturer}'s standby?"
       verb="Decline"
+      revision={board.offers_revision}
       on.close={@is_asking = false}
       on.give={await look.decide(:standby(standby.lecturer_id), standby, seen => {
         await Server.decisions.decline_standby(board.id, entry.id, seen, value)
@@ -110,6 +113,7 @@ pub view BringInButton(
         }
       }
       verb={if @is_handover { "Hand over" } else { "Bring in" }}
+      revision={board.offers_revision}
       on.close={@is_asking = false}
       on.give={await look.decide_on_all(seen => {
         await Server.decisions.bring_in(board.id, entry.id, standby.lecturer_id, seen, value)
@@ -132,8 +136,36 @@ pub view BringInButton(
   }
 }
 
-view ReasonDialog(heading: Str, verb: Str, children: view(), on.give: Reason, on.close) {
-  fn give(reason: Reason) { await on.give(reason) }
+// This closes itself once its decision is saved, since the duty may by then have another offer for
+// the same button. `revision` is the term's `offers_revision`.
+view ReasonDialog(
+  heading: Str,
+  verb: Str,
+  revision: Int,
+  children: view(),
+  on.give: Reason,
+  on.close,
+) {
+  // The revision at a press that may or may not have been saved, as when the session ends first.
+  var uncertain_at: Int? = none
+
+  fn give(reason: Reason) {
+    pressed_at = copy revision
+    await on.give(reason) catch error {
+      if error.kind is :uncertain { @uncertain_at = pressed_at }
+      fail error
+    }
+
+    // This also closes one that the head has opened again while waiting.
+    await on.close()
+  }
+
+  // Any decision raises the revision, so it's safe to try again only while that stays the same.
+  task close_if_it_may_have_been_saved {
+    run while @uncertain_at is some(pressed_at) and pressed_at != revision
+
+    on.close()
+  }
 
   <dialog.Dialog aria-label={heading} on.close={on.close()}>
     <form on.submit={await give(form)}>
