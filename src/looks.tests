@@ -3,6 +3,7 @@ import calls { Edit }
 import test_tabs { BrowserTab, becomes_true, css, wait }
 import server/scenarios { TestClient }
 import ../share/duty { Duty, Pledge }
+import ../share/settling { DutyId }
 import ./account { joined, sign_in_by_form, signed_in }
 import ./duties
 import ./faculty { TestTerm, ethics, exams, library, logic, spring }
@@ -351,11 +352,21 @@ fn lengthen_library(term: TestTerm) {
   _ = term.head.send(Server.duties.change(term.id, library, Edit.of(listed, longer)))
 }
 
-table Form       | opener: Str              | button: Str {
+pub table Form       | opener: Str              | button: Str {
   offer          | ""                       | "Make this offer"
   standby        | "Stand by for this duty" | "Stand by"
   change_offer   | "Change offer"           | "Save"
   change_standby | "Change standby"         | "Save"
+}
+
+// Opens that form on the duty's page.
+pub fn open_form(term: TestTerm, lecturer: TestClient, duty: DutyId, form: Form) -> BrowserTab {
+  if form is :standby | :change_standby { term.offer(term.head, duty, []) }
+  if form is :change_offer { term.offer(lecturer, duty, []) }
+  if form is :change_standby { term.stand_by(lecturer, duty, []) }
+  tab = duty_page(term, lecturer, duty)
+  if form is not :offer { tab.click(form.opener) }
+  tab
 }
 
 type Hearing = at_once | on_signing_in | from_the_refusal
@@ -363,11 +374,7 @@ type Hearing = at_once | on_signing_in | from_the_refusal
 test "each form is refused once after an edit to a duty, however its page hears of that" {
   play(() => {
     (term, bo, form, hearing) = (spring(), joined("Bo"), each(Form.all), each(Hearing.all))
-    if form is :standby | :change_standby { term.offer(term.head, logic, []) }
-    if form is :change_offer { term.offer(bo, logic, []) }
-    if form is :change_standby { term.stand_by(bo, logic, []) }
-    (tab, revision) = (duty_page(term, bo, logic), term.board().offers_revision)
-    if form is not :offer { tab.click(form.opener) }
+    (tab, revision) = (open_form(term, bo, logic, form), term.board().offers_revision)
     tab.type("A note for colleagues", "Mornings")
     match hearing {
       :at_once => {
