@@ -39,6 +39,7 @@ Who may see and do what:
 ## Other rules
 - Nobody joins by themselves. The head or the office invites them.
 - An offer takes one duty, and names any number of others in the same term.
+- In any form's conditions, a duty whose whole title is what was typed, in any capitals and with any spaces around it, is listed first, and Enter picks it. Other matches follow by title.
 - A lecturer's own offer meets their condition, so two offers that name each other mean "both or neither".
 - A blocked offer keeps its duty until its lecturer withdraws it, or the head declines it or brings in a standby.
 - "That leads back to" lists only the vacant duties that an offer's blocked conditions lead to. In a circle, that includes those that they reach through the offer itself.

@@ -4,6 +4,7 @@ import calls
 import drafts
 import editing { Draft }
 import text_search
+import unicode
 import widgets/combobox
 import ../../share/absence { Marks }
 import ../../share/board { Board, Entry }
@@ -186,9 +187,7 @@ view PledgeFields(
 ) {
   live named = (@draft.conditions.value() else Set()).keys()
   live forecast = prospects.if_offered(board, entry.id, @named)
-  live matches = board.entries.filter(other => {
-    other.id != entry.id and text_search.contains(other.duty.title, @search)
-  })
+  live matches = matching(board, @search).filter(other => other.id != entry.id)
 
   <p class="pledge">
     "I'll take {entry.duty.title}, {wording.proviso(@named.map(id => title_of(board, id)))}."
@@ -221,6 +220,15 @@ view PledgeFields(
     </combobox.MultiSelect>
   </div>
   <label>"A note for colleagues" <textarea value={edit @draft.note}></textarea></label>
+}
+
+// Enter picks the first, so a duty whose whole title was typed goes ahead of those that contain it.
+fn matching(board: Board, typed: Str) -> List<Entry> {
+  wanted = unicode.name_key(typed)
+  whole = board.entries.filter(entry => unicode.name_key(entry.duty.title) == wanted)
+  whole + board.entries.filter(entry => {
+    text_search.contains(entry.duty.title, typed) and not whole.has(entry)
+  })
 }
 
 // A duty may be removed while it's chosen. It stays in sight, and the server refuses the offer.
