@@ -1,0 +1,61 @@
+// Names and titles with characters that a font leaves blank.
+import calls { Edit }
+import test_tabs { css }
+import server/scenarios { anonymous, checkpoint }
+import ../share/duty { Duty }
+import ./account { mailed_code, signed_in }
+import ./duties
+import ./faculty { TestTerm }
+import ./main { play_on }
+import ./reset
+import ./terms
+import ./people
+
+with scenarios, test_tabs
+
+// The last release that took such characters wrote these. It saved the lecturer Ann as
+// "Bo\u{2800}", and the term "Spring\u{fffc}", with the duties "Logic", "Logic\u{2800}" and
+// "Tea\u{1}".
+const old_state_0: [u8] = embed "../test/fourth_release/state.0"
+const old_state_1: [u8] = embed "../test/fourth_release/state.1"
+const old_state_end: [u8] = embed "../test/fourth_release/state.end"
+
+test "those that are already saved open as they were, and stop no other change" {
+  files: [(Str, [u8])] = [
+    ("data/state.0", old_state_0),
+    ("data/state.1", old_state_1),
+    ("data/state.end", old_state_end),
+  ]
+  play_on(files, () => {
+    (head, since) = (signed_in("admin"), checkpoint())
+    term = TestTerm { id: head.send(Server.terms.list())[0].id, head }
+    anonymous().send(Server.reset.send_link("Ann@example.com"))
+    anonymous().send(Server.reset.set_password(mailed_code("Ann", since), "a-password"))
+    ann = signed_in("Ann")
+    expect ann.send(Server.account.me()).name == "Bo\u{2800}"
+    expect term.board().name == "Spring\u{fffc}"
+
+    for duty in [2, 3] {
+      tab = term.head.open_tab("/terms/{term.id}/duties/{duty}")
+      tab.click("Edit duty")
+      tab.type("Hours in the term", "20")
+      tab.click("Save")
+      expect tab.count(css("dialog")) == 0
+    }
+
+    listed = [
+      Duty { title: "Logic", hours: 10 },
+      Duty { title: "Logic\u{2800}", hours: 20 },
+      Duty { title: "Tea\u{1}", hours: 20 },
+    ]
+    expect term.board().entries.map(entry => copy entry.duty) == listed
+
+    term.offer(ann, 2, [])
+    term.adopt()
+    _ = ann.send(Server.account.rename(Edit.of("Bo\u{2800}", "Bo\u{2800}")))
+    _ = term.head.send(Server.terms.rename(term.id, Edit.of("Spring\u{fffc}", "Spring\u{fffc}")))
+    term.head.send(Server.people.invite("Bo", "Bo@example.com", :lecturer))
+    next = TestTerm { ..term, id: term.head.send(Server.terms.start("Spring", term.id)) }
+    expect next.board().entries.map(entry => copy entry.duty) == listed
+  })
+}

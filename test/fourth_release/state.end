@@ -1,0 +1,2 @@
+
+1583581123 9154 12 3 5775
