@@ -3,15 +3,61 @@ import calls { Edit }
 import test_tabs { css }
 import server/scenarios { anonymous, checkpoint }
 import ../share/duty { Duty }
-import ./account { mailed_code, signed_in }
+import ./account { joined, mailed_code, signed_in }
 import ./duties
-import ./faculty { TestTerm }
-import ./main { play_on }
+import ./faculty { TestTerm, library, spring }
+import ./main { play, play_on }
 import ./reset
 import ./terms
 import ./people
 
 with scenarios, test_tabs
+
+table Form   | opener: Str      | field: Str             | button: Str {
+  own_name   | ""               | "As colleagues see it" | "Save name"
+  invitation | "Invite someone" | "Their name"           | "Invite"
+  new_duty   | "Add duties"     | "Title"                | "Add"
+  edit_duty  | "Edit duty"      | "Title"                | "Save"
+  new_term   | "Start a term"   | "Name"                 | "Start"
+  term_name  | "Rename"         | "Name"                 | "Save"
+}
+
+// Every person's name, term's name and duty's title that's saved.
+fn all_names(term: TestTerm) -> List<Text> {
+  term.head.send(Server.people.list()).map(person => copy person.name)
+    + term.head.send(Server.terms.list()).map(summary => copy summary.name)
+    + term.board().entries.map(entry => Text(entry.duty.title))
+}
+
+test "each form refuses a blank character and says why, and takes an ordinary name" {
+  play(() => {
+    (term, ann, _, form) = (spring(), joined("Ann"), joined("Bo"), each(Form.all))
+    tab = match form {
+      :own_name => ann.open_tab("/account")
+      :invitation => term.head.open_tab("/people")
+      :new_duty | :term_name => term.head.open_tab("/terms/{term.id}")
+      :edit_duty => term.head.open_tab("/terms/{term.id}/duties/{library}")
+      :new_term => term.head.open_tab("/")
+    }
+
+    if form is not :own_name { tab.click(form.opener) }
+    if form is :invitation { tab.type("Their email", "di@example.com") }
+    if form is :new_duty { tab.type("Hours in the term", "10") }
+    before = all_names(term)
+    for text in ["Bo\u{2800}", "Bo\u{fffc}", "Bo\u{fff9}", "Bo\u{1}", "\u{2800}", "Logic\u{2800}"] {
+      tab.type(form.field, text)
+      tab.click(form.button)
+      expect all_names(term) == before
+      expect tab.texts(css("form .field-error, form .form-error"))
+        == ["That has a character that can't be seen. Clear it and type it again, without pasting."]
+    }
+
+    ordinary = each("Zoë", "李明", "Ann O'Neil-Lee")
+    tab.type(form.field, ordinary)
+    tab.click(form.button)
+    expect all_names(term).has(ordinary)
+  })
+}
 
 // The last release that took such characters wrote these. It saved the lecturer Ann as
 // "Bo\u{2800}", and the term "Spring\u{fffc}", with the duties "Logic", "Logic\u{2800}" and
