@@ -13,3 +13,14 @@ pub fn key(text: Str) -> Text {
 }
 
 expect key("Ann Lee") != key("Annlee") and key("Zoë") != key("Zoe")
+
+// Whether it has a character that `key` keeps, but that fonts are known to leave blank. That's the
+// empty Braille cell, the marks for annotations and objects, and any control but white space.
+pub fn has_blank(text: Str) -> Bool {
+  for letter in text.chars {
+    if letter is '\u{2800}' | '\u{fff9}'..='\u{fffc}' { return true }
+    if unicode.category(letter) is :control and letter is not '\t'..='\r' | '\u{85}' { return true }
+  }
+
+  false
+}

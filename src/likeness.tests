@@ -102,6 +102,27 @@ test "no field takes a text that looks like one that's in use, and each takes an
   })
 }
 
+test "of all the characters, just the listed ones count as blank" {
+  set_time_limit(2m)
+  var found = List<Int>()
+  for code in 0..=0x10ffff {
+    letter = Char.of(code) else continue
+    if has_blank("A{letter}B") { found.push(code) }
+  }
+
+  var listed = List<Int>()
+  for (first, last) in [
+    (0, 8), (0xe, 0x1f), (0x7f, 0x84), (0x86, 0x9f), (0x2800, 0x2800), (0xfff9, 0xfffc),
+  ] {
+    for code in first..=last { listed.push(code) }
+  }
+
+  expect found == listed
+}
+
+// The controls that are let through can't disguise a name either.
+expect key("Ann\t\n\u{b}\u{c}\r\u{85}Lee\u{85}") == key("Ann Lee")
+
 test "a duty that was saved with a twin can still be edited" {
   var saved = Term { name: "Autumn", last_duty_id: 2 }
   saved.duties[1] = Duty { title: "Modal Logic", hours: 10 }

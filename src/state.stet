@@ -5,6 +5,7 @@ import server/saved_state
 import server/store
 import ../share/event { Event }
 import ./history_rules
+import ./likeness
 import ./namesakes
 import ./roles { Role }
 import ./term { Term }
@@ -64,6 +65,22 @@ pub State is saved_state.Stored {
 
     kept_apart = tx.keeps_rule("nobody is given a colleague's name", names_differ)
     proved require kept_apart
+
+    // Nor are these, since it may have saved a blank character.
+    names_show = names.all_changes(before.names, (_, was, now) => {
+      name = now else return true
+      was == name or not likeness.has_blank(name)
+    })
+
+    kept_legible = tx.keeps_rule("no new name has a blank character", names_show)
+    proved require kept_legible
+
+    titles_show = terms.all_changes(before.terms, (_, was, now) => {
+      term_rules.adds_no_blanks(was, now else return true)
+    })
+
+    kept_titles = tx.keeps_rule("no new title has a blank character", titles_show)
+    proved require kept_titles
 
     only_offers = terms.all_changes(before.terms, (_, was, now) => {
       was is some(earlier) and now is some(later) and term_rules.changes_only_offers(earlier, later)

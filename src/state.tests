@@ -180,6 +180,22 @@ test "nobody is given a colleague's name" {
   }) == ""
 }
 
+test "no new name or title has a blank character" {
+  expect broken_by("head", :head, current => current.names.put(each("ann", "new"), "Bo\u{2800}"))
+    == "no new name has a blank character"
+
+  (rule, blank) = ("no new title has a blank character", Duty { title: "Tea\u{1}", hours: 1 })
+  expect broken_by("head", :head, current => current.terms.put("2", Term { name: "\u{fffc}" }))
+    == rule
+  expect broken_in_term("head", current => current.name = "Autumn\u{fffc}") == rule
+  expect broken_in_term("head", current => current.duties[each(4, 5)] = blank) == rule
+
+  // Those that were saved may stay.
+  var saved = Term { ..sample_term(), name: "Autumn\u{fffc}" }
+  saved.duties[4] = blank
+  expect broken_in_term("head", saved, current => current.duties[4].hours = 2) == ""
+}
+
 test "only the head manages terms" {
   rule = "only the head manages terms"
   expect broken_by("bo", :head, current => current.terms.put("2", Term { name: "Spring" })) == ""

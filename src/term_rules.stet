@@ -4,12 +4,22 @@ part term_proofs
 
 import server/members { Members }
 import ../share/settling { DutyId }
+import ./likeness
 import ./roles { Role }
 import ./term { Offer, StandbyId, Term, has_brought_in }
 
 // All that can happen to a closed term is that it's reopened.
 pub fn respects_closing(was: Term, now: Term) -> Bool {
   not was.is_closed or now == Term { ..was, is_closed: now.is_closed }
+}
+
+// A name or a title may stay as it was. A new term's duties are copies, so they may too.
+pub fn adds_no_blanks(was: Term?, now: Term) -> Bool {
+  earlier = was else return not likeness.has_blank(now.name)
+  (now.name == earlier.name or not likeness.has_blank(now.name))
+    and now.duties.all((id, duty) => {
+      earlier.duties.get(id)?.title == duty.title or not likeness.has_blank(duty.title)
+    })
 }
 
 pub fn changes_only_offers(was: Term, now: Term) -> Bool {
