@@ -25,6 +25,7 @@ None.
 19. Holding an offer back changes nothing in it, and ends no standby.
 20. A refused adoption changes nothing, and says why.
 21. A dialog whose decision was saved never makes a second one.
+22. No new name or title, for a person, a duty or a term, has U+2800, any of U+FFF9 to U+FFFC, or a control character other than white space.
 
 Who may see and do what:
 
@@ -51,8 +52,9 @@ Who may see and do what:
 - An offer or a standby is refused once if the head has edited a duty in that term since the lecturer opened that screen. So is a head's removal of a duty that another has edited. Signing in again isn't another look for these either.
 - An offer that hasn't been sent is kept as a draft in that browser, for that account, until it's saved, canceled or discarded.
 - Two duties in a term can't have the same title, and two terms can't have the same name.
-- Titles and names count as the same if they differ only in capitals, extra spaces or invisible characters. Any that are already saved twice stay as they are.
-- People choose their own names. Look-alike letters and reversed text aren't refused.
+- Titles and names count as the same if they differ only in capitals, extra spaces or the characters that Unicode says aren't drawn. Any that are already saved twice stay as they are.
+- A form says why it refuses a character of rule 22. A name or a title that was saved with one stays as it is, can be copied to a new term, and doesn't stop anyone from taking the same without it.
+- People choose their own names. Look-alike letters and reversed text aren't refused. No list can cover all that a font leaves blank, so some other character may still let one name or title pass for another.
 - The history shows everyone by today's name, as a line's author and wherever a line lists them. README.md has the limit for older lines.
 - A head who is added by the settings is called "Head of department", with a number if that's taken.
 - The head gives a reason for declining, releasing or bringing in, and everyone can read it.

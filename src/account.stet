@@ -6,6 +6,7 @@ import server/backend { Password, Session, User }
 import ../share/joining { anyone_may_join }
 import ./access { Action }
 import ./account_mail
+import ./likeness
 import ./namesakes
 import ./state { database, State }
 
@@ -22,6 +23,7 @@ export query me(user: User, db: State) -> Me {
 
 export mutation rename(user: User, edit db: State, name: Edit<UserName>) -> UserName {
   new_name = name.over(own_name(db, user))
+  likeness.check_adds_no_blank(db.names.get(user.id), new_name)
   if not namesakes.may_have(db, user.id, new_name) { fail calls.invalid(name_is_taken) }
   db.names.put(user.id, new_name)
   new_name
@@ -49,6 +51,7 @@ export mutation join(
   if not anyone_may_join { fail calls.forbidden("You need an invitation to join.") }
   account_mail.check_can_send()
   backend.sign_up_with_code(edit session, email, password, code, database, (draft, user) => {
+    if likeness.has_blank(name) { fail error.bad_request(likeness.blank_advice) }
     if namesakes.is_taken(draft.state, user.id, name) { fail error.conflict(name_is_taken) }
     draft.state.names.insert(user.id, name)
   })

@@ -4,7 +4,6 @@ import test_tabs { css }
 import server/scenarios { anonymous, checkpoint }
 import ../share/duty { Duty }
 import ./account { joined, mailed_code, signed_in }
-import ./duties
 import ./faculty { TestTerm, library, spring }
 import ./main { play, play_on }
 import ./reset

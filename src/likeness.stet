@@ -1,4 +1,5 @@
 // Compares titles and names by how they look on the page.
+import calls
 import unicode
 
 // Two texts have the same key if they differ only in their capitals, in how their accents were
@@ -24,3 +25,13 @@ pub fn has_blank(text: Str) -> Bool {
 
   false
 }
+
+// A name or a title may stay as it was, since an earlier release may have saved it with a blank.
+pub fn check_adds_no_blank(was: Str?, now: Str, field: Str? = none) {
+  claim fails == (was != now and has_blank(now))
+
+  if was != now and has_blank(now) { fail calls.invalid(blank_advice, field: field) }
+}
+
+pub const blank_advice =
+  "That has a character that can't be seen. Clear it and type it again, without pasting."

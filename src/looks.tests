@@ -352,7 +352,7 @@ fn lengthen_library(term: TestTerm) {
   _ = term.head.send(Server.duties.change(term.id, library, Edit.of(listed, longer)))
 }
 
-pub table Form       | opener: Str              | button: Str {
+pub table Form   | opener: Str              | button: Str {
   offer          | ""                       | "Make this offer"
   standby        | "Stand by for this duty" | "Stand by"
   change_offer   | "Change offer"           | "Save"

@@ -12,6 +12,7 @@ import server/password_reset
 import ./account
 import ./account { UserName }
 import ./account_mail
+import ./likeness
 import ./namesakes
 import ./roles
 import ./roles { Role }
@@ -33,6 +34,7 @@ pub fn add_first_admin() {
 
 fn name_for_head(db: State, id: Str) -> UserName {
   claim not namesakes.is_taken(db, id, result)
+  claim not likeness.has_blank(result)
 
   var name: UserName = "Head of department", number = 1
   while namesakes.is_taken(db, id, name) {
@@ -40,6 +42,7 @@ fn name_for_head(db: State, id: Str) -> UserName {
     name = "Head of department {number}"
   }
 
+  if likeness.has_blank(name) { panic("it has only letters, spaces and digits") }
   name
 }
 
@@ -83,6 +86,7 @@ Invitation is backend.Change {
     if @role is not :lecturer { roles.check_at_least(staff.role, :head) }
     member = password_reset.invite(edit tx, @email, members.as_staff(staff), database)
     members.set_role(edit tx, member.id, @role.rank(), members.as_staff(staff), database)
+    likeness.check_adds_no_blank(db.names.get(member.id), @name, field: "name")
     if not namesakes.may_have(db, member.id, @name) {
       advice = "Someone already has that name. Add an initial to tell them apart."
       fail calls.invalid(advice, field: "name")

@@ -70,9 +70,10 @@ fn Term.check_is_unused(self, id: DutyId) {
 }
 
 // People pick conditions by their titles, so no two may look alike. A duty may keep the title that
-// it has, even if an earlier release let it have a twin.
+// it has, even if an earlier release let it have a twin or a blank character.
 fn Term.check_title_is_free(self, id: DutyId, title: Str) {
   if @duties.get(id)?.title == title { return }
+  likeness.check_adds_no_blank(none, title, field: "title")
   wanted = likeness.key(title)
   if @duties.any((other_id, other) => other_id != id and likeness.key(other.title) == wanted) {
     fail calls.invalid("This term already has a duty with that title.", field: "title")

@@ -16,10 +16,9 @@ pub fn respects_closing(was: Term, now: Term) -> Bool {
 // A name or a title may stay as it was. A new term's duties are copies, so they may too.
 pub fn adds_no_blanks(was: Term?, now: Term) -> Bool {
   earlier = was else return not likeness.has_blank(now.name)
-  (now.name == earlier.name or not likeness.has_blank(now.name))
-    and now.duties.all((id, duty) => {
-      earlier.duties.get(id)?.title == duty.title or not likeness.has_blank(duty.title)
-    })
+  (now.name == earlier.name or not likeness.has_blank(now.name)) and now.duties.all((id, duty) => {
+    earlier.duties.get(id)?.title == duty.title or not likeness.has_blank(duty.title)
+  })
 }
 
 pub fn changes_only_offers(was: Term, now: Term) -> Bool {

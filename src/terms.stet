@@ -30,6 +30,7 @@ export mutation start(
 ) -> Text {
   access.permit(user, :manage)
   id = tx.new_id()
+  likeness.check_adds_no_blank(none, name, field: "name")
   check_name_is_free(db, id, name)
   var started = Term { name }
   if copy_from is some(earlier_id) {
@@ -50,6 +51,7 @@ export mutation rename(
 ) -> TermName {
   saved = access.term_to_change(db, user, term_id, :manage)
   new_name = name.over(saved.name)
+  likeness.check_adds_no_blank(saved.name, new_name)
   check_name_is_free(db, term_id, new_name)
   db.terms.put(term_id, Term { ..saved, name: new_name })
   new_name
