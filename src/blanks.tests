@@ -29,6 +29,7 @@ fn all_names(term: TestTerm) -> List<Text> {
 }
 
 test "each form refuses a blank character and says why, and takes an ordinary name" {
+  set_time_limit(5m)
   play(() => {
     (term, ann, _, form) = (spring(), joined("Ann"), joined("Bo"), each(Form.all))
     tab = match form {

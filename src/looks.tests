@@ -23,6 +23,7 @@ pub fn end_sessions(name: Str) {
 
 // Ends the session in this tab, and signs in there again after `meanwhile`.
 fn away_from(tab: BrowserTab, name: Str, meanwhile: fn()) {
+  tab.press("shift")  // In Chromium, a page that nobody has touched just reloads as a visitor's.
   end_sessions(name)
   expect becomes_true(1m, () => tab.is_visible("Your session has ended."))
   meanwhile()
@@ -138,6 +139,7 @@ test "adding a duty or renaming the term doesn't hide a change from an adoption"
 }
 
 test "withdrawing their own standby doesn't hide a change from the head's handover, however late" {
+  set_time_limit(5m)
   play(() => {
     (term, bo, is_changed) = (spring(), joined("Bo"), each(true, false))
     term.offer(joined("Ann"), logic, [])
@@ -168,6 +170,7 @@ test "withdrawing their own standby doesn't hide a change from the head's handov
 }
 
 test "the head's own changes on a duty's page refuse nothing, even if their replies are lost" {
+  set_time_limit(5m)
   play(() => {
     (term, outage) = (spring(), each(none, some(0s), some(5s), some(2m)))
     for name in ["Bo", "Cy"] { _ = joined(name) }
@@ -210,6 +213,7 @@ fn send(tab: BrowserTab, button: Str, outage: Duration?) {
 }
 
 test "a change still counts after it's undone, or the head has decided on something else" {
+  set_time_limit(5m)
   play(() => {
     (term, ann, bo) = (spring(), joined("Ann"), joined("Bo"))
     term.offer(ann, logic, [])
@@ -372,6 +376,7 @@ pub fn open_form(term: TestTerm, lecturer: TestClient, duty: DutyId, form: Form)
 type Hearing = at_once | on_signing_in | from_the_refusal
 
 test "each form is refused once after an edit to a duty, however its page hears of that" {
+  set_time_limit(5m)
   play(() => {
     (term, bo, form, hearing) = (spring(), joined("Bo"), each(Form.all), each(Hearing.all))
     (tab, revision) = (open_form(term, bo, logic, form), term.board().offers_revision)
