@@ -25,7 +25,7 @@ None.
 19. Holding an offer back changes nothing in it, and ends no standby.
 20. A refused adoption changes nothing, and says why.
 21. A dialog whose decision was saved never makes a second one.
-22. No new name or title, for a person, a duty or a term, has U+2800, any of U+FFF9 to U+FFFC, or a control character other than white space.
+22. No newly entered name or title, for a person, a duty or a term, has U+2800, any of U+FFF9 to U+FFFC, or a control character other than white space.
 
 Who may see and do what:
 

@@ -27,6 +27,7 @@ Every change keeps these rules, which are also checked as it's saved (src/state.
 - Only the head changes terms, duties or what's adopted, or removes someone else's offer or standby.
 - A duty doesn't change while an offer or a standby takes it or names it, and a closed term doesn't change until it's reopened.
 - Nobody is given a name that someone else has. Which spellings count as the same name is only tested, so two names can still look alike.
+- No new name for a person or a term, and no title that's added to a term or edited, has a character from the list of blank ones. Which characters are on that list is only tested, and so is that a new term's first duties are just copies.
 - Every change to offers or standbys adds one line to the history, with who made it and when, and the history is only added to.
 - That line lists just the offers and standbys that changed, each with its duty, conditions and lecturer. It leaves out a standby that ends because its lecturer makes an ordinary offer for that duty.
 - An adoption's line also lists the offers that it held back, and separately those that it left blocked. A handover's line has its number.
@@ -54,7 +55,10 @@ The rest is proved only of the functions that decide (share/settling.stet and sr
 - Which offers are marked, a form's warning about them, and the list of what would stop an adoption. Each is compared with a slow model, and the list with the server's refusal, for any ticks.
 - Who has tick boxes, how long the ticks last, and what the confirmation says.
 - The order of a duty's standbys, their marks, their forecasts, and where else they're shown. Forecasts and the list in "What stands" are compared with a slow model, and a handover's forecast with what the server then does.
-- That an offer's or a standby's form keeps its conditions and its note until they're sent.
+- That a decision is refused once just if a colleague has changed what it's about, whether the head was watching, offline, signed out or saving something else. It's tried for all six kinds of decision, after generated mixes of those.
+- That a decision's dialog closes once it's saved, and otherwise keeps its reason, through late and lost replies and an ended session.
+- That an offer's or a standby's form keeps its conditions and its note until they're sent, and lists first the duty whose whole title was typed.
+- That each form says why it refuses a blank character, and that a name or a title that was saved with one stops nothing else (test/fourth_release).
 - That the board shows the right round for each blocked offer, and that an offer is refused if a duty has been edited since its lecturer looked.
 - In the history: the head's reasons, which conditions were unmet, whether something was withdrawn or declined, whether a vacant duty's new offer was made or brought in, that none is listed twice, and reading it back in order, with its times and everyone's name of today. Three tests open stores that earlier releases wrote (test/first_release, test/second_release, test/third_release).
 - Who may read what, and that duties' titles and terms' names aren't repeated. The history knows a duty by its title.
@@ -63,12 +67,13 @@ The rest is proved only of the functions that decide (share/settling.stet and sr
 
 ## Limits
 - People choose their own names. One that only looks like a colleague's, by a letter such as a Cyrillic "А" or by reversed text, isn't refused.
+- A new name or title can't have U+2800, any of U+FFF9 to U+FFFC, or a control character other than white space. No list can cover all that a font leaves blank, so some other character may still let one pass for another. Those that are already saved stay as they are.
 - The history shows everyone by today's name, with one exception. A line that was saved before the history recorded lecturers' accounts keeps the names that it lists, which may since have passed to someone else. Its author still has today's name. A name that the head typed in a reason stays as typed.
 
 ## Finding your way
 - share/ is used by both the server and the page. Start with settling.stet, which is the whole idea.
 - src/ is the server. term.stet and its parts change a term, term_rules.stet judges each change, history_rules.stet judges its line in the history, handovers.stet says what stops a standby from being brought in, and access.stet says who may do what. No table is private, since the whole faculty sees every term.
-- site/src/ is the page, with a file for each screen. It uses Stet's data table, tabs, dialogs, menus, toasts, drafts and MultiSelect. It leaves out extra/zoomable, since the map keeps one width and grows down the page, and RelativeTime, which only shows the date to a mouse.
+- site/src/ is the page, with a file for each screen. looks.stet keeps track of what colleagues have changed since a screen was opened, in place of Stet's `deciding_on`, which a sign-in or another save resets. The page uses Stet's data table, tabs, dialogs, menus, toasts, drafts and MultiSelect. It leaves out extra/zoomable, since the map keeps one width and grows down the page, and RelativeTime, which only shows the date to a mouse.
 
 ## Putting it online
 Stet's pages are experimental, and `stet doc KNOWN.pages` lists their known bugs.
