@@ -187,7 +187,14 @@ view PledgeFields(
 ) {
   live named = (@draft.conditions.value() else Set()).keys()
   live forecast = prospects.if_offered(board, entry.id, @named)
-  live matches = matching(board, @search).filter(other => other.id != entry.id)
+  live by_title = Map.of(board.entries, other => (unicode.name_key(other.duty.title), other.id))
+  live whole_match = @by_title.get(unicode.name_key(@search))
+
+  // Enter picks the first, so a duty whose whole title was typed goes ahead of the other matches.
+  live matches = board.entries
+    .filter(other => other.id != entry.id)
+    .filter(other => other.id == @whole_match or text_search.contains(other.duty.title, @search))
+    .sorted_by(other => other.id != @whole_match)
 
   <p class="pledge">
     "I'll take {entry.duty.title}, {wording.proviso(@named.map(id => title_of(board, id)))}."
@@ -220,15 +227,6 @@ view PledgeFields(
     </combobox.MultiSelect>
   </div>
   <label>"A note for colleagues" <textarea value={edit @draft.note}></textarea></label>
-}
-
-// Enter picks the first, so a duty whose whole title was typed goes ahead of those that contain it.
-fn matching(board: Board, typed: Str) -> List<Entry> {
-  wanted = unicode.name_key(typed)
-  whole = board.entries.filter(entry => unicode.name_key(entry.duty.title) == wanted)
-  whole + board.entries.filter(entry => {
-    text_search.contains(entry.duty.title, typed) and not whole.has(entry)
-  })
 }
 
 // A duty may be removed while it's chosen. It stays in sight, and the server refuses the offer.
