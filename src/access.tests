@@ -2,7 +2,7 @@ import server/access_test { Customer }
 import server/scenarios { anonymous }
 import server/two_worlds
 import ./account { joined, signed_in }
-import ./faculty { autumn, ethics, exams, logic, metaphysics, on_condition, theses }
+import ./faculty { autumn, ethics, exams, library, logic, on_condition, theses }
 import ./main { play }
 import ./people { invited }
 import ./terms
@@ -54,8 +54,8 @@ fn set_up_users(name: Str) -> Customer {
   // The test copies these calls, since it couldn't make up ones that work.
   term = autumn(name: name)
   for duty in [logic, ethics, exams] { term.offer(head, duty, []) }
-  term.offer(head, theses, [logic, metaphysics])
-  _ = head.send(term.changing(theses, [ethics, metaphysics]))
+  term.offer(head, theses, [logic, library])
+  _ = head.send(term.changing(theses, [ethics, library]))
   _ = head.send(Server.terms.start("After {name}", term.id))
   _ = head.send(term.changing(logic, [ethics]))
   head.send(term.withdrawing(exams))

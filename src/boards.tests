@@ -4,7 +4,7 @@ import test_tabs { BrowserTab, becomes_true, css, in_row, wait }
 import server/scenarios
 import ../share/duty { Pledge }
 import ./account { joined, signed_in }
-import ./faculty { autumn, ethics, exams, logic, metaphysics, midterm, on_condition, theses }
+import ./faculty { autumn, ethics, exams, library, logic, midterm, on_condition, theses }
 import ./main { play }
 import ./people { invited }
 import ./duties
@@ -32,7 +32,7 @@ test "the head adds a duty, edits it and removes it" {
     tab.click("Add")
     expect tab.is_visible("Admissions has been added.") and tab.value("Title") == ""
     tab.click("Done")
-    expect titles(tab) == ["Admissions", "Ethics", "Exams", "Logic", "Metaphysics", "Theses"]
+    expect titles(tab) == ["Admissions", "Ethics", "Exams", "Library", "Logic", "Theses"]
 
     tab.click("Admissions")
     tab.click("Edit duty")
@@ -41,7 +41,7 @@ test "the head adds a duty, edits it and removes it" {
     expect tab.is_visible("Committee · 15 hours")
     tab.click("Remove duty")
     tab.click("Remove")
-    expect titles(tab) == ["Ethics", "Exams", "Logic", "Metaphysics", "Theses"]
+    expect titles(tab) == ["Ethics", "Exams", "Library", "Logic", "Theses"]
   })
 }
 
@@ -115,9 +115,9 @@ test "a lecturer sees what their offer would do, makes it, changes it and withdr
 test "a blocked offer names the duties at the far end of its chain" {
   play(() => {
     (term, ann) = (autumn(), joined("ann"))
-    term.offer(ann, logic, [ethics, metaphysics])
+    term.offer(ann, logic, [ethics, library])
     term.offer(ann, ethics, [exams, theses])
-    term.offer(ann, metaphysics, [])
+    term.offer(ann, library, [])
     tab = joined("bo").open_tab("/terms/{term.id}/duties/{logic}")
     expect tab.texts(css(".note strong")) == ["Set aside in round 2."]
     expect tab.texts(css(".note a")) == ["Exams", "Theses"]
@@ -162,17 +162,17 @@ test "the board shows each figure and offer, and follows a colleague's change" {
     expect tab.count(css(".tally span")) == 5 and tab.count(css(".tally .is-blocked")) == 2
     expect column(tab, 3) == [
       "bo if Logic is covered",
-      "ann if Logic and Metaphysics are covered",
-      "ann with no conditions",
+      "ann if Library and Logic are covered",
       "bo if Theses is covered",
+      "ann with no conditions",
       "Make an offer",
     ]
-    expect column(tab, 4) == ["Can stand", "Blocked", "Adopted", "Blocked", "No offer"]
+    expect column(tab, 4) == ["Can stand", "Blocked", "Blocked", "Adopted", "No offer"]
     expect tab.texts(css("#own-offers li"))
       == ["Exams Waiting for Theses Blocked", "Logic 10 hours Adopted"]
     expect tab.texts(css("#openings li")) == ["Theses Holds up 2 offers Unblocks 2"]
 
-    _ = ann.send(term.changing(exams, [metaphysics, ethics]))
+    _ = ann.send(term.changing(exams, [library, ethics]))
     bo.send(term.withdrawing(ethics))
     by_help: List<Text> = ["Theses Holds up 2 offers Unblocks 1", "Ethics Holds up 1 offer"]
     expect becomes_true(2s, () => tab.texts(css("#openings li")) == by_help)
@@ -180,7 +180,7 @@ test "the board shows each figure and offer, and follows a colleague's change" {
     term.offer(bo, ethics, [])
     term.offer(bo, theses, [exams])
     expect becomes_true(2s, () => tab.count(css("#openings")) == 0)
-    expect column(tab, 4) == ["Can stand", "Can stand", "Adopted", "Can stand", "Can stand"]
+    expect column(tab, 4) == ["Can stand", "Can stand", "Can stand", "Adopted", "Can stand"]
   })
 }
 
@@ -188,11 +188,11 @@ test "the map draws each undecided link, and replays the rounds" {
   play(() => {
     (term, ann, _) = midterm()
     tab = ann.open_tab("/terms/{term.id}/map")
-    expect tab.texts(css(".right li")) == ["Exams ann", "Metaphysics bo"]
+    expect tab.texts(css(".right li")) == ["Exams ann", "Library bo"]
     expect tab.texts(css(".left li")) == ["Theses No offer"]
     expect tab.count(css(".arrow")) == 2
     expect tab.attribute(css(".group svg"), "aria-label")
-      == "Exams needs Metaphysics. Metaphysics needs Theses."
+      == "Exams needs Library. Library needs Theses."
     expect tab.texts(css(".dot text")) == ["2", "1", "?"]
 
     // This one leaves the top right dot, which is Exams, just under its center at (140, 42).
@@ -202,7 +202,7 @@ test "the map draws each undecided link, and replays the rounds" {
     tab.click("Replay the rounds")
     expect tab.count(css(".dot.is-standing")) == 2 and tab.count(css(".arrow.is-standing")) == 1
     wait(2s)
-    expect tab.is_visible("Round 1 sets aside Metaphysics.")
+    expect tab.is_visible("Round 1 sets aside Library.")
     expect tab.texts(css(".dot text")) == ["1", "?"] and tab.count(css(".arrow.is-blocked")) == 1
     tab.type("Round", "0")
     wait(5s)
@@ -230,7 +230,7 @@ test "the workload adds up each lecturer's hours, and the download has only what
     (term, ann, bo) = midterm()
     term.offer(bo, theses, [])
     _ = ann.send(term.changing(exams, []))
-    _ = bo.send(term.changing(metaphysics, [ethics]))
+    _ = bo.send(term.changing(library, [ethics]))
     bo.send(term.withdrawing(ethics))
     tab = ann.open_tab("/terms/{term.id}/workload")
     expect tab.texts(css("tbody tr")) == ["ann Logic 10 40 0", "bo 0 160 80"]
@@ -294,7 +294,7 @@ test "conditions that have been picked are still there after a look at another d
     (term, ann, _) = midterm()
     tab = ann.open_tab("/terms/{term.id}/duties/{theses}")
     name_condition(tab, "Eth")
-    tab.click("Metaphysics")
+    tab.click("Library")
     tab.back()
     tab.click("Make this offer")
     expect term.entry(theses).offer?.pledge == on_condition([ethics])
@@ -329,7 +329,7 @@ test "either offer form saves all that was entered, however the lecturer left it
     }
 
     tab.click(if is_new { "Make this offer" } else { "Save" })
-    pledge = on_condition(if is_new { [ethics] } else { [logic, metaphysics, ethics] })
+    pledge = on_condition(if is_new { [ethics] } else { [logic, library, ethics] })
     expect term.entry(duty).offer?.pledge == Pledge { ..pledge, note: "Mornings, please." }
 
     // What has been saved doesn't come back as a draft.

@@ -4,9 +4,7 @@ import tasks
 import test_tabs { becomes_true, css, wait }
 import server/scenarios
 import ./account { joined }
-import ./faculty {
-  autumn, ethics, exams, leads_to, library, logic, metaphysics, midterm, spring, theses,
-}
+import ./faculty { autumn, ethics, exams, leads_to, library, logic, midterm, spring, theses }
 import ./main { play }
 import ./people { invited }
 import ./terms
@@ -37,9 +35,9 @@ test "adoption is refused after any change to an offer, even one that's been und
     term.offer(bo, exams, [theses])
     as_seen = term.adopting()
     match each(0..4) {
-      0 => term.offer(bo, ethics, [metaphysics])
+      0 => term.offer(bo, ethics, [library])
       1 => bo.send(term.withdrawing(exams))
-      2 => _ = bo.send(term.changing(exams, [metaphysics]))
+      2 => _ = bo.send(term.changing(exams, [library]))
       else => {
         _ = ann.send(term.changing(logic, [exams]))
         _ = ann.send(term.changing(logic, []))
@@ -212,10 +210,10 @@ test "everyone sees what survives and what blocked the rest, and the head adopts
       "Round 1",
       "Nobody has offered to take Theses.",
       "Round 2",
-      "The offer for Metaphysics is blocked. That leads back to Theses.",
+      "The offer for Library is blocked. That leads back to Theses.",
     ]
     expect anns.texts(css("#set-aside h3, #set-aside .reason")) == blockers
-    expect anns.texts(css("#set-aside li > div > a")) == ["Metaphysics", "Exams"]
+    expect anns.texts(css("#set-aside li > div > a")) == ["Library", "Exams"]
 
     head.click("What stands")
     head.click("Adopt what stands")
@@ -230,10 +228,10 @@ test "everyone sees what survives and what blocked the rest, and the head adopts
 test "only the offers that form a circle are marked as in one" with test_tabs {
   play(() => {
     (term, ann, _) = midterm()
-    term.offer(ann, theses, [metaphysics])
+    term.offer(ann, theses, [library])
     tab = ann.open_tab("/terms/{term.id}/outcome")
     expect tab.is_visible("4 offers can stand together")
-    expect tab.texts(css("#survivors li:has(.badge) a")) == ["Metaphysics", "Theses"]
+    expect tab.texts(css("#survivors li:has(.badge) a")) == ["Library", "Theses"]
   })
 }
 

@@ -42,7 +42,7 @@ test "a duty that has changed isn't removed unseen, and its id isn't used again"
       and e.code == "changed_elsewhere"
     term.head.send(Server.duties.remove(term.id, logic, Seen.of(now)))
     expect term.head.send(Server.duties.add(term.id, now)) == 6
-    expect term.board().entries.map(entry => entry.id) == [2, 3, 6, 4, 5]
+    expect term.board().entries.map(entry => entry.id) == [2, 3, 4, 6, 5]
   })
 }
 

@@ -15,31 +15,56 @@ import ./people
 import ./standbys
 import ./roles { Role }
 
-// The duties that `autumn` lists, by id.
+// The sample terms all list their duties in this order, so an id always means the same duty.
 pub const logic = 1
 pub const ethics = 2
 pub const exams = 3
-pub const metaphysics = 4
+pub const library = 4
 pub const theses = 5
 
 pub data TestTerm { id: Text, head: TestClient }
 
-// Starts a term with five duties. No two sets of them have the same number of hours.
+pub fn on_condition(conditions: [DutyId]) -> Pledge { Pledge { conditions: Set.of(conditions) } }
+
+// ## Sample terms
+
+// Has the first four duties, of ten hours each. The tickets' cases use this one.
+pub fn spring() -> TestTerm {
+  titles = ["Logic", "Ethics", "Exams", "Library"]
+  start_term("Spring", titles.map(title => Duty { title, hours: 10 }))
+}
+
+// Has all five duties. No two sets of them have the same number of hours.
 pub fn autumn(name: Str = "Autumn") -> TestTerm {
-  head = signed_in("admin")
-  id = head.send(Server.terms.start(name))
-  for duty in [
+  start_term(name, [
     Duty { title: "Logic", hours: 10 },
     Duty { title: "Ethics", hours: 20 },
     Duty { title: "Exams", kind: :committee, hours: 40 },
-    Duty { title: "Metaphysics", hours: 80 },
+    Duty { title: "Library", hours: 80 },
     Duty { title: "Theses", kind: :supervision, hours: 160 },
-  ] {
-    _ = head.send(Server.duties.add(id, duty))
-  }
+  ])
+}
 
+// An autumn in which Logic is adopted and Ethics stands. Exams waits for Library, which waits for
+// Theses. This returns the term with Ann, who has Logic and Exams, and Bo, who has the others.
+pub fn midterm() -> (TestTerm, TestClient, TestClient) {
+  (term, ann, bo) = (autumn(), joined("ann"), joined("bo"))
+  term.offer(ann, logic, [])
+  term.adopt()
+  term.offer(bo, ethics, [logic])
+  term.offer(ann, exams, [logic, library])
+  term.offer(bo, library, [theses])
+  (term, ann, bo)
+}
+
+fn start_term(name: Str, listed: [Duty]) -> TestTerm {
+  head = signed_in("admin")
+  id = head.send(Server.terms.start(name))
+  for duty in listed { _ = head.send(Server.duties.add(id, duty)) }
   TestTerm { id, head }
 }
+
+// ## Reading a term
 
 pub fn TestTerm.board(self) -> Board { @head.send(Server.boards.of_term(@id)) }
 
@@ -49,7 +74,15 @@ pub fn TestTerm.ids_with(self, status: Status) -> List<DutyId> {
   @board().with_status(status).map(entry => entry.id).sorted()
 }
 
-pub fn on_condition(conditions: [DutyId]) -> Pledge { Pledge { conditions: Set.of(conditions) } }
+// The names of the duty's standbys, in the board's order.
+pub fn TestTerm.standing_by_for(self, duty: DutyId) -> List<Text> {
+  @entry(duty).standbys.map(standby => copy standby.lecturer)
+}
+
+// Newest first.
+pub fn TestTerm.history(self) -> List<Line> { @head.send(Server.history.of_term(@id)).lines }
+
+// ## Changing one
 
 pub fn TestTerm.offer(self, lecturer: TestClient, duty: DutyId, conditions: [DutyId]) {
   lecturer.send(@offering(duty, conditions))
@@ -65,21 +98,21 @@ pub fn TestTerm.stand_by(
   lecturer.send(@standing_by(duty, conditions, note: note))
 }
 
-// The names of the duty's standbys, in the board's order.
-pub fn TestTerm.standing_by_for(self, duty: DutyId) -> List<Text> {
-  @entry(duty).standbys.map(standby => copy standby.lecturer)
-}
-
-// Newest first.
-pub fn TestTerm.history(self) -> List<Line> { @head.send(Server.history.of_term(@id)).lines }
-
 pub fn TestTerm.bring_in(self, duty: DutyId, name: Str) { @head.send(@bringing_in(duty, name)) }
 
 pub fn TestTerm.adopt(self, held_back: [DutyId] = []) {
   @head.send(@adopting(held_back: held_back))
 }
 
-// Each of these returns the call that a page would make if it were up to date.
+pub fn TestTerm.set_disabled(self, member_id: Str, is_disabled: Bool) {
+  @head.send(Server.people.set_disabled(member_id, is_disabled))
+}
+
+pub fn TestTerm.set_role(self, member_id: Str, role: Role) {
+  @head.send(Server.people.set_role(member_id, role))
+}
+
+// ## The calls that a page would make if it were up to date
 
 pub fn TestTerm.offering(self, duty: DutyId, conditions: [DutyId]) -> ExportCall<()> {
   Server.offers.make(@id, duty, Seen.of(@board().duties_revision), on_condition(conditions))
@@ -153,42 +186,9 @@ fn TestTerm.pledge_for(self, duty: DutyId) -> Pledge {
   @entry(duty).offer?.pledge else panic("it has an offer")
 }
 
-// Logic is adopted and Ethics stands. Exams waits for Metaphysics, which waits for Theses. This
-// returns the term with Ann, who has Logic and Exams, and Bo, who has the others.
-pub fn midterm() -> (TestTerm, TestClient, TestClient) {
-  (term, ann, bo) = (autumn(), joined("ann"), joined("bo"))
-  term.offer(ann, logic, [])
-  term.adopt()
-  term.offer(bo, ethics, [logic])
-  term.offer(ann, exams, [logic, metaphysics])
-  term.offer(bo, metaphysics, [theses])
-  (term, ann, bo)
-}
+// ## A slow model of following conditions
 
-// `spring` has this after Logic, Ethics and Exams.
-pub const library = 4
-
-// Starts a term with four duties.
-pub fn spring() -> TestTerm {
-  head = signed_in("admin")
-  id = head.send(Server.terms.start("Spring"))
-  for title in ["Logic", "Ethics", "Exams", "Library"] {
-    _ = head.send(Server.duties.add(id, Duty { title, hours: 10 }))
-  }
-
-  TestTerm { id, head }
-}
-
-pub fn TestTerm.set_disabled(self, member_id: Str, is_disabled: Bool) {
-  @head.send(Server.people.set_disabled(member_id, is_disabled))
-}
-
-pub fn TestTerm.set_role(self, member_id: Str, role: Role) {
-  @head.send(Server.people.set_role(member_id, role))
-}
-
-// A slow model of following conditions, which tries every path. None needs more links than there
-// are duties.
+// This tries every path. None needs more links than there are duties.
 pub fn leads_to(board: Board, start: Entry, goal: Entry, links: Int = theses) -> Bool {
   start.id == goal.id
     or (links > 0 and board.entries.any(next => {

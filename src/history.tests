@@ -3,7 +3,7 @@ import test_tabs { css, wait }
 import server/scenarios { kill, start }
 import ../share/duty { Pledge }
 import ./account { joined, signed_in }
-import ./faculty { TestTerm, autumn, ethics, exams, logic, metaphysics, midterm, spring, theses }
+import ./faculty { TestTerm, autumn, ethics, exams, library, logic, midterm, spring, theses }
 import ./main { play, play_on }
 import ./people { invited }
 import ./terms
@@ -63,7 +63,7 @@ test "the head declines and releases, and everyone can read why" with test_tabs 
   play(() => {
     (term, ann, _) = midterm()
     term.adopt()
-    head = term.head.open_tab("/terms/{term.id}/duties/{metaphysics}")
+    head = term.head.open_tab("/terms/{term.id}/duties/{library}")
     head.click("Decline offer")
     head.type("A reason, which everyone can read", " ")
     head.click("Decline")
@@ -89,10 +89,10 @@ test "the head declines and releases, and everyone can read why" with test_tabs 
     expect tab.texts(css(".headline")) == [
       "Head of department released ann from Logic.",
       "ann offered to take Theses, if Ethics is covered.",
-      "Head of department declined bo's offer for Metaphysics.",
+      "Head of department declined bo's offer for Library.",
       "Head of department adopted 1 offer, in adoption 2.",
-      "bo offered to take Metaphysics, if Theses is covered.",
-      "ann offered to take Exams, if Logic and Metaphysics are covered.",
+      "bo offered to take Library, if Theses is covered.",
+      "ann offered to take Exams, if Library and Logic are covered.",
       "bo offered to take Ethics, if Logic is covered.",
       "Head of department adopted 1 offer, in adoption 1.",
       "ann offered to take Logic, with no conditions.",
@@ -102,7 +102,7 @@ test "the head declines and releases, and everyone can read why" with test_tabs 
     expect tab.texts(css(".taken li"))
       == ["Ethics bo, if Logic is covered", "Logic ann, with no conditions"]
     expect tab.texts(css(".left li"))
-      == ["Exams ann, waiting for Metaphysics", "Metaphysics bo, waiting for Theses"]
+      == ["Exams ann, waiting for Library", "Library bo, waiting for Theses"]
   })
 }
 
@@ -181,20 +181,20 @@ test "every kind of line has its own people's names of today, whoever was rename
         1 => term.offer(bo, ethics, [])
         2 => _ = bo.send(term.changing(ethics, [logic]))
         3 => term.offer(ann, exams, [theses])
-        4 => term.offer(term.head, metaphysics, [])
+        4 => term.offer(term.head, library, [])
         5 => term.adopt()
         6 => term.head.send(term.declining(exams))
         7 => term.head.send(term.releasing(logic))
         8 => bo.send(term.withdrawing(ethics))
-        9 => term.stand_by(ann, metaphysics, [])
-        10 => _ = ann.send(term.changing_standby(metaphysics, names[0], Pledge { note: "Gladly" }))
-        11 => term.stand_by(bo, metaphysics, [])
-        12 => term.head.send(term.declining_standby(metaphysics, names[1]))
-        13 => term.offer(bo, logic, [metaphysics])
-        14 => term.stand_by(term.head, logic, [metaphysics])
+        9 => term.stand_by(ann, library, [])
+        10 => _ = ann.send(term.changing_standby(library, names[0], Pledge { note: "Gladly" }))
+        11 => term.stand_by(bo, library, [])
+        12 => term.head.send(term.declining_standby(library, names[1]))
+        13 => term.offer(bo, logic, [library])
+        14 => term.stand_by(term.head, logic, [library])
         15 => term.bring_in(logic, names[2])
         16 => term.adopt()
-        17 => term.bring_in(metaphysics, names[0])
+        17 => term.bring_in(library, names[0])
         18 => term.offer(bo, ethics, [])
         19 => term.offer(ann, exams, [])
         20 => term.adopt(held_back: [ethics])
@@ -208,7 +208,7 @@ test "every kind of line has its own people's names of today, whoever was rename
       [1, 1],
       [0, 0],
       [2, 2],
-      [2, 1, 0, 2, 0],
+      [2, 1, 2, 0, 0],
       [2, 0],
       [2, 0, 1],
       [1, 1],

@@ -3,7 +3,7 @@ import tasks
 import server/scenarios { anonymous, kill, start }
 import ../share/duty { Duty }
 import ./account { joined }
-import ./faculty { autumn, ethics, exams, logic, metaphysics, midterm, on_condition, theses }
+import ./faculty { autumn, ethics, exams, library, logic, midterm, on_condition, theses }
 import ./main { play }
 import ./people { invited }
 import ./duties
@@ -23,7 +23,7 @@ test "a circle stands once its last offer is made, and falls when one is withdra
     expect term.ids_with(:standing) == [logic, ethics, exams]
     ann.send(term.withdrawing(logic))
     expect term.ids_with(:blocked) == [ethics, exams]
-    expect term.ids_with(:vacant) == [logic, metaphysics, theses]
+    expect term.ids_with(:vacant) == [logic, library, theses]
   })
 }
 

@@ -40,7 +40,7 @@ test "a term can start with another's duties, and be renamed" with scenarios {
     expect spring.head.send(Server.terms.rename(spring.id, Edit.of("Next", "Autumn"))) fails _
     _ = spring.head.send(Server.terms.rename(spring.id, Edit.of("Next", "Spring")))
     expect spring.board().name == "Spring"
-    expect spring.board().entries.map(entry => entry.duty.hours) == [20, 40, 10, 80, 160]
+    expect spring.board().entries.map(entry => entry.duty.hours) == [20, 40, 80, 10, 160]
     expect spring.head.send(Server.duties.add(spring.id, Duty { title: "Tea", hours: 1 })) == 6
   })
 }
