@@ -56,6 +56,11 @@ pub fn sign_in_by_form(tab: BrowserTab, name: Str, password: Str) {
   tab.click("Sign in")
 }
 
+// Setting a password in another browser ends all of that account's other sessions.
+pub fn end_sessions(name: Str) {
+  signed_in(name).send(Server.account.change_password("a-password", "a-password"))
+}
+
 test "signing in takes the right password, which its owner can change" with scenarios, test_tabs {
   play(() => {
     (_, tab) = (joined("ann"), open_tab("/"))

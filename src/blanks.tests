@@ -7,6 +7,7 @@ import ./account { joined, mailed_code, signed_in }
 import ./faculty { TestTerm, library, spring }
 import ./main { play, play_on }
 import ./reset
+import ./screens { board_page, duty_page }
 import ./terms
 import ./people
 
@@ -35,8 +36,8 @@ test "each form refuses a blank character and says why, and takes an ordinary na
     tab = match form {
       :own_name => ann.open_tab("/account")
       :invitation => term.head.open_tab("/people")
-      :new_duty | :term_name => term.head.open_tab("/terms/{term.id}")
-      :edit_duty => term.head.open_tab("/terms/{term.id}/duties/{library}")
+      :new_duty | :term_name => board_page(term, term.head)
+      :edit_duty => duty_page(term, term.head, library)
       :new_term => term.head.open_tab("/")
     }
 
@@ -82,7 +83,7 @@ test "those that are already saved open as they were, and stop no other change" 
     expect term.board().name == "Spring\u{fffc}"
 
     for duty in [2, 3] {
-      tab = term.head.open_tab("/terms/{term.id}/duties/{duty}")
+      tab = duty_page(term, term.head, duty)
       tab.click("Edit duty")
       tab.type("Hours in the term", "20")
       tab.click("Save")

@@ -8,20 +8,21 @@ import ./faculty { autumn, ethics, exams, library, logic, midterm, on_condition,
 import ./main { play }
 import ./people { invited }
 import ./duties
+import ./screens { board_page, conditions_field, duty_page, name_condition, note_field }
 import ./terms
 
 with scenarios, test_tabs
 
 fn titles(tab: BrowserTab) -> List<Text> { tab.texts(css("tbody .row-link")) }
 
-pub fn column(tab: BrowserTab, number: Int) -> List<Text> {
+fn column(tab: BrowserTab, number: Int) -> List<Text> {
   tab.texts(css("tbody tr > :nth-child({number})"))
 }
 
 test "the head adds a duty, edits it and removes it" {
   play(() => {
     term = autumn()
-    tab = term.head.open_tab("/terms/{term.id}")
+    tab = board_page(term, term.head)
     tab.click("Add duties")
     tab.type("Title", "Admissions")
     tab.type("Kind", "Committee")
@@ -48,7 +49,7 @@ test "the head adds a duty, edits it and removes it" {
 test "the head renames a term, closes it and reopens it" {
   play(() => {
     term = autumn()
-    tab = term.head.open_tab("/terms/{term.id}")
+    tab = board_page(term, term.head)
     tab.click("Rename")
     tab.type("Name", "Michaelmas")
     tab.click("Save")
@@ -63,7 +64,7 @@ test "the head renames a term, closes it and reopens it" {
 test "a lecturer isn't offered the head's buttons" {
   play(() => {
     term = autumn()
-    tab = joined("ann").open_tab("/terms/{term.id}")
+    tab = board_page(term, joined("ann"))
     expect not tab.is_visible(each("Add duties", "Rename", "Close term"))
     tab.visit("/terms/{term.id}/duties/{logic}")
     expect tab.is_visible("Course · 10 hours") and not tab.is_visible("Edit duty")
@@ -72,23 +73,18 @@ test "a lecturer isn't offered the head's buttons" {
   })
 }
 
-pub fn name_condition(tab: BrowserTab, title: Str) {
-  tab.type("Only if these duties are covered", title)
-  tab.click(css("[role=option]"))
-}
-
 test "a lecturer sees what their offer would do, makes it, changes it and withdraws it" {
   play(() => {
     term = autumn()
     term.offer(joined("bo"), ethics, [logic])
-    tab = joined("ann").open_tab("/terms/{term.id}/duties/{logic}")
+    tab = duty_page(term, joined("ann"), logic)
     expect tab.texts(css("#dependents li")) == ["Ethics bo, if Logic is covered Blocked"]
     name_condition(tab, "eth")
     name_condition(tab, "thes")
     expect tab.is_visible("I'll take Logic, if Ethics and Theses are covered.")
     expect tab.texts(css(".note"))
       == ["This offer would be blocked until someone offers to take Theses."]
-    tab.type("A note for colleagues", "Mornings, please.")
+    tab.type(note_field, "Mornings, please.")
     tab.click("Make this offer")
     expect tab.has_text(css(".note"), "Set aside in round 1.")
       and tab.is_visible("Mornings, please.")
@@ -118,7 +114,7 @@ test "a blocked offer names the duties at the far end of its chain" {
     term.offer(ann, logic, [ethics, library])
     term.offer(ann, ethics, [exams, theses])
     term.offer(ann, library, [])
-    tab = joined("bo").open_tab("/terms/{term.id}/duties/{logic}")
+    tab = duty_page(term, joined("bo"), logic)
     expect tab.texts(css(".note strong")) == ["Set aside in round 2."]
     expect tab.texts(css(".note a")) == ["Exams", "Theses"]
     expect not tab.is_visible(each("Change offer", "Withdraw offer", "Make this offer"))
@@ -128,7 +124,7 @@ test "a blocked offer names the duties at the far end of its chain" {
 test "of two lecturers who both see a duty as free, the second is told" {
   play(() => {
     (term, ann) = (autumn(), joined("ann"))
-    tab = joined("bo").open_tab("/terms/{term.id}/duties/{logic}")
+    tab = duty_page(term, joined("bo"), logic)
     tab.set_network(:late_request(2s))
     tab.click("Make this offer")
     term.offer(ann, logic, [])
@@ -141,7 +137,7 @@ test "of two lecturers who both see a duty as free, the second is told" {
 test "an offer is made once, whatever the network does" {
   play(() => {
     term = autumn()
-    tab = joined("ann").open_tab("/terms/{term.id}/duties/{logic}")
+    tab = duty_page(term, joined("ann"), logic)
     tab.set_network(each(:lost_request(1), :lost_reply(1), :repeat(5s)))
     tab.click("Make this offer")
     wait(45s)
@@ -266,11 +262,11 @@ test "every screen has something to say about a term with no duties" {
 test "there's no form for the office, or for anyone once the term is closed" {
   play(() => {
     (term, ann, _) = midterm()
-    clerk = invited("clerk", :office).0.open_tab("/terms/{term.id}/duties/{theses}")
+    clerk = duty_page(term, invited("clerk", :office).0, theses)
     expect clerk.is_visible("Nobody has offered to take this duty.")
 
     term.head.send(Server.terms.set_closed(term.id, true))
-    tab = each(ann, term.head).open_tab("/terms/{term.id}/duties/{each(logic, exams, theses)}")
+    tab = duty_page(term, each(ann, term.head), each(logic, exams, theses))
     expect tab.count(css("main h1")) == 1 and tab.count(css("main button")) == 0
   })
 }
@@ -278,8 +274,8 @@ test "there's no form for the office, or for anyone once the term is closed" {
 test "a condition that's typed but not picked doesn't make an unconditional offer" {
   play(() => {
     term = autumn()
-    tab = joined("ann").open_tab("/terms/{term.id}/duties/{logic}")
-    tab.type("Only if these duties are covered", "Ethics")
+    tab = duty_page(term, joined("ann"), logic)
+    tab.type(conditions_field, "Ethics")
     tab.click("Make this offer")
     expect term.entry(logic).status is :vacant
     expect tab.is_visible("Pick that duty from the list, or clear what you've typed.")
@@ -292,7 +288,7 @@ test "a condition that's typed but not picked doesn't make an unconditional offe
 test "conditions that have been picked are still there after a look at another duty" {
   play(() => {
     (term, ann, _) = midterm()
-    tab = ann.open_tab("/terms/{term.id}/duties/{theses}")
+    tab = duty_page(term, ann, theses)
     name_condition(tab, "Eth")
     tab.click("Library")
     tab.back()
@@ -311,7 +307,7 @@ test "either offer form saves all that was entered, however the lecturer left it
     var tab = ann.open_tab(address)
     if not is_new { tab.click("Change offer") }
     name_condition(tab, "Eth")
-    tab.type("A note for colleagues", "Mornings, please.")
+    tab.type(note_field, "Mornings, please.")
     match each(Detour.all) {
       :reload => tab.reload()
       :link_and_back => {
@@ -343,7 +339,7 @@ test "either offer form saves all that was entered, however the lecturer left it
 test "a lecturer is told if their offer is adopted while they're adding a condition" {
   play(() => {
     (term, _, bo) = midterm()
-    tab = bo.open_tab("/terms/{term.id}/duties/{ethics}")
+    tab = duty_page(term, bo, ethics)
     tab.click("Change offer")
     name_condition(tab, "Thes")
     term.adopt()
@@ -358,7 +354,7 @@ test "a lecturer is told if their offer is adopted while they're adding a condit
 test "a change that was canceled doesn't come back" {
   play(() => {
     (term, _, bo) = midterm()
-    tab = bo.open_tab("/terms/{term.id}/duties/{ethics}")
+    tab = duty_page(term, bo, ethics)
     tab.click("Change offer")
     name_condition(tab, "Thes")
     tab.click("Cancel")
@@ -371,7 +367,7 @@ test "a change that was canceled doesn't come back" {
 test "the form doesn't say that an offer would stand once a duty that it names has been removed" {
   play(() => {
     term = autumn()
-    tab = joined("ann").open_tab("/terms/{term.id}/duties/{logic}")
+    tab = duty_page(term, joined("ann"), logic)
     name_condition(tab, "Eth")
     term.head.send(Server.duties.remove(term.id, ethics, Seen.of(term.entry(ethics).duty)))
     expect becomes_true(2s, () => tab.is_visible("I'll take Logic, if a removed duty is covered."))

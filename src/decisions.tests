@@ -7,6 +7,7 @@ import ./account { joined }
 import ./faculty { autumn, ethics, exams, leads_to, library, logic, midterm, spring, theses }
 import ./main { play }
 import ./people { invited }
+import ./screens { adopt_in, board_page, outcome_page }
 import ./terms
 
 with scenarios
@@ -100,7 +101,7 @@ test "whatever races an adoption, it takes what the head saw or nothing" (_seed:
     expect term.ids_with(:adopted) == expected
 
     // The history had five lines, and has one more for each call that worked.
-    lines = term.head.send(Server.history.of_term(term.id)).lines.reversed()
+    lines = term.history().reversed()
     expect lines.size == 5 + replies.count(reply => reply.status() < 300)
     expect (lines[5].event is :adopted(_, _, _)) == adopted
     expect (lines[5].event is :released(_, _, _)) == released
@@ -136,10 +137,10 @@ test "only the head adopts, and not in a closed term or for someone who has left
     term.offer(ann, logic, [])
     expect ann.send(term.adopting()) fails e and e.kind is :forbidden
 
-    term.head.send(Server.people.set_disabled(ann_id, true))
+    term.set_disabled(ann_id, true)
     expect term.head.send(term.adopting()) fails e
       and e.message.contains("ann's account is disabled")
-    term.head.send(Server.people.set_disabled(ann_id, false))
+    term.set_disabled(ann_id, false)
 
     term.head.send(Server.terms.set_closed(term.id, true))
     expect term.head.send(term.adopting()) fails e and e.message.contains("has been closed")
@@ -201,8 +202,7 @@ test "only the head releases, only an adopted offer, and only from a screen that
 test "everyone sees what survives and what blocked the rest, and the head adopts" with test_tabs {
   play(() => {
     (term, ann, _) = midterm()
-    (head, anns) =
-      (term.head.open_tab("/terms/{term.id}"), ann.open_tab("/terms/{term.id}/outcome"))
+    (head, anns) = (board_page(term, term.head), outcome_page(term, ann))
     expect anns.is_visible("1 offer can stand") and not anns.is_visible("Adopt what stands")
     expect anns.has_text(css(".verdict"), "That covers 20 hours.")
     expect anns.texts(css("#survivors li")) == ["Ethics bo, if Logic is covered"]
@@ -229,7 +229,7 @@ test "only the offers that form a circle are marked as in one" with test_tabs {
   play(() => {
     (term, ann, _) = midterm()
     term.offer(ann, theses, [library])
-    tab = ann.open_tab("/terms/{term.id}/outcome")
+    tab = outcome_page(term, ann)
     expect tab.is_visible("4 offers can stand together")
     expect tab.texts(css("#survivors li:has(.badge) a")) == ["Library", "Theses"]
   })
@@ -239,7 +239,7 @@ test "the head is stopped if an offer changes as they decide, whether or not the
     with test_tabs {
   play(() => {
     (term, ann, _) = midterm()
-    tab = term.head.open_tab("/terms/{term.id}/outcome")
+    tab = outcome_page(term, term.head)
     tab.click("Adopt what stands")
     if each(true, false) {
       term.offer(ann, theses, [])
@@ -255,8 +255,7 @@ test "the head is stopped if an offer changes as they decide, whether or not the
     wait(10s)
     expect tab.has_text(css("body"), "has changed since") and term.ids_with(:adopted) == [logic]
     expect tab.is_visible("4 offers can stand together")
-    tab.click("Adopt what stands")
-    tab.click("Adopt")
+    adopt_in(tab)
     expect term.ids_with(:adopted).size == 5
   })
 }
@@ -266,7 +265,7 @@ test "a blocked condition leads back only to the duties that it needs" with test
     (term, ann, bo) = (spring(), joined("Ann"), joined("Bo"))
     term.offer(ann, logic, [ethics, library])
     term.offer(bo, ethics, [exams])
-    tab = ann.open_tab("/terms/{term.id}/outcome")
+    tab = outcome_page(term, ann)
     unmet = "Nobody has offered to take Library. The offer for Ethics is blocked."
     expect tab.texts(css(".reason")).last() == "{unmet} That leads back to Exams."
     _ = bo.send(term.changing(ethics, [exams, library]))
@@ -287,7 +286,7 @@ test "each reason links to just the vacant duties behind its blocked conditions"
       term.offer(term.head, duty, conditions.filter(named => named != duty))
     }
 
-    (board, tab) = (term.board(), term.head.open_tab("/terms/{term.id}/outcome"))
+    (board, tab) = (term.board(), outcome_page(term, term.head))
     for entry in board.with_status(:blocked) {
       blocked = board.with_status(:blocked).filter(named => entry.names(named.id))
       behind =

@@ -1,12 +1,11 @@
 // A dialog whose decision was saved never makes a second one.
 import test_tabs { BrowserTab, css, wait }
 import server/scenarios { TestClient }
-import ./account { joined, sign_in_by_form }
+import ./account { end_sessions, joined, sign_in_by_form }
 import ./faculty { TestTerm, logic, spring }
-import ./looks { Decision, end_sessions }
 import ./main { play }
 import ./people { invited }
-import ./standby_screens { duty_page, reason_field }
+import ./screens { Decision, duty_page, reason_field }
 
 with scenarios, test_tabs
 

@@ -10,6 +10,7 @@ import ./account { joined, signed_in }
 import ./faculty { TestTerm, ethics, exams, leads_to, library, logic, on_condition, spring }
 import ./main { play, play_on }
 import ./people { invited }
+import ./screens { board_page, history_page, outcome_page }
 import ./terms
 
 with scenarios
@@ -26,7 +27,7 @@ test "a standby that's brought in is an open offer, word for word" with test_tab
     entry = term.entry(logic)
     expect entry.lecturer() == "Cy" and entry.offer?.pledge == Pledge { note: "Mornings" }
     expect entry.standbys.is_empty() and term.ids_with(:standing) == [logic, ethics]
-    tab = cy.open_tab("/terms/{term.id}/history")
+    tab = history_page(term, cy)
     expect tab.count(css(".headline")) == lines + 1
     expect tab.texts(css(".headline"))[0]
       == "Head of department brought in Cy in place of Ann, to take Logic, with no conditions."
@@ -44,7 +45,7 @@ test "a blocked standby can be brought in, even to a vacant duty, and the others
     ann.send(term.withdrawing(logic))
     term.bring_in(logic, "Cy")
     expect term.ids_with(:blocked) == [logic] and term.standing_by_for(logic) == ["Bo", "Di"]
-    expect ann.open_tab("/terms/{term.id}/history").texts(css(".headline"))[0]
+    expect history_page(term, ann).texts(css(".headline"))[0]
       == "Head of department brought in Cy to take Logic, if Library is covered."
   })
 }
@@ -119,7 +120,7 @@ test "a handover renumbers what relied on the duty, adopts nothing else, and sur
     }
 
     expect numbers(term) == [3, 3, 0, 1] and term.ids_with(:standing) == [exams]
-    tab = di.open_tab("/terms/{term.id}/history")
+    tab = history_page(term, di)
     expect tab.texts(css(".headline"))[0]
       == "Head of department handed Logic over from Ann to Cy in adoption 3, if Library is covered."
     expect tab.is_visible("It can't wait.")
@@ -312,7 +313,7 @@ test "a standby's forecast, and what bringing it in does, are right for any offe
     gained = others.filter(it => not it.is_covered() and would_stand(swapped, it))
     lost = others.filter(it => it.is_covered() and not would_stand(swapped, it))
 
-    tab = term.head.open_tab("/terms/{term.id}/outcome")
+    tab = outcome_page(term, term.head)
     expect (tab.count(css("#remedies li")) == 1)
       == (not is_marked and not board.entry(duty).is_covered() and would_stand(swapped, incoming))
     tab.visit("/terms/{term.id}/duties/{duty}")
@@ -361,7 +362,7 @@ test "a term from before standbys opens as it was, and one of its duties can be 
   play_on(files, () => {
     head = signed_in("admin")
     term = TestTerm { id: head.send(Server.terms.list())[0].id, head }
-    tab = term.head.open_tab("/terms/{term.id}")
+    tab = board_page(term, term.head)
     expect tab.texts(css("tbody tr")) == [
       "Ethics Course 10 Bo if Logic is covered Adopted",
       "Exams Course 10 Bo if Library is covered Blocked",

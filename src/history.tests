@@ -6,6 +6,7 @@ import ./account { joined, signed_in }
 import ./faculty { TestTerm, autumn, ethics, exams, library, logic, midterm, spring, theses }
 import ./main { play, play_on }
 import ./people { invited }
+import ./screens { decide_in, duty_page, history_page, reason_field }
 import ./terms
 
 with scenarios
@@ -63,12 +64,10 @@ test "the head declines and releases, and everyone can read why" with test_tabs 
   play(() => {
     (term, ann, _) = midterm()
     term.adopt()
-    head = term.head.open_tab("/terms/{term.id}/duties/{library}")
-    head.click("Decline offer")
-    head.type("A reason, which everyone can read", " ")
-    head.click("Decline")
+    head = duty_page(term, term.head, library)
+    decide_in(head, "Decline offer", "Decline", " ")
     expect head.is_visible("Give a reason, in up to 500 characters.")
-    head.type("A reason, which everyone can read", "Bo has enough to do.")
+    head.type(reason_field, "Bo has enough to do.")
     head.click("Decline")
     expect head.is_visible("Make this offer")
 
@@ -78,14 +77,14 @@ test "the head declines and releases, and everyone can read why" with test_tabs 
     head.click("Release from this duty")
     expect head.has_text(css("dialog"), "That would block Theses.")
     expect head.has_text(css("dialog"), "Nobody will be bound to Ethics any more")
-    head.type("A reason, which everyone can read", "Ann is on leave.")
+    head.type(reason_field, "Ann is on leave.")
     head.click("Release")
 
     // Ann's latest offer came after the head had opened this screen, so that press is stopped.
     expect head.has_text(css("dialog"), "has changed since")
     head.click("Release")
 
-    tab = ann.open_tab("/terms/{term.id}/history")
+    tab = history_page(term, ann)
     expect tab.texts(css(".headline")) == [
       "Head of department released ann from Logic.",
       "ann offered to take Theses, if Ethics is covered.",
@@ -112,7 +111,7 @@ test "each line shows its date and time, with no need for a mouse" with test_tab
     term.offer(ann, logic, [])
     wait(50h)
     term.adopt()
-    tab = ann.open_tab("/terms/{term.id}/history")
+    tab = history_page(term, ann)
     expect tab.texts(css("time")) == ["Mar 3, 2027, 11:00 AM", "Mar 1, 2027, 9:00 AM"]
   })
 }
@@ -129,7 +128,7 @@ test "a duty isn't credited to whoever takes its lecturer's old name" with test_
       start([])
     }
 
-    tab = bo.open_tab("/terms/{term.id}/history")
+    tab = history_page(term, bo)
     expect tab.texts(css(".headline")).last()
       == "Ann Lee offered to take Logic, with no conditions."
     expect tab.texts(css(".taken li")) == ["Logic Ann Lee, with no conditions"]
@@ -249,7 +248,7 @@ test "the first release's lines all open, in order, and new ones follow them" wi
     kill()
     start([])
 
-    tab = term.head.open_tab("/terms/{term.id}/history")
+    tab = history_page(term, term.head)
     expect tab.texts(css(".headline")) == [
       "Head of department 2 declined Bo's offer for Ethics.",
       "Head of department released Ann from Logic.",

@@ -10,6 +10,7 @@ import ./account { joined, signed_in }
 import ./faculty { TestTerm, ethics, exams, library, logic, spring, theses }
 import ./main { play, play_on }
 import ./people { invited }
+import ./screens { adopt_in, board_page, has_alert, history_page, outcome_page }
 import ./terms
 import ./offers
 
@@ -37,15 +38,14 @@ test "an offer that's held back stays as it was, and has its own place in the ad
     term.adopt(held_back: [ethics, exams, library])
     expect term.ids_with(:adopted) == [logic] and term.entry(ethics) == held
     expect term.history().size == lines + 1
-    expect bo.open_tab("/terms/{term.id}/history").texts(css(".timeline h3, .timeline .list li"))
-      == [
-        "Adopted",
-        "Logic Ann, with no conditions",
-        "Held back",
-        "Ethics Bo, if Logic is covered",
-        "Left blocked",
-        "Exams Cy, waiting for Library",
-      ]
+    expect history_page(term, bo).texts(css(".timeline h3, .timeline .list li")) == [
+      "Adopted",
+      "Logic Ann, with no conditions",
+      "Held back",
+      "Ethics Bo, if Logic is covered",
+      "Left blocked",
+      "Exams Cy, waiting for Library",
+    ]
 
     // Nor does unticking one that has been adopted.
     term.adopt(held_back: [logic])
@@ -110,24 +110,11 @@ test "of two adoptions with different ticks and a withdrawal, the first decides"
 
 // ## Through the page
 
-pub fn outcome_for_head(term: TestTerm) -> BrowserTab {
-  term.head.open_tab("/terms/{term.id}/outcome")
-}
-
 // The titles of the offers that have a box, and then of those whose box is ticked.
 fn boxes(tab: BrowserTab) -> (List<Text>, List<Text>) {
   titles = tab.texts(css("#survivors li:has(input) a"))
   ticked = titles.filter(title => tab.is_checked("Adopt {title}"))
   (titles, ticked)
-}
-
-pub fn adopt_in(tab: BrowserTab) {
-  tab.click("Adopt what stands")
-  tab.click("Adopt")
-}
-
-fn has_alert(tab: BrowserTab, words: Str) -> Bool {
-  tab.texts(css("[role=alert]")).any(text => text.contains(words))
 }
 
 test "the head holds an offer back, and a fresh visit takes it" with test_tabs {
@@ -137,7 +124,7 @@ test "the head holds an offer back, and a fresh visit takes it" with test_tabs {
     term.offer(joined("Bo"), ethics, [])
     joined("Cy").send(Server.offers.make(term.id, exams, Seen.of(0), Pledge { note: "Mornings" }))
     term.stand_by(joined("Di"), exams, [])
-    (tab, held) = (outcome_for_head(term), term.entry(exams))
+    (tab, held) = (outcome_page(term, term.head), term.entry(exams))
     expect boxes(tab).1 == ["Ethics", "Exams", "Logic"]
     tab.click("Adopt Exams")
     tab.click("Adopt what stands")
@@ -149,7 +136,7 @@ test "the head holds an offer back, and a fresh visit takes it" with test_tabs {
     expect tab.is_visible("You've adopted 2 offers.") and boxes(tab) == (["Exams"], [])
     expect term.ids_with(:adopted) == [logic, ethics] and term.entry(exams) == held
 
-    other = term.head.open_tab("/terms/{term.id}/history")
+    other = history_page(term, term.head)
     expect other.count(css(".headline")) == 5
     expect other.texts(css(".headline"))[0] == "Head of department adopted 2 offers, in adoption 1."
     expect other.texts(css(".held-back li")) == ["Exams Cy, with no conditions"]
@@ -166,7 +153,7 @@ test "every fresh visit starts with all ticked" with test_tabs {
   play(() => {
     term = spring()
     for duty in [logic, ethics] { term.offer(term.head, duty, []) }
-    tab = outcome_for_head(term)
+    tab = outcome_page(term, term.head)
     tab.click("Adopt Ethics")
     wait(5s)
     match each(0..3) {
@@ -189,7 +176,7 @@ test "only offers that stand have boxes, and one that's held back is still its l
     term.offer(joined("Ann"), logic, [])
     term.offer(bo, ethics, [logic])
     term.offer(joined("Cy"), exams, [library])
-    tab = outcome_for_head(term)
+    tab = outcome_page(term, term.head)
     expect boxes(tab).0 == ["Ethics", "Logic"] and tab.count(css("main input")) == 2
     tab.click("Adopt Ethics")
     adopt_in(tab)
@@ -211,7 +198,7 @@ test "nothing is adopted with nothing ticked, and a circle goes in whole" with t
     term.offer(joined("Ann"), logic, [ethics])
     term.offer(joined("Bo"), ethics, [logic])
     term.offer(joined("Cy"), exams, [])
-    tab = outcome_for_head(term)
+    tab = outcome_page(term, term.head)
     for title in ["Logic", "Ethics", "Exams"] { tab.click("Adopt {title}") }
     expect tab.is_disabled("Adopt what stands") and tab.count(css("#obstacles")) == 0
     expect refusal_of(term, [logic, ethics, exams]).contains("No offer is ticked")
@@ -235,7 +222,7 @@ test "a stale look is refused and keeps its ticks, whether or not the page has h
     (term, bo) = (spring(), joined("Bo"))
     term.offer(joined("Ann"), logic, [])
     term.offer(bo, ethics, [])
-    tab = outcome_for_head(term)
+    tab = outcome_page(term, term.head)
     tab.click("Adopt Ethics")
     if each(true, false) {
       _ = bo.send(term.changing_note(ethics, "Afternoons"))
@@ -262,7 +249,7 @@ test "a duty stays unticked while its offer comes and goes, and another starts t
   play(() => {
     (term, ann, bo) = (spring(), joined("Ann"), joined("Bo"))
     term.offer(ann, logic, [])
-    tab = outcome_for_head(term)
+    tab = outcome_page(term, term.head)
     tab.click("Adopt Logic")
     if each(true, false) {
       _ = ann.send(term.changing(logic, [ethics]))
@@ -288,7 +275,7 @@ test "marks stop an adoption only on account of the ticked offers" with test_tab
     term.offer(cy, exams, [])
     term.set_disabled(ann_id, true)
     term.set_role(cy_id, :office)
-    tab = outcome_for_head(term)
+    tab = outcome_page(term, term.head)
     expect tab.texts(css("#obstacles a")) == ["Exams", "Logic"]
     tab.click("Adopt Logic")
     expect tab.texts(css("#obstacles a")) == ["Exams"]
@@ -313,8 +300,8 @@ test "holding back what relies on a leaver lets the rest through" with test_tabs
     term.offer(joined("Cy"), exams, [])
     term.stand_by(joined("Di"), logic, [])
     term.set_disabled(ann_id, true)
-    (tab, advice) =
-      (outcome_for_head(term), "Ann's account is disabled. Hand Logic over or release them first.")
+    tab = outcome_page(term, term.head)
+    advice = "Ann's account is disabled. Hand Logic over or release them first."
     expect tab.texts(css("#obstacles li")) == ["Logic {advice} Di is standing by for it."]
     adopt_in(tab)
     expect has_alert(tab, advice) and term.ids_with(:adopted) == [logic]
@@ -331,11 +318,11 @@ test "only the head has boxes or holds anything back, and only in an open term" 
     (term, ann) = (spring(), joined("Ann"))
     term.offer(ann, logic, if each(true, false) { [] } else { [ethics] })
     term.offer(joined("Bo"), ethics, [])
-    anns = ann.open_tab("/terms/{term.id}/outcome")
+    anns = outcome_page(term, ann)
     expect anns.count(css("#survivors li")) == 2 and anns.count(css("main input")) == 0
     expect ann.send(term.adopting(held_back: [ethics])) fails e and e.kind is :forbidden
 
-    tab = outcome_for_head(term)
+    tab = outcome_page(term, term.head)
     tab.click("Adopt Ethics")
     term.head.send(Server.terms.set_closed(term.id, true))
     wait(2s)
@@ -359,7 +346,7 @@ test "a term from before holding back opens as it was" with test_tabs {
   play_on(files, () => {
     head = signed_in("admin")
     term = TestTerm { id: head.send(Server.terms.list())[0].id, head }
-    tab = term.head.open_tab("/terms/{term.id}")
+    tab = board_page(term, term.head)
     expect tab.texts(css("tbody tr")) == [
       "Ethics Course 10 Bo if Logic is covered 1 standby Can stand",
       "Exams Course 10 Cy if Library is covered Blocked",

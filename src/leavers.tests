@@ -8,12 +8,12 @@ import server/scenarios { anonymous }
 import ../share/board { Entry }
 import ../share/settling { DutyId }
 import ./account { joined }
-import ./boards { name_condition }
+import ./boards
 import ./faculty { TestTerm, autumn, ethics, exams, leads_to, library, logic, spring, theses }
-import ./history
 import ./main { play }
 import ./people { invited }
 import ./roles { Role }
+import ./screens { adopt_in, board_page, duty_page, has_alert, name_condition, outcome_page }
 import ./terms
 
 with scenarios
@@ -30,9 +30,9 @@ test "nothing is adopted while an offer relies on a leaver's duty, until the hea
     term.offer(joined("Cy"), exams, [])
     expect term.ids_with(:standing) == [ethics, exams]
 
-    (board, lines) = (term.board(), term.head.send(Server.history.of_term(term.id)))
+    (board, lines) = (term.board(), term.history())
     expect term.head.send(term.adopting()) fails e and e.message == release_ann
-    expect term.board() == board and term.head.send(Server.history.of_term(term.id)) == lines
+    expect term.board() == board and term.history() == lines
 
     term.head.send(term.releasing(logic))
     expect term.ids_with(:blocked) == [ethics]
@@ -151,7 +151,7 @@ test "a lecturer and the head both see a leaver's duty before they rely on it" w
     term.set_disabled(ann_id, true)
     warning = "This offer would rely on Ann's offer for Logic, but Ann's account is disabled."
 
-    bo = joined("Bo").open_tab("/terms/{term.id}/duties/{ethics}")
+    bo = duty_page(term, joined("Bo"), ethics)
     expect bo.count(css("#reliance")) == 0
     name_condition(bo, "Logic")
     expect bo.texts(css("#reliance p")) == [warning]
@@ -167,10 +167,9 @@ test "a lecturer and the head both see a leaver's duty before they rely on it" w
     bo.click("What stands")
     expect bo.texts(css("#obstacles li")) == ["Logic {release_ann}"]
 
-    head = term.head.open_tab("/terms/{term.id}/outcome")
-    head.click("Adopt what stands")
-    head.click("Adopt")
-    expect head.texts(css("[role=alert]")).any(text => text.contains(release_ann))
+    head = outcome_page(term, term.head)
+    adopt_in(head)
+    expect has_alert(head, release_ann)
     head.click(css("#obstacles a"))
     expect head.texts(css(".offer .absence")) == ["Account disabled"]
     expect head.is_visible("Release from this duty")
@@ -199,7 +198,7 @@ test "a handover is advised only for an adopted duty that has an unmarked standb
       "Ann's account is disabled. Release them from Exams first.",
     ]
     expect term.adopt() fails e and e.message == advice.join(" ")
-    tab = bo.open_tab("/terms/{term.id}/outcome")
+    tab = outcome_page(term, bo)
     expect tab.texts(css("#obstacles a + small")).sorted() == advice.sorted()
   })
 }
@@ -211,15 +210,14 @@ test "an open screen follows the accounts, and the head's look stays good" with 
     term.offer(joined("Bo"), ethics, [logic])
     term.adopt()
     term.offer(joined("Cy"), exams, [ethics])
-    head = term.head.open_tab("/terms/{term.id}/outcome")
+    head = outcome_page(term, term.head)
 
     term.set_disabled(ann_id, true)
     expect becomes_true(3s, () => head.texts(css("#obstacles li")) == ["Logic {release_ann}"])
     term.set_disabled(ann_id, false)
     expect becomes_true(3s, () => head.count(css("#obstacles")) == 0)
     wait(1s)
-    head.click("Adopt what stands")
-    head.click("Adopt")
+    adopt_in(head)
     expect term.ids_with(:adopted) == [logic, ethics, exams]
   })
 }
@@ -232,7 +230,7 @@ test "a leaver's duty is marked even if it stops nothing, until the term is clos
     term.set_disabled(ann_id, true)
     term.offer(bo, ethics, [logic, library])
     term.offer(joined("Cy"), exams, [])
-    tab = bo.open_tab("/terms/{term.id}/outcome")
+    tab = outcome_page(term, bo)
     expect tab.is_visible("1 offer can stand") and tab.count(css("#obstacles")) == 0
     term.adopt()
     tab.click("Duties")
@@ -257,7 +255,7 @@ test "only the unadopted offers of someone in the office are marked" with test_t
     term.set_role(di_id, :office)
     term.offer(joined("Bo"), ethics, [logic])
 
-    tab = di.open_tab("/terms/{term.id}")
+    tab = board_page(term, di)
     expect marks_in_list(tab) == ["Library: Now in the office"]
     tab.click("What stands")
     expect tab.texts(css("#obstacles li")) == ["Library {di_has_moved}"]
@@ -273,7 +271,7 @@ test "a marked offer's page doesn't say that it will become binding" with test_t
   play(() => {
     (term, (di, di_id), is_disabled) = (spring(), invited("Di"), each(true, false))
     term.offer(di, library, [])
-    tab = term.head.open_tab("/terms/{term.id}/duties/{library}")
+    tab = duty_page(term, term.head, library)
     expect tab.texts(css(".offer .note"))
       == ["This offer stands. It becomes binding when the head adopts it."]
 
@@ -290,8 +288,8 @@ test "a mark reaches screens that are already open, even a form to change the of
   play(() => {
     (term, (di, di_id)) = (spring(), invited("Di"))
     term.offer(di, library, [])
-    list = joined("Bo").open_tab("/terms/{term.id}")
-    own = di.open_tab("/terms/{term.id}/duties/{library}")
+    list = board_page(term, joined("Bo"))
+    own = duty_page(term, di, library)
     own.click("Change offer")
     term.set_role(di_id, :office)
     wait(3s)
@@ -340,7 +338,7 @@ test "the marks, the warnings and the refusal are right for any offers and accou
   set_time_limit(5m)
   play(() => {
     (term, accounts) = drawn_term(seed)
-    (board, tab) = (term.board(), joined("Di").open_tab("/terms/{term.id}"))
+    (board, tab) = (term.board(), board_page(term, joined("Di")))
     marked = board.entries.filter(entry => expected_mark(entry, accounts) is not none)
     expect marks_in_list(tab)
       == marked.map(entry => Text("{entry.duty.title}: {expected_mark(entry, accounts) else ""}"))
@@ -383,7 +381,7 @@ test "whatever is ticked, the head is stopped by just what's listed, or binds ju
   play(() => {
     (term, accounts) = drawn_term(seed)
     (board, lines) = (term.board(), term.history())
-    (tab, standing) = (term.head.open_tab("/terms/{term.id}/outcome"), board.with_status(:standing))
+    (tab, standing) = (outcome_page(term, term.head), board.with_status(:standing))
     var rng = random.new(seed), ticked = List<Entry>(), unticked = List<Entry>()
     for entry in standing {
       if rng.below(3) > 0 {

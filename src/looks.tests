@@ -3,23 +3,16 @@ import calls { Edit }
 import test_tabs { BrowserTab, becomes_true, css, wait }
 import server/scenarios { TestClient }
 import ../share/duty { Duty, Pledge }
-import ../share/settling { DutyId }
-import ./account { joined, sign_in_by_form, signed_in }
+import ./account { end_sessions, joined, sign_in_by_form, signed_in }
 import ./duties
 import ./faculty { TestTerm, ethics, exams, library, logic, spring }
-import ./holding_back { adopt_in, outcome_for_head }
 import ./main { play }
-import ./standby_screens { duty_page, reason_field }
+import ./screens {
+  Decision, Form, adopt_in, decide_in, duty_page, note_field, open_form, outcome_page, reason_field,
+  stale_look,
+}
 
 with scenarios, test_tabs
-
-pub const stale_look =
-  "That wasn't saved, because this has changed since you opened it. Please check it and try again."
-
-// Setting a password in another browser ends all of that account's other sessions.
-pub fn end_sessions(name: Str) {
-  signed_in(name).send(Server.account.change_password("a-password", "a-password"))
-}
 
 // Ends the session in this tab, and signs in there again after `meanwhile`.
 fn away_from(tab: BrowserTab, name: Str, meanwhile: fn()) {
@@ -54,7 +47,7 @@ test "signing in again doesn't hide a change from an adoption, and keeps its tic
     (ann, bo, is_changed) = (joined("Ann"), joined("Bo"), each(true, false))
     term.offer(ann, logic, [])
     term.offer(joined("Cy"), ethics, [])
-    tab = outcome_for_head(term)
+    tab = outcome_page(term, term.head)
     tab.click("Adopt Ethics")
     while_signed_out(edit term, tab, it => if is_changed { replace_logic(it, ann, bo) })
     adopt_in(tab)
@@ -125,7 +118,7 @@ test "adding a duty or renaming the term doesn't hide a change from an adoption"
     (term, ann, bo) = (spring(), joined("Ann"), joined("Bo"))
     (is_renaming, is_changed) = (each(false, true), each(true, false))
     term.offer(ann, logic, [])
-    tab = outcome_for_head(term)
+    tab = outcome_page(term, term.head)
     save_slowly(tab, is_renaming, "Tea", () => if is_changed { replace_logic(term, ann, bo) })
     expect if is_renaming { term.board().name == "Tea" } else { term.entry(5).duty.title == "Tea" }
     adopt_in(tab)
@@ -179,7 +172,7 @@ test "the head's own changes on a duty's page refuse nothing, even if their repl
     for name in ["Bo", "Cy"] { term.stand_by(signed_in(name), logic, []) }
     tab.reload()
     tab.click("Change offer")
-    tab.type("A note for colleagues", "If need be")
+    tab.type(note_field, "If need be")
     send(tab, "Save", outage)
     tab.click("Withdraw offer")
     send(tab, "Withdraw", outage)
@@ -228,29 +221,16 @@ test "a change still counts after it's undone, or the head has decided on someth
     wait(2s)
     term.stand_by(bo, logic, [])
     wait(11m)
-    tab.click("Decline standby from Cy")
-    tab.type(reason_field, "Cy has enough.")
-    tab.click("Decline")
+    decide_in(tab, "Decline standby from Cy", "Decline", "Cy has enough.")
     expect term.standing_by_for(logic) == ["Bo"]
 
     (before, decision) = (term.board(), each(Decision.decline, :decline_standby, :bring_in))
-    tab.click(decision.button)
-    tab.type(reason_field, "It can't wait.")
-    tab.click(decision.verb)
+    decide_in(tab, decision.button, decision.verb, "It can't wait.")
     expect tab.is_visible(stale_look) and term.board() == before
   })
 }
 
 // ## Any decision, after anything
-
-pub table Decision | button: Str               | verb: Str {
-  adopt            | "Adopt what stands"       | "Adopt"
-  decline          | "Decline offer"           | "Decline"
-  decline_standby  | "Decline standby from Bo" | "Decline"
-  release          | "Release from this duty"  | "Release"
-  bring_in         | "Bring in Bo"             | "Bring in"
-  hand_over        | "Hand over to Bo"         | "Hand over"
-}
 
 // What the head is doing, and what a colleague does in that time. A target is the offer or the
 // standby that's about to be decided on.
@@ -270,7 +250,11 @@ test "a decision is refused once just if a colleague has changed what it's about
     if decision is :release | :hand_over { term.adopt() }
     term.offer(ann, exams, [ethics])
     is_adopting = decision is :adopt
-    tab = if is_adopting { outcome_for_head(term) } else { duty_page(term, term.head, logic) }
+    tab = if is_adopting {
+      outcome_page(term, term.head)
+    } else {
+      duty_page(term, term.head, logic)
+    }
 
     taken = steps[..min(steps.size, 4)]
     for turn, (doing, change) in taken {
@@ -343,7 +327,7 @@ fn begin_own_standby(tab: BrowserTab, doing: Doing, note: Str) -> Text {
     "Withdraw"
   } else {
     tab.click("Change standby")
-    if doing is :saving { tab.type("A note for colleagues", note) }
+    if doing is :saving { tab.type(note_field, note) }
     "Save"
   }
 }
@@ -356,23 +340,6 @@ fn lengthen_library(term: TestTerm) {
   _ = term.head.send(Server.duties.change(term.id, library, Edit.of(listed, longer)))
 }
 
-pub table Form   | opener: Str              | button: Str {
-  offer          | ""                       | "Make this offer"
-  standby        | "Stand by for this duty" | "Stand by"
-  change_offer   | "Change offer"           | "Save"
-  change_standby | "Change standby"         | "Save"
-}
-
-// Opens that form on the duty's page.
-pub fn open_form(term: TestTerm, lecturer: TestClient, duty: DutyId, form: Form) -> BrowserTab {
-  if form is :standby | :change_standby { term.offer(term.head, duty, []) }
-  if form is :change_offer { term.offer(lecturer, duty, []) }
-  if form is :change_standby { term.stand_by(lecturer, duty, []) }
-  tab = duty_page(term, lecturer, duty)
-  if form is not :offer { tab.click(form.opener) }
-  tab
-}
-
 type Hearing = at_once | on_signing_in | from_the_refusal
 
 test "each form is refused once after an edit to a duty, however its page hears of that" {
@@ -380,7 +347,7 @@ test "each form is refused once after an edit to a duty, however its page hears 
   play(() => {
     (term, bo, form, hearing) = (spring(), joined("Bo"), each(Form.all), each(Hearing.all))
     (tab, revision) = (open_form(term, bo, logic, form), term.board().offers_revision)
-    tab.type("A note for colleagues", "Mornings")
+    tab.type(note_field, "Mornings")
     match hearing {
       :at_once => {
         lengthen_library(term)

@@ -7,14 +7,14 @@ import ../share/duty { Duty }
 import ./account { joined }
 import ./duties
 import ./faculty { exams, spring }
-import ./looks { Form, open_form }
 import ./main { play }
+import ./screens { Form, conditions_field, open_form }
 
 with scenarios, test_tabs
 
 // The titles that the picker lists. None of these duties has an offer.
 fn search(tab: BrowserTab, typed: Str) -> List<Text> {
-  tab.type("Only if these duties are covered", typed)
+  tab.type(conditions_field, typed)
   tab.texts(css("[role=option]")).map(row => row.replace(" No offer", ""))
 }
 

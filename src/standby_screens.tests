@@ -2,19 +2,17 @@
 import test_tabs { BrowserTab, becomes_true, css, wait }
 import server/scenarios { TestClient }
 import ../share/duty { Pledge }
-import ../share/settling { DutyId }
 import ./account { joined }
-import ./boards { name_condition }
 import ./faculty { TestTerm, ethics, exams, library, logic, on_condition, spring }
 import ./main { play }
 import ./people { invited }
+import ./screens {
+  board_page, conditions_field, decide_in, duty_page, name_condition, note_field, outcome_page,
+  reason_field,
+}
 import ./terms
 
 with scenarios, test_tabs
-
-pub fn duty_page(term: TestTerm, viewer: TestClient, duty: DutyId) -> BrowserTab {
-  viewer.open_tab("/terms/{term.id}/duties/{duty}")
-}
 
 test "each standby says whether it would stand, and what it would unblock or block" {
   play(() => {
@@ -30,7 +28,7 @@ test "each standby says whether it would stand, and what it would unblock or blo
       == ["I'll take Logic, with no conditions.", "I'll take Logic, if Library is covered."]
     expect tab.texts(css(".standby .note"))
       == ["This standby would stand.", "{blocked} It would block Ethics too."]
-    expect ann.open_tab("/terms/{term.id}/outcome").count(css("#remedies")) == 0
+    expect outcome_page(term, ann).count(css("#remedies")) == 0
 
     ann.send(term.withdrawing(logic))
     tab.reload()
@@ -110,7 +108,7 @@ test "a lecturer sees what their standby would do, makes it, changes it and with
     tab = duty_page(term, joined("Cy"), logic)
     tab.click("Stand by for this duty")
     expect tab.texts(css("form .note")) == ["This standby would stand. It would unblock Ethics."]
-    tab.type("Only if these duties are covered", "Exams")
+    tab.type(conditions_field, "Exams")
     tab.click("Stand by")
     expect tab.is_visible("Pick that duty from the list, or clear what you've typed.")
     name_condition(tab, "Exa")
@@ -175,7 +173,7 @@ test "either standby form keeps its draft until it's sent or canceled" {
     tab = duty_page(term, cy, logic)
     tab.click(if is_new { "Stand by for this duty" } else { "Change standby" })
     name_condition(tab, "Eth")
-    tab.type("A note for colleagues", "Mornings")
+    tab.type(note_field, "Mornings")
     tab.reload()
     tab.click(if not is_sent { "Cancel" } else if is_new { "Stand by" } else { "Save" })
     tab.reload()
@@ -220,8 +218,6 @@ test "a lecturer is told if their standby is brought in while they're changing i
 
 // ## The head's decisions
 
-pub const reason_field = "A reason, which everyone can read"
-
 test "the head declines one standby, and is told what bringing in another will do" {
   play(() => {
     term = spring()
@@ -230,9 +226,7 @@ test "the head declines one standby, and is told what bringing in another will d
     term.stand_by(joined("Di"), logic, [])
     term.stand_by(joined("Cy"), logic, [], note: "Mornings")
     tab = duty_page(term, term.head, logic)
-    tab.click("Decline standby from Di")
-    tab.type(reason_field, "Di has enough.")
-    tab.click("Decline")
+    decide_in(tab, "Decline standby from Di", "Decline", "Di has enough.")
     expect term.standing_by_for(logic) == ["Cy"]
 
     tab.click("Bring in Cy")
@@ -299,7 +293,7 @@ test "a standby is listed and counted, but has no hours, and what stands says wh
     term.offer(joined("Ann"), logic, [library])
     term.offer(joined("Bo"), ethics, [logic])
     term.stand_by(cy, logic, [])
-    tab = cy.open_tab("/terms/{term.id}")
+    tab = board_page(term, cy)
     expect tab.texts(css("tbody tr:has(.standby-count)"))
       == ["Logic Course 10 Ann if Library is covered 1 standby Blocked"]
     expect tab.texts(css("#own-offers li")) == ["Logic Standing by, with no conditions Standby"]
@@ -324,7 +318,7 @@ test "what stands lists standbys by what they'd unblock, then by title, and then
     term.stand_by(bo, ethics, [])
     term.stand_by(cy, ethics, [logic])  // This one would be blocked.
     term.stand_by(bo, logic, [ethics])  // This one would close a circle.
-    tab = ann.open_tab("/terms/{term.id}/outcome")
+    tab = outcome_page(term, ann)
     expect tab.texts(css("#remedies li")) == [
       "Logic Bo, if Ethics is covered It would unblock Ethics.",
       "Ethics Bo, with no conditions",
@@ -345,9 +339,9 @@ test "a vacant duty keeps its standbys, and what stands leaves out one that's ma
     for lecturer in [copy bo, copy cy, copy di] { term.stand_by(lecturer, logic, []) }
     term.set_role(di_id, :office)
     ann.send(term.withdrawing(logic))
-    expect bo.open_tab("/terms/{term.id}").texts(css("tbody tr")).last()
+    expect board_page(term, bo).texts(css("tbody tr")).last()
       == "Logic Course 10 Make an offer 3 standbys No offer"
-    tab = di.open_tab("/terms/{term.id}")
+    tab = board_page(term, di)
     expect tab.texts(css("tbody tr")).last() == "Logic Course 10 3 standbys No offer"
     expect tab.texts(css("#own-offers a")) == ["Logic"]
     tab.click("What stands")
@@ -372,7 +366,7 @@ test "an obstacle, and the dialog for a release, mention the duty's unmarked sta
     term.offer(joined("Bo"), ethics, [logic])
     term.set_disabled(ann_id, true)
     for lecturer in [joined("Cy"), di] { term.stand_by(lecturer, logic, []) }
-    tab = term.head.open_tab("/terms/{term.id}/outcome")
+    tab = outcome_page(term, term.head)
     expect tab.texts(css("#obstacles small"))[1] == "Cy and Di are standing by for it."
 
     term.set_disabled(di_id, true)

@@ -7,6 +7,7 @@ import ./faculty { ethics, exams, library, logic, on_condition, spring }
 import ./main { play }
 import ./people { invited }
 import ./duties
+import ./screens { history_page }
 import ./terms
 
 with scenarios
@@ -121,7 +122,7 @@ test "a standby's lecturer changes or withdraws it, the head declines it, and th
     expect term.standing_by_for(logic) == ["Bo"]
 
     _ = cy.send(Server.account.rename(Edit.of("Cy", "Cyril")))
-    tab = bo.open_tab("/terms/{term.id}/history")
+    tab = history_page(term, bo)
     expect tab.texts(css(".headline")) == [
       "Head of department declined Di's standby for Logic.",
       "Cyril withdrew their standby for Logic.",
