@@ -4,8 +4,9 @@ import test_tabs { css }
 import server/scenarios { anonymous, checkpoint }
 import ../share/duty { Duty }
 import ./account { joined, mailed_code, signed_in }
+import ./earlier_releases { fourth_release, play_after }
 import ./faculty { TestTerm, library, spring }
-import ./main { play, play_on }
+import ./main { play }
 import ./reset
 import ./screens { board_page, duty_page }
 import ./terms
@@ -60,22 +61,9 @@ test "each form refuses a blank character and says why, and takes an ordinary na
   })
 }
 
-// The last release that took such characters wrote these. It saved the lecturer Ann as
-// "Bo\u{2800}", and the term "Spring\u{fffc}", with the duties "Logic", "Logic\u{2800}" and
-// "Tea\u{1}".
-const old_state_0: [u8] = embed "../test/fourth_release/state.0"
-const old_state_1: [u8] = embed "../test/fourth_release/state.1"
-const old_state_end: [u8] = embed "../test/fourth_release/state.end"
-
 test "those that are already saved open as they were, and stop no other change" {
-  files: [(Str, [u8])] = [
-    ("data/state.0", old_state_0),
-    ("data/state.1", old_state_1),
-    ("data/state.end", old_state_end),
-  ]
-  play_on(files, () => {
-    (head, since) = (signed_in("admin"), checkpoint())
-    term = TestTerm { id: head.send(Server.terms.list())[0].id, head }
+  play_after(fourth_release, term => {
+    since = checkpoint()
     anonymous().send(Server.reset.send_link("Ann@example.com"))
     anonymous().send(Server.reset.set_password(mailed_code("Ann", since), "a-password"))
     ann = signed_in("Ann")

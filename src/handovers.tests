@@ -6,9 +6,10 @@ import test_tabs { css }
 import server/scenarios { kill, start }
 import ../share/board { Entry }
 import ../share/duty { Pledge }
-import ./account { joined, signed_in }
+import ./account { joined }
+import ./earlier_releases { play_after, second_release }
 import ./faculty { TestTerm, ethics, exams, leads_to, library, logic, on_condition, spring }
-import ./main { play, play_on }
+import ./main { play }
 import ./people { invited }
 import ./screens { board_page, history_page, outcome_page }
 import ./terms
@@ -346,22 +347,11 @@ test "a standby's forecast, and what bringing it in does, are right for any offe
   })
 }
 
-// The last release that had no standbys wrote these. Adoption 1 took Ann's Logic, and adoption 2
-// took Bo's Ethics, which names Logic. Bo's offer for Exams waits for Library.
-const old_state_0: [u8] = embed "../test/second_release/state.0"
-const old_state_1: [u8] = embed "../test/second_release/state.1"
-const old_state_end: [u8] = embed "../test/second_release/state.end"
+// ## Older data
 
 test "a term from before standbys opens as it was, and one of its duties can be handed over"
     with test_tabs {
-  files: [(Str, [u8])] = [
-    ("data/state.0", old_state_0),
-    ("data/state.1", old_state_1),
-    ("data/state.end", old_state_end),
-  ]
-  play_on(files, () => {
-    head = signed_in("admin")
-    term = TestTerm { id: head.send(Server.terms.list())[0].id, head }
+  play_after(second_release, term => {
     tab = board_page(term, term.head)
     expect tab.texts(css("tbody tr")) == [
       "Ethics Course 10 Bo if Logic is covered Adopted",

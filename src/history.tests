@@ -2,12 +2,12 @@ import calls { Edit }
 import test_tabs { css, wait }
 import server/scenarios { kill, start }
 import ../share/duty { Pledge }
-import ./account { joined, signed_in }
-import ./faculty { TestTerm, autumn, ethics, exams, library, logic, midterm, spring, theses }
-import ./main { play, play_on }
+import ./account { joined }
+import ./earlier_releases { first_release, play_after }
+import ./faculty { autumn, ethics, exams, library, logic, midterm, spring, theses }
+import ./main { play }
 import ./people { invited }
 import ./screens { decide_in, duty_page, history_page, reason_field }
-import ./terms
 
 with scenarios
 
@@ -229,21 +229,8 @@ test "every kind of line has its own people's names of today, whoever was rename
   })
 }
 
-// The first release's server wrote these. Ann offered Logic and Bo offered Ethics, and the head
-// adopted both and then released Ann.
-const old_state_0: [u8] = embed "../test/first_release/state.0"
-const old_state_1: [u8] = embed "../test/first_release/state.1"
-const old_state_end: [u8] = embed "../test/first_release/state.end"
-
 test "the first release's lines all open, in order, and new ones follow them" with test_tabs {
-  files: [(Str, [u8])] = [
-    ("data/state.0", old_state_0),
-    ("data/state.1", old_state_1),
-    ("data/state.end", old_state_end),
-  ]
-  play_on(files, () => {
-    head = signed_in("admin")
-    term = TestTerm { id: head.send(Server.terms.list())[0].id, head }
+  play_after(first_release, term => {
     term.head.send(term.declining(ethics))
     kill()
     start([])

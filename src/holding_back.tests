@@ -6,9 +6,10 @@ import test_tabs { BrowserTab, css, wait }
 import server/scenarios
 import ../share/duty { Pledge }
 import ../share/settling { DutyId }
-import ./account { joined, signed_in }
-import ./faculty { TestTerm, ethics, exams, library, logic, spring, theses }
-import ./main { play, play_on }
+import ./account { joined }
+import ./earlier_releases { play_after, third_release }
+import ./faculty { TestTerm, ethics, exams, library, logic, spring }
+import ./main { play }
 import ./people { invited }
 import ./screens { adopt_in, board_page, has_alert, history_page, outcome_page }
 import ./terms
@@ -331,21 +332,8 @@ test "only the head has boxes or holds anything back, and only in an open term" 
   })
 }
 
-// The last release that couldn't hold an offer back wrote these. Adoption 1 took Ann's Logic, and
-// left Cy's Exams waiting for Library. Bo then offered Ethics, and Ann stood by for it.
-const old_state_0: [u8] = embed "../test/third_release/state.0"
-const old_state_1: [u8] = embed "../test/third_release/state.1"
-const old_state_end: [u8] = embed "../test/third_release/state.end"
-
 test "a term from before holding back opens as it was" with test_tabs {
-  files: [(Str, [u8])] = [
-    ("data/state.0", old_state_0),
-    ("data/state.1", old_state_1),
-    ("data/state.end", old_state_end),
-  ]
-  play_on(files, () => {
-    head = signed_in("admin")
-    term = TestTerm { id: head.send(Server.terms.list())[0].id, head }
+  play_after(third_release, term => {
     tab = board_page(term, term.head)
     expect tab.texts(css("tbody tr")) == [
       "Ethics Course 10 Bo if Logic is covered 1 standby Can stand",

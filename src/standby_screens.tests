@@ -3,7 +3,7 @@ import test_tabs { BrowserTab, becomes_true, css, wait }
 import server/scenarios { TestClient }
 import ../share/duty { Pledge }
 import ./account { joined }
-import ./faculty { TestTerm, ethics, exams, library, logic, on_condition, spring }
+import ./faculty { ethics, exams, library, logic, on_condition, spring }
 import ./main { play }
 import ./people { invited }
 import ./screens {
