@@ -1,7 +1,7 @@
 // Scenes get their users from `joined`, `signed_in` and `join_by_form`, and from people.tests.
-import test_tabs { BrowserTab, open_tab }
+import test_tabs { BrowserTab, css, open_tab }
 import server/scenarios {
-  Checkpoint, Reply, TestClient, anonymous, as_user, becomes_true, checkpoint, last_as_reply,
+  Checkpoint, Reply, TestClient, anonymous, as_user, becomes_true, checkpoint, last_as_reply, wait,
 }
 import ./main { play }
 import ./people { invited }
@@ -83,6 +83,19 @@ test "nobody joins without the code that was mailed to their address" with scena
     refusal = if anyone_may_join { "That code is wrong" } else { "You need an invitation" }
     expect post_join("bo", code).contains(refusal)
     expect anonymous().send(Server.account.sign_in("bo@example.com", "a-password")) fails _
+  })
+}
+
+test "a visitor is offered no way to join, and a call to join is refused"
+    with scenarios, test_tabs {
+  play(() => {
+    expect open_tab("/").texts(css("button, a")) == ["Sign in", "Forgot your password?"]
+    (since, code) = (checkpoint(), each(none, some(""), some("k7qm-2x9d-ht4b")))
+    reply = anonymous().post_call(Server.account.join("Di", "di@example.com", "a-password", code))
+    expect reply.status() == 403 and reply.text_at("message") == "You need an invitation to join."
+    wait(1m)
+    expect since.outgoing_calls("MAIL").is_empty()
+    expect anonymous().send(Server.account.sign_in("di@example.com", "a-password")) fails _
   })
 }
 

@@ -60,6 +60,24 @@ test "the second page starts where the first ends, and other terms are left out"
   })
 }
 
+test "the history shows 40 lines at a time, with links to the older and the newest" with test_tabs {
+  play(() => {
+    (term, ann) = (spring(), joined("Ann"))
+    term.offer(ann, logic, [])
+    for turn in 0..41 { _ = ann.send(term.changing_note(logic, "Note {turn}")) }
+    (tab, links) = (history_page(term, ann), css("[aria-label='Pages of the history'] a"))
+    expect tab.count(css(".headline")) == 40 and tab.texts(links) == ["Older"]
+    tab.click("Older")
+    expect tab.texts(links) == ["Newest"]
+    expect tab.texts(css(".headline")) == [
+      "Ann now offers to take Logic, with no conditions.",
+      "Ann offered to take Logic, with no conditions.",
+    ]
+    tab.click("Newest")
+    expect tab.count(css(".headline")) == 40 and tab.texts(links) == ["Older"]
+  })
+}
+
 test "the head declines and releases, and everyone can read why" with test_tabs {
   play(() => {
     (term, ann, _) = midterm()

@@ -150,6 +150,40 @@ test "the head holds an offer back, and a fresh visit takes it" with test_tabs {
   })
 }
 
+test "what the head held back can be ticked and adopted on the same visit" with test_tabs {
+  play(() => {
+    term = spring()
+    term.offer(joined("Ann"), logic, [])
+    term.offer(joined("Bo"), ethics, [])
+    tab = outcome_page(term, term.head)
+    for _ in 0..2 {
+      tab.click("Adopt Ethics")
+      adopt_in(tab)
+    }
+
+    expect term.entry(logic).adopted_in == 1 and term.entry(ethics).adopted_in == 2
+  })
+}
+
+test "the ticks stop nothing while the term is closed, and count again once it's reopened"
+    with test_tabs {
+  play(() => {
+    term = spring()
+    term.offer(term.head, logic, [ethics])
+    term.offer(term.head, ethics, [])
+    tab = outcome_page(term, term.head)
+    tab.click("Adopt Ethics")
+    for is_closed in [true, false] {
+      term.head.send(Server.terms.set_closed(term.id, is_closed))
+      wait(2s)
+      expect tab.count(css("#obstacles")) == if is_closed { 0 } else { 1 }
+    }
+
+    adopt_in(tab)
+    expect has_alert(tab, "Logic can't be adopted without Ethics.") and boxes(tab).1 == ["Logic"]
+  })
+}
+
 test "every fresh visit starts with all ticked" with test_tabs {
   play(() => {
     term = spring()

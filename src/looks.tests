@@ -8,8 +8,8 @@ import ./duties
 import ./faculty { TestTerm, ethics, exams, library, logic, spring }
 import ./main { play }
 import ./screens {
-  Decision, Form, adopt_in, decide_in, duty_page, note_field, open_form, outcome_page, reason_field,
-  stale_look,
+  Decision, Form, adopt_in, board_page, decide_in, duty_page, note_field, open_form, outcome_page,
+  reason_field, stale_look,
 }
 
 with scenarios, test_tabs
@@ -227,6 +227,81 @@ test "a change still counts after it's undone, or the head has decided on someth
     (before, decision) = (term.board(), each(Decision.decline, :decline_standby, :bring_in))
     decide_in(tab, decision.button, decision.verb, "It can't wait.")
     expect tab.is_visible(stale_look) and term.board() == before
+  })
+}
+
+test "another screen is another look, whether it's another duty's or another of the term's" {
+  play(() => {
+    (term, ann, bo) = (spring(), joined("Ann"), joined("Bo"))
+    term.offer(ann, logic, [])
+    if each(true, false) {
+      term.offer(bo, ethics, [logic])
+      tab = duty_page(term, term.head, logic)
+      _ = ann.send(term.changing_note(logic, "Mornings"))
+      _ = bo.send(term.changing_note(ethics, "Afternoons"))
+      expect becomes_true(2s, () => tab.is_visible("Mornings"))
+      wait(2s)
+      tab.click("Ethics")
+      decide_in(tab, "Decline offer", "Decline", "Bo has enough.")
+      expect term.entry(ethics).status is :vacant
+    } else {
+      tab = board_page(term, term.head)
+      term.offer(bo, ethics, [])
+      wait(2s)
+      tab.click("What stands")
+      adopt_in(tab)
+      expect term.ids_with(:adopted) == [logic, ethics]
+    }
+  })
+}
+
+// ## Withdrawing
+
+test "a withdrawal is refused once if its lecturer has changed the words in another browser" {
+  play(() => {
+    (term, ann, bo, is_standby) = (spring(), joined("Ann"), joined("Bo"), each(false, true))
+    term.offer(ann, logic, [])
+    if is_standby { term.stand_by(bo, logic, []) }
+    tab = duty_page(term, if is_standby { bo } else { ann }, logic)
+    _ = if is_standby {
+      signed_in("Bo").send(term.changing_standby(logic, "Bo", Pledge { note: "Mornings" }))
+    } else {
+      signed_in("Ann").send(term.changing_note(logic, "Mornings"))
+    }
+
+    expect becomes_true(2s, () => tab.is_visible("Mornings"))
+    for is_refused in [true, false] {
+      tab.click(if is_standby { "Withdraw standby" } else { "Withdraw offer" })
+      expect tab.texts(css("dialog h2, dialog p"))
+        == [if is_standby { "Withdraw your standby?" } else { "Withdraw your offer?" }]
+      tab.click("Withdraw")
+      expect tab.is_visible(stale_look) == is_refused
+      entry = term.entry(logic)
+      expect is_refused
+        == if is_standby { entry.standbys.size == 1 } else { entry.offer is not none }
+    }
+  })
+}
+
+test "what colleagues do meanwhile doesn't stop a withdrawal, which says what it would block" {
+  play(() => {
+    (term, ann, cy) = (spring(), joined("Ann"), joined("Cy"))
+    term.offer(ann, logic, [])
+    tab = duty_page(term, ann, logic)
+    term.offer(joined("Bo"), ethics, [logic])
+    term.stand_by(cy, logic, [])
+    wait(2s)
+
+    // Nothing relies on a standby.
+    cys = duty_page(term, cy, logic)
+    cys.click("Withdraw standby")
+    expect cys.texts(css("dialog h2, dialog p")) == ["Withdraw your standby?"]
+
+    tab.click("Withdraw offer")
+    expect tab.is_visible("That would block Ethics.")
+    tab.click("Withdraw")
+    expect term.entry(logic).status is :vacant and term.ids_with(:blocked) == [ethics]
+    expect term.standing_by_for(logic) == ["Cy"]
   })
 }
 

@@ -1,4 +1,5 @@
-import test_tabs { open_tab }
+import calls { Edit }
+import test_tabs { css, open_tab }
 import server/scenarios { TestClient, anonymous, checkpoint, start }
 import ./account { mailed_code, signed_in }
 import ./main { play }
@@ -87,6 +88,21 @@ test "someone is invited again under their own name, but not under a colleague's
 
     expect head.send(Server.people.invite("Ann", "bo@example.com", :lecturer)) fails e
       and e.field == "name"
+  })
+}
+
+test "an invitation holds its name until it's withdrawn" with scenarios, test_tabs {
+  play(() => {
+    (head, (ann, _)) = (signed_in("admin"), invited("Ann"))
+    head.send(Server.people.invite("Di", "di@example.com", :lecturer))
+    renaming = Server.account.rename(Edit.of("Ann", "Di"))
+    expect ann.send(renaming) fails e and e.message.contains("A colleague already has that name")
+
+    tab = head.open_tab("/people")
+    tab.click("Change di@example.com")
+    tab.click("Withdraw invitation")
+    expect tab.texts(css("tbody tr > :first-child")) == ["Ann", "Head of department"]
+    expect ann.send(renaming) == "Di"
   })
 }
 

@@ -7,8 +7,8 @@ import ./faculty { ethics, exams, library, logic, on_condition, spring }
 import ./main { play }
 import ./people { invited }
 import ./screens {
-  board_page, conditions_field, decide_in, duty_page, name_condition, note_field, outcome_page,
-  reason_field,
+  Form, board_page, conditions_field, decide_in, duty_page, name_condition, note_field, open_form,
+  outcome_page, reason_field,
 }
 import ./terms
 
@@ -125,6 +125,24 @@ test "a lecturer sees what their standby would do, makes it, changes it and with
     tab.click("Withdraw standby")
     tab.click("Withdraw")
     expect term.entry(logic).standbys.is_empty() and tab.is_visible("Stand by for this duty")
+  })
+}
+
+test "each form has its own hint and buttons" {
+  play(() => {
+    form = each(Form.all)
+    tab = open_form(spring(), joined("Bo"), logic, form)
+    expected: List<Text> = match form {
+      :offer => ["You can change or withdraw it until the head adopts it.", "Make this offer"]
+      :standby => [
+        "You can change or withdraw it until the head brings it in. If the duty is adopted by then, that binds you at once.",
+        "Cancel",
+        "Stand by",
+      ]
+      :change_offer | :change_standby => ["Cancel", "Save"]
+    }
+
+    expect tab.texts(css("form footer > *")) == expected
   })
 }
 
@@ -282,6 +300,25 @@ test "the head is told what a handover will do, and is stopped if the standby ch
     expect tab.has_text(css("dialog"), "Only in May")
     tab.click("Hand over")
     expect tab.is_visible("Agreed in adoption 2.") and term.entry(logic).lecturer() == "Cy"
+  })
+}
+
+test "the head has a lecturer's buttons on their own offer or standby, and can hand over to it" {
+  play(() => {
+    term = spring()
+    term.offer(joined("Ann"), logic, [])
+    tab = duty_page(term, term.head, ethics)
+    tab.click("Make this offer")
+    expect tab.texts(css("main button")) == ["Change offer", "Withdraw offer"]
+    term.adopt()
+    expect becomes_true(2s, () => tab.texts(css("main button")) == ["Release from this duty"])
+
+    tab.visit("/terms/{term.id}/duties/{logic}")
+    for button in ["Stand by for this duty", "Stand by"] { tab.click(button) }
+    expect tab.texts(css(".standby button"))
+      == ["Hand over to Head of department", "Change standby", "Withdraw standby"]
+    decide_in(tab, "Hand over to Head of department", "Hand over", "Ann is ill.")
+    expect term.entry(logic).adopted_in == 2 and term.entry(ethics).adopted_in == 1
   })
 }
 

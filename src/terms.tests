@@ -2,7 +2,7 @@ import test_tabs { css }
 import server/scenarios { anonymous }
 import ../share/duty { Duty }
 import ./account { joined, signed_in }
-import ./faculty { TestTerm, autumn }
+import ./faculty { TestTerm, autumn, logic, spring }
 import ./main { play }
 import ./duties
 
@@ -36,11 +36,37 @@ test "only the head starts a term, and only under a new name" with scenarios {
 test "a term can start with another's duties, and be renamed" with scenarios {
   play(() => {
     earlier = autumn()
-    spring = TestTerm { ..earlier, id: earlier.head.send(Server.terms.start("Next", earlier.id)) }
-    expect spring.head.send(Server.terms.rename(spring.id, Edit.of("Next", "Autumn"))) fails _
-    _ = spring.head.send(Server.terms.rename(spring.id, Edit.of("Next", "Spring")))
-    expect spring.board().name == "Spring"
-    expect spring.board().entries.map(entry => entry.duty.hours) == [20, 40, 80, 10, 160]
-    expect spring.head.send(Server.duties.add(spring.id, Duty { title: "Tea", hours: 1 })) == 6
+    next = TestTerm { ..earlier, id: earlier.head.send(Server.terms.start("Next", earlier.id)) }
+    expect next.head.send(Server.terms.rename(next.id, Edit.of("Next", "Autumn"))) fails _
+    _ = next.head.send(Server.terms.rename(next.id, Edit.of("Next", "Spring")))
+    expect next.board().name == "Spring"
+    expect next.board().entries.map(entry => entry.duty.hours) == [20, 40, 80, 10, 160]
+    expect next.head.send(Server.duties.add(next.id, Duty { title: "Tea", hours: 1 })) == 6
+  })
+}
+
+test "a term that's the same as a closed one has its duties, and nothing else of it"
+    with scenarios, test_tabs {
+  play(() => {
+    (earlier, ann) = (spring(), joined("Ann"))
+    earlier.offer(ann, logic, [])
+    earlier.adopt()
+    earlier.stand_by(joined("Bo"), logic, [])
+    earlier.head.send(Server.terms.set_closed(earlier.id, true))
+    tab = earlier.head.open_tab("/")
+    tab.click("Start a term")
+    tab.type("Name", "Summer")
+    tab.type("Duties to start with", "The same as Spring")
+    tab.click("Start")
+
+    summer = TestTerm { ..earlier, id: earlier.head.send(Server.terms.list())[0].id }
+    board = summer.board()
+    expect board.name == "Summer" and not board.is_closed and summer.history().is_empty()
+    expect tab.texts(css("tbody .row-link")) == ["Ethics", "Exams", "Library", "Logic"]
+    expect board.entries.all(entry => entry.offer is none and entry.standbys.is_empty())
+    summer.offer(joined("Cy"), logic, [])
+    summer.adopt()
+    expect summer.entry(logic).adopted_in == 1
+    expect earlier.entry(logic).lecturer() == "Ann" and earlier.standing_by_for(logic) == ["Bo"]
   })
 }
