@@ -146,6 +146,19 @@ test "an offer is made once, whatever the network does" {
   })
 }
 
+test "an offer that a reload cuts off is said not to be saved, with no other warning" {
+  play(() => {
+    tab = duty_page(autumn(), joined("ann"), logic)
+    name_condition(tab, "Eth")
+    tab.set_network(:late_request(2s))
+    tab.click("Make this offer")
+    tab.reload()
+    wait(10s)
+    expect tab.is_visible("This wasn't saved. Please send it again.")
+    expect not tab.has_text(css("body"), "may not have been saved")
+  })
+}
+
 test "the board shows each figure and offer, and follows a colleague's change" {
   play(() => {
     (term, ann, bo) = midterm()

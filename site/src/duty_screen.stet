@@ -14,7 +14,7 @@ import ./duty_forms { EditDutyDialog }
 import ./layout { Shell }
 import ./looks { looking_at }
 import ./offer_card { OfferCard }
-import ./offer_forms { NewOfferForm }
+import ./offer_forms { PledgeForm }
 import ./parts { DutyItem, DutyLinks, StatusBadge }
 import ./standby_list { StandbyList }
 
@@ -81,13 +81,12 @@ view DutyPage(board: Board, marks: Marks, absences: Absences, entry: Entry, me: 
           me={me}
         />
       } else if me.may.has(:offer) and not board.is_closed {
-        <NewOfferForm
-          look={@look}
-          board={board}
-          marks={marks}
-          entry={entry}
-          is_standing_by={entry.has_standby_from(me.id)}
-        />
+        <PledgeForm look={@look} board={board} marks={marks} entry={entry} job={:make_offer}>
+          <small class="hint">
+            if entry.has_standby_from(me.id) { "This ends your standby. " }
+            "You can change or withdraw it until the head adopts it."
+          </small>
+        </PledgeForm>
       } else {
         <p class="empty">"Nobody has offered to take this duty."</p>
       }

@@ -1,7 +1,6 @@
 // A duty's offer, how it's faring, and what the viewer may do about it.
 import avatar { Avatar }
 import calls
-import drafts
 import widgets/dialog
 import ../../share/absence { Absence, Absences, Marks, unmarked_standbys }
 import ../../share/board { Board, Entry, Offer }
@@ -10,7 +9,7 @@ import ../../share/wording
 import ../../src/account { Me }
 import ../../src/offers
 import ./looks { looking_at }
-import ./offer_forms { ChangeForm, change_draft }
+import ./offer_forms { PledgeForm, has_draft }
 import ./parts { AbsenceBadge, DutyLinks }
 import ./removal_dialogs { DeclineButton, ReleaseButton }
 
@@ -25,18 +24,17 @@ pub view OfferCard(
 ) {
   live is_mine = offer.lecturer_id == me.id
   live is_open = entry.status != :adopted and not board.is_closed
-  live has_missed_change =
-    drafts.exists(change_draft(:standby)) or (not @is_open and drafts.exists(change_draft(:offer)))
-  var is_changing = drafts.exists(change_draft(:offer))
+  live has_missed_change = has_draft(:change_standby) or (not @is_open and has_draft(:change_offer))
+  var is_changing = has_draft(:change_offer)
 
   if @is_changing and @is_mine and @is_open and me.may.has(:offer) {
-    <ChangeForm
+    <PledgeForm
       look={look}
       board={board}
       marks={marks}
       entry={entry}
-      pledge={offer.pledge}
-      purpose={:offer}
+      job={:change_offer}
+      saved={offer.pledge}
       on.close={@is_changing = false}
     />
   } else {

@@ -1,4 +1,4 @@
-// Making an offer or a standby and changing one, with a forecast that follows what's chosen. Each
+// Making an offer or a standby and changing one, with a forecast that follows what's chosen. The
 // form keeps a draft, since the page wouldn't keep the conditions that have been picked by itself.
 import calls
 import drafts
@@ -18,112 +18,29 @@ import ./forecast_notes { ForecastNote, Purpose, StandbyNote }
 import ./looks { looking_at }
 import ./parts { StatusBadge, duty_link }
 
-pub view NewOfferForm(
+// People's browsers keep their drafts under these names, so renaming one would strand those.
+pub table Job    | purpose: Purpose | draft_name: Str     | button: Str {
+  make_offer     | :offer           | "new offer"         | "Make this offer"
+  make_standby   | :standby         | "new standby"       | "Stand by"
+  change_offer   | :offer           | "change of offer"   | "Save"
+  change_standby | :standby         | "change of standby" | "Save"
+}
+
+pub fn has_draft(job: Job) -> Bool { drafts.exists(job.draft_name) }
+
+// `saved` has the words that are being changed, if there are any. A vacant duty always shows its
+// form for an offer, so that one has no Cancel, and needs no `on.close`. `children` is a hint.
+pub view PledgeForm(
   look: looking_at,
   board: Board,
   marks: Marks,
   entry: Entry,
-  is_standing_by: Bool,
-) {
-  var draft = Draft.of(Pledge {})
-  var search = ""
-
-  <form
-    class="card"
-    edits={edit @draft}
-    key={entry.id}
-    on.submit={
-      check_nothing_is_unpicked(@search)
-      save = await look.begin_save()
-      seen = look.check(:all_duties, board.duties_revision)
-      await Server.offers.make(board.id, entry.id, seen, form) catch error {
-        fail await look.refused(:all_duties, error)
-      }
-
-      await look.saved(save)
-    }
-  >
-    <PledgeFields
-      board={board}
-      marks={marks}
-      entry={entry}
-      draft={edit @draft}
-      search={edit @search}
-      purpose={:offer}
-    />
-    <drafts.Autosave name="new offer"/>
-    <footer>
-      <small class="hint">
-        if is_standing_by { "This ends your standby. " }
-        "You can change or withdraw it until the head adopts it."
-      </small>
-      <button class="primary">"Make this offer"</button>
-    </footer>
-  </form>
-}
-
-pub const standby_draft = "new standby"
-
-pub view NewStandbyForm(look: looking_at, board: Board, marks: Marks, entry: Entry, on.close) {
-  var draft = Draft.of(Pledge {})
-  var search = ""
-
-  <form
-    class="card"
-    edits={edit @draft}
-    key={entry.id}
-    on.submit={
-      check_nothing_is_unpicked(@search)
-      save = await look.begin_save()
-      seen = look.check(:all_duties, board.duties_revision)
-      await Server.standbys.make(board.id, entry.id, seen, form) catch error {
-        fail await look.refused(:all_duties, error)
-      }
-
-      on.close()
-      await look.saved(save)
-    }
-  >
-    <PledgeFields
-      board={board}
-      marks={marks}
-      entry={entry}
-      draft={edit @draft}
-      search={edit @search}
-      purpose={:standby}
-    />
-    <drafts.Autosave name={standby_draft}/>
-    <footer>
-      <small class="hint">
-        "You can change or withdraw it until the head brings it in."
-        " If the duty is adopted by then, that binds you at once."
-      </small>
-      <button
-        type="button"
-        on.click={
-          form.reset()
-          on.close()
-        }
-      >
-        "Cancel"
-      </button>
-      <button class="primary">"Stand by"</button>
-    </footer>
-  </form>
-}
-
-pub fn change_draft(purpose: Purpose) -> Text { "change of {purpose.name}" }
-
-pub view ChangeForm(
-  look: looking_at,
-  board: Board,
-  marks: Marks,
-  entry: Entry,
-  pledge: Pledge,
-  purpose: Purpose,
+  job: Job,
+  saved: Pledge? = none,
+  children: view(),
   on.close,
 ) {
-  var draft = Draft.of(pledge)
+  var draft = Draft.of(saved else Pledge {})
   var search = ""
 
   <form
@@ -134,15 +51,28 @@ pub view ChangeForm(
       check_nothing_is_unpicked(@search)
       save = await look.begin_save()
       seen = look.check(:all_duties, board.duties_revision)
-      is_change = @draft.value() != pledge
-      match purpose {
-        :offer => await Server.offers.change(board.id, entry.id, seen, form)
-        :standby => await Server.standbys.change(board.id, entry.id, seen, form)
+      is_change = saved is none or @draft.value() != saved
+
+      // Stet warns that a save may be unfinished if a reload cuts it off and a handler could have
+      // followed. So `on.close` is only in the arms that need it.
+      match job {
+        :make_offer => await Server.offers.make(board.id, entry.id, seen, form)
+        :make_standby => {
+          await Server.standbys.make(board.id, entry.id, seen, form)
+          on.close()
+        }
+        :change_offer => {
+          _ = await Server.offers.change(board.id, entry.id, seen, form)
+          on.close()
+        }
+        :change_standby => {
+          _ = await Server.standbys.change(board.id, entry.id, seen, form)
+          on.close()
+        }
       } catch error {
         fail await look.refused(:all_duties, error)
       }
 
-      on.close()
       if is_change { await look.saved(save) }
     }
   >
@@ -152,20 +82,23 @@ pub view ChangeForm(
       entry={entry}
       draft={edit @draft}
       search={edit @search}
-      purpose={purpose}
+      purpose={job.purpose}
     />
-    <drafts.Autosave name={change_draft(purpose)}/>
+    <drafts.Autosave name={job.draft_name}/>
     <footer>
-      <button
-        type="button"
-        on.click={
-          form.reset()
-          on.close()
-        }
-      >
-        "Cancel"
-      </button>
-      <button class="primary">"Save"</button>
+      children()
+      if job is not :make_offer {
+        <button
+          type="button"
+          on.click={
+            form.reset()
+            on.close()
+          }
+        >
+          "Cancel"
+        </button>
+      }
+      <button class="primary">{job.button}</button>
     </footer>
   </form>
 }

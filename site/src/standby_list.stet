@@ -1,7 +1,6 @@
 // A duty's standbys, how each would fare, and what the viewer may do about them.
 import avatar { Avatar }
 import calls
-import drafts
 import widgets/dialog
 import ../../share/absence { Absence, Absences, Marks, mark_on_standby }
 import ../../share/board { Board, Entry, Offer }
@@ -11,7 +10,7 @@ import ../../src/account { Me }
 import ../../src/standbys
 import ./forecast_notes { StandbyNote }
 import ./looks { looking_at }
-import ./offer_forms { ChangeForm, NewStandbyForm, change_draft, standby_draft }
+import ./offer_forms { PledgeForm, has_draft }
 import ./parts { AbsenceBadge }
 import ./removal_dialogs { BringInButton, DeclineStandbyButton }
 
@@ -28,7 +27,7 @@ pub view StandbyList(
     and entry.offer is some(offer)
     and offer.lecturer_id != me.id
     and not entry.has_standby_from(me.id)
-  var is_writing = drafts.exists(standby_draft)
+  var is_writing = has_draft(:make_standby)
 
   if @may_stand_by or not entry.standbys.is_empty() {
     <section id="standbys" class="stack">
@@ -48,13 +47,19 @@ pub view StandbyList(
         />
       }
       if @may_stand_by and @is_writing {
-        <NewStandbyForm
+        <PledgeForm
           look={look}
           board={board}
           marks={marks}
           entry={entry}
+          job={:make_standby}
           on.close={@is_writing = false}
-        />
+        >
+          <small class="hint">
+            "You can change or withdraw it until the head brings it in."
+            " If the duty is adopted by then, that binds you at once."
+          </small>
+        </PledgeForm>
       } else if @may_stand_by {
         <div><button on.click={@is_writing = true}>"Stand by for this duty"</button></div>
       }
@@ -77,16 +82,16 @@ view StandbyCard(
   live bar = absence.map(found => found.bar_to_standby(standby.lecturer))
   live is_barred = absence is not none
     or (entry.status is :adopted and not @forecast.against_handover(marks).is_empty())
-  var is_changing = drafts.exists(change_draft(:standby))
+  var is_changing = has_draft(:change_standby)
 
   if @is_changing and @may_change {
-    <ChangeForm
+    <PledgeForm
       look={look}
       board={board}
       marks={marks}
       entry={entry}
-      pledge={standby.pledge}
-      purpose={:standby}
+      job={:change_standby}
+      saved={standby.pledge}
       on.close={@is_changing = false}
     />
   } else {
