@@ -1,6 +1,6 @@
 // A screen redraws as colleagues make changes, so what it shows isn't always what has been read.
-// `calls.deciding_on` won't do for that. It takes whatever comes with a sign-in or a save for the
-// person's own change, and forgets a change after ten minutes.
+// `calls.deciding_on` won't do for a colleague's change. It takes whatever comes with a sign-in or
+// a save for the person's own, and forgets a change after ten minutes.
 import calls { CallError, Seen }
 import runs { OnExit }
 import ../../share/board { Board }

@@ -1,16 +1,12 @@
 // A duty's offer, how it's faring, and what the viewer may do about it.
-import avatar { Avatar }
-import calls
-import widgets/dialog
 import ../../share/absence { Absence, Absences, Marks, unmarked_standbys }
 import ../../share/board { Board, Entry, Offer }
 import ../../share/prospects
-import ../../share/wording
 import ../../src/account { Me }
-import ../../src/offers
+import ./card_parts { Byline, WithdrawButton, Words }
 import ./looks { looking_at }
 import ./offer_forms { PledgeForm, has_draft }
-import ./parts { AbsenceBadge, DutyLinks }
+import ./parts { DutyLinks }
 import ./removal_dialogs { DeclineButton, ReleaseButton }
 
 pub view OfferCard(
@@ -39,14 +35,8 @@ pub view OfferCard(
     />
   } else {
     <div class="card stack offer">
-      <div class="row">
-        <Avatar name={offer.lecturer}/>
-        <strong>{offer.lecturer}</strong>
-        if @is_mine { <span class="badge">"You"</span> }
-        <AbsenceBadge absence={marks.get(entry.id)}/>
-      </div>
-      <p class="pledge">"I'll take {entry.duty.title}, {wording.proviso_of(board, entry)}."</p>
-      if not offer.pledge.note.is_blank() { <p class="as-typed muted">{offer.pledge.note}</p> }
+      <Byline offer={offer} is_mine={@is_mine} absence={marks.get(entry.id)}/>
+      <Words board={board} entry={entry} offer={offer}/>
       <Outlook board={board} entry={entry} absence={marks.get(entry.id)}/>
       if @is_mine and @has_missed_change {
         <p role="status">"This doesn't include the change that you had begun."</p>
@@ -56,7 +46,7 @@ pub view OfferCard(
           if me.may.has(:offer) {
             <button on.click={@is_changing = true}>"Change offer"</button>
           }
-          <WithdrawButton look={look} board={board} entry={entry} offer={offer}/>
+          <WithdrawButton look={look} board={board} entry={entry} offer={offer} purpose={:offer}/>
         </div>
       } else if me.may.has(:manage) and not board.is_closed {
         <div class="row">
@@ -95,27 +85,4 @@ view Outlook(board: Board, entry: Entry, absence: Absence?) {
       }
     }
   </p>
-}
-
-view WithdrawButton(look: looking_at, board: Board, entry: Entry, offer: Offer) {
-  live decision = calls.deciding_on(offer.pledge)
-
-  action withdraw() {
-    skip if running
-
-    lost = prospects.relying_on(board, entry.id)
-    detail: Text = if lost.is_empty() { "" } else { "That would block {wording.titles(lost)}." }
-    if await dialog.confirm(
-      "Withdraw your offer?",
-      detail: detail,
-      accept: "Withdraw",
-      is_destructive: true,
-    ) {
-      save = await look.begin_save()
-      await Server.offers.withdraw(board.id, entry.id, @decision.seen)
-      await look.saved(save)
-    }
-  }
-
-  <button class="ghost" on.click={withdraw()}>"Withdraw offer"</button>
 }

@@ -1,17 +1,12 @@
 // A duty's standbys, how each would fare, and what the viewer may do about them.
-import avatar { Avatar }
-import calls
-import widgets/dialog
 import ../../share/absence { Absence, Absences, Marks, mark_on_standby }
 import ../../share/board { Board, Entry, Offer }
 import ../../share/prospects
-import ../../share/wording
 import ../../src/account { Me }
-import ../../src/standbys
+import ./card_parts { Byline, WithdrawButton, Words }
 import ./forecast_notes { StandbyNote }
 import ./looks { looking_at }
 import ./offer_forms { PledgeForm, has_draft }
-import ./parts { AbsenceBadge }
 import ./removal_dialogs { BringInButton, DeclineStandbyButton }
 
 pub view StandbyList(
@@ -96,13 +91,8 @@ view StandbyCard(
     />
   } else {
     <div class="card stack standby">
-      <div class="row">
-        <Avatar name={standby.lecturer}/>
-        <strong>{standby.lecturer}</strong>
-        if @is_mine { <span class="badge">"You"</span> }
-        <AbsenceBadge absence={absence}/>
-      </div>
-      <Words board={board} entry={entry} standby={standby}/>
+      <Byline offer={standby} is_mine={@is_mine} absence={absence}/>
+      <Words board={board} entry={entry} offer={standby}/>
       <StandbyNote board={board} marks={marks} entry={entry} forecast={@forecast} bar={@bar}/>
       if (@is_mine or me.may.has(:manage)) and not board.is_closed {
         <div class="row">
@@ -114,7 +104,7 @@ view StandbyCard(
               standby={standby}
               is_barred={@is_barred}
             >
-              <Words board={board} entry={entry} standby={standby}/>
+              <Words board={board} entry={entry} offer={standby}/>
               <StandbyNote
                 board={board}
                 marks={marks}
@@ -128,7 +118,13 @@ view StandbyCard(
             <button on.click={@is_changing = true}>"Change standby"</button>
           }
           if @is_mine {
-            <WithdrawButton look={look} board={board} entry={entry} standby={standby}/>
+            <WithdrawButton
+              look={look}
+              board={board}
+              entry={entry}
+              offer={standby}
+              purpose={:standby}
+            />
           } else {
             <DeclineStandbyButton look={look} board={board} entry={entry} standby={standby}/>
           }
@@ -136,27 +132,4 @@ view StandbyCard(
       }
     </div>
   }
-}
-
-view Words(board: Board, entry: Entry, standby: Offer) {
-  <p class="pledge">
-    "I'll take {entry.duty.title}, {wording.proviso_of(board, entry.taken_by(standby))}."
-  </p>
-  if not standby.pledge.note.is_blank() { <p class="as-typed muted">{standby.pledge.note}</p> }
-}
-
-view WithdrawButton(look: looking_at, board: Board, entry: Entry, standby: Offer) {
-  live decision = calls.deciding_on(standby.pledge)
-
-  action withdraw() {
-    skip if running
-
-    if await dialog.confirm("Withdraw your standby?", accept: "Withdraw", is_destructive: true) {
-      save = await look.begin_save()
-      await Server.standbys.withdraw(board.id, entry.id, @decision.seen)
-      await look.saved(save)
-    }
-  }
-
-  <button class="ghost" on.click={withdraw()}>"Withdraw standby"</button>
 }
