@@ -28,13 +28,43 @@ pub type Event =
     number: Int,
     renumbered: List<Mention>,
   )
-  // An adoption that held something back. `adopted` was saved without room for that.
+  // An adoption that held something back. `adopted` was saved without room for that. Write either
+  // with `of_adoption`, and read either with `as_adoption`.
   | adopted_some(
     number: Int,
     taken: List<Mention>,
     blocked: List<Mention>,
     held_back: List<Mention>,
   )
+
+// What an adoption's line says, whichever of its two cases it has.
+pub data Adoption { number: Int, taken: [Mention], blocked: [Mention], held_back: [Mention] }
+
+pub fn Event.of_adoption(
+  number: Int,
+  take taken: List<Mention>,
+  take blocked: List<Mention>,
+  take held_back: List<Mention>,
+) -> Event {
+  if held_back.is_empty() {
+    :adopted(number, taken, blocked)
+  } else {
+    :adopted_some(number, taken, blocked, held_back)
+  }
+}
+
+pub fn Event.as_adoption(self) -> Adoption? {
+  match self {
+    :adopted(number, taken, blocked) => Adoption { number, taken, blocked, held_back: [] }
+    :adopted_some(number, taken, blocked, held_back) => Adoption {
+      number,
+      taken,
+      blocked,
+      held_back,
+    }
+    else => none
+  }
+}
 
 pub fn Event.map_mentions(self, change: fn(Mention) -> Mention) -> Event {
   match self {

@@ -1,7 +1,7 @@
 // Recording what happens to a term's offers, and reading it back.
 import server/backend { Tx, User }
 import ../share/board { Board, Entry, Offer }
-import ../share/event { Event, Mention }
+import ../share/event { Adoption, Event, Mention }
 import ../share/prospects
 import ../share/settling { DutyId }
 import ./access
@@ -57,11 +57,7 @@ pub fn adoption(board: Board, held_back: Set<DutyId>, number: Int) -> Event {
   taken = mention_all(board, prospects.ticked(board, held_back))
   blocked = mention_all(board, board.with_status(:blocked))
   held = mention_all(board, prospects.unticked(board, held_back))
-  if held.is_empty() {
-    :adopted(number, taken, blocked)
-  } else {
-    :adopted_some(number, taken, blocked, held)
-  }
+  Event.of_adoption(number, taken, blocked, held)
 }
 
 fn mention_all(board: Board, entries: [Entry]) -> List<Mention> {
@@ -126,25 +122,15 @@ pub spec fn quotes_adoption(
 ) -> Bool {
   opaque
 
-  match event {
-    :adopted(given, taken, blocked) =>
-      given == number and quotes_groups(taken, blocked, [], board, held_back)
-    :adopted_some(given, taken, blocked, held) =>
-      given == number and quotes_groups(taken, blocked, held, board, held_back)
-    else => false
-  }
+  event.as_adoption() is some(line)
+    and line.number == number
+    and quotes_groups(line, board, held_back)
 }
 
-pub spec fn quotes_groups(
-  taken: [Mention],
-  blocked: [Mention],
-  held: [Mention],
-  board: Board,
-  held_back: Set<DutyId>,
-) -> Bool {
-  quotes_all(taken, board, prospects.ticked(board, held_back))
-    and quotes_all(blocked, board, board.with_status(:blocked))
-    and quotes_all(held, board, prospects.unticked(board, held_back))
+pub spec fn quotes_groups(line: Adoption, board: Board, held_back: Set<DutyId>) -> Bool {
+  quotes_all(line.taken, board, prospects.ticked(board, held_back))
+    and quotes_all(line.blocked, board, board.with_status(:blocked))
+    and quotes_all(line.held_back, board, prospects.unticked(board, held_back))
 }
 
 // Whether these are just the offers of those entries.

@@ -54,14 +54,8 @@ pub proof fn tells_of_adoption(
 
   claim tells_the_change(event, was, now, db)
 
-  match event {
-    :adopted(_, taken, blocked) =>
-      groups_are_true(board, held_back, taken, blocked, [], was, now, db)
-    :adopted_some(_, taken, blocked, held) =>
-      groups_are_true(board, held_back, taken, blocked, held, was, now, db)
-    else => return
-  }
-
+  line = event.as_adoption() else return
+  groups_are_true(board, held_back, line, was, now, db)
   prove every id: DutyId {
     fate_of(id, was, now) is :untouched | :adopted | :passed_over
   }
@@ -72,25 +66,23 @@ pub proof fn tells_of_adoption(
 proof fn groups_are_true(
   board: Board,
   held_back: Set<DutyId>,
-  taken: [Mention],
-  blocked: [Mention],
-  held: [Mention],
+  line: Adoption,
   was: Term,
   now: Term,
   db: State,
 ) {
   require boards.is_true_of(board, db, was) and adopts_the_ticked(was, now, held_back)
-  require quotes_groups(taken, blocked, held, board, held_back)
-  require max(taken.size, max(blocked.size, held.size)) <= Size.max_items()
+  require quotes_groups(line, board, held_back)
+  require max(line.taken.size, max(line.blocked.size, line.held_back.size)) <= Size.max_items()
 
-  claim every listed in taken { is_true(listed, :adopted, was, now, db) }
+  claim every listed in line.taken { is_true(listed, :adopted, was, now, db) }
   claim every id, _ in was.duties {
     if fate_of(id, was, now) == :adopted {
-      any listed in taken { describes(listed, was, id, db) }
+      any listed in line.taken { describes(listed, was, id, db) }
     }
   }
 
-  claim tells_of_the_rest(blocked, held, was, now, db)
+  claim tells_of_the_rest(line, was, now, db)
 
   prove every entry in board.entries {
     fate_of(entry.id, was, now) == match entry.status {
@@ -119,9 +111,9 @@ proof fn groups_are_true(
 
   prove every entry in board.entries { set_aside.has(entry.id) == (entry.status == :blocked) }
 
-  list_is_true(taken, board, prospects.ticked(board, held_back), adopted, was, db)
-  list_is_true(held, board, prospects.unticked(board, held_back), standing, was, db)
-  list_is_true(blocked, board, board.with_status(:blocked), set_aside, was, db)
+  list_is_true(line.taken, board, prospects.ticked(board, held_back), adopted, was, db)
+  list_is_true(line.held_back, board, prospects.unticked(board, held_back), standing, was, db)
+  list_is_true(line.blocked, board, board.with_status(:blocked), set_aside, was, db)
 }
 
 proof fn list_is_true(

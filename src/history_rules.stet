@@ -3,7 +3,7 @@
 part history_proofs
 
 import ../share/board { Board, Entry }
-import ../share/event { Event, Mention }
+import ../share/event { Adoption, Event, Mention }
 import ../share/prospects
 import ../share/settling { DutyId }
 import ./boards
@@ -39,12 +39,6 @@ pub fn tells_the_change(event: Event, was: Term, now: Term, db: State) -> Bool {
         (id, _) => describes(offer, now, id, db) and fate_of(id, was, now) != :untouched
       )
       :withdrew(offer) | :declined(offer, _) => is_true(offer, :removed, was, now, db)
-      :adopted(number, taken, blocked) => number == now.last_adoption
-        and taken.all(offer => is_true(offer, :adopted, was, now, db))
-        and tells_of_the_rest(blocked, [], was, now, db)
-      :adopted_some(number, taken, blocked, held_back) => number == now.last_adoption
-        and taken.all(offer => is_true(offer, :adopted, was, now, db))
-        and tells_of_the_rest(blocked, held_back, was, now, db)
       :released(offer, _, reopened) => is_true(offer, :released, was, now, db)
         and reopened.all(other => is_true(other, :reopened, was, now, db))
       :stood_by(_) | :changed_standby(_) | :withdrew_standby(_) | :declined_standby(_, _) =>
@@ -54,21 +48,21 @@ pub fn tells_the_change(event: Event, was: Term, now: Term, db: State) -> Bool {
         and number == now.last_adoption
         and is_true(outgoing, :handed_over, was, now, db)
         and renumbered.all(other => is_true(other, :renumbered, was, now, db))
+
+      // That leaves an adoption. Any new kind of line is refused until it has an arm here.
+      else => event.as_adoption() is some(line)
+        and line.number == now.last_adoption
+        and line.taken.all(offer => is_true(offer, :adopted, was, now, db))
+        and tells_of_the_rest(line, was, now, db)
     }
 }
 
 // An offer that an adoption passes over was held back if it could stand, and otherwise blocked.
-fn tells_of_the_rest(
-  blocked: [Mention],
-  held_back: [Mention],
-  was: Term,
-  now: Term,
-  db: State,
-) -> Bool {
+fn tells_of_the_rest(line: Adoption, was: Term, now: Term, db: State) -> Bool {
   standing = term_rules.all_that_can_stand(was)
   rest = was.duties.keys().filter(id => fate_of(id, was, now) == :passed_over)
-  lists_just(held_back, rest.filter(id => standing.has(id)), was, db)
-    and lists_just(blocked, rest.filter(id => not standing.has(id)), was, db)
+  lists_just(line.held_back, rest.filter(id => standing.has(id)), was, db)
+    and lists_just(line.blocked, rest.filter(id => not standing.has(id)), was, db)
 }
 
 fn lists_just(mentions: [Mention], ids: [DutyId], saved: Term, db: State) -> Bool {
@@ -107,7 +101,9 @@ fn tells_of(event: Event, id: DutyId, was: Term, now: Term, db: State) -> Bool {
   match (fate_of(id, was, now), event) {
     (:untouched, _) | (:passed_over, :handed_over(_, _, _, _, _)) => true
     // See `tells_of_the_rest`.
-    (:passed_over, :adopted(_, _, _) | :adopted_some(_, _, _, _)) => true
+    (:passed_over, _) => event.as_adoption() is not none
+    (:adopted, _) =>
+      event.as_adoption() is some(line) and line.taken.any(offer => describes(offer, was, id, db))
     (:replaced, :brought_in(incoming, some(outgoing), _))
       | (:handed_over, :handed_over(incoming, outgoing, _, _, _)) =>
         describes(incoming, now, id, db) and describes(outgoing, was, id, db)
@@ -115,9 +111,8 @@ fn tells_of(event: Event, id: DutyId, was: Term, now: Term, db: State) -> Bool {
       describes(offer, now, id, db)
     (:removed, :withdrew(offer) | :declined(offer, _)) | (:released, :released(offer, _, _)) =>
       describes(offer, was, id, db)
-    (:adopted, :adopted(_, listed, _) | :adopted_some(_, listed, _, _))
-      | (:renumbered, :handed_over(_, _, _, _, listed))
-      | (:reopened, :released(_, _, listed)) => listed.any(offer => describes(offer, was, id, db))
+    (:renumbered, :handed_over(_, _, _, _, listed)) | (:reopened, :released(_, _, listed)) =>
+      listed.any(offer => describes(offer, was, id, db))
     else => false
   }
 }

@@ -1,7 +1,7 @@
 // What has happened to a term's offers, newest first.
 import icons { Icon }
 import locale
-import ../../share/event { Event, Mention }
+import ../../share/event { Adoption, Event, Mention }
 import ../../share/wording
 import ../../src/history { Line }
 import ./term_layout { TermLayout }
@@ -30,12 +30,6 @@ view HistoryLine(line: Line) {
     <div class="stack tight">
       <p class="headline"><strong>{line.actor}</strong>" {headline(line.event)}"</p>
       match line.event {
-        :adopted(_, taken, blocked) => <Minutes taken={taken} held_back={[]} blocked={blocked}/>
-        :adopted_some(_, taken, blocked, held_back) => <Minutes
-          taken={taken}
-          held_back={held_back}
-          blocked={blocked}
-        />
         :declined(_, reason)
           | :declined_standby(_, reason)
           | :brought_in(_, _, reason) => <blockquote class="as-typed">{reason}</blockquote>
@@ -52,13 +46,14 @@ view HistoryLine(line: Line) {
             <p>"That moved {wording.in_words(titles)} to adoption {number} too."</p>
           }
         }
-        else => {}
+        else => if line.event.as_adoption() is some(adoption) { <Minutes adoption={adoption}/> }
       }
     </div>
     <time datetime="{line.at}">{locale.date_time(line.at)}</time>
   </li>
 }
 
+// This lists every case, even an adoption's two, so that a new one won't compile without its words.
 fn headline(event: Event) -> Text {
   match event {
     :offered(offer) => "offered to take {offer.duty}, {wording.proviso(offer.conditions)}."
@@ -101,30 +96,30 @@ view EventIcon(event: Event) {
     :handed_over(_, _, _, _, _) => <span class="mark toned is-adopted">
       <Icon name={icons.arrow_right_left}/>
     </span>
-    :adopted(_, _, _) | :adopted_some(_, _, _, _) => <span class="mark toned is-adopted">
+    _ if event.as_adoption() is not none => <span class="mark toned is-adopted">
       <Icon name={icons.stamp}/>
     </span>
     else => <span class="mark toned is-blocked"><Icon name={icons.x}/></span>
   }
 }
 
-view Minutes(taken: [Mention], held_back: [Mention], blocked: [Mention]) {
+view Minutes(adoption: Adoption) {
   <div class="card columns">
     <div>
       <h3 class="eyebrow">"Adopted"</h3>
-      <ul class="list taken"><OfferItems offers={taken}/></ul>
+      <ul class="list taken"><OfferItems offers={adoption.taken}/></ul>
     </div>
-    if not held_back.is_empty() {
+    if not adoption.held_back.is_empty() {
       <div>
         <h3 class="eyebrow">"Held back"</h3>
-        <ul class="list held-back"><OfferItems offers={held_back}/></ul>
+        <ul class="list held-back"><OfferItems offers={adoption.held_back}/></ul>
       </div>
     }
-    if not blocked.is_empty() {
+    if not adoption.blocked.is_empty() {
       <div>
         <h3 class="eyebrow">"Left blocked"</h3>
         <ul class="list left">
-          for offer in blocked key offer.duty {
+          for offer in adoption.blocked key offer.duty {
             <li>
               <div>
                 {offer.duty}
