@@ -48,9 +48,9 @@ pub proof fn tells_of_adoption(
   now: Term,
   db: State,
 ) {
-  require boards.is_true_of(board, db, was) and adopts_the_ticked(was, now, held_back)
+  require boards.is_true_of(board, db, was) and has_adopted_ticked(was, now, held_back)
   require quotes_adoption(event, board, held_back, now.last_adoption)
-  require identical(now.standbys, was.standbys) and term_rules.changes_an_offer(was, now)
+  require term_rules.changes_an_offer(was, now)
 
   claim tells_the_change(event, was, now, db)
 
@@ -71,7 +71,7 @@ proof fn groups_are_true(
   now: Term,
   db: State,
 ) {
-  require boards.is_true_of(board, db, was) and adopts_the_ticked(was, now, held_back)
+  require boards.is_true_of(board, db, was) and has_adopted_ticked(was, now, held_back)
   require quotes_groups(line, board, held_back)
   require max(line.taken.size, max(line.blocked.size, line.held_back.size)) <= Size.max_items()
 
@@ -138,16 +138,6 @@ proof fn list_is_true(
   claim lists_just(mentions, ids, saved, db)
 
   mentions_are_true(board, saved, db)
-}
-
-spec fn adopts_the_ticked(was: Term, now: Term, held_back: Set<DutyId>) -> Bool {
-  identical(now.duties, was.duties)
-    and identical(now.offers, was.offers)
-    and now.last_adoption == was.last_adoption + 1
-    and (every id, number in was.adopted { now.adopted.get(id) == number })
-    and every id: DutyId {
-      now.adopted.has(id) == (was.adopted.has(id) or (was.is_ready(id) and not held_back.has(id)))
-    }
 }
 
 pub proof fn tells_of_release(

@@ -11,7 +11,7 @@ import ./history {
   is_mention_of, quotes, quotes_adoption, quotes_all, quotes_each, quotes_groups, quotes_standby,
 }
 import ./state { State }
-import ./term { Offer, StandbyId, Term, ends_one_standby, has_brought_in }
+import ./term { Offer, StandbyId, Term, ends_one_standby, has_adopted_ticked, has_brought_in }
 import ./term_rules
 
 // What a change did to one duty's offer. An adoption passes over the offers that it leaves open.

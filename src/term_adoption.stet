@@ -72,6 +72,24 @@ pub fn Term.adopt(edit self, duties: [DutyId]) {
   @offers_revision += 1
 }
 
+// The ticked offers have the next number, and nothing else has changed.
+pub spec fn has_adopted_ticked(was: Term, now: Term, held_back: Set<DutyId>) -> Bool {
+  identical(now, Term {
+    ..was,
+    adopted: now.adopted,
+    last_adoption: was.last_adoption + 1,
+    offers_revision: was.offers_revision + 1,
+  })
+    and every duty: DutyId {
+      now.adopted.get(duty)
+        == if was.is_ticked(duty, held_back) {
+          some(now.last_adoption)
+        } else {
+          was.adopted.get(duty)
+        }
+    }
+}
+
 // Ends an adopted offer. The adopted offers that relied on it, directly or not, are open again, and
 // this returns their duties.
 pub fn Term.release(edit self, duty: DutyId, seen_revision: Int) -> List<DutyId> {
@@ -244,6 +262,10 @@ fn Term.unsupported(self) -> Rounds {
 // Whether an adoption should take in this duty's offer.
 pub spec fn Term.is_ready(self, duty: DutyId) -> Bool {
   @can_stand(duty) and not @adopted.has(duty)
+}
+
+pub spec fn Term.is_ticked(self, duty: DutyId, held_back: Set<DutyId>) -> Bool {
+  @is_ready(duty) and not held_back.has(duty)
 }
 
 pub spec fn Term.can_stand(self, duty: DutyId) -> Bool {
