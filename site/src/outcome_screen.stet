@@ -21,15 +21,22 @@ view OutcomeScreen(term_id: Text) at "/terms/{term_id}/outcome" in TermLayout {
   live marks = marks_on(@board, @absences)
   live may_adopt = @me.may.has(:manage) and not @board.is_closed
 
-  // This goes by duty, and outlasts its offer, so that no colleague's change can tick a box again.
-  var unticked = Set<DutyId>()
-  live held_back = if @may_adopt { @unticked } else { Set<DutyId>() }
+  // The duties that the head has unticked. Each outlasts its offer, so that no colleague's change
+  // can tick a box again.
+  var held_back = Set<DutyId>()
 
-  <Verdict board={@board} may_adopt={@may_adopt} held_back={@unticked}/>
-  <Obstacles board={@board} marks={@marks} absences={@absences} held_back={@held_back}/>
+  <Verdict board={@board} may_adopt={@may_adopt} held_back={@held_back}/>
+
+  // While the boxes are hidden, as in a closed term, the obstacles are as if all were ticked.
+  <Obstacles
+    board={@board}
+    marks={@marks}
+    absences={@absences}
+    held_back={if @may_adopt { @held_back } else { Set<DutyId>() }}
+  />
   <Remedies board={@board} absences={@absences}/>
   <div class="columns spaced">
-    <Survivors board={@board} may_adopt={@may_adopt} unticked={edit @unticked}/>
+    <Survivors board={@board} may_adopt={@may_adopt} held_back={edit @held_back}/>
     <SetAside board={@board}/>
   </div>
 }
@@ -144,7 +151,7 @@ view Remedies(board: Board, absences: Absences) {
   }
 }
 
-view Survivors(board: Board, may_adopt: Bool, edit unticked: Set<DutyId>) {
+view Survivors(board: Board, may_adopt: Bool, edit held_back: Set<DutyId>) {
   live standing = board.with_status(:standing)
   live needs = prospects.needs_of(board)
 
@@ -163,12 +170,12 @@ view Survivors(board: Board, may_adopt: Bool, edit unticked: Set<DutyId>) {
               type="checkbox"
               aria-label="Adopt {entry.duty.title}"
               data-never-store=""
-              checked={not @unticked.has(entry.id)}
+              checked={not @held_back.has(entry.id)}
               on.change={
                 if checked {
-                  _ = @unticked.swap_remove(entry.id)
+                  _ = @held_back.swap_remove(entry.id)
                 } else {
-                  _ = @unticked.add(entry.id)
+                  _ = @held_back.add(entry.id)
                 }
               }
             />
