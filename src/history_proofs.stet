@@ -50,7 +50,7 @@ pub proof fn tells_of_adoption(
 ) {
   require boards.is_true_of(board, db, was) and has_adopted_ticked(was, now, held_back)
   require quotes_adoption(event, board, held_back, now.last_adoption)
-  require term_rules.changes_an_offer(was, now)
+  require term_rules.changes_offers_or_standbys(was, now)
 
   claim tells_the_change(event, was, now, db)
 

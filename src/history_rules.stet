@@ -31,7 +31,7 @@ type Fate =
 // The line lists each offer or standby that the change touched, under what happened to it, and no
 // others.
 pub fn tells_the_change(event: Event, was: Term, now: Term, db: State) -> Bool {
-  term_rules.changes_an_offer(was, now)
+  term_rules.changes_offers_or_standbys(was, now)
     and now.duties.all((id, _) => tells_of(event, id, was, now, db))
     and tells_of_standbys(event, was, now, db)
     and match event {

@@ -42,6 +42,8 @@ fn name_for_head(db: State, id: Str) -> UserName {
     name = "Head of department {number}"
   }
 
+  // This can't happen, but the prover can't see that. Testing for it proves the second claim, which
+  // the store's rule against blank names needs.
   if likeness.has_blank(name) { panic("it has only letters, spaces and digits") }
   name
 }

@@ -2,7 +2,7 @@
 // the term that the head looked at to the one that they adopt in. None of it is ever run.
 import ../share/settling { DutyId }
 import ./term { StandbyId, Term }
-import ./term_rules { counts_changes_to_offers, keeps_duties_in_use }
+import ./term_rules { counts_changes_to_offers_and_standbys, keeps_duties_in_use }
 
 // `versions` is a term as it was after each of any number of saved changes.
 pub proof fn same_revision_same_offers(versions: [Term]) {
@@ -33,7 +33,7 @@ proof fn one_more_change(first: Term, was: Term, now: Term) {
 }
 
 spec fn is_allowed(was: Term, now: Term) -> Bool {
-  counts_changes_to_offers(was, now) and keeps_duties_in_use(was, now)
+  counts_changes_to_offers_and_standbys(was, now) and keeps_duties_in_use(was, now)
 }
 
 spec fn is_unchanged_or_newer(was: Term, now: Term) -> Bool {

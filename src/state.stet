@@ -83,7 +83,9 @@ pub State is saved_state.Stored {
     proved require kept_titles
 
     only_offers = terms.all_changes(before.terms, (_, was, now) => {
-      was is some(earlier) and now is some(later) and term_rules.changes_only_offers(earlier, later)
+      was is some(earlier)
+        and now is some(later)
+        and term_rules.changes_only_offers_and_standbys(earlier, later)
     })
 
     kept_terms = tx.keeps_rule("only the head manages terms", is_head or only_offers)
@@ -104,19 +106,19 @@ pub State is saved_state.Stored {
     proved require kept_standbys
 
     is_office = Role.office.rank() <= tx.role < Role.head.rank()
-    writes_none = every_edit(before, after, term_rules.writes_no_offers)
+    writes_none = every_edit(before, after, term_rules.writes_no_offers_or_standbys)
     kept_office = tx.keeps_rule("the office makes no offers", not is_office or writes_none)
     proved require kept_office
 
     removes_own = every_edit(before, after, (was, now) => {
-      term_rules.removes_only_own_offers(was, now, tx.user_id)
+      term_rules.removes_only_own_offers_and_standbys(was, now, tx.user_id)
     })
 
     kept_offers =
       tx.keeps_rule("only the head removes someone else's offer", is_head or removes_own)
     proved require kept_offers
 
-    counts_changes = every_edit(before, after, term_rules.counts_changes_to_offers)
+    counts_changes = every_edit(before, after, term_rules.counts_changes_to_offers_and_standbys)
     kept_count = tx.keeps_rule("every change to an offer is counted", counts_changes)
     proved require kept_count
 
@@ -164,7 +166,7 @@ pub State is saved_state.Stored {
 
     is_recorded = terms.all_changes(before.terms, (id, was, now) => {
       changed = now else return true
-      not term_rules.changes_an_offer(was else Term { name: changed.name }, changed)
+      not term_rules.changes_offers_or_standbys(was else Term { name: changed.name }, changed)
         or history.count_under(id) == before.history.count_under(id) + 1
     })
 

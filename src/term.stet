@@ -40,7 +40,7 @@ pub fn Term.duty(self, id: DutyId) -> Duty {
 pub fn Term.add_duty(edit self, duty: Duty) -> DutyId {
   id = @last_duty_id + 1
   if @duties.has(id) { panic("no duty has an id past the last") }
-  @check_title_is_free(id, duty.title)
+  @check_title_is_allowed(id, duty.title)
   @duties[id] = duty
   @last_duty_id = id
   id
@@ -49,7 +49,7 @@ pub fn Term.add_duty(edit self, duty: Duty) -> DutyId {
 pub fn Term.change_duty(edit self, id: DutyId, duty: Duty) {
   if duty == @duty(id) { return }
   @check_is_unused(id)
-  @check_title_is_free(id, duty.title)
+  @check_title_is_allowed(id, duty.title)
   @duties[id] = duty
   @duties_revision += 1
 }
@@ -69,9 +69,9 @@ fn Term.check_is_unused(self, id: DutyId) {
   }
 }
 
-// People pick conditions by their titles, so no two may look alike. A duty may keep the title that
-// it has, even if an earlier release let it have a twin or a blank character.
-fn Term.check_title_is_free(self, id: DutyId, title: Str) {
+// People pick conditions by their titles, so no two may look alike, and none may have a blank
+// character. A duty may keep the title that it has, even if an earlier release let it break those.
+fn Term.check_title_is_allowed(self, id: DutyId, title: Str) {
   if @duties.get(id)?.title == title { return }
   likeness.check_adds_no_blank(none, title, field: "title")
   wanted = likeness.key(title)

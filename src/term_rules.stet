@@ -21,7 +21,7 @@ pub fn adds_no_blanks(was: Term?, now: Term) -> Bool {
   })
 }
 
-pub fn changes_only_offers(was: Term, now: Term) -> Bool {
+pub fn changes_only_offers_and_standbys(was: Term, now: Term) -> Bool {
   now == Term {
     ..was,
     offers: now.offers,
@@ -50,23 +50,23 @@ pub fn writes_only_own_standbys(was: Term, now: Term, caller: Str) -> Bool {
   now.standbys.all((id, pledge) => id.1 == caller or was.standbys.get(id) == pledge)
 }
 
-pub fn writes_no_offers(was: Term, now: Term) -> Bool {
+pub fn writes_no_offers_or_standbys(was: Term, now: Term) -> Bool {
   now.offers.all((duty, offer) => was.offers.get(duty) == offer)
     and now.standbys.all((id, pledge) => was.standbys.get(id) == pledge)
 }
 
-pub fn removes_only_own_offers(was: Term, now: Term, caller: Str) -> Bool {
+pub fn removes_only_own_offers_and_standbys(was: Term, now: Term, caller: Str) -> Bool {
   was.offers.all((duty, offer) => now.offers.has(duty) or offer.lecturer_id == caller)
     and was.standbys.all((id, _) => now.standbys.has(id) or id.1 == caller)
 }
 
-pub fn changes_an_offer(was: Term, now: Term) -> Bool {
+pub fn changes_offers_or_standbys(was: Term, now: Term) -> Bool {
   not (now.offers == was.offers and now.adopted == was.adopted and now.standbys == was.standbys)
 }
 
-pub fn counts_changes_to_offers(was: Term, now: Term) -> Bool {
+pub fn counts_changes_to_offers_and_standbys(was: Term, now: Term) -> Bool {
   now.offers_revision > was.offers_revision
-    or (now.offers_revision == was.offers_revision and not changes_an_offer(was, now))
+    or (now.offers_revision == was.offers_revision and not changes_offers_or_standbys(was, now))
 }
 
 pub fn keeps_duties_in_use(was: Term, now: Term) -> Bool {

@@ -4,10 +4,10 @@ import ../../share/board { Board, Entry, Offer }
 import ../../share/prospects
 import ../../src/account { Me }
 import ./card_parts { Byline, WithdrawButton, Words }
+import ./decision_dialogs { DeclineButton, ReleaseButton }
 import ./looks { looking_at }
 import ./offer_forms { PledgeForm, has_draft }
 import ./parts { DutyLinks }
-import ./removal_dialogs { DeclineButton, ReleaseButton }
 
 pub view OfferCard(
   look: looking_at,

@@ -4,10 +4,10 @@ import ../../share/board { Board, Entry, Offer }
 import ../../share/prospects
 import ../../src/account { Me }
 import ./card_parts { Byline, WithdrawButton, Words }
+import ./decision_dialogs { BringInButton, DeclineStandbyButton }
 import ./forecast_notes { StandbyNote }
 import ./looks { looking_at }
 import ./offer_forms { PledgeForm, has_draft }
-import ./removal_dialogs { BringInButton, DeclineStandbyButton }
 
 pub view StandbyList(
   look: looking_at,

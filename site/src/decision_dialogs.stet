@@ -1,5 +1,5 @@
-// The head's ways to end an offer or a standby: declining it, releasing an adopted offer, and
-// bringing a standby in.
+// The head's decisions that ask for a reason: declining an offer or a standby, releasing an adopted
+// offer, and bringing a standby in.
 import widgets/dialog
 import ../../share/board { Board, Entry, Offer }
 import ../../share/duty { Reason }
