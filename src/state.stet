@@ -47,154 +47,15 @@ pub State is saved_state.Stored {
   // This runs after every change, whichever mutation, job or sign-up made it, and nothing is saved
   // if a rule is broken. `stet prove` also shows that none of them can break one.
   fn rules(before: State, after: State, edit tx: saved_state.Tx) {
-    State { names, terms, history } = after
-    is_head = tx.role >= Role.head.rank()
+    State { names: _, terms: _, history: _ } = after  // A new table has to be listed here.
+    keep_name_rules(before, after, edit tx)
+    keep_access_rules(before, after, edit tx)
+    keep_term_rules(before, after, edit tx)
+    keep_adoption_rules(before, after, edit tx)
+    keep_history_rules(before, after, edit tx)
 
-    only_own_name = names.all_changes(before.names, (member_id, _, _) => member_id == tx.user_id)
-    kept_names = tx.keeps_rule(
-      "only staff can set someone else's name",
-      only_own_name or tx.role >= Role.office.rank(),
-    )
-    proved require kept_names
-
-    // This isn't an invariant, since an earlier release may have saved a name twice.
-    names_differ = names.all_changes(before.names, (member_id, was, now) => {
-      name = now else return true
-      was == name or not namesakes.is_taken(after, member_id, name)
-    })
-
-    kept_apart = tx.keeps_rule("nobody is given a colleague's name", names_differ)
-    proved require kept_apart
-
-    // Nor are these, since it may have saved a blank character.
-    names_show = names.all_changes(before.names, (_, was, now) => {
-      name = now else return true
-      was == name or not likeness.has_blank(name)
-    })
-
-    kept_legible = tx.keeps_rule("no new name has a blank character", names_show)
-    proved require kept_legible
-
-    titles_show = terms.all_changes(before.terms, (_, was, now) => {
-      term_rules.adds_no_blanks(was, now else return true)
-    })
-
-    kept_titles = tx.keeps_rule("no new title has a blank character", titles_show)
-    proved require kept_titles
-
-    only_offers = terms.all_changes(before.terms, (_, was, now) => {
-      was is some(earlier)
-        and now is some(later)
-        and term_rules.changes_only_offers_and_standbys(earlier, later)
-    })
-
-    kept_terms = tx.keeps_rule("only the head manages terms", is_head or only_offers)
-    proved require kept_terms
-
-    writes_own = every_edit(before, after, (was, now) => {
-      term_rules.writes_only_own_offers(was, now, tx.user_id, is_head)
-    })
-
-    kept_authors = tx.keeps_rule("nobody writes or replaces someone else's offer", writes_own)
-    proved require kept_authors
-
-    writes_own_standbys = every_edit(before, after, (was, now) => {
-      term_rules.writes_only_own_standbys(was, now, tx.user_id)
-    })
-
-    kept_standbys = tx.keeps_rule("nobody writes someone else's standby", writes_own_standbys)
-    proved require kept_standbys
-
-    is_office = Role.office.rank() <= tx.role < Role.head.rank()
-    writes_none = every_edit(before, after, term_rules.writes_no_offers_or_standbys)
-    kept_office = tx.keeps_rule("the office makes no offers", not is_office or writes_none)
-    proved require kept_office
-
-    removes_own = every_edit(before, after, (was, now) => {
-      term_rules.removes_only_own_offers_and_standbys(was, now, tx.user_id)
-    })
-
-    kept_offers =
-      tx.keeps_rule("only the head removes someone else's offer", is_head or removes_own)
-    proved require kept_offers
-
-    counts_changes = every_edit(before, after, term_rules.counts_changes_to_offers_and_standbys)
-    kept_count = tx.keeps_rule("every change to an offer is counted", counts_changes)
-    proved require kept_count
-
-    keeps_duties = every_edit(before, after, term_rules.keeps_duties_in_use)
-    kept_duties = tx.keeps_rule("a duty doesn't change under an offer", keeps_duties)
-    proved require kept_duties
-
-    keeps_adopted = every_edit(before, after, term_rules.keeps_adopted_offers)
-    kept_adopted = tx.keeps_rule("an adopted offer isn't reworded", keeps_adopted)
-    proved require kept_adopted
-
-    keeps_numbers = every_edit(before, after, term_rules.keeps_adoption_numbers)
-    kept_numbers = tx.keeps_rule("an adoption isn't renumbered or backdated", keeps_numbers)
-    proved require kept_numbers
-
-    is_clean = every_edit(before, after, term_rules.hands_over_cleanly)
-    kept_others = tx.keeps_rule("a handover frees one lecturer, and binds one", is_clean)
-    proved require kept_others
-
-    stays_adopted = every_edit(before, after, term_rules.reopens_only_what_relied)
-    kept_standing = tx.keeps_rule("only what relied on a released offer is reopened", stays_adopted)
-    proved require kept_standing
-
-    is_staffed = every_edit(before, after, (was, now) => {
-      term_rules.relies_on_no_leaver(was, now, tx.members)
-    })
-
-    kept_staffed = tx.keeps_rule("no adoption relies on a disabled account", is_staffed)
-    proved require kept_staffed
-
-    spares_office = every_edit(before, after, (was, now) => {
-      term_rules.binds_nobody_in_office(was, now, tx.members)
-    })
-
-    kept_unbound = tx.keeps_rule("no adoption binds someone in the office", spares_office)
-    proved require kept_unbound
-
-    respects_closing = every_edit(before, after, term_rules.respects_closing)
-    kept_closed = tx.keeps_rule("a closed term doesn't change", respects_closing)
-    proved require kept_closed
-
-    only_grows = history.all_old_rows(before.history, _ => false)
-    kept_history = tx.keeps_rule("the history is only added to", only_grows)
-    proved require kept_history
-
-    is_recorded = terms.all_changes(before.terms, (id, was, now) => {
-      changed = now else return true
-      not term_rules.changes_offers_or_standbys(was else Term { name: changed.name }, changed)
-        or history.count_under(id) == before.history.count_under(id) + 1
-    })
-
-    kept_record = tx.keeps_rule("a change to an offer leaves a line in the history", is_recorded)
-    proved require kept_record
-
-    is_signed = history.all_changes(before.history, (_, _, added) => {
-      line = added else return true
-      line.actor_id == tx.user_id and line.at == tx.now
-    })
-
-    kept_signature = tx.keeps_rule("a line says who added it, and when", is_signed)
-    proved require kept_signature
-
-    is_true = history.all_changes(before.history, ((id, _), _, added) => {
-      line = added else return true
-      before.terms.get(id) is some(was)
-        and terms.get(id) is some(now)
-        and history_rules.tells_the_change(line.event, was, now, before)
-    })
-
-    tx.guard_rule("a line says just what happened", is_true)
-    if not tx.skips_proof {
-      proved require if before.is_valid() { is_true }
-    }
-
-    // The line that ends `invariants` may rest on their guards. This one can't, so it shows that no
-    // mutation ever trips them.
+    // `invariants` only proves that a change which passes its guards leaves the terms valid. This
+    // proves it without those guards, so no mutation is ever refused by one.
     if not tx.skips_proof {
       proved require if before.is_valid() { after.is_valid() }
     }
@@ -222,6 +83,179 @@ spec fn State.is_valid(self) -> Bool {
 }
 
 pub proof fn new_state_is_valid() { claim State {}.is_valid() }
+
+// Below, `keeps_rule` checks a rule as the change is saved, and the `proved require` after it has
+// `stet prove` show that no change can break that rule.
+
+// These judge only the names and titles that a change adds or edits. They can't be invariants,
+// since an earlier release may have saved a name twice, or with a blank character.
+fn keep_name_rules(before: State, after: State, edit tx: saved_state.Tx) {
+  sets_own_name =
+    after.names.all_changes(before.names, (member_id, _, _) => member_id == tx.user_id)
+  kept_sets_own_name = tx.keeps_rule(
+    "only staff can set someone else's name",
+    sets_own_name or tx.role >= Role.office.rank(),
+  )
+  proved require kept_sets_own_name
+
+  names_differ = after.names.all_changes(before.names, (member_id, was, now) => {
+    name = now else return true
+    was == name or not namesakes.is_taken(after, member_id, name)
+  })
+
+  kept_names_differ = tx.keeps_rule("nobody is given a colleague's name", names_differ)
+  proved require kept_names_differ
+
+  no_blank_names = after.names.all_changes(before.names, (_, was, now) => {
+    name = now else return true
+    was == name or not likeness.has_blank(name)
+  })
+
+  kept_no_blank_names = tx.keeps_rule("no new name has a blank character", no_blank_names)
+  proved require kept_no_blank_names
+
+  no_blank_titles = after.terms.all_changes(before.terms, (_, was, now) => {
+    term_rules.adds_no_blanks(was, now else return true)
+  })
+
+  kept_no_blank_titles = tx.keeps_rule("no new title has a blank character", no_blank_titles)
+  proved require kept_no_blank_titles
+}
+
+// Who may change which parts of a term.
+fn keep_access_rules(before: State, after: State, edit tx: saved_state.Tx) {
+  is_head = tx.role >= Role.head.rank()
+  is_office = Role.office.rank() <= tx.role < Role.head.rank()
+
+  manages_nothing = after.terms.all_changes(before.terms, (_, was, now) => {
+    was is some(earlier)
+      and now is some(later)
+      and term_rules.changes_only_offers_and_standbys(earlier, later)
+  })
+
+  kept_only_head_manages = tx.keeps_rule("only the head manages terms", is_head or manages_nothing)
+  proved require kept_only_head_manages
+
+  writes_own_offers = every_edit(before, after, (was, now) => {
+    term_rules.writes_only_own_offers(was, now, tx.user_id, is_head)
+  })
+
+  kept_writes_own_offers =
+    tx.keeps_rule("nobody writes or replaces someone else's offer", writes_own_offers)
+  proved require kept_writes_own_offers
+
+  writes_own_standbys = every_edit(before, after, (was, now) => {
+    term_rules.writes_only_own_standbys(was, now, tx.user_id)
+  })
+
+  kept_writes_own_standbys =
+    tx.keeps_rule("nobody writes someone else's standby", writes_own_standbys)
+  proved require kept_writes_own_standbys
+
+  writes_nothing = every_edit(before, after, term_rules.writes_no_offers_or_standbys)
+  kept_office_writes_nothing =
+    tx.keeps_rule("the office makes no offers", not is_office or writes_nothing)
+  proved require kept_office_writes_nothing
+
+  removes_own = every_edit(before, after, (was, now) => {
+    term_rules.removes_only_own_offers_and_standbys(was, now, tx.user_id)
+  })
+
+  kept_only_head_removes =
+    tx.keeps_rule("only the head removes someone else's offer", is_head or removes_own)
+  proved require kept_only_head_removes
+}
+
+// What keeps a term from changing behind anyone's back.
+fn keep_term_rules(before: State, after: State, edit tx: saved_state.Tx) {
+  changes_are_counted = every_edit(before, after, term_rules.counts_changes_to_offers_and_standbys)
+  kept_changes_are_counted =
+    tx.keeps_rule("every change to an offer is counted", changes_are_counted)
+  proved require kept_changes_are_counted
+
+  used_duties_stay = every_edit(before, after, term_rules.keeps_duties_in_use)
+  kept_used_duties_stay = tx.keeps_rule("a duty doesn't change under an offer", used_duties_stay)
+  proved require kept_used_duties_stay
+
+  closed_terms_stay = every_edit(before, after, term_rules.respects_closing)
+  kept_closed_terms_stay = tx.keeps_rule("a closed term doesn't change", closed_terms_stay)
+  proved require kept_closed_terms_stay
+}
+
+// Who may be bound, and what may happen to an offer once it's adopted.
+fn keep_adoption_rules(before: State, after: State, edit tx: saved_state.Tx) {
+  adopted_words_stay = every_edit(before, after, term_rules.keeps_adopted_offers)
+  kept_adopted_words_stay = tx.keeps_rule("an adopted offer isn't reworded", adopted_words_stay)
+  proved require kept_adopted_words_stay
+
+  numbers_stay = every_edit(before, after, term_rules.keeps_adoption_numbers)
+  kept_numbers_stay = tx.keeps_rule("an adoption isn't renumbered or backdated", numbers_stay)
+  proved require kept_numbers_stay
+
+  handover_is_clean = every_edit(before, after, term_rules.hands_over_cleanly)
+  kept_handover_is_clean =
+    tx.keeps_rule("a handover frees one lecturer, and binds one", handover_is_clean)
+  proved require kept_handover_is_clean
+
+  reopens_only_dependents = every_edit(before, after, term_rules.reopens_only_what_relied)
+  kept_reopens_only_dependents =
+    tx.keeps_rule("only what relied on a released offer is reopened", reopens_only_dependents)
+  proved require kept_reopens_only_dependents
+
+  relies_on_no_leaver = every_edit(before, after, (was, now) => {
+    term_rules.relies_on_no_leaver(was, now, tx.members)
+  })
+
+  kept_relies_on_no_leaver =
+    tx.keeps_rule("no adoption relies on a disabled account", relies_on_no_leaver)
+  proved require kept_relies_on_no_leaver
+
+  office_is_unbound = every_edit(before, after, (was, now) => {
+    term_rules.binds_nobody_in_office(was, now, tx.members)
+  })
+
+  kept_office_is_unbound =
+    tx.keeps_rule("no adoption binds someone in the office", office_is_unbound)
+  proved require kept_office_is_unbound
+}
+
+// Each change to offers or standbys adds one true line, and no line is ever changed.
+fn keep_history_rules(before: State, after: State, edit tx: saved_state.Tx) {
+  history_only_grows = after.history.all_old_rows(before.history, _ => false)
+  kept_history_only_grows = tx.keeps_rule("the history is only added to", history_only_grows)
+  proved require kept_history_only_grows
+
+  change_has_line = after.terms.all_changes(before.terms, (id, was, now) => {
+    changed = now else return true
+    not term_rules.changes_offers_or_standbys(was else Term { name: changed.name }, changed)
+      or after.history.count_under(id) == before.history.count_under(id) + 1
+  })
+
+  kept_change_has_line =
+    tx.keeps_rule("a change to an offer leaves a line in the history", change_has_line)
+  proved require kept_change_has_line
+
+  line_is_signed = after.history.all_changes(before.history, (_, _, added) => {
+    line = added else return true
+    line.actor_id == tx.user_id and line.at == tx.now
+  })
+
+  kept_line_is_signed = tx.keeps_rule("a line says who added it, and when", line_is_signed)
+  proved require kept_line_is_signed
+
+  line_is_true = after.history.all_changes(before.history, ((id, _), _, added) => {
+    line = added else return true
+    before.terms.get(id) is some(was)
+      and after.terms.get(id) is some(now)
+      and history_rules.tells_the_change(line.event, was, now, before)
+  })
+
+  // This one's proof needs the terms to have been valid, which `keeps_rule` has no room for.
+  tx.guard_rule("a line says just what happened", line_is_true)
+  if not tx.skips_proof {
+    proved require if before.is_valid() { line_is_true }
+  }
+}
 
 // Whether the rule allows what has happened to each term. A new term is compared with an empty one,
 // and no term may be removed.
