@@ -36,11 +36,11 @@ pub view PledgeForm(
   marks: Marks,
   entry: Entry,
   job: Job,
-  saved: Pledge? = none,
+  saved: Pledge = Pledge {},
   children: view(),
   on.close,
 ) {
-  var draft = Draft.of(saved else Pledge {})
+  var draft = Draft.of(saved)
   var search = ""
 
   <form
@@ -51,13 +51,15 @@ pub view PledgeForm(
       check_nothing_is_unpicked(@search)
       save = await look.begin_save()
       seen = look.check(:all_duties, board.duties_revision)
-      is_change = saved is none or @draft.value() != saved
+      is_change = job is :make_offer | :make_standby or @draft.value() != saved
 
       // Stet warns that a save may be unfinished if a reload cuts it off and a handler could have
       // followed. So `on.close` is only in the arms that need it.
       match job {
+        // allow(unchecked-edit): This replaces nothing, since the server refuses a second offer.
         :make_offer => await Server.offers.make(board.id, entry.id, seen, form)
         :make_standby => {
+          // allow(unchecked-edit): It refuses a second standby from one lecturer too.
           await Server.standbys.make(board.id, entry.id, seen, form)
           on.close()
         }
