@@ -12,7 +12,7 @@ import ./terms
 test "each route refuses those whose role isn't enough" with scenarios {
   set_time_limit(5m)
 
-  // Joining is switched off, so no call to it can work. account.tests checks the refusal.
+  // Nobody joins by themselves, so no call to that can work. account.tests checks the refusal.
   access_test.run(play, set_up_users, [:shared("/*"), :untested("/_calls/account/join")])
 }
 

@@ -1,11 +1,8 @@
-// Joining, signing in, and a user's own account.
+// Signing in, and a user's own account.
 import calls { Edit }
 import calls
-import error
 import server/backend { Password, Session, User }
-import ../share/joining { anyone_may_join }
 import ./access { Action }
-import ./account_mail
 import ./likeness
 import ./namesakes
 import ./state { database, State }
@@ -24,23 +21,21 @@ export query me(user: User, db: State) -> Me {
 export mutation rename(user: User, edit db: State, name: Edit<UserName>) -> UserName {
   new_name = name.over(own_name(db, user))
   likeness.check_adds_no_blank(db.names.get(user.id), new_name)
-  if not namesakes.may_have(db, user.id, new_name) { fail calls.invalid(name_is_taken) }
+  if not namesakes.may_have(db, user.id, new_name) {
+    fail calls.invalid("A colleague already has that name. Add an initial to tell you apart.")
+  }
+
   db.names.put(user.id, new_name)
   new_name
 }
-
-const name_is_taken = "A colleague already has that name. Add an initial to tell you apart."
 
 fn own_name(db: State, user: User) -> UserName {
   db.names.get(user.id) else panic("every account is given a name")
 }
 
-// The page calls this twice: the first call mails a code, and the second brings it. Without that, a
-// stranger could take someone's address, and be given their records by staff who go by it. The
-// function that's passed last runs in the transaction that adds the user. It can refuse them or
-// save rows.
+// Nobody joins by themselves, and the page never calls this. It's here to tell a direct caller why.
 export mutation join(
-  edit session: Session,
+  edit _session: Session,
   name: UserName,
   email: Text,
   password: Password,
@@ -48,13 +43,8 @@ export mutation join(
 ) by anyone {
   safe to repeat
 
-  if not anyone_may_join { fail calls.forbidden("You need an invitation to join.") }
-  account_mail.check_can_send()
-  backend.sign_up_with_code(edit session, email, password, code, database, (draft, user) => {
-    if likeness.has_blank(name) { fail error.bad_request(likeness.blank_advice) }
-    if namesakes.is_taken(draft.state, user.id, name) { fail error.conflict(name_is_taken) }
-    draft.state.names.insert(user.id, name)
-  })
+  _ = (name, email, password, code)  // A caller sends these by name, so they can't be renamed.
+  fail calls.forbidden("You need an invitation to join.")
 }
 
 export mutation sign_in(edit session: Session, email: Text, password: Password) by anyone {

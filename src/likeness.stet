@@ -33,5 +33,5 @@ pub fn check_adds_no_blank(was: Str?, now: Str, field: Str? = none) {
   if was != now and has_blank(now) { fail calls.invalid(blank_advice, field: field) }
 }
 
-pub const blank_advice =
+const blank_advice =
   "That has a character that can't be seen. Clear it and type it again, without pasting."

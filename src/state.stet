@@ -44,7 +44,7 @@ pub State is saved_state.Stored {
   keeps_jobs = true
   staff_role = Role.office.rank()  // The lowest rank for an export that takes `Staff`.
 
-  // This runs after every change, whichever mutation, job or sign-up made it, and nothing is saved
+  // This runs after every change, whichever mutation or job made it, and nothing is saved
   // if a rule is broken. `stet prove` also shows that none of them can break one.
   fn rules(before: State, after: State, edit tx: saved_state.Tx) {
     State { names: _, terms: _, history: _ } = after  // A new table has to be listed here.
