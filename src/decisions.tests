@@ -3,11 +3,15 @@ import sim
 import tasks
 import test_tabs { becomes_true, css, wait }
 import server/scenarios
-import ./account { joined }
-import ./faculty { autumn, ethics, exams, leads_to, library, logic, midterm, spring, theses }
+import ../share/duty { Duty }
+import ./account { joined, signed_in }
+import ./duties
+import ./faculty {
+  TestTerm, autumn, ethics, exams, leads_to, library, logic, midterm, spring, theses,
+}
 import ./main { play }
 import ./people { invited }
-import ./screens { adopt_in, board_page, outcome_page }
+import ./screens { adopt_in, board_page, duty_page, name_condition, outcome_page }
 import ./terms
 
 with scenarios
@@ -222,6 +226,37 @@ test "everyone sees what survives and what blocked the rest, and the head adopts
     expect head.is_visible("You've adopted 1 offer.") and head.is_disabled("Adopt what stands")
     expect becomes_true(2s, () => anns.is_visible("Nothing is ready to adopt"))
     expect anns.texts(css("#set-aside h3, #set-aside .reason")) == blockers
+  })
+}
+
+test "the screens say what README.md's example says that they do" with test_tabs {
+  play(() => {
+    head = signed_in("admin")
+    term = TestTerm { id: head.send(Server.terms.start("Spring")), head }
+    for title in ["Logic", "Ethics"] {
+      _ = term.head.send(Server.duties.add(term.id, Duty { title, hours: 30 }))
+    }
+
+    ann = duty_page(term, joined("Ann"), logic)
+    name_condition(ann, "Ethics")
+    ann.click("Make this offer")
+    expect ann.texts(css(".offer .note"))
+      == ["Set aside in round 1. It can't stand until someone offers to take Ethics."]
+    bo = duty_page(term, joined("Bo"), ethics)
+    name_condition(bo, "Logic")
+    expect bo.texts(css(".note")) == ["This offer would stand. It would unblock Logic."]
+    bo.click("Make this offer")
+
+    tab = outcome_page(term, term.head)
+    expect tab.texts(css(".verdict hgroup > *")) == [
+      "2 offers can stand together",
+      "That covers 60 hours. Nobody is bound until the head adopts.",
+    ]
+    expect tab.texts(css("#survivors .badge")) == ["In a circle", "In a circle"]
+    adopt_in(tab)
+    expect tab.is_visible("You've adopted 2 offers.") and term.ids_with(:adopted) == [logic, ethics]
+    tab.click("History")
+    expect tab.texts(css(".headline"))[0] == "Head of department adopted 2 offers, in adoption 1."
   })
 }
 
