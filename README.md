@@ -110,7 +110,7 @@ Some of the server's work is only tested too.
 - **A standby that's being written loses its conditions from sight if the duty's offer goes.** The page then shows an empty form for an ordinary offer, and the unsaved draft below it lists only the note.
 - **An invitation that the mail relay refuses looks like any other.** The inviter is told that it's on its way, and only the server's log says that it wasn't sent.
 - **Inviting someone again resets their role.** That's the only way to renew an expired link, and the form starts at "Lecturer", so choose their role again.
-- **Two names can look alike.** People choose their own, and one that passes for a colleague's by a letter such as a Cyrillic "А", or by reversed text, isn't refused. A new name or title can't have U+2800, any of U+FFF9 to U+FFFC, or a control character other than white space, but no list can cover all that a font leaves blank. Those that were saved with such a character stay as they are.
+- **Two names can look alike.** People choose their own, and one that passes for a colleague's by a letter such as a Cyrillic "А", or by reversed text, isn't refused. A new name or title can't have U+2800, any of U+FFF9 to U+FFFC, or a control character other than white space, but no list can cover all that a font leaves blank. Names and titles that an earlier release saved twice, or with such a character, stay as they are.
 - **The oldest history lines can seem to name the wrong person.** The history shows everyone by today's name. But a line that was saved before it recorded lecturers' accounts keeps the names that it lists, which may since have passed to someone else. Its author still has today's name. A name that the head typed in a reason also stays as typed.
 
 ## Working on it
